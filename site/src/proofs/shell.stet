@@ -1,0 +1,123 @@
+part of shell
+
+// The flood covers the rim, has only reached what's attached, and only spreads from what it has
+// reached.
+spec fn is_flooding(flesh: Mask, reached: Mask, waiting: [Sample]) -> Bool {
+  (every sample: Sample {
+    if flesh[sample] and is_rim(sample) { reached[sample] }
+  })
+    and (every sample: Sample {
+      if reached[sample] { is_attached(flesh, sample) }
+    })
+    and (every sample in waiting { reached[sample] })
+}
+
+spec fn has_spread(flesh: Mask, reached: Mask, sample: Sample) -> Bool {
+  every next: Sample {
+    if are_neighbors(sample, next) and flesh[next] { reached[next] }
+  }
+}
+
+proof fn is_attached_by(flesh: Mask, sample: Sample, steps: Int) {
+  claim if reaches_rim(flesh, sample, steps) { is_attached(flesh, sample) }
+
+  walk = Walk { steps }
+  prove reaches_rim(flesh, sample, walk.steps) == reaches_rim(flesh, sample, steps)
+}
+
+proof fn neighbor_is_attached(flesh: Mask, sample: Sample, next: Sample) {
+  require is_attached(flesh, sample) and are_neighbors(sample, next) and flesh[next]
+  claim is_attached(flesh, next)
+
+  prove every walk: Walk {
+    if reaches_rim(flesh, sample, walk.steps) { is_attached(flesh, next) }
+  } by {
+    prove are_neighbors(next, sample)
+    prove reaches_rim(flesh, next, walk.steps + 1)
+    is_attached_by(flesh, next, walk.steps + 1)
+  }
+}
+
+// In an uncut shell, one can walk straight to the left edge.
+proof fn whole_is_attached(flesh: Mask, sample: Sample) {
+  require every other: Sample { flesh[other] }
+  claim is_attached(flesh, sample)
+  decreases sample
+
+  if is_rim(sample) {
+    is_attached_by(flesh, sample, 0)
+  } else {
+    prove grid.column_of(sample) > 0
+    whole_is_attached(flesh, sample - 1)
+    neighbor_is_attached(flesh, sample - 1, sample)
+  }
+}
+
+// A flood that covers the rim, and can't spread any further, covers every walk to the rim.
+proof fn flood_is_complete(flesh: Mask, reached: Mask, sample: Sample) {
+  require is_flooded(flesh, reached)
+  claim if is_attached(flesh, sample) { reached[sample] }
+
+  prove every walk: Walk {
+    if reaches_rim(flesh, sample, walk.steps) { reached[sample] }
+  } by {
+    flood_covers_walk(flesh, reached, sample, walk.steps)
+  }
+}
+
+spec fn is_flooded(flesh: Mask, reached: Mask) -> Bool {
+  (every sample: Sample {
+    if flesh[sample] and is_rim(sample) { reached[sample] }
+  })
+    and (every sample: Sample {
+      if reached[sample] { has_spread(flesh, reached, sample) }
+    })
+}
+
+proof fn flood_covers_walk(flesh: Mask, reached: Mask, sample: Sample, steps: Int) {
+  require is_flooded(flesh, reached) and reaches_rim(flesh, sample, steps)
+  claim reached[sample]
+  decreases steps
+
+  if not is_rim(sample) {
+    prove every next: Sample {
+      if are_neighbors(sample, next) and reaches_rim(flesh, next, steps - 1) { reached[sample] }
+    } by {
+      flood_covers_walk(flesh, reached, next, steps - 1)
+      prove are_neighbors(next, sample)
+    }
+  }
+}
+
+// A walk to the rim only crosses attached flesh, so it's still there when the rest has fallen.
+proof fn stays_attached(flesh: Mask, kept: Mask, sample: Sample) {
+  require every other: Sample { kept[other] == is_attached(flesh, other) }
+  claim if kept[sample] { is_attached(kept, sample) }
+
+  prove every walk: Walk {
+    if reaches_rim(flesh, sample, walk.steps) { is_attached(kept, sample) }
+  } by {
+    walk_is_kept(flesh, kept, sample, walk.steps)
+  }
+}
+
+proof fn walk_is_kept(flesh: Mask, kept: Mask, sample: Sample, steps: Int) {
+  require every other: Sample { kept[other] == is_attached(flesh, other) }
+  require reaches_rim(flesh, sample, steps)
+  claim is_attached(kept, sample)
+  decreases steps
+
+  is_attached_by(flesh, sample, steps)
+  if is_rim(sample) {
+    is_attached_by(kept, sample, 0)
+  } else {
+    prove every next: Sample {
+      if are_neighbors(sample, next) and reaches_rim(flesh, next, steps - 1) {
+        is_attached(kept, sample)
+      }
+    } by {
+      walk_is_kept(flesh, kept, next, steps - 1)
+      neighbor_is_attached(kept, next, sample)
+    }
+  }
+}
