@@ -1,0 +1,71 @@
+// Traces the edges of the flesh.
+import ./form { place_of }
+import ./grid { Sample, columns, sample_count }
+import ./shell { Mask }
+import ./vector { Vector }
+
+// A closed loop, which keeps the flesh on its right.
+pub data Outline { points: List<Vector> }
+
+// The area is negative for a hole.
+pub fn Outline.area(self) -> F64 {
+  var doubled = 0.0
+  for i, point in @points { doubled += point.across(@points[(i + 1) % @points.size]) }
+  doubled / 2.0
+}
+
+pub fn Outline.is_hole(self) -> Bool { @area() < 0.0 }
+
+pub fn Outline.middle(self) -> Vector {
+  var sum = Vector {}
+  for point in @points { sum += point }
+  sum / F64(@points.size)
+}
+
+// The steps to a sample's neighbors, clockwise from the one above it.
+const steps = [-columns, 1, columns, -1]
+
+// One side of a solid sample, with air beyond it.
+data Crossing { sample: Sample, side: Int }
+
+// Every outline of the solid samples, none of which may be at the edge of the grid. `margins` says
+// how far each sample is from the true edge, which lets an outline pass smoothly between samples.
+pub fn trace_outlines(solid: Mask, margins: [F64]) -> List<Outline> {
+  var outlines = List<Outline>()
+  var is_traced = List.filled(sample_count, false)
+  for sample in 0..sample_count {
+    // Every loop has air above flesh somewhere, so that's the only side that we need to start from.
+    if not solid[sample] or solid[sample - columns] or is_traced[sample] { continue }
+    start = Crossing { sample, side: 0 }
+    var crossing = start, points = List<Vector>()
+    loop {
+      if crossing.side == 0 { is_traced[crossing.sample] = true }
+      points.push(crossing.place(margins))
+      crossing = crossing.next(solid)
+      if crossing == start { break }
+    }
+
+    outlines.push(Outline { points })
+  }
+
+  outlines
+}
+
+fn Crossing.next(self, solid: Mask) -> Crossing {
+  forward = (@side + 1) % 4
+  ahead = @sample + steps[forward]
+  if not solid[ahead] { return Crossing { sample: @sample, side: forward } }
+  corner = ahead + steps[@side]
+  if solid[corner] {
+    Crossing { sample: corner, side: (@side + 3) % 4 }
+  } else {
+    Crossing { sample: ahead, side: @side }
+  }
+}
+
+fn Crossing.place(self, margins: [F64]) -> Vector {
+  beyond = @sample + steps[@side]
+  (inside, outside) = (margins[@sample].abs(), margins[beyond].abs())
+  share = (inside / (inside + outside + 1e-9)).clamp(0.02, 0.98)
+  place_of(@sample) + (place_of(beyond) - place_of(@sample)) * share
+}
