@@ -1,0 +1,136 @@
+// Paints the pumpkin: the candlelit inside, the walls of the cuts, the rind and the stem.
+import browser
+import ./brush { Pen, fill_haze, fill_oval, path_of, pumpkin_corner, with_stops }
+import ./color { rgb }
+import ./form
+import ./pumpkin { Look }
+import ./vector { Vector, mix }
+
+const flame = Vector { x: 315.0, y: 392.0 }
+
+// The walls of the cuts are copies of the shell, each a little further toward this point.
+const vanishing_point = Vector { x: 315.0, y: 130.0 }
+const wall_layers = 10
+
+// `scratch` is a spare canvas of the rind's size.
+pub fn paint_lantern(pen: Pen, scratch: Pen, look: Look) {
+  flesh = path_of([look.silhouette] + look.holes)
+  holes = path_of(look.holes)
+  pen.save()
+  pen.translate(pumpkin_corner.x, pumpkin_corner.y)
+  paint_shadow(pen)
+
+  pen.save()
+  pen.clip(holes)
+  paint_inside(pen)
+  paint_walls(pen, flesh)
+  pen.restore()
+
+  scratch.put_image_data(ImageData(Uint8ClampedArray(look.pixels), form.width, form.height), 0, 0)
+  pen.save()
+  pen.clip(flesh)
+  pen.draw_image(scratch.canvas, 0, 0)
+  pen.restore()
+
+  pen.line_join = :round
+  pen.line_width = 1.6
+  pen.stroke_style = "#ffb347"
+  pen.stroke(holes)
+  paint_stem(pen, look)
+  pen.restore()
+}
+
+fn paint_shadow(pen: Pen) {
+  under = Vector { x: form.center.x + 14.0, y: form.ground - 8.0 }
+  fill_haze(pen, under, Vector { x: 370.0, y: 62.0 }, "#050208f0", "#05020800")
+  fill_haze(pen, under, Vector { x: 270.0, y: 36.0 }, "#050208", "#05020800")
+}
+
+fn paint_inside(pen: Pen) {
+  light = pen.create_radial_gradient(flame.x, flame.y, 8, flame.x, flame.y - 30.0, 330)
+  pen.fill_style = with_stops(light, ["#ffe98a", "#ffdc5e", "#ffcb3d", "#fdb226", "#f08c14"])
+  pen.fill_rect(0, 0, form.width, form.height)
+
+  pen.fill_style = "#ffe9b4"
+  pen.fill_rect(flame.x - 24.0, flame.y + 26.0, 48, 80)
+  pen.fill_style = "#fff6d8"
+  fill_oval(pen, flame.x, flame.y + 26.0, 24.0, 6.0)
+  fill_haze(pen, flame, Vector { x: 70.0, y: 80.0 }, "#fff6c8", "#ffe08a00")
+  pen.fill_style = "#fffef4"
+  pen.begin_path()
+  pen.move_to(flame.x, flame.y - 30.0)
+  pen.bezier_curve_to(
+    flame.x + 6.0,
+    flame.y - 8.0,
+    flame.x + 18.0,
+    flame.y + 20.0,
+    flame.x,
+    flame.y + 22.0,
+  )
+  pen.bezier_curve_to(
+    flame.x - 18.0,
+    flame.y + 20.0,
+    flame.x - 6.0,
+    flame.y - 8.0,
+    flame.x,
+    flame.y - 30.0,
+  )
+  pen.fill()
+}
+
+fn paint_walls(pen: Pen, flesh: Path2D) {
+  for layer in reverse 0..=wall_layers {
+    depth = F64(layer) / F64(wall_layers)
+    scale = mix(1.0, 0.935, depth)
+    pen.save()
+    pen.translate(vanishing_point.x * (1.0 - scale), vanishing_point.y * (1.0 - scale))
+    pen.scale(scale, scale)
+    pen.fill_style = rgb(214.0, 98.0, 12.0).toward(rgb(255.0, 164.0, 36.0), depth).css()
+    pen.fill(flesh)
+    pen.restore()
+  }
+}
+
+fn paint_stem(pen: Pen, look: Look) {
+  pen.save()
+  pen.translate(look.stem_foot.x, look.stem_foot.y)
+  fill_haze(pen, Vector { x: 10.0, y: 4.0 }, Vector { x: 70.0, y: 20.0 }, "#200800c0", "#20080000")
+  pen.fill_style =
+    with_stops(pen.create_linear_gradient(-30, -30, 34, -10), ["#8b8a42", "#55562a", "#23240f"])
+  pen.fill(
+    Path2D(
+      "M-42 4Q-20-6-19-36Q-17-78 18-98L40-76Q17-62 18-34Q20-6 44 3Q28 5 22 12Q10 8 0 15Q-10 8-24 12Q-28 5-42 4Z"
+    )
+  )
+  pen.line_width = 2
+  pen.line_cap = :round
+  pen.stroke_style = "#1a1a0877"
+  pen.stroke(
+    Path2D("M-22 9Q-10-8-10-36Q-8-72 24-91M0 12Q-2-10-1-36Q1-66 29-86M21 9Q8-8 9-34Q9-62 35-80")
+  )
+  pen.fill_style = "#b7a968"
+  pen.begin_path()
+  pen.ellipse(29, -87, 15.5, 6, 0.79, 0, 7)
+  pen.fill()
+  pen.restore()
+}
+
+// The light that spills from the holes. It's added to the rest of the picture.
+pub fn paint_glow(pen: Pen, look: Look) {
+  holes = path_of(look.holes)
+
+  // Only the holes' blurred shadow is wanted, so the holes themselves are drawn off the canvas.
+  // A shadow is measured in the canvas's own pixels.
+  scale = F64(pen.canvas.width) / brush.scene_width
+  pen.save()
+  pen.translate(pumpkin_corner.x - brush.scene_width, pumpkin_corner.y)
+  pen.shadow_offset_x = pen.canvas.width
+  pen.fill_style = "black"
+  for (blur, color) in [(70.0, "#ff5a0ab0"), (18.0, "#ff8a1e70")] {
+    pen.shadow_blur = blur * scale
+    pen.shadow_color = color
+    pen.fill(holes)
+  }
+
+  pen.restore()
+}
