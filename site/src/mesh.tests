@@ -1,0 +1,36 @@
+import ./carving { Carving }
+import ./face { Cut }
+import ./helpers { path }
+import ./stencils { Stencil }
+
+fn carved(cuts: [Cut]) -> Carving {
+  var carving = Carving()
+  _ = carving.cut(cuts)
+  carving
+}
+
+fn shared_nodes(mesh: Mesh, a: Vector, b: Vector) -> Int {
+  mesh.pin(a).nodes.count(node => mesh.pin(b).nodes.has(node))
+}
+
+test "the two sides of a slit share no node, even inside one square of the lattice" {
+  (above, below) = (Vector { x: 307.0, y: 301.0 }, Vector { x: 307.0, y: 314.0 })
+  expect shared_nodes(Mesh(carved([]).solid()), above, below) == 4
+  expect shared_nodes(Mesh(carved(path([(200, 307), (400, 307)])).solid()), above, below) == 0
+}
+
+test "flesh that's side by side shares the nodes between" {
+  mesh = Mesh(carved([]).solid())
+  expect shared_nodes(mesh, Vector { x: 299.0, y: 307.0 }, Vector { x: 301.0, y: 307.0 }) == 2
+  expect shared_nodes(mesh, Vector { x: 307.0, y: 299.0 }, Vector { x: 307.0, y: 301.0 }) == 2
+}
+
+test "every point of every outline can be pinned, and starts where it was" {
+  carving = carved(each(Stencil.all).cuts())
+  mesh = Mesh(carving.solid())
+  for outline in carving.outlines() {
+    expect outline.points.all(
+      point => (mesh.pin(point).place_in(mesh.fresh) - point).length() < 1e-9
+    )
+  }
+}
