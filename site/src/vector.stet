@@ -10,6 +10,11 @@ pub fn Vector.length(self) -> F64 { @along(self).sqrt() }
 // A quarter turn counterclockwise, as it's seen on the screen.
 pub fn Vector.turned_left(self) -> Vector { Vector { x: @y, y: -@x } }
 
+// `turn` is a direction, and says where one that points right would end up.
+pub fn Vector.turned_by(self, turn: Vector) -> Vector {
+  Vector { x: @x * turn.x - @y * turn.y, y: @x * turn.y + @y * turn.x, z: @z }
+}
+
 // The same direction at a length of 1. A vector of zero has no direction, and stays zero.
 pub fn Vector.direction(self) -> Vector {
   length = @length()
