@@ -1,7 +1,7 @@
 import browser
 import site
 import ./brush
-import ./form
+import ./warp
 import ./lantern
 import ./pumpkin { Pumpkin }
 import ./stencils { Stencil }
@@ -11,10 +11,10 @@ const config = site.Config { wasm: ["site/src/pumpkin"] }
 fn paint() {
   var model = Pumpkin()
   _ = model.carve(Stencil.classic.cuts())
-  look = model.look()
+  look = model.look(0)
   pen = brush.pen_of(document.element("canvas#lantern"))
   brush.start_scene(pen)
-  lantern.paint_lantern(pen, brush.spare_pen(form.width, form.height), look)
+  lantern.paint_lantern(pen, brush.spare_pen(warp.width, warp.height), look)
   glow = brush.pen_of(document.element("canvas#glow"))
   brush.start_scene(glow)
   lantern.paint_glow(glow, look)

@@ -2,18 +2,36 @@
 // Time is counted in steps. Both the slow sag of the month and the wobble of a flick are run by
 // this.
 import ./contact { Contact, Edge, find_contacts }
-import ./mesh { Mesh, Pin, Shape, patch_size }
-import ./vector { Vector }
+import ./mesh { Mesh, Patch, Pin, Shape, patch_size }
+import ./vector { Vector, mix }
 
-const steps_between_searches = 12
+const steps_between_searches = 10
 
-// How a patch wants to lie. Its corners are measured from its middle.
-pub data Panel { nodes: [Int; 4], corners: [Vector; 4], stiffness: F64 }
+// A patch is crushed when the squares of its corners' distances from their places add up to this.
+const crushed = 150.0
+
+// How a patch wants to lie. Its corners are measured from its middle. However soft it is, it's as
+// stiff as `bulk` once it's crushed, which keeps it from turning inside out.
+pub data Panel { nodes: [Int; 4], corners: [Vector; 4], stiffness: F64, bulk: F64 }
+
+// `softness` is from 0 to 1. A sliver counts as a good part of a patch, or a thread of flesh would
+// stretch like gum.
+pub fn Panel.of(patch: Patch, corners: [Vector; 4], softness: F64) -> Panel {
+  bulk = max(patch.fullness(), 0.6)
+  Panel { nodes: patch.nodes, corners, stiffness: bulk * (-2.6 * softness).exp(), bulk }
+}
 
 // The shell is curved, and has a back that we don't simulate. A tether to `home` stands in for
-// those. A step is only stable if the mass is at least about the stiffness of the node's panels and
-// tether.
-pub data Node { mass: F64, home: Vector, tether: F64, load: Vector = Vector {} }
+// those.
+pub data Node { home: Vector, mass: F64 = 0.0, tether: F64 = 0.0, load: Vector = Vector {} }
+
+// Gives a node its quarter of a panel's tether and load. It gets all of the panel's bulk as mass,
+// since any less would make the steps unstable.
+pub fn Node.join(edit self, panel: Panel, tether: F64, load: Vector = Vector {}) {
+  @mass += panel.bulk
+  @tether += tether / 4.0
+  @load += load / 4.0
+}
 
 pub data Body {
   panels: List<Panel>,
@@ -22,6 +40,15 @@ pub data Body {
   velocities: List<Vector>,
   // How close two edges may come.
   least_gap: F64,
+}
+
+pub fn Body.at_rest(
+  take panels: List<Panel>,
+  take nodes: List<Node>,
+  shape: Shape,
+  least_gap: F64 = 0.0,
+) -> Body {
+  Body { panels, nodes, shape, velocities: shape.map(_ => Vector {}), least_gap }
 }
 
 // `drag` is the share of its speed that a node loses in each step.
@@ -57,15 +84,20 @@ fn Panel.pull(self, shape: [Vector], edit forces: [Vector]) {
   }
 
   turn = fit.direction()
+  var misfits = [Vector {}; 4], strain = 0.0
   for i in 0..4 {
-    forces[@nodes[i]] += (middle + @corners[i].turned_by(turn) - places[i]) * @stiffness
+    misfits[i] = middle + @corners[i].turned_by(turn) - places[i]
+    strain += misfits[i].along(misfits[i])
   }
+
+  stiffness = mix(@stiffness, @bulk, min(strain / crushed, 1.0))
+  for i in 0..4 { forces[@nodes[i]] += misfits[i] * stiffness }
 
   // Flesh keeps its area, and so it bulges when it's squashed.
   (falling, rising) = (places[3] - places[0], places[2] - places[1])
   lost_area =
     ((@corners[3] - @corners[0]).across(@corners[2] - @corners[1]) - falling.across(rising)) / 2.0
-  pressure = @stiffness * lost_area / (4.0 * patch_size * patch_size)
+  pressure = stiffness * lost_area / (4.0 * patch_size * patch_size)
   forces[@nodes[0]] -= rising.turned_left() * pressure
   forces[@nodes[3]] += rising.turned_left() * pressure
   forces[@nodes[1]] += falling.turned_left() * pressure

@@ -14,6 +14,7 @@ fn gap_under(weight: F64) -> F64 {
       nodes: patch.nodes,
       corners: corners_in(mesh.fresh, patch.nodes),
       stiffness: 1.0,
+      bulk: 1.0,
     }),
     nodes: mesh.fresh.map(home => Node {
       mass: 4.0,

@@ -44,7 +44,7 @@ pub fn find_contacts(edges: [Edge], fresh: [Vector], shape: [Vector]) -> List<Co
       }
 
       distance = tip.from.distance_to_segment(other.from, other.to)
-      if distance < least_distance and began_in_front(edges, fresh, tip.edge, other.edge) {
+      if distance < least_distance and could_meet(edges, fresh, tip.edge, other.edge) {
         (nearest, least_distance) = (other, distance)
       }
     }
@@ -59,9 +59,10 @@ pub fn find_contacts(edges: [Edge], fresh: [Vector], shape: [Vector]) -> List<Co
 
 // The two sides of a thin tooth are close, and point opposite ways, but there's flesh between them.
 // They mustn't be taken for lips that have passed through each other.
-fn began_in_front(edges: [Edge], fresh: [Vector], tip: Int, edge: Int) -> Bool {
+fn could_meet(edges: [Edge], fresh: [Vector], tip: Int, edge: Int) -> Bool {
   other = segment_of(edges, edge, fresh)
-  (edges[tip].from.place_in(fresh) - other.from).along(other.outward) > 1.0
+  offset = edges[tip].from.place_in(fresh) - other.from
+  offset.along(other.outward) > 1.0 or offset.length() > 3.0 * sight
 }
 
 fn contact_between(edges: [Edge], tip: Segment, other: Segment) -> Contact? {

@@ -42,6 +42,12 @@ pub fn face_inset(place: Vector) -> F64 {
   (1.0 - Vector { x: offset.x / face_radii.x, y: offset.y / face_radii.y }.length()) * 210.0
 }
 
+// From 0 on the face, to 1 once a place is well onto the rim.
+pub fn rimness(place: Vector) -> F64 { ramp(face_inset(place), 10.0, -30.0) }
+
+// From 0 higher up, to 1 where the pumpkin stands on the porch.
+pub fn baseness(place: Vector) -> F64 { ramp(place.y, 470.0, 505.0) }
+
 // Where a place is on a ball of radius 1, with z toward the viewer. A pumpkin has broader shoulders
 // than a ball, and a dip at the top. A place that's off the pumpkin is more than 1 from the center.
 pub fn on_ball(place: Vector) -> Vector {

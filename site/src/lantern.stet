@@ -5,6 +5,7 @@ import ./color { rgb }
 import ./form
 import ./pumpkin { Look }
 import ./vector { Vector, mix }
+import ./warp
 
 const flame = Vector { x: 315.0, y: 392.0 }
 
@@ -26,10 +27,10 @@ pub fn paint_lantern(pen: Pen, scratch: Pen, look: Look) {
   paint_walls(pen, flesh)
   pen.restore()
 
-  scratch.put_image_data(ImageData(Uint8ClampedArray(look.pixels), form.width, form.height), 0, 0)
+  scratch.put_image_data(ImageData(Uint8ClampedArray(look.pixels), warp.width, warp.height), 0, 0)
   pen.save()
   pen.clip(flesh)
-  pen.draw_image(scratch.canvas, 0, 0)
+  pen.draw_image(scratch.canvas, -warp.margin, -warp.margin / 2)
   pen.restore()
 
   pen.line_join = :round

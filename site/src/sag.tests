@@ -1,0 +1,109 @@
+import ./carving { Carving }
+import ./face { Cut }
+import ./helpers { box, path }
+import ./stencils { Stencil }
+
+data Aged { flesh: Flesh, shape: Shape }
+
+fn aged(cuts: [Cut], until: Day) -> Aged {
+  var carving = Carving()
+  _ = carving.cut(cuts)
+  flesh = Flesh(carving)
+  var shape = flesh.mesh.fresh
+  for day in 1..=until { shape = shape_on(flesh, day, shape) }
+  Aged { flesh, shape }
+}
+
+fn Aged.place(self, x: F64, y: F64) -> Vector { @flesh.mesh.pin(Vector { x, y }).place_in(@shape) }
+
+// The area in which one edge of a hole has passed through another. The outline runs backward round
+// it.
+fn Aged.overlap(self) -> Int {
+  var area = 0
+  for hole in @flesh.holes {
+    points = hole.points.map(point => @place(point.x, point.y))
+    for y in 0..form.height {
+      var crossings = List<(F64, Int)>()
+      for i, from in points {
+        to = points[(i + 1) % points.size]
+        if (from.y < F64(y)) == (to.y < F64(y)) { continue }
+        crossings.push(
+          (
+            mix(from.x, to.x, (F64(y) - from.y) / (to.y - from.y)),
+            if to.y > from.y { 1 } else { -1 },
+          )
+        )
+      }
+
+      crossings.sort_by(crossing => crossing.0)
+      var winding = 0
+      for i, crossing in crossings {
+        if winding < 0 {
+          area += (crossing.0 - crossings[i - 1].0).round().to_int_clamped()
+        }
+
+        winding += crossing.1
+      }
+    }
+  }
+
+  area
+}
+
+test "a grin is still open after a week, and by the end its lips rest on each other" {
+  mouth = box(170, 360, 460, 395)
+  week = aged(mouth, 7)
+  expect week.place(315.0, 397.7).y - week.place(315.0, 357.3).y > 25.0
+  month = aged(mouth, last_day)
+  expect (month.place(315.0, 397.7).y - month.place(315.0, 357.3).y).is_near(0.0, 1.5)
+}
+
+test "no stencil's lips pass through each other" {
+  set_time_limit(120s)
+  expect aged(each(Stencil.all).cuts(), last_day).overlap() < 40
+}
+
+test "nor do those of a slit, which bear the whole weight from the first week" {
+  set_time_limit(120s)
+  zigzag = path([(120, 330), (200, 400), (260, 340), (330, 410), (400, 340), (500, 380)])
+  expect aged(each(path([(120, 300), (510, 307)]), zigzag), last_day).overlap() < 40
+}
+
+// How many degrees the tip of a tooth has turned after two weeks.
+fn curl_of_tooth(half_width: Int) -> F64 {
+  (left, right) = (240 - half_width, 240 + half_width)
+  pumpkin = aged(
+    path([
+      (130, 250),
+      (left, 250),
+      (left, 330),
+      (right, 330),
+      (right, 250),
+      (480, 250),
+      (440, 430),
+      (190, 430),
+      (130, 250),
+    ]),
+    14,
+  )
+  tip = pumpkin.place(240.0, 325.0) - pumpkin.place(240.0, 310.0)
+  tip.x.atan2(tip.y).to_degrees().abs()
+}
+
+test "a thin tooth curls, and a broad one hardly does" {
+  expect curl_of_tooth(12) > 30.0
+  expect curl_of_tooth(55) < 10.0
+}
+
+test "a cheek sags further when there's a mouth below it" {
+  whole = aged([], 21).place(190.0, 320.0)
+  expect aged(box(170, 360, 460, 410), 21).place(190.0, 320.0).y > whole.y + 8.0
+}
+
+test "a pumpkin that has been slashed to ribbons stays in one piece, on the porch" {
+  set_time_limit(120s)
+  slashes =
+    List.filled_by(24, i => path([(80 + 20 * i, 130), (90 + 19 * i, 400)])).flat_map(it => it)
+  pumpkin = aged(slashes + path([(100, 250), (530, 260)]), last_day)
+  expect pumpkin.shape.all(node => -70.0 < node.x < 700.0 and 0.0 < node.y < 560.0)
+}
