@@ -1,7 +1,40 @@
 @import "stet/look";
 
-@palette { color: #f08a24; gray: warm }
+@palette { color: #f79a2e }
 
-.stage { position: relative; width: 840px; aspect-ratio: 840 / 680; isolation: isolate; background: #15122a; }
-.stage canvas { position: absolute; inset: 0; width: 100%; height: 100%; }
-#glow { mix-blend-mode: screen; pointer-events: none; }
+:root {
+  --background: #100d1a;
+  --font-heading: "Iowan Old Style", "Palatino Linotype", Palatino, Georgia, serif;
+  --radius: 10px;
+}
+
+/* On a phone everything is in one column, with the picture near the top. */
+main {
+  display: grid;
+  gap: 18px;
+  max-width: 760px;
+  margin-inline: auto;
+  padding: 14px;
+}
+
+h1 { font-size: 1.7rem; font-weight: 500; line-height: 1.08; color: #fff1dc; }
+h1 em { color: #f9a03c; }
+main > header p { margin-top: 8px; color: var(--muted-foreground); }
+
+.porch { display: grid; gap: 14px; min-width: 0; }
+
+/* With more room, the picture is as large as the window allows, and the controls are beside it. */
+@media (min-width: 900px) {
+  main {
+    grid-template-columns: minmax(0, max(480px, (100dvh - 150px) * 840 / 680)) 340px;
+    grid-template-rows: auto 1fr;
+    justify-content: center;
+    gap: 20px 36px;
+    max-width: none;
+    padding: 24px;
+  }
+
+  .porch { grid-area: 1 / 1 / 3; align-content: start; }
+  h1 { font-size: 2.1rem; }
+  h1 em { display: block; }
+}

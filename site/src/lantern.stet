@@ -3,9 +3,8 @@ import browser
 import ./brush { Pen, fill_haze, fill_oval, path_of, pumpkin_corner, with_stops }
 import ./color { rgb }
 import ./form
-import ./pumpkin { Look }
+import ./look { Look }
 import ./vector { Vector, mix }
-import ./warp
 
 const flame = Vector { x: 315.0, y: 392.0 }
 
@@ -13,8 +12,8 @@ const flame = Vector { x: 315.0, y: 392.0 }
 const vanishing_point = Vector { x: 315.0, y: 130.0 }
 const wall_layers = 10
 
-// `scratch` is a spare canvas of the rind's size.
-pub fn paint_lantern(pen: Pen, scratch: Pen, look: Look) {
+// `rind` holds the picture of the rind.
+pub fn paint_lantern(pen: Pen, look: Look, rind: Pen) {
   flesh = path_of([look.silhouette] + look.holes)
   holes = path_of(look.holes)
   pen.save()
@@ -27,10 +26,15 @@ pub fn paint_lantern(pen: Pen, scratch: Pen, look: Look) {
   paint_walls(pen, flesh)
   pen.restore()
 
-  scratch.put_image_data(ImageData(Uint8ClampedArray(look.pixels), warp.width, warp.height), 0, 0)
   pen.save()
   pen.clip(flesh)
-  pen.draw_image(scratch.canvas, -warp.margin, -warp.margin / 2)
+
+  // A warped rind has a margin all round it.
+  pen.draw_image(
+    rind.canvas,
+    (form.width - rind.canvas.width) / 2,
+    (form.height - rind.canvas.height) / 2,
+  )
   pen.restore()
 
   pen.line_join = :round

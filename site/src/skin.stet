@@ -86,3 +86,9 @@ fn aged(grain: Grain, softness: F64, pucker: F64) -> Color {
   folds = 1.0 + pucker * ramp(softness, 0.0, 0.6) * 0.5 + grain.crease * min(softness, 0.2) * 1.6
   grain.lit(color, 1.0 - 0.8 * ramp(softness, 0.0, 0.25)) * folds
 }
+
+pub fn pixels_of(skin: Skin) -> List<u8> {
+  var pixels = List.filled(skin.size * 4, u8(0))
+  for pixel, color in skin { color.put(edit pixels, pixel) }
+  pixels
+}

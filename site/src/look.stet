@@ -1,0 +1,34 @@
+// All that's needed to paint the pumpkin at one moment.
+import ./carving { Carving }
+import ./flesh { Flesh }
+import ./form
+import ./outline { Outline }
+import ./skin { Skin }
+import ./vector { Vector }
+import ./warp
+
+pub data Look {
+  // An image of `warp.width` by `warp.height`, or none if the rind is fresh and hasn't moved.
+  pixels: List<u8>? = none,
+  silhouette: Outline,
+  holes: List<Outline>,
+  stem_foot: Vector = form.stem_foot,
+}
+
+pub fn Look.fresh(carving: Carving) -> Look {
+  outlines = carving.outlines()
+  Look { silhouette: outlines[0], holes: outlines[1..] }
+}
+
+pub fn Look.of(flesh: Flesh, shape: [Vector], skin: Skin) -> Look {
+  Look {
+    pixels: warp.warped(skin, flesh.mesh, shape),
+    silhouette: moved(flesh.silhouette, flesh, shape),
+    holes: flesh.holes.map(hole => moved(hole, flesh, shape)),
+    stem_foot: flesh.mesh.pin(form.stem_foot).place_in(shape),
+  }
+}
+
+fn moved(outline: Outline, flesh: Flesh, shape: [Vector]) -> Outline {
+  Outline { points: outline.points.map(point => flesh.mesh.pin(point).place_in(shape)) }
+}

@@ -1,0 +1,43 @@
+.stage {
+  position: relative;
+  aspect-ratio: 840 / 680;
+  overflow: hidden;
+  isolation: isolate;
+  border-radius: 18px;
+  background: #15122a;
+  touch-action: none;
+  user-select: none;
+  -webkit-user-select: none;
+}
+
+.stage.carving { cursor: url(/knife.svg) 2 30, crosshair; }
+
+.stage > * { position: absolute; pointer-events: none; }
+
+canvas { inset: 0; width: 100%; height: 100%; }
+
+#glow { mix-blend-mode: screen; }
+
+@media (prefers-reduced-motion: no-preference) {
+  #glow { animation: flicker 2.9s linear infinite; }
+}
+
+@keyframes flicker {
+  9%, 47%, 78% { opacity: 0.72; }
+  17%, 38%, 61%, 88% { opacity: 1; }
+  28%, 54%, 69% { opacity: 0.85; }
+}
+
+/* The oval that the knife can reach, from grid.stet, as shares of the scene. */
+.knife-reach {
+  left: 20%;
+  top: 29.85%;
+  width: 60%;
+  height: 52.94%;
+  border: 2px dashed #ffe9c466;
+  border-radius: 50%;
+  opacity: 0;
+  transition: opacity 0.25s;
+}
+
+.carving:hover .knife-reach, .cutting .knife-reach { opacity: 1; }

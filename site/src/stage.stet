@@ -1,0 +1,85 @@
+// The picture, and the pointer's way into it.
+import browser
+import ./brush { pumpkin_corner, scene_width }
+import ./face { Spot }
+import ./performance { Performance, Wish }
+import ./vector { Vector }
+import ./workbench
+
+var canvas_width = scene_width
+
+// Only one pointer is followed, so that a second finger or a resting palm does no harm.
+var pointer: Int? = none
+
+live wish = Wish { cuts: workbench.cuts, canvas_width: @canvas_width }
+
+fn perform(stage: HTMLElement) {
+  ResizeObserver(_ => measure(stage)).observe(stage)
+  var performance = Performance()
+  var last_frame = await Window.next_frame()
+  loop {
+    now = await Window.next_frame()
+
+    // A hidden tab gets no frames, so a long gap counts as a short one.
+    seconds = min(now - last_frame, 50.0) / 1000.0
+    last_frame = now
+    granted = copy @wish
+    if not performance.play_frame(granted, seconds) { await until @wish != granted }
+  }
+}
+
+fn measure(stage: HTMLElement) {
+  @canvas_width =
+    (F64(stage.client_width) * window.device_pixel_ratio).clamp(200.0, 2.0 * scene_width)
+}
+
+fn place_of(event: PointerEvent) -> Vector {
+  Vector { x: event.x, y: event.y } * (scene_width / event.width) - pumpkin_corner
+}
+
+fn press(event: PointerEvent) {
+  if event.button != 0 or @pointer is not none { return }
+  @pointer = event.id
+  workbench.press_knife(Spot.nearest(place_of(event)))
+}
+
+fn move(event: PointerEvent) {
+  if @pointer == event.id { workbench.move_knife(Spot.nearest(place_of(event))) }
+}
+
+fn release(event: PointerEvent) {
+  if @pointer != event.id { return }
+  @pointer = none
+  workbench.release_knife()
+}
+
+fn interrupt() {
+  @pointer = none
+  workbench.put_down_knife()
+}
+
+// A button that's let go in another window is never reported.
+task notice_leaving {
+  loop {
+    await Window.wait_for(["blur"])
+    interrupt()
+  }
+}
+
+pub view Stage() {
+  <div
+    class="stage carving"
+    class.cutting={workbench.is_cutting}
+    role="img"
+    aria-label="A pumpkin on a porch"
+    on.mount={await perform(element)}
+    on.pointerdown={press(event)}
+    on.pointermove={move(event)}
+    on.pointerup={release(event)}
+    on.pointercancel={if @pointer == event.id { interrupt() }}
+  >
+    <canvas id="lantern"></canvas>
+    <canvas id="glow" width="420" height="340"></canvas>
+    <div class="knife-reach"></div>
+  </div>
+}

@@ -1,0 +1,57 @@
+import test_tabs { css, wait }
+import ./tabs { color, drag, hold, is_open, on_stage, open_page }
+
+with test_tabs
+
+// Three sides of a box on the forehead, whose middle is at (315, 190).
+const flap: List<(Int, Int)> = [(280, 160), (280, 230), (350, 230), (350, 160)]
+
+test "the rind is orange, and candlelight shows through an eye" {
+  tab = open_page()
+  rind = color(tab, 315, 150)
+  expect rind.r > 180 and rind.g < 160 and rind.b < 90
+  expect is_open(tab, 211, 220)
+}
+
+test "a flap stays in place until its last side is cut" {
+  tab = open_page()
+  drag(tab, flap)
+  expect not is_open(tab, 315, 190)
+  drag(tab, [(275, 160), (355, 160)])
+  expect is_open(tab, 315, 190)
+}
+
+test "a piece starts to fall as soon as it's free, while the knife is still down" {
+  tab = open_page()
+  hold(tab, flap + [(280, 160)])
+  wait(100ms)
+  expect not is_open(tab, 315, 190)
+  wait(1s)
+  expect is_open(tab, 315, 190)
+}
+
+test "letting go near the start closes the loop" {
+  tab = open_page()
+  drag(tab, flap + [(298, 160)])
+  expect is_open(tab, 315, 190)
+}
+
+test "a second finger doesn't cut, and an interrupted stroke is kept as far as it went" {
+  tab = open_page()
+  for i, (x, y) in flap + [(298, 160)] {
+    (across, down) = on_stage(tab, x, y)
+    if i == 0 {
+      tab.finger_down(css(".stage"), across, down)
+    } else {
+      tab.finger_move(css(".stage"), across, down)
+    }
+
+    if i == 1 { tab.finger_down(css(".stage"), 10.0, 10.0, finger: 2) }
+  }
+
+  tab.cancel_touch()
+  wait(1500ms)
+  expect not is_open(tab, 315, 190) and tab.count(css(".cutting")) == 0
+  drag(tab, [(275, 160), (305, 160)])
+  expect is_open(tab, 315, 190)
+}

@@ -1,0 +1,50 @@
+// Helpers for the page tests. Places are in the pumpkin's own pixels.
+import test_tabs { BrowserTab, TestColor, css, open_blank_tab, wait }
+import ./brush { pumpkin_corner, scene_width }
+
+pub fn open_page() -> BrowserTab {
+  tab = open_blank_tab()
+  tab.resize(1000, 700)
+  tab.set_frame_rate(20)
+  tab.visit("/")
+  settle()
+  tab
+}
+
+// Long enough for a stencil to be cut, and for its pieces to fall.
+pub fn settle() { wait(3500ms) }
+
+pub fn on_stage(tab: BrowserTab, x: Int, y: Int) -> (F64, F64) {
+  scale = tab.bounding_box(css(".stage")).width / scene_width
+  ((F64(x) + pumpkin_corner.x) * scale, (F64(y) + pumpkin_corner.y) * scale)
+}
+
+pub fn point(tab: BrowserTab, x: Int, y: Int) {
+  (across, down) = on_stage(tab, x, y)
+  tab.point_at(css(".stage"), across, down)
+}
+
+// Presses the pointer at the first point, and drags it through the rest without letting go.
+pub fn hold(tab: BrowserTab, points: [(Int, Int)]) {
+  for i, (x, y) in points {
+    point(tab, x, y)
+    if i == 0 { tab.pointer_down() }
+  }
+}
+
+pub fn drag(tab: BrowserTab, points: [(Int, Int)]) {
+  hold(tab, points)
+  tab.pointer_up()
+  wait(1500ms)
+}
+
+pub fn color(tab: BrowserTab, x: Int, y: Int) -> TestColor {
+  (across, down) = on_stage(tab, x, y)
+  tab.color_at(css("#lantern"), across, down)
+}
+
+// Only the candlelit inside is this yellow.
+pub fn is_open(tab: BrowserTab, x: Int, y: Int) -> Bool {
+  seen = color(tab, x, y)
+  seen.r > 230 and seen.g > 170 and seen.b < 160
+}
