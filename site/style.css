@@ -22,6 +22,15 @@ h1 em { color: #f9a03c; }
 main > header p { margin-top: 8px; color: var(--muted-foreground); }
 
 .porch { display: grid; gap: 14px; min-width: 0; }
+.panel { display: grid; gap: 18px; align-content: start; min-width: 0; }
+.panel section { display: grid; gap: 8px; }
+
+.panel h2 {
+  font: 600 0.75rem var(--font-sans);
+  letter-spacing: 0.09em;
+  text-transform: uppercase;
+  color: var(--muted-foreground);
+}
 
 /* With more room, the picture is as large as the window allows, and the controls are beside it. */
 @media (min-width: 900px) {

@@ -1,5 +1,6 @@
 import site
 import ./stage { Stage }
+import ./tools { Tools }
 
 const config = site.Config { wasm: ["site/src/pumpkin"] }
 
@@ -10,5 +11,6 @@ view Page() {
       <p>"After Halloween, every face gets a second expression that nobody planned."</p>
     </header>
     <div class="porch"><Stage/></div>
+    <div class="panel"><Tools/></div>
   </main>
 }

@@ -10,6 +10,9 @@ pub Spot is Json
 pub data Cut { from: Spot, to: Spot }
 pub Cut is Json
 
+pub data Face { cuts: List<Cut> }
+pub Face is Json
+
 pub fn Spot.nearest(place: Vector) -> Spot {
   Spot {
     x: place.x.round().to_int_clamped(0, form.width),
@@ -23,3 +26,10 @@ pub fn Spot.place(self) -> Vector { Vector { x: F64(@x), y: F64(@y) } }
 pub fn through(spots: [Spot]) -> List<Cut> {
   List.filled_by(max(spots.size - 1, 0), i => Cut { from: spots[i], to: spots[i + 1] })
 }
+
+// Each cut is followed at once by its twin, so that a stroke that grows only adds to the end.
+pub fn with_mirror_images(cuts: [Cut]) -> List<Cut> {
+  cuts.flat_map(cut => [cut, Cut { from: cut.from.mirrored(), to: cut.to.mirrored() }])
+}
+
+fn Spot.mirrored(self) -> Spot { Spot { x: form.width - @x, y: @y } }

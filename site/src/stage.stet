@@ -11,7 +11,11 @@ var canvas_width = scene_width
 // Only one pointer is followed, so that a second finger or a resting palm does no harm.
 var pointer: Int? = none
 
-live wish = Wish { cuts: workbench.cuts, canvas_width: @canvas_width }
+live wish = Wish {
+  cuts: workbench.cuts,
+  is_traced: workbench.is_traced,
+  canvas_width: @canvas_width,
+}
 
 fn perform(stage: HTMLElement) {
   ResizeObserver(_ => measure(stage)).observe(stage)
@@ -69,6 +73,7 @@ task notice_leaving {
 pub view Stage() {
   <div
     class="stage carving"
+    class.mirrored={workbench.is_mirrored}
     class.cutting={workbench.is_cutting}
     role="img"
     aria-label="A pumpkin on a porch"

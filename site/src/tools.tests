@@ -1,0 +1,94 @@
+import test_tabs { open_tab, wait }
+import ./tabs { drag, hold, is_open, open_page, settle }
+
+with test_tabs
+
+// A box on the left of the forehead, whose middle is at (260, 165).
+const window: List<(Int, Int)> = [(235, 135), (235, 195), (285, 195), (285, 135), (235, 135)]
+
+test "a stencil replaces the face, and Undo brings the old one back" {
+  tab = open_page()
+  expect is_open(tab, 211, 220) and tab.is_disabled("Undo")
+  tab.click("Blank")
+  settle()
+  expect not is_open(tab, 211, 220)
+  tab.click("Howl")
+  settle()
+  expect is_open(tab, 370, 340) and not is_open(tab, 315, 285)
+  tab.click("Undo")
+  tab.click("Undo")
+  settle()
+  expect is_open(tab, 315, 285) and not is_open(tab, 370, 340) and tab.is_disabled("Undo")
+}
+
+test "Undo takes back a whole stroke, and Redo cuts it again" {
+  tab = open_page()
+  drag(tab, window)
+  expect is_open(tab, 260, 165)
+  tab.click("Undo")
+  wait(200ms)
+  expect not is_open(tab, 260, 165) and is_open(tab, 211, 220)
+  tab.click("Redo")
+  settle()
+  expect is_open(tab, 260, 165) and tab.is_disabled("Redo")
+}
+
+test "a click with the knife, or choosing the same stencil, leaves nothing to undo" {
+  tab = open_page()
+  drag(tab, [(260, 165)])
+  tab.click("Classic")
+  expect tab.is_disabled("Undo")
+}
+
+test "the mirror cuts both sides, while it's on" {
+  tab = open_page()
+  drag(tab, window)
+  expect not is_open(tab, 370, 165)
+  tab.click("Mirror")
+  drag(tab, window)
+  expect is_open(tab, 370, 165)
+}
+
+test "a stencil that's chosen while another is being cut replaces it" {
+  tab = open_page()
+  tab.click("Howl")
+  wait(1400ms)
+  tab.click("Classic")
+  settle()
+  expect is_open(tab, 315, 285) and not is_open(tab, 370, 340)
+}
+
+test "the face is still there after a reload" {
+  tab = open_page()
+  drag(tab, window)
+  tab.reload()
+  settle()
+  expect is_open(tab, 260, 165)
+}
+
+test "a saved face that can't be read gives way to the classic one" {
+  tab = open_page()
+  tab.store(:local, "face", `{"cuts":[{"from":{"x":-5,"y":0},"to":{"x":9999,"y":0}}]}`)
+  tab.reload()
+  settle()
+  expect is_open(tab, 211, 220)
+}
+
+test "carving carries on when nothing can be saved" {
+  tab = open_page()
+  tab.set_storage_full(true)
+  drag(tab, window)
+  expect is_open(tab, 260, 165)
+}
+
+test "a stroke joins what another tab did meanwhile, and Undo can't erase that tab's work" {
+  tab = open_page()
+  tab.click("Howl")
+  hold(tab, window)
+  tab.store(:local, "face", `{"cuts":[]}`)
+  tab.pointer_up()
+  settle()
+  expect is_open(tab, 260, 165) and not is_open(tab, 370, 340)
+  tab.click("Undo")
+  expect tab.is_disabled("Undo")
+}
