@@ -1,5 +1,6 @@
 import site
 import ./stage { Stage }
+import ./timeline { Timeline }
 import ./tools { Tools }
 
 const config = site.Config { wasm: ["site/src/pumpkin"] }
@@ -10,7 +11,7 @@ view Page() {
       <h1>"A Pumpkin " <em>"Through November"</em></h1>
       <p>"After Halloween, every face gets a second expression that nobody planned."</p>
     </header>
-    <div class="porch"><Stage/></div>
+    <div class="porch"><Stage/><Timeline/></div>
     <div class="panel"><Tools/></div>
   </main>
 }

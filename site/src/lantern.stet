@@ -4,7 +4,7 @@ import ./brush { Pen, fill_haze, fill_oval, path_of, pumpkin_corner, with_stops 
 import ./color { rgb }
 import ./form
 import ./look { Look }
-import ./vector { Vector, mix }
+import ./vector { Vector, mix, ramp }
 
 const flame = Vector { x: 315.0, y: 392.0 }
 
@@ -18,12 +18,12 @@ pub fn paint_lantern(pen: Pen, look: Look, rind: Pen) {
   holes = path_of(look.holes)
   pen.save()
   pen.translate(pumpkin_corner.x, pumpkin_corner.y)
-  paint_shadow(pen)
+  paint_shadow(pen, look.age)
 
   pen.save()
   pen.clip(holes)
   paint_inside(pen)
-  paint_walls(pen, flesh)
+  paint_walls(pen, flesh, look.age)
   pen.restore()
 
   pen.save()
@@ -38,17 +38,18 @@ pub fn paint_lantern(pen: Pen, look: Look, rind: Pen) {
   pen.restore()
 
   pen.line_join = :round
-  pen.line_width = 1.6
-  pen.stroke_style = "#ffb347"
+  pen.line_width = mix(1.6, 2.6, look.age)
+  pen.stroke_style =
+    rgb(255.0, 179.0, 71.0).toward(rgb(44.0, 20.0, 8.0), ramp(look.age, 0.0, 0.7)).css()
   pen.stroke(holes)
   paint_stem(pen, look)
   pen.restore()
 }
 
-fn paint_shadow(pen: Pen) {
+fn paint_shadow(pen: Pen, age: F64) {
   under = Vector { x: form.center.x + 14.0, y: form.ground - 8.0 }
-  fill_haze(pen, under, Vector { x: 370.0, y: 62.0 }, "#050208f0", "#05020800")
-  fill_haze(pen, under, Vector { x: 270.0, y: 36.0 }, "#050208", "#05020800")
+  fill_haze(pen, under, Vector { x: 370.0 + 50.0 * age, y: 62.0 }, "#050208f0", "#05020800")
+  fill_haze(pen, under, Vector { x: 270.0 + 90.0 * age, y: 36.0 }, "#050208", "#05020800")
 }
 
 fn paint_inside(pen: Pen) {
@@ -83,14 +84,16 @@ fn paint_inside(pen: Pen) {
   pen.fill()
 }
 
-fn paint_walls(pen: Pen, flesh: Path2D) {
+fn paint_walls(pen: Pen, flesh: Path2D, age: F64) {
+  outer = rgb(214.0, 98.0, 12.0).toward(rgb(84.0, 34.0, 10.0), age)
+  inner = rgb(255.0, 164.0, 36.0).toward(rgb(236.0, 122.0, 22.0), age)
   for layer in reverse 0..=wall_layers {
     depth = F64(layer) / F64(wall_layers)
-    scale = mix(1.0, 0.935, depth)
+    scale = mix(1.0, mix(0.935, 0.975, age), depth)
     pen.save()
     pen.translate(vanishing_point.x * (1.0 - scale), vanishing_point.y * (1.0 - scale))
     pen.scale(scale, scale)
-    pen.fill_style = rgb(214.0, 98.0, 12.0).toward(rgb(255.0, 164.0, 36.0), depth).css()
+    pen.fill_style = outer.toward(inner, depth).css()
     pen.fill(flesh)
     pen.restore()
   }
@@ -100,8 +103,16 @@ fn paint_stem(pen: Pen, look: Look) {
   pen.save()
   pen.translate(look.stem_foot.x, look.stem_foot.y)
   fill_haze(pen, Vector { x: 10.0, y: 4.0 }, Vector { x: 70.0, y: 20.0 }, "#200800c0", "#20080000")
-  pen.fill_style =
-    with_stops(pen.create_linear_gradient(-30, -30, 34, -10), ["#8b8a42", "#55562a", "#23240f"])
+
+  // It dries out, and keels over as the crown caves in.
+  pen.rotate(look.stem_tilt)
+  pen.transform(1, 0, -0.4 * look.age * look.age, 1.0 - 0.2 * look.age, 0, 0)
+  lit = rgb(139.0, 138.0, 66.0).toward(rgb(132.0, 102.0, 70.0), look.age)
+  pen.fill_style = with_stops(pen.create_linear_gradient(-30, -30, 34, -10), [
+    lit.css(),
+    (lit * 0.6).css(),
+    (lit * 0.25).css(),
+  ])
   pen.fill(
     Path2D(
       "M-42 4Q-20-6-19-36Q-17-78 18-98L40-76Q17-62 18-34Q20-6 44 3Q28 5 22 12Q10 8 0 15Q-10 8-24 12Q-28 5-42 4Z"

@@ -13,6 +13,10 @@ pub data Look {
   silhouette: Outline,
   holes: List<Outline>,
   stem_foot: Vector = form.stem_foot,
+  // In radians, clockwise.
+  stem_tilt: F64 = 0.0,
+  // From 0 on Halloween to 1 at the end of November.
+  age: F64 = 0.0,
 }
 
 pub fn Look.fresh(carving: Carving) -> Look {
@@ -20,12 +24,16 @@ pub fn Look.fresh(carving: Carving) -> Look {
   Look { silhouette: outlines[0], holes: outlines[1..] }
 }
 
-pub fn Look.of(flesh: Flesh, shape: [Vector], skin: Skin) -> Look {
+pub fn Look.of(flesh: Flesh, shape: [Vector], skin: Skin, age: F64) -> Look {
+  left = flesh.mesh.pin(form.stem_foot - Vector { x: 30.0 }).place_in(shape)
+  right = flesh.mesh.pin(form.stem_foot + Vector { x: 30.0 }).place_in(shape)
   Look {
     pixels: warp.warped(skin, flesh.mesh, shape),
     silhouette: moved(flesh.silhouette, flesh, shape),
     holes: flesh.holes.map(hole => moved(hole, flesh, shape)),
-    stem_foot: flesh.mesh.pin(form.stem_foot).place_in(shape),
+    stem_foot: (left + right) / 2.0,
+    stem_tilt: (right.y - left.y).atan2(right.x - left.x),
+    age,
   }
 }
 

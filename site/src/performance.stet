@@ -1,4 +1,6 @@
 // Brings the picture into line with what the person has asked for, one frame at a time.
+import ./calendar { Day }
+import ./days { day_length }
 import ./easel { Easel }
 import ./face { Cut }
 import ./pumpkin { Pumpkin }
@@ -7,13 +9,16 @@ import ./scraps { Scrap, let_fall }
 const seconds_to_trace = 1.6
 
 // What the page's controls ask for.
-pub data Wish { cuts: List<Cut>, is_traced: Bool, canvas_width: F64 }
+pub data Wish { cuts: List<Cut>, is_traced: Bool, day: Day, canvas_width: F64 }
 
 pub unique type Performance {
   pumpkin: Pumpkin,
   easel: Easel,
   carved: List<Cut> = [],
   scraps: List<Scrap> = [],
+  // In days from Halloween. It follows the day that's wished for, so that the shape changes
+  // smoothly.
+  moment: F64 = 0.0,
   canvas_width: F64 = 0.0,
 }
 
@@ -32,12 +37,21 @@ pub fn Performance.play_frame(edit self, wish: Wish, seconds: F64) -> Bool {
 
   let_fall(edit @scraps, seconds)
   @carve(wish, seconds)
-  @easel.paint(@pumpkin.look(), @scraps)
-  not @scraps.is_empty() or @carved.size < wish.cuts.size
+  @moment = glide(@moment, F64(wish.day), seconds)
+  @easel.paint(@pumpkin.show(@moment), @scraps)
+  not @scraps.is_empty() or @carved.size < wish.cuts.size or @moment != F64(wish.day)
+}
+
+// Going forward it takes at most a day at a time, since each new day takes a while to work out.
+fn glide(from: F64, to: F64, seconds: F64) -> F64 {
+  distance = (to - from).abs()
+  step = max(1000.0 / F64(day_length.ms()), 9.0 * (distance - 1.0)) * seconds
+  if to < from { max(from - 2.0 * step, to) } else { min(from + min(step, 1.0), to) }
 }
 
 fn Performance.carve(edit self, wish: Wish, seconds: F64) {
   if wish.cuts == @carved { return }
+  @moment = 0.0
   is_new_pumpkin = not wish.cuts.starts_with(@carved)
   if is_new_pumpkin {
     @pumpkin.start_over()
@@ -48,7 +62,12 @@ fn Performance.carve(edit self, wish: Wish, seconds: F64) {
   waiting = wish.cuts[@carved.size..]
   share =
     (F64(wish.cuts.size) * seconds / seconds_to_trace).ceil().to_int_clamped(1, Int.max_value())
-  next = if wish.is_traced { waiting[..min(share, waiting.size)] } else { waiting }
+  next = if wish.is_traced and wish.day == 0 {
+    waiting[..min(share, waiting.size)]
+  } else {
+    waiting
+  }
+
   pieces = @pumpkin.carve(next)
   @carved.extend(next)
 

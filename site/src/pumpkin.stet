@@ -1,21 +1,53 @@
 // One pumpkin. This module runs as Wasm, so the page holds only a handle to it.
+import ./calendar { last_day }
 import ./carving { Carving }
 import ./face { Cut }
+import ./flesh { Flesh }
 import ./look { Look }
+import ./month { Month }
 import ./outline { Outline }
 import ./rind { Grain }
-import ./skin
+import ./skin { Skin }
 
-pub unique type Pumpkin { grains: List<Grain>, carving: Carving }
+// `aging` is too slow to set up for each move of the knife, so it waits until it's needed.
+pub unique type Pumpkin { grains: List<Grain>, carving: Carving, aging: Aging? = none }
+
+type Aging { month: Month, puckers: List<F64>, todays_skin: Skin }
 
 export fn Pumpkin.new() -> Pumpkin { Pumpkin { grains: rind.grains(), carving: Carving() } }
 
 // The rind as it is on Halloween, as an image of `form.width` by `form.height`.
 export fn Pumpkin.fresh_pixels(self) -> List<u8> { skin.pixels_of(skin.fresh_skin(@grains)) }
 
-export fn Pumpkin.start_over(edit self) { @carving = Carving() }
+export fn Pumpkin.start_over(edit self) {
+  @carving = Carving()
+  @aging = none
+}
 
-// Makes the cuts, and returns the outlines of whatever falls out.
-export fn Pumpkin.carve(edit self, cuts: [Cut]) -> List<Outline> { @carving.cut(cuts) }
+// Makes the cuts, and returns the outlines of whatever falls out. The month starts again.
+export fn Pumpkin.carve(edit self, cuts: [Cut]) -> List<Outline> {
+  @aging = none
+  @carving.cut(cuts)
+}
 
-export fn Pumpkin.look(self) -> Look { Look.fresh(@carving) }
+// Moves to a moment, which is counted in days from Halloween, and returns how the pumpkin looks.
+export fn Pumpkin.show(edit self, moment: F64) -> Look {
+  if moment == 0.0 and @aging is none { return Look.fresh(@carving) }
+  @start_aging()
+  edit aging = @aging else panic("aging has started")
+  day = moment.ceil().to_int_clamped(0, last_day)
+  if day != aging.month.today {
+    aging.month.turn_to(day)
+    aging.todays_skin = skin.skin_on(day, @grains, aging.month.flesh.depths, aging.puckers)
+  }
+
+  shape = aging.month.shape_before(F64(day) - moment)
+  Look.of(aging.month.flesh, shape, aging.todays_skin, moment / F64(last_day))
+}
+
+fn Pumpkin.start_aging(edit self) {
+  if @aging is not none { return }
+  flesh = Flesh(@carving)
+  puckers = skin.puckers(flesh.depths)
+  @aging = Aging { month: Month(flesh), puckers, todays_skin: skin.fresh_skin(@grains) }
+}

@@ -1,6 +1,7 @@
 // The picture, and the pointer's way into it.
 import browser
 import ./brush { pumpkin_corner, scene_width }
+import ./days
 import ./face { Spot }
 import ./performance { Performance, Wish }
 import ./vector { Vector }
@@ -14,6 +15,7 @@ var pointer: Int? = none
 live wish = Wish {
   cuts: workbench.cuts,
   is_traced: workbench.is_traced,
+  day: days.today,
   canvas_width: @canvas_width,
 }
 
@@ -44,6 +46,7 @@ fn place_of(event: PointerEvent) -> Vector {
 fn press(event: PointerEvent) {
   if event.button != 0 or @pointer is not none { return }
   @pointer = event.id
+  days.go_to(0)
   workbench.press_knife(Spot.nearest(place_of(event)))
 }
 

@@ -1,0 +1,27 @@
+// The state of the calendar: which day it is, and whether the days are passing by themselves.
+import ./calendar { Day, last_day }
+
+pub const day_length = 400ms
+
+pub var today: Day = 0
+pub var is_playing = false
+
+pub fn go_to(day: Day) {
+  @is_playing = false
+  @today = day
+}
+
+pub fn toggle_playing() {
+  if @today == last_day { @today = 0 }
+  @is_playing = not @is_playing
+}
+
+task pass_days {
+  run while @is_playing
+
+  loop {
+    await sleep(day_length)
+    @today = min(@today + 1, last_day)
+    if @today == last_day { @is_playing = false }
+  }
+}

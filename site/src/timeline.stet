@@ -1,0 +1,38 @@
+// The date, and the controls that change it.
+import icons { Icon }
+import ./calendar { Day, condition_on, date_of, last_day, short_date_of }
+import ./days
+
+const marked_days: List<Day> = [0, 7, 14, 21, last_day]
+
+pub view Timeline() {
+  <div class="timeline">
+    <button
+      class="primary play"
+      aria-label={if days.is_playing { "Pause" } else { "Let the days pass" }}
+      on.click={days.toggle_playing()}
+    >
+      if days.is_playing { <Icon name={icons.pause}/> } else { <Icon name={icons.play}/> }
+    </button>
+    <p class="date">
+      <strong>{date_of(days.today)}</strong>
+      <span>{condition_on(days.today)}</span>
+    </p>
+    <div class="track">
+      <input
+        type="range"
+        aria-label="Day"
+        aria-valuetext={date_of(days.today)}
+        min="0"
+        max={last_day}
+        value={days.today}
+        on.input={days.go_to(value)}
+      />
+      <div class="marks" aria-hidden="true">
+        for day in marked_days {
+          <span style.left="{100.0 * F64(day) / F64(last_day)}%">{short_date_of(day)}</span>
+        }
+      </div>
+    </div>
+  </div>
+}
