@@ -7,6 +7,9 @@ import ./vector { Vector, mix }
 
 const steps_between_searches = 10
 
+// At this speed, two edges can't pass through each other unseen between one search and the next.
+const top_speed = contact.sight / F64(2 * steps_between_searches)
+
 // A patch is crushed when the squares of its corners' distances from their places add up to this.
 const crushed = 150.0
 
@@ -63,6 +66,9 @@ pub fn Body.run(edit self, mesh: Mesh, edges: [Edge], steps: Int, drag: F64) {
     for panel in @panels { panel.pull(@shape, edit forces) }
     for i, edit velocity in @velocities {
       velocity = (velocity + forces[i] / @nodes[i].mass) * (1.0 - drag)
+      if velocity.along(velocity) > top_speed * top_speed {
+        velocity *= top_speed / velocity.length()
+      }
     }
 
     for contact in contacts { @keep_apart(contact) }

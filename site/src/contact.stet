@@ -4,7 +4,7 @@ import ./outline { Outline }
 import ./vector { Vector }
 
 // Edges that are further apart than this can't meet before we next look.
-const sight = 9.0
+pub const sight = 9.0
 
 // A short, straight stretch of a hole's edge, with the flesh on its right.
 pub data Edge { from: Pin, to: Pin }

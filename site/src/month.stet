@@ -4,11 +4,14 @@ import ./diary { Diary, keeps_days }
 import ./flesh { Flesh }
 import ./mesh { Shape }
 import ./sag
+import ./vector { Vector }
+import ./wobble { Flick, Prod, Wobble }
 
 pub type Month {
   pub readonly flesh: Flesh,
   pub readonly diary: Diary<Shape>,
   pub readonly today: Day = 0,
+  wobble: Wobble? = none,
 }
   claim @today <= @diary.latest_day()
   // Nothing that's done to the pumpkin alters a day that has been saved.
@@ -30,10 +33,46 @@ pub fn Month.turn_to(edit self, day: Day) {
     @diary.save_next_day(sag.shape_on(@flesh, latest + 1, @diary.shapes[latest]))
   }
 
+  // A wobble carries on while the days pass, but doesn't follow anyone back.
+  earlier = @wobble.take()
+  is_forward = day >= @today
   @today = day
+  if is_forward and earlier is some(wobble) {
+    var later = Wobble(@flesh, day, @diary.shapes[day])
+    later.take_over(wobble)
+    @wobble = later
+  }
 }
 
-pub fn Month.shape(self) -> Shape { @diary.shapes[@today] }
+pub fn Month.flick(edit self, flick: Flick) {
+  @stir(flick.at)
+  if @has_flesh_near(flick.at) and edit @wobble is some(wobble) { wobble.flick(flick) }
+}
+
+// Lets some seconds go by, with a finger on the pumpkin or without.
+pub fn Month.advance(edit self, prod: Prod?, seconds: F64) {
+  if prod is some(finger) { @stir(finger.at) }
+  if edit @wobble is some(wobble) {
+    wobble.advance(@flesh, prod, seconds)
+    if wobble.is_over() { @wobble = none }
+  }
+}
+
+fn Month.stir(edit self, at: Vector) {
+  if @is_still() and @has_flesh_near(at) { @wobble = Wobble(@flesh, @today, @diary.shapes[@today]) }
+}
+
+fn Month.has_flesh_near(self, at: Vector) -> Bool {
+  @diary.shapes[@today].any(node => (node - at).length() < 30.0)
+}
+
+pub fn Month.is_still(self) -> Bool { @wobble is none }
+
+pub fn Month.shape(self) -> Shape {
+  claim if @is_still() { identical(result, @diary.shapes[@today]) }
+
+  if @wobble is some(wobble) { wobble.shape() } else { @diary.shapes[@today] }
+}
 
 // The shape on the way from yesterday to today, which is still `lag` of a day off.
 pub fn Month.shape_before(self, lag: F64) -> Shape {

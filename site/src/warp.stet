@@ -7,7 +7,7 @@ import ./skin { Skin }
 import ./vector { Vector }
 
 // The image is larger than the fresh pumpkin, which leaves it room to spread and sway.
-pub const margin = 70
+pub const margin = 100
 pub const width = form.width + 2 * margin
 pub const height = form.height + margin
 
