@@ -5,11 +5,20 @@ import ./easel { Easel }
 import ./face { Cut }
 import ./pumpkin { Pumpkin }
 import ./scraps { Scrap, let_fall }
+import ./wobble { Flick, Prod }
 
 const seconds_to_trace = 1.6
 
 // What the page's controls ask for.
-pub data Wish { cuts: List<Cut>, is_traced: Bool, day: Day, canvas_width: F64 }
+pub data Wish {
+  cuts: List<Cut>,
+  is_traced: Bool,
+  day: Day,
+  prod: Prod?,
+  flick: Flick,
+  flick_count: Int,
+  canvas_width: F64,
+}
 
 pub unique type Performance {
   pumpkin: Pumpkin,
@@ -19,6 +28,7 @@ pub unique type Performance {
   // In days from Halloween. It follows the day that's wished for, so that the shape changes
   // smoothly.
   moment: F64 = 0.0,
+  flick_count: Int = 0,
   canvas_width: F64 = 0.0,
 }
 
@@ -37,9 +47,15 @@ pub fn Performance.play_frame(edit self, wish: Wish, seconds: F64) -> Bool {
 
   let_fall(edit @scraps, seconds)
   @carve(wish, seconds)
+  if wish.flick_count != @flick_count {
+    @flick_count = wish.flick_count
+    @pumpkin.flick(wish.flick)
+  }
+
+  is_wobbling = @pumpkin.advance(wish.prod, seconds)
   @moment = glide(@moment, F64(wish.day), seconds)
   @easel.paint(@pumpkin.show(@moment), @scraps)
-  not @scraps.is_empty() or @carved.size < wish.cuts.size or @moment != F64(wish.day)
+  is_wobbling or not @scraps.is_empty() or @carved.size < wish.cuts.size or @moment != F64(wish.day)
 }
 
 // Going forward it takes at most a day at a time, since each new day takes a while to work out.

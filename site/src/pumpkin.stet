@@ -8,6 +8,7 @@ import ./month { Month }
 import ./outline { Outline }
 import ./rind { Grain }
 import ./skin { Skin }
+import ./wobble { Flick, Prod }
 
 // `aging` is too slow to set up for each move of the knife, so it waits until it's needed.
 pub unique type Pumpkin { grains: List<Grain>, carving: Carving, aging: Aging? = none }
@@ -30,6 +31,19 @@ export fn Pumpkin.carve(edit self, cuts: [Cut]) -> List<Outline> {
   @carving.cut(cuts)
 }
 
+export fn Pumpkin.flick(edit self, flick: Flick) {
+  @start_aging()
+  if edit @aging is some(aging) { aging.month.flick(flick) }
+}
+
+// Lets some seconds go by, and returns whether it's still wobbling.
+export fn Pumpkin.advance(edit self, prod: Prod?, seconds: F64) -> Bool {
+  if prod is not none { @start_aging() }
+  edit aging = @aging else return false
+  aging.month.advance(prod, seconds)
+  not aging.month.is_still()
+}
+
 // Moves to a moment, which is counted in days from Halloween, and returns how the pumpkin looks.
 export fn Pumpkin.show(edit self, moment: F64) -> Look {
   if moment == 0.0 and @aging is none { return Look.fresh(@carving) }
@@ -41,6 +55,7 @@ export fn Pumpkin.show(edit self, moment: F64) -> Look {
     aging.todays_skin = skin.skin_on(day, @grains, aging.month.flesh.depths, aging.puckers)
   }
 
+  if day == 0 and aging.month.is_still() { return Look.fresh(@carving) }
   shape = aging.month.shape_before(F64(day) - moment)
   Look.of(aging.month.flesh, shape, aging.todays_skin, moment / F64(last_day))
 }

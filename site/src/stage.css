@@ -5,6 +5,7 @@
   isolation: isolate;
   border-radius: 18px;
   background: #15122a;
+  cursor: pointer;
   touch-action: none;
   user-select: none;
   -webkit-user-select: none;

@@ -2,7 +2,7 @@
 import browser
 import ./brush { pumpkin_corner, scene_width }
 import ./days
-import ./face { Spot }
+import ./hand
 import ./performance { Performance, Wish }
 import ./vector { Vector }
 import ./workbench
@@ -16,6 +16,9 @@ live wish = Wish {
   cuts: workbench.cuts,
   is_traced: workbench.is_traced,
   day: days.today,
+  prod: hand.prod,
+  flick: hand.flick,
+  flick_count: hand.flick_count,
   canvas_width: @canvas_width,
 }
 
@@ -46,23 +49,22 @@ fn place_of(event: PointerEvent) -> Vector {
 fn press(event: PointerEvent) {
   if event.button != 0 or @pointer is not none { return }
   @pointer = event.id
-  days.go_to(0)
-  workbench.press_knife(Spot.nearest(place_of(event)))
+  hand.press(place_of(event), event.time_stamp)
 }
 
 fn move(event: PointerEvent) {
-  if @pointer == event.id { workbench.move_knife(Spot.nearest(place_of(event))) }
+  if @pointer == event.id { hand.move(place_of(event)) }
 }
 
 fn release(event: PointerEvent) {
   if @pointer != event.id { return }
   @pointer = none
-  workbench.release_knife()
+  hand.release(event.time_stamp)
 }
 
 fn interrupt() {
   @pointer = none
-  workbench.put_down_knife()
+  hand.let_go()
 }
 
 // A button that's let go in another window is never reported.
@@ -75,7 +77,8 @@ task notice_leaving {
 
 pub view Stage() {
   <div
-    class="stage carving"
+    class="stage"
+    class.carving={hand.tool == :knife}
     class.mirrored={workbench.is_mirrored}
     class.cutting={workbench.is_cutting}
     role="img"

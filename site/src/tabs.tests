@@ -48,3 +48,15 @@ pub fn is_open(tab: BrowserTab, x: Int, y: Int) -> Bool {
   seen = color(tab, x, y)
   seen.r > 230 and seen.g > 170 and seen.b < 160
 }
+
+// The colors down a line that crosses an eye and the mouth.
+pub fn stripe(tab: BrowserTab) -> List<TestColor> {
+  List.filled_by(24, i => color(tab, 215, 30 + 20 * i))
+}
+
+pub fn open_on_day(day: Int) -> BrowserTab {
+  tab = open_page()
+  tab.type("Day", "{day}")
+  settle()
+  tab
+}

@@ -1,14 +1,9 @@
-import test_tabs { BrowserTab, TestColor, css, wait }
-import ./tabs { color, is_open, open_page, settle }
+import test_tabs { BrowserTab, css, wait }
+import ./tabs { color, is_open, open_page, settle, stripe }
 
 with test_tabs
 
 fn date(tab: BrowserTab) -> List<Text> { tab.texts(css(".date > *")) }
-
-// The colors down a line that crosses an eye and the mouth.
-fn stripe(tab: BrowserTab) -> List<TestColor> {
-  List.filled_by(24, i => color(tab, 215, 30 + 20 * i))
-}
 
 test "by the end of the month the crown has sunk, and the middle of the grin has shut" {
   tab = open_page()

@@ -14,4 +14,10 @@
 .face:hover { color: var(--foreground); }
 .face:hover svg { scale: 1.1; }
 
-.edits { display: grid; grid-template-columns: repeat(3, 1fr); gap: 8px; }
+.tools, .edits { display: grid; grid-auto-flow: column; grid-auto-columns: 1fr; gap: 8px; }
+.tool { height: 44px; font-size: 1rem; }
+
+[aria-pressed="true"] { background: #fff1dc; color: #2a1406; }
+
+/* Every hint gets two lines, so that nothing jumps when the tool changes. */
+.hint { min-height: 2lh; font-size: 0.9rem; color: var(--muted-foreground); }

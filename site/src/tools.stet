@@ -1,34 +1,73 @@
-// The controls for carving.
+// The controls for carving and prodding.
 import icons { Icon }
+import ./days
+import ./face { Cut }
+import ./hand { Tool }
 import ./stencils { Stencil }
 import ./vector { Vector }
 import ./workbench
 
+live hint = match hand.tool {
+  :knife =>
+    "Drag to cut. Go all the way round a piece and it falls out. Then slide the days forward."
+  :finger if days.today == 0 =>
+    "Tap to flick it, or hold to press and drag. It’s firm tonight, so try again in a few weeks."
+  :finger => "Tap to flick it, or hold to press and drag. Carve takes you back to Halloween."
+}
+
+fn start_with(cuts: [Cut]) {
+  hand.choose(:knife)
+  workbench.start_with(cuts)
+}
+
 pub view Tools() {
+  <section aria-label="Tools">
+    <div class="tools">
+      <ToolButton tool={:knife}><Icon name={icons.slice}/>"Carve"</ToolButton>
+      <ToolButton tool={:finger}><Icon name={icons.pointer}/>"Prod"</ToolButton>
+    </div>
+    <p class="hint">{@hint}</p>
+    <div class="edits">
+      if hand.tool == :knife {
+        <KnifeButtons/>
+      } else {
+        <button on.click={hand.flick_the_side()}>
+          <Icon name={icons.vibrate}/>"Give it a flick"
+        </button>
+      }
+    </div>
+  </section>
   <section aria-labelledby="faces-heading">
     <h2 id="faces-heading">"Start a new pumpkin"</h2>
     <div class="faces">
-      <FaceButton label="Blank" holes={[]} on.choose={workbench.start_with([])}/>
+      <FaceButton label="Blank" holes={[]} on.choose={start_with([])}/>
       for stencil in Stencil.all {
         <FaceButton
           label={stencil.label}
           holes={stencil.holes()}
-          on.choose={workbench.start_with(stencil.cuts())}
+          on.choose={start_with(stencil.cuts())}
         />
       }
     </div>
   </section>
-  <div class="edits">
-    <button aria-pressed={workbench.is_mirrored} on.click={workbench.toggle_mirror()}>
-      <Icon name={icons.flip_horizontal_2}/>"Mirror"
-    </button>
-    <button disabled={not workbench.can_undo} on.click={workbench.undo_cut()}>
-      <Icon name={icons.undo_2}/>"Undo"
-    </button>
-    <button disabled={not workbench.can_redo} on.click={workbench.redo_cut()}>
-      <Icon name={icons.redo_2}/>"Redo"
-    </button>
-  </div>
+}
+
+view ToolButton(tool: Tool, children: view()) {
+  <button class="tool" aria-pressed={hand.tool == tool} on.click={hand.choose(tool)}>
+    children()
+  </button>
+}
+
+view KnifeButtons() {
+  <button aria-pressed={workbench.is_mirrored} on.click={workbench.toggle_mirror()}>
+    <Icon name={icons.flip_vertical_2}/>"Mirror"
+  </button>
+  <button disabled={not workbench.can_undo} on.click={workbench.undo_cut()}>
+    <Icon name={icons.undo_2}/>"Undo"
+  </button>
+  <button disabled={not workbench.can_redo} on.click={workbench.redo_cut()}>
+    <Icon name={icons.redo_2}/>"Redo"
+  </button>
 }
 
 view FaceButton(label: Str, holes: List<List<Vector>>, on.choose) {

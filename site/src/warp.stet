@@ -87,7 +87,8 @@ fn span(a: F64, b: F64, c: F64, size: Int) -> (Int, Int) {
 }
 
 // Blends the four pixels of the skin round a place.
-fn color_at(skin: Skin, place: Vector) -> Color {
+fn color_at(skin: Skin, source: Vector) -> Color {
+  place = source - Vector { x: 0.5, y: 0.5 }
   (x, y) = (place.x.to_int_clamped(0, form.width - 2), place.y.to_int_clamped(0, form.height - 2))
   at = y * form.width + x
   above = skin[at].toward(skin[at + 1], place.x - F64(x))

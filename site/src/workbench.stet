@@ -1,7 +1,6 @@
 // The state of the carving: the face so far, and the stroke that's being cut.
 import storage
 import extra/undo
-import ./days
 import ./face { Cut, Face, Spot, with_mirror_images }
 import ./stencils { Stencil }
 import ./stroke { Stroke }
@@ -52,7 +51,6 @@ pub fn toggle_mirror() {
 // Fetches a new pumpkin, and makes these cuts in it.
 pub fn start_with(cuts: [Cut]) {
   put_down_knife()
-  days.go_to(0)
   @is_traced = true
   change_to(cuts)
 }
@@ -69,7 +67,6 @@ pub fn redo_cut() {
 
 fn step_through_history() -> Face {
   put_down_knife()
-  days.go_to(0)
   @is_traced = false
   @saved.value
 }

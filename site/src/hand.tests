@@ -1,0 +1,69 @@
+import test_tabs { BrowserTab, wait }
+import ./tabs { drag, hold, is_open, open_on_day, open_page, settle, stripe }
+
+with test_tabs
+
+const window: List<(Int, Int)> = [(235, 135), (235, 195), (285, 195), (285, 135), (235, 135)]
+
+fn is_holding(tab: BrowserTab, tool: Str) -> Bool { tab.attribute(tool, "aria-pressed") == "true" }
+
+test "a tap sets it wobbling, and it settles to exactly what it was" {
+  set_time_limit(120s)
+  tab = open_on_day(20)
+  at_rest = stripe(tab)
+  drag(tab, [(150, 330)])
+  expect stripe(tab) != at_rest
+  settle()
+  expect stripe(tab) == at_rest
+}
+
+test "on Halloween the shudder is over within a second" {
+  tab = open_page()
+  tab.click("Prod")
+  at_rest = stripe(tab)
+  tab.click("Give it a flick")
+  wait(100ms)
+  expect stripe(tab) != at_rest
+  wait(900ms)
+  expect stripe(tab) == at_rest
+}
+
+test "a dent lasts while it's held, and is gone on coming back to that day" {
+  set_time_limit(120s)
+  tab = open_on_day(10)
+  at_rest = stripe(tab)
+  hold(tab, [(215, 300)])
+  settle()
+  expect stripe(tab) != at_rest
+  tab.pointer_up()
+  tab.type("Day", "11")
+  wait(500ms)
+  tab.type("Day", "10")
+  wait(300ms)
+  expect stripe(tab) == at_rest
+}
+
+test "the knife is put away when the days pass, until it's asked for" {
+  tab = open_on_day(2)
+  expect is_holding(tab, "Prod")
+  tab.type("Day", "0")
+  drag(tab, window)
+  expect is_holding(tab, "Prod") and not is_open(tab, 260, 165)
+  tab.type("Day", "2")
+  tab.click("Carve")
+  drag(tab, window)
+  expect tab.value("Day") == "0" and is_holding(tab, "Carve") and is_open(tab, 260, 165)
+}
+
+test "a stroke ends if the day changes in the middle of it" {
+  tab = open_page()
+  hold(tab, window[..3])
+  tab.type("Day", "1")
+  tabs.point(tab, 285, 135)
+  tabs.point(tab, 235, 135)
+  tab.pointer_up()
+  settle()
+  expect tab.value("Day") == "1" and not is_open(tab, 260, 168)
+  tab.click("Carve")
+  expect tab.is_enabled("Undo")
+}
