@@ -25,7 +25,7 @@ pub fn pen_of(canvas: HTMLCanvasElement) -> Pen {
 
 // Fills the whole canvas from an image of the same size, which has four bytes for each pixel.
 pub fn put_pixels(pen: Pen, pixels: [u8]) {
-  pen.put_image_data(ImageData(Uint8ClampedArray(pixels), pen.canvas.width), 0, 0)
+  pen.put_image_data(ImageData(pixels, pen.canvas.width), 0, 0)
 }
 
 // Clears the canvas, and scales it so that the scene fills it.

@@ -1,7 +1,7 @@
 // Colors the rind for some day: it dulls, browns, wrinkles and grows mold wherever it has softened.
 import ./air { Depths, reach }
 import ./calendar { Day }
-import ./color { Color, rgb }
+import ./color { Color, Pixel, opaque, rgb }
 import ./form { place_of, sample_under, spacing }
 import ./grid { columns, sample_count }
 import ./noise { noise }
@@ -9,7 +9,7 @@ import ./rind { Grain }
 import ./softness { mush, softness }
 import ./vector { Vector, mix, ramp }
 
-pub type Skin = List<Color>
+pub type Skin = List<Pixel>
 
 // The folds that gather round the cuts, for each pixel. They're from -1 in shadow to 1 in the
 // light.
@@ -60,17 +60,14 @@ fn between_samples(values: [F64], x: Int, y: Int) -> F64 {
 }
 
 pub fn fresh_skin(grains: [Grain]) -> Skin {
-  grains.map(grain => grain.lit(grain.fresh_color(), 1.0))
+  grains.map(grain => grain.lit(grain.fresh_color(), 1.0).pixel())
 }
 
 pub fn skin_on(day: Day, grains: [Grain], depths: Depths, puckers: [F64]) -> Skin {
   softnesses = depths.map(depth => F64(softness(depth, day)) / F64(mush))
   List.filled_by(grains.size, pixel => {
-    aged(
-      grains[pixel],
-      between_samples(softnesses, pixel % form.width, pixel / form.width),
-      puckers[pixel],
-    )
+    soft = between_samples(softnesses, pixel % form.width, pixel / form.width)
+    aged(grains[pixel], soft, puckers[pixel]).pixel()
   })
 }
 
@@ -89,6 +86,6 @@ fn aged(grain: Grain, softness: F64, pucker: F64) -> Color {
 
 pub fn pixels_of(skin: Skin) -> List<u8> {
   var pixels = List.filled(skin.size * 4, u8(0))
-  for pixel, color in skin { color.put(edit pixels, pixel) }
+  for at, pixel in skin { pixels.store_le32(4 * at, pixel | opaque) }
   pixels
 }

@@ -1,17 +1,18 @@
 // Stretches the skin over the mesh, wherever that has moved to. A 2D canvas can't bend a picture,
 // so this fills in the pixels itself, as two triangles for each patch.
-import ./color { Color }
+import ./color { Pixel, blend, opaque, shaded }
 import ./form
 import ./mesh { Mesh, corner_offsets, patch_size }
 import ./skin { Skin }
-import ./vector { Vector }
+import ./vector { Vector, mix }
 
 // The image is larger than the fresh pumpkin, which leaves it room to spread and sway.
 pub const margin = 100
 pub const width = form.width + 2 * margin
 pub const height = form.height + margin
 
-// Where a node is in the image, where it is on the skin, and how brightly it's lit.
+// Where a node is in the image, and where it is on the skin. The source's z is how brightly it's
+// lit.
 data Vertex { place: Vector, source: Vector }
 
 // Returns four bytes for each pixel. Those that have no flesh are left clear.
@@ -54,44 +55,50 @@ fn fill_triangle(edit pixels: [u8], skin: Skin, owners: [Int], patch: Int, corne
   area = first.across(second)
   if area.abs() < 0.01 { return }
 
-  (left, right) = span(a.place.x, b.place.x, c.place.x, width)
-  (top, bottom) = span(a.place.y, b.place.y, c.place.y, height)
-  (first_weight, second_weight) = (second.turned_left() / area, first.turned_left() / -area)
+  // How far we move on the skin for each pixel to the right, and for each pixel down.
+  (to_b, to_c) = (b.source - a.source, c.source - a.source)
+  rightward = (to_b * second.y - to_c * first.y) / area
+  downward = (to_c * first.x - to_b * second.x) / area
+
+  top = nearest_line(min(a.place.y, min(b.place.y, c.place.y)), height)
+  bottom = nearest_line(max(a.place.y, max(b.place.y, c.place.y)), height)
   for y in top..bottom {
+    (left, right) = span_at(F64(y) + 0.5, [a.place, b.place, c.place])
+    var source =
+      a.source + rightward * (F64(left) + 0.5 - a.place.x) + downward * (F64(y) + 0.5 - a.place.y)
     for x in left..right {
-      offset = Vector { x: F64(x) + 0.5, y: F64(y) + 0.5 } - a.place
-      (along_first, along_second) = (offset.along(first_weight), offset.along(second_weight))
-      if along_first < -1e-6 or along_second < -1e-6 or along_first + along_second > 1.000001 {
-        continue
+      // A patch only paints its own side of a cut.
+      if owners[form.sample_under(source)] == patch {
+        pixels.store_le32(4 * (y * width + x), pixel_at(skin, source) | opaque)
       }
 
-      source = a.source + (b.source - a.source) * along_first + (c.source - a.source) * along_second
-
-      // A patch only paints its own side of a cut.
-      if not is_owned(owners, patch, source) { continue }
-      (color_at(skin, source) * source.z).put(edit pixels, y * width + x)
+      source += rightward
     }
   }
 }
 
-fn is_owned(owners: [Int], patch: Int, source: Vector) -> Bool {
-  owners[form.sample_under(source)] == patch
+fn nearest_line(coordinate: F64, size: Int) -> Int { (coordinate + 0.5).to_int_clamped(0, size) }
+
+// The pixels of a row whose middles are inside a triangle.
+fn span_at(y: F64, corners: [Vector; 3]) -> (Int, Int) {
+  var left = F64(width), right = 0.0
+  for i, from in corners {
+    to = corners[(i + 1) % 3]
+    if (from.y < y) == (to.y < y) { continue }
+    x = mix(from.x, to.x, (y - from.y) / (to.y - from.y))
+    (left, right) = (min(left, x), max(right, x))
+  }
+
+  // Neighbors overlap by a hair, so that rounding can't leave a crack between them.
+  (nearest_line(left - 1e-6, width), nearest_line(right + 1e-6, width))
 }
 
-// The pixels whose middles lie between the least and the greatest of three coordinates.
-fn span(a: F64, b: F64, c: F64, size: Int) -> (Int, Int) {
-  (
-    min(a, min(b, c)).round().to_int_clamped(0, size),
-    max(a, max(b, c)).round().to_int_clamped(0, size),
-  )
-}
-
-// Blends the four pixels of the skin round a place.
-fn color_at(skin: Skin, source: Vector) -> Color {
-  place = source - Vector { x: 0.5, y: 0.5 }
-  (x, y) = (place.x.to_int_clamped(0, form.width - 2), place.y.to_int_clamped(0, form.height - 2))
-  at = y * form.width + x
-  above = skin[at].toward(skin[at + 1], place.x - F64(x))
-  below = skin[at + form.width].toward(skin[at + form.width + 1], place.x - F64(x))
-  above.toward(below, place.y - F64(y))
+// Blends the four pixels of the skin round a place, whose z is the light. It counts in 256ths.
+fn pixel_at(skin: Skin, source: Vector) -> Pixel {
+  x = (source.x * 256.0 - 128.0).to_int_clamped(0, (form.width - 2) * 256)
+  y = (source.y * 256.0 - 128.0).to_int_clamped(0, (form.height - 2) * 256)
+  at = (y >> 8) * form.width + (x >> 8)
+  above = blend(skin[at], skin[at + 1], u32(x & 255))
+  below = blend(skin[at + form.width], skin[at + form.width + 1], u32(x & 255))
+  shaded(blend(above, below, u32(y & 255)), u32((source.z * 256.0 + 0.5).to_int_clamped(0, 512)))
 }
