@@ -3,7 +3,7 @@
 @palette { color: #f79a2e }
 
 :root {
-  --background: #100d1a;
+  --background: light-dark(#fff8ee, #100d1a);
   --font-heading: "Iowan Old Style", "Palatino Linotype", Palatino, Georgia, serif;
   --radius: 10px;
 }

@@ -1,8 +1,9 @@
 // Small helpers for painting on a canvas.
 import browser
 import math { tau }
+import ./color { Color }
 import ./outline { Outline }
-import ./vector { Vector }
+import ./vector { Vector, ramp }
 
 pub type Pen = CanvasRenderingContext2D
 
@@ -54,12 +55,14 @@ pub fn fill_oval(pen: Pen, x: F64, y: F64, half_width: F64, half_height: F64) {
   pen.fill()
 }
 
-// An oval that fades from one color in the middle to another at its edge.
-pub fn fill_haze(pen: Pen, middle: Vector, radii: Vector, inner: Str, outer: Str) {
+// An oval that fades away smoothly toward its edge.
+pub fn fill_haze(pen: Pen, middle: Vector, radii: Vector, color: Color, alpha: F64) {
+  gradient = pen.create_radial_gradient(0, 0, 0, 0, 0, 1)
+  for stop in [0.0, 0.25, 0.5, 0.75, 1.0] { gradient.add_color_stop(stop, color.css(alpha * ramp(stop, 1.0, 0.0))) }
   pen.save()
   pen.translate(middle.x, middle.y)
   pen.scale(radii.x, radii.y)
-  pen.fill_style = with_stops(pen.create_radial_gradient(0, 0, 0, 0, 0, 1), [inner, outer])
+  pen.fill_style = gradient
   fill_oval(pen, 0.0, 0.0, 1.0, 1.0)
   pen.restore()
 }

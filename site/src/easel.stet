@@ -5,15 +5,25 @@ import ./brush { Pen, pen_of, put_pixels, spare_pen, start_scene }
 import ./form
 import ./lantern
 import ./look { Look }
+import ./scenery { paint_scenery }
 import ./scraps { Scrap }
 import ./warp
 
-pub type Easel { lantern: Pen, glow: Pen, fresh_rind: Pen, warped_rind: Pen }
+pub type Easel {
+  scenery: Pen,
+  lantern: Pen,
+  glow: Pen,
+  fresh_rind: Pen,
+  warped_rind: Pen,
+  // The age that the scenery was last painted for.
+  scenery_age: F64? = none,
+}
 
 pub fn Easel.new(fresh_pixels: [u8]) -> Easel {
   fresh_rind = spare_pen(form.width, form.height)
   put_pixels(fresh_rind, fresh_pixels)
   Easel {
+    scenery: pen_of(document.element("canvas#scenery")),
     lantern: pen_of(document.element("canvas#lantern")),
     glow: pen_of(document.element("canvas#glow")),
     fresh_rind,
@@ -21,13 +31,23 @@ pub fn Easel.new(fresh_pixels: [u8]) -> Easel {
   }
 }
 
-// `width` is in the screen's own pixels. This wipes the canvas.
-pub fn Easel.resize(self, width: F64) {
-  @lantern.canvas.width = width.round()
-  @lantern.canvas.height = (width * brush.scene_height / brush.scene_width).round()
+// `width` is in the screen's own pixels. This wipes the canvases.
+pub fn Easel.resize(edit self, width: F64) {
+  for pen in [@scenery, @lantern] {
+    pen.canvas.width = width.round()
+    pen.canvas.height = (width * brush.scene_height / brush.scene_width).round()
+  }
+
+  @scenery_age = none
 }
 
-pub fn Easel.paint(self, look: Look, scraps: [Scrap]) {
+pub fn Easel.paint(edit self, look: Look, scraps: [Scrap]) {
+  if @scenery_age != look.age {
+    @scenery_age = look.age
+    start_scene(@scenery)
+    paint_scenery(@scenery, look.age)
+  }
+
   start_scene(@lantern)
   lantern.paint_lantern(@lantern, look, @rind_for(look))
   for scrap in scraps { scrap.paint(@lantern, @fresh_rind) }

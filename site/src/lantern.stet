@@ -1,11 +1,13 @@
 // Paints the pumpkin: the candlelit inside, the walls of the cuts, the rind and the stem.
 import browser
+import math { tau }
 import ./brush { Pen, fill_haze, fill_oval, path_of, pumpkin_corner, with_stops }
 import ./color { rgb }
 import ./form
 import ./look { Look }
 import ./vector { Vector, mix, ramp }
 
+const shadow = rgb(10.0, 3.0, 6.0)
 const flame = Vector { x: 315.0, y: 392.0 }
 
 // The walls of the cuts are copies of the shell, each a little further toward this point.
@@ -48,8 +50,8 @@ pub fn paint_lantern(pen: Pen, look: Look, rind: Pen) {
 
 fn paint_shadow(pen: Pen, age: F64) {
   under = Vector { x: form.center.x + 14.0, y: form.ground - 8.0 }
-  fill_haze(pen, under, Vector { x: 370.0 + 50.0 * age, y: 62.0 }, "#050208f0", "#05020800")
-  fill_haze(pen, under, Vector { x: 270.0 + 90.0 * age, y: 36.0 }, "#050208", "#05020800")
+  fill_haze(pen, under, Vector { x: 370.0 + 50.0 * age, y: 62.0 }, shadow, 0.95)
+  fill_haze(pen, under, Vector { x: 270.0 + 90.0 * age, y: 36.0 }, shadow, 1.0)
 }
 
 fn paint_inside(pen: Pen) {
@@ -57,11 +59,24 @@ fn paint_inside(pen: Pen) {
   pen.fill_style = with_stops(light, ["#ffe98a", "#ffdc5e", "#ffcb3d", "#fdb226", "#f08c14"])
   pen.fill_rect(0, 0, form.width, form.height)
 
+  // The ribs of the far wall show faintly.
+  pen.stroke_style = "#e07a1026"
+  pen.line_width = 9
+  for rib in 0..6 {
+    pen.begin_path()
+    pen.ellipse(form.center.x, 290, 22 + 46 * rib, 230, 0, 0, tau)
+    pen.stroke()
+  }
+
+  paint_candle(pen)
+}
+
+fn paint_candle(pen: Pen) {
   pen.fill_style = "#ffe9b4"
   pen.fill_rect(flame.x - 24.0, flame.y + 26.0, 48, 80)
   pen.fill_style = "#fff6d8"
   fill_oval(pen, flame.x, flame.y + 26.0, 24.0, 6.0)
-  fill_haze(pen, flame, Vector { x: 70.0, y: 80.0 }, "#fff6c8", "#ffe08a00")
+  fill_haze(pen, flame, Vector { x: 70.0, y: 80.0 }, rgb(255.0, 246.0, 200.0), 1.0)
   pen.fill_style = "#fffef4"
   pen.begin_path()
   pen.move_to(flame.x, flame.y - 30.0)
@@ -102,7 +117,7 @@ fn paint_walls(pen: Pen, flesh: Path2D, age: F64) {
 fn paint_stem(pen: Pen, look: Look) {
   pen.save()
   pen.translate(look.stem_foot.x, look.stem_foot.y)
-  fill_haze(pen, Vector { x: 10.0, y: 4.0 }, Vector { x: 70.0, y: 20.0 }, "#200800c0", "#20080000")
+  fill_haze(pen, Vector { x: 10.0, y: 4.0 }, Vector { x: 70.0, y: 20.0 }, shadow, 0.6)
 
   // It dries out, and keels over as the crown caves in.
   pen.rotate(look.stem_tilt)
@@ -126,7 +141,7 @@ fn paint_stem(pen: Pen, look: Look) {
   )
   pen.fill_style = "#b7a968"
   pen.begin_path()
-  pen.ellipse(29, -87, 15.5, 6, 0.79, 0, 7)
+  pen.ellipse(29, -87, 15.5, 6, 0.79, 0, tau)
   pen.fill()
   pen.restore()
 }
@@ -134,6 +149,14 @@ fn paint_stem(pen: Pen, look: Look) {
 // The light that spills from the holes. It's added to the rest of the picture.
 pub fn paint_glow(pen: Pen, look: Look) {
   holes = path_of(look.holes)
+
+  // The more that's open, the more light falls on the porch.
+  openness = ramp(-look.holes.sum(hole => hole.area()), -4000.0, 34000.0)
+  if not look.holes.is_empty() {
+    spill = rgb(255.0, 130.0, 30.0)
+    middle = pumpkin_corner + Vector { x: form.center.x, y: form.ground + 56.0 }
+    fill_haze(pen, middle, Vector { x: 330.0, y: 52.0 }, spill, 0.45 * openness)
+  }
 
   // Only the holes' blurred shadow is wanted, so the holes themselves are drawn off the canvas.
   // A shadow is measured in the canvas's own pixels.

@@ -89,6 +89,7 @@ pub view Stage() {
     on.pointerup={release(event)}
     on.pointercancel={if @pointer == event.id { interrupt() }}
   >
+    <canvas id="scenery"></canvas>
     <canvas id="lantern"></canvas>
     <canvas id="glow" width="420" height="340"></canvas>
     <div class="knife-reach"></div>

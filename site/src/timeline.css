@@ -16,7 +16,7 @@ input {
   width: 100%;
   height: 34px;
   margin: 0;
-  background: var(--track) center / 100% 8px no-repeat;
+  background: var(--track) center / calc(100% - 10px) 8px no-repeat;
   cursor: grab;
 }
 
@@ -27,6 +27,7 @@ input::-webkit-slider-thumb {
   border: 4px solid var(--background);
   border-radius: 50%;
   background: #fff1dc;
+  box-shadow: none;
 }
 
 input::-moz-range-thumb {
