@@ -10,6 +10,9 @@ const steps_between_searches = 10
 // At this speed, two edges can't pass through each other unseen between one search and the next.
 const top_speed = contact.sight / F64(2 * steps_between_searches)
 
+// A dome resists being pushed in, which keeps a dent from spreading far.
+const dome = 0.02
+
 // A patch is crushed when the squares of its corners' distances from their places add up to this.
 const crushed = 150.0
 
@@ -36,6 +39,11 @@ pub fn Node.join(edit self, panel: Panel, tether: F64, load: Vector = Vector {})
   @load += load / 4.0
 }
 
+fn Node.force_at(self, place: Vector) -> Vector {
+  to_home = @home - place
+  @load + to_home * @tether + Vector { z: to_home.z * @mass * dome }
+}
+
 pub data Body {
   panels: List<Panel>,
   nodes: List<Node>,
@@ -59,10 +67,7 @@ pub fn Body.run(edit self, mesh: Mesh, edges: [Edge], steps: Int, drag: F64) {
   var contacts = List<Contact>()
   for step in 0..steps {
     if step % steps_between_searches == 0 { contacts = find_contacts(edges, mesh.fresh, @shape) }
-    var forces = List.filled_by(
-      @nodes.size,
-      i => @nodes[i].load + (@nodes[i].home - @shape[i]) * @nodes[i].tether,
-    )
+    var forces = List.filled_by(@nodes.size, i => @nodes[i].force_at(@shape[i]))
     for panel in @panels { panel.pull(@shape, edit forces) }
     for i, edit velocity in @velocities {
       velocity = (velocity + forces[i] / @nodes[i].mass) * (1.0 - drag)

@@ -58,7 +58,10 @@ pub fn fill_oval(pen: Pen, x: F64, y: F64, half_width: F64, half_height: F64) {
 // An oval that fades away smoothly toward its edge.
 pub fn fill_haze(pen: Pen, middle: Vector, radii: Vector, color: Color, alpha: F64) {
   gradient = pen.create_radial_gradient(0, 0, 0, 0, 0, 1)
-  for stop in [0.0, 0.25, 0.5, 0.75, 1.0] { gradient.add_color_stop(stop, color.css(alpha * ramp(stop, 1.0, 0.0))) }
+  for stop in [0.0, 0.25, 0.5, 0.75, 1.0] {
+    gradient.add_color_stop(stop, color.css(alpha * ramp(stop, 1.0, 0.0)))
+  }
+
   pen.save()
   pen.translate(middle.x, middle.y)
   pen.scale(radii.x, radii.y)

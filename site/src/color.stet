@@ -15,7 +15,9 @@ pub type Pixel = u32
 
 pub const opaque: Pixel = 0xff00_0000
 
-pub fn Color.pixel(self) -> Pixel { channel(@red) | (channel(@green) << 8) | (channel(@blue) << 16) }
+pub fn Color.pixel(self) -> Pixel {
+  channel(@red) | (channel(@green) << 8) | (channel(@blue) << 16)
+}
 
 fn channel(value: F64) -> u32 { u32(value.to_int_clamped(0, 255)) }
 

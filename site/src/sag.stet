@@ -16,7 +16,7 @@ const face_tether = 0.0006
 const rim_tether = 0.02
 const base_tether = 0.22
 const weight = 0.055
-const inward_pull = 0.02
+const inward_pull = 1.6
 
 // At their softest, flesh loses this share of its width, and a tooth bends this many radians a
 // pixel.
@@ -73,7 +73,7 @@ fn load_on(patch: Patch, jut: Jut, softness: F64, age: F64) -> Vector {
   chin = (1.0 - cheek) * ramp(y, 360.0, 420.0)
   burden = (mix(0.8, 1.9, cheek) + 2.2 * brow) * ramp(y, 450.0, 340.0) - 2.4 * chin
   down = weight * age.pow(1.3) * burden * (1.0 - jut.thinness)
-  Vector { y: down, z: inward_pull * softness * (0.3 + jut.thinness) } * patch.fullness()
+  Vector { y: down, z: inward_pull * softness * (0.5 + jut.thinness) } * patch.fullness()
 }
 
 // Flesh shrinks as it dries. One side of a tooth dries faster than the other, which curls it, and

@@ -12,7 +12,7 @@ pub data Prod { at: Vector, pull: Vector = Vector {} }
 
 pub data Flick { at: Vector, direction: Vector }
 
-const fingertip_radius = 55.0
+const fingertip_radius = 48.0
 const finger_grip = 0.009
 const longest_pull = 56.0
 const flick_radius = 130.0
@@ -82,7 +82,7 @@ pub fn Wobble.advance(edit self, flesh: Flesh, prod: Prod?, seconds: F64) {
   @seconds_untouched = if prod is none { @seconds_untouched + seconds } else { 0.0 }
 
   // The same spring does more in a step that lasts longer.
-  grip = finger_grip * (900.0 / @steps_a_second).pow(1.5)
+  grip = finger_grip * (900.0 / @steps_a_second).pow(1.7)
   for i, edit node in @body.nodes {
     (node.tether, node.load) = (@tethers[i], Vector {})
     if prod is some(finger) { finger.take_hold_of(edit node, grip) }
@@ -94,14 +94,14 @@ pub fn Wobble.advance(edit self, flesh: Flesh, prod: Prod?, seconds: F64) {
   @body.run(flesh.mesh, flesh.edges, steps, 2.0 / (decay * @steps_a_second))
 }
 
-// A finger presses in, puckers the rind toward itself, and drags it along. It's a spring and not a
+// A finger presses in, and either puckers the rind toward itself or drags it along. It's a spring and not a
 // steady force, so that however soft the flesh is, it never runs ahead of the finger.
 fn Prod.take_hold_of(self, edit node: Node, grip: F64) {
   drag = @pull.direction() * min(@pull.length(), longest_pull)
-  pucker = Vector { x: @at.x - node.home.x, y: @at.y - node.home.y } * 0.5
+  pucker = Vector { x: @at.x - node.home.x, y: @at.y - node.home.y } * (1.0 - drag.length() / longest_pull)
   spring = grip * node.mass * nearness(node.home, @at, fingertip_radius)
   node.tether += spring
-  node.load = (drag + pucker + Vector { z: 56.0 }) * spring
+  node.load = (drag + pucker + Vector { z: 260.0 }) * spring
 }
 
 fn nearness(a: Vector, b: Vector, radius: F64) -> F64 {
