@@ -1,4 +1,5 @@
 import site
+import ./portraits { Portraits }
 import ./stage { Stage }
 import ./timeline { Timeline }
 import ./tools { Tools }
@@ -12,6 +13,6 @@ view Page() {
       <p>"After Halloween, every face gets a second expression that nobody planned."</p>
     </header>
     <div class="porch"><Stage/><Timeline/></div>
-    <div class="panel"><Tools/></div>
+    <div class="panel"><Tools/><Portraits/></div>
   </main>
 }

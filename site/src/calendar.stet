@@ -4,6 +4,8 @@ pub const last_day = 30
 
 pub type Day = Int where 0 <= it <= last_day
 
+pub const portrait_days: List<Day> = [0, 7, 14, 21, last_day]
+
 pub fn date_of(day: Day) -> Text {
   if day == 0 { "October 31" } else { "November {day}" }
 }

@@ -55,6 +55,16 @@ pub fn Easel.paint(edit self, look: Look, scraps: [Scrap]) {
   lantern.paint_glow(@glow, look)
 }
 
+// Paints all the layers on one canvas.
+pub fn Easel.paint_portrait(self, pen: Pen, look: Look) {
+  start_scene(pen)
+  paint_scenery(pen, look.age)
+  lantern.paint_lantern(pen, look, @rind_for(look))
+  pen.global_composite_operation = :screen
+  lantern.paint_glow(pen, look)
+  pen.global_composite_operation = :source_over
+}
+
 fn Easel.rind_for(self, look: Look) -> Pen {
   pixels = look.pixels else return @fresh_rind
   put_pixels(@warped_rind, pixels)

@@ -1,8 +1,9 @@
 // Brings the picture into line with what the person has asked for, one frame at a time.
-import ./calendar { Day }
+import ./calendar { Day, portrait_days }
 import ./days { day_length }
 import ./easel { Easel }
 import ./face { Cut }
+import ./portraits
 import ./pumpkin { Pumpkin }
 import ./scraps { Scrap, let_fall }
 import ./wobble { Flick, Prod }
@@ -12,6 +13,7 @@ const seconds_to_trace = 1.6
 // What the page's controls ask for.
 pub data Wish {
   cuts: List<Cut>,
+  is_cutting: Bool,
   is_traced: Bool,
   day: Day,
   prod: Prod?,
@@ -29,6 +31,7 @@ pub unique type Performance {
   // smoothly.
   moment: F64 = 0.0,
   flick_count: Int = 0,
+  portraits_taken: Int = 0,
   canvas_width: F64 = 0.0,
 }
 
@@ -55,7 +58,16 @@ pub fn Performance.play_frame(edit self, wish: Wish, seconds: F64) -> Bool {
   is_wobbling = @pumpkin.advance(wish.prod, seconds)
   @moment = glide(@moment, F64(wish.day), seconds)
   @easel.paint(@pumpkin.show(@moment), @scraps)
+  if not wish.is_cutting and @carved.size == wish.cuts.size { @take_portraits() }
+  portraits.show_taken(@portraits_taken)
   is_wobbling or not @scraps.is_empty() or @carved.size < wish.cuts.size or @moment != F64(wish.day)
+}
+
+fn Performance.take_portraits(edit self) {
+  while portrait_days.get(@portraits_taken) is some(day) and F64(day) <= @moment {
+    @easel.paint_portrait(portraits.pen_for(day), @pumpkin.portrait(day))
+    @portraits_taken += 1
+  }
 }
 
 // Going forward it takes at most a day at a time, since each new day takes a while to work out.
@@ -68,6 +80,7 @@ fn glide(from: F64, to: F64, seconds: F64) -> F64 {
 fn Performance.carve(edit self, wish: Wish, seconds: F64) {
   if wish.cuts == @carved { return }
   @moment = 0.0
+  @portraits_taken = 0
   is_new_pumpkin = not wish.cuts.starts_with(@carved)
   if is_new_pumpkin {
     @pumpkin.start_over()

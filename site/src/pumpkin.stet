@@ -1,5 +1,5 @@
 // One pumpkin. This module runs as Wasm, so the page holds only a handle to it.
-import ./calendar { last_day }
+import ./calendar { Day, last_day }
 import ./carving { Carving }
 import ./face { Cut }
 import ./flesh { Flesh }
@@ -58,6 +58,14 @@ export fn Pumpkin.show(edit self, moment: F64) -> Look {
   if day == 0 and aging.month.is_still() { return Look.fresh(@carving) }
   shape = aging.month.shape_before(F64(day) - moment)
   Look.of(aging.month.flesh, shape, aging.todays_skin, moment / F64(last_day))
+}
+
+// How it looks at rest on a day that it has reached, whatever it's doing now.
+export fn Pumpkin.portrait(self, day: Day) -> Look {
+  if day == 0 { return Look.fresh(@carving) }
+  Aging { month, puckers, .. } = @aging else panic("a later day has been reached")
+  that_days_skin = skin.skin_on(day, @grains, month.flesh.depths, puckers)
+  Look.of(month.flesh, month.diary.shapes[day], that_days_skin, F64(day) / F64(last_day))
 }
 
 fn Pumpkin.start_aging(edit self) {

@@ -14,6 +14,7 @@ var pointer: Int? = none
 
 live wish = Wish {
   cuts: workbench.cuts,
+  is_cutting: workbench.is_cutting,
   is_traced: workbench.is_traced,
   day: days.today,
   prod: hand.prod,

@@ -1,9 +1,7 @@
 // The date, and the controls that change it.
 import icons { Icon }
-import ./calendar { Day, condition_on, date_of, last_day, short_date_of }
+import ./calendar { condition_on, date_of, last_day, portrait_days, short_date_of }
 import ./days
-
-const marked_days: List<Day> = [0, 7, 14, 21, last_day]
 
 pub view Timeline() {
   <div class="timeline">
@@ -29,7 +27,7 @@ pub view Timeline() {
         on.input={days.go_to(value)}
       />
       <div class="marks" aria-hidden="true">
-        for day in marked_days {
+        for day in portrait_days {
           <span style.left="{100.0 * F64(day) / F64(last_day)}%">{short_date_of(day)}</span>
         }
       </div>

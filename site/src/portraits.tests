@@ -1,0 +1,49 @@
+import test_tabs { BrowserTab, TestColor, css }
+import ./brush { pumpkin_corner, scene_width }
+import ./tabs { drag, open_on_day, open_page, settle }
+
+with test_tabs
+
+fn taken_dates(tab: BrowserTab) -> List<Text> { tab.texts(css(".portrait.taken")) }
+
+fn color_in(tab: BrowserTab, day: Int, x: F64, y: F64) -> TestColor {
+  canvas = css("#portrait-{day}")
+  scale = tab.bounding_box(canvas).width / scene_width
+  tab.color_at(canvas, (x + pumpkin_corner.x) * scale, (y + pumpkin_corner.y) * scale)
+}
+
+test "a portrait is taken as each week is reached, and kept on going back" {
+  set_time_limit(120s)
+  tab = open_on_day(13)
+  expect taken_dates(tab) == ["Oct 31", "Nov 7"]
+  tab.click("Go to November 30")
+  settle()
+  tab.click("Go to November 7")
+  expect tab.value("Day") == "7"
+  expect taken_dates(tab) == ["Oct 31", "Nov 7", "Nov 14", "Nov 21", "Nov 30"]
+
+  // As the crown sinks, there's sky where there was rind.
+  expect portrait_days.map(day => color_in(tab, day, 200.0, 112.0).r > 120)
+    == [true, true, true, false, false]
+}
+
+test "cutting again clears the later portraits, and retakes the first" {
+  tab = open_on_day(7)
+  expect color_in(tab, 0, 260.0, 165.0).g < 190
+  tab.click("Carve")
+  drag(tab, [(235, 135), (235, 195), (285, 195), (285, 135), (235, 135)])
+  expect taken_dates(tab) == ["Oct 31"]
+  expect color_in(tab, 0, 260.0, 165.0).g > 190
+}
+
+test "the strip is a PNG with room for each portrait so far" {
+  tab = open_page()
+  expect tab.is_disabled("Save strip")
+  tab.click("Go to November 14")
+  settle()
+  tab.click("Save strip")
+  expect test_tabs.becomes_true(5s, () => tab.downloads().size == 1)
+  strip = tab.downloads()[0]
+  expect strip.name == "pumpkin-through-november.png" and strip.body[1..4] == "PNG"
+  expect strip.body.be32(16) == 3 * 525 + 4 * 24
+}
