@@ -1,4 +1,6 @@
 import site
+import widgets/toasts
+import ./album { Album }
 import ./portraits { Portraits }
 import ./stage { Stage }
 import ./timeline { Timeline }
@@ -13,6 +15,7 @@ view Page() {
       <p>"After Halloween, every face gets a second expression that nobody planned."</p>
     </header>
     <div class="porch"><Stage/><Timeline/></div>
-    <div class="panel"><Tools/><Portraits/></div>
+    <div class="panel"><Tools/><Portraits/><Album/></div>
+    <toasts.ToastList/>
   </main>
 }

@@ -70,3 +70,14 @@ fn Easel.rind_for(self, look: Look) -> Pen {
   put_pixels(@warped_rind, pixels)
   @warped_rind
 }
+
+// The picture as it is now, with its layers merged.
+pub fn flattened() -> HTMLCanvasElement {
+  scenery = document.element("canvas#scenery")
+  pen = spare_pen(scenery.width, scenery.height)
+  pen.draw_image(scenery, 0, 0)
+  pen.draw_image(document.element("canvas#lantern"), 0, 0)
+  pen.global_composite_operation = :screen
+  pen.draw_image(document.element("canvas#glow"), 0, 0, scenery.width, scenery.height)
+  pen.canvas
+}

@@ -1,0 +1,95 @@
+// Snapshots that people take for themselves. They're kept in the browser, and outlast the pumpkin.
+import browser
+import icons { Icon }
+import widgets/dialog
+import widgets/toasts
+import ./calendar { Day, date_of }
+import ./days
+import ./easel
+
+// A snapshot is stored as "album/TIME/DAY", so that the keys sort by when they were taken.
+const folder = "album/"
+
+data Snapshot { key key: Text, day: Day, file: File }
+
+var snapshots: List<Snapshot> = []
+var opened: Snapshot? = none
+
+fn Snapshot.read(key: Str, file: File) -> Snapshot? {
+  (_, day) = key.cut_last('/')
+  Snapshot { key, day: try Day.of(try (try day).to_int()), file }
+}
+
+fn read_album() {
+  stored = await Storage.files(folder) else return
+  @snapshots = stored.reversed().filter_map(((key, file)) => Snapshot.read(key, file))
+}
+
+// Another tab may have changed the album while this one wasn't in front.
+task keep_up_to_date {
+  loop {
+    await read_album()
+    await Window.wait_for(["focus"])
+  }
+}
+
+action take_snapshot() {
+  overlap if running
+
+  key = "{folder}{Clock.now().ms()}/{days.today}"
+  name = "pumpkin-{date_of(days.today).lower_ascii().replace(" ", "-")}.jpg"
+  picture = await easel.flattened().blob("image/jpeg") else panic("the picture has a size")
+  file = File([picture], name, type: "image/jpeg")
+  if await Storage.set_file(key, file) {
+    await read_album()
+  } else if await toasts.show_with_button(
+    "This browser couldn’t keep the snapshot.",
+    "Download it",
+    kind: :error,
+  ) {
+    Files.download(file)
+  }
+}
+
+action delete(key: Text) {
+  overlap if running
+
+  @opened = none
+  if not await Storage.set_file(key, none) {
+    toasts.show("The snapshot couldn’t be deleted.", kind: :error)
+  }
+
+  await read_album()
+}
+
+pub view Album() {
+  <section aria-labelledby="album-heading">
+    <h2 id="album-heading">"Your album"</h2>
+    <div class="album" tabindex="-1">
+      <button class="camera" on.click={take_snapshot()}>
+        <Icon name={icons.camera}/>"Snapshot"
+      </button>
+      for snapshot in @snapshots {
+        <button class="plain snapshot" on.click={@opened = snapshot}>
+          <img file={snapshot.file} alt="Snapshot from {date_of(snapshot.day)}"/>
+        </button>
+      }
+      if @snapshots.is_empty() {
+        <p>"Catch it mid-wobble. Snapshots stay here when you start a new pumpkin."</p>
+      }
+    </div>
+  </section>
+  if @opened is some(snapshot) { <Enlargement snapshot={snapshot}/> }
+}
+
+view Enlargement(snapshot: Snapshot) {
+  <dialog.Dialog class="enlargement" aria-label="Snapshot" on.close={@opened = none}>
+    <img file={snapshot.file} alt="The pumpkin on {date_of(snapshot.day)}"/>
+    <div class="row">
+      <strong>{date_of(snapshot.day)}</strong>
+      <button class="ghost end" on.click={delete(snapshot.key)}>"Delete"</button>
+      <button on.click={Files.download(snapshot.file)}>"Download"</button>
+      <button class="primary" autofocus on.click={@opened = none}>"Close"</button>
+    </div>
+  </dialog.Dialog>
+}

@@ -1,0 +1,47 @@
+import test_tabs { BrowserTab, becomes_true, css, wait }
+import ./tabs { open_page }
+
+with test_tabs
+
+fn holds(tab: BrowserTab, count: Int) -> Bool {
+  becomes_true(3s, () => tab.count(css(".snapshot")) == count)
+}
+
+test "snapshots are listed newest first, and outlast a new pumpkin and a reload" {
+  tab = open_page()
+  tab.click("Snapshot")
+  expect holds(tab, 1)
+  tab.type("Day", "2")
+  wait(1s)
+  tab.click("Snapshot")
+  expect holds(tab, 2)
+  tab.click("Blank")
+  tab.reload()
+  expect holds(tab, 2)
+  expect tab.name_of(css(".snapshot:nth-of-type(2)")) == "Snapshot from November 2"
+  expect tab.name_of(css(".snapshot:nth-of-type(3)")) == "Snapshot from October 31"
+}
+
+test "a snapshot can be opened, downloaded and deleted" {
+  tab = open_page()
+  tab.click("Snapshot")
+  expect holds(tab, 1)
+  tab.click("Snapshot from October 31")
+  tab.click("Download")
+  expect tab.downloads().map(file => file.name) == ["pumpkin-october-31.jpg"]
+  expect tab.downloads()[0].body.be16(0) == 0xffd8
+  tab.click("Delete")
+  expect holds(tab, 0)
+  tab.reload()
+  wait(1s)
+  expect holds(tab, 0)
+}
+
+test "a snapshot that can't be kept is offered as a download" {
+  tab = open_page()
+  tab.set_storage_full(true)
+  tab.click("Snapshot")
+  expect becomes_true(3s, () => tab.is_visible("Download it"))
+  tab.click("Download it")
+  expect tab.downloads().size == 1 and holds(tab, 0)
+}
