@@ -4,6 +4,10 @@
 
 :root {
   --background: light-dark(#fff8ee, #100d1a);
+  --secondary: light-dark(#f1e8da, #272138);
+  --card: light-dark(#fff, #1b1728);
+  --popover: light-dark(#fff, #1b1728);
+  --muted-foreground: light-dark(#5c5468, #aaa2ba);
   --font-heading: "Iowan Old Style", "Palatino Linotype", Palatino, Georgia, serif;
   --radius: 10px;
 }
@@ -21,7 +25,7 @@ h1 { font-size: 1.7rem; font-weight: 500; line-height: 1.08; color: #fff1dc; }
 h1 em { color: #f9a03c; }
 main > header p { margin-top: 8px; color: var(--muted-foreground); }
 
-.porch { display: grid; gap: 14px; min-width: 0; }
+.porch { position: relative; display: grid; gap: 14px; min-width: 0; }
 .panel { display: grid; gap: 18px; align-content: start; min-width: 0; }
 .panel section { display: grid; gap: 8px; }
 
@@ -35,7 +39,7 @@ main > header p { margin-top: 8px; color: var(--muted-foreground); }
 /* With more room, the picture is as large as the window allows, and the controls are beside it. */
 @media (min-width: 900px) {
   main {
-    grid-template-columns: minmax(0, max(480px, (100dvh - 150px) * 840 / 680)) 340px;
+    grid-template-columns: minmax(0, max(480px, (100dvh - 120px) * 840 / 680)) 340px;
     grid-template-rows: auto 1fr;
     justify-content: center;
     gap: 20px 36px;
@@ -43,7 +47,7 @@ main > header p { margin-top: 8px; color: var(--muted-foreground); }
     padding: 24px;
   }
 
-  .porch { grid-area: 1 / 1 / 3; align-content: start; }
+  .porch { position: sticky; top: 24px; grid-area: 1 / 1 / 3; align-self: start; }
   h1 { font-size: 2.1rem; }
   h1 em { display: block; }
 }

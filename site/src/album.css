@@ -1,9 +1,20 @@
-.album { display: grid; grid-template-columns: repeat(3, 1fr); gap: 8px; outline: none; }
-.album p { grid-column: span 2; align-self: center; font-size: 0.8rem; color: var(--muted-foreground); }
+/* It sits in the corner of the picture, so that it's close at hand during a wobble. */
+.camera {
+  position: absolute;
+  top: 10px;
+  left: 10px;
+  border-radius: 99px;
+  background: #100d1ad9;
+  color: #fff1dc;
+}
 
-.camera, .snapshot { aspect-ratio: 840 / 680; height: auto; min-width: 0; border-radius: 8px; }
-.camera { flex-direction: column; gap: 4px; font-size: 0.8rem; }
-.snapshot { padding: 0; overflow: hidden; }
+.camera:hover { background: #322a4a; }
+
+section { outline: none; }
+section p { font-size: 0.9rem; color: var(--muted-foreground); }
+
+.album { display: grid; grid-template-columns: repeat(3, 1fr); gap: 8px; }
+.snapshot { height: auto; min-width: 0; padding: 0; border-radius: 8px; }
 
 img { display: block; width: 100%; aspect-ratio: 840 / 680; border-radius: 8px; }
 

@@ -41,6 +41,7 @@ action take_snapshot() {
   picture = await easel.flattened().blob("image/jpeg") else panic("the picture has a size")
   file = File([picture], name, type: "image/jpeg")
   if await Storage.set_file(key, file) {
+    toasts.show("Added to your album.", kind: :success, duration: 2s)
     await read_album()
   } else if await toasts.show_with_button(
     "This browser couldn’t keep the snapshot.",
@@ -62,20 +63,21 @@ action delete(key: Text) {
   await read_album()
 }
 
+pub view Camera() {
+  <button class="camera" on.click={take_snapshot()}><Icon name={icons.camera}/>"Snapshot"</button>
+}
+
 pub view Album() {
-  <section aria-labelledby="album-heading">
+  <section aria-labelledby="album-heading" tabindex="-1">
     <h2 id="album-heading">"Your album"</h2>
-    <div class="album" tabindex="-1">
-      <button class="camera" on.click={take_snapshot()}>
-        <Icon name={icons.camera}/>"Snapshot"
-      </button>
+    if @snapshots.is_empty() {
+      <p>"Snapshots are kept here. Try to catch it mid-wobble."</p>
+    }
+    <div class="album">
       for snapshot in @snapshots {
         <button class="plain snapshot" on.click={@opened = snapshot}>
           <img file={snapshot.file} alt="Snapshot from {date_of(snapshot.day)}"/>
         </button>
-      }
-      if @snapshots.is_empty() {
-        <p>"Catch it mid-wobble. Snapshots stay here when you start a new pumpkin."</p>
       }
     </div>
   </section>

@@ -18,8 +18,8 @@ test "snapshots are listed newest first, and outlast a new pumpkin and a reload"
   tab.click("Blank")
   tab.reload()
   expect holds(tab, 2)
-  expect tab.name_of(css(".snapshot:nth-of-type(2)")) == "Snapshot from November 2"
-  expect tab.name_of(css(".snapshot:nth-of-type(3)")) == "Snapshot from October 31"
+  expect tab.name_of(css(".snapshot:nth-of-type(1)")) == "Snapshot from November 2"
+  expect tab.name_of(css(".snapshot:nth-of-type(2)")) == "Snapshot from October 31"
 }
 
 test "a snapshot can be opened, downloaded and deleted" {

@@ -1,6 +1,6 @@
 import site
 import widgets/toasts
-import ./album { Album }
+import ./album { Album, Camera }
 import ./portraits { Portraits }
 import ./stage { Stage }
 import ./timeline { Timeline }
@@ -14,7 +14,7 @@ view Page() {
       <h1>"A Pumpkin " <em>"Through November"</em></h1>
       <p>"After Halloween, every face gets a second expression that nobody planned."</p>
     </header>
-    <div class="porch"><Stage/><Timeline/></div>
+    <div class="porch"><Stage/><Camera/><Timeline/></div>
     <div class="panel"><Tools/><Portraits/><Album/></div>
     <toasts.ToastList/>
   </main>
