@@ -33,7 +33,7 @@ task keep_up_to_date {
   }
 }
 
-action take_snapshot() {
+pub action take_snapshot() {
   overlap if running
 
   key = "{folder}{Clock.now().ms()}/{days.today}"

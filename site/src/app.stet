@@ -1,6 +1,7 @@
 import site
 import widgets/toasts
 import ./album { Album, Camera }
+import ./keys
 import ./portraits { Portraits }
 import ./stage { Stage }
 import ./timeline { Timeline }
@@ -9,13 +10,13 @@ import ./tools { Tools }
 const config = site.Config { wasm: ["site/src/pumpkin"] }
 
 view Page() {
-  <main class="dark">
+  <main class="dark" on.keydown={keys.press(event)}>
     <header>
       <h1>"A Pumpkin " <em>"Through November"</em></h1>
       <p>"After Halloween, every face gets a second expression that nobody planned."</p>
     </header>
     <div class="porch"><Stage/><Camera/><Timeline/></div>
-    <div class="panel"><Tools/><Portraits/><Album/></div>
+    <div class="panel"><Tools/><Portraits/><Album/><keys.Help/></div>
     <toasts.ToastList/>
   </main>
 }

@@ -46,3 +46,26 @@ canvas { inset: 0; width: 100%; height: 100%; }
 .mirrored .knife-reach {
   background: repeating-linear-gradient(#ffe9c466 0 6px, #0000 0 12px) center / 2px 100% no-repeat;
 }
+
+.cursor {
+  width: 14px;
+  height: 14px;
+  translate: -50% -50%;
+  border: 2px solid white;
+  border-radius: 50%;
+  box-shadow: 0 0 0 2px #100d1a;
+}
+
+#cursor-keys {
+  bottom: 10px;
+  left: 50%;
+  translate: -50%;
+  width: max-content;
+  max-width: 94%;
+  padding: 4px 12px;
+  border-radius: 99px;
+  background: #100d1ad9;
+  opacity: 0;
+}
+
+.stage:focus-visible :is(#cursor-keys, .knife-reach:is(.carving *)) { opacity: 1; }

@@ -1,16 +1,24 @@
-// The picture, and the pointer's way into it.
+// The picture, and the ways into it for the pointer and the keyboard.
 import browser
-import ./brush { pumpkin_corner, scene_width }
+import ./brush { pumpkin_corner, scene_height, scene_width }
+import ./calendar { date_of }
 import ./days
+import ./face { Spot }
 import ./hand
 import ./performance { Performance, Wish }
 import ./vector { Vector }
 import ./workbench
 
+type Source = pointer(id: Int) | keyboard
+
+const cursor_step = 10.0
+
 var canvas_width = scene_width
 
-// Only one pointer is followed, so that a second finger or a resting palm does no harm.
-var pointer: Int? = none
+// Only one source holds the tool at a time, so that a second finger or a resting palm does no harm.
+var holder: Source? = none
+var cursor = Vector { x: 315.0, y: 180.0 }
+var shows_cursor = false
 
 live wish = Wish {
   cuts: workbench.cuts,
@@ -47,25 +55,47 @@ fn place_of(event: PointerEvent) -> Vector {
   Vector { x: event.x, y: event.y } * (scene_width / event.width) - pumpkin_corner
 }
 
-fn press(event: PointerEvent) {
-  if event.button != 0 or @pointer is not none { return }
-  @pointer = event.id
-  hand.press(place_of(event), event.time_stamp)
+fn press(source: Source, at: Vector, time_ms: F64) {
+  if @holder is not none { return }
+  @holder = source
+  hand.press(at, time_ms)
 }
 
-fn move(event: PointerEvent) {
-  if @pointer == event.id { hand.move(place_of(event)) }
+fn move(source: Source, to: Vector) {
+  if @holder == source { hand.move(to) }
 }
 
-fn release(event: PointerEvent) {
-  if @pointer != event.id { return }
-  @pointer = none
-  hand.release(event.time_stamp)
+fn release(source: Source, time_ms: F64) {
+  if @holder != source { return }
+  @holder = none
+  hand.release(time_ms)
 }
 
 fn interrupt() {
-  @pointer = none
+  @holder = none
   hand.let_go()
+}
+
+// The arrow keys move a cursor, and Space is its button.
+fn press_key(event: KeyEvent) {
+  if event.key == " " {
+    event.prevent_default()
+    @shows_cursor = true
+    if not event.repeat { press(:keyboard, @cursor, event.time_stamp) }
+  } else if step_for(event.key) is some(step) {
+    event.prevent_default()
+    @shows_cursor = true
+    @cursor = Spot.nearest(@cursor + step * cursor_step).place()
+    move(:keyboard, @cursor)
+  }
+}
+
+table step_for(key: Str) -> Vector? {
+  "ArrowLeft"  => Vector { x: -1.0 }
+  "ArrowRight" => Vector { x: 1.0 }
+  "ArrowUp"    => Vector { y: -1.0 }
+  "ArrowDown"  => Vector { y: 1.0 }
+  else         => none
 }
 
 // A button that's let go in another window is never reported.
@@ -82,17 +112,37 @@ pub view Stage() {
     class.carving={hand.tool == :knife}
     class.mirrored={workbench.is_mirrored}
     class.cutting={workbench.is_cutting}
-    role="img"
-    aria-label="A pumpkin on a porch"
+    role="application"
+    tabindex="0"
+    aria-label="The pumpkin on {date_of(days.today)}"
+    aria-describedby="cursor-keys"
     on.mount={await perform(element)}
-    on.pointerdown={press(event)}
-    on.pointermove={move(event)}
-    on.pointerup={release(event)}
-    on.pointercancel={if @pointer == event.id { interrupt() }}
+    on.pointerdown={
+      @shows_cursor = false
+      if event.button == 0 { press(:pointer(event.id), place_of(event), event.time_stamp) }
+    }
+    on.pointermove={move(:pointer(event.id), place_of(event))}
+    on.pointerup={release(:pointer(event.id), event.time_stamp)}
+    on.pointercancel={if @holder == Source.pointer(event.id) { interrupt() }}
+    on.keydown={press_key(event)}
+    on.keyup={if event.key == " " { release(:keyboard, event.time_stamp) }}
+    on.blur={
+      @shows_cursor = false
+      if @holder == Source.keyboard { interrupt() }
+    }
   >
     <canvas id="scenery"></canvas>
     <canvas id="lantern"></canvas>
     <canvas id="glow" width="420" height="340"></canvas>
     <div class="knife-reach"></div>
+    if @shows_cursor {
+      place = @cursor + pumpkin_corner
+      <div
+        class="cursor"
+        style.left="{100.0 * place.x / scene_width}%"
+        style.top="{100.0 * place.y / scene_height}%"
+      ></div>
+    }
+    <p id="cursor-keys">"The arrow keys move the cursor. Hold Space to cut or press."</p>
   </div>
 }
