@@ -2,7 +2,7 @@
 import ./face { Cut }
 import ./form { place_of, sample_under }
 import ./grid { Sample, column_of, row_of, sample_at, sample_count }
-import ./outline { Outline, trace_outlines }
+import ./outline { Outline, Piece, into_pieces, trace_outlines }
 import ./shell { Mask, Shell }
 import ./vector { Vector }
 
@@ -22,8 +22,8 @@ pub fn Carving.new() -> Carving {
   Carving { shell: Shell(), in_silhouette: margins.map(margin => margin > 0.0), margins }
 }
 
-// Makes the cuts, and returns the outlines of whatever falls out.
-pub fn Carving.cut(edit self, cuts: [Cut]) -> List<Outline> {
+// Makes the cuts, and returns whatever falls out.
+pub fn Carving.cut(edit self, cuts: [Cut]) -> List<Piece> {
   var kerf: Mask = List.filled(sample_count, false)
   for cut in cuts {
     (from, to) = (cut.from.place(), cut.to.place())
@@ -37,7 +37,7 @@ pub fn Carving.cut(edit self, cuts: [Cut]) -> List<Outline> {
   }
 
   fallen = @shell.cut(kerf)
-  trace_outlines(fallen, @margins)
+  into_pieces(trace_outlines(fallen, @margins))
 }
 
 // The flesh that can be seen. The shell's rim carries on past the silhouette, to the edge of the

@@ -12,8 +12,15 @@ test "the piece is smaller than the knife's path by half a cut, and the hole is 
   var carving = Carving()
   pieces = carving.cut(box(200, 200, 300, 250))
   expect pieces.size == 1
-  expect pieces[0].area().is_near(94.8 * 44.8, 20.0)
+  expect pieces[0].edge.area().is_near(94.8 * 44.8, 20.0)
   expect carving.outlines()[1].area().is_near(-105.2 * 55.2, 20.0)
+}
+
+test "a piece takes its holes with it" {
+  var carving = Carving()
+  _ = carving.cut(box(230, 230, 270, 270))
+  pieces = carving.cut(box(200, 200, 400, 300) + box(320, 230, 360, 270))
+  expect pieces.map(piece => piece.holes.size) == [0, 2]
 }
 
 test "a loop with a gap in it drops nothing until the gap is cut" {

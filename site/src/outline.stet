@@ -2,7 +2,7 @@
 import ./form { place_of }
 import ./grid { Sample, columns, sample_count }
 import ./shell { Mask }
-import ./vector { Vector }
+import ./vector { Vector, mix }
 
 // A closed loop, which keeps the flesh on its right.
 pub data Outline { points: List<Vector> }
@@ -20,6 +20,32 @@ pub fn Outline.middle(self) -> Vector {
   var sum = Vector {}
   for point in @points { sum += point }
   sum / F64(@points.size)
+}
+
+fn Outline.surrounds(self, place: Vector) -> Bool {
+  var is_inside = false
+  for i, from in @points {
+    to = @points[(i + 1) % @points.size]
+    crosses_row = (from.y < place.y) != (to.y < place.y)
+    if crosses_row and place.x < mix(from.x, to.x, (place.y - from.y) / (to.y - from.y)) { is_inside = not is_inside }
+  }
+
+  is_inside
+}
+
+// One lump of flesh.
+pub data Piece { edge: Outline, holes: List<Outline> = [] }
+
+// Gives each hole to the smallest piece that surrounds it.
+pub fn into_pieces(outlines: [Outline]) -> List<Piece> {
+  var pieces = outlines.filter(it => not it.is_hole()).sorted_by(it => it.area()).map(edge => Piece { edge })
+  for hole in outlines {
+    if not hole.is_hole() { continue }
+    owner = pieces.find_where(piece => piece.edge.surrounds(hole.points[0])) else panic("a hole is always in a piece")
+    pieces[owner].holes.push(hole)
+  }
+
+  pieces
 }
 
 // The steps to a sample's neighbors, clockwise from the one above it.

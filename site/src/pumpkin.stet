@@ -5,7 +5,7 @@ import ./face { Cut }
 import ./flesh { Flesh }
 import ./look { Look }
 import ./month { Month }
-import ./outline { Outline }
+import ./outline { Piece }
 import ./rind { Grain }
 import ./skin { Skin }
 import ./wobble { Flick, Prod }
@@ -25,8 +25,8 @@ export fn Pumpkin.start_over(edit self) {
   @aging = none
 }
 
-// Makes the cuts, and returns the outlines of whatever falls out. The month starts again.
-export fn Pumpkin.carve(edit self, cuts: [Cut]) -> List<Outline> {
+// Makes the cuts, and returns whatever falls out. The month starts again.
+export fn Pumpkin.carve(edit self, cuts: [Cut]) -> List<Piece> {
   @aging = none
   @carving.cut(cuts)
 }

@@ -2,7 +2,7 @@
 import browser
 import ./brush { Pen, path_of, pumpkin_corner }
 import ./form
-import ./outline { Outline }
+import ./outline { Piece }
 import ./vector { Vector }
 
 // In pixels a second, each second.
@@ -13,8 +13,8 @@ const seconds_to_fall = 1.3
 
 pub type Scrap { path: Path2D, middle: Vector, seconds: F64 = 0.0 }
 
-pub fn Scrap.new(outline: Outline) -> Scrap {
-  Scrap { path: path_of([outline]), middle: outline.middle() }
+pub fn Scrap.new(piece: Piece) -> Scrap {
+  Scrap { path: path_of([piece.edge] + piece.holes), middle: piece.edge.middle() }
 }
 
 pub fn let_fall(edit scraps: List<Scrap>, seconds: F64) {
