@@ -2,7 +2,8 @@
 .camera {
   position: absolute;
   top: 10px;
-  left: 10px;
+  right: 10px;
+  border: 1px solid #ffffff30;
   border-radius: 99px;
   background: #100d1ad9;
   color: #fff1dc;

@@ -40,9 +40,9 @@ pub fn paint_lantern(pen: Pen, look: Look, rind: Pen) {
   pen.restore()
 
   pen.line_join = :round
-  pen.line_width = mix(1.6, 2.6, look.age)
+  pen.line_width = mix(1.4, 2.6, look.age)
   pen.stroke_style =
-    rgb(255.0, 179.0, 71.0).toward(rgb(44.0, 20.0, 8.0), ramp(look.age, 0.0, 0.7)).css()
+    rgb(122.0, 36.0, 4.0).toward(rgb(44.0, 20.0, 8.0), ramp(look.age, 0.0, 0.7)).css()
   pen.stroke(holes)
   paint_stem(pen, look)
   pen.restore()
@@ -100,8 +100,8 @@ fn paint_candle(pen: Pen) {
 }
 
 fn paint_walls(pen: Pen, flesh: Path2D, age: F64) {
-  outer = rgb(214.0, 98.0, 12.0).toward(rgb(84.0, 34.0, 10.0), age)
-  inner = rgb(255.0, 164.0, 36.0).toward(rgb(236.0, 122.0, 22.0), age)
+  outer = rgb(255.0, 204.0, 96.0).toward(rgb(120.0, 52.0, 14.0), age)
+  inner = rgb(238.0, 128.0, 18.0).toward(rgb(236.0, 122.0, 22.0), age)
   for layer in reverse 0..=wall_layers {
     depth = F64(layer) / F64(wall_layers)
     scale = mix(1.0, mix(0.935, 0.975, age), depth)

@@ -27,7 +27,9 @@ fn Outline.surrounds(self, place: Vector) -> Bool {
   for i, from in @points {
     to = @points[(i + 1) % @points.size]
     crosses_row = (from.y < place.y) != (to.y < place.y)
-    if crosses_row and place.x < mix(from.x, to.x, (place.y - from.y) / (to.y - from.y)) { is_inside = not is_inside }
+    if crosses_row and place.x < mix(from.x, to.x, (place.y - from.y) / (to.y - from.y)) {
+      is_inside = not is_inside
+    }
   }
 
   is_inside
@@ -38,10 +40,12 @@ pub data Piece { edge: Outline, holes: List<Outline> = [] }
 
 // Gives each hole to the smallest piece that surrounds it.
 pub fn into_pieces(outlines: [Outline]) -> List<Piece> {
-  var pieces = outlines.filter(it => not it.is_hole()).sorted_by(it => it.area()).map(edge => Piece { edge })
+  var pieces =
+    outlines.filter(it => not it.is_hole()).sorted_by(it => it.area()).map(edge => Piece { edge })
   for hole in outlines {
     if not hole.is_hole() { continue }
-    owner = pieces.find_where(piece => piece.edge.surrounds(hole.points[0])) else panic("a hole is always in a piece")
+    owner = pieces.find_where(piece => piece.edge.surrounds(hole.points[0]))
+      else panic("a hole is always in a piece")
     pieces[owner].holes.push(hole)
   }
 

@@ -30,9 +30,9 @@ pub fn Scrap.paint(self, pen: Pen, rind: Pen) {
     + Vector { x: outward * 150.0, y: gravity / 2.0 * @seconds - 70.0 } * @seconds
 
   // The flesh is drawn first, as a few copies that stand out behind the rind.
-  for depth in reverse 0..5 {
+  for depth in reverse 0..8 {
     pen.save()
-    pen.translate(place.x, place.y - F64(depth) * min(@seconds * 14.0, 3.5))
+    pen.translate(place.x, place.y - F64(depth) * min(@seconds * 8.0, 2.0))
     pen.rotate(outward * 3.0 * @seconds * @seconds)
     pen.scale(1.0 + 0.3 * @seconds, 1.0 - 0.25 * @seconds)
     pen.translate(-@middle.x, -@middle.y)
@@ -40,6 +40,9 @@ pub fn Scrap.paint(self, pen: Pen, rind: Pen) {
       pen.fill_style = "#f5b04a"
       pen.fill(@path)
     } else {
+      pen.stroke_style = "#7a2404"
+      pen.line_width = 2.5
+      pen.stroke(@path)
       pen.clip(@path)
       pen.draw_image(rind.canvas, 0, 0)
     }

@@ -43,6 +43,10 @@ canvas { inset: 0; width: 100%; height: 100%; }
 
 .carving:hover .knife-reach, .cutting .knife-reach { opacity: 1; }
 
+@media (hover: none) {
+  .carving .knife-reach { opacity: 0.7; }
+}
+
 .mirrored .knife-reach {
   background: repeating-linear-gradient(#ffe9c466 0 6px, #0000 0 12px) center / 2px 100% no-repeat;
 }

@@ -8,8 +8,7 @@ import ./vector { Vector }
 import ./workbench
 
 live hint = match hand.tool {
-  :knife =>
-    "Drag to cut. Go all the way round a piece and it falls out. Then slide the days forward."
+  :knife => "Drag inside the oval to cut. Go right round a piece and it falls out. Then slide the days forward."
   :finger if days.today == 0 =>
     "Tap to flick it, or hold to press and drag. It’s firm tonight, so try again in a few weeks."
   :finger => "Tap to flick it, or hold to press and drag. Carve takes you back to Halloween."

@@ -94,11 +94,12 @@ pub fn Wobble.advance(edit self, flesh: Flesh, prod: Prod?, seconds: F64) {
   @body.run(flesh.mesh, flesh.edges, steps, 2.0 / (decay * @steps_a_second))
 }
 
-// A finger presses in, and either puckers the rind toward itself or drags it along. It's a spring and not a
-// steady force, so that however soft the flesh is, it never runs ahead of the finger.
+// A finger presses in, and either puckers the rind toward itself or drags it along. It's a spring
+// and not a steady force, so that however soft the flesh is, it never runs ahead of the finger.
 fn Prod.take_hold_of(self, edit node: Node, grip: F64) {
   drag = @pull.direction() * min(@pull.length(), longest_pull)
-  pucker = Vector { x: @at.x - node.home.x, y: @at.y - node.home.y } * (1.0 - drag.length() / longest_pull)
+  pucker =
+    Vector { x: @at.x - node.home.x, y: @at.y - node.home.y } * (1.0 - drag.length() / longest_pull)
   spring = grip * node.mass * nearness(node.home, @at, fingertip_radius)
   node.tether += spring
   node.load = (drag + pucker + Vector { z: 260.0 }) * spring
