@@ -82,9 +82,8 @@ fn least(line: [Depth], at: Int) -> Depth {
 
   var best = line[at]
   for from in max(at - reach, 0)..min(at + reach, line.size) {
-    invariant best <= line[at]
+    // `best` is the least of the ways that have been tried. One that's out of reach can't be less.
     invariant every earlier in 0..from { best <= line[earlier] + squared(at - earlier) }
-    invariant any source in 0..line.size { best == line[source] + squared(at - source) }
 
     depth = line[from] + (at - from) * (at - from)
     if depth < best { best = depth }

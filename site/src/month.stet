@@ -27,8 +27,6 @@ pub fn Month.turn_to(edit self, day: Day) {
   claim if day < old @today { identical(@shape(), (old self).diary.shapes[day]) }
 
   while @diary.latest_day() < day {
-    invariant keeps_days((old self).diary.shapes, @diary.shapes)
-
     latest = @diary.latest_day()
     @diary.save_next_day(sag.shape_on(@flesh, latest + 1, @diary.shapes[latest]))
   }

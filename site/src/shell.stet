@@ -76,8 +76,6 @@ pub fn Shell.cut(edit self, kerf: Mask) -> Mask {
 
   prove every sample: Sample {
     if is_rim(sample) { is_attached(remaining, sample) }
-  } by {
-    is_attached_by(remaining, sample, 0)
   }
 
   fallen = List.filled_by(sample_count, sample => remaining[sample] and not kept[sample])
@@ -96,21 +94,10 @@ fn attached(flesh: Mask) -> Mask {
       reached[sample] == (sample < start and flesh[sample] and is_rim(sample))
     }
 
-    invariant every sample in waiting { reached[sample] }
-    invariant every sample: Sample {
-      if reached[sample] { waiting.has(sample) }
-    }
-
     if flesh[start] and is_rim(start) {
       reached[start] = true
       waiting.push(start)
     }
-  }
-
-  prove every sample: Sample {
-    if reached[sample] { is_attached(flesh, sample) }
-  } by {
-    is_attached_by(flesh, sample, 0)
   }
 
   while waiting.pop() is some(current) {

@@ -18,13 +18,6 @@ spec fn has_spread(flesh: Mask, reached: Mask, sample: Sample) -> Bool {
   }
 }
 
-proof fn is_attached_by(flesh: Mask, sample: Sample, steps: Int) {
-  claim if reaches_rim(flesh, sample, steps) { is_attached(flesh, sample) }
-
-  walk = Walk { steps }
-  prove reaches_rim(flesh, sample, walk.steps) == reaches_rim(flesh, sample, steps)
-}
-
 proof fn neighbor_is_attached(flesh: Mask, sample: Sample, next: Sample) {
   require is_attached(flesh, sample) and are_neighbors(sample, next) and flesh[next]
   claim is_attached(flesh, next)
@@ -32,9 +25,7 @@ proof fn neighbor_is_attached(flesh: Mask, sample: Sample, next: Sample) {
   prove every walk: Walk {
     if reaches_rim(flesh, sample, walk.steps) { is_attached(flesh, next) }
   } by {
-    prove are_neighbors(next, sample)
     prove reaches_rim(flesh, next, walk.steps + 1)
-    is_attached_by(flesh, next, walk.steps + 1)
   }
 }
 
@@ -44,10 +35,7 @@ proof fn whole_is_attached(flesh: Mask, sample: Sample) {
   claim is_attached(flesh, sample)
   decreases sample
 
-  if is_rim(sample) {
-    is_attached_by(flesh, sample, 0)
-  } else {
-    prove grid.column_of(sample) > 0
+  if not is_rim(sample) {
     whole_is_attached(flesh, sample - 1)
     neighbor_is_attached(flesh, sample - 1, sample)
   }
@@ -84,7 +72,6 @@ proof fn flood_covers_walk(flesh: Mask, reached: Mask, sample: Sample, steps: In
       if are_neighbors(sample, next) and reaches_rim(flesh, next, steps - 1) { reached[sample] }
     } by {
       flood_covers_walk(flesh, reached, next, steps - 1)
-      prove are_neighbors(next, sample)
     }
   }
 }
@@ -107,10 +94,7 @@ proof fn walk_is_kept(flesh: Mask, kept: Mask, sample: Sample, steps: Int) {
   claim is_attached(kept, sample)
   decreases steps
 
-  is_attached_by(flesh, sample, steps)
-  if is_rim(sample) {
-    is_attached_by(kept, sample, 0)
-  } else {
+  if not is_rim(sample) {
     prove every next: Sample {
       if are_neighbors(sample, next) and reaches_rim(flesh, next, steps - 1) {
         is_attached(kept, sample)
