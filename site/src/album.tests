@@ -1,10 +1,10 @@
-import test_tabs { BrowserTab, becomes_true, css, wait }
-import ./tabs { open_page }
+import test_tabs { BrowserTab, css, wait }
+import ./tabs { once_encoded, open_page }
 
 with test_tabs
 
 fn holds(tab: BrowserTab, count: Int) -> Bool {
-  becomes_true(3s, () => tab.count(css(".snapshot")) == count)
+  once_encoded(() => tab.count(css(".snapshot")) == count)
 }
 
 test "snapshots are listed newest first, and outlast a new pumpkin and a reload" {
@@ -41,7 +41,7 @@ test "a snapshot that can't be kept is offered as a download" {
   tab = open_page()
   tab.set_storage_full(true)
   tab.click("Snapshot")
-  expect becomes_true(3s, () => tab.is_visible("Download it"))
+  expect once_encoded(() => tab.is_visible("Download it"))
   tab.click("Download it")
   expect tab.downloads().size == 1 and holds(tab, 0)
 }

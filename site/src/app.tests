@@ -1,5 +1,5 @@
 import test_tabs { css, wait }
-import ./tabs { is_open, open_page }
+import ./tabs { is_open, once_encoded, open_page }
 
 with test_tabs
 
@@ -54,7 +54,8 @@ test "the shortcuts play the days and take a snapshot, and Undo is ignored after
   tab.press("ctrl+z")
   tab.press("s")
   wait(1s)
-  expect tab.value("Day") == "2" and tab.is_visible("Snapshot from November 2")
+  expect tab.value("Day") == "2"
+  expect once_encoded(() => tab.is_visible("Snapshot from November 2"))
   expect is_open(tab, 370, 350)
 }
 

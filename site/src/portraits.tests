@@ -1,6 +1,6 @@
 import test_tabs { BrowserTab, TestColor, css }
 import ./brush { pumpkin_corner, scene_width }
-import ./tabs { drag, open_on_day, open_page, settle }
+import ./tabs { drag, once_encoded, open_on_day, open_page, settle }
 
 with test_tabs
 
@@ -42,7 +42,7 @@ test "the strip is a PNG with room for each portrait so far" {
   tab.click("Go to November 14")
   settle()
   tab.click("Save strip")
-  expect test_tabs.becomes_true(5s, () => tab.downloads().size == 1)
+  expect once_encoded(() => tab.downloads().size == 1)
   strip = tab.downloads()[0]
   expect strip.name == "pumpkin-through-november.png" and strip.body[1..4] == "PNG"
   expect strip.body.be32(16) == 3 * 525 + 4 * 24

@@ -60,3 +60,14 @@ pub fn open_on_day(day: Int) -> BrowserTab {
   settle()
   tab
 }
+
+// The browser encodes a picture in real time, which the test's clock doesn't wait for. `becomes_true`
+// would skip straight to its deadline, so this asks again and again.
+pub fn once_encoded(condition: fn() -> Bool) -> Bool {
+  for _ in 0..5000 {
+    if condition() { return true }
+    wait(1ms)
+  }
+
+  false
+}
