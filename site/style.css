@@ -36,6 +36,9 @@ main > header p { margin-top: 8px; color: var(--muted-foreground); }
   color: var(--muted-foreground);
 }
 
+/* At the bottom, a toast would cover the buttons of an opened snapshot. */
+.toasts { --toasts-inset: 1rem 1rem auto auto; }
+
 /* With more room, the picture is as large as the window allows, and the controls are beside it. */
 @media (min-width: 900px) {
   main {

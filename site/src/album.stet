@@ -7,7 +7,8 @@ import ./calendar { Day, date_of }
 import ./days
 import ./easel
 
-// A snapshot is stored as "album/TIME/DAY", so that the keys sort by when they were taken.
+// A snapshot is stored as "album/TIME-RANDOM/DAY", so that the keys sort by when they were taken,
+// and two that are taken at once don't replace each other.
 const folder = "album/"
 
 data Snapshot { key key: Text, day: Day, file: File }
@@ -36,7 +37,7 @@ task keep_up_to_date {
 pub action take_snapshot() {
   overlap if running
 
-  key = "{folder}{Clock.now().ms()}/{days.today}"
+  key = "{folder}{Clock.now().ms()}-{Random.below(1_000_000)}/{days.today}"
   name = "pumpkin-{date_of(days.today).lower_ascii().replace(" ", "-")}.jpg"
   picture = await easel.flattened().blob("image/jpeg") else panic("the picture has a size")
   file = File([picture], name, type: "image/jpeg")

@@ -45,3 +45,26 @@ test "a snapshot that can't be kept is offered as a download" {
   tab.click("Download it")
   expect tab.downloads().size == 1 and holds(tab, 0)
 }
+
+fn download_new_snapshot(tab: BrowserTab) -> List<u8> {
+  count = tab.downloads().size
+  tab.click("Snapshot")
+  expect holds(tab, count + 1)
+  tab.click(css(".snapshot:first-of-type"))
+  tab.click("Download")
+  tab.click("Close")
+  tab.downloads()[count].body
+}
+
+// A blank pumpkin has no glow, so only the pumpkin itself can make the difference.
+test "a snapshot catches the pumpkin in the middle of a shudder" {
+  tab = open_page()
+  tab.click("Blank")
+  tab.click("Prod")
+  wait(1s)
+  at_rest = download_new_snapshot(tab)
+  expect download_new_snapshot(tab) == at_rest
+  tab.click("Give it a flick")
+  wait(100ms)
+  expect download_new_snapshot(tab) != at_rest
+}

@@ -67,3 +67,20 @@ test "a stroke ends if the day changes in the middle of it" {
   tab.click("Carve")
   expect tab.is_enabled("Undo")
 }
+
+// The first place on the right, at the height of the eyes, that the pumpkin doesn't cover.
+fn right_edge(tab: BrowserTab) -> Int {
+  var x = 560
+  while tabs.color(tab, x, 250).a == 255 { x += 2 }
+  x
+}
+
+test "a tap on the left cheek swings the whole pumpkin to the right" {
+  set_time_limit(120s)
+  tab = open_on_day(20)
+  at_rest = right_edge(tab)
+  hold(tab, [(150, 330)])
+  tab.pointer_up()
+  wait(100ms)
+  expect right_edge(tab) >= at_rest + 4
+}
