@@ -61,8 +61,8 @@ pub fn open_on_day(day: Int) -> BrowserTab {
   tab
 }
 
-// The browser encodes a picture in real time, which the test's clock doesn't wait for. `becomes_true`
-// would skip straight to its deadline, so this asks again and again.
+// The browser encodes a picture in real time, which the test's clock doesn't wait for.
+// `becomes_true` would skip straight to its deadline, so this asks again and again.
 pub fn once_encoded(condition: fn() -> Bool) -> Bool {
   for _ in 0..5000 {
     if condition() { return true }
