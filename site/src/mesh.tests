@@ -1,13 +1,5 @@
-import ./carving { Carving }
-import ./face { Cut }
-import ./helpers { path }
+import ./helpers { carved, path }
 import ./stencils { Stencil }
-
-fn carved(cuts: [Cut]) -> Carving {
-  var carving = Carving()
-  _ = carving.cut(cuts)
-  carving
-}
 
 fn shared_nodes(mesh: Mesh, a: Vector, b: Vector) -> Int {
   mesh.pin(a).nodes.count(node => mesh.pin(b).nodes.has(node))

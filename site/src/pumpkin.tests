@@ -1,6 +1,9 @@
 import ./face { Spot, through }
 import ./form
+import ./helpers { box, carved, path }
+import ./sag
 import ./vector { Vector }
+import ./warp
 
 type Across = Int where 0 <= it <= form.width
 type Down = Int where 0 <= it <= form.height
@@ -16,4 +19,119 @@ test "any scribble can be carved, aged and flicked" (points: List<(Across, Down)
   for node, place in month.shape() {
     expect (place - month.flesh.mesh.fresh[node]).length() < 60.0
   }
+}
+
+const eye = box(180, 190, 260, 250)
+const mouth = box(170, 360, 460, 395)
+const cheek = Vector { x: 150.0, y: 330.0 }
+
+// How a face should look on a day. It's worked out from the cuts alone, and nothing is kept.
+fn plain_look(grains: [Grain], cuts: [Cut], day: Day) -> Look {
+  if day == 0 { return Look.fresh(carved(cuts)) }
+  flesh = Flesh(carved(cuts))
+  var shape = flesh.mesh.fresh
+  for next in 1..=day { shape = sag.shape_on(flesh, next, shape) }
+  rind = skin.skin_on(day, grains, flesh.depths, skin.puckers(flesh.depths))
+  Look.of(flesh, shape, rind, F64(day) / 30.0)
+}
+
+// This keeps a failure from printing two million bytes of pixels.
+fn are_alike(a: Look, b: Look) -> Bool { a == b }
+
+test "a hole that's cut after going back is there on the later days" {
+  var pumpkin = Pumpkin()
+  _ = pumpkin.carve(eye)
+  expect pumpkin.show(3.0).holes.size == 1
+  _ = pumpkin.show(0.0)
+  _ = pumpkin.carve(mouth)
+  expect pumpkin.show(2.0).holes.size == 2
+  expect are_alike(pumpkin.show(4.0), plain_look(pumpkin.grains, eye + mouth, 4))
+}
+
+test "a new pumpkin has none of the old one's days" {
+  var pumpkin = Pumpkin()
+  _ = pumpkin.carve(eye)
+  _ = pumpkin.show(2.0)
+  pumpkin.start_over()
+  expect are_alike(pumpkin.show(2.0), plain_look(pumpkin.grains, [], 2))
+}
+
+// The mean red of the rind just above the eye, wherever that has sagged to.
+fn red_above_eye(look: Look) -> Int {
+  pixels = look.pixels else panic("it has aged")
+  var reds = List<Int>()
+  for i, carved_at in Look.fresh(carved(eye)).holes[0].points {
+    if carved_at.y > 188.0 { continue }
+    Spot { x, y } = Spot.nearest(look.holes[0].points[i] - Vector { y: 4.0 })
+    reds.push(pixels[4 * ((y + warp.margin / 2) * warp.width + x + warp.margin)])
+  }
+
+  reds.sum() / reds.size
+}
+
+test "the rind that's shown browns beside a cut, and is fresher again on going back" {
+  var pumpkin = Pumpkin()
+  _ = pumpkin.carve(eye)
+  early = red_above_eye(pumpkin.show(1.0))
+  expect early > 200
+  expect red_above_eye(pumpkin.show(25.0)) < early * 7 / 10
+  expect red_above_eye(pumpkin.show(1.0)) == early
+}
+
+test "a portrait is what was shown on its own day, whatever the pumpkin is doing by then" {
+  set_time_limit(120s)
+  var pumpkin = Pumpkin()
+  _ = pumpkin.carve(eye + mouth)
+  seen = calendar.portrait_days.map(day => pumpkin.show(F64(day)))
+  _ = pumpkin.show(9.5)
+  expect pumpkin.advance(Prod { at: cheek }, 0.05)
+  for i, day in calendar.portrait_days { expect are_alike(pumpkin.portrait(day), seen[i]) }
+}
+
+test "between two days, the shape that's shown is between theirs" {
+  var pumpkin = Pumpkin()
+  (first, second) = (pumpkin.show(1.0).stem_foot.y, pumpkin.show(2.0).stem_foot.y)
+  expect second > first + 1.0
+  expect pumpkin.show(1.25).stem_foot.y.is_near(0.75 * first + 0.25 * second, 1e-9)
+}
+
+// With few cuts and few days, the steps often come back to the same ones.
+type Mark = eye | mouth | slit
+type EarlyDay = Int where 0 <= it <= 3
+type Step = carve(Mark) | start_over | show(EarlyDay) | pass(EarlyDay) | flick | prod
+type Steps = List<Step> where it.size <= 8
+
+table cuts_of(mark: Mark) -> List<Cut> {
+  :eye   => eye
+  :mouth => mouth
+  :slit  => path([(220, 220), (300, 380)])
+}
+
+test "once it's at rest, its look depends only on the cuts and the day" (
+  steps: Steps,
+  day: EarlyDay,
+) {
+  set_time_limit(120s)
+  var pumpkin = Pumpkin(), cuts = List<Cut>()
+  for step in steps {
+    match step {
+      :carve(mark) => {
+        _ = pumpkin.carve(cuts_of(mark))
+        cuts.extend(cuts_of(mark))
+      }
+      :start_over => {
+        pumpkin.start_over()
+        cuts.clear()
+      }
+      :show(other) => _ = pumpkin.show(F64(other))
+      :pass(other) => _ = pumpkin.show(F64(other) + 0.5)
+      :flick => pumpkin.flick(Flick { at: cheek, direction: Vector { x: 1.0 } })
+      :prod => _ = pumpkin.advance(Prod { at: cheek }, 0.02)
+    }
+  }
+
+  expect not pumpkin.advance(none, 10.0)
+  expected = plain_look(pumpkin.grains, cuts, day)
+  expect are_alike(pumpkin.show(F64(day)), expected)
+  expect are_alike(pumpkin.portrait(day), expected)
 }
