@@ -24,6 +24,13 @@ const shrinkage = 0.06
 const curvature = 0.05
 
 pub fn shape_on(flesh: Flesh, day: Day, yesterday: Shape) -> Shape {
+  var body = body_on(flesh, day, yesterday)
+  body.run(flesh.mesh, flesh.edges, steps_in_a_day, drag)
+  body.shape
+}
+
+// The flesh as the day begins: in yesterday's shape, but with today's softness and loads.
+fn body_on(flesh: Flesh, day: Day, yesterday: Shape) -> Body {
   age = F64(day) / F64(last_day)
   softness = flesh.softness_on(day)
   var nodes = flesh.mesh.fresh.map(place => Node { home: slumped(place, age) })
@@ -42,9 +49,7 @@ pub fn shape_on(flesh: Flesh, day: Day, yesterday: Shape) -> Shape {
     for node in patch.nodes { nodes[node].join(panel, tether, load) }
   }
 
-  var body = Body.at_rest(panels, nodes, yesterday, least_gap: 0.3)
-  body.run(flesh.mesh, flesh.edges, steps_in_a_day, drag)
-  body.shape
+  Body.at_rest(panels, nodes, yesterday, least_gap: 0.3)
 }
 
 // Where a place would be if there were no face. `age` runs from 0 to 1 over the month.

@@ -1,14 +1,11 @@
-import ./carving { Carving }
 import ./face { Cut }
-import ./helpers { box, path }
+import ./helpers { box, carved, patches_above_slit, path, slit_flesh }
 import ./stencils { Stencil }
 
 data Aged { flesh: Flesh, shape: Shape }
 
 fn aged(cuts: [Cut], until: Day) -> Aged {
-  var carving = Carving()
-  _ = carving.cut(cuts)
-  flesh = Flesh(carving)
+  flesh = Flesh(carved(cuts))
   var shape = flesh.mesh.fresh
   for day in 1..=until { shape = shape_on(flesh, day, shape) }
   Aged { flesh, shape }
@@ -106,4 +103,19 @@ test "a pumpkin that has been slashed to ribbons stays in one piece, on the porc
     List.filled_by(24, i => path([(80 + 20 * i, 130), (90 + 19 * i, 400)])).flat_map(it => it)
   pumpkin = aged(slashes + path([(100, 250), (530, 260)]), last_day)
   expect pumpkin.shape.all(node => -70.0 < node.x < 700.0 and 0.0 < node.y < 560.0)
+}
+
+test "the flesh that sags is weakest beside a cut, and shrinks and sinks the most there" {
+  flesh = slit_flesh()
+  body = body_on(flesh, 10, flesh.mesh.fresh)
+  panels = patches_above_slit(flesh).map(patch => body.panels[patch])
+
+  // These are worked out by hand, from softnesses of 0.242, 0.096 and 0.06.
+  for i, (stiffness, width) in [(0.533, 14.782), (0.779, 14.914), (0.856, 14.946)] {
+    expect panels[i].stiffness.is_near(stiffness, 0.002)
+    expect (panels[i].corners[1].x - panels[i].corners[0].x).is_near(width, 0.002)
+  }
+
+  inward = panels.map(panel => body.nodes[panel.nodes[0]].load.z)
+  expect inward[0] > 2.0 * inward[1] and inward[1] > inward[2] > 0.0
 }
