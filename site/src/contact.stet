@@ -6,6 +6,9 @@ import ./vector { Vector }
 // Edges that are further apart than this can't meet before we next look.
 pub const sight = 9.0
 
+// Edges that have just met are never further through each other than this.
+const deepest_overlap = 2.0
+
 // A short, straight stretch of a hole's edge, with the flesh on its right.
 pub data Edge { from: Pin, to: Pin }
 
@@ -44,7 +47,7 @@ pub fn find_contacts(edges: [Edge], fresh: [Vector], shape: [Vector]) -> List<Co
       }
 
       distance = tip.from.distance_to_segment(other.from, other.to)
-      if distance < least_distance and could_meet(edges, fresh, tip.edge, other.edge) {
+      if distance < least_distance and could_meet(edges, fresh, tip, other) {
         (nearest, least_distance) = (other, distance)
       }
     }
@@ -58,11 +61,13 @@ pub fn find_contacts(edges: [Edge], fresh: [Vector], shape: [Vector]) -> List<Co
 }
 
 // The two sides of a thin tooth are close, and point opposite ways, but there's flesh between them.
-// They mustn't be taken for lips that have passed through each other.
-fn could_meet(edges: [Edge], fresh: [Vector], tip: Int, edge: Int) -> Bool {
-  other = segment_of(edges, edge, fresh)
-  offset = edges[tip].from.place_in(fresh) - other.from
-  offset.along(other.outward) > 1.0 or offset.length() > 3.0 * sight
+// They mustn't be taken for lips that have passed through each other. Nor must the far sides of two
+// thin ribbons, which may have started a long way apart and slid alongside each other since.
+fn could_meet(edges: [Edge], fresh: [Vector], tip: Segment, other: Segment) -> Bool {
+  as_carved = segment_of(edges, other.edge, fresh)
+  offset = edges[tip.edge].from.place_in(fresh) - as_carved.from
+  if offset.along(as_carved.outward) > 1.0 { return true }
+  offset.length() > 3.0 * sight and (tip.from - other.from).along(other.outward) > -deepest_overlap
 }
 
 fn contact_between(edges: [Edge], tip: Segment, other: Segment) -> Contact? {

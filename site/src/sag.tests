@@ -1,3 +1,4 @@
+import ./contact { Edge }
 import ./face { Cut }
 import ./helpers { box, carved, patches_above_slit, path, slit_flesh }
 import ./stencils { Stencil }
@@ -118,4 +119,30 @@ test "the flesh that sags is weakest beside a cut, and shrinks and sinks the mos
 
   inward = panels.map(panel => body.nodes[panel.nodes[0]].load.z)
   expect inward[0] > 2.0 * inward[1] and inward[1] > inward[2] > 0.0
+}
+
+// How deep the edges overlap, on average, along the seams where they could meet.
+fn Aged.overlap_depth(self) -> F64 {
+  var length = 0.0
+  for Edge { from, to } in @flesh.edges {
+    length += (to.place_in(@shape) - from.place_in(@shape)).length()
+  }
+
+  F64(@overlap()) / (length / 2.0)
+}
+
+// Upright cuts from rim to rim, which leave ribbons that are `pitch` less 5 pixels wide.
+fn ribbons(pitch: Int) -> List<Cut> {
+  List.filled_by(200 / pitch, i => 90 + pitch * i).flat_map(x => path([(x, 0), (x, form.height)]))
+}
+
+test "thin ribbons that slide past each other aren't pulled through each other" {
+  set_time_limit(120s)
+  expect aged(ribbons(each(8, 10)), last_day).overlap() < 40
+}
+
+test "a stack of thin ribbons that's crushed overlaps by less than a pixel" {
+  set_time_limit(120s)
+  stack = [300, 310, 320, 330, 340].flat_map(y => path([(150, y), (480, y)]))
+  expect aged(stack, last_day).overlap_depth() < 1.0
 }
