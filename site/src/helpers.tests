@@ -1,3 +1,5 @@
+import math { tau }
+import random
 import ./carving { Carving }
 import ./face { Cut, Spot, through }
 import ./flesh { Flesh }
@@ -23,4 +25,25 @@ pub fn slit_flesh() -> Flesh { Flesh(carved(path([(150, 300), (480, 300)]))) }
 // reach.
 pub fn patches_above_slit(flesh: Flesh) -> List<Int> {
   [290.0, 275.0, 200.0].map(y => flesh.mesh.owners[sample_under(Vector { x: 310.0, y })])
+}
+
+// Up to five strokes across the face, which may be slashes, smooth curls or shaky wanderings.
+// Generated points would mostly fall in the corners, where the knife doesn't reach.
+pub fn scribble(seed: u32) -> List<Cut> {
+  var rng = random.new(seed), cuts = List<Cut>()
+  for _ in 0..1 + rng.below(5) {
+    (stride, shake, points) = [(200.0, tau, 6), (18.0, 0.3, 50), (18.0, 1.5, 50)][rng.below(3)]
+    bend = (rng.float() - 0.5) * 0.8
+    var at = Vector { x: 100.0 + rng.float() * 430.0, y: 130.0 + rng.float() * 320.0 }
+    var heading = rng.float() * tau, spots = List<Spot>()
+    for _ in 0..2 + rng.below(points) {
+      spots.push(Spot.nearest(at))
+      heading += bend + (rng.float() - 0.5) * shake
+      at += Vector { x: heading.cos(), y: heading.sin() } * stride
+    }
+
+    cuts.append(through(spots))
+  }
+
+  cuts
 }

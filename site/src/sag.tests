@@ -1,7 +1,11 @@
+import math { tau }
+import ./brush { pumpkin_corner, scene_height }
 import ./contact { Edge }
-import ./face { Cut }
-import ./helpers { box, carved, patches_above_slit, path, slit_flesh }
+import ./face { Cut, Spot, through }
+import ./helpers { box, carved, patches_above_slit, path, scribble, slit_flesh }
 import ./stencils { Stencil }
+import ./warp
+import ./wobble { Flick, Prod, Wobble }
 
 data Aged { flesh: Flesh, shape: Shape }
 
@@ -145,4 +149,69 @@ test "a stack of thin ribbons that's crushed overlaps by less than a pixel" {
   set_time_limit(120s)
   stack = [300, 310, 320, 330, 340].flat_map(y => path([(150, y), (480, y)]))
   expect aged(stack, last_day).overlap_depth() < 1.0
+}
+
+// Whether no flesh has been drawn out like gum, as a piece would be if it fell while still
+// attached.
+fn Aged.holds_together(self) -> Bool {
+  @flesh.mesh.patches.all(patch => {
+    [a, b, c, d] = patch.nodes
+    [(a, b), (a, c), (b, d), (c, d)].all(
+      ((from, to)) => (@shape[from] - @shape[to]).length() < 2.5 * mesh.patch_size
+    )
+  })
+}
+
+// Whether the whole outline is on the warped rind's image, and above the bottom of the picture.
+fn Aged.is_in_picture(self) -> Bool {
+  ([@flesh.silhouette] + @flesh.holes).flat_map(outline => outline.points).all(point => {
+    Vector { x, y, .. } = @place(point.x, point.y)
+    -F64(warp.margin) < x < F64(form.width + warp.margin)
+      and 0.0 < y < scene_height - pumpkin_corner.y
+  })
+}
+
+// A flick, and then a finger that drags the middle of the mouth down as far as it can.
+fn Aged.shaken(self) -> Aged {
+  var wobble = Wobble(@flesh, last_day, @shape)
+  wobble.flick(Flick { at: Vector { x: 30.0, y: 360.0 }, direction: Vector { x: 0.95, y: 0.3 } })
+  finger = Prod { at: Vector { x: 315.0, y: 360.0 }, pull: Vector { y: 200.0 } }
+  for frame in 0..30 {
+    wobble.advance(@flesh, if frame < 10 { none } else { some(finger) }, 1.0 / 60.0)
+  }
+
+  Aged { flesh: @flesh, shape: wobble.shape() }
+}
+
+fn expect_to_last_the_month(cuts: [Cut]) {
+  pumpkin = aged(cuts, last_day)
+  expect pumpkin.holds_together() and pumpkin.is_in_picture()
+
+  // That's two thirds of one patch.
+  expect pumpkin.overlap() < 150
+  shaken = pumpkin.shaken()
+  expect shaken.holds_together() and shaken.is_in_picture()
+  expect shaken.overlap_depth() < 1.5
+}
+
+test "a drawn face lasts the month and a shaking, with its edges at rest on each other" (
+  seed: u32,
+) {
+  set_time_limit(120s)
+  expect_to_last_the_month(scribble(seed))
+}
+
+// Nearly all of the face, cut round but for a hinge a few pixels wide.
+fn flap(hinge_turns: F64) -> List<Cut> {
+  through(List.filled_by(201, i => {
+    angle = tau * (hinge_turns + 0.004 + 0.992 * F64(i) / 200.0)
+    Spot.nearest(form.face_center + Vector { x: 235.0 * angle.cos(), y: 165.0 * angle.sin() })
+  }))
+}
+
+test "so does the heaviest flap, whether it hangs from its side, its bottom or its top" {
+  set_time_limit(120s)
+  cuts = flap(each(0.0, 0.25, 0.75))
+  expect carved(cuts).shell.flesh[form.sample_under(form.face_center)]
+  expect_to_last_the_month(cuts)
 }
