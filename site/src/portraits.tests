@@ -1,6 +1,6 @@
 import test_tabs { BrowserTab, TestColor, css }
 import ./brush { pumpkin_corner, scene_width }
-import ./tabs { drag, once_encoded, open_on_day, open_page, settle }
+import ./tabs { classic_shoulder, drag, once_encoded, open_on_day, open_page, settle }
 
 with test_tabs
 
@@ -25,6 +25,19 @@ test "a portrait is taken as each week is reached, and kept on going back" {
   // As the crown sinks, there's sky where there was rind.
   expect portrait_days.map(day => color_in(tab, day, 200.0, 112.0).r > 120)
     == [true, true, true, false, false]
+}
+
+test "each portrait has its own day's shape, even if the days fly by in the middle of a wobble" {
+  set_time_limit(120s)
+  tab = open_on_day(6)
+  tab.click("Give it a flick")
+  tab.type("Day", "30")
+  settle()
+  for day in portrait_days {
+    (x, y) = classic_shoulder(day)
+    expect color_in(tab, day, F64(x), F64(y - 2)).r < 120
+    expect color_in(tab, day, F64(x), F64(y + 2)).r > 120
+  }
 }
 
 test "cutting again clears the later portraits, and retakes the first" {

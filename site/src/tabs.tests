@@ -1,6 +1,10 @@
 // Helpers for the page tests. Places are in the pumpkin's own pixels.
 import test_tabs { BrowserTab, TestColor, css, open_blank_tab, wait }
 import ./brush { pumpkin_corner, scene_width }
+import ./calendar { Day }
+import ./outline { Outline }
+import ./pumpkin { Pumpkin }
+import ./stencils { Stencil }
 
 pub fn open_page() -> BrowserTab {
   tab = open_blank_tab()
@@ -70,4 +74,19 @@ pub fn once_encoded(condition: fn() -> Bool) -> Bool {
   }
 
   false
+}
+
+// The classic face's silhouette and holes on a day, worked out without the page.
+pub fn classic_outlines(day: Day) -> List<Outline> {
+  var pumpkin = Pumpkin()
+  _ = pumpkin.carve(Stencil.classic.cuts())
+  look = pumpkin.show(F64(day))
+  [look.silhouette] + look.holes
+}
+
+// A point on the top of its left shoulder, which sinks by three pixels a day or more.
+pub fn classic_shoulder(day: Day) -> (Int, Int) {
+  top = classic_outlines(day)[0].points.filter(point => point.y < 270.0)
+  shoulder = top.min_by(point => (point.x - 200.0).abs()) else panic("it has a top")
+  (shoulder.x.round().to_int_clamped(), shoulder.y.round().to_int_clamped())
 }

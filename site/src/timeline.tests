@@ -1,5 +1,7 @@
 import test_tabs { BrowserTab, css, wait }
-import ./tabs { color, is_open, open_page, settle, stripe }
+import ./tabs {
+  classic_outlines, classic_shoulder, color, drag, is_open, open_on_day, open_page, settle, stripe,
+}
 
 with test_tabs
 
@@ -27,6 +29,37 @@ test "going back shows exactly what was seen on that day" {
   tab.type("Day", "12")
   settle()
   expect stripe(tab) == seen
+}
+
+test "the picture has the shape of the day that the slider is on, going forward or back" {
+  set_time_limit(120s)
+  tab = open_page()
+  for day in [20, 21, 15] {
+    tab.type("Day", "{day}")
+    settle()
+    (x, y) = classic_shoulder(day)
+    expect color(tab, x, y - 2).a == 0 and color(tab, x, y + 2).a == 255
+  }
+}
+
+test "late in the month the rind is brown beside an eye, and still orange on the forehead" {
+  set_time_limit(120s)
+  tab = open_on_day(25)
+  eye = classic_outlines(25)[1]
+  peak = eye.points.min_by(point => point.y) else panic("an eye has an edge")
+  (x, y) = (peak.x.to_int_clamped(), peak.y.to_int_clamped())
+  expect color(tab, x, y - 8).a == 255 and color(tab, x, y - 8).r < 160
+  expect color(tab, x, y - 60).r > 190
+}
+
+test "a hole that's cut after going back to Halloween is there in November" {
+  tab = open_on_day(2)
+  expect not is_open(tab, 260, 170)
+  tab.click("Carve")
+  drag(tab, [(235, 135), (235, 195), (285, 195), (285, 135), (235, 135)])
+  tab.type("Day", "2")
+  settle()
+  expect is_open(tab, 260, 170)
 }
 
 test "the days pass until they're paused, or the slider is moved" {

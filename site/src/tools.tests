@@ -1,5 +1,5 @@
-import test_tabs { open_tab, wait }
-import ./tabs { drag, hold, is_open, open_page, settle }
+import test_tabs { BrowserTab, TestColor, open_tab, wait }
+import ./tabs { color, drag, hold, is_open, open_page, settle, stripe }
 
 with test_tabs
 
@@ -56,6 +56,42 @@ test "a stencil that's chosen while another is being cut replaces it" {
   tab.click("Classic")
   settle()
   expect is_open(tab, 315, 285) and not is_open(tab, 370, 340)
+}
+
+// The colors down the chin and the porch, which the howl's mouth falls past.
+fn below_mouth(tab: BrowserTab) -> List<TestColor> {
+  List.filled_by(12, i => color(tab, 330, 450 + 10 * i))
+}
+
+// Stops while its mouth is on the way down.
+fn start_howl(tab: BrowserTab) {
+  tab.click("Howl")
+  wait(1600ms)
+}
+
+test "a piece is seen to fall, but not over a new pumpkin" {
+  tab = open_page()
+  start_howl(tab)
+  falling = below_mouth(tab)
+  settle()
+  expect below_mouth(tab) != falling
+
+  tab.click("Blank")
+  settle()
+  blank = below_mouth(tab)
+  start_howl(tab)
+  tab.click("Blank")
+  wait(100ms)
+  expect below_mouth(tab) == blank
+}
+
+test "Undo doesn't drop the rest of the face's pieces a second time" {
+  tab = open_page()
+  before = stripe(tab)
+  drag(tab, window)
+  tab.click("Undo")
+  wait(100ms)
+  expect stripe(tab) == before
 }
 
 test "the face is still there after a reload" {
