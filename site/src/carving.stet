@@ -1,43 +1,122 @@
 // Applies the knife to the shell, and keeps the exact edges of the cuts for drawing.
 import ./face { Cut }
 import ./form { place_of, sample_under }
-import ./grid { Sample, column_of, row_of, sample_at, sample_count }
+import ./grid { Sample, column_of, is_rim, row_of, sample_at, sample_count }
 import ./outline { Outline, Piece, into_pieces, trace_outlines }
-import ./shell { Mask, Shell }
+import ./shell { Mask, Shell, is_attached }
 import ./vector { Vector }
+
+part proofs/carving
 
 // Half the width of a cut. A cut has to be wider than the diagonal of a grid square, or it could
 // slip between the samples and leave the two sides joined.
 pub const knife_radius = 2.6
+
+pub spec fn is_under_knife(cuts: [Cut], sample: Sample) -> Bool {
+  not is_rim(sample) and any cut in cuts { touches(cut, sample) }
+}
+
+pub spec fn touches(cut: Cut, sample: Sample) -> Bool {
+  place_of(sample).distance_to_segment(cut.from.place(), cut.to.place()) < knife_radius
+}
+
+// The flesh that some cuts would leave in a whole pumpkin, if nothing fell.
+pub spec fn uncut(cuts: [Cut]) -> [Bool] {
+  claim result.size == sample_count
+  claim every sample: Sample { result[sample] == not is_under_knife(cuts, sample) }
+
+  range_list(0, sample_count).map(sample => not is_under_knife(cuts, sample))
+}
 
 pub type Carving {
   pub readonly shell: Shell,
   in_silhouette: Mask,
   // How far each sample is from the nearest edge. It's negative in a cut, and outside the pumpkin.
   margins: List<F64>,
+  // Every cut so far.
+  pub readonly cuts: ProofOnly<List<Cut>> = proof_only([]),
 }
+  // The flesh is exactly what all those cuts leave joined to the rim. So it doesn't matter whether
+  // they were made one at a time, or all at once as they are after Undo or a reload.
+  claim every sample: Sample { @shell.flesh[sample] == is_attached(uncut(@cuts), sample) }
 
 pub fn Carving.new() -> Carving {
+  claim result.cuts.is_empty()
+
   margins = List.filled_by(sample_count, sample => form.silhouette_inset(place_of(sample)))
   Carving { shell: Shell(), in_silhouette: margins.map(margin => margin > 0.0), margins }
 }
 
 // Makes the cuts, and returns whatever falls out.
 pub fn Carving.cut(edit self, cuts: [Cut]) -> List<Piece> {
+  claim @cuts == old @cuts + cuts
+
+  // The pieces are traced round exactly the flesh that has gone, and that the knife didn't take.
+  claim identical(
+    result,
+    into_pieces(trace_outlines(lost((old self).shell.flesh, @shell.flesh, cuts), @margins)),
+  )
+
+  kerf = kerf_of(cuts, edit @margins)
+  spec before = @shell.flesh
+  fallen = @shell.cut(kerf)
+  prove every sample: Sample {
+    @shell.flesh[sample] == is_attached(uncut(@cuts + cuts), sample)
+  } by {
+    shell.cuts_add_up(
+      uncut(@cuts),
+      before,
+      shell.without_kerf(before, kerf),
+      uncut(@cuts + cuts),
+      sample,
+    )
+  }
+
+  @cuts = proof_only(@cuts + cuts)
+  into_pieces(trace_outlines(fallen, @margins))
+}
+
+pub spec fn lost(before: Mask, after: Mask, cuts: [Cut]) -> [Bool] {
+  range_list(0, sample_count)
+    .map(it => before[it] and not after[it] and not is_under_knife(cuts, it))
+}
+
+// The samples that the knife passes over. It also brings the margins up to date.
+fn kerf_of(cuts: [Cut], edit margins: [F64]) -> Mask {
+  claim every sample: Sample {
+    result[sample] == any cut in cuts { touches(cut, sample) }
+  }
+
   var kerf: Mask = List.filled(sample_count, false)
-  for cut in cuts {
+  for done, cut in cuts {
+    invariant every sample: Sample {
+      kerf[sample] == any earlier in cuts[..done] { touches(earlier, sample) }
+    }
+
     (from, to) = (cut.from.place(), cut.to.place())
-    for sample in samples_around(from, to) {
-      clearance = place_of(sample).distance_to_segment(from, to) - knife_radius
-      if clearance < 0.0 { kerf[sample] = true }
+    around = samples_around(from, to)
+    spec before = kerf
+    for seen, sample in around {
+      invariant every other: Sample {
+        kerf[other] == (before[other] or (around[..seen].has(other) and touches(cut, other)))
+      }
+
+      distance = place_of(sample).distance_to_segment(from, to)
+      if distance < knife_radius { kerf[sample] = true }
+      clearance = distance - knife_radius
 
       // A cut ends where it meets the rim.
-      @margins[sample] = min(@margins[sample], max(clearance, -form.face_inset(place_of(sample))))
+      margins[sample] = min(margins[sample], max(clearance, -form.face_inset(place_of(sample))))
+    }
+
+    prove every sample: Sample {
+      if touches(cut, sample) { around.has(sample) }
+    } by {
+      box_covers_cut(cut, sample)
     }
   }
 
-  fallen = @shell.cut(kerf)
-  into_pieces(trace_outlines(fallen, @margins))
+  kerf
 }
 
 // The flesh that can be seen. The shell's rim carries on past the silhouette, to the edge of the
@@ -51,13 +130,35 @@ pub fn Carving.outlines(self) -> List<Outline> { trace_outlines(@solid(), @margi
 
 // The samples in a box round a cut, with room for those on both sides of its edges.
 fn samples_around(from: Vector, to: Vector) -> List<Sample> {
-  room = knife_radius + 2.0 * form.spacing
-  first = sample_under(Vector { x: min(from.x, to.x) - room, y: min(from.y, to.y) - room })
-  last = sample_under(Vector { x: max(from.x, to.x) + room, y: max(from.y, to.y) + room })
+  claim every sample: Sample {
+    if is_in_box(sample, box_around(from, to)) { result.has(sample) }
+  }
+
+  (first, last) = box_around(from, to)
   var samples = List<Sample>()
   for row in row_of(first)..=row_of(last) {
-    for column in column_of(first)..=column_of(last) { samples.push(sample_at(column, row)) }
+    invariant every sample: Sample {
+      if is_in_box(sample, (first, last)) and row_of(sample) < row { samples.has(sample) }
+    }
+
+    for column in column_of(first)..=column_of(last) {
+      invariant every sample: Sample {
+        if is_in_box(sample, (first, last)) and sample < row * grid.columns + column {
+          samples.has(sample)
+        }
+      }
+
+      samples.push(sample_at(column, row))
+    }
   }
 
   samples
+}
+
+// The top left and bottom right samples of that box.
+fn box_around(from: Vector, to: Vector) -> (Sample, Sample) {
+  room = knife_radius + 2.0 * form.spacing
+  first = sample_under(Vector { x: min(from.x, to.x) - room, y: min(from.y, to.y) - room })
+  last = sample_under(Vector { x: max(from.x, to.x) + room, y: max(from.y, to.y) + room })
+  (first, last)
 }

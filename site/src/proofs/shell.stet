@@ -78,8 +78,11 @@ proof fn flood_covers_walk(flesh: Mask, reached: Mask, sample: Sample, steps: In
 
 // A walk to the rim only crosses attached flesh, so it's still there when the rest has fallen.
 proof fn stays_attached(flesh: Mask, kept: Mask, sample: Sample) {
-  require every other: Sample { kept[other] == is_attached(flesh, other) }
-  claim if kept[sample] { is_attached(kept, sample) }
+  require every other: Sample {
+    if is_attached(flesh, other) { kept[other] }
+  }
+
+  claim if is_attached(flesh, sample) { is_attached(kept, sample) }
 
   prove every walk: Walk {
     if reaches_rim(flesh, sample, walk.steps) { is_attached(kept, sample) }
@@ -89,7 +92,10 @@ proof fn stays_attached(flesh: Mask, kept: Mask, sample: Sample) {
 }
 
 proof fn walk_is_kept(flesh: Mask, kept: Mask, sample: Sample, steps: Int) {
-  require every other: Sample { kept[other] == is_attached(flesh, other) }
+  require every other: Sample {
+    if is_attached(flesh, other) { kept[other] }
+  }
+
   require reaches_rim(flesh, sample, steps)
   claim is_attached(kept, sample)
   decreases steps
@@ -104,4 +110,25 @@ proof fn walk_is_kept(flesh: Mask, kept: Mask, sample: Sample, steps: Int) {
       neighbor_is_attached(kept, next, sample)
     }
   }
+}
+
+// Some cuts leave `first`, of which `kept` stays. More cuts leave `left` of that, and would have
+// left `second` if nothing had fallen in between. The same flesh stays either way.
+pub proof fn cuts_add_up(first: Mask, kept: Mask, left: Mask, second: Mask, sample: Sample) {
+  require every other: Sample { kept[other] == is_attached(first, other) }
+  require every other: Sample {
+    if second[other] { first[other] }
+  }
+
+  require every other: Sample { left[other] == (kept[other] and second[other]) }
+  claim is_attached(left, sample) == is_attached(second, sample)
+
+  prove every other: Sample {
+    if is_attached(second, other) { left[other] }
+  } by {
+    stays_attached(second, first, other)
+  }
+
+  stays_attached(second, left, sample)
+  stays_attached(left, second, sample)
 }
