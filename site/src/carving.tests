@@ -1,6 +1,7 @@
 import math { tau }
 import ./face { Spot, through }
-import ./helpers { box, path }
+import ./helpers { box, path, scribble }
+import ./vector { mix }
 
 test "a whole pumpkin has one outline, which leaves a rim all round the face" {
   outlines = Carving().outlines()
@@ -64,6 +65,75 @@ test "cuts leave the same flesh whether they're made one by one or all at once" 
   cuts = box(200, 200, 300, 300) + box(250, 250, 400, 330) + path([(100, 300), (500, 280)])
   var stepwise = Carving(), at_once = Carving()
   for cut in cuts { _ = stepwise.cut([cut]) }
+  _ = at_once.cut(cuts)
+  expect stepwise.outlines() == at_once.outlines()
+}
+
+// Whether a sample is within 2.6 pixels of a cut, in whole numbers, or none if it's exactly that
+// far.
+fn is_near_cut(cut: Cut, sample: Sample) -> Bool? {
+  (x, y) = (3 * column_of(sample) - cut.from.x, 3 * row_of(sample) - cut.from.y)
+  (across, down) = (cut.to.x - cut.from.x, cut.to.y - cut.from.y)
+  (along, span) = (x * across + y * down, across * across + down * down)
+  if along <= 0 { return x * x + y * y <= 6 }
+  if along >= span { return (x - across).pow(2) + (y - down).pow(2) <= 6 }
+  (aside, limit) = (25 * (x * down - y * across).pow(2), 169 * span)
+  if aside == limit { none } else { aside < limit }
+}
+
+test "the knife takes what's within 2.6 pixels of its path" (cut: Cut) {
+  var margins = List.filled(sample_count, 0.0)
+  kerf = kerf_of([cut], edit margins)
+  expect every it in 0..sample_count { is_near_cut(cut, it) != some(not kerf[it]) }
+}
+
+// How many times some outlines wind round each sample. It's 1 in a piece, and 0 in its holes.
+fn windings(outlines: [Outline]) -> List<Int> {
+  var turns = List.filled(sample_count, 0)
+  for outline in outlines {
+    for i, from in outline.points {
+      to = outline.points[(i + 1) % outline.points.size]
+      (upper, lower) = if from.y < to.y { (from, to) } else { (to, from) }
+      for row in (upper.y / 3.0).ceil().to_int_clamped()..(lower.y / 3.0).ceil().to_int_clamped() {
+        x = mix(upper.x, lower.x, (3.0 * F64(row) - upper.y) / (lower.y - upper.y))
+        turns[sample_at((x / 3.0).ceil().to_int_clamped(), row)] += if from.y < to.y {
+          -1
+        } else {
+          1
+        }
+      }
+    }
+  }
+
+  for sample in 1..sample_count { turns[sample] += turns[sample - 1] }
+  turns
+}
+
+test "what's drawn is exactly the flesh that stays, and what tumbles is exactly what fell" (
+  first: u32,
+  second: u32,
+) {
+  var carving = Carving()
+  for cuts in [scribble(first), scribble(second)] {
+    before = carving.shell.flesh
+    var margins = List.filled(sample_count, 0.0)
+    kerf = kerf_of(cuts, edit margins)
+    tumbling = windings(carving.cut(cuts).flat_map(piece => [piece.edge] + piece.holes))
+    drawn = windings(carving.outlines())
+    for it, is_flesh in carving.shell.flesh {
+      is_in_view = form.silhouette_inset(place_of(it)) > 0.0
+      expect drawn[it] == if is_flesh and is_in_view { 1 } else { 0 }
+      expect tumbling[it] == if before[it] and not is_flesh and not kerf[it] { 1 } else { 0 }
+    }
+  }
+}
+
+test "a face that's cut again after Undo or a reload has the same edges, to the last bit" (
+  seed: u32,
+) {
+  cuts = scribble(seed)
+  var stepwise = Carving(), at_once = Carving()
+  for some_cuts in cuts.chunks(16) { _ = stepwise.cut(some_cuts) }
   _ = at_once.cut(cuts)
   expect stepwise.outlines() == at_once.outlines()
 }

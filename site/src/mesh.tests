@@ -1,4 +1,4 @@
-import ./helpers { carved, path }
+import ./helpers { carved, path, scribble }
 import ./stencils { Stencil }
 
 fn shared_nodes(mesh: Mesh, a: Vector, b: Vector) -> Int {
@@ -25,4 +25,16 @@ test "every point of every outline can be pinned, and starts where it was" {
       point => (mesh.pin(point).place_in(mesh.fresh) - point).length() < 1e-9
     )
   }
+}
+
+// A patch that shared no side with the rest would drift away, although its flesh is attached.
+test "the mesh of any drawn face is all in one piece" (seed: u32) {
+  mesh = Mesh(carved(scribble(seed)).solid())
+  var is_held = List.filled(mesh.fresh.size, false), loose = copy mesh.patches
+  for node in loose[0].nodes { is_held[node] = true }
+  while loose.find_where(patch => patch.nodes.count(node => is_held[node]) >= 2) is some(next) {
+    for node in loose.remove(next).nodes { is_held[node] = true }
+  }
+
+  expect loose.size == 0
 }
