@@ -1,8 +1,10 @@
 // All that follows from one carving, and stays the same for the whole month.
-import ./air { Depths }
+import ./air { Depths, is_depth_of }
+import ./body { Panel }
 import ./calendar { Day }
 import ./carving { Carving }
 import ./contact { Edge, edges_of }
+import ./grid { Sample }
 import ./jut { Jut }
 import ./mesh { Mesh, Patch }
 import ./outline { Outline }
@@ -19,6 +21,14 @@ pub type Flesh {
 }
 
 pub fn Flesh.new(carving: Carving) -> Flesh {
+  // The distances are from this carving's air, and it's this carving that bends and is drawn.
+  claim every sample: Sample {
+    is_depth_of(carving.shell.flesh, sample, result.depths[sample])
+  }
+
+  claim identical(result.mesh, Mesh(carving.solid()))
+  claim identical([result.silhouette] + result.holes, carving.outlines())
+
   mesh = Mesh(carving.solid())
   outlines = carving.outlines()
   edges = edges_of(mesh, outlines[1..])
@@ -33,8 +43,23 @@ pub fn Flesh.new(carving: Carving) -> Flesh {
   }
 }
 
+pub spec fn Flesh.mean_softness(self, patch: Patch, day: Day) -> F64 {
+  F64(patch.squares.sum(square => Int(softness(@depths[square], day))))
+    / F64(patch.squares.size * mush)
+}
+
+// Whether there's a panel for each patch, which is as soft as its distance from the air says.
+pub spec fn Flesh.bends_as(self, panels: [Panel], day: Day) -> Bool {
+  panels.size == @mesh.patches.size and every i, patch in @mesh.patches {
+    identical(panels[i], Panel.of(patch, panels[i].corners, @mean_softness(patch, day)))
+  }
+}
+
 // The mean softness of each patch, from 0 to 1.
 pub fn Flesh.softness_on(self, day: Day) -> List<F64> {
+  claim result.size == @mesh.patches.size
+  claim every i, patch in @mesh.patches { identical(result[i], @mean_softness(patch, day)) }
+
   @mesh.patches.map(patch => {
     F64(patch.squares.sum(square => Int(softness(@depths[square], day))))
       / F64(patch.squares.size * mush)

@@ -14,6 +14,10 @@ pub type Month {
   wobble: Wobble? = none,
 }
   claim @today <= @diary.latest_day()
+  // A wobble has today's softness, and comes to rest in today's saved shape.
+  claim if @wobble is some(wobble) {
+    @flesh.bends_as(wobble.body.panels, @today) and identical(wobble.rest, @diary.shapes[@today])
+  }
   // Nothing that's done to the pumpkin alters a day that has been saved.
   claim every method { keeps_days((old self).diary.shapes, @diary.shapes) }
 

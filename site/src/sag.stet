@@ -24,6 +24,8 @@ const shrinkage = 0.06
 const curvature = 0.05
 
 pub fn shape_on(flesh: Flesh, day: Day, yesterday: Shape) -> Shape {
+  claim before Body.run(body) { flesh.bends_as(body.panels, day) }
+
   var body = body_on(flesh, day, yesterday)
   body.run(flesh.mesh, flesh.edges, steps_in_a_day, drag)
   body.shape
@@ -31,6 +33,8 @@ pub fn shape_on(flesh: Flesh, day: Day, yesterday: Shape) -> Shape {
 
 // The flesh as the day begins: in yesterday's shape, but with today's softness and loads.
 fn body_on(flesh: Flesh, day: Day, yesterday: Shape) -> Body {
+  claim flesh.bends_as(result.panels, day)
+
   age = F64(day) / F64(last_day)
   softness = flesh.softness_on(day)
   var nodes = flesh.mesh.fresh.map(place => Node { home: slumped(place, age) })

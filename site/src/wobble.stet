@@ -24,8 +24,8 @@ const flick_speed = 420.0
 const decays_to_rest = 4.5
 
 pub type Wobble {
-  body: Body,
-  rest: Shape,
+  pub readonly body: Body,
+  pub readonly rest: Shape,
   // Each node's tether when there's no finger on it.
   tethers: List<F64>,
   // Rubbery flesh is slower than firm flesh, which we get by taking fewer steps.
@@ -33,8 +33,14 @@ pub type Wobble {
   decay_seconds: F64,
   seconds_untouched: F64 = 0.0,
 }
+  // Nothing that's done to it changes how soft it is, or where it will come to rest.
+  claim every method {
+    identical(@body.panels, (old self).body.panels) and identical(@rest, old @rest)
+  }
 
 pub fn Wobble.new(flesh: Flesh, day: Day, rest: Shape) -> Wobble {
+  claim flesh.bends_as(result.body.panels, day) and identical(result.rest, rest)
+
   softness = flesh.softness_on(day)
   var nodes = rest.map(home => Node { home }), panels = List<Panel>()
   for i, patch in flesh.mesh.patches {
