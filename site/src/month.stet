@@ -14,14 +14,31 @@ pub type Month {
   wobble: Wobble? = none,
 }
   claim @today <= @diary.latest_day()
+  // Each saved day follows from the flesh and the day before, so no prod leaves a mark on it.
+  claim identical(@diary.shapes[0], @flesh.mesh.fresh)
+  claim every day in 1..@diary.shapes.size {
+    identical(@diary.shapes[day], sag.shape_on(@flesh, day, @diary.shapes[day - 1]))
+  }
   // A wobble has today's softness, and comes to rest in today's saved shape.
   claim if @wobble is some(wobble) {
     @flesh.bends_as(wobble.body.panels, @today) and identical(wobble.rest, @diary.shapes[@today])
   }
   // Nothing that's done to the pumpkin alters a day that has been saved.
   claim every method { keeps_days((old self).diary.shapes, @diary.shapes) }
+  claim every method { identical(@flesh, old @flesh) }
+  claim every method except [turn_to] { @today == old @today }
+
+// The same flesh always has the same days, so they can be worked out afresh after a reload.
+pub proof fn days_follow_from_the_flesh(a: Month, b: Month, day: Day) {
+  require identical(a.flesh, b.flesh), day <= a.diary.latest_day(), day <= b.diary.latest_day()
+  claim identical(a.diary.shapes[day], b.diary.shapes[day])
+
+  if day > 0 { days_follow_from_the_flesh(a, b, day - 1) }
+}
 
 pub fn Month.new(take flesh: Flesh) -> Month {
+  claim identical(result.flesh, old flesh) and result.today == 0 and result.is_still()
+
   diary = Diary<Shape>.new(flesh.mesh.fresh)
   Month { flesh, diary }
 }
@@ -29,6 +46,7 @@ pub fn Month.new(take flesh: Flesh) -> Month {
 pub fn Month.turn_to(edit self, day: Day) {
   claim @today == day
   claim if day < old @today { identical(@shape(), (old self).diary.shapes[day]) }
+  claim if day < old @today or old @is_still() { @is_still() }
 
   while @diary.latest_day() < day {
     latest = @diary.latest_day()
