@@ -34,6 +34,8 @@ pub unique type Performance {
   portraits_taken: Int = 0,
   canvas_width: F64 = 0.0,
 }
+  // The pumpkin has had just these cuts, with none left over from an earlier face.
+  claim @pumpkin.cuts() == @carved
 
 pub fn Performance.new() -> Performance {
   pumpkin = Pumpkin()
@@ -43,6 +45,21 @@ pub fn Performance.new() -> Performance {
 
 // Returns whether anything is still moving.
 pub fn Performance.play_frame(edit self, wish: Wish, seconds: F64) -> Bool {
+  claim wish.cuts.starts_with(@carved)
+
+  // It only comes to rest with all of the face cut, and on the day that's wished for.
+  claim if not result {
+    @carved == wish.cuts and @moment == F64(wish.day) and @pumpkin.is_still()
+  }
+
+  // What it leaves on the canvas then is that day's saved look.
+  claim Easel.paint.calls.size == 1
+  claim if not result {
+    any Easel.paint(_, look, scraps) returned _ {
+      @pumpkin.looks_on(wish.day, look) and scraps.is_empty()
+    }
+  }
+
   if wish.canvas_width != @canvas_width {
     @canvas_width = wish.canvas_width
     @easel.resize(@canvas_width)
@@ -64,6 +81,11 @@ pub fn Performance.play_frame(edit self, wish: Wish, seconds: F64) -> Bool {
 }
 
 fn Performance.take_portraits(edit self) {
+  // What's painted in a day's frame is that day's saved look.
+  claim before Easel.paint_portrait(_, _, look) {
+    last portraits.pen_for(day) returned _ and (old self).pumpkin.looks_on(day, look)
+  }
+
   while portrait_days.get(@portraits_taken) is some(day) and F64(day) <= @moment {
     @easel.paint_portrait(portraits.pen_for(day), @pumpkin.portrait(day))
     @portraits_taken += 1
@@ -78,6 +100,14 @@ fn glide(from: F64, to: F64, seconds: F64) -> F64 {
 }
 
 fn Performance.carve(edit self, wish: Wish, seconds: F64) {
+  claim wish.cuts.starts_with(@carved)
+
+  // Any change to the face starts the month again, along with its portraits.
+  claim if wish.cuts != old @carved { @moment == 0.0 and @portraits_taken == 0 }
+
+  // No piece of an old pumpkin goes on falling over a new one.
+  claim if not wish.cuts.starts_with(old @carved) { @scraps.size == Scrap.new.calls.size }
+
   if wish.cuts == @carved { return }
   @moment = 0.0
   @portraits_taken = 0

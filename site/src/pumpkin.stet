@@ -40,12 +40,12 @@ spec fn Pumpkin.saved_shapes(self) -> [Shape] {
 
 spec fn Pumpkin.today(self) -> Day { @aging?.month.today else 0 }
 
-spec fn Pumpkin.is_still(self) -> Bool {
+pub spec fn Pumpkin.is_still(self) -> Bool {
   if @aging is some(aging) { aging.month.is_still() } else { true }
 }
 
 // Whether a look is this face, in the shape that's saved for a day and in that day's rind.
-spec fn Pumpkin.looks_on(self, day: Day, look: Look) -> Bool {
+pub spec fn Pumpkin.looks_on(self, day: Day, look: Look) -> Bool {
   if day == 0 { return identical(look, Look.fresh(@carving)) }
   flesh = Flesh(@carving)
   its_skin = skin.skin_on(day, @grains, flesh.depths, skin.puckers(flesh.depths))
