@@ -84,3 +84,26 @@ test "a tap on the left cheek swings the whole pumpkin to the right" {
   wait(100ms)
   expect right_edge(tab) >= at_rest + 4
 }
+
+test "a quick swipe sends it the way of the swipe, even from the other cheek" {
+  set_time_limit(120s)
+  tab = open_on_day(20)
+  at_rest = right_edge(tab)
+  hold(tab, [(440, 330), (480, 330)])
+  tab.pointer_up()
+  wait(100ms)
+  expect right_edge(tab) >= at_rest + 4
+}
+
+test "a finger that's held drags the flesh after it, and letting go isn't a flick" {
+  set_time_limit(120s)
+  tab = open_on_day(20)
+  at_rest = right_edge(tab)
+  hold(tab, [(at_rest - 20, 250), (at_rest + 40, 250)])
+  wait(1s)
+  held = right_edge(tab)
+  expect held >= at_rest + 8
+  tab.pointer_up()
+  wait(100ms)
+  expect right_edge(tab) < held
+}

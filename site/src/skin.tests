@@ -1,5 +1,5 @@
 import ./carving { Carving }
-import ./helpers { path }
+import ./helpers { carved, path }
 
 // The depths round one level slit, which is cut at a height of 300.
 fn slit_depths() -> Depths {
@@ -25,4 +25,18 @@ test "the rind darkens from the cut inward" {
   expect redness(skin, fresh, 294) < 0.7
   expect 0.75 < redness(skin, fresh, 265) < 0.95
   expect redness(skin, fresh, 180) > 0.95
+}
+
+// The mean difference in red between two skins, over a square whose top left corner is given.
+fn difference(a: Skin, b: Skin, x: Int, y: Int) -> Int {
+  square = List.filled_by(400, i => (y + i / 20) * form.width + x + i % 20)
+  square.sum(at => (Int(a[at] & 255) - Int(b[at] & 255)).abs()) / 400
+}
+
+test "the rind browns and puckers beside a cut, and not past the end of it" {
+  (grains, depths) = (rind.grains(), air.depths(carved(path([(150, 300), (300, 300)])).shell.flesh))
+  skin = skin_on(25, grains, depths, puckers(depths))
+  (fresh, smooth) = (fresh_skin(grains), skin_on(25, grains, depths, List.filled(grains.size, 0.0)))
+  expect difference(skin, fresh, 200, 275) > 50 and difference(skin, fresh, 400, 275) < 20
+  expect difference(skin, smooth, 200, 275) > 10 and difference(skin, smooth, 400, 275) == 0
 }

@@ -53,6 +53,7 @@ test "late in the month the rind is brown beside an eye, and still orange on the
 }
 
 test "a hole that's cut after going back to Halloween is there in November" {
+  set_time_limit(120s)
   tab = open_on_day(2)
   expect not is_open(tab, 260, 170)
   tab.click("Carve")
@@ -90,4 +91,18 @@ test "a new pumpkin starts on Halloween" {
   tab.type("Day", "9")
   tab.click("Howl")
   expect date(tab)[0] == "October 31"
+}
+
+test "after a reload it's Halloween with no Undo, and each day comes out as it did before" {
+  set_time_limit(120s)
+  tab = open_page()
+  drag(tab, [(235, 135), (235, 195), (285, 195), (285, 135), (235, 135)])
+  tab.type("Day", "9")
+  settle()
+  seen = stripe(tab)
+  tab.reload()
+  expect date(tab)[0] == "October 31" and tab.is_disabled("Undo")
+  tab.type("Day", "9")
+  settle()
+  expect stripe(tab) == seen
 }

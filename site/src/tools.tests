@@ -70,6 +70,7 @@ fn start_howl(tab: BrowserTab) {
 }
 
 test "a piece is seen to fall, but not over a new pumpkin" {
+  set_time_limit(120s)
   tab = open_page()
   start_howl(tab)
   falling = below_mouth(tab)

@@ -1,0 +1,19 @@
+import ./helpers { box, carved }
+
+// A tenth of a radian clockwise, about the middle of the pumpkin.
+fn turned(place: Vector) -> Vector {
+  form.center + (place - form.center).turned_by(Vector { x: 0.1.cos(), y: 0.1.sin() })
+}
+
+test "the silhouette, the holes and the stem all move with the flesh" {
+  carving = carved(box(200, 200, 300, 250))
+  (flesh, fresh) = (Flesh(carving), Look.fresh(carving))
+  look =
+    Look.of(flesh, flesh.mesh.fresh.map(turned), List.filled(form.width * form.height, u32(0)), 0.5)
+  for (moved, carved_as) in [(look.silhouette, fresh.silhouette), (look.holes[0], fresh.holes[0])] {
+    expect every i, point in carved_as.points { (moved.points[i] - turned(point)).length() < 1e-9 }
+  }
+
+  expect (look.stem_foot - turned(form.stem_foot)).length() < 1e-9
+  expect look.stem_tilt.is_near(0.1, 1e-9)
+}
