@@ -20,6 +20,9 @@ pub fn pen_for(day: Day) -> Pen {
 
 // The portraits side by side on a cream card, each with its date.
 fn strip() -> HTMLCanvasElement {
+  // The portraits are fetched in order, each of them once.
+  claim before pen_for(day) { portrait_days.get(pen_for.calls.size) == day }
+
   border = 24
   pen = spare_pen(border + @taken * (width + border), height + 4 * border)
   pen.fill_style = "#fff1dc"

@@ -1,4 +1,6 @@
 import test_tabs { css, wait }
+import ./face { Spot }
+import ./form { face_center, face_radii }
 import ./tabs { color, drag, hold, is_open, on_stage, open_page }
 
 with test_tabs
@@ -11,6 +13,16 @@ test "the rind is orange, and candlelight shows through an eye" {
   rind = color(tab, 315, 150)
   expect rind.r > 180 and rind.g < 160 and rind.b < 90
   expect is_open(tab, 211, 220)
+}
+
+test "the dashed oval is where the knife can reach" {
+  tab = open_page()
+  (stage, oval) = (tab.bounding_box(css(".stage")), tab.bounding_box(css(".knife-reach")))
+  (first, last) = (Spot.nearest(face_center - face_radii), Spot.nearest(face_center + face_radii))
+  (left, top) = on_stage(tab, first.x, first.y)
+  (right, bottom) = on_stage(tab, last.x, last.y)
+  expect (oval.x - stage.x).is_near(left, 1.0) and oval.width.is_near(right - left, 1.0)
+  expect (oval.y - stage.y).is_near(top, 1.0) and oval.height.is_near(bottom - top, 1.0)
 }
 
 test "a flap stays in place until its last side is cut" {
