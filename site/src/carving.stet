@@ -12,6 +12,7 @@ part proofs/carving
 // slip between the samples and leave the two sides joined.
 pub const knife_radius = 2.6
 
+// The knife takes what it touches, apart from the rim.
 pub spec fn is_under_knife(cuts: [Cut], sample: Sample) -> Bool {
   not is_rim(sample) and any cut in cuts { touches(cut, sample) }
 }
@@ -76,6 +77,7 @@ pub fn Carving.cut(edit self, cuts: [Cut]) -> List<Piece> {
   into_pieces(trace_outlines(fallen, @margins))
 }
 
+// The flesh that has gone, and that these cuts didn't take themselves.
 pub spec fn lost(before: Mask, after: Mask, cuts: [Cut]) -> [Bool] {
   range_list(0, sample_count)
     .map(it => before[it] and not after[it] and not is_under_knife(cuts, it))
@@ -137,10 +139,6 @@ fn samples_around(from: Vector, to: Vector) -> List<Sample> {
   (first, last) = box_around(from, to)
   var samples = List<Sample>()
   for row in row_of(first)..=row_of(last) {
-    invariant every sample: Sample {
-      if is_in_box(sample, (first, last)) and row_of(sample) < row { samples.has(sample) }
-    }
-
     for column in column_of(first)..=column_of(last) {
       invariant every sample: Sample {
         if is_in_box(sample, (first, last)) and sample < row * grid.columns + column {

@@ -43,6 +43,7 @@ pub fn Flesh.new(carving: Carving) -> Flesh {
   }
 }
 
+// A patch bends as a whole, by the mean softness of its samples.
 pub spec fn Flesh.mean_softness(self, patch: Patch, day: Day) -> F64 {
   F64(patch.squares.sum(square => Int(softness(@depths[square], day))))
     / F64(patch.squares.size * mush)

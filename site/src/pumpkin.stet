@@ -24,6 +24,7 @@ pub unique type Pumpkin { grains: List<Grain>, carving: Carving, aging: Aging? =
 
 type Aging { month: Month, puckers: List<F64>, todays_skin: Skin }
 
+// Whether all that's kept for the month is what this carving would give afresh.
 spec fn Aging.is_of(self, carving: Carving, grains: [Grain]) -> Bool {
   depths = @month.flesh.depths
   is_untouched = @month.today == 0 and @todays_skin == skin.fresh_skin(grains)

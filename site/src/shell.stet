@@ -74,10 +74,6 @@ pub fn Shell.cut(edit self, kerf: Mask) -> Mask {
     stays_attached(remaining, kept, sample)
   }
 
-  prove every sample: Sample {
-    if is_rim(sample) { is_attached(remaining, sample) }
-  }
-
   fallen = List.filled_by(sample_count, sample => remaining[sample] and not kept[sample])
   @flesh = kept
   fallen

@@ -129,6 +129,7 @@ pub proof fn cuts_add_up(first: Mask, kept: Mask, left: Mask, second: Mask, samp
     stays_attached(second, first, other)
   }
 
+  // A walk to the rim in either one is a walk in the other.
   stays_attached(second, left, sample)
   stays_attached(left, second, sample)
 }
