@@ -95,7 +95,7 @@ test "a quick swipe sends it the way of the swipe, even from the other cheek" {
   expect right_edge(tab) >= at_rest + 4
 }
 
-test "a finger that's held drags the flesh after it, and letting go isn't a flick" {
+test "a finger that's held drags the flesh after it, and lets it spring back" {
   set_time_limit(120s)
   tab = open_on_day(20)
   at_rest = right_edge(tab)
@@ -106,4 +106,15 @@ test "a finger that's held drags the flesh after it, and letting go isn't a flic
   tab.pointer_up()
   wait(100ms)
   expect right_edge(tab) < held
+}
+
+test "letting go of a long press isn't a flick" {
+  set_time_limit(120s)
+  tab = open_on_day(20)
+  at_rest = right_edge(tab)
+  hold(tab, [(150, 330)])
+  wait(500ms)
+  tab.pointer_up()
+  wait(100ms)
+  expect right_edge(tab) <= at_rest
 }
