@@ -27,18 +27,28 @@ It's written in Stet, whose pages are experimental. It has only been tried in Ch
 
 ## The rules that it keeps
 
-The flesh is a grid of samples, three pixels apart, and the proofs are about that grid. They cover calls that return, and don't rule out a panic.
+The flesh is a grid of samples, three pixels apart, and the proofs are about that grid. They run from the cuts and the day that the controls ask for, to the outlines and pixels that are handed over to be painted. They cover calls that return, and don't rule out a panic. The controls and the canvas are only tested, in Chromium.
 
-**Any piece cut completely free falls out, and nothing still attached does** (shell.stet).
-It's proved that after a cut, the flesh that stays is exactly what has a path through flesh to the rim, and that all the rest is reported as fallen. Turning a stroke into samples, and drawing the holes and the falling pieces, are only tested.
+**Any piece cut completely free falls out, and nothing still attached does** (shell.stet, carving.stet, performance.stet).
 
-**Flesh softens according to its distance from open air** (air.stet, softness.stet).
-It's proved that each sample's distance is the exact straight-line distance to the nearest air, up to 30 samples. It's also proved that everything is firm on Halloween and softer each day, that flesh nearer the air is never firmer, and that by the last day a cut edge is at least 95% mush while flesh out of the air's reach is at most 20%. That the bending and the browning follow this softness is only tested.
+- Proved: the knife takes exactly the samples within its radius of a cut, apart from the rim. The flesh that stays is exactly what then has a path through flesh to the rim, whether the cuts are made one by one or all at once. A cut's pieces are traced from exactly the rest.
+- Proved: once the picture is at rest, its pumpkin has had all of this face's cuts and no others. No piece of an old pumpkin goes on falling over a new one.
+- Only tested: turning a drag into cuts, measuring the distance to a cut, and that a closed loop leaves no gap in the samples. So are tracing the outlines, that the mesh holds together wherever the flesh does, and that the pieces are seen to fall.
 
-**Going back to an earlier day restores exactly that day's saved shape** (diary.stet, month.stet).
-It's proved that within one carving's month no saved day is ever changed or lost, whatever is done to the pumpkin, and that turning back to a day gives exactly its saved shape. That the slider asks for the right day, and that the canvas then shows the same pixels, are only tested.
+**Flesh softens according to its distance from open air** (air.stet, softness.stet, flesh.stet, sag.stet, wobble.stet).
 
-The physics is only tested, on the stencils and some other faces: thin teeth curl, cheeks sag, lips rest on each other, and a flick is quick at first and slow later. Contact is approximate, so edges may overlap a little where they're crushed together.
+- Proved: each sample's distance is the exact straight-line distance to this carving's nearest air, up to 30 samples.
+- Proved: every sample is firm on Halloween and softer each day, and one that's nearer the air is never firmer. By the last day a cut edge is at least 95% mush, while flesh out of the air's reach is at most 20%.
+- Proved: in both the daily sag and a wobble, each patch of the mesh is given the mean softness of its samples on that day. The rind that's shown is worked out from the same distances, for that day.
+- Only tested: which samples make up a patch, that a softer patch bends, shrinks and sinks more, and that softer rind is browner.
+
+**Going back to an earlier day restores exactly that day's saved shape** (diary.stet, month.stet, pumpkin.stet, performance.stet).
+
+- Proved: the month is always that of the face as it is now. Only cutting or starting over discards the saved days, and nothing ever changes one. Each follows from the flesh and the day before alone, so no prod leaves a mark.
+- Proved: turning back to a day ends any wobble, and gives exactly its saved shape. Whenever the picture comes to rest, it was last painted from the saved shape and the rind of the day that's asked for. A weekly portrait is painted from its own day's, and the strip takes the portraits in order.
+- Only tested: that the slider asks for the right day, that the picture does come to rest, the shapes between two days, stretching the rind and the outlines over a shape, and that the canvas then shows the same pixels. Where a portrait is drawn on the strip is neither proved nor tested.
+
+**The physics is only tested.** Thin teeth curl, cheeks sag, lips rest on each other, and a flick is quick at first and slow later. The stencils, generated scribbles, thin ribbons and flaps on a narrow hinge are all aged to the last day. The scribbles and flaps are shaken there too, and have to hold together and stay in the picture. Contact is approximate, so edges may overlap a little where they're crushed together, most of all in a stack of ribbons that are only a few pixels thick.
 
 ## How it's made
 
