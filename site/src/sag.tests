@@ -127,6 +127,7 @@ test "the flesh that sags is weakest beside a cut, and shrinks and sinks the mos
 
 // How deep the edges overlap, on average, along the seams where they could meet.
 fn Aged.overlap_depth(self) -> F64 {
+  if @flesh.holes.is_empty() { return 0.0 }
   var length = 0.0
   for Edge { from, to } in @flesh.edges {
     length += (to.place_in(@shape) - from.place_in(@shape)).length()
@@ -199,6 +200,12 @@ test "a drawn face lasts the month and a shaking, with its edges at rest on each
 ) {
   set_time_limit(120s)
   expect_to_last_the_month(scribble(seed))
+}
+
+test "so does one that's drawn only on the rim, and has no holes" {
+  cuts = scribble(1_437_722_641)
+  expect not cuts.is_empty() and Flesh(carved(cuts)).holes.is_empty()
+  expect_to_last_the_month(cuts)
 }
 
 // Nearly all of the face, cut round but for a hinge a few pixels wide.
