@@ -68,3 +68,14 @@ test "a snapshot catches the pumpkin in the middle of a shudder" {
   wait(100ms)
   expect download_new_snapshot(tab) != at_rest
 }
+
+test "a snapshot that's taken while the picture is catching up has the picture's date" {
+  tab = open_page()
+  tab.type("Day", "30")
+
+  // That's two frames, and the picture moves on by a day in each.
+  wait(100ms)
+  tab.click("Snapshot")
+  expect holds(tab, 1)
+  expect tab.name_of(css(".snapshot")) == "Snapshot from November 2"
+}
