@@ -1,5 +1,6 @@
 import test_tabs { BrowserTab, css, wait }
-import ./tabs { once_encoded, open_page }
+import ./calendar { last_day }
+import ./tabs { classic_shoulder, color, once_encoded, open_page }
 
 with test_tabs
 
@@ -78,4 +79,33 @@ test "a snapshot that's taken while the picture is catching up has the picture's
   tab.click("Snapshot")
   expect holds(tab, 1)
   expect tab.name_of(css(".snapshot")) == "Snapshot from November 2"
+}
+
+// The first row of the pumpkin's left shoulder, which sinks from each day to the next.
+fn top_of_shoulder(tab: BrowserTab) -> Int {
+  List.filled_by(200, y => y).partition_point(y => color(tab, 200, y).a < 128)
+}
+
+test "every snapshot is dated by what it shows, going forward, going back or at rest" {
+  set_time_limit(120s)
+  tab = open_page()
+  dates = List.filled_by(last_day + 1, day => "Snapshot from {date_of(day)}")
+  for count, (asked, delay) in [
+    (30, 400ms),
+    (30, 3s),
+    (3, 50ms),
+    (12, 3s),
+    (13, 100ms),
+    (0, 50ms),
+  ] {
+    tab.type("Day", "{asked}")
+    wait(delay)
+    seen = top_of_shoulder(tab)
+    tab.click("Snapshot")
+    expect holds(tab, count + 1)
+
+    // A moment between two days belongs to the later one.
+    day = dates.find(tab.name_of(css(".snapshot:first-of-type"))) else panic("it has a date")
+    expect classic_shoulder(max(day - 1, 0)).1 - 1 <= seen <= classic_shoulder(day).1 + 1
+  }
 }
