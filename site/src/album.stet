@@ -37,8 +37,8 @@ task keep_up_to_date {
 pub action take_snapshot() {
   overlap if running
 
-  key = "{folder}{Clock.now().ms()}-{Random.below(1_000_000)}/{days.today}"
-  name = "pumpkin-{date_of(days.today).lower_ascii().replace(" ", "-")}.jpg"
+  key = "{folder}{Clock.now().ms()}-{Random.below(1_000_000)}/{days.pictured}"
+  name = "pumpkin-{date_of(days.pictured).lower_ascii().replace(" ", "-")}.jpg"
   picture = await easel.flattened().blob("image/jpeg") else panic("the picture has a size")
   file = File([picture], name, type: "image/jpeg")
   if await Storage.set_file(key, file) {

@@ -74,11 +74,11 @@ test "a snapshot that's taken while the picture is catching up has the picture's
   tab = open_page()
   tab.type("Day", "30")
 
-  // That's two frames, and the picture moves on by a day in each.
+  // With the slider's own frame that makes three, and the picture moves on by a day in each.
   wait(100ms)
   tab.click("Snapshot")
   expect holds(tab, 1)
-  expect tab.name_of(css(".snapshot")) == "Snapshot from November 2"
+  expect tab.name_of(css(".snapshot")) == "Snapshot from November 3"
 }
 
 // The first row of the pumpkin's left shoulder, which sinks from each day to the next.

@@ -6,6 +6,11 @@ pub const day_length = 400ms
 pub var today: Day = 0
 pub var is_playing = false
 
+// The day that the picture shows. It takes a while to catch up with `today`.
+pub var pictured: Day = 0
+
+pub fn set_pictured(day: Day) { @pictured = day }
+
 pub fn go_to(day: Day) {
   @is_playing = false
   @today = day

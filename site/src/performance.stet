@@ -1,5 +1,5 @@
 // Brings the picture into line with what the person has asked for, one frame at a time.
-import ./calendar { Day, portrait_days }
+import ./calendar { Day, day_of, portrait_days }
 import ./days { day_length }
 import ./easel { Easel }
 import ./face { Cut }
@@ -75,6 +75,7 @@ pub fn Performance.play_frame(edit self, wish: Wish, seconds: F64) -> Bool {
   is_wobbling = @pumpkin.advance(wish.prod, seconds)
   @moment = glide(@moment, F64(wish.day), seconds)
   @easel.paint(@pumpkin.show(@moment), @scraps)
+  days.set_pictured(day_of(@moment))
   if not wish.is_cutting and @carved.size == wish.cuts.size { @take_portraits() }
   portraits.show_taken(@portraits_taken)
   is_wobbling or not @scraps.is_empty() or @carved.size < wish.cuts.size or @moment != F64(wish.day)

@@ -1,5 +1,5 @@
 // One pumpkin. This module runs as Wasm, so the page holds only a handle to it.
-import ./calendar { Day, last_day }
+import ./calendar { Day, day_of, last_day }
 import ./carving { Carving }
 import ./diary { keeps_days }
 import ./face { Cut }
@@ -118,17 +118,6 @@ export fn Pumpkin.show(edit self, moment: F64) -> Look {
   if day == 0 and aging.month.is_still() { return Look.fresh(@carving) }
   shape = aging.month.shape_before(F64(day) - moment)
   Look.of(aging.month.flesh, shape, aging.todays_skin, moment / F64(last_day))
-}
-
-// A moment between two days is on the way to the later one.
-fn day_of(moment: F64) -> Day {
-  claim every day: Day {
-    if moment == F64(day) { result == day and F64(result) - moment == 0.0 }
-  } by {
-    cases day
-  }
-
-  moment.ceil().to_int_clamped(0, last_day)
 }
 
 // How it looks at rest on a day that it has reached, whatever it's doing now.
