@@ -47,6 +47,15 @@ test "a snapshot that can't be kept is offered as a download" {
   expect tab.downloads().size == 1 and holds(tab, 0)
 }
 
+test "that offer waits for an answer, since it has the only copy" {
+  tab = open_page()
+  tab.set_storage_full(true)
+  tab.click("Snapshot")
+  expect once_encoded(() => tab.is_visible("Download it"))
+  wait(10m)
+  expect tab.is_visible("Download it")
+}
+
 fn download_new_snapshot(tab: BrowserTab) -> List<u8> {
   count = tab.downloads().size
   tab.click("Snapshot")
