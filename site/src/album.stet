@@ -48,6 +48,7 @@ pub action take_snapshot() {
     "This browser couldn’t keep the snapshot.",
     "Download it",
     kind: :error,
+    duration: 0s,
   ) {
     Files.download(file)
   }
