@@ -1,4 +1,7 @@
+import json
 import test_tabs { BrowserTab, TestColor, open_tab, wait }
+import ./face { Face }
+import ./helpers { box }
 import ./tabs { color, drag, hold, is_open, open_page, settle, stripe }
 
 with test_tabs
@@ -128,4 +131,13 @@ test "a stroke joins what another tab did meanwhile, and Undo can't erase that t
   expect is_open(tab, 260, 165) and not is_open(tab, 370, 340)
   tab.click("Undo")
   expect tab.is_disabled("Undo")
+}
+
+test "a stroke joins what another tab did while this one was frozen" {
+  tab = open_page()
+  tab.hide()
+  tab.store(:local, "face", json.encode(Face { cuts: box(345, 135, 395, 195) }), is_heard: false)
+  tab.show()
+  drag(tab, window)
+  expect is_open(tab, 260, 165) and is_open(tab, 370, 165)
 }
