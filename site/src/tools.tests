@@ -141,3 +141,18 @@ test "a stroke joins what another tab did while this one was frozen" {
   drag(tab, window)
   expect is_open(tab, 260, 165) and is_open(tab, 370, 165)
 }
+
+test "whatever a tab does after missing another's save, Undo leads back to that face" {
+  set_time_limit(120s)
+  tab = open_page()
+  for button in ["Howl", "Goofy", "Undo"] { tab.click(button) }
+  theirs = json.encode(Face { cuts: box(345, 135, 395, 195) })
+  tab.store(:local, "face", theirs, is_heard: false)
+  match each("a stroke", "Blank", "Undo", "Redo", "Mirror") {
+    "a stroke" => drag(tab, window)
+    button => tab.click(button)
+  }
+
+  if tab.stored(:local, "face") != theirs { tab.click("Undo") }
+  expect tab.stored(:local, "face") == theirs
+}
