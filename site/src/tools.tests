@@ -119,6 +119,10 @@ test "carving carries on when nothing can be saved" {
   tab.set_storage_full(true)
   drag(tab, window)
   expect is_open(tab, 260, 165)
+  drag(tab, window.map(((x, y)) => (x + 110, y)))
+  expect is_open(tab, 260, 165) and is_open(tab, 370, 165)
+  tab.click("Undo")
+  expect is_open(tab, 260, 165) and not is_open(tab, 370, 165)
 }
 
 test "a stroke joins what another tab did meanwhile, and Undo can't erase that tab's work" {

@@ -39,6 +39,8 @@ pub fn release_knife() {
 
 // Ends the stroke where it is. What has been cut stays cut.
 pub fn put_down_knife() {
+  // Every change to the face starts here. A tab that was frozen may have missed another tab's save.
+  @saved.read_again()
   change_to(@cuts)
   @stroke = none
 }
