@@ -98,6 +98,19 @@ test "a touch that misses does nothing" {
   expect month.is_still()
 }
 
+test "nor does it still a wobble" {
+  var month = classic_month(), untouched = classic_month()
+  month.flick(flick)
+  untouched.flick(flick)
+  for _ in 0..60 {
+    month.advance(Prod { at: Vector { x: -60.0, y: 20.0 } }, frame)
+    untouched.advance(none, frame)
+    expect displacement(month) == displacement(untouched)
+  }
+
+  expect month.is_still()
+}
+
 test "a wobble carries on into the next day and leaves no mark there, and going back ends it" {
   var month = classic_month(), untouched = classic_month()
   month.turn_to(2)
