@@ -65,12 +65,19 @@ pub fn Month.turn_to(edit self, day: Day) {
 }
 
 pub fn Month.flick(edit self, flick: Flick) {
+  claim before Wobble.flick(_, _) { (old self).has_flesh_near(flick.at) }
+
   @stir(flick.at)
   if @has_flesh_near(flick.at) and edit @wobble is some(wobble) { wobble.flick(flick) }
 }
 
 // Lets some seconds go by, with a finger on the pumpkin or without.
 pub fn Month.advance(edit self, prod: Prod?, seconds: F64) {
+  // A wobble feels a finger that's on the flesh, and no other.
+  claim before Wobble.advance(_, _, felt, _) {
+    identical(felt, if prod is some(it) and (old self).has_flesh_near(it.at) { prod } else { none })
+  }
+
   if prod is some(finger) { @stir(finger.at) }
   if edit @wobble is some(wobble) {
     wobble.advance(@flesh, prod, seconds)
