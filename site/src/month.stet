@@ -67,8 +67,9 @@ pub fn Month.turn_to(edit self, day: Day) {
 pub fn Month.flick(edit self, flick: Flick) {
   claim before Wobble.flick(_, _) { (old self).has_flesh_near(flick.at) }
 
-  @stir(flick.at)
-  if @has_flesh_near(flick.at) and edit @wobble is some(wobble) { wobble.flick(flick) }
+  if not @has_flesh_near(flick.at) { return }
+  @stir()
+  if edit @wobble is some(wobble) { wobble.flick(flick) }
 }
 
 // Lets some seconds go by, with a finger on the pumpkin or without.
@@ -78,15 +79,16 @@ pub fn Month.advance(edit self, prod: Prod?, seconds: F64) {
     identical(felt, if prod is some(it) and (old self).has_flesh_near(it.at) { prod } else { none })
   }
 
-  if prod is some(finger) { @stir(finger.at) }
+  touch = if prod is some(finger) and @has_flesh_near(finger.at) { prod } else { none }
+  if touch is not none { @stir() }
   if edit @wobble is some(wobble) {
-    wobble.advance(@flesh, prod, seconds)
+    wobble.advance(@flesh, touch, seconds)
     if wobble.is_over() { @wobble = none }
   }
 }
 
-fn Month.stir(edit self, at: Vector) {
-  if @is_still() and @has_flesh_near(at) { @wobble = Wobble(@flesh, @today, @diary.shapes[@today]) }
+fn Month.stir(edit self) {
+  if @is_still() { @wobble = Wobble(@flesh, @today, @diary.shapes[@today]) }
 }
 
 fn Month.has_flesh_near(self, at: Vector) -> Bool {
