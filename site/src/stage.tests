@@ -1,7 +1,7 @@
 import test_tabs { css, wait }
 import ./face { Spot }
 import ./form { face_center, face_radii }
-import ./tabs { color, drag, hold, is_open, on_stage, open_page }
+import ./tabs { color, drag, hold, is_open, on_stage, open_page, settle }
 
 with test_tabs
 
@@ -46,6 +46,24 @@ test "letting go near the start closes the loop" {
   tab = open_page()
   drag(tab, flap + [(298, 160)])
   expect is_open(tab, 315, 190)
+}
+
+test "a quick slash that runs off the pumpkin cuts along the pointer's line" {
+  tab = open_page()
+  tab.click("Blank")
+  settle()
+  (on_line, above_it) = (color(tab, 500, 223), color(tab, 500, 208))
+  drag(tab, [(450, 250), (730, 100)])
+  expect color(tab, 500, 223) != on_line and color(tab, 500, 208) == above_it
+}
+
+test "a stroke across the sky leaves the portraits and Redo as they were" {
+  tab = open_page()
+  for button in ["Howl", "Undo", "Go to November 7"] { tab.click(button) }
+  settle()
+  tab.click("Carve")
+  drag(tab, [(0, 0), (200, -40)])
+  expect tab.count(css(".portrait.taken")) == 2 and tab.is_enabled("Redo")
 }
 
 test "a second finger doesn't cut, and an interrupted stroke is kept as far as it went" {
