@@ -1,6 +1,5 @@
 // The state of the hand: which tool it holds, and what that's doing to the pumpkin.
 import ./days
-import ./face { Spot }
 import ./form
 import ./vector { Vector }
 import ./wobble { Flick, Prod }
@@ -40,7 +39,7 @@ pub fn press(at: Vector, time_ms: F64) {
   match @tool {
     :knife => {
       days.go_to(0)
-      workbench.press_knife(Spot.nearest(at))
+      workbench.press_knife(at)
     }
     :finger => {
       @prod = Prod { at }
@@ -50,7 +49,7 @@ pub fn press(at: Vector, time_ms: F64) {
 }
 
 pub fn move(to: Vector) {
-  workbench.move_knife(Spot.nearest(to))
+  workbench.move_knife(to)
   if edit @prod is some(prod) { prod.pull = to - prod.at }
 }
 

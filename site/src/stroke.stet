@@ -1,5 +1,6 @@
 // One drag of the knife, from the press to the release.
 import ./face { Cut, Spot }
+import ./vector { Vector }
 
 // A hand that has moved less than this is only trembling.
 const shortest_cut = 4.0
@@ -14,9 +15,12 @@ pub type Stroke {
   pub readonly cuts: List<Cut> = [],
 }
 
-pub fn Stroke.new(start: Spot) -> Stroke { Stroke { start, tip: start } }
+pub fn Stroke.new(at: Vector) -> Stroke {
+  Stroke { start: Spot.nearest(at), tip: Spot.nearest(at) }
+}
 
-pub fn Stroke.extend(edit self, to: Spot) {
+pub fn Stroke.extend(edit self, pointer: Vector) {
+  to = Spot.nearest(pointer)
   if distance(@tip, to) < shortest_cut { return }
   @cut_to(to)
   if distance(@start, to) > 1.5 * closing_distance { @has_left_start = true }

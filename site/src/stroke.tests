@@ -1,8 +1,11 @@
-import ./helpers { path }
+import random
+import ./form
+import ./grid { is_rim }
+import ./helpers { carved, path }
 
 fn drawn(points: [(Int, Int)]) -> List<Cut> {
-  var stroke = Stroke(Spot { x: 200, y: 200 })
-  for (x, y) in points { stroke.extend(Spot { x, y }) }
+  var stroke = Stroke(Vector { x: 200.0, y: 200.0 })
+  for (x, y) in points { stroke.extend(Vector { x: F64(x), y: F64(y) }) }
   stroke.close_if_near()
   stroke.cuts
 }
@@ -16,4 +19,26 @@ test "a loop that's nearly closed is closed" {
 test "a wide gap is left open, and a short nick isn't cut twice" {
   expect drawn([(300, 200), (210, 230)]) == path([(200, 200), (300, 200), (210, 230)])
   expect drawn([(215, 200)]) == path([(200, 200), (215, 200)])
+}
+
+// Rounding a cut's ends to whole pixels moves it by less than 0.8, and the knife's radius is 2.6.
+test "the knife cuts just where the pointer crosses the oval, however far it strays" (seed: u32) {
+  var rng = random.new(seed)
+  [from, to] = List.filled_by(2, _ => {
+    form.face_center + Vector { x: rng.float() - 0.5, y: rng.float() - 0.5 } * 1200.0
+  }) else panic("there are two")
+
+  var stroke = Stroke(from)
+  stroke.extend(to)
+
+  var nearest = 1000.0
+  for sample, is_flesh in carved(stroke.cuts).shell.flesh {
+    if is_rim(sample) { continue }
+    distance = form.place_of(sample).distance_to_segment(from, to)
+    nearest = min(nearest, distance)
+    if distance > 3.4 { expect is_flesh }
+    if distance < 1.8 and (to - from).length() >= 4.0 { expect not is_flesh }
+  }
+
+  if nearest > 8.0 { expect stroke.cuts.is_empty() }
 }

@@ -1,9 +1,10 @@
 // The state of the carving: the face so far, and the stroke that's being cut.
 import storage
 import extra/undo
-import ./face { Cut, Face, Spot, with_mirror_images }
+import ./face { Cut, Face, with_mirror_images }
 import ./stencils { Stencil }
 import ./stroke { Stroke }
+import ./vector { Vector }
 
 var history = undo.History<Face>.new(max_steps: 200)
 var stroke: Stroke? = none
@@ -23,12 +24,12 @@ pub live is_cutting = @stroke is not none
 pub live can_undo = @history.can_undo()
 pub live can_redo = @history.can_redo()
 
-pub fn press_knife(at: Spot) {
+pub fn press_knife(at: Vector) {
   @is_traced = false
   @stroke = Stroke(at)
 }
 
-pub fn move_knife(to: Spot) {
+pub fn move_knife(to: Vector) {
   if edit @stroke is some(stroke) { stroke.extend(to) }
 }
 
