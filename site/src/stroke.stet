@@ -1,5 +1,6 @@
 // One drag of the knife, from the press to the release.
 import ./face { Cut, Spot }
+import ./form
 import ./vector { Vector }
 
 // A hand that has moved less than this is only trembling.
@@ -8,19 +9,19 @@ const shortest_cut = 4.0
 // Letting go this near the start closes the loop, if the knife has been well away from there.
 const closing_distance = 26.0
 
+// The knife has a width, so it still nicks the face from just outside the oval.
+const reach = form.face_radii + Vector { x: 4.0, y: 4.0 }
+
 pub type Stroke {
-  start: Spot,
-  tip: Spot,
+  start: Vector,
+  tip: Vector,
   has_left_start: Bool = false,
   pub readonly cuts: List<Cut> = [],
 }
 
-pub fn Stroke.new(at: Vector) -> Stroke {
-  Stroke { start: Spot.nearest(at), tip: Spot.nearest(at) }
-}
+pub fn Stroke.new(start: Vector) -> Stroke { Stroke { start, tip: start } }
 
-pub fn Stroke.extend(edit self, pointer: Vector) {
-  to = Spot.nearest(pointer)
+pub fn Stroke.extend(edit self, to: Vector) {
   if distance(@tip, to) < shortest_cut { return }
   @cut_to(to)
   if distance(@start, to) > 1.5 * closing_distance { @has_left_start = true }
@@ -30,9 +31,28 @@ pub fn Stroke.close_if_near(edit self) {
   if @has_left_start and 0.0 < distance(@tip, @start) <= closing_distance { @cut_to(@start) }
 }
 
-fn Stroke.cut_to(edit self, to: Spot) {
-  @cuts.push(Cut { from: @tip, to })
+fn Stroke.cut_to(edit self, to: Vector) {
+  if part_in_reach(@tip, to) is some(cut) { @cuts.push(cut) }
   @tip = to
 }
 
-fn distance(a: Spot, b: Spot) -> F64 { (a.place() - b.place()).length() }
+// The part of a move that's within reach of the face. Its two ends have to differ.
+fn part_in_reach(from: Vector, to: Vector) -> Cut? {
+  // In these units the oval is a circle of radius 1. `nearest`, `first` and `last` are shares of
+  // the way along the move.
+  (offset, span) = (in_reaches(from - form.face_center), in_reaches(to - from))
+  nearest = -offset.along(span) / span.along(span)
+  aside = (offset + span * nearest).length()
+  if aside >= 1.0 { return none }
+  half_chord = (1.0 - aside * aside).sqrt() / span.length()
+  (first, last) = (max(nearest - half_chord, 0.0), min(nearest + half_chord, 1.0))
+  if first >= last { return none }
+  Cut {
+    from: Spot.nearest(from + (to - from) * first),
+    to: Spot.nearest(from + (to - from) * last),
+  }
+}
+
+fn in_reaches(offset: Vector) -> Vector { Vector { x: offset.x / reach.x, y: offset.y / reach.y } }
+
+fn distance(a: Vector, b: Vector) -> F64 { (a - b).length() }
