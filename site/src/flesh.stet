@@ -45,8 +45,8 @@ pub fn Flesh.new(carving: Carving) -> Flesh {
 
 // A patch bends as a whole, by the mean softness of its samples.
 pub spec fn Flesh.mean_softness(self, patch: Patch, day: Day) -> F64 {
-  F64(patch.squares.sum(square => Int(softness(@depths[square], day))))
-    / F64(patch.squares.size * mush)
+  F64(patch.samples.sum(sample => Int(softness(@depths[sample], day))))
+    / F64(patch.samples.size * mush)
 }
 
 // Whether there's a panel for each patch, which is as soft as its distance from the air says.
@@ -62,7 +62,7 @@ pub fn Flesh.softness_on(self, day: Day) -> List<F64> {
   claim every i, patch in @mesh.patches { identical(result[i], @mean_softness(patch, day)) }
 
   @mesh.patches.map(patch => {
-    F64(patch.squares.sum(square => Int(softness(@depths[square], day))))
-      / F64(patch.squares.size * mush)
+    F64(patch.samples.sum(sample => Int(softness(@depths[sample], day))))
+      / F64(patch.samples.size * mush)
   })
 }

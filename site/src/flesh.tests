@@ -9,8 +9,8 @@ test "the patches that bend are as soft as their distance from a cut says" {
   flesh = slit_flesh()
   softnesses = flesh.softness_on(10)
   [near, further, sealed] = patches_above_slit(flesh) else panic("there are three")
-  expect softnesses[near].is_near(0.242, 0.001)
-  expect softnesses[further].is_near(0.096, 0.001)
+  expect softnesses[near].is_near(0.248, 0.001)
+  expect softnesses[further].is_near(0.108, 0.001)
   expect softnesses[sealed] == 0.06
 }
 

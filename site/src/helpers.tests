@@ -21,7 +21,7 @@ pub fn carved(cuts: [Cut]) -> Carving {
 
 pub fn slit_flesh() -> Flesh { Flesh(carved(path([(150, 300), (480, 300)]))) }
 
-// Three whole patches of that flesh: 1 to 5 samples from the slit, 6 to 10, and out of the air's
+// Three whole patches of that flesh: 1 to 5 samples from the slit, 5 to 10, and out of the air's
 // reach.
 pub fn patches_above_slit(flesh: Flesh) -> List<Int> {
   [290.0, 275.0, 200.0].map(y => flesh.mesh.owners[sample_under(Vector { x: 310.0, y })])

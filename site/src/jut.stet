@@ -19,7 +19,7 @@ pub data Jut {
 
 pub fn Jut.of(flesh: Mask, patch: Patch) -> Jut {
   var middle = Vector {}
-  for square in patch.squares { middle += place_of(square) / F64(patch.squares.size) }
+  for sample in patch.samples { middle += place_of(sample) / F64(patch.samples.size) }
 
   var toward_root = Vector {}, breadth = 0.0
   for look in 0..looks {

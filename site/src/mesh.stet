@@ -19,7 +19,13 @@ pub const corner_offsets = [
   Vector { x: patch_size, y: patch_size },
 ]
 
-pub data Patch { origin: Vector, nodes: [Int; 4], squares: List<Sample> }
+pub data Patch {
+  origin: Vector,
+  nodes: [Int; 4],
+  squares: List<Sample>,
+  // The flesh at the corners of those squares. A sample counts once for each square that it's in.
+  samples: List<Sample>,
+}
 
 pub fn Patch.middle(self) -> Vector { @origin + corner_offsets[3] / 2.0 }
 
@@ -63,7 +69,11 @@ pub fn Mesh.new(solid: Mask) -> Mesh {
 
 fn holds_flesh(solid: Mask, square: Sample) -> Bool {
   if square + columns + 1 >= sample_count { return false }
-  solid[square] or solid[square + 1] or solid[square + columns] or solid[square + columns + 1]
+  corners_of(square).any(corner => solid[corner])
+}
+
+fn corners_of(square: Sample) -> [Sample; 4] {
+  [square, square + 1, square + columns, square + columns + 1]
 }
 
 // Two squares are joined if there's flesh at either end of the side that they share.
@@ -92,7 +102,8 @@ fn grow_patch(solid: Mask, edit owners: [Int], first: Sample, index: Int) -> Pat
 
   (left, above) = within_patch(first)
   origin = place_of(sample_at(column_of(first) - left, row_of(first) - above))
-  Patch { origin, nodes: [0; 4], squares }
+  samples = squares.flat_map(square => corners_of(square).filter(corner => solid[corner]))
+  Patch { origin, nodes: [0; 4], squares, samples }
 }
 
 fn within_patch(square: Sample) -> (Int, Int) {

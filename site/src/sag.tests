@@ -115,8 +115,8 @@ test "the flesh that sags is weakest beside a cut, and shrinks and sinks the mos
   body = body_on(flesh, 10, flesh.mesh.fresh)
   panels = patches_above_slit(flesh).map(patch => body.panels[patch])
 
-  // These are worked out by hand, from softnesses of 0.242, 0.096 and 0.06.
-  for i, (stiffness, width) in [(0.533, 14.782), (0.779, 14.914), (0.856, 14.946)] {
+  // These are worked out by hand, from softnesses of 0.248, 0.108 and 0.06.
+  for i, (stiffness, width) in [(0.524, 14.777), (0.755, 14.903), (0.856, 14.946)] {
     expect panels[i].stiffness.is_near(stiffness, 0.002)
     expect (panels[i].corners[1].x - panels[i].corners[0].x).is_near(width, 0.002)
   }

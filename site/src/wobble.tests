@@ -6,8 +6,8 @@ test "the flesh that wobbles is weakest beside a cut" {
   wobble = Wobble(flesh, 10, flesh.mesh.fresh)
   panels = patches_above_slit(flesh).map(patch => wobble.body.panels[patch])
 
-  // These are worked out by hand, from softnesses of 0.242, 0.096 and 0.06.
-  for i, stiffness in [0.533, 0.779, 0.856] { expect panels[i].stiffness.is_near(stiffness, 0.002) }
+  // These are worked out by hand, from softnesses of 0.248, 0.108 and 0.06.
+  for i, stiffness in [0.524, 0.755, 0.856] { expect panels[i].stiffness.is_near(stiffness, 0.002) }
 }
 
 // How deep a finger sinks into the middle of the face in half a second.
