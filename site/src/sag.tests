@@ -97,6 +97,30 @@ test "a thin tooth curls, and a broad one hardly does" {
   expect curl_of_tooth(55) < 10.0
 }
 
+// The same for a tooth that's 80 long, and points some way across a hole whose middle is given.
+fn curl_in_hole(middle: Vector, direction: Vector, half_width: F64) -> F64 {
+  half = [(15.0, half_width), (-65.0, half_width), (-65.0, 90.0), (65.0, 70.0)]
+  corners = half + half.reversed().map(((x, y)) => (x, -y)) + half[..1]
+  spots = corners.map(((x, y)) => Spot.nearest(middle + Vector { x, y }.turned_by(direction)))
+  pumpkin = aged(through(spots), 14)
+  (near, far) = (middle - direction * 5.0, middle + direction * 10.0)
+  tip = pumpkin.place(far.x, far.y) - pumpkin.place(near.x, near.y)
+  direction.across(tip).atan2(direction.along(tip)).to_degrees().abs()
+}
+
+test "a thin tooth curls in the middle of the face too" {
+  expect curl_in_hole(form.face_center, Vector { y: each(1.0, -1.0) }, 9.0) > 30.0
+}
+
+test "so does one that points sideways" {
+  expect curl_in_hole(Vector { x: 240.0, y: 280.0 }, Vector { x: 1.0 }, 12.0) > 30.0
+}
+
+test "so does one that lies aslant, across several columns of patches" {
+  expect curl_in_hole(Vector { x: 240.0, y: 280.0 }, Vector { x: 1.0, y: 1.0 }.direction(), 6.0)
+    > 30.0
+}
+
 test "a cheek sags further when there's a mouth below it" {
   whole = aged([], 21).place(190.0, 320.0)
   expect aged(box(170, 360, 460, 410), 21).place(190.0, 320.0).y > whole.y + 8.0
