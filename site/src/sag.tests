@@ -1,4 +1,5 @@
 import math { tau }
+import random
 import ./brush { pumpkin_corner, scene_height }
 import ./contact { Edge }
 import ./face { Cut, Spot, through }
@@ -119,6 +120,15 @@ test "so does one that points sideways" {
 test "so does one that lies aslant, across several columns of patches" {
   expect curl_in_hole(Vector { x: 240.0, y: 280.0 }, Vector { x: 1.0, y: 1.0 }.direction(), 6.0)
     > 30.0
+}
+
+test "every thin tooth curls, wherever it is and whichever way it points" (seed: u32) {
+  set_time_limit(120s)
+  var rng = random.new(seed)
+  offset = Vector { x: 160.0 * (rng.float() - 0.5), y: 60.0 * (rng.float() - 0.5) }
+  angle = tau * rng.float()
+  direction = Vector { x: angle.cos(), y: angle.sin() }
+  expect curl_in_hole(form.face_center + offset, direction, mix(6.0, 12.0, rng.float())) > 30.0
 }
 
 test "a cheek sags further when there's a mouth below it" {
