@@ -5,7 +5,7 @@ import ./calendar { Day }
 import ./carving { Carving }
 import ./contact { Edge, edges_of }
 import ./grid { Sample }
-import ./jut { Jut }
+import ./jut { Jut, juts_of }
 import ./mesh { Mesh, Patch }
 import ./outline { Outline }
 import ./softness { mush, softness }
@@ -32,7 +32,7 @@ pub fn Flesh.new(carving: Carving) -> Flesh {
   mesh = Mesh(carving.solid())
   outlines = carving.outlines()
   edges = edges_of(mesh, outlines[1..])
-  juts = mesh.patches.map(patch => Jut.of(carving.shell.flesh, patch))
+  juts = juts_of(carving.shell.flesh, mesh)
   Flesh {
     mesh,
     silhouette: outlines[0],

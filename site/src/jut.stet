@@ -1,11 +1,12 @@
 // Tells a tooth from a cheek, by looking all round a patch to see how far the flesh runs.
 import math { tau }
 import ./form { place_of, sample_under, spacing }
-import ./mesh { Patch }
+import ./mesh { Mesh, Patch }
 import ./shell { Mask }
 import ./vector { Vector, ramp }
 
-const looks = 24
+// With fewer, they would all run out of the side of a thin tooth that lies aslant.
+const looks = 72
 const longest_look = 20
 
 pub data Jut {
@@ -13,11 +14,68 @@ pub data Jut {
   direction: Vector,
   // From 0 for a cheek or a plain lip, to 1 for a thin tooth.
   thinness: F64,
-  // How far the patch is to the left of the tooth's middle line, in pixels.
+  // Across the tooth, toward the side that will be on the outside of its curl.
+  outward: Vector,
+  // How far the middle of the patch is that way from the tooth's middle line, in pixels.
   from_spine: F64,
 }
 
-pub fn Jut.of(flesh: Mask, patch: Patch) -> Jut {
+// There's one for each patch. The patches of a tooth all curl the same way, or they'd cancel out.
+pub fn juts_of(flesh: Mask, mesh: Mesh) -> List<Jut> {
+  var juts = mesh.patches.map(patch => Jut.of(flesh, patch))
+  for tooth in teeth_among(juts, mesh) {
+    outward = outside_of_curl(tooth, juts, mesh)
+    for patch in tooth {
+      edit jut = juts[patch]
+      if jut.outward.along(outward) < 0.0 {
+        (jut.outward, jut.from_spine) = (-jut.outward, -jut.from_spine)
+      }
+    }
+  }
+
+  juts
+}
+
+// The patches of each tooth. It runs from its thinnest one, for as long as the flesh gets no
+// thinner, so it doesn't cross the gum into the next.
+fn teeth_among(juts: [Jut], mesh: Mesh) -> List<List<Int>> {
+  var patches_at = List.filled(mesh.fresh.size, List<Int>())
+  for index, patch in mesh.patches {
+    for node in patch.nodes { patches_at[node].push(index) }
+  }
+
+  var teeth = List<List<Int>>(), is_free = juts.map(jut => jut.thinness > 0.0)
+  for tip in List.filled_by(juts.size, index => index).sorted_by(index => -juts[index].thinness) {
+    var tooth = List<Int>(), waiting: List<Int> = [tip]
+    while waiting.pop() is some(patch) {
+      if not is_free[patch] { continue }
+      is_free[patch] = false
+      tooth.push(patch)
+      beside = mesh.patches[patch].nodes.flat_map(node => patches_at[node])
+      waiting.append(beside.filter(next => juts[next].thinness <= juts[patch].thinness))
+    }
+
+    if not tooth.is_empty() { teeth.push(tooth) }
+  }
+
+  teeth
+}
+
+// It's across the tooth as a whole, on the side that's away from the middle of the face.
+fn outside_of_curl(tooth: [Int], juts: [Jut], mesh: Mesh) -> Vector {
+  // The angles are doubled while they're added up, so that opposite ways along a line agree.
+  var doubled = Vector {}, off_center = 0.0
+  for patch in tooth {
+    weight = juts[patch].thinness * mesh.patches[patch].fullness()
+    doubled += juts[patch].outward.turned_by(juts[patch].outward) * weight
+    off_center += (mesh.patches[patch].middle().x - form.center.x) * weight
+  }
+
+  angle = doubled.y.atan2(doubled.x) / 2.0
+  Vector { x: angle.cos(), y: angle.sin() } * (if off_center < 0.0 { -1.0 } else { 1.0 })
+}
+
+fn Jut.of(flesh: Mask, patch: Patch) -> Jut {
   var middle = Vector {}
   for sample in patch.samples { middle += place_of(sample) / F64(patch.samples.size) }
 
@@ -31,17 +89,20 @@ pub fn Jut.of(flesh: Mask, patch: Patch) -> Jut {
   }
 
   direction = -toward_root.direction()
-  (left, right) = (
-    run_of_flesh(flesh, middle, direction.turned_left()),
-    run_of_flesh(flesh, middle, -direction.turned_left()),
-  )
-  Jut { direction, thinness: ramp(breadth, 0.58, 0.4), from_spine: (right - left) / 2.0 }
+  outward = direction.turned_left()
+  off_center = (run_of_flesh(flesh, middle, -outward) - run_of_flesh(flesh, middle, outward)) / 2.0
+
+  // The flesh may be all at one side of its patch.
+  from_spine = off_center + (patch.middle() - middle).along(outward)
+  Jut { direction, thinness: ramp(breadth, 0.58, 0.4), outward, from_spine }
 }
 
 // How many pixels one can go in a straight line without reaching air.
 fn run_of_flesh(flesh: Mask, from: Vector, heading: Vector) -> F64 {
+  // Half a square on, the sample under a place is the one that's nearest to it.
+  start = from + Vector { x: spacing, y: spacing } / 2.0
   var steps = 1
-  while steps < longest_look and flesh[sample_under(from + heading * (F64(steps) * spacing))] {
+  while steps < longest_look and flesh[sample_under(start + heading * (F64(steps) * spacing))] {
     steps += 1
   }
 

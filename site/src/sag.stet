@@ -41,9 +41,7 @@ fn body_on(flesh: Flesh, day: Day, yesterday: Shape) -> Body {
   var panels = List<Panel>()
   for i, patch in flesh.mesh.patches {
     var corners = corners_in(flesh.mesh.fresh, patch.nodes)
-    for edit corner in corners {
-      corner = shriveled(corner, patch, flesh.juts[i], softness[i])
-    }
+    for edit corner in corners { corner = shriveled(corner, flesh.juts[i], softness[i]) }
 
     panel = Panel.of(patch, corners, softness[i])
     panels.push(panel)
@@ -87,10 +85,8 @@ fn load_on(patch: Patch, jut: Jut, softness: F64, age: F64) -> Vector {
 
 // Flesh shrinks as it dries. One side of a tooth dries faster than the other, which curls it, and
 // at last it rolls in toward the candle, which makes it look shorter.
-fn shriveled(corner: Vector, patch: Patch, jut: Jut, softness: F64) -> Vector {
-  side = if (patch.middle().x < form.center.x) == (jut.direction.y > 0.0) { -1.0 } else { 1.0 }
-  from_spine = jut.from_spine + corner.along(jut.direction.turned_left())
-  curl = curvature * softness.sqrt() * side * from_spine
+fn shriveled(corner: Vector, jut: Jut, softness: F64) -> Vector {
+  curl = curvature * softness.sqrt() * (jut.from_spine + corner.along(jut.outward))
   roll = 0.55 * ramp(softness, 0.55, 0.95)
   stretch = ((curl - roll) * jut.thinness).clamp(-0.7, 0.4)
   (corner + jut.direction * (corner.along(jut.direction) * stretch)) * (1.0 - shrinkage * softness)
