@@ -1,5 +1,6 @@
 import test_tabs { BrowserTab, TestColor, css }
 import ./brush { pumpkin_corner, scene_width }
+import ./pictures { Picture }
 import ./tabs { classic_shoulder, drag, once_encoded, open_on_day, open_page, settle }
 
 with test_tabs
@@ -59,4 +60,24 @@ test "the strip is a PNG with room for each portrait so far" {
   strip = tab.downloads()[0]
   expect strip.name == "pumpkin-through-november.png" and strip.body[1..4] == "PNG"
   expect strip.body.be32(16) == 3 * 525 + 4 * 24
+}
+
+test "the strip has each week's portrait in its own place, from left to right" {
+  set_time_limit(120s)
+  tab = open_on_day(30)
+  tab.click("Save strip")
+  expect once_encoded(() => tab.downloads().size == 1)
+  strip = Picture.read(tab.downloads()[0].body)
+  for i, day in portrait_days {
+    canvas = css("#portrait-{day}")
+    box = tab.bounding_box(canvas)
+    for (x, y) in [(10, 10), (190, 140), (200, 230), (262, 330), (510, 410)] {
+      on_page = tab.color_at(
+        canvas,
+        (F64(x) + 0.5) * box.width / 525.0,
+        (F64(y) + 0.5) * box.height / 425.0,
+      )
+      expect strip.color(24 + 549 * i + x, 24 + y) == on_page
+    }
+  }
 }
