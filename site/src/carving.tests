@@ -9,6 +9,14 @@ test "a whole pumpkin has one outline, which leaves a rim all round the face" {
   expect outlines[0].points.all(point => form.face_inset(point) < -25.0)
 }
 
+// The claims take `is_rim` as given.
+test "the rim is all that's outside the oval, and nothing that's inside it" {
+  for sample in 0..sample_count {
+    inset = form.face_inset(place_of(sample))
+    expect is_rim(sample) == (inset < 1e-9)
+  }
+}
+
 test "the piece is smaller than the knife's path by half a cut, and the hole is larger" {
   var carving = Carving()
   pieces = carving.cut(box(200, 200, 300, 250))

@@ -83,8 +83,10 @@ pub fn Performance.play_frame(edit self, wish: Wish, seconds: F64) -> Bool {
 
 fn Performance.take_portraits(edit self) {
   // What's painted in a day's frame is that day's saved look.
-  claim before Easel.paint_portrait(_, _, look) {
-    last portraits.pen_for(day) returned _ and (old self).pumpkin.looks_on(day, look)
+  claim before Easel.paint_portrait(_, pen, look) {
+    last portraits.pen_for(day) returned its_pen
+      and identical(pen, its_pen)
+      and (old self).pumpkin.looks_on(day, look)
   }
 
   while portrait_days.get(@portraits_taken) is some(day) and F64(day) <= @moment {
