@@ -85,3 +85,13 @@ test "a second finger doesn't cut, and an interrupted stroke is kept as far as i
   drag(tab, [(275, 160), (305, 160)])
   expect is_open(tab, 315, 190)
 }
+
+// That's all that the page hears if a button is let go while the browser's own menu is open.
+test "a stroke ends if the pointer is taken away with no word of its release" {
+  tab = open_page()
+  hold(tab, flap[..2])
+  tab.fire_event(css(".stage"), "lostpointercapture")
+  for (x, y) in flap[2..] + flap[..1] { tabs.point(tab, x, y) }
+  wait(1500ms)
+  expect tab.count(css(".cutting")) == 0 and not is_open(tab, 315, 190) and tab.is_enabled("Undo")
+}
