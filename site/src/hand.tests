@@ -1,4 +1,4 @@
-import test_tabs { BrowserTab, wait }
+import test_tabs { BrowserTab, css, wait }
 import ./tabs { drag, hold, is_open, open_on_day, open_page, settle, stripe }
 
 with test_tabs
@@ -117,4 +117,22 @@ test "letting go of a long press isn't a flick" {
   tab.pointer_up()
   wait(100ms)
   expect right_edge(tab) <= at_rest
+}
+
+test "however a pointer is taken away, its tool lets go, and the next pointer can take it up" {
+  set_time_limit(120s)
+  tab = open_page()
+  tab.click(each("Carve", "Prod"))
+  at_rest = stripe(tab)
+  hold(tab, [(215, 300)])
+  tab.fire_event(css(".stage"), each("pointercancel", "lostpointercapture"))
+  tabs.point(tab, 215, 140)
+  settle()
+  expect stripe(tab) == at_rest
+
+  (across, down) = tabs.on_stage(tab, 215, 300)
+  tab.finger_down(css(".stage"), across, down)
+  tab.finger_move(css(".stage"), across, down - 100.0)
+  wait(500ms)
+  expect stripe(tab) != at_rest
 }
