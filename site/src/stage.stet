@@ -124,6 +124,7 @@ pub view Stage() {
     on.pointermove={move(:pointer(event.id), place_of(event))}
     on.pointerup={release(:pointer(event.id), event.time_stamp)}
     on.pointercancel={if @holder == Source.pointer(event.id) { interrupt() }}
+    on.lostpointercapture={if @holder == Source.pointer(event.id) { interrupt() }}
     on.keydown={press_key(event)}
     on.keyup={if event.key == " " { release(:keyboard, event.time_stamp) }}
     on.blur={
