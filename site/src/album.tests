@@ -105,6 +105,7 @@ test "every snapshot is dated by what it shows, going forward, going back or at 
     (3, 50ms),
     (12, 3s),
     (13, 100ms),
+    (13, 1s),
     (0, 50ms),
   ] {
     tab.type("Day", "{asked}")

@@ -19,8 +19,12 @@ pub fn Picture.read(png: [u8]) -> Picture {
   for filtered in gzip.decompress(packed, format: :zlib).chunks(stride + 1) {
     var row: List<u8> = copy filtered[1..]
     for i in 0..stride {
-      (left, corner) =
-        if i < channels { (0, 0) } else { (Int(row[i - channels]), Int(above[i - channels])) }
+      (left, corner) = if i < channels {
+        (0, 0)
+      } else {
+        (Int(row[i - channels]), Int(above[i - channels]))
+      }
+
       row[i] = u8.wrap(Int(row[i]) + predicted(filtered[0], left, above[i], corner))
     }
 
@@ -38,7 +42,8 @@ fn predicted(filter: u8, left: Int, above: Int, corner: Int) -> Int {
     1 => left
     2 => above
     3 => (left + above) / 2
-    else => [left, above, corner].min_by(it => (left + above - corner - it).abs()) else panic("there are three")
+    else => [left, above, corner].min_by(it => (left + above - corner - it).abs())
+      else panic("there are three")
   }
 }
 
