@@ -7,7 +7,7 @@ Carve a face, prod it and slide the weeks forward as a firm pumpkin turns rubber
 - **Prod.** Tap to flick, or hold to press and drag. It shudders on Halloween, and wobbles for seconds a few weeks later.
 - **Keep.** A portrait is taken each week, and they can be saved as a strip. Snapshot puts any moment in an album.
 
-With a keyboard, focus the picture, move with the arrow keys and hold Space. The page lists its other shortcuts.
+With a keyboard, focus the picture, move with the arrow keys and hold Space. An arrow moves ten pixels, or two with Shift, for slants and curves. The page lists its other shortcuts.
 
 It's written in Stet, whose pages are experimental. It has only been tried in Chromium.
 
@@ -16,30 +16,19 @@ It's written in Stet, whose pages are experimental. It has only been tried in Ch
     stet prove
     stet release        # writes the site to site/dist
 
-## Questions for the owner
-
-The brief doesn't settle these. Each says what's built, and then the other choice.
-
-- **Should a face outlast being replaced?** Choosing a stencil or Blank and then reloading loses it, since only the latest face is kept. The page could keep earlier ones.
-- **Should the last strokes outlast a crash?** A browser that's killed can lose up to a minute of carving. Stet's `:unsent` storage would keep them, but saved faces would have to be moved there.
-- **Should the weekly portraits be stored?** A reload or any stroke in the oval clears them, even a stroke that only crosses a hole. They could go in the album.
-- **Should deleting a snapshot ask first?** It's one press, with no Undo.
-- **Should the keyboard cut curves?** It moves ten pixels at a time, across or down, so a slant comes out as stairs. Shift could take small steps.
-- **Should a loop close by itself?** It does if it ends within 26 pixels of its start, so a flap with a narrower neck falls out unless it's cut in two strokes. The gap could be smaller.
-- **Should the rim be cut?** A loop that strays outside the oval stays attached there. The oval could be larger.
-- **Should a shut mouth keep the air out?** It goes on softening as if it were open. The distances could be measured again each day.
-- **Is a little overlap acceptable?** See the physics, below. More contact passes would lessen it, and slow every step.
-
 ## Where the brief was silent
 
-- Carving happens only on Halloween. Carve takes you back there, and any stroke inside the oval starts the month again, along with its weekly portraits. One that stays clear of the oval does nothing.
-- The rim, outside the oval, joins the back of the pumpkin. It can't be cut, and "attached" means joined to it.
-- Letting go of the knife near where the stroke began closes the loop.
-- The rind keeps air out, so open air means the cuts as they were on Halloween, even once they've closed. Flesh that the air never reaches still softens a little.
+- Carving happens only on Halloween. Carve takes you back there, and a stroke that takes flesh starts the month again, along with its weekly portraits. One that takes none, counting its mirror image, changes nothing.
+- The rim, outside the oval, joins the back of the pumpkin. It can't be cut, and "attached" means joined to it. The oval shows whenever the knife is out. A stroke that takes flesh and also strays outside it ends with a message about the rim.
+- Letting go of the knife within 26 pixels of where the stroke began closes the loop, if it has been more than 39 away. Whenever it would, a dashed line joins the knife to the start, with its mirror image if Mirror is on. That line is in no snapshot or portrait.
+- The rind keeps air out, so open air means the cuts as they were on Halloween, even once they've closed. A shut mouth goes on softening as if it were open. Flesh that the air never reaches still softens a little.
 - A thin tooth curls toward the middle of the face. One that's in the middle, or that points sideways, may go either way.
 - Prods and flicks leave no mark, and a touch that misses does nothing. A wobble carries on as the days pass, and ends if you go back.
 - The picture takes a moment to catch up with the slider, and a snapshot has the picture's date.
-- The browser keeps the face and the album. After a reload it's Halloween again, with no Undo, and the days are worked out afresh.
+- The browser keeps the face, its last 200 steps and the album. A step is a stroke, a stencil or Blank, and one that was finished two seconds before a crash is kept. If storage runs short, the oldest steps are given up before the face.
+- After a reload it's Halloween again, with Undo but no Redo, and the days are worked out afresh. The weekly portraits aren't stored.
+- All tabs share one list of steps, so Undo takes back the latest, whichever tab made it, and never skips one.
+- A deleted snapshot can be brought back for 20 seconds, or until the page is left. It returns with the same picture and date, to the same place. Each one has its own offer.
 
 ## The rules that it keeps
 
@@ -64,7 +53,7 @@ The flesh is a grid of samples, three pixels apart, and the proofs are about tha
 - Proved: turning back to a day ends any wobble, and gives exactly its saved shape. Whenever the picture comes to rest, it was last painted from the saved shape and the rind of the day that's asked for. A weekly portrait is painted from its own day's, and the strip takes the portraits in order.
 - Only tested: that the slider asks for the right day, that the picture does come to rest, the shapes between two days, stretching the rind and the outlines over a shape, and that the canvas then shows the same pixels. So are a snapshot's date, and where each portrait is drawn on the strip.
 
-**The physics is only tested.** Straight, thin teeth curl wherever they are and whichever way they point, cheeks sag, lips rest on each other, and a flick is quick at first and slow later. The stencils, generated scribbles, thin ribbons and flaps on a narrow hinge are all aged to the last day. The scribbles and flaps are shaken there too, and have to hold together and stay in the picture. Contact is approximate, so edges may overlap a little where they're crushed together, most of all in a stack of ribbons that are only a few pixels thick.
+**The physics is only tested.** Straight, thin teeth curl wherever they are and whichever way they point, cheeks sag, lips rest on each other, and a flick is quick at first and slow later. The stencils, generated scribbles, thin ribbons and flaps on a narrow hinge are all aged to the last day. The scribbles and flaps are shaken there too, and have to hold together and stay in the picture. Contact is approximate, so edges may overlap a little where they're crushed together, most of all in a stack of ribbons that are only a few pixels thick. The owner has accepted that overlap.
 
 ## How it's made
 
