@@ -1,4 +1,5 @@
-import test_tabs { BrowserTab, wait }
+import random
+import test_tabs { BrowserTab, TestColor, wait }
 import ./tabs { drag, hold, is_open, open_page, settle, stripe }
 
 with test_tabs
@@ -54,4 +55,75 @@ test "twenty of twenty-five strokes can be undone after a reload" {
 
   wait(200ms)
   for i, x in places { expect (tabs.color(tab, x, 290) != rind[i]) == (i < 5) }
+}
+
+// A face that can be told from the others by a few pixels: a stencil or none, and some nicks in the
+// forehead, each of which is in a place of its own.
+data PlainFace { is_howl: Bool, nicks: List<Int> = [] }
+
+const nick_places = [279, 303, 327, 351]
+
+fn forehead(tab: BrowserTab) -> List<TestColor> { nick_places.map(x => tabs.color(tab, x, 135)) }
+
+fn face_in(tab: BrowserTab, whole: [TestColor]) -> PlainFace {
+  seen = forehead(tab)
+  PlainFace {
+    is_howl: is_open(tab, 370, 340),
+    nicks: List.filled_by(whole.size, i => i).filter(i => (seen[i].g - whole[i].g).abs() > 30),
+  }
+}
+
+type Move = nick | howl | blank | undo | redo | reload | change_tabs
+
+test "through any reloads and changes of tab, Undo goes back over every face in turn" {
+  set_time_limit(120s)
+  both = [open_page(), open_page()]
+  both[0].click("Blank")
+  settle()
+  whole = forehead(both[0])
+  var rng = random.new(each(1, 2, 3)), faces: List<PlainFace> = [PlainFace { is_howl: false }]
+  var undone = List<PlainFace>(), using = 0, nicks = 0
+  var moves: List<Move> = Move.all.flat_map(move => [move, move]) + [Move.nick, :nick, :undo]
+  rng.shuffle(edit moves)
+  for move in moves + [Move.reload] + List.filled(8, Move.undo) {
+    tab = both[using]
+    var next = copy faces[faces.size - 1]
+    match move {
+      :nick => {
+        hold(tab, [(nick_places[nicks], 125), (nick_places[nicks], 145)])
+        tab.pointer_up()
+        next.nicks.push(nicks)
+        nicks += 1
+      }
+      :howl | :blank => {
+        tab.click(if move == :howl { "Howl" } else { "Blank" })
+        next = PlainFace { is_howl: move == :howl }
+      }
+      :undo => if faces.size > 1 {
+        expect tab.is_enabled("Undo")
+        tab.click("Undo")
+        undone.push(faces.remove(faces.size - 1))
+      }
+      :redo => if undone.pop() is some(face) {
+        tab.click("Redo")
+        faces.push(face)
+      }
+      :reload => {
+        tab.reload()
+        undone.clear()
+      }
+      :change_tabs => {
+        using = 1 - using
+        undone.clear()
+      }
+    }
+
+    if move is :nick | :howl | :blank and next != faces.last() {
+      faces.push(next)
+      undone.clear()
+    }
+
+    if move is :nick | :undo | :redo { wait(200ms) } else { settle() }
+    expect face_in(both[using], whole) == faces.last()
+  }
 }
