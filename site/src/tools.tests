@@ -1,7 +1,7 @@
 import json
 import test_tabs { BrowserTab, TestColor, open_tab, wait }
-import ./face { Face }
 import ./helpers { box }
+import ./history { History }
 import ./tabs { color, drag, hold, is_open, open_page, settle, stripe }
 
 with test_tabs
@@ -108,7 +108,9 @@ test "the face is still there after a reload" {
 
 test "a saved face that can't be read gives way to the classic one" {
   tab = open_page()
-  tab.store(:local, "face", `{"cuts":[{"from":{"x":-5,"y":0},"to":{"x":9999,"y":0}}]}`)
+  cuts = `[{"from":{"x":-5,"y":0},"to":{"x":9999,"y":0}}]`
+  (key, text) = each(("face", `{"cuts":CUTS}`), ("history", `{"first":CUTS,"steps":[]}`))
+  tab.store(:local, key, text.replace("CUTS", cuts))
   tab.reload()
   settle()
   expect is_open(tab, 211, 220)
@@ -129,7 +131,7 @@ test "a stroke joins what another tab did meanwhile, and Undo can't erase that t
   tab = open_page()
   tab.click("Howl")
   hold(tab, window)
-  tab.store(:local, "face", `{"cuts":[]}`)
+  tab.store(:local, "history", json.encode(History([])))
   tab.pointer_up()
   settle()
   expect is_open(tab, 260, 165) and not is_open(tab, 370, 340)
@@ -140,7 +142,7 @@ test "a stroke joins what another tab did meanwhile, and Undo can't erase that t
 test "a stroke joins what another tab did while this one was frozen" {
   tab = open_page()
   tab.hide()
-  tab.store(:local, "face", json.encode(Face { cuts: box(345, 135, 395, 195) }), is_heard: false)
+  tab.store(:local, "history", json.encode(History(box(345, 135, 395, 195))), is_heard: false)
   tab.show()
   drag(tab, window)
   expect is_open(tab, 260, 165) and is_open(tab, 370, 165)
@@ -150,13 +152,13 @@ test "whatever a tab does after missing another's save, Undo leads back to that 
   set_time_limit(120s)
   tab = open_page()
   for button in ["Howl", "Goofy", "Undo"] { tab.click(button) }
-  theirs = json.encode(Face { cuts: box(345, 135, 395, 195) })
-  tab.store(:local, "face", theirs, is_heard: false)
+  theirs = json.encode(History(box(345, 135, 395, 195)))
+  tab.store(:local, "history", theirs, is_heard: false)
   match each("a stroke", "Blank", "Undo", "Redo", "Mirror") {
     "a stroke" => drag(tab, window)
     button => tab.click(button)
   }
 
-  if tab.stored(:local, "face") != theirs { tab.click("Undo") }
-  expect tab.stored(:local, "face") == theirs
+  if tab.stored(:local, "history") != theirs { tab.click("Undo") }
+  expect tab.stored(:local, "history") == theirs
 }

@@ -1,28 +1,34 @@
 // The state of the carving: the face so far, and the stroke that's being cut.
 import storage
-import extra/undo
 import ./face { Cut, Face, with_mirror_images }
+import ./history { History, Step }
 import ./stencils { Stencil }
 import ./stroke { Stroke }
 import ./vector { Vector }
 
-var history = undo.History<Face>.new(max_steps: 200)
+var undone: List<Step> = []
 var stroke: Stroke? = none
 pub var is_mirrored = false
 
 // Whether the latest change should be acted out, a cut at a time, as a stencil is.
 pub var is_traced = true
 
-live saved =
-  storage.slot("face", Face { cuts: Stencil.classic.cuts() }, on.outside_change: @history.clear())
+// Every tab adds to the same steps, so Undo can't skip over another tab's work.
+live saved = storage.slot("history", History([]), on.outside_change: @undone.clear())
+
+// Earlier versions of the page saved just a face. It's the starting point until a step is saved.
+live former = storage.slot("face", Face { cuts: Stencil.classic.cuts() })
+
+live history = @saved.found else History(@former.value.cuts)
+live face = @history.face()
 
 live drawn = @stroke?.cuts else List<Cut>()
 live unsaved = if @is_mirrored { with_mirror_images(@drawn) } else { @drawn }
 
-pub live cuts = @saved.value.cuts + @unsaved
+pub live cuts = @face + @unsaved
 pub live is_cutting = @stroke is not none
-pub live can_undo = @history.can_undo()
-pub live can_redo = @history.can_redo()
+pub live can_undo = not @history.steps.is_empty()
+pub live can_redo = not @undone.is_empty()
 
 pub fn press_knife(at: Vector) {
   @is_traced = false
@@ -42,7 +48,7 @@ pub fn release_knife() {
 pub fn put_down_knife() {
   // Every change to the face starts here. A tab that was frozen may have missed another tab's save.
   @saved.read_again()
-  change_to(@cuts)
+  if not @unsaved.is_empty() { take_step(:stroke(@unsaved)) }
   @stroke = none
 }
 
@@ -55,27 +61,36 @@ pub fn toggle_mirror() {
 pub fn start_with(cuts: [Cut]) {
   put_down_knife()
   @is_traced = true
-  change_to(cuts)
+  if cuts != @face { take_step(:new_pumpkin(cuts)) }
 }
 
 pub fn undo_cut() {
-  var face = step_through_history()
-  if @history.undo(edit face) { @saved.set(face) }
+  // A step that another tab has made is shown before it can be taken back.
+  seen = copy @history
+  @saved.read_again()
+  if @history != seen { return }
+  put_down_knife()
+  @is_traced = false
+  var earlier = copy @history
+  @undone.push(earlier.undo() else return)
+  save(earlier)
 }
 
 pub fn redo_cut() {
-  var face = step_through_history()
-  if @history.redo(edit face) { @saved.set(face) }
-}
-
-fn step_through_history() -> Face {
   put_down_knife()
   @is_traced = false
-  @saved.value
+  add(@undone.pop() else return)
 }
 
-fn change_to(take cuts: List<Cut>) {
-  if cuts == @saved.value.cuts { return }
-  @history.record(@saved.value)
-  @saved.set(Face { cuts })
+fn take_step(step: Step) {
+  @undone.clear()
+  add(step)
 }
+
+fn add(step: Step) {
+  var later = copy @history
+  later.add(step)
+  save(later)
+}
+
+fn save(history: History) { @saved.change(it => it = copy history) }

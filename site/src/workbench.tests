@@ -1,5 +1,7 @@
+import json
 import random
 import test_tabs { BrowserTab, TestColor, wait }
+import ./helpers { box }
 import ./tabs { drag, hold, is_open, open_page, settle, stripe }
 
 with test_tabs
@@ -69,7 +71,7 @@ fn face_in(tab: BrowserTab, whole: [TestColor]) -> PlainFace {
   seen = forehead(tab)
   PlainFace {
     is_howl: is_open(tab, 370, 340),
-    nicks: List.filled_by(whole.size, i => i).filter(i => (seen[i].g - whole[i].g).abs() > 30),
+    nicks: List.filled_by(whole.size, i => i).filter(i => seen[i] != whole[i]),
   }
 }
 
@@ -82,7 +84,7 @@ test "through any reloads and changes of tab, Undo goes back over every face in 
   settle()
   whole = forehead(both[0])
   var rng = random.new(each(1, 2, 3)), faces: List<PlainFace> = [PlainFace { is_howl: false }]
-  var undone = List<PlainFace>(), using = 0, nicks = 0
+  var ahead = List<PlainFace>(), using = 0, nicks = 0
   var moves: List<Move> = Move.all.flat_map(move => [move, move]) + [Move.nick, :nick, :undo]
   rng.shuffle(edit moves)
   for move in moves + [Move.reload] + List.filled(8, Move.undo) {
@@ -102,28 +104,59 @@ test "through any reloads and changes of tab, Undo goes back over every face in 
       :undo => if faces.size > 1 {
         expect tab.is_enabled("Undo")
         tab.click("Undo")
-        undone.push(faces.remove(faces.size - 1))
+        ahead.push(faces.remove(faces.size - 1))
       }
-      :redo => if undone.pop() is some(face) {
+      :redo => if ahead.pop() is some(face) {
         tab.click("Redo")
         faces.push(face)
       }
       :reload => {
         tab.reload()
-        undone.clear()
+        ahead.clear()
       }
       :change_tabs => {
         using = 1 - using
-        undone.clear()
+        ahead.clear()
       }
     }
 
     if move is :nick | :howl | :blank and next != faces.last() {
       faces.push(next)
-      undone.clear()
+      ahead.clear()
     }
 
-    if move is :nick | :undo | :redo { wait(200ms) } else { settle() }
+    settle()
     expect face_in(both[using], whole) == faces.last()
   }
+}
+
+test "Undo in a tab that missed a step shows it first, and then takes back just that one" {
+  tab = open_page()
+  drag(tab, triangle)
+  var theirs = History(Stencil.classic.cuts())
+  theirs.add(:stroke(box(235, 135, 285, 195)))
+  theirs.add(:stroke(box(345, 135, 395, 195)))
+  tab.store(:local, "history", json.encode(theirs), is_heard: false)
+  tab.click("Undo")
+  settle()
+  expect is_open(tab, 260, 165) and is_open(tab, 370, 165)
+  tab.click("Undo")
+  settle()
+  expect is_open(tab, 260, 165) and not is_open(tab, 370, 165)
+}
+
+test "a face that Undo brings back after a reload ages just as it did" {
+  set_time_limit(120s)
+  tab = open_page()
+  drag(tab, triangle)
+  tab.click("Go to November 14")
+  settle()
+  aged = stripe(tab)
+  tab.click("Fangs")
+  tab.reload()
+  settle()
+  tab.click("Undo")
+  tab.click("Go to November 14")
+  settle()
+  expect stripe(tab) == aged
 }
