@@ -97,7 +97,7 @@ async function expect(what, run, wanted, ...args) {
 }
 
 // Places are in the pumpkin's own pixels. These are the middles of the holes that the test makes.
-const holes = { left: [260, 165], middle: [315, 240], right: [370, 165], howl: [370, 340] };
+const holes = { left: [150, 300], middle: [315, 165], right: [480, 300], howl: [370, 340] };
 
 function box([x, y]) {
   return [[-25, -30], [-25, 30], [25, 30], [25, -30], [-25, -30]]

@@ -109,8 +109,11 @@ test "the face is still there after a reload" {
 test "a saved face that can't be read gives way to the classic one" {
   tab = open_page()
   cuts = `[{"from":{"x":-5,"y":0},"to":{"x":9999,"y":0}}]`
-  (key, text) = each(("face", `{"cuts":CUTS}`), ("history", `{"first":CUTS,"steps":[]}`))
-  tab.store(:local, key, text.replace("CUTS", cuts))
+  match each("face", "history") {
+    "face" => tab.store(:local, "face", `{"cuts":` + cuts + `}`)
+    else => tab.store(:unsent, "history", `{"first":` + cuts + `,"steps":[]}`)
+  }
+
   tab.reload()
   settle()
   expect is_open(tab, 211, 220)
@@ -131,7 +134,7 @@ test "a stroke joins what another tab did meanwhile, and Undo can't erase that t
   tab = open_page()
   tab.click("Howl")
   hold(tab, window)
-  tab.store(:local, "history", json.encode(History([])))
+  tab.store(:unsent, "history", json.encode(History([])))
   tab.pointer_up()
   settle()
   expect is_open(tab, 260, 165) and not is_open(tab, 370, 340)
@@ -142,7 +145,7 @@ test "a stroke joins what another tab did meanwhile, and Undo can't erase that t
 test "a stroke joins what another tab did while this one was frozen" {
   tab = open_page()
   tab.hide()
-  tab.store(:local, "history", json.encode(History(box(345, 135, 395, 195))), is_heard: false)
+  tab.store(:unsent, "history", json.encode(History(box(345, 135, 395, 195))), is_heard: false)
   tab.show()
   drag(tab, window)
   expect is_open(tab, 260, 165) and is_open(tab, 370, 165)
@@ -153,12 +156,12 @@ test "whatever a tab does after missing another's save, Undo leads back to that 
   tab = open_page()
   for button in ["Howl", "Goofy", "Undo"] { tab.click(button) }
   theirs = json.encode(History(box(345, 135, 395, 195)))
-  tab.store(:local, "history", theirs, is_heard: false)
+  tab.store(:unsent, "history", theirs, is_heard: false)
   match each("a stroke", "Blank", "Undo", "Redo", "Mirror") {
     "a stroke" => drag(tab, window)
     button => tab.click(button)
   }
 
-  if tab.stored(:local, "history") != theirs { tab.click("Undo") }
-  expect tab.stored(:local, "history") == theirs
+  if tab.stored(:unsent, "history") != theirs { tab.click("Undo") }
+  expect tab.stored(:unsent, "history") == theirs
 }

@@ -13,8 +13,9 @@ pub var is_mirrored = false
 // Whether the latest change should be acted out, a cut at a time, as a stencil is.
 pub var is_traced = true
 
-// Every tab adds to the same steps, so Undo can't skip over another tab's work.
-live saved = storage.slot("history", History([]), on.outside_change: @undone.clear())
+// Every tab adds to the same steps, so Undo can't skip over another tab's work. Only this area
+// outlasts a crash. It comes back a moment after the page opens, so nothing is saved on opening.
+live saved = storage.slot("history", History([]), area: :unsent, on.outside_change: @undone.clear())
 
 // Earlier versions of the page saved just a face. It's the starting point until a step is saved.
 live former = storage.slot("face", Face { cuts: Stencil.classic.cuts() })

@@ -136,7 +136,7 @@ test "Undo in a tab that missed a step shows it first, and then takes back just 
   var theirs = History(Stencil.classic.cuts())
   theirs.add(:stroke(box(235, 135, 285, 195)))
   theirs.add(:stroke(box(345, 135, 395, 195)))
-  tab.store(:local, "history", json.encode(theirs), is_heard: false)
+  tab.store(:unsent, "history", json.encode(theirs), is_heard: false)
   tab.click("Undo")
   settle()
   expect is_open(tab, 260, 165) and is_open(tab, 370, 165)
@@ -159,4 +159,20 @@ test "a face that Undo brings back after a reload ages just as it did" {
   tab.click("Go to November 14")
   settle()
   expect stripe(tab) == aged
+}
+
+test "a face that the first version saved opens with nothing to undo, and can be carved on" {
+  tab = open_page()
+  tab.store(:local, "face", json.encode(Face { cuts: box(345, 135, 395, 195) }))
+  tab.reload()
+  settle()
+  expect is_open(tab, 370, 165) and not is_open(tab, 211, 220) and tab.is_disabled("Undo")
+  expect tab.stored_keys(:unsent).is_empty()
+  drag(tab, triangle)
+  tab.reload()
+  settle()
+  expect is_open(tab, 370, 165) and is_open(tab, 240, 225)
+  tab.click("Undo")
+  settle()
+  expect is_open(tab, 370, 165) and not is_open(tab, 240, 225) and tab.is_disabled("Undo")
 }
