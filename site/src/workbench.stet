@@ -1,8 +1,7 @@
 // The state of the carving: the face so far, and the stroke that's being cut.
-import storage
-import ./face { Cut, Face, with_mirror_images }
-import ./history { History, Step }
-import ./stencils { Stencil }
+import ./face { Cut, with_mirror_images }
+import ./history { Step }
+import ./saving
 import ./stroke { Stroke }
 import ./vector { Vector }
 
@@ -13,22 +12,14 @@ pub var is_mirrored = false
 // Whether the latest change should be acted out, a cut at a time, as a stencil is.
 pub var is_traced = true
 
-// Every tab adds to the same steps, so Undo can't skip over another tab's work. Only this area
-// outlasts a crash. It comes back a moment after the page opens, so nothing is saved on opening.
-live saved = storage.slot("history", History([]), area: :unsent, on.outside_change: @undone.clear())
-
-// Earlier versions of the page saved just a face. It's the starting point until a step is saved.
-live former = storage.slot("face", Face { cuts: Stencil.classic.cuts() })
-
-live history = @saved.found else History(@former.value.cuts)
-live face = @history.face()
+live face = saving.history.face()
 
 live drawn = @stroke?.cuts else List<Cut>()
 live unsaved = if @is_mirrored { with_mirror_images(@drawn) } else { @drawn }
 
 pub live cuts = @face + @unsaved
 pub live is_cutting = @stroke is not none
-pub live can_undo = not @history.steps.is_empty()
+pub live can_undo = not saving.history.steps.is_empty()
 pub live can_redo = not @undone.is_empty()
 
 pub fn press_knife(at: Vector) {
@@ -48,7 +39,7 @@ pub fn release_knife() {
 // Ends the stroke where it is. What has been cut stays cut.
 pub fn put_down_knife() {
   // Every change to the face starts here. A tab that was frozen may have missed another tab's save.
-  @saved.read_again()
+  saving.read_again()
   if not @unsaved.is_empty() { take_step(:stroke(@unsaved)) }
   @stroke = none
 }
@@ -67,14 +58,14 @@ pub fn start_with(cuts: [Cut]) {
 
 pub fn undo_cut() {
   // A step that another tab has made is shown before it can be taken back.
-  seen = copy @history
-  @saved.read_again()
-  if @history != seen { return }
+  seen = copy saving.history
+  saving.read_again()
+  if saving.history != seen { return }
   put_down_knife()
   @is_traced = false
-  var earlier = copy @history
+  var earlier = copy saving.history
   @undone.push(earlier.undo() else return)
-  save(earlier)
+  saving.save(earlier)
 }
 
 pub fn redo_cut() {
@@ -83,15 +74,15 @@ pub fn redo_cut() {
   add(@undone.pop() else return)
 }
 
+pub fn forget_redo() { @undone.clear() }
+
 fn take_step(step: Step) {
-  @undone.clear()
+  forget_redo()
   add(step)
 }
 
 fn add(step: Step) {
-  var later = copy @history
+  var later = copy saving.history
   later.add(step)
-  save(later)
+  saving.save(later)
 }
-
-fn save(history: History) { @saved.change(it => it = copy history) }

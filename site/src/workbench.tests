@@ -2,6 +2,8 @@ import json
 import random
 import test_tabs { BrowserTab, TestColor, wait }
 import ./helpers { box }
+import ./history { History }
+import ./stencils { Stencil }
 import ./tabs { drag, hold, is_open, open_page, settle, stripe }
 
 with test_tabs
@@ -159,20 +161,4 @@ test "a face that Undo brings back after a reload ages just as it did" {
   tab.click("Go to November 14")
   settle()
   expect stripe(tab) == aged
-}
-
-test "a face that the first version saved opens with nothing to undo, and can be carved on" {
-  tab = open_page()
-  tab.store(:local, "face", json.encode(Face { cuts: box(345, 135, 395, 195) }))
-  tab.reload()
-  settle()
-  expect is_open(tab, 370, 165) and not is_open(tab, 211, 220) and tab.is_disabled("Undo")
-  expect tab.stored_keys(:unsent).is_empty()
-  drag(tab, triangle)
-  tab.reload()
-  settle()
-  expect is_open(tab, 370, 165) and is_open(tab, 240, 225)
-  tab.click("Undo")
-  settle()
-  expect is_open(tab, 370, 165) and not is_open(tab, 240, 225) and tab.is_disabled("Undo")
 }
