@@ -119,3 +119,44 @@ test "every snapshot is dated by what it shows, going forward, going back or at 
     expect classic_shoulder(max(day - 1, 0)).1 - 1 <= seen <= classic_shoulder(day).1 + 1
   }
 }
+
+fn dates(tab: BrowserTab) -> List<Text> {
+  List.filled_by(tab.count(css(".snapshot")), i => {
+    tab.name_of(css(".snapshot:nth-of-type({i + 1})")).replace("Snapshot from ", "")
+  })
+}
+
+fn album_of(days: [Int]) -> BrowserTab {
+  tab = open_page()
+  for count, day in days {
+    tab.type("Day", "{day}")
+    wait(3s)
+    tab.click("Snapshot")
+    expect holds(tab, count + 1)
+  }
+
+  tab
+}
+
+fn delete_one(tab: BrowserTab, date: Str) {
+  count = tab.count(css(".snapshot"))
+  tab.click("Snapshot from {date}")
+  tab.click("Delete")
+  expect holds(tab, count - 1)
+}
+
+test "a deleted snapshot can be brought back to its place, and otherwise stays deleted" {
+  set_time_limit(120s)
+  tab = album_of([0, 7, 14])
+  delete_one(tab, "November 7")
+  expect dates(tab) == ["November 14", "October 31"]
+  wait(10s)
+  expect tab.is_visible("Bring it back")
+  tab.click("Bring it back")
+  expect holds(tab, 3) and dates(tab) == ["November 14", "November 7", "October 31"]
+  tab.reload()
+  expect holds(tab, 3) and dates(tab) == ["November 14", "November 7", "October 31"]
+  delete_one(tab, "November 7")
+  tab.reload()
+  expect holds(tab, 2) and dates(tab) == ["November 14", "October 31"]
+}
