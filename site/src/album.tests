@@ -1,4 +1,5 @@
-import test_tabs { BrowserTab, css, wait }
+import random
+import test_tabs { BrowserTab, css, in_row, wait }
 import ./calendar { last_day }
 import ./tabs { classic_shoulder, color, once_encoded, open_page }
 
@@ -159,4 +160,35 @@ test "a deleted snapshot can be brought back to its place, and otherwise stays d
   delete_one(tab, "November 7")
   tab.reload()
   expect holds(tab, 2) and dates(tab) == ["November 14", "October 31"]
+}
+
+fn pictures(tab: BrowserTab) -> List<List<u8>> {
+  List.filled_by(tab.count(css(".snapshot")), i => {
+    tab.click(css(".snapshot:nth-of-type({i + 1})"))
+    tab.click("Download")
+    tab.click("Close")
+    (tab.downloads().last() else panic("it was downloaded")).body
+  })
+}
+
+test "whatever the order of deleting and bringing back, the album ends up just as it was" {
+  set_time_limit(120s)
+  tab = album_of([3, 0, 4, 1, 2])
+  (seed, width, height) = each((1, 1000, 700), (2, 360, 740))
+  tab.resize(width, height)
+  (before, seen) = (dates(tab), pictures(tab))
+  var rng = random.new(seed), order = copy before
+  rng.shuffle(edit order)
+  for date in order { delete_one(tab, date) }
+  wait(10s)
+  rng.shuffle(edit order)
+  expect tab.count(css(".toast")) == 5
+  for count, date in order {
+    tab.click(in_row("Deleted the snapshot from {date}.", "Bring it back"))
+    expect holds(tab, count + 1) and dates(tab) == before.filter(it => order[..count + 1].has(it))
+  }
+
+  tab.reload()
+  expect holds(tab, 5) and dates(tab) == before
+  for i, picture in pictures(tab) { expect picture == seen[i] }
 }
