@@ -40,9 +40,12 @@ pub action take_snapshot() {
   key = "{folder}{Clock.now().ms()}-{Random.below(1_000_000)}/{days.pictured}"
   name = "pumpkin-{date_of(days.pictured).lower_ascii().replace(" ", "-")}.jpg"
   picture = await easel.flattened().blob("image/jpeg") else panic("the picture has a size")
-  file = File([picture], name, type: "image/jpeg")
+  await keep(key, File([picture], name, type: "image/jpeg"), "Added to your album.")
+}
+
+fn keep(key: Str, file: File, news: Str) {
   if await Storage.set_file(key, file) {
-    toasts.show("Added to your album.", kind: :success, duration: 2s)
+    toasts.show(news, kind: :success, duration: 2s)
     await read_album()
   } else if await toasts.show_with_button(
     "This browser couldn’t keep the snapshot.",
@@ -54,15 +57,22 @@ pub action take_snapshot() {
   }
 }
 
-action delete(key: Text) {
+// It's deleted at once, and its key puts it back in the same place.
+action delete(snapshot: Snapshot) {
   overlap if running
 
   @opened = none
-  if not await Storage.set_file(key, none) {
-    toasts.show("The snapshot couldn’t be deleted.", kind: :error)
-  }
-
+  is_deleted = await Storage.set_file(snapshot.key, none)
   await read_album()
+  if not is_deleted {
+    toasts.show("The snapshot couldn’t be deleted.", kind: :error)
+  } else if await toasts.show_with_button(
+    "Deleted the snapshot from {date_of(snapshot.day)}.",
+    "Bring it back",
+    duration: 20s,
+  ) {
+    await keep(snapshot.key, snapshot.file, "It’s back in your album.")
+  }
 }
 
 pub view Camera() {
@@ -91,7 +101,7 @@ view Enlargement(snapshot: Snapshot) {
     <img file={snapshot.file} alt="The pumpkin on {date_of(snapshot.day)}"/>
     <div class="row">
       <strong>{date_of(snapshot.day)}</strong>
-      <button class="ghost end" on.click={delete(snapshot.key)}>"Delete"</button>
+      <button class="ghost end" on.click={delete(snapshot)}>"Delete"</button>
       <button on.click={Files.download(snapshot.file)}>"Download"</button>
       <button class="primary" autofocus on.click={@opened = none}>"Close"</button>
     </div>

@@ -1,5 +1,5 @@
 import random
-import test_tabs { BrowserTab, css, in_row, wait }
+import test_tabs { BrowserTab, css, wait }
 import ./calendar { last_day }
 import ./tabs { classic_shoulder, color, once_encoded, open_page }
 
@@ -171,6 +171,12 @@ fn pictures(tab: BrowserTab) -> List<List<u8>> {
   })
 }
 
+fn bring_back(tab: BrowserTab, date: Str) {
+  offer = tab.texts(css(".toast")).find_where(it => it.contains("from {date}."))
+    else panic("it's on offer")
+  tab.click(css(".toast:nth-child({offer + 1}) button", text: "Bring it back"))
+}
+
 test "whatever the order of deleting and bringing back, the album ends up just as it was" {
   set_time_limit(120s)
   tab = album_of([3, 0, 4, 1, 2])
@@ -184,11 +190,22 @@ test "whatever the order of deleting and bringing back, the album ends up just a
   rng.shuffle(edit order)
   expect tab.count(css(".toast")) == 5
   for count, date in order {
-    tab.click(in_row("Deleted the snapshot from {date}.", "Bring it back"))
+    bring_back(tab, date)
     expect holds(tab, count + 1) and dates(tab) == before.filter(it => order[..count + 1].has(it))
   }
 
   tab.reload()
   expect holds(tab, 5) and dates(tab) == before
   for i, picture in pictures(tab) { expect picture == seen[i] }
+}
+
+test "a snapshot that can't be put back is offered as a download" {
+  tab = album_of([0])
+  picture = pictures(tab)[0]
+  delete_one(tab, "October 31")
+  tab.set_storage_full(true)
+  tab.click("Bring it back")
+  expect once_encoded(() => tab.is_visible("Download it"))
+  tab.click("Download it")
+  expect tab.downloads()[1].body == picture
 }
