@@ -50,6 +50,18 @@ test "cutting again clears the later portraits, and retakes the first" {
   expect color_in(tab, 0, 260.0, 165.0).g > 190
 }
 
+test "a stroke inside a hole leaves the month's portraits, and nothing to undo" {
+  set_time_limit(120s)
+  tab = open_on_day(30)
+  tab.click("Carve")
+  drag(tab, [(205, 225), (215, 235)])
+  expect taken_dates(tab) == ["Oct 31", "Nov 7", "Nov 14", "Nov 21", "Nov 30"]
+  expect tab.is_disabled("Undo")
+  tab.click("Save strip")
+  expect once_encoded(() => tab.downloads().size == 1)
+  expect tab.downloads()[0].body.be32(16) == 5 * 525 + 6 * 24
+}
+
 test "the strip is a PNG with room for each portrait so far" {
   tab = open_page()
   expect tab.is_disabled("Save strip")
