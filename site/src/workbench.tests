@@ -1,7 +1,7 @@
 import json
 import random
-import test_tabs { BrowserTab, TestColor, wait }
-import ./helpers { box }
+import test_tabs { BrowserTab, TestColor, css, wait }
+import ./helpers { box, carved, path }
 import ./history { History }
 import ./stencils { Stencil }
 import ./tabs { drag, hold, is_open, open_page, settle, stripe }
@@ -19,21 +19,21 @@ test "a face that was replaced comes back with Undo after a reload" {
   blank = stripe(tab)
   drag(tab, triangle)
   settle()
-  carved = stripe(tab)
+  with_hole = stripe(tab)
   tab.click("Fangs")
   tab.reload()
   settle()
   expect is_open(tab, 230, 395) and tab.is_enabled("Undo")
   tab.click("Undo")
   settle()
-  expect stripe(tab) == carved and is_open(tab, 240, 225)
+  expect stripe(tab) == with_hole and is_open(tab, 240, 225)
   expect not is_open(tab, 230, 395) and not is_open(tab, 410, 240)
   tab.click("Undo")
   settle()
   expect stripe(tab) == blank and not is_open(tab, 240, 225)
   tab.click("Redo")
   settle()
-  expect stripe(tab) == carved and is_open(tab, 240, 225)
+  expect stripe(tab) == with_hole and is_open(tab, 240, 225)
 }
 
 // Cuts a slit at this distance from the left, without waiting for the picture.
@@ -161,4 +161,46 @@ test "a face that Undo brings back after a reload ages just as it did" {
   tab.click("Go to November 14")
   settle()
   expect stripe(tab) == aged
+}
+
+// Short strokes in and round a big hole, a small one across from it, a slit and the rim.
+test "a stroke changes the portraits, Undo and Redo just when it takes flesh" {
+  set_time_limit(120s)
+  holes = box(150, 220, 290, 360) + box(360, 260, 440, 340) + path([(240, 400), (390, 400)])
+  before = carved(holes).shell.flesh
+  has_mirror = each(false, true)
+  tab = open_page()
+  tab.store(:unsent, "history", json.encode(History(holes)))
+  if has_mirror { tab.click("Mirror") }
+  var rng = random.new(4), outcomes = Set<Bool>()
+  for (x, y, spread) in [
+    (230, 300, 20), (230, 300, 60), (170, 240, 8), (400, 300, 30), (400, 300, 50), (315, 400, 1),
+    (315, 400, 3), (315, 109, 1), (315, 112, 2), (315, 60, 30),
+  ] {
+    if tab.is_disabled("Redo") {
+      if tab.is_disabled("Undo") { tab.click("Blank") }
+      tab.click("Undo")
+      tab.click("Go to November 7")
+      wait(1500ms)
+      tab.click("Carve")
+    }
+
+    points = [-5, 5].map(across => {
+      (x + across + rng.below(spread + 1) * across / 5, y - spread + rng.below(2 * spread + 1))
+    })
+
+    nick = if has_mirror { with_mirror_images(path(points)) } else { path(points) }
+    is_idle = carved(holes + nick).shell.flesh == before
+    outcomes.add(is_idle)
+    stored = tab.stored(:unsent, "history")
+    hold(tab, points)
+    wait(100ms)
+    tab.pointer_up()
+    wait(100ms)
+    expect tab.count(css(".portrait.taken")) == if is_idle { 2 } else { 1 }
+    expect tab.is_disabled("Undo") == is_idle and tab.is_enabled("Redo") == is_idle
+    expect (tab.stored(:unsent, "history") == stored) == is_idle
+  }
+
+  expect outcomes.size == 2
 }
