@@ -83,6 +83,48 @@ pub spec fn lost(before: Mask, after: Mask, cuts: [Cut]) -> [Bool] {
     .map(it => before[it] and not after[it] and not is_under_knife(cuts, it))
 }
 
+// Whether the knife would take any of this flesh.
+pub fn takes_flesh(flesh: Mask, cuts: [Cut]) -> Bool {
+  claim result == any sample: Sample { flesh[sample] and is_under_knife(cuts, sample) }
+
+  cuts.any(cut => cut_takes_flesh(flesh, cut))
+}
+
+fn cut_takes_flesh(flesh: Mask, cut: Cut) -> Bool {
+  claim result == any it: Sample { flesh[it] and not is_rim(it) and touches(cut, it) }
+
+  (from, to) = (cut.from.place(), cut.to.place())
+  around = samples_around(from, to)
+  prove every sample: Sample {
+    if touches(cut, sample) { around.has(sample) }
+  } by {
+    box_covers_cut(cut, sample)
+  }
+
+  around.any(it => {
+    flesh[it] and not is_rim(it) and place_of(it).distance_to_segment(from, to) < knife_radius
+  })
+}
+
+// The strokes that take no flesh are just those that would leave a face as it is. So ignoring one
+// never keeps a piece from falling.
+pub proof fn idle_strokes_change_nothing(face: Carving, later: Carving, stroke: [Cut]) {
+  require later.cuts == face.cuts + stroke
+  claim takes_flesh(face.shell.flesh, stroke) == (later.shell.flesh != face.shell.flesh)
+
+  (before, first, second) = (face.shell.flesh, uncut(face.cuts), uncut(later.cuts))
+  prove every it: Sample { second[it] == (first[it] and not is_under_knife(stroke, it)) }
+  if takes_flesh(before, stroke) {
+    prove every it: Sample {
+      if is_under_knife(stroke, it) { not later.shell.flesh[it] }
+    }
+  } else {
+    prove every it: Sample { later.shell.flesh[it] == before[it] } by {
+      shell.cuts_add_up(first, before, before, second, it)
+    }
+  }
+}
+
 // The samples that the knife passes over. It also brings the margins up to date.
 fn kerf_of(cuts: [Cut], edit margins: [F64]) -> Mask {
   claim every sample: Sample {

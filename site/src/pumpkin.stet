@@ -1,14 +1,16 @@
 // One pumpkin. This module runs as Wasm, so the page holds only a handle to it.
 import ./calendar { Day, day_of, last_day }
-import ./carving { Carving }
+import ./carving { Carving, uncut }
 import ./diary { keeps_days }
 import ./face { Cut }
 import ./flesh { Flesh }
+import ./grid { Sample }
 import ./look { Look }
 import ./mesh { Shape }
 import ./month { Month }
 import ./outline { Piece }
 import ./rind { Grain }
+import ./shell { Mask, is_attached }
 import ./skin { Skin }
 import ./wobble { Flick, Prod }
 
@@ -52,6 +54,15 @@ pub spec fn Pumpkin.looks_on(self, day: Day, look: Look) -> Bool {
   its_skin = skin.skin_on(day, @grains, flesh.depths, skin.puckers(flesh.depths))
   day < @saved_shapes().size
     and identical(look, Look.of(flesh, @saved_shapes()[day], its_skin, F64(day) / F64(last_day)))
+}
+
+// The flesh that a face leaves, whether or not the picture has caught up with it.
+export fn flesh_of(cuts: [Cut]) -> Mask {
+  claim every sample: Sample { result[sample] == is_attached(uncut(cuts), sample) }
+
+  var carving = Carving()
+  _ = carving.cut(cuts)
+  carving.shell.flesh
 }
 
 export fn Pumpkin.new() -> Pumpkin {

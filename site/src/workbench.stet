@@ -1,6 +1,8 @@
 // The state of the carving: the face so far, and the stroke that's being cut.
+import ./carving { takes_flesh }
 import ./face { Cut, with_mirror_images }
 import ./history { Step }
+import ./pumpkin { flesh_of }
 import ./saving
 import ./stroke { Stroke }
 import ./vector { Vector }
@@ -13,9 +15,13 @@ pub var is_mirrored = false
 pub var is_traced = true
 
 live face = saving.history.face()
+live flesh = flesh_of(@face)
 
 live drawn = @stroke?.cuts else List<Cut>()
-live unsaved = if @is_mirrored { with_mirror_images(@drawn) } else { @drawn }
+live swept = if @is_mirrored { with_mirror_images(@drawn) } else { @drawn }
+
+// Until a stroke takes flesh, it's neither shown nor saved, so it changes nothing.
+live unsaved = if not @swept.is_empty() and takes_flesh(@flesh, @swept) { @swept } else { [] }
 
 pub live cuts = @face + @unsaved
 pub live is_cutting = @stroke is not none
