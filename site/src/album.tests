@@ -209,3 +209,20 @@ test "a snapshot that can't be put back is offered as a download" {
   tab.click("Download it")
   expect tab.downloads()[1].body == picture
 }
+
+test "the line that would close a loop isn't in a snapshot" {
+  tab = open_page()
+
+  // This is all in the hole of an eye, so only the line could make a difference.
+  tabs.hold(tab, [(190, 240), (240, 240), (205, 235)])
+  wait(100ms)
+  expect tab.count(css(".closing line")) == 1
+  tab.press("s")
+  expect holds(tab, 1)
+  tab.pointer_up()
+  wait(100ms)
+  tab.press("s")
+  expect holds(tab, 2)
+  both = pictures(tab)
+  expect both[0] == both[1]
+}

@@ -15,7 +15,7 @@
 
 .stage > * { position: absolute; pointer-events: none; }
 
-canvas { inset: 0; width: 100%; height: 100%; }
+canvas, .closing { inset: 0; width: 100%; height: 100%; }
 
 #glow { mix-blend-mode: screen; }
 
@@ -49,6 +49,14 @@ canvas { inset: 0; width: 100%; height: 100%; }
 
 .mirrored .knife-reach {
   background: repeating-linear-gradient(#ffe9c466 0 6px, #0000 0 12px) center / 2px 100% no-repeat;
+}
+
+.closing line {
+  stroke: white;
+  stroke-width: 3;
+  stroke-dasharray: 3 2;
+  vector-effect: non-scaling-stroke;
+  filter: drop-shadow(0 0 1px #100d1a);
 }
 
 .cursor {

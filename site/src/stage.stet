@@ -136,6 +136,7 @@ pub view Stage() {
     <canvas id="lantern"></canvas>
     <canvas id="glow" width="420" height="340"></canvas>
     <div class="knife-reach"></div>
+    <ClosingLines/>
     if @shows_cursor {
       place = @cursor + pumpkin_corner
       <div
@@ -146,4 +147,17 @@ pub view Stage() {
     }
     <p id="cursor-keys">"The arrow keys move the cursor. Hold Space to cut or press."</p>
   </div>
+}
+
+// They aren't on a canvas, so they're in no snapshot or portrait.
+view ClosingLines() {
+  <svg
+    class="closing"
+    viewBox="{-pumpkin_corner.x} {-pumpkin_corner.y} {scene_width} {scene_height}"
+    aria-hidden="true"
+  >
+    for i, gap in workbench.closing_gaps key i {
+      <line x1={gap.from.x} y1={gap.from.y} x2={gap.to.x} y2={gap.to.y}/>
+    }
+  </svg>
 }

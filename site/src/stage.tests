@@ -1,4 +1,4 @@
-import test_tabs { css, wait }
+import test_tabs { BrowserTab, css, wait }
 import ./face { Spot }
 import ./form { face_center, face_radii }
 import ./tabs { color, drag, hold, is_open, on_stage, open_page, settle }
@@ -94,4 +94,56 @@ test "a stroke ends if the pointer is taken away with no word of its release" {
   for (x, y) in flap[2..] + flap[..1] { tabs.point(tab, x, y) }
   wait(1500ms)
   expect tab.count(css(".cutting")) == 0 and not is_open(tab, 315, 190) and tab.is_enabled("Undo")
+}
+
+// A flap with a neck of 22 pixels, whose middle is at (315, 290).
+const bottle: List<(Int, Int)> = [
+  (300, 200), (300, 220), (250, 260), (250, 330), (380, 330), (380, 260), (322, 220), (322, 200),
+]
+
+fn open_blank() -> BrowserTab {
+  tab = open_page()
+  tab.click("Blank")
+  settle()
+  tab
+}
+
+// The ends of each dashed line.
+fn closing_lines(tab: BrowserTab) -> List<List<Int>> {
+  List.filled_by(tab.count(css(".closing line")), i => {
+    ["x1", "y1", "x2", "y2"].map(name => {
+      text = tab.attribute(css(".closing line:nth-of-type({i + 1})"), name)
+      (text?.to_float() else panic("a line has both ends")).round().to_int_clamped()
+    })
+  })
+}
+
+test "a dashed line warns that letting go will close the loop, and then it does" {
+  tab = open_blank()
+  hold(tab, bottle)
+  wait(1500ms)
+  expect closing_lines(tab) == [[322, 200, 300, 200]] and not is_open(tab, 315, 290)
+  (stage, line) = (tab.bounding_box(css(".stage")), tab.bounding_box(css(".closing line")))
+  (across, down) = on_stage(tab, 311, 200)
+  expect (line.x + line.width / 2.0 - stage.x).is_near(across, 1.0)
+  expect (line.y + line.height / 2.0 - stage.y).is_near(down, 1.0)
+  tab.pointer_up()
+  wait(1500ms)
+  expect closing_lines(tab).is_empty() and is_open(tab, 315, 290)
+}
+
+test "the line goes if the knife moves on, and then the piece stays in" {
+  tab = open_blank()
+  hold(tab, bottle + [(340, 200)])
+  expect closing_lines(tab).is_empty()
+  tab.pointer_up()
+  wait(1500ms)
+  expect not is_open(tab, 315, 290)
+}
+
+test "the line has a mirror image while the mirror is on" {
+  tab = open_blank()
+  tab.click("Mirror")
+  hold(tab, [(200, 200), (280, 200), (240, 270), (210, 215)])
+  expect closing_lines(tab) == [[210, 215, 200, 200], [420, 215, 430, 200]]
 }

@@ -12,6 +12,14 @@ const closing_distance = 26.0
 // The knife has a width, so it still nicks the face from just outside the oval.
 const reach = form.face_radii + Vector { x: 4.0, y: 4.0 }
 
+// Unlike a cut, it may lie off the pumpkin.
+pub data Gap { from: Vector, to: Vector }
+
+pub fn Gap.mirrored(self) -> Gap {
+  width = F64(form.width)
+  Gap { from: Vector { ..@from, x: width - @from.x }, to: Vector { ..@to, x: width - @to.x } }
+}
+
 pub type Stroke {
   start: Vector,
   tip: Vector,
@@ -27,8 +35,14 @@ pub fn Stroke.extend(edit self, to: Vector) {
   if distance(@start, to) > 1.5 * closing_distance { @has_left_start = true }
 }
 
+// The gap from the knife to the start, if letting go now would cut across it.
+pub fn Stroke.closing_gap(self) -> Gap? {
+  is_near = @has_left_start and 0.0 < distance(@tip, @start) <= closing_distance
+  if is_near { Gap { from: @tip, to: @start } } else { none }
+}
+
 pub fn Stroke.close_if_near(edit self) {
-  if @has_left_start and 0.0 < distance(@tip, @start) <= closing_distance { @cut_to(@start) }
+  if @closing_gap() is some(gap) { @cut_to(gap.to) }
 }
 
 fn Stroke.cut_to(edit self, to: Vector) {

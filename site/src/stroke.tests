@@ -42,3 +42,23 @@ test "the knife cuts just where the pointer crosses the oval, however far it str
 
   if nearest > 8.0 { expect stroke.cuts.is_empty() }
 }
+
+type Near = Int where -45 <= it <= 45
+
+test "a gap is shown just when letting go would cut, and it's what would be cut" (
+  moves: List<(Near, Near)>,
+) {
+  var stroke = Stroke(Vector { x: 300.0, y: 300.0 })
+  for (x, y) in moves {
+    stroke.extend(Vector { x: F64(300 + x), y: F64(300 + y) })
+    var released = copy stroke
+    released.close_if_near()
+    shown = stroke.closing_gap()
+      .map(gap => Cut { from: Spot.nearest(gap.from), to: Spot.nearest(gap.to) })
+    expect released.cuts.get(stroke.cuts.size) == shown
+  }
+}
+
+test "a loop closes from 26 pixels away, but not from 27" {
+  expect drawn([(300, 250), (226, 200)]).size == 3 and drawn([(300, 250), (227, 200)]).size == 2
+}

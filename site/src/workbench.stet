@@ -4,7 +4,7 @@ import ./face { Cut, with_mirror_images }
 import ./history { Step }
 import ./pumpkin { flesh_of }
 import ./saving
-import ./stroke { Stroke }
+import ./stroke { Gap, Stroke }
 import ./vector { Vector }
 
 var undone: List<Step> = []
@@ -24,6 +24,11 @@ live swept = if @is_mirrored { with_mirror_images(@drawn) } else { @drawn }
 live unsaved = if not @swept.is_empty() and takes_flesh(@flesh, @swept) { @swept } else { [] }
 
 pub live cuts = @face + @unsaved
+pub live closing_gaps: List<Gap> = match @stroke?.closing_gap() {
+  some(gap) => if @is_mirrored { [gap, gap.mirrored()] } else { [gap] }
+  none => []
+}
+
 pub live is_cutting = @stroke is not none
 pub live can_undo = not saving.history.steps.is_empty()
 pub live can_redo = not @undone.is_empty()
