@@ -37,15 +37,10 @@ canvas, .closing { inset: 0; width: 100%; height: 100%; }
   height: 52.94%;
   border: 2px dashed #ffe9c466;
   border-radius: 50%;
-  opacity: 0;
-  transition: opacity 0.25s;
+  visibility: hidden;
 }
 
-.carving:hover .knife-reach, .cutting .knife-reach { opacity: 1; }
-
-@media (hover: none) {
-  .carving .knife-reach { opacity: 0.7; }
-}
+.carving .knife-reach { visibility: visible; }
 
 .mirrored .knife-reach {
   background: repeating-linear-gradient(#ffe9c466 0 6px, #0000 0 12px) center / 2px 100% no-repeat;
@@ -80,4 +75,4 @@ canvas, .closing { inset: 0; width: 100%; height: 100%; }
   opacity: 0;
 }
 
-.stage:focus-visible :is(#cursor-keys, .knife-reach:is(.carving *)) { opacity: 1; }
+.stage:focus-visible #cursor-keys { opacity: 1; }

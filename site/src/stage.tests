@@ -147,3 +147,55 @@ test "the line has a mirror image while the mirror is on" {
   hold(tab, [(200, 200), (280, 200), (240, 270), (210, 215)])
   expect closing_lines(tab) == [[210, 215, 200, 200], [420, 215, 430, 200]]
 }
+
+test "the oval shows whenever the knife is out, wherever the mouse is" {
+  tab = open_blank()
+  tab.hover("Mirror")
+  expect tab.is_visible(css(".knife-reach"))
+  tab.click("Prod")
+  tabs.point(tab, 315, 290)
+  expect not tab.is_visible(css(".knife-reach"))
+}
+
+const rim_message = "The rim can’t be cut, so a piece that touches it stays in."
+
+test "a loop that strays outside the oval drops nothing, and a message says why" {
+  tab = open_blank()
+  drag(tab, [(200, 200), (280, 200), (240, 270), (200, 200)])
+  expect not tab.is_visible(rim_message)
+  drag(tab, [(100, 130), (240, 130), (240, 240), (100, 240), (100, 130)])
+  expect tab.is_visible(rim_message) and not is_open(tab, 170, 210)
+}
+
+test "that message needs a stroke that both takes flesh and strays, at any point along it" {
+  set_time_limit(120s)
+  tab = open_blank()
+  strokes: List<(List<(Int, Int)>, Bool)> = [
+    ([(315, 109), (315, 150)], true),
+    ([(280, 150), (290, 100), (300, 150)], true),
+    ([(200, 291), (60, 291)], true),
+    ([(400, 291), (565, 291)], false),
+    ([(0, 0), (200, -40)], false),
+    ([(315, 109), (315, 150)], false),
+  ]
+
+  for (points, is_told) in strokes {
+    drag(tab, points)
+    expect tab.is_visible(rim_message) == is_told
+    wait(5s)
+  }
+}
+
+test "many such strokes leave just one message, so that the tools aren't covered" {
+  tab = open_blank()
+  for x in [280, 300, 320] { drag(tab, [(x, 100), (x, 150)]) }
+  expect tab.count(css(".toast")) == 1
+}
+
+test "the message comes too if such a stroke is ended by the day changing" {
+  tab = open_blank()
+  hold(tab, [(315, 100), (315, 150)])
+  tab.type("Day", "1")
+  wait(1s)
+  expect tab.is_visible(rim_message)
+}

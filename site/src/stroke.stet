@@ -24,12 +24,17 @@ pub type Stroke {
   start: Vector,
   tip: Vector,
   has_left_start: Bool = false,
+  pub readonly has_left_oval: Bool,
   pub readonly cuts: List<Cut> = [],
 }
 
-pub fn Stroke.new(start: Vector) -> Stroke { Stroke { start, tip: start } }
+pub fn Stroke.new(start: Vector) -> Stroke {
+  Stroke { start, tip: start, has_left_oval: is_outside_oval(start) }
+}
 
 pub fn Stroke.extend(edit self, to: Vector) {
+  // The oval is convex, so a straight move can only leave it at an end.
+  if is_outside_oval(to) { @has_left_oval = true }
   if distance(@tip, to) < shortest_cut { return }
   @cut_to(to)
   if distance(@start, to) > 1.5 * closing_distance { @has_left_start = true }
@@ -66,6 +71,8 @@ fn part_in_reach(from: Vector, to: Vector) -> Cut? {
     to: Spot.nearest(from + (to - from) * last),
   }
 }
+
+fn is_outside_oval(place: Vector) -> Bool { form.face_inset(place) < 0.0 }
 
 fn in_reaches(offset: Vector) -> Vector { Vector { x: offset.x / reach.x, y: offset.y / reach.y } }
 

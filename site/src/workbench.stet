@@ -1,4 +1,5 @@
 // The state of the carving: the face so far, and the stroke that's being cut.
+import widgets/toasts
 import ./carving { takes_flesh }
 import ./face { Cut, with_mirror_images }
 import ./history { Step }
@@ -51,8 +52,20 @@ pub fn release_knife() {
 pub fn put_down_knife() {
   // Every change to the face starts here. A tab that was frozen may have missed another tab's save.
   saving.read_again()
-  if not @unsaved.is_empty() { take_step(:stroke(@unsaved)) }
+  if not @unsaved.is_empty() {
+    take_step(:stroke(@unsaved))
+    if @stroke?.has_left_oval == true { explain_rim() }
+  }
+
   @stroke = none
+}
+
+// A toast with a button goes when its action restarts, so these don't pile up over the tools.
+action explain_rim() {
+  restart if running
+
+  message = "The rim can’t be cut, so a piece that touches it stays in."
+  _ = await toasts.show_with_button(message, "OK", duration: 5s)
 }
 
 pub fn toggle_mirror() {
