@@ -1,5 +1,9 @@
-import test_tabs { css, wait }
-import ./tabs { is_open, once_encoded, open_page }
+import json
+import test_tabs { BrowserTab, css, wait }
+import ./face { Cut, Spot }
+import ./helpers { path }
+import ./history { History }
+import ./tabs { is_open, on_stage, once_encoded, open_page }
 
 with test_tabs
 
@@ -33,6 +37,45 @@ test "a hole can be cut with the keyboard alone, and undone" {
   tab.press("ctrl+z")
   wait(200ms)
   expect not is_open(tab, 340, 150)
+}
+
+fn saved_cuts(tab: BrowserTab) -> List<Cut> {
+  json.decode<History>(tab.stored(:unsent, "history") else panic("it has been saved")).face()
+}
+
+fn cut_with_keys(keys: [Str]) -> BrowserTab {
+  tab = open_page()
+  tab.click("Blank")
+  tab.focus(css(".stage"))
+  tab.key_down("space")
+  for key in keys { tab.press(key) }
+  tab.key_up("space")
+  tab
+}
+
+test "with Shift, the keyboard cuts a slant that stays within two pixels of a straight line" {
+  tab = cut_with_keys(List.filled_by(40, i => if i % 2 == 0 {
+    "shift+right"
+  } else {
+    "shift+down"
+  }))
+
+  (stage, cursor) = (tab.bounding_box(css(".stage")), tab.bounding_box(css(".cursor")))
+  (across, down) = on_stage(tab, 355, 220)
+  expect (cursor.x + cursor.width / 2.0 - stage.x).is_near(across, 0.3)
+  expect (cursor.y + cursor.height / 2.0 - stage.y).is_near(down, 0.3)
+
+  (start, end) = (Spot { x: 315, y: 180 }, Spot { x: 355, y: 220 })
+  cuts = saved_cuts(tab)
+  expect cuts.first()?.from == start and cuts.last()?.to == end
+  for cut in cuts {
+    expect cut.to.place().distance_to_segment(start.place(), end.place()) <= 2.0
+  }
+}
+
+test "the keyboard cuts each step, which is ten pixels, or two with Shift" {
+  tab = cut_with_keys(["shift+left", "up", "shift+up", "shift+right"])
+  expect saved_cuts(tab) == path([(315, 180), (313, 180), (313, 170), (313, 168), (315, 168)])
 }
 
 test "leaving the picture with Space held down ends the cut" {

@@ -35,11 +35,11 @@ pub fn choose(tool: Tool) {
   @chosen_tool = tool
 }
 
-pub fn press(at: Vector, time_ms: F64) {
+pub fn press(at: Vector, time_ms: F64, is_steady: Bool) {
   match @tool {
     :knife => {
       days.go_to(0)
-      workbench.press_knife(at)
+      workbench.press_knife(at, is_steady)
     }
     :finger => {
       @prod = Prod { at }

@@ -12,6 +12,7 @@ import ./workbench
 type Source = pointer(id: Int) | keyboard
 
 const cursor_step = 10.0
+const fine_cursor_step = 2.0
 
 var canvas_width = scene_width
 
@@ -58,7 +59,7 @@ fn place_of(event: PointerEvent) -> Vector {
 fn press(source: Source, at: Vector, time_ms: F64) {
   if @holder is not none { return }
   @holder = source
-  hand.press(at, time_ms)
+  hand.press(at, time_ms, is_steady: source == :keyboard)
 }
 
 fn move(source: Source, to: Vector) {
@@ -85,7 +86,8 @@ fn press_key(event: KeyEvent) {
   } else if step_for(event.key) is some(step) {
     event.prevent_default()
     @shows_cursor = true
-    @cursor = Spot.nearest(@cursor + step * cursor_step).place()
+    length = if event.shift { fine_cursor_step } else { cursor_step }
+    @cursor = Spot.nearest(@cursor + step * length).place()
     move(:keyboard, @cursor)
   }
 }
@@ -145,7 +147,7 @@ pub view Stage() {
         style.top="{100.0 * place.y / scene_height}%"
       ></div>
     }
-    <p id="cursor-keys">"The arrow keys move the cursor. Hold Space to cut or press."</p>
+    <p id="cursor-keys">"The arrow keys move the cursor, in small steps with Shift. Hold Space to cut or press."</p>
   </div>
 }
 

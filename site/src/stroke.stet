@@ -23,19 +23,21 @@ pub fn Gap.mirrored(self) -> Gap {
 pub type Stroke {
   start: Vector,
   tip: Vector,
+  // A keyboard doesn't tremble, so even its shortest move is cut.
+  is_steady: Bool,
   has_left_start: Bool = false,
   pub readonly has_left_oval: Bool,
   pub readonly cuts: List<Cut> = [],
 }
 
-pub fn Stroke.new(start: Vector) -> Stroke {
-  Stroke { start, tip: start, has_left_oval: is_outside_oval(start) }
+pub fn Stroke.new(start: Vector, is_steady: Bool = false) -> Stroke {
+  Stroke { start, tip: start, is_steady, has_left_oval: is_outside_oval(start) }
 }
 
 pub fn Stroke.extend(edit self, to: Vector) {
   // The oval is convex, so a straight move can only leave it at an end.
   if is_outside_oval(to) { @has_left_oval = true }
-  if distance(@tip, to) < shortest_cut { return }
+  if to == @tip or (not @is_steady and distance(@tip, to) < shortest_cut) { return }
   @cut_to(to)
   if distance(@start, to) > 1.5 * closing_distance { @has_left_start = true }
 }

@@ -62,3 +62,9 @@ test "a gap is shown just when letting go would cut, and it's what would be cut"
 test "a loop closes from 26 pixels away, but not from 27" {
   expect drawn([(300, 250), (226, 200)]).size == 3 and drawn([(300, 250), (227, 200)]).size == 2
 }
+
+test "a steady knife cuts the shortest move, but not a move of nothing" {
+  var stroke = Stroke(Vector { x: 200.0, y: 200.0 }, is_steady: true)
+  for x in [200.0, 202.0, 202.0] { stroke.extend(Vector { x, y: 200.0 }) }
+  expect stroke.cuts == path([(200, 200), (202, 200)])
+}

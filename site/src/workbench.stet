@@ -34,9 +34,9 @@ pub live is_cutting = @stroke is not none
 pub live can_undo = not saving.history.steps.is_empty()
 pub live can_redo = not @undone.is_empty()
 
-pub fn press_knife(at: Vector) {
+pub fn press_knife(at: Vector, is_steady: Bool) {
   @is_traced = false
-  @stroke = Stroke(at)
+  @stroke = Stroke(at, is_steady)
 }
 
 pub fn move_knife(to: Vector) {
