@@ -1,5 +1,5 @@
 import json
-import test_tabs { BrowserTab, css, wait }
+import test_tabs { BoundingBox, BrowserTab, css, wait }
 import ./face { Cut, Spot }
 import ./helpers { path }
 import ./history { History }
@@ -21,6 +21,25 @@ test "the page fits a small phone" {
   tab.resize(320, 640)
   wait(200ms)
   expect not tab.overflows_horizontally(css("html"))
+}
+
+fn moon(tab: BrowserTab) -> BoundingBox {
+  stage = tab.bounding_box(css(".stage"))
+  scale = stage.width / 840.0
+  expect tab.color_at(css("#scenery"), 724.0 * scale, 96.0 * scale).g > 200
+  BoundingBox {
+    x: stage.x + 688.0 * scale,
+    y: stage.y + 60.0 * scale,
+    width: 72.0 * scale,
+    height: 72.0 * scale,
+  }
+}
+
+test "on a phone, Snapshot doesn't cover the moon" {
+  tab = open_page()
+  tab.resize(390, 800)
+  wait(200ms)
+  expect not tab.bounding_box("Snapshot").overlaps(moon(tab))
 }
 
 test "a hole can be cut with the keyboard alone, and undone" {
