@@ -42,6 +42,20 @@ test "on a phone, Snapshot doesn't cover the moon" {
   expect not tab.bounding_box("Snapshot").overlaps(moon(tab))
 }
 
+test "in a window of any size, Snapshot is clear of the moon and the oval" {
+  set_time_limit(120s)
+  tab = open_page()
+  for width in [320, 360, 430, 600, 899, 900, 1366] {
+    for height in [360, 800] {
+      tab.resize(width, height)
+      wait(200ms)
+      camera = tab.bounding_box("Snapshot")
+      expect not camera.overlaps(moon(tab))
+      expect not camera.overlaps(tab.bounding_box(css(".knife-reach")))
+    }
+  }
+}
+
 test "a hole can be cut with the keyboard alone, and undone" {
   tab = open_page()
   tab.focus(css(".stage"))
