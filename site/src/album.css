@@ -1,8 +1,8 @@
-/* It sits in the corner of the picture, so that it's close at hand during a wobble. */
+/* It's on the picture, so that it's close at hand during a wobble, and across from the moon. */
 .camera {
   position: absolute;
   top: 10px;
-  right: 10px;
+  left: 10px;
   border: 1px solid #ffffff30;
   border-radius: 99px;
   background: #100d1ad9;
