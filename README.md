@@ -12,7 +12,7 @@ With a keyboard, focus the picture, move with the arrow keys and hold Space. An 
 It's written in Stet, whose pages are experimental. It has only been tried in Chromium.
 
     stet run --watch    # serves it at http://127.0.0.1:8080
-    stet test           # needs Chromium
+    stet test           # needs Chromium, and with --scripts it kills one too
     stet prove
     stet release        # writes the site to site/dist
 
@@ -25,9 +25,10 @@ It's written in Stet, whose pages are experimental. It has only been tried in Ch
 - A thin tooth curls toward the middle of the face. One that's in the middle, or that points sideways, may go either way.
 - Prods and flicks leave no mark, and a touch that misses does nothing. A wobble carries on as the days pass, and ends if you go back.
 - The picture takes a moment to catch up with the slider, and a snapshot has the picture's date.
-- The browser keeps the face, its last 200 steps and the album. A step is a stroke, a stencil or Blank, and one that was finished two seconds before a crash is kept. If storage runs short, the oldest steps are given up before the face.
+- The browser keeps the face, its last 200 steps and the album. A step is a stroke, a stencil or Blank, and one that was finished two seconds before a crash is kept. If storage runs short, the oldest steps are given up before the face, though the tab that's open can still undo them.
+- A face that the page's first version saved opens with nothing to undo. Once a step has been saved, a tab that's still running that version is no longer heard. If there's no room for a second copy of that face, it goes on being saved in the old way, with no steps and no guard against a crash, and the page warns that it couldn't save.
 - After a reload it's Halloween again, with Undo but no Redo, and the days are worked out afresh. The weekly portraits aren't stored.
-- All tabs share one list of steps, so Undo takes back the latest, whichever tab made it, and never skips one.
+- All tabs share one list of steps, so Undo takes back the latest, whichever tab made it, and never skips one. Another tab's change ends Redo. If a tab has missed a change, its first Undo only catches up.
 - A deleted snapshot can be brought back for 20 seconds, or until the page is left. It returns with the same picture and date, to the same place. Each one has its own offer.
 
 ## The rules that it keeps
@@ -39,6 +40,16 @@ The flesh is a grid of samples, three pixels apart, and the proofs are about tha
 - Proved: the knife takes exactly the samples within its radius of a cut, apart from the rim. The flesh that stays is exactly what then has a path through flesh to the rim, whether the cuts are made one by one or all at once. A cut's pieces are traced from exactly the rest.
 - Proved: once the picture is at rest, its pumpkin has had all of this face's cuts and no others. No piece of an old pumpkin goes on falling over a new one.
 - Only tested: turning a drag into cuts, measuring the distance to a cut, and that a closed loop leaves no gap in the samples. So are tracing the outlines, that the mesh holds together wherever the flesh does, and that the pieces are seen to fall.
+
+**A stroke that takes no flesh changes nothing** (carving.stet, pumpkin.stet, workbench.stet).
+
+- Proved: the flesh that a face leaves is worked out exactly, and a stroke is found to take none of it just when cutting it would leave every sample as it is. So ignoring such a stroke never keeps a piece from falling.
+- Only tested: that the page asks about the right face and both halves of a mirrored stroke, and then leaves the portraits, Undo and Redo alone.
+
+**Undo gives back exactly the face that you had, before a reload or after it, and its days come out as they did** (history.stet, month.stet).
+
+- Proved: taking back a step gives exactly the cuts that there were before it, and adding it again gives those that there were after. Up to 200 steps are kept. Giving up the oldest changes neither the face nor any that Undo can still reach. The same flesh always has the same days.
+- Only tested: the buttons, saving the steps and reading them back, two tabs, short storage and a crash, for which test/crash.mjs kills a real browser. So is that the same cuts give the same edges, and so the same days, when they're made again all at once.
 
 **Flesh softens according to its distance from open air** (air.stet, softness.stet, flesh.stet, sag.stet, wobble.stet).
 
@@ -55,19 +66,21 @@ The flesh is a grid of samples, three pixels apart, and the proofs are about tha
 
 **The physics is only tested.** Straight, thin teeth curl wherever they are and whichever way they point, cheeks sag, lips rest on each other, and a flick is quick at first and slow later. The stencils, generated scribbles, thin ribbons and flaps on a narrow hinge are all aged to the last day. The scribbles and flaps are shaken there too, and have to hold together and stay in the picture. Contact is approximate, so edges may overlap a little where they're crushed together, most of all in a stack of ribbons that are only a few pixels thick. The owner has accepted that overlap.
 
+The album, the line that closes a loop, the message about the rim and the keyboard are only tested too.
+
 ## How it's made
 
 Everything is in site/src.
 
 | Part | Files |
 |-|-|
-| The rules | grid, shell, air, softness, diary, month, and the lemmas in proofs/ |
+| The rules | grid, shell, air, softness, diary, month, history, and the lemmas in proofs/ |
 | From strokes to outlines | face, stroke, stencils, carving, outline, form |
 | The soft body | mesh, flesh, jut, body, contact, sag, wobble |
 | The rind's pixels | rind, skin, warp, look |
 | All of those behind one handle, as Wasm | pumpkin |
 | Painting | performance, easel, lantern, scraps, scenery, brush |
-| State | workbench, days, hand |
+| State | workbench, saving, days, hand |
 | Views | app, stage, timeline, tools, portraits, album, keys |
 
-It uses Stet's look, icons, dialog, toasts, shortcuts and extra/undo. It leaves out extra/gestures, which is for panning and zooming, where the knife needs every point of one pointer. It leaves out extra/zoomable, since a snapshot already opens at about its full size, and tooltips, since every button but play has its words on it.
+It uses Stet's look, icons, dialog, toasts and shortcuts. It leaves out extra/undo, whose steps are whole copies that can't be saved, and extra/gestures, which is for panning and zooming, where the knife needs every point of one pointer. It leaves out extra/zoomable, since a snapshot already opens at about its full size, and tooltips, since every button but play has its words on it.
