@@ -34,7 +34,8 @@ pub fn save(history: History) {
   if save_latest(history, history.steps.size) { return }
   @unabridged = history
 
-  // The former face takes up room too, but it may only go once there's another.
+  // The former face takes up room too, but it may only go once there's another. If even a bare
+  // face won't fit beside it, we save over it.
   if not is_stored() and not save_latest(history, 0) {
     @former.set(Face { cuts: history.face() })
     return

@@ -25,6 +25,7 @@ live swept = if @is_mirrored { with_mirror_images(@drawn) } else { @drawn }
 live unsaved = if not @swept.is_empty() and takes_flesh(@flesh, @swept) { @swept } else { [] }
 
 pub live cuts = @face + @unsaved
+
 pub live closing_gaps: List<Gap> = match @stroke?.closing_gap() {
   some(gap) => if @is_mirrored { [gap, gap.mirrored()] } else { [gap] }
   none => []

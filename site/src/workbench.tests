@@ -147,6 +147,28 @@ test "Undo in a tab that missed a step shows it first, and then takes back just 
   expect is_open(tab, 260, 165) and not is_open(tab, 370, 165)
 }
 
+test "strokes that two tabs make at once are both kept, and undone one at a time" {
+  set_time_limit(120s)
+  (left, right) = (open_page(), open_page())
+  hold(left, [(235, 135), (235, 195), (285, 195), (285, 135), (235, 135)])
+  hold(right, [(345, 135), (345, 195), (395, 195), (395, 135), (345, 135)])
+  left.pointer_up()
+  right.pointer_up()
+  settle()
+  for tab in [left, right] { expect is_open(tab, 260, 165) and is_open(tab, 370, 165) }
+  left.click("Undo")
+  settle()
+  for tab in [left, right] { expect is_open(tab, 260, 165) and not is_open(tab, 370, 165) }
+  expect left.is_enabled("Redo") and right.is_disabled("Redo")
+  right.click("Undo")
+  settle()
+  for tab in [left, right] {
+    expect not is_open(tab, 260, 165) and tab.is_disabled("Undo")
+  }
+
+  expect left.is_disabled("Redo") and right.is_enabled("Redo")
+}
+
 test "a face that Undo brings back after a reload ages just as it did" {
   set_time_limit(120s)
   tab = open_page()
