@@ -93,7 +93,7 @@ test "a new pumpkin starts on Halloween" {
   expect date(tab)[0] == "October 31"
 }
 
-test "after a reload it's Halloween with no Undo, and each day comes out as it did before" {
+test "after a reload it's Halloween with Undo, and each day comes out as it did before" {
   set_time_limit(120s)
   tab = open_page()
   drag(tab, [(235, 135), (235, 195), (285, 195), (285, 135), (235, 135)])
@@ -101,7 +101,7 @@ test "after a reload it's Halloween with no Undo, and each day comes out as it d
   settle()
   seen = stripe(tab)
   tab.reload()
-  expect date(tab)[0] == "October 31" and tab.is_disabled("Undo")
+  expect date(tab)[0] == "October 31" and tab.is_enabled("Undo")
   tab.type("Day", "9")
   settle()
   expect stripe(tab) == seen
