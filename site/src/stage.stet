@@ -147,7 +147,9 @@ pub view Stage() {
         style.top="{100.0 * place.y / scene_height}%"
       ></div>
     }
-    <p id="cursor-keys">"The arrow keys move the cursor, in small steps with Shift. Hold Space to cut or press."</p>
+    <p id="cursor-keys">
+      "The arrow keys move the cursor, in small steps with Shift. Hold Space to cut or press."
+    </p>
   </div>
 }
 
