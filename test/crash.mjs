@@ -8,7 +8,7 @@ import { tmpdir } from "node:os";
 import { extname, join } from "node:path";
 import { setTimeout as sleep } from "node:timers/promises";
 
-const { CHROME, CHROME_PATH, PORT, SITE, SKIP_FILE } = process.env;
+const { CHROME, CHROME_PATH, SITE, SKIP_FILE } = process.env;
 const chromium = [CHROME, CHROME_PATH, "chromium", "chromium-browser", "google-chrome"]
   .find((name) => name && spawnSync(name, ["--version"]).status === 0);
 if (!chromium) {
@@ -31,7 +31,9 @@ const server = createServer((request, response) => {
   } catch {
     response.writeHead(404).end();
   }
-}).listen(PORT, "127.0.0.1");
+}).listen(0, "127.0.0.1");
+await once(server, "listening");
+const url = `http://127.0.0.1:${server.address().port}/`;
 
 const profile = mkdtempSync(join(tmpdir(), "pumpkin-crash-"));
 let browser, send;
@@ -40,6 +42,7 @@ async function open() {
   browser = spawn(chromium, [
     "--headless",
     "--remote-debugging-pipe",
+    "--disable-background-networking",
     "--window-size=1200,900",
     `--user-data-dir=${profile}`,
     // Chromium won't start as root with its sandbox on.
@@ -55,19 +58,21 @@ async function open() {
       waiting.get(message.id)?.(message.result);
     }
   });
-  send = (method, params) => new Promise((resolve) => {
+  send = (method, params) => new Promise((resolve, reject) => {
     waiting.set(++lastId, resolve);
+    setTimeout(() => reject(new Error(`Chromium didn't answer ${method}`)), 60_000).unref();
     browser.stdio[3].write(JSON.stringify({ id: lastId, method, params, sessionId }) + "\0");
   });
 
-  const { targetId } = await send("Target.createTarget", { url: `http://127.0.0.1:${PORT}/` });
+  const { targetId } = await send("Target.createTarget", { url: "about:blank" });
   ({ sessionId } = await send("Target.attachToTarget", { targetId, flatten: true }));
+  await send("Page.navigate", { url });
   await expect("the page opens", () => document.querySelector(".portrait.taken") !== null, true);
 }
 
 async function quit() {
-  send("Browser.close");
-  await once(browser, "exit");
+  send("Browser.close").catch(() => {});
+  await once(browser, "exit", { signal: AbortSignal.timeout(60_000) });
 }
 
 async function kill() {
