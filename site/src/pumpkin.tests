@@ -1,7 +1,10 @@
+import codec
+import sha256
 import ./face { Spot, through }
 import ./form
 import ./helpers { box, carved, path }
 import ./sag
+import ./stencils { Stencil }
 import ./vector { Vector }
 import ./warp
 
@@ -134,4 +137,22 @@ test "once it's at rest, its look depends only on the cuts and the day" (
   expected = plain_look(pumpkin.grains, cuts, day)
   expect are_alike(pumpkin.show(F64(day)), expected)
   expect are_alike(pumpkin.portrait(day), expected)
+}
+
+fn fingerprint(look: Look) -> Text {
+  pixels = look.pixels else panic("it has aged")
+  points = ([look.silhouette] + look.holes).flat_map(outline => outline.points)
+  codec.hex(sha256.sha256(concat([pixels, points.map(it => "{it.x},{it.y}").join(" ")])))[..16]
+}
+
+// These were taken from the version that could only be carved on Halloween.
+test "a pumpkin that's carved only on Halloween ages exactly as it always has" {
+  set_time_limit(120s)
+  (stencil, prints) = each(
+    (Stencil.classic, "72054b746caa68b1 03debd52f9fd7a8e"),
+    (Stencil.fangs, "3ea3ecd80a585cc3 9a17740f5c305520"),
+  )
+  var pumpkin = Pumpkin()
+  _ = pumpkin.carve(stencil.cuts())
+  expect [9.5, 30.0].map(moment => fingerprint(pumpkin.show(moment))).join(" ") == prints
 }
