@@ -1,14 +1,16 @@
 // A face is the list of cuts that made it. That's all that we need to save.
 import json { Json }
+import ./calendar { Day }
 import ./form
 import ./vector { Vector }
 
 pub data Spot { x: Int, y: Int } where 0 <= x <= form.width and 0 <= y <= form.height
 pub Spot is Json
 
-// A straight pass of the knife.
-pub data Cut { from: Spot, to: Spot }
-pub Cut is Json
+// A straight pass of the knife. Whatever its day, its ends are where that flesh lay on Halloween,
+// so it stays on the same flesh however that sags.
+pub data Cut { from: Spot, to: Spot, day: Day = 0 }
+pub Cut is Json { omits_defaults = true }
 
 pub data Face { cuts: List<Cut> }
 pub Face is Json
@@ -27,9 +29,11 @@ pub fn through(spots: [Spot]) -> List<Cut> {
   List.filled_by(max(spots.size - 1, 0), i => Cut { from: spots[i], to: spots[i + 1] })
 }
 
+pub fn made_on(cuts: [Cut], day: Day) -> List<Cut> { cuts.filter(cut => cut.day == day) }
+
 // Each cut is followed at once by its twin, so that a stroke that grows only adds to the end.
 pub fn with_mirror_images(cuts: [Cut]) -> List<Cut> {
-  cuts.flat_map(cut => [cut, Cut { from: cut.from.mirrored(), to: cut.to.mirrored() }])
+  cuts.flat_map(cut => [cut, Cut { ..cut, from: cut.from.mirrored(), to: cut.to.mirrored() }])
 }
 
 fn Spot.mirrored(self) -> Spot { Spot { x: form.width - @x, y: @y } }

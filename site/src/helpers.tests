@@ -1,5 +1,6 @@
 import math { tau }
 import random
+import ./calendar { Day }
 import ./carving { Carving }
 import ./face { Cut, Spot, through }
 import ./flesh { Flesh }
@@ -12,6 +13,8 @@ pub fn path(points: [(Int, Int)]) -> List<Cut> { through(points.map(((x, y)) => 
 pub fn box(left: Int, top: Int, right: Int, bottom: Int) -> List<Cut> {
   path([(left, top), (right, top), (right, bottom), (left, bottom), (left, top)])
 }
+
+pub fn dated(day: Day, cuts: [Cut]) -> List<Cut> { cuts.map(cut => Cut { ..cut, day }) }
 
 pub fn carved(cuts: [Cut]) -> Carving {
   var carving = Carving()

@@ -1,5 +1,5 @@
 import json
-import ./helpers { box, path }
+import ./helpers { box, dated, path }
 
 test "the saved form has each step's own cuts" {
   var history = History(path([(1, 2), (3, 4)]))
@@ -8,6 +8,15 @@ test "the saved form has each step's own cuts" {
   expect json.encode(history)
     == `{"first":[{"from":{"x":1,"y":2},"to":{"x":3,"y":4}}],"steps":[{"new_pumpkin":[]},`
       + `{"stroke":[{"from":{"x":5,"y":6},"to":{"x":7,"y":8}}]}]}`
+}
+
+test "a November cut is saved with its day, and a cut that was saved without one is Halloween's" {
+  start = `{"first":[{"from":{"x":1,"y":2},"to":{"x":3,"y":4}}],"steps":[`
+  var history = json.decode<History>(start + `]}`)
+  expect history.face().map(cut => cut.day) == [0]
+  history.add(:stroke(dated(14, path([(5, 6), (7, 8)]))))
+  expect json.encode(history)
+    == start + `{"stroke":[{"from":{"x":5,"y":6},"to":{"x":7,"y":8},"day":14}]}]}`
 }
 
 test "any history reads back as it was saved" (history: History) {
