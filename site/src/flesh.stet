@@ -1,5 +1,5 @@
 // All that follows from one carving, and stays the same for the whole month.
-import ./air { Depths, is_depth_of }
+import ./air { is_depth_of }
 import ./body { Panel }
 import ./calendar { Day }
 import ./carving { Carving }
@@ -8,14 +8,15 @@ import ./grid { Sample }
 import ./jut { Jut, juts_of }
 import ./mesh { Mesh, Patch }
 import ./outline { Outline }
-import ./softness { mush, softness }
+import ./softness { Exposure, Exposures, mush, softness }
 
 pub type Flesh {
   pub readonly mesh: Mesh,
   pub readonly silhouette: Outline,
   pub readonly holes: List<Outline>,
   pub readonly edges: List<Edge>,
-  pub readonly depths: Depths,
+  // For each sample, the opening that has done most to it.
+  pub readonly exposures: Exposures,
   // There's one for each patch.
   pub readonly juts: List<Jut>,
 }
@@ -23,7 +24,8 @@ pub type Flesh {
 pub fn Flesh.new(carving: Carving) -> Flesh {
   // The distances are from this carving's air, and it's this carving that bends and is drawn.
   claim every sample: Sample {
-    is_depth_of(carving.shell.flesh, sample, result.depths[sample])
+    is_depth_of(carving.shell.flesh, sample, result.exposures[sample].depth)
+      and result.exposures[sample].since == 0
   }
 
   claim identical(result.mesh, Mesh(carving.solid()))
@@ -38,14 +40,14 @@ pub fn Flesh.new(carving: Carving) -> Flesh {
     silhouette: outlines[0],
     holes: outlines[1..],
     edges,
-    depths: air.depths(carving.shell.flesh),
+    exposures: air.depths(carving.shell.flesh).map(depth => Exposure { depth }),
     juts,
   }
 }
 
 // A patch bends as a whole, by the mean softness of its samples.
 pub spec fn Flesh.mean_softness(self, patch: Patch, day: Day) -> F64 {
-  F64(patch.samples.sum(sample => Int(softness(@depths[sample], day))))
+  F64(patch.samples.sum(sample => Int(softness(@exposures[sample], day))))
     / F64(patch.samples.size * mush)
 }
 
@@ -62,7 +64,7 @@ pub fn Flesh.softness_on(self, day: Day) -> List<F64> {
   claim every i, patch in @mesh.patches { identical(result[i], @mean_softness(patch, day)) }
 
   @mesh.patches.map(patch => {
-    F64(patch.samples.sum(sample => Int(softness(@depths[sample], day))))
+    F64(patch.samples.sum(sample => Int(softness(@exposures[sample], day))))
       / F64(patch.samples.size * mush)
   })
 }

@@ -25,7 +25,7 @@ test "the two halves of a mirrored face soften alike" (seed: u32, day: Day) {
   flesh = Flesh(carved(with_mirror_images(scribble(seed))))
 
   // A sample that's exactly a knife's radius from a cut may be rounded either way.
-  is_symmetric = flesh.depths.chunks(columns).all(row => row == row.reversed())
+  is_symmetric = flesh.exposures.chunks(columns).all(row => row == row.reversed())
   if not is_symmetric { return }
 
   softnesses = flesh.softness_on(day)

@@ -28,11 +28,11 @@ type Aging { month: Month, puckers: List<F64>, todays_skin: Skin }
 
 // Whether all that's kept for the month is what this carving would give afresh.
 spec fn Aging.is_of(self, carving: Carving, grains: [Grain]) -> Bool {
-  depths = @month.flesh.depths
+  exposures = @month.flesh.exposures
   is_untouched = @month.today == 0 and @todays_skin == skin.fresh_skin(grains)
   identical(@month.flesh, Flesh(carving))
-    and identical(@puckers, skin.puckers(depths))
-    and (is_untouched or @todays_skin == skin.skin_on(@month.today, grains, depths, @puckers))
+    and identical(@puckers, skin.puckers(exposures))
+    and (is_untouched or @todays_skin == skin.skin_on(@month.today, grains, exposures, @puckers))
 }
 
 pub spec fn Pumpkin.cuts(self) -> [Cut] { @carving.cuts }
@@ -51,7 +51,7 @@ pub spec fn Pumpkin.is_still(self) -> Bool {
 pub spec fn Pumpkin.looks_on(self, day: Day, look: Look) -> Bool {
   if day == 0 { return identical(look, Look.fresh(@carving)) }
   flesh = Flesh(@carving)
-  its_skin = skin.skin_on(day, @grains, flesh.depths, skin.puckers(flesh.depths))
+  its_skin = skin.skin_on(day, @grains, flesh.exposures, skin.puckers(flesh.exposures))
   day < @saved_shapes().size
     and identical(look, Look.of(flesh, @saved_shapes()[day], its_skin, F64(day) / F64(last_day)))
 }
@@ -123,7 +123,7 @@ export fn Pumpkin.show(edit self, moment: F64) -> Look {
   day = day_of(moment)
   if day != aging.month.today {
     aging.month.turn_to(day)
-    aging.todays_skin = skin.skin_on(day, @grains, aging.month.flesh.depths, aging.puckers)
+    aging.todays_skin = skin.skin_on(day, @grains, aging.month.flesh.exposures, aging.puckers)
   }
 
   if day == 0 and aging.month.is_still() { return Look.fresh(@carving) }
@@ -137,7 +137,7 @@ export fn Pumpkin.portrait(self, day: Day) -> Look {
 
   if day == 0 { return Look.fresh(@carving) }
   Aging { month, puckers, .. } = @aging else panic("a later day has been reached")
-  that_days_skin = skin.skin_on(day, @grains, month.flesh.depths, puckers)
+  that_days_skin = skin.skin_on(day, @grains, month.flesh.exposures, puckers)
   Look.of(month.flesh, month.diary.shapes[day], that_days_skin, F64(day) / F64(last_day))
 }
 
@@ -147,6 +147,6 @@ fn Pumpkin.start_aging(edit self) {
 
   if @aging is not none { return }
   flesh = Flesh(@carving)
-  puckers = skin.puckers(flesh.depths)
+  puckers = skin.puckers(flesh.exposures)
   @aging = Aging { month: Month(flesh), puckers, todays_skin: skin.fresh_skin(@grains) }
 }

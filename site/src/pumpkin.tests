@@ -34,7 +34,7 @@ fn plain_look(grains: [Grain], cuts: [Cut], day: Day) -> Look {
   flesh = Flesh(carved(cuts))
   var shape = flesh.mesh.fresh
   for next in 1..=day { shape = sag.shape_on(flesh, next, shape) }
-  rind = skin.skin_on(day, grains, flesh.depths, skin.puckers(flesh.depths))
+  rind = skin.skin_on(day, grains, flesh.exposures, skin.puckers(flesh.exposures))
   Look.of(flesh, shape, rind, F64(day) / 30.0)
 }
 

@@ -1,34 +1,41 @@
 // Colors the rind for some day: it dulls, browns, wrinkles and grows mold wherever it has softened.
-import ./air { Depths, reach }
+import ./air { reach }
 import ./calendar { Day }
 import ./color { Color, Pixel, opaque, rgb }
 import ./form { place_of, sample_under, spacing }
 import ./grid { columns, sample_count }
 import ./noise { noise }
 import ./rind { Grain }
-import ./softness { mush, softness }
+import ./softness { Exposures, mush, softness }
 import ./vector { Vector, mix, ramp }
 
 pub type Skin = List<Pixel>
 
 // The folds that gather round the cuts, for each pixel. They're from -1 in shadow to 1 in the
 // light.
-pub fn puckers(depths: Depths) -> List<F64> {
-  distances = blurred(blurred(depths.map(depth => F64(depth).sqrt() * spacing)))
+pub fn puckers(exposures: Exposures) -> List<F64> {
+  distances = blurred(blurred(exposures.map(it => F64(it.depth).sqrt() * spacing)))
+
+  // Unlike those, these don't jump where one opening takes over from another.
+  remoteness = blurred(blurred(exposures.map(it => it.halloween_distance() * spacing)))
+  furthest = F64(reach) * spacing
 
   // Noise that's looked up at the nearest cut is the same all the way out from it, which makes
   // rays.
   sources = List.filled_by(
     sample_count,
-    sample => place_of(sample) - slope_at(distances, sample) * (distances[sample] * 0.8),
+    sample => place_of(sample) - slope_at(remoteness, sample) * (distances[sample] * 0.8),
   )
   (across, down) = (sources.map(it => it.x), sources.map(it => it.y))
   List.filled_by(form.width * form.height, pixel => {
     (x, y) = (pixel % form.width, pixel / form.width)
-    strength = ramp(between_samples(distances, x, y), F64(reach) * spacing * 0.85, 0.0)
+    strength = ramp(between_samples(distances, x, y), furthest * 0.85, 0.0)
     if strength == 0.0 { return 0.0 }
+
+    // A late cut's folds end about where its air will have got to by the end of the month.
+    fade = ramp(between_samples(remoteness, x, y), furthest, furthest * 0.85)
     (u, v) = (between_samples(across, x, y) / 7.0, between_samples(down, x, y) / 7.0)
-    (noise(u + 0.25, v + 0.25) - noise(u - 0.25, v - 0.25)) * 1.6 * strength
+    (noise(u + 0.25, v + 0.25) - noise(u - 0.25, v - 0.25)) * 1.6 * strength * fade
   })
 }
 
@@ -63,8 +70,8 @@ pub fn fresh_skin(grains: [Grain]) -> Skin {
   grains.map(grain => grain.lit(grain.fresh_color(), 1.0).pixel())
 }
 
-pub fn skin_on(day: Day, grains: [Grain], depths: Depths, puckers: [F64]) -> Skin {
-  softnesses = depths.map(depth => F64(softness(depth, day)) / F64(mush))
+pub fn skin_on(day: Day, grains: [Grain], exposures: Exposures, puckers: [F64]) -> Skin {
+  softnesses = exposures.map(exposure => F64(softness(exposure, day)) / F64(mush))
   List.filled_by(grains.size, pixel => {
     soft = between_samples(softnesses, pixel % form.width, pixel / form.width)
     aged(grains[pixel], soft, puckers[pixel]).pixel()

@@ -1,12 +1,5 @@
-import ./carving { Carving }
-import ./helpers { carved, path }
-
-// The depths round one level slit, which is cut at a height of 300.
-fn slit_depths() -> Depths {
-  var carving = Carving()
-  _ = carving.cut(path([(150, 300), (480, 300)]))
-  air.depths(carving.shell.flesh)
-}
+import ./flesh { Flesh }
+import ./helpers { carved, path, slit_flesh }
 
 // How much of its red a row of the skin has kept.
 fn redness(skin: Skin, fresh: Skin, y: Int) -> F64 {
@@ -15,13 +8,13 @@ fn redness(skin: Skin, fresh: Skin, y: Int) -> F64 {
 }
 
 test "there isn't a speck on it on Halloween" {
-  (grains, depths) = (rind.grains(), slit_depths())
-  expect skin_on(0, grains, depths, puckers(depths)) == fresh_skin(grains)
+  (grains, exposures) = (rind.grains(), slit_flesh().exposures)
+  expect skin_on(0, grains, exposures, puckers(exposures)) == fresh_skin(grains)
 }
 
 test "the rind darkens from the cut inward" {
-  (grains, depths) = (rind.grains(), slit_depths())
-  (skin, fresh) = (skin_on(25, grains, depths, puckers(depths)), fresh_skin(grains))
+  (grains, exposures) = (rind.grains(), slit_flesh().exposures)
+  (skin, fresh) = (skin_on(25, grains, exposures, puckers(exposures)), fresh_skin(grains))
   expect redness(skin, fresh, 294) < 0.7
   expect 0.75 < redness(skin, fresh, 265) < 0.95
   expect redness(skin, fresh, 180) > 0.95
@@ -34,9 +27,10 @@ fn difference(a: Skin, b: Skin, x: Int, y: Int) -> Int {
 }
 
 test "the rind browns and puckers beside a cut, and not past the end of it" {
-  (grains, depths) = (rind.grains(), air.depths(carved(path([(150, 300), (300, 300)])).shell.flesh))
-  skin = skin_on(25, grains, depths, puckers(depths))
-  (fresh, smooth) = (fresh_skin(grains), skin_on(25, grains, depths, List.filled(grains.size, 0.0)))
+  (grains, exposures) = (rind.grains(), Flesh(carved(path([(150, 300), (300, 300)]))).exposures)
+  skin = skin_on(25, grains, exposures, puckers(exposures))
+  (fresh, smooth) =
+    (fresh_skin(grains), skin_on(25, grains, exposures, List.filled(grains.size, 0.0)))
   expect difference(skin, fresh, 200, 275) > 50 and difference(skin, fresh, 400, 275) < 20
   expect difference(skin, smooth, 200, 275) > 10 and difference(skin, smooth, 400, 275) == 0
 }
