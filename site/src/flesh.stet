@@ -1,11 +1,11 @@
-// All that follows from one carving, and stays the same for the whole month.
-import ./air { is_depth_of }
+// All that follows from the cuts so far, and stays the same until there's another.
+import ./air { Depth, is_depth_of }
 import ./body { Panel }
 import ./calendar { Day }
 import ./carving { Carving }
 import ./contact { Edge, edges_of }
-import ./grid { Sample }
-import ./jut { Jut, juts_of }
+import ./grid { Sample, sample_count }
+import ./jut { Jut, juts_after, juts_of }
 import ./mesh { Mesh, Patch }
 import ./outline { Outline }
 import ./softness { Exposure, Exposures, mush, softness }
@@ -21,6 +21,7 @@ pub type Flesh {
   pub readonly juts: List<Jut>,
 }
 
+// The flesh as it's carved on Halloween.
 pub fn Flesh.new(carving: Carving) -> Flesh {
   // The distances are from this carving's air, and it's this carving that bends and is drawn.
   claim every sample: Sample {
@@ -42,6 +43,45 @@ pub fn Flesh.new(carving: Carving) -> Flesh {
     edges,
     exposures: air.depths(carving.shell.flesh).map(depth => Exposure { depth }),
     juts,
+  }
+}
+
+// What's left of it, the moment that more cuts have been made. No air has got in by them yet, and
+// no new tooth has begun to curl, which makes this quick enough for each move of the knife.
+pub fn Flesh.cut_to(self, carving: Carving) -> Flesh {
+  claim identical(result.mesh, Mesh(carving.solid()))
+  claim identical([result.silhouette] + result.holes, carving.outlines())
+  claim result.exposures == @exposures
+
+  mesh = Mesh(carving.solid())
+  outlines = carving.outlines()
+  edges = edges_of(mesh, outlines[1..])
+  juts = mesh.patches.map(patch => @juts[@mesh.source_of(patch)])
+  Flesh { mesh, silhouette: outlines[0], holes: outlines[1..], edges, exposures: @exposures, juts }
+}
+
+// The same flesh, once the air has been let into the cuts of that carving, which were made on
+// `day`.
+pub fn Flesh.aired(self, carving: Carving, day: Day) -> Flesh {
+  claim every sample: Sample {
+    any depth: Depth {
+      is_depth_of(carving.shell.flesh, sample, depth)
+        and result.exposures[sample] == @exposures[sample].or_worse(Exposure { depth, since: day })
+    }
+  }
+
+  claim identical(result, Flesh { ..self, exposures: result.exposures, juts: result.juts })
+
+  depths = air.depths(carving.shell.flesh)
+  exposures = List.filled_by(sample_count, sample => @exposures[sample].or_worse(Exposure {
+    depth: depths[sample],
+    since: day,
+  }))
+
+  Flesh {
+    ..self,
+    exposures,
+    juts: juts_after(@juts, carving.shell.flesh, @mesh, @softness_on(day)),
   }
 }
 

@@ -1,8 +1,9 @@
-import ./face { with_mirror_images }
+import ./face { Cut, with_mirror_images }
 import ./form { sample_under }
 import ./grid { column_of, columns, is_rim, row_of, sample_at }
-import ./helpers { carved, patches_above_slit, scribble, slit_flesh }
+import ./helpers { carved, patches_above_slit, path, scribble, slit_flesh }
 import ./mesh { no_patch }
+import ./stencils { Stencil }
 import ./vector { Vector }
 
 test "the patches that bend are as soft as their distance from a cut says" {
@@ -34,4 +35,48 @@ test "the two halves of a mirrored face soften alike" (seed: u32, day: Day) {
     twin = flesh.mesh.owners[sample_at(columns - 2 - column_of(square), row_of(square))]
     expect softnesses[patch] == softnesses[twin]
   }
+}
+
+// The flesh once some cuts that are made on a day have let the air in.
+fn opened(flesh: Flesh, cuts: [Cut], day: Day) -> Flesh {
+  flesh.cut_to(carved(cuts)).aired(carved(cuts), day)
+}
+
+test "a November slit softens in its own time, and leaves an old one as it was" {
+  (old_slit, new_slit) = (path([(150, 250), (150, 330)]), path([(450, 250), (450, 330)]))
+  before = Flesh(carved(old_slit))
+  after = opened(before, old_slit + new_slit, 20)
+  for column in 20..190 {
+    sample = sample_at(column, 97)
+    expect softness(after.exposures[sample], 20) == softness(before.exposures[sample], 20)
+
+    // The new slit is 100 columns from the old, and twenty days add 120 even to sealed flesh.
+    expect softness(after.exposures[sample], 30)
+      == if column < 120 {
+        softness(before.exposures[sample], 30)
+      } else {
+        softness(before.exposures[sample - 100], 10) + 120
+      }
+  }
+}
+
+test "a cut changes no tooth that's far from it" {
+  before = Flesh(carved(Stencil.fangs.cuts()))
+  cut = before.cut_to(carved(Stencil.fangs.cuts() + path([(300, 130), (330, 130)])))
+  after = opened(before, Stencil.fangs.cuts() + path([(300, 130), (330, 130)]), 20)
+  expect every i, patch in after.mesh.patches {
+    patch.origin.y < 210.0 or after.juts[i] == cut.juts[i]
+  }
+}
+
+test "a nick beside the middle tooth doesn't turn its curl the other way" {
+  tooth = path([
+    (200, 250), (306, 250), (306, 330), (324, 330), (324, 250), (430, 250), (315, 440), (200, 250),
+  ])
+  before = Flesh(carved(tooth))
+  x = each(303, 327)
+  after = opened(before, tooth + path([(x, 250), (x, 225)]), 20)
+  tip = sample_under(Vector { x: 316.0, y: 320.0 })
+  (was, now) = (before.juts[before.mesh.owners[tip]], after.juts[after.mesh.owners[tip]])
+  expect was.outward.along(now.outward) > 0.9 and now.softness_when_cut == 0.0
 }

@@ -3,7 +3,7 @@ import math { tau }
 import ./form { place_of, sample_under, spacing }
 import ./mesh { Mesh, Patch }
 import ./shell { Mask }
-import ./vector { Vector, ramp }
+import ./vector { Vector, mix, ramp }
 
 // With fewer, they would all run out of the side of a thin tooth that lies aslant.
 const looks = 72
@@ -18,19 +18,39 @@ pub data Jut {
   outward: Vector,
   // How far the middle of the patch is that way from the tooth's middle line, in pixels.
   from_spine: F64,
+  // How soft it already was when it became a tooth. Only what it has softened since then curls it.
+  softness_when_cut: F64 = 0.0,
 }
 
 // There's one for each patch. The patches of a tooth all curl the same way, or they'd cancel out.
-pub fn juts_of(flesh: Mask, mesh: Mesh) -> List<Jut> {
+// A tooth that has begun to curl, as one of the `earlier` juts, keeps to its side.
+pub fn juts_of(flesh: Mask, mesh: Mesh, earlier: [Jut] = []) -> List<Jut> {
   var juts = mesh.patches.map(patch => Jut.of(flesh, patch))
   for tooth in teeth_among(juts, mesh) {
-    outward = outside_of_curl(tooth, juts, mesh)
+    var outward = outside_of_curl(tooth, juts, mesh)
+    if not earlier.is_empty()
+        and tooth.sum(it => earlier[it].outward.along(outward) * earlier[it].thinness) < 0.0 {
+      outward = -outward
+    }
+
     for patch in tooth {
       edit jut = juts[patch]
       if jut.outward.along(outward) < 0.0 {
         (jut.outward, jut.from_spine) = (-jut.outward, -jut.from_spine)
       }
     }
+  }
+
+  juts
+}
+
+// The juts once there have been more cuts, given each patch's earlier jut and its softness by then.
+pub fn juts_after(earlier: [Jut], flesh: Mask, mesh: Mesh, softnesses: [F64]) -> List<Jut> {
+  var juts = juts_of(flesh, mesh, earlier: earlier)
+  for patch, edit jut in juts {
+    was = earlier[patch]
+    new_share = if jut.thinness > was.thinness { 1.0 - was.thinness / jut.thinness } else { 0.0 }
+    jut.softness_when_cut = mix(was.softness_when_cut, softnesses[patch], new_share)
   }
 
   juts

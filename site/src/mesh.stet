@@ -142,6 +142,24 @@ fn leader_of(leaders: [Int], corner: Int) -> Int {
   leader
 }
 
+// Cuts only ever divide a patch or take from it. So each patch of a later mesh is a part of one of
+// these, and this returns which.
+pub fn Mesh.source_of(self, later: Patch) -> Int { @owners[later.squares[0]] }
+
+// Takes a value for each of this mesh's nodes, such as its place, and gives each node of a later
+// mesh the value of the one that it came from.
+pub fn Mesh.hand_on(self, values: [Vector], later: Mesh) -> List<Vector> {
+  var handed_on = List.filled(later.fresh.size, Vector {})
+  for patch in later.patches {
+    source = @patches[@source_of(patch)]
+    for corner in 0..4 {
+      handed_on[patch.nodes[corner]] = values[source.nodes[corner]]
+    }
+  }
+
+  handed_on
+}
+
 // A point that's stuck in the flesh, and moves with it.
 pub data Pin { nodes: [Int; 4], weights: [F64; 4] }
 

@@ -38,3 +38,15 @@ test "the mesh of any drawn face is all in one piece" (seed: u32) {
 
   expect loose.size == 0
 }
+
+test "more cuts move none of the flesh that stays, however the mesh lay" (first: u32, second: u32) {
+  (before, after) = (carved(scribble(first)), carved(scribble(first) + scribble(second)))
+  (earlier, later) = (Mesh(before.solid()), Mesh(after.solid()))
+  shape = List.filled_by(earlier.fresh.size, node => Vector { x: F64(node * node % 97) })
+  handed_on = earlier.hand_on(shape, later)
+  for outline in after.outlines() {
+    expect outline.points.all(
+      it => later.pin(it).place_in(handed_on) == earlier.pin(it).place_in(shape)
+    )
+  }
+}

@@ -86,8 +86,9 @@ fn load_on(patch: Patch, jut: Jut, softness: F64, age: F64) -> Vector {
 // Flesh shrinks as it dries. One side of a tooth dries faster than the other, which curls it, and
 // at last it rolls in toward the candle, which makes it look shorter.
 fn shriveled(corner: Vector, jut: Jut, softness: F64) -> Vector {
-  curl = curvature * softness.sqrt() * (jut.from_spine + corner.along(jut.outward))
-  roll = 0.55 * ramp(softness, 0.55, 0.95)
+  dried = max(softness - jut.softness_when_cut, 0.0)
+  curl = curvature * dried.sqrt() * (jut.from_spine + corner.along(jut.outward))
+  roll = 0.55 * ramp(dried, 0.55, 0.95)
   stretch = ((curl - roll) * jut.thinness).clamp(-0.7, 0.4)
   (corner + jut.direction * (corner.along(jut.direction) * stretch)) * (1.0 - shrinkage * softness)
 }
