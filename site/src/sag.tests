@@ -2,8 +2,9 @@ import math { tau }
 import random
 import ./brush { pumpkin_corner, scene_height }
 import ./contact { Edge }
-import ./face { Cut, Spot, through }
-import ./helpers { box, carved, patches_above_slit, path, scribble, slit_flesh }
+import ./entry { Entry }
+import ./face { Cut, Spot, made_on, through }
+import ./helpers { box, carved, dated, patches_above_slit, path, scribble, slit_flesh }
 import ./stencils { Stencil }
 import ./warp
 import ./wobble { Flick, Prod, Wobble }
@@ -11,10 +12,13 @@ import ./wobble { Flick, Prod, Wobble }
 data Aged { flesh: Flesh, shape: Shape }
 
 fn aged(cuts: [Cut], until: Day) -> Aged {
-  flesh = Flesh(carved(cuts))
-  var shape = flesh.mesh.fresh
-  for day in 1..=until { shape = shape_on(flesh, day, shape) }
-  Aged { flesh, shape }
+  var entry = Entry.halloween(carved(made_on(cuts, 0)))
+  for day in 1..=until {
+    entry = entry.next(day)
+    _ = entry.cut(made_on(cuts, day))
+  }
+
+  Aged { flesh: entry.evening.flesh.value, shape: entry.evening.shape }
 }
 
 fn Aged.place(self, x: F64, y: F64) -> Vector { @flesh.mesh.pin(Vector { x, y }).place_in(@shape) }
@@ -72,23 +76,14 @@ test "nor do those of a slit, which bear the whole weight from the first week" {
   expect aged(each(path([(120, 300), (510, 307)]), zigzag), last_day).overlap() < 40
 }
 
-// How many degrees the tip of a tooth has turned after two weeks.
-fn curl_of_tooth(half_width: Int) -> F64 {
+// How many degrees the tip of a tooth has turned, some days after it's cut.
+fn curl_of_tooth(half_width: Int, cut_on: Day = 0, days: Int = 14) -> F64 {
   (left, right) = (240 - half_width, 240 + half_width)
-  pumpkin = aged(
-    path([
-      (130, 250),
-      (left, 250),
-      (left, 330),
-      (right, 330),
-      (right, 250),
-      (480, 250),
-      (440, 430),
-      (190, 430),
-      (130, 250),
-    ]),
-    14,
-  )
+  cuts = path([
+    (130, 250), (left, 250), (left, 330), (right, 330), (right, 250), (480, 250), (440, 430),
+    (190, 430), (130, 250),
+  ])
+  pumpkin = aged(dated(cut_on, cuts), cut_on + days)
   tip = pumpkin.place(240.0, 325.0) - pumpkin.place(240.0, 310.0)
   tip.x.atan2(tip.y).to_degrees().abs()
 }
@@ -96,6 +91,13 @@ fn curl_of_tooth(half_width: Int) -> F64 {
 test "a thin tooth curls, and a broad one hardly does" {
   expect curl_of_tooth(12) > 30.0
   expect curl_of_tooth(55) < 10.0
+}
+
+test "a tooth that's cut in November curls in its own time" {
+  set_time_limit(120s)
+  start = curl_of_tooth(12, cut_on: 16, days: 0)
+  expect (curl_of_tooth(12, cut_on: 16, days: 1) - start).abs() < 1.5 * curl_of_tooth(12, days: 1)
+  expect curl_of_tooth(12, cut_on: 16) > 30.0
 }
 
 // The same for a tooth that's 80 long, and points some way across a hole whose middle is given.
@@ -134,6 +136,13 @@ test "every thin tooth curls, wherever it is and whichever way it points" (seed:
 test "a cheek sags further when there's a mouth below it" {
   whole = aged([], 21).place(190.0, 320.0)
   expect aged(box(170, 360, 460, 410), 21).place(190.0, 320.0).y > whole.y + 8.0
+}
+
+test "a mouth that's cut in November moves nothing that day, and the cheek gives way the next" {
+  set_time_limit(120s)
+  mouth = dated(20, box(170, 360, 460, 410))
+  expect aged(mouth, 20).place(190.0, 320.0) == aged([], 20).place(190.0, 320.0)
+  expect aged(mouth, 21).place(190.0, 320.0).y > aged([], 21).place(190.0, 320.0).y + 2.0
 }
 
 test "a pumpkin that has been slashed to ribbons stays in one piece, on the porch" {
@@ -236,6 +245,13 @@ test "a drawn face lasts the month and a shaking, with its edges at rest on each
   expect_to_last_the_month(scribble(seed))
 }
 
+test "so does one that's drawn on again in November" {
+  set_time_limit(120s)
+  var rng = random.new(each(0..12))
+  days = [0, 1 + rng.below(last_day), 1 + rng.below(last_day)]
+  expect_to_last_the_month(days.flat_map(day => dated(day, scribble(u32(rng.below(1_000_000))))))
+}
+
 test "so does one that's drawn only on the rim, and has no holes" {
   cuts = scribble(1_437_722_641)
   expect not cuts.is_empty() and Flesh(carved(cuts)).holes.is_empty()
@@ -255,4 +271,9 @@ test "so does the heaviest flap, whether it hangs from its side, its bottom or i
   cuts = flap(each(0.0, 0.25, 0.75))
   expect carved(cuts).shell.flesh[form.sample_under(form.face_center)]
   expect_to_last_the_month(cuts)
+}
+
+test "so does that flap if it's cut late in the month, when all the weight comes on it at once" {
+  set_time_limit(120s)
+  expect_to_last_the_month(dated(each(20, 29), flap(each(0.0, 0.25, 0.75))))
 }
