@@ -3,5 +3,7 @@ test "each day's shape is kept under its own day" {
   diary.save_next_day("oval")
   diary.save_next_day("flat")
   expect diary.latest_day() == 2
-  expect diary.shapes == ["round", "oval", "flat"]
+  expect diary.entries == ["round", "oval", "flat"]
+  diary.forget_from(2)
+  expect diary.entries == ["round", "oval"]
 }

@@ -1,6 +1,6 @@
 // A face is the list of cuts that made it. That's all that we need to save.
 import json { Json }
-import ./calendar { Day }
+import ./calendar { Day, last_day }
 import ./form
 import ./vector { Vector }
 
@@ -30,6 +30,17 @@ pub fn through(spots: [Spot]) -> List<Cut> {
 }
 
 pub fn made_on(cuts: [Cut], day: Day) -> List<Cut> { cuts.filter(cut => cut.day == day) }
+
+// The first day that any of these cuts is made on, or the day after the last if there are none.
+pub fn first_day_of(cuts: [Cut]) -> Int {
+  claim 0 <= result <= last_day + 1 and every cut in cuts { result <= cut.day }
+  claim cuts.is_empty() or any cut in cuts { result == cut.day }
+  claim if cuts.is_empty() { result == last_day + 1 }
+
+  var first = last_day + 1
+  for cut in cuts { first = min(first, cut.day) }
+  first
+}
 
 // Each cut is followed at once by its twin, so that a stroke that grows only adds to the end.
 pub fn with_mirror_images(cuts: [Cut]) -> List<Cut> {

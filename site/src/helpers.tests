@@ -2,9 +2,10 @@ import math { tau }
 import random
 import ./calendar { Day }
 import ./carving { Carving }
-import ./face { Cut, Spot, through }
+import ./face { Cut, Spot, made_on, through }
 import ./flesh { Flesh }
 import ./form { sample_under }
+import ./month { Month }
 import ./vector { Vector }
 
 // The cuts along a line through some points.
@@ -21,6 +22,8 @@ pub fn carved(cuts: [Cut]) -> Carving {
   _ = carving.cut(cuts)
   carving
 }
+
+pub fn month_of(cuts: [Cut]) -> Month { Month(carved(made_on(cuts, 0)), cuts) }
 
 pub fn slit_flesh() -> Flesh { Flesh(carved(path([(150, 300), (480, 300)]))) }
 

@@ -1,67 +1,129 @@
-// One carving's November. A day is worked out when it's first reached, and saved in the diary.
+// One face's November. A day is worked out when it's first reached, and saved in the diary.
 import ./calendar { Day }
-import ./diary { Diary, keeps_days }
+import ./carving { Carving }
+import ./diary { Diary, keeps_days, keeps_days_before }
+import ./entry { Entry }
+import ./face { Cut, first_day_of, made_on }
 import ./flesh { Flesh }
 import ./mesh { Shape }
-import ./sag
+import ./outline { Piece }
 import ./vector { Vector }
 import ./wobble { Flick, Prod, Wobble }
 
 pub type Month {
-  pub readonly flesh: Flesh,
-  pub readonly diary: Diary<Shape>,
+  // The cuts of every day, in the order that they were made.
+  pub readonly cuts: List<Cut>,
+  pub readonly diary: Diary<Entry>,
   pub readonly today: Day = 0,
   wobble: Wobble? = none,
 }
   claim @today <= @diary.latest_day()
-  // Each saved day follows from the flesh and the day before, so no prod leaves a mark on it.
-  claim identical(@diary.shapes[0], @flesh.mesh.fresh)
-  claim every day in 1..@diary.shapes.size {
-    identical(@diary.shapes[day], sag.shape_on(@flesh, day, @diary.shapes[day - 1]))
+  // Each saved day follows from the day before and its own cuts. So no prod leaves a mark on it,
+  // and nor does a cut of a later day.
+  claim identical(@diary.entries[0], Entry.halloween(@diary.entries[0].carving.value))
+  claim @diary.entries[0].carving.cuts == made_on(@cuts, 0)
+  claim every day in 1..@diary.entries.size {
+    @diary.entries[day].follows(@diary.entries[day - 1], day, made_on(@cuts, day))
   }
   // A wobble has today's softness, and comes to rest in today's saved shape.
   claim if @wobble is some(wobble) {
-    @flesh.bends_as(wobble.body.panels, @today) and identical(wobble.rest, @diary.shapes[@today])
+    @diary.entries[@today].evening.flesh.bends_as(wobble.body.panels, @today)
+      and identical(wobble.rest, @diary.entries[@today].evening.shape)
   }
-  // Nothing that's done to the pumpkin alters a day that has been saved.
-  claim every method { keeps_days((old self).diary.shapes, @diary.shapes) }
-  claim every method { identical(@flesh, old @flesh) }
+  // Only a change to the cuts alters a day that has been saved.
+  claim every method except [carve, keep_first] {
+    @cuts == old @cuts and keeps_days((old self).diary.entries, @diary.entries)
+  }
   claim every method except [turn_to] { @today == old @today }
 
-// The same flesh always has the same days, so they can be worked out afresh after a reload.
-pub proof fn days_follow_from_the_flesh(a: Month, b: Month, day: Day) {
-  require identical(a.flesh, b.flesh), day <= a.diary.latest_day(), day <= b.diary.latest_day()
-  claim identical(a.diary.shapes[day], b.diary.shapes[day])
+// The same carvings always have the same days, so they can be worked out afresh after a reload.
+pub proof fn days_follow_from_the_carvings(a: Month, b: Month, day: Day) {
+  require day <= a.diary.latest_day(), day <= b.diary.latest_day()
+  require every it in 0..=day {
+    identical(a.diary.entries[it].carving, b.diary.entries[it].carving)
+      and made_on(a.cuts, it) == made_on(b.cuts, it)
+  }
 
-  if day > 0 { days_follow_from_the_flesh(a, b, day - 1) }
+  claim identical(a.diary.entries[day].evening, b.diary.entries[day].evening)
+
+  if day > 0 { days_follow_from_the_carvings(a, b, day - 1) }
 }
 
-pub fn Month.new(take flesh: Flesh) -> Month {
-  claim identical(result.flesh, old flesh) and result.today == 0 and result.is_still()
+pub fn Month.new(halloween: Carving, take cuts: List<Cut>) -> Month {
+  proved require halloween.cuts == made_on(cuts, 0)
+  claim identical(result.diary.entries[0].carving.value, halloween) and result.cuts == old cuts
+  claim result.today == 0 and result.is_still()
 
-  diary = Diary<Shape>.new(flesh.mesh.fresh)
-  Month { flesh, diary }
+  Month { cuts, diary: Diary<Entry>.new(Entry.halloween(halloween)) }
 }
+
+// Today's, in the diary.
+pub fn Month.entry(self) -> read Entry { @diary.entries[@today] }
+
+pub fn Month.flesh(self) -> read Flesh { @entry().evening.flesh.value }
 
 pub fn Month.turn_to(edit self, day: Day) {
   claim @today == day
-  claim if day < old @today { identical(@shape(), (old self).diary.shapes[day]) }
+  claim if day < old @today {
+    identical(@shape(), (old self).diary.entries[day].evening.shape)
+  }
+
   claim if day < old @today or old @is_still() { @is_still() }
 
   while @diary.latest_day() < day {
-    latest = @diary.latest_day()
-    @diary.save_next_day(sag.shape_on(@flesh, latest + 1, @diary.shapes[latest]))
+    next = @diary.latest_day() + 1
+    var entry = @diary.entries[next - 1].next(next)
+    _ = entry.cut(made_on(@cuts, next))
+    @diary.save_next_day(entry)
   }
 
   // A wobble carries on while the days pass, but doesn't follow anyone back.
   earlier = @wobble.take()
-  is_forward = day >= @today
-  @today = day
-  if is_forward and earlier is some(wobble) {
-    var later = Wobble(@flesh, day, @diary.shapes[day])
-    later.take_over(wobble)
+  (from, to) = (@diary.entries[@today].evening, @diary.entries[day].evening)
+  if day >= @today and earlier is some(wobble) {
+    var later = Wobble(to.flesh.value, day, to.shape)
+    later.take_over(wobble, from.flesh.mesh, to.flesh.mesh)
     @wobble = later
   }
+
+  @today = day
+}
+
+// Adds cuts to today or to later days in November, and returns whatever falls out today.
+pub fn Month.carve(edit self, cuts: [Cut]) -> List<Piece> {
+  proved require first_day_of(cuts) >= max(@today, 1)
+  claim @cuts == old @cuts + cuts
+  claim keeps_days_before(first_day_of(cuts), (old self).diary.entries, @diary.entries)
+  claim @flesh().exposures == (old self).flesh().exposures
+
+  first = first_day_of(cuts)
+  if first > @today {
+    @diary.forget_from(first)
+    @cuts.extend(cuts)
+    return []
+  }
+
+  var entry = copy @entry()
+  pieces = entry.cut(made_on(cuts, first))
+  @wobble = none
+  @diary.forget_from(first)
+  @diary.save_next_day(entry)
+  @cuts.extend(cuts)
+  pieces
+}
+
+// Takes back all but so many of the cuts. Those that go have to be of days after today.
+pub fn Month.keep_first(edit self, count: Size) {
+  proved require count <= @cuts.size and first_day_of(@cuts[count..]) > @today
+  claim @cuts == (old @cuts)[..count]
+  claim keeps_days_before(
+    first_day_of((old @cuts)[count..]),
+    (old self).diary.entries,
+    @diary.entries,
+  )
+
+  @diary.forget_from(first_day_of(@cuts[count..]))
+  @cuts.truncate(count)
 }
 
 pub fn Month.flick(edit self, flick: Flick) {
@@ -82,25 +144,25 @@ pub fn Month.advance(edit self, prod: Prod?, seconds: F64) {
   touch = if prod is some(finger) and @has_flesh_near(finger.at) { prod } else { none }
   if touch is not none { @stir() }
   if edit @wobble is some(wobble) {
-    wobble.advance(@flesh, touch, seconds)
+    wobble.advance(@diary.entries[@today].evening.flesh.value, touch, seconds)
     if wobble.is_over() { @wobble = none }
   }
 }
 
 fn Month.stir(edit self) {
-  if @is_still() { @wobble = Wobble(@flesh, @today, @diary.shapes[@today]) }
+  if @is_still() { @wobble = Wobble(@flesh(), @today, @entry().evening.shape) }
 }
 
 fn Month.has_flesh_near(self, at: Vector) -> Bool {
-  @diary.shapes[@today].any(node => (node - at).length() < 30.0)
+  @entry().evening.shape.any(node => (node - at).length() < 30.0)
 }
 
 pub fn Month.is_still(self) -> Bool { @wobble is none }
 
 pub fn Month.shape(self) -> Shape {
-  claim if @is_still() { identical(result, @diary.shapes[@today]) }
+  claim if @is_still() { identical(result, @entry().evening.shape) }
 
-  if @wobble is some(wobble) { wobble.shape() } else { @diary.shapes[@today] }
+  if @wobble is some(wobble) { wobble.shape() } else { @entry().evening.shape }
 }
 
 // The shape on the way from yesterday to today, which is still `lag` of a day off.
@@ -109,7 +171,8 @@ pub fn Month.shape_before(self, lag: F64) -> Shape {
 
   var shape = @shape()
   if lag == 0.0 or @today == 0 { return shape }
-  (yesterday, today) = (@diary.shapes[@today - 1], @diary.shapes[@today])
+  (before, today) = (@diary.entries[@today - 1].evening, @entry().evening.shape)
+  yesterday = before.flesh.mesh.hand_on(before.shape, @flesh().mesh)
   for node, edit place in shape { place += (yesterday[node] - today[node]) * lag }
   shape
 }

@@ -1,12 +1,8 @@
-import ./carving { Carving }
 import ./form
+import ./helpers { box, dated, month_of }
 import ./stencils { Stencil }
 
-fn classic_month() -> Month {
-  var carving = Carving()
-  _ = carving.cut(Stencil.classic.cuts())
-  Month(Flesh(carving))
-}
+fn classic_month() -> Month { month_of(Stencil.classic.cuts()) }
 
 test "going back gives the shape that was seen on that day" {
   var month = classic_month()
@@ -17,7 +13,7 @@ test "going back gives the shape that was seen on that day" {
   month.turn_to(3)
   expect month.shape() == seen
   month.turn_to(0)
-  expect month.shape() == month.flesh.mesh.fresh
+  expect month.shape() == month.flesh().mesh.fresh
 }
 
 test "a day has the same shape however it's reached" {
@@ -30,7 +26,8 @@ test "a day has the same shape however it's reached" {
 test "between two days, the shape is between theirs" {
   var month = classic_month()
   month.turn_to(2)
-  (yesterday, today) = (month.diary.shapes[1][0].y, month.diary.shapes[2][0].y)
+  (yesterday, today) =
+    (month.diary.entries[1].evening.shape[0].y, month.diary.entries[2].evening.shape[0].y)
   expect today > yesterday
   expect month.shape_before(0.25)[0].y.is_near(0.25 * yesterday + 0.75 * today, 1e-9)
 }
@@ -43,7 +40,7 @@ const frame = 1.0 / 60.0
 fn displacement(month: Month) -> F64 {
   var most = 0.0
   for node, place in month.shape() {
-    most = max(most, (place - month.diary.shapes[month.today][node]).length())
+    most = max(most, (place - month.entry().evening.shape[node]).length())
   }
 
   most
@@ -121,6 +118,18 @@ test "a wobble carries on into the next day and leaves no mark there, and going 
   month.turn_to(3)
   untouched.turn_to(3)
   expect month.is_still() and month.shape() == untouched.shape()
+}
+
+test "a wobble carries on into a day that has a stroke" {
+  var month = month_of(Stencil.classic.cuts() + dated(3, box(280, 130, 350, 190)))
+  month.turn_to(2)
+  month.flick(flick)
+  month.advance(none, frame)
+  swing = displacement(month)
+  month.turn_to(3)
+  expect swing > 1.0 and displacement(month).is_near(swing, 1e-9)
+  while not month.is_still() { month.advance(none, frame) }
+  expect month.shape() == month.entry().evening.shape
 }
 
 test "wild flicking and dragging on the last day can't shake it apart" {

@@ -116,7 +116,7 @@ fn Performance.carve(edit self, wish: Wish, seconds: F64) {
   @portraits_taken = 0
   is_new_pumpkin = not wish.cuts.starts_with(@carved)
   if is_new_pumpkin {
-    @pumpkin.start_over()
+    @pumpkin.keep_first(0)
     @carved.clear()
     @scraps.clear()
   }

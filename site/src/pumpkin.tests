@@ -1,8 +1,9 @@
 import codec
 import sha256
 import ./face { Spot, through }
+import ./flesh { Flesh }
 import ./form
-import ./helpers { box, carved, path }
+import ./helpers { box, carved, dated, month_of, path }
 import ./sag
 import ./stencils { Stencil }
 import ./vector { Vector }
@@ -13,14 +14,12 @@ type Down = Int where 0 <= it <= form.height
 
 test "any scribble can be carved, aged and flicked" (points: List<(Across, Down)>) {
   set_time_limit(120s)
-  var carving = Carving()
-  _ = carving.cut(through(points.map(((x, y)) => Spot { x, y })))
-  var month = Month(Flesh(carving))
+  var month = month_of(dated(each(0, 1), through(points.map(((x, y)) => Spot { x, y }))))
   month.turn_to(1)
   month.flick(Flick { at: form.face_center, direction: Vector { x: 1.0 } })
   month.advance(none, 0.01)
   for node, place in month.shape() {
-    expect (place - month.flesh.mesh.fresh[node]).length() < 60.0
+    expect (place - month.flesh().mesh.fresh[node]).length() < 60.0
   }
 }
 
@@ -30,10 +29,18 @@ const cheek = Vector { x: 150.0, y: 330.0 }
 
 // How a face should look on a day. It's worked out from the cuts alone, and nothing is kept.
 fn plain_look(grains: [Grain], cuts: [Cut], day: Day) -> Look {
-  if day == 0 { return Look.fresh(carved(cuts)) }
-  flesh = Flesh(carved(cuts))
+  if day == 0 { return Look.fresh(carved(made_on(cuts, 0))) }
+  var flesh = Flesh(carved(made_on(cuts, 0)))
   var shape = flesh.mesh.fresh
-  for next in 1..=day { shape = sag.shape_on(flesh, next, shape) }
+  for next in 1..=day {
+    shape = sag.shape_on(flesh, next, shape)
+    if made_on(cuts, next).is_empty() { continue }
+    carving = carved(cuts.filter(cut => cut.day <= next))
+    left = flesh.cut_to(carving)
+    shape = flesh.mesh.hand_on(shape, left.mesh)
+    flesh = if next < day { left.aired(carving, next) } else { left }
+  }
+
   rind = skin.skin_on(day, grains, flesh.exposures, skin.puckers(flesh.exposures))
   Look.of(flesh, shape, rind, F64(day) / 30.0)
 }
@@ -55,8 +62,27 @@ test "a new pumpkin has none of the old one's days" {
   var pumpkin = Pumpkin()
   _ = pumpkin.carve(eye)
   _ = pumpkin.show(2.0)
-  pumpkin.start_over()
+  pumpkin.keep_first(0)
   expect are_alike(pumpkin.show(2.0), plain_look(pumpkin.grains, [], 2))
+}
+
+// The flesh of a face that has been saved for a day.
+fn flesh_on(pumpkin: Pumpkin, day: Day) -> Mask {
+  pumpkin.aging?.month.diary.entries[day].carving.shell.flesh else panic("it has aged")
+}
+
+test "a piece falls on the first day on which the cuts so far leave it free, whichever came first" {
+  set_time_limit(120s)
+  flap = path([(260, 240), (260, 340), (370, 340), (370, 240)])
+  across = dated(10, path([(230, 265), (400, 265)]))
+  (first, second) = each((flap, across), (across, flap))
+  var pumpkin = Pumpkin()
+  expect pumpkin.carve(first).is_empty()
+  _ = pumpkin.show(12.0)
+  _ = pumpkin.carve(second)
+  _ = pumpkin.show(12.0)
+  middle = form.sample_under(Vector { x: 315.0, y: 300.0 })
+  expect every day in 0..=12 { flesh_on(pumpkin, day)[middle] == (day < 10) }
 }
 
 // The mean red of the rind just above the eye, wherever that has sagged to.
@@ -101,7 +127,16 @@ test "between two days, the shape that's shown is between theirs" {
 // With few cuts and few days, the steps often come back to the same ones.
 type Mark = eye | mouth | slit
 type EarlyDay = Int where 0 <= it <= 3
-type Step = carve(Mark) | start_over | show(EarlyDay) | pass(EarlyDay) | flick | prod
+
+type Step =
+  | carve(Mark, EarlyDay)
+  | undo
+  | start_over
+  | show(EarlyDay)
+  | pass(EarlyDay)
+  | flick
+  | prod
+
 type Steps = List<Step> where it.size <= 8
 
 table cuts_of(mark: Mark) -> List<Cut> {
@@ -115,16 +150,22 @@ test "once it's at rest, its look depends only on the cuts and the day" (
   day: EarlyDay,
 ) {
   set_time_limit(120s)
-  var pumpkin = Pumpkin(), cuts = List<Cut>()
+  var pumpkin = Pumpkin(), cuts = List<Cut>(), sizes = List<Int>()
   for step in steps {
     match step {
-      :carve(mark) => {
-        _ = pumpkin.carve(cuts_of(mark))
-        cuts.extend(cuts_of(mark))
+      :carve(mark, on) => {
+        sizes.push(cuts.size)
+        _ = pumpkin.carve(dated(on, cuts_of(mark)))
+        cuts.append(dated(on, cuts_of(mark)))
+      }
+      :undo => if sizes.pop() is some(size) {
+        pumpkin.keep_first(size)
+        cuts.truncate(size)
       }
       :start_over => {
-        pumpkin.start_over()
+        pumpkin.keep_first(0)
         cuts.clear()
+        sizes.clear()
       }
       :show(other) => _ = pumpkin.show(F64(other))
       :pass(other) => _ = pumpkin.show(F64(other) + 0.5)

@@ -4,7 +4,7 @@ import ./body { Body, Node, Panel, corners_in }
 import ./calendar { Day, last_day }
 import ./flesh { Flesh }
 import ./form
-import ./mesh { Shape }
+import ./mesh { Mesh, Shape }
 import ./vector { Vector, mix, ramp }
 
 // A finger that went down at one place, and has been dragged by `pull` since.
@@ -61,12 +61,15 @@ pub fn Wobble.new(flesh: Flesh, day: Day, rest: Shape) -> Wobble {
   }
 }
 
-// Carries on from where an earlier day's wobble had got to.
-pub fn Wobble.take_over(edit self, earlier: Wobble) {
+// Carries on from where an earlier day's wobble had got to. There may have been cuts in between, so
+// that each has a mesh of its own.
+pub fn Wobble.take_over(edit self, earlier: Wobble, its_mesh: Mesh, mesh: Mesh) {
+  places = its_mesh.hand_on(earlier.body.shape, mesh)
+  homes = its_mesh.hand_on(earlier.rest, mesh)
+  velocities = its_mesh.hand_on(earlier.body.velocities, mesh)
   for node, home in @rest {
-    @body.shape[node] = home + earlier.body.shape[node] - earlier.rest[node]
-    @body.velocities[node] =
-      earlier.body.velocities[node] * (earlier.steps_a_second / @steps_a_second)
+    @body.shape[node] = home + places[node] - homes[node]
+    @body.velocities[node] = velocities[node] * (earlier.steps_a_second / @steps_a_second)
   }
 
   @seconds_untouched = earlier.seconds_untouched

@@ -62,7 +62,7 @@ test "a wobble that's taken over by a later day keeps its swing, about that day'
   earlier.flick(Flick { at: form.face_center, direction: Vector { x: 1.0 } })
   earlier.advance(flesh, none, 1.0 / 60.0)
   var later = Wobble(flesh, 15, flesh.mesh.fresh.map(place => place + drop))
-  later.take_over(earlier)
+  later.take_over(earlier, flesh.mesh, flesh.mesh)
   (before, after) = (earlier.shape(), later.shape())
   expect every node, place in before { (after[node] - place - drop).length() < 1e-9 }
 }
