@@ -1,6 +1,7 @@
 // One drag of the knife, from the press to the release.
-import ./face { Cut, Spot }
+import ./face { Cut, Spot, with_mirror_images }
 import ./form
+import ./surface { Line, Surface }
 import ./vector { Vector }
 
 // A hand that has moved less than this is only trembling.
@@ -12,49 +13,59 @@ const closing_distance = 26.0
 // The knife has a width, so it still nicks the face from just outside the oval.
 const reach = form.face_radii + Vector { x: 4.0, y: 4.0 }
 
-// Unlike a cut, it may lie off the pumpkin.
-pub data Gap { from: Vector, to: Vector }
-
-pub fn Gap.mirrored(self) -> Gap {
-  width = F64(form.width)
-  Gap { from: Vector { ..@from, x: width - @from.x }, to: Vector { ..@to, x: width - @to.x } }
-}
-
+// Its places are in the picture, and its cuts are in the flesh. Its methods take the surface that
+// it's drawn on, which is none on Halloween, when those are the same.
 pub type Stroke {
   start: Vector,
   tip: Vector,
   // A keyboard doesn't tremble, so even its shortest move is cut.
   is_steady: Bool,
+  is_mirrored: Bool,
   has_left_start: Bool = false,
-  pub readonly has_left_oval: Bool,
+  pub readonly has_left_oval: Bool = false,
   pub readonly cuts: List<Cut> = [],
 }
 
-pub fn Stroke.new(start: Vector, is_steady: Bool = false) -> Stroke {
-  Stroke { start, tip: start, is_steady, has_left_oval: is_outside_oval(start) }
+pub fn Stroke.new(start: Vector, is_steady: Bool = false, is_mirrored: Bool = false) -> Stroke {
+  Stroke { start, tip: start, is_steady, is_mirrored }
 }
 
-pub fn Stroke.extend(edit self, to: Vector) {
-  // The oval is convex, so a straight move can only leave it at an end.
-  if is_outside_oval(to) { @has_left_oval = true }
+pub fn Stroke.extend(edit self, to: Vector, surface: Surface? = none) {
+  if surface is none and leaves_oval(Line { from: @tip, to }) { @has_left_oval = true }
   if to == @tip or (not @is_steady and distance(@tip, to) < shortest_cut) { return }
-  @cut_to(to)
+  @cut_to(to, surface)
   if distance(@start, to) > 1.5 * closing_distance { @has_left_start = true }
 }
 
 // The gap from the knife to the start, if letting go now would cut across it.
-pub fn Stroke.closing_gap(self) -> Gap? {
+pub fn Stroke.closing_gap(self) -> Line? {
   is_near = @has_left_start and 0.0 < distance(@tip, @start) <= closing_distance
-  if is_near { Gap { from: @tip, to: @start } } else { none }
+  if is_near { Line { from: @tip, to: @start } } else { none }
 }
 
-pub fn Stroke.close_if_near(edit self) {
-  if @closing_gap() is some(gap) { @cut_to(gap.to) }
+pub fn Stroke.close_if_near(edit self, surface: Surface? = none) {
+  if @closing_gap() is some(gap) { @cut_to(gap.to, surface) }
 }
 
-fn Stroke.cut_to(edit self, to: Vector) {
-  if part_in_reach(@tip, to) is some(cut) { @cuts.push(cut) }
+fn Stroke.cut_to(edit self, to: Vector, surface: Surface?) {
+  move = Line { from: @tip, to }
   @tip = to
+  if surface is some(sagged) {
+    // The pumpkin leans as it sags, so the mirror image has to find its own flesh.
+    @cut_under(move, sagged)
+    if @is_mirrored { @cut_under(move.mirrored(), sagged) }
+  } else if part_in_reach(move.from, move.to) is some(cut) {
+    @cuts.append(if @is_mirrored { with_mirror_images([cut]) } else { [cut] })
+  }
+}
+
+fn Stroke.cut_under(edit self, move: Line, surface: Surface) {
+  for line in surface.under(move) {
+    if leaves_oval(line) { @has_left_oval = true }
+    if part_in_reach(line.from, line.to) is some(cut) {
+      @cuts.push(Cut { ..cut, day: surface.day })
+    }
+  }
 }
 
 // The part of a move that's within reach of the face. Its two ends have to differ.
@@ -74,7 +85,10 @@ fn part_in_reach(from: Vector, to: Vector) -> Cut? {
   }
 }
 
-fn is_outside_oval(place: Vector) -> Bool { form.face_inset(place) < 0.0 }
+// The oval is convex, so a straight line can only leave it at an end.
+fn leaves_oval(line: Line) -> Bool {
+  min(form.face_inset(line.from), form.face_inset(line.to)) < 0.0
+}
 
 fn in_reaches(offset: Vector) -> Vector { Vector { x: offset.x / reach.x, y: offset.y / reach.y } }
 

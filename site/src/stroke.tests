@@ -1,7 +1,12 @@
+import math { tau }
 import random
+import ./calendar { Day }
+import ./carving { knife_radius }
+import ./entry { Pose }
 import ./form
 import ./grid { is_rim }
-import ./helpers { carved, path }
+import ./helpers { carved, month_of, path, scribble }
+import ./stencils { Stencil }
 
 fn drawn(points: [(Int, Int)]) -> List<Cut> {
   var stroke = Stroke(Vector { x: 200.0, y: 200.0 })
@@ -67,4 +72,79 @@ test "a steady knife cuts the shortest move, but not a move of nothing" {
   var stroke = Stroke(Vector { x: 200.0, y: 200.0 }, is_steady: true)
   for x in [200.0, 202.0, 202.0] { stroke.extend(Vector { x, y: 200.0 }) }
   expect stroke.cuts == path([(200, 200), (202, 200)])
+}
+
+fn pose_on(cuts: [Cut], day: Day) -> Pose {
+  var month = month_of(cuts)
+  month.turn_to(day)
+  month.entry().evening
+}
+
+fn drawn_on(pose: Pose, points: [Vector], is_mirrored: Bool = false) -> Stroke {
+  surface = Surface(21, pose.flesh.mesh, pose.shape)
+  var stroke = Stroke(points[0], is_mirrored: is_mirrored)
+  for point in points[1..] { stroke.extend(point, surface) }
+  stroke.close_if_near(surface)
+  stroke
+}
+
+// This goes the other way from the knife: from each sample to where it's seen.
+test "on a sagged face, a loop takes the flesh that's seen under it or in it, and no other" {
+  set_time_limit(120s)
+  face = each(Stencil.classic.cuts(), Stencil.fangs.cuts(), scribble(5), scribble(6))
+  (pose, before) = (pose_on(face, each(21, 30)), carved(face).shell.flesh)
+  var rng = random.new(1)
+  for _ in 0..12 {
+    middle = Vector { x: 220.0 + 200.0 * rng.float(), y: 330.0 + 70.0 * rng.float() }
+    turn = rng.float()
+    corners = List.filled_by(4, i => {
+      angle = tau * (F64(i % 3) / 3.0 + turn)
+      middle + Vector { x: angle.cos(), y: angle.sin() } * 60.0
+    })
+
+    stroke = drawn_on(pose, corners)
+    expect not stroke.has_left_oval and stroke.cuts.all(cut => cut.day == 21)
+    after = carved(face + stroke.cuts).shell.flesh
+    for sample, was_flesh in before {
+      if not was_flesh or is_rim(sample) { continue }
+      place = form.place_of(sample)
+      seen = pose.flesh.mesh.pin(place).place_in(pose.shape)
+      is_inside = every i in 0..3 {
+        (corners[i + 1] - corners[i]).across(seen - corners[i]) > 0.0
+      }
+
+      is_far = every i in 0..3 { seen.distance_to_segment(corners[i], corners[i + 1]) > 5.0 }
+      if is_inside { expect not after[sample] }
+      if is_far {
+        expect stroke.cuts.all(
+          cut => place.distance_to_segment(cut.from.place(), cut.to.place()) >= knife_radius
+        )
+      }
+    }
+  }
+}
+
+test "the mirror reflects a stroke as it's seen, though the pumpkin leans" {
+  pose = pose_on([], 30)
+  (left, right) = (Vector { x: 180.0, y: 300.0 }, Vector { x: 450.0, y: 300.0 })
+  (one, other) = (
+    drawn_on(pose, [left, left + Vector { y: 60.0 }]),
+    drawn_on(pose, [right, right + Vector { y: 60.0 }]),
+  )
+  expect drawn_on(pose, [left, left + Vector { y: 60.0 }], is_mirrored: true).cuts
+    == one.cuts + other.cuts
+  expect (one.cuts[0].from.x + other.cuts[0].from.x - form.width).abs() > 6
+}
+
+test "a stroke strays when it or its mirror image leaves the oval as that has sagged" {
+  pose = pose_on([], 30)
+  strokes: List<(F64, F64, Bool, Bool)> = [
+    (315.0, 200.0, false, true), (315.0, 490.0, false, false), (593.0, 380.0, false, false),
+    (593.0, 380.0, true, true),
+  ]
+
+  for (x, y, is_mirrored, strays) in strokes {
+    stroke = drawn_on(pose, [Vector { x: 315.0, y: 380.0 }, Vector { x, y }], is_mirrored)
+    expect stroke.has_left_oval == strays
+  }
 }

@@ -1,11 +1,12 @@
 // The state of the carving: the face so far, and the stroke that's being cut.
 import widgets/toasts
 import ./carving { takes_flesh }
-import ./face { Cut, with_mirror_images }
+import ./face { Cut }
 import ./history { Step }
 import ./pumpkin { flesh_of }
 import ./saving
-import ./stroke { Gap, Stroke }
+import ./stroke { Stroke }
+import ./surface { Line }
 import ./vector { Vector }
 
 var undone: List<Step> = []
@@ -18,15 +19,14 @@ pub var is_traced = true
 live face = saving.history.face()
 live flesh = flesh_of(@face)
 
-live drawn = @stroke?.cuts else List<Cut>()
-live swept = if @is_mirrored { with_mirror_images(@drawn) } else { @drawn }
+live swept = @stroke?.cuts else List<Cut>()
 
 // Until a stroke takes flesh, it's neither shown nor saved, so it changes nothing.
 live unsaved = if not @swept.is_empty() and takes_flesh(@flesh, @swept) { @swept } else { [] }
 
 pub live cuts = @face + @unsaved
 
-pub live closing_gaps: List<Gap> = match @stroke?.closing_gap() {
+pub live closing_gaps: List<Line> = match @stroke?.closing_gap() {
   some(gap) => if @is_mirrored { [gap, gap.mirrored()] } else { [gap] }
   none => []
 }
@@ -37,7 +37,7 @@ pub live can_redo = not @undone.is_empty()
 
 pub fn press_knife(at: Vector, is_steady: Bool) {
   @is_traced = false
-  @stroke = Stroke(at, is_steady)
+  @stroke = Stroke(at, is_steady, @is_mirrored)
 }
 
 pub fn move_knife(to: Vector) {

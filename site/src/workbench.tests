@@ -1,6 +1,7 @@
 import json
 import random
 import test_tabs { BrowserTab, TestColor, css, wait }
+import ./face { with_mirror_images }
 import ./helpers { box, carved, path }
 import ./history { History }
 import ./stencils { Stencil }
