@@ -121,7 +121,7 @@ test "leaving the picture with Space held down ends the cut" {
   expect tab.count(css(".cutting")) == 0 and tab.is_enabled("Undo")
 }
 
-test "the shortcuts play the days and take a snapshot, and Undo is ignored after Halloween" {
+test "the shortcuts play the days and take a snapshot, and Undo is ignored while the knife is away" {
   tab = open_page()
   tab.click("Howl")
   tab.press("p")

@@ -44,7 +44,12 @@ pub fn Entry.next(self, day: Day) -> Entry {
 }
 
 fn Entry.next_morning(self, day: Day) -> Pose {
-  flesh = if @is_cut { Frozen.of(@evening.flesh.aired(@carving.value, day - 1)) } else { @evening.flesh }
+  flesh = if @is_cut {
+    Frozen.of(@evening.flesh.aired(@carving.value, day - 1))
+  } else {
+    @evening.flesh
+  }
+
   Pose { flesh, shape: sag.shape_on(flesh.value, day, @evening.shape) }
 }
 

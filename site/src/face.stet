@@ -31,6 +31,8 @@ pub fn through(spots: [Spot]) -> List<Cut> {
 
 pub fn made_on(cuts: [Cut], day: Day) -> List<Cut> { cuts.filter(cut => cut.day == day) }
 
+pub fn made_before(cuts: [Cut], day: Int) -> List<Cut> { cuts.filter(cut => cut.day < day) }
+
 // The first day that any of these cuts is made on, or the day after the last if there are none.
 pub fn first_day_of(cuts: [Cut]) -> Int {
   claim 0 <= result <= last_day + 1 and every cut in cuts { result <= cut.day }

@@ -1,4 +1,5 @@
 // The state of the hand: which tool it holds, and what that's doing to the pumpkin.
+import ./calendar { Day }
 import ./days
 import ./form
 import ./vector { Vector }
@@ -11,6 +12,7 @@ pub type Tool = knife | finger
 const flick_ms = 250.0
 
 var chosen_tool = Tool.knife
+var knife_day: Day = 0
 var pressed_at_ms = 0.0
 pub var prod: Prod? = none
 
@@ -18,12 +20,16 @@ pub var prod: Prod? = none
 pub var flick = Flick { at: Vector {}, direction: Vector {} }
 pub var flick_count = 0
 
-// A pumpkin can only be carved on Halloween.
-pub live tool = if days.today == 0 { @chosen_tool } else { Tool.finger }
+// The knife is only out on the day that it was picked up for.
+pub live tool = if days.today == @knife_day { @chosen_tool } else { Tool.finger }
 
-// Whoever slides back to Halloween still has a finger out, so they can't carve by mistake.
+// The knife stills a wobble, though a shortcut can start another while it's out.
+var is_flicked = false
+pub live holds_still = @tool == :knife and not @is_flicked
+
+// Whoever slides back to that day still has a finger out, so they can't carve by mistake.
 task put_knife_away {
-  run while days.today > 0
+  run while days.today != @knife_day
 
   workbench.put_down_knife()
   @chosen_tool = :finger
@@ -31,15 +37,25 @@ task put_knife_away {
 
 pub fn choose(tool: Tool) {
   let_go()
-  if tool == :knife { days.go_to(0) }
-  @chosen_tool = tool
+  if tool == :knife { take_knife_to(days.today) } else { @chosen_tool = tool }
 }
+
+pub fn take_knife_to(day: Day) {
+  days.go_to(day)
+  @knife_day = day
+  @chosen_tool = :knife
+  @is_flicked = false
+}
+
+pub fn undo() { take_knife_to(workbench.undo_cut() else return) }
+
+pub fn redo() { take_knife_to(workbench.redo_cut() else return) }
 
 pub fn press(at: Vector, time_ms: F64, is_steady: Bool) {
   match @tool {
     :knife => {
-      days.go_to(0)
-      workbench.press_knife(at, is_steady)
+      take_knife_to(days.today)
+      workbench.press_knife(at, days.today, is_steady)
     }
     :finger => {
       @prod = Prod { at }
@@ -82,4 +98,5 @@ pub fn flick_the_side() {
 fn send(flick: Flick) {
   @flick = flick
   @flick_count += 1
+  @is_flicked = true
 }

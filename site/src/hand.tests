@@ -52,7 +52,34 @@ test "the knife is put away when the days pass, until it's asked for" {
   tab.type("Day", "2")
   tab.click("Carve")
   drag(tab, window)
-  expect tab.value("Day") == "0" and is_holding(tab, "Carve") and is_open(tab, 260, 165)
+  expect tab.value("Day") == "2" and is_holding(tab, "Carve") and is_open(tab, 260, 165)
+  tab.type("Day", each("0", "3"))
+  wait(100ms)
+  tab.type("Day", "2")
+  expect is_holding(tab, "Prod")
+}
+
+test "Carve pauses the days and stills a wobble" {
+  set_time_limit(120s)
+  tab = open_on_day(20)
+  at_rest = stripe(tab)
+  tab.click("Give it a flick")
+  wait(100ms)
+  expect stripe(tab) != at_rest
+  tab.click("Let the days pass")
+  tab.click("Carve")
+  wait(100ms)
+  expect stripe(tab) == at_rest
+  wait(1s)
+  expect tab.value("Day") == "20" and is_holding(tab, "Carve")
+
+  // So does pressing the knife, after a flick by the shortcut.
+  tab.press("f")
+  wait(100ms)
+  expect stripe(tab) != at_rest
+  hold(tab, [(315, 200)])
+  wait(100ms)
+  expect stripe(tab) == at_rest
 }
 
 test "a stroke ends if the day changes in the middle of it" {

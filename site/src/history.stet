@@ -1,6 +1,7 @@
 // The face, as the steps that led to it. A step holds only its own cuts, so that many fit in
 // storage.
 import json { Json }
+import ./calendar { Day }
 import ./face { Cut }
 
 const most_steps = 200
@@ -8,6 +9,10 @@ const most_steps = 200
 // A stroke adds its cuts to the face. A stencil or Blank makes them in a new pumpkin.
 pub type Step = stroke(List<Cut>) | new_pumpkin(List<Cut>)
 pub Step is Json
+
+pub fn Step.day(self) -> Day {
+  if self is :stroke(cuts) and cuts.first() is some(cut) { cut.day } else { 0 }
+}
 
 // `first` is the earliest face that Undo can reach.
 pub type History { first: List<Cut>, pub readonly steps: List<Step> = [] }

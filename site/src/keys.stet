@@ -3,7 +3,6 @@ import widgets/shortcuts { Command }
 import ./album
 import ./days
 import ./hand
-import ./workbench
 
 type Shortcut = play | flick | snapshot | undo | redo
 
@@ -20,8 +19,8 @@ var listener = shortcuts.Listener()
 pub fn press(event: KeyEvent) {
   shortcut = @listener.press(event, commands) else return
   match shortcut {
-    :undo => if hand.tool == :knife { workbench.undo_cut() }
-    :redo => if hand.tool == :knife { workbench.redo_cut() }
+    :undo => if hand.tool == :knife { hand.undo() }
+    :redo => if hand.tool == :knife { hand.redo() }
     _ if event.repeat => return
     :play => days.toggle_playing()
     :flick => hand.flick_the_side()

@@ -7,6 +7,7 @@ import ./face { Cut, first_day_of, made_on }
 import ./flesh { Flesh }
 import ./mesh { Shape }
 import ./outline { Piece }
+import ./surface { Surface }
 import ./vector { Vector }
 import ./wobble { Flick, Prod, Wobble }
 
@@ -61,6 +62,11 @@ pub fn Month.new(halloween: Carving, take cuts: List<Cut>) -> Month {
 pub fn Month.entry(self) -> read Entry { @diary.entries[@today] }
 
 pub fn Month.flesh(self) -> read Flesh { @entry().evening.flesh.value }
+
+// Today's cuts move no flesh, so the morning's surface does for all of them.
+pub fn Month.surface(self) -> Surface {
+  Surface(@today, @entry().morning.flesh.mesh, @entry().morning.shape)
+}
 
 pub fn Month.turn_to(edit self, day: Day) {
   claim @today == day
@@ -148,6 +154,8 @@ pub fn Month.advance(edit self, prod: Prod?, seconds: F64) {
     if wobble.is_over() { @wobble = none }
   }
 }
+
+pub fn Month.hold_still(edit self) { @wobble = none }
 
 fn Month.stir(edit self) {
   if @is_still() { @wobble = Wobble(@flesh(), @today, @entry().evening.shape) }

@@ -2,23 +2,26 @@
 import ./calendar { Day, day_of, portrait_days }
 import ./days { day_length }
 import ./easel { Easel }
-import ./face { Cut }
+import ./face { Cut, first_day_of, made_on }
 import ./portraits
 import ./pumpkin { Pumpkin }
 import ./scraps { Scrap, let_fall }
 import ./wobble { Flick, Prod }
+import ./workbench
 
 const seconds_to_trace = 1.6
 
 // What the page's controls ask for.
 pub data Wish {
   cuts: List<Cut>,
+  pumpkin_count: Int,
   is_cutting: Bool,
   is_traced: Bool,
   day: Day,
   prod: Prod?,
   flick: Flick,
   flick_count: Int,
+  holds_still: Bool,
   canvas_width: F64,
 }
 
@@ -26,12 +29,15 @@ pub unique type Performance {
   pumpkin: Pumpkin,
   easel: Easel,
   carved: List<Cut> = [],
+  pumpkin_count: Int = 0,
   scraps: List<Scrap> = [],
   // In days from Halloween. It follows the day that's wished for, so that the shape changes
   // smoothly.
   moment: F64 = 0.0,
   flick_count: Int = 0,
   portraits_taken: Int = 0,
+  // The day whose surface the workbench has been shown, if that still stands.
+  surface_day: Day? = none,
   canvas_width: F64 = 0.0,
 }
   // The pumpkin has had just these cuts, with none left over from an earlier face.
@@ -72,10 +78,18 @@ pub fn Performance.play_frame(edit self, wish: Wish, seconds: F64) -> Bool {
     @pumpkin.flick(wish.flick)
   }
 
+  if wish.holds_still { @pumpkin.hold_still() }
   is_wobbling = @pumpkin.advance(wish.prod, seconds)
-  @moment = glide(@moment, F64(wish.day), seconds)
+
+  // The knife cuts the day that's wished for, so that has to be what's under it.
+  @moment = if wish.is_cutting { F64(wish.day) } else { glide(@moment, F64(wish.day), seconds) }
   @easel.paint(@pumpkin.show(@moment), @scraps)
   days.set_pictured(day_of(@moment))
+  if wish.day > 0 and day_of(@moment) == wish.day and @surface_day != wish.day {
+    @surface_day = wish.day
+    workbench.show_surface(@pumpkin.surface(), @carved)
+  }
+
   if not wish.is_cutting and @carved.size == wish.cuts.size { @take_portraits() }
   portraits.show_taken(@portraits_taken)
   is_wobbling or not @scraps.is_empty() or @carved.size < wish.cuts.size or @moment != F64(wish.day)
@@ -105,23 +119,39 @@ fn glide(from: F64, to: F64, seconds: F64) -> F64 {
 fn Performance.carve(edit self, wish: Wish, seconds: F64) {
   claim wish.cuts.starts_with(@carved)
 
-  // Any change to the face starts the month again, along with its portraits.
-  claim if wish.cuts != old @carved { @moment == 0.0 and @portraits_taken == 0 }
+  // A change to the face starts the month again from its own day, along with the portraits. Those
+  // of earlier days stay.
+  claim every day: Day {
+    if made_on(wish.cuts, day) != made_on(old @carved, day) {
+      @moment <= F64(day) and @portraits_taken <= portraits_before(day)
+    }
+  }
+
+  claim if wish.pumpkin_count == old @pumpkin_count and wish.cuts.starts_with(old @carved) {
+    @portraits_taken
+      == min(old @portraits_taken, portraits_before(first_day_of(wish.cuts[old @carved.size..])))
+  }
 
   // No piece of an old pumpkin goes on falling over a new one.
-  claim if not wish.cuts.starts_with(old @carved) { @scraps.size == Scrap.new.calls.size }
+  claim if wish.pumpkin_count != old @pumpkin_count
+      or not made_on(wish.cuts, 0).starts_with(made_on(old @carved, 0)) {
+    @scraps.size == Scrap.new.calls.size
+  }
 
-  if wish.cuts == @carved { return }
-  @moment = 0.0
-  @portraits_taken = 0
-  is_new_pumpkin = not wish.cuts.starts_with(@carved)
-  if is_new_pumpkin {
-    @pumpkin.keep_first(0)
-    @carved.clear()
-    @scraps.clear()
+  is_new_pumpkin = wish.pumpkin_count != @pumpkin_count
+  if wish.cuts == @carved and not is_new_pumpkin { return }
+  @pumpkin_count = wish.pumpkin_count
+  shared = shared_start(@carved, wish.cuts)
+  is_taken_back = shared < @carved.size
+  if is_new_pumpkin or first_day_of(@carved[shared..]) == 0 {
+    @keep_first(0)
+    @start_again_from(0)
+  } else if is_taken_back {
+    @keep_first(shared)
   }
 
   waiting = wish.cuts[@carved.size..]
+  @start_again_from(first_day_of(waiting))
   share =
     (F64(wish.cuts.size) * seconds / seconds_to_trace).ceil().to_int_clamped(1, Int.max_value())
   next = if wish.is_traced and wish.day == 0 {
@@ -134,5 +164,32 @@ fn Performance.carve(edit self, wish: Wish, seconds: F64) {
   @carved.extend(next)
 
   // Undo recarves the rest of the face, whose pieces have been seen to fall already.
-  if wish.is_traced or not is_new_pumpkin { @scraps.append(pieces.map(piece => Scrap(piece))) }
+  if @moment == 0.0 and (wish.is_traced or not is_taken_back) {
+    @scraps.append(pieces.map(piece => Scrap(piece)))
+  }
+}
+
+fn Performance.keep_first(edit self, count: Size) {
+  @start_again_from(first_day_of(@carved[count..]))
+  @pumpkin.keep_first(count)
+  @carved.truncate(count)
+  @scraps.clear()
+}
+
+fn Performance.start_again_from(edit self, day: Int) {
+  @moment = min(@moment, F64(day))
+  @portraits_taken = min(@portraits_taken, portraits_before(day))
+  if @surface_day is some(shown) and day < shown { @surface_day = none }
+}
+
+fn portraits_before(day: Int) -> Int { portrait_days.count(it => it < day) }
+
+// How many cuts two faces begin with that are the same.
+fn shared_start(a: [Cut], b: [Cut]) -> Size {
+  claim result <= min(a.size, b.size) and a[..result] == b[..result]
+  claim if b.starts_with(a) { result == a.size }
+
+  var count = 0
+  while count < min(a.size, b.size) and a[count] == b[count] { count += 1 }
+  count
 }

@@ -44,6 +44,7 @@ test "each portrait has its own day's shape, even if the days fly by in the midd
 test "cutting again clears the later portraits, and retakes the first" {
   tab = open_on_day(7)
   expect color_in(tab, 0, 260.0, 165.0).g < 190
+  tab.type("Day", "0")
   tab.click("Carve")
   drag(tab, [(235, 135), (235, 195), (285, 195), (285, 135), (235, 135)])
   expect taken_dates(tab) == ["Oct 31"]
@@ -53,6 +54,7 @@ test "cutting again clears the later portraits, and retakes the first" {
 test "a stroke inside a hole leaves the month's portraits, and nothing to undo" {
   set_time_limit(120s)
   tab = open_on_day(30)
+  tab.type("Day", "0")
   tab.click("Carve")
   drag(tab, [(205, 225), (215, 235)])
   expect taken_dates(tab) == ["Oct 31", "Nov 7", "Nov 14", "Nov 21", "Nov 30"]

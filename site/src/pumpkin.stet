@@ -11,6 +11,7 @@ import ./outline { Piece }
 import ./rind { Grain }
 import ./shell { Mask, is_attached }
 import ./skin { Skin }
+import ./surface { Surface }
 import ./wobble { Flick, Prod }
 
 // `aging` is too slow to set up for each move of the knife, so it waits until it's needed.
@@ -89,6 +90,15 @@ export fn flesh_of(cuts: [Cut]) -> Mask {
   carving.shell.flesh
 }
 
+// The surface that a face has on a day. It works out every day up to that one, so it's slow.
+export fn surface_of(cuts: [Cut], day: Day) -> Surface {
+  var halloween = Carving()
+  _ = halloween.cut(made_on(cuts, 0))
+  var month = Month(halloween, cuts)
+  month.turn_to(day)
+  month.surface()
+}
+
 export fn Pumpkin.new() -> Pumpkin {
   claim result.cuts().is_empty()
 
@@ -144,6 +154,12 @@ export fn Pumpkin.flick(edit self, flick: Flick) {
   if edit @aging is some(aging) { aging.month.flick(flick) }
 }
 
+export fn Pumpkin.hold_still(edit self) {
+  claim @is_still()
+
+  if edit @aging is some(aging) { aging.month.hold_still() }
+}
+
 // Lets some seconds go by, and returns whether it's still wobbling.
 export fn Pumpkin.advance(edit self, prod: Prod?, seconds: F64) -> Bool {
   claim result == not @is_still()
@@ -175,6 +191,12 @@ export fn Pumpkin.show(edit self, moment: F64) -> Look {
   if day == 0 and aging.month.is_still() { return Look.fresh(@halloween) }
   shape = aging.month.shape_before(F64(day) - moment)
   Look.of(aging.month.flesh(), shape, aging.todays_skin, moment / F64(last_day))
+}
+
+// The surface of the November day that it last showed.
+export fn Pumpkin.surface(self) -> Surface {
+  aging = @aging else panic("a later day has been reached")
+  aging.month.surface()
 }
 
 // How it looks at rest on a day that it has reached, whatever it's doing now.

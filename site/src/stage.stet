@@ -23,12 +23,14 @@ var shows_cursor = false
 
 live wish = Wish {
   cuts: workbench.cuts,
+  pumpkin_count: workbench.pumpkin_count,
   is_cutting: workbench.is_cutting,
   is_traced: workbench.is_traced,
   day: days.today,
   prod: hand.prod,
   flick: hand.flick,
   flick_count: hand.flick_count,
+  holds_still: hand.holds_still,
   canvas_width: @canvas_width,
 }
 

@@ -61,6 +61,7 @@ test "a stroke across the sky leaves the portraits and Redo as they were" {
   tab = open_page()
   for button in ["Howl", "Undo", "Go to November 7"] { tab.click(button) }
   settle()
+  tab.type("Day", "0")
   tab.click("Carve")
   drag(tab, [(0, 0), (200, -40)])
   expect tab.count(css(".portrait.taken")) == 2 and tab.is_enabled("Redo")

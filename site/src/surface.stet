@@ -16,9 +16,9 @@ pub fn Line.mirrored(self) -> Line {
 }
 
 // Where a patch's top left corner was on Halloween, and where its four corners are now.
-data Tile { origin: Vector, corners: [Vector; 4] }
+pub data Tile { origin: Vector, corners: [Vector; 4] }
 
-pub type Surface { pub readonly day: Day, tiles: List<Tile>, owners: List<Int> }
+pub data Surface { day: Day, tiles: List<Tile>, owners: List<Int> }
 
 pub fn Surface.new(day: Day, mesh: Mesh, shape: [Vector]) -> Surface {
   tiles = mesh.patches.map(patch => {

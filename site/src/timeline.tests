@@ -56,6 +56,7 @@ test "a hole that's cut after going back to Halloween is there in November" {
   set_time_limit(120s)
   tab = open_on_day(2)
   expect not is_open(tab, 260, 170)
+  tab.type("Day", "0")
   tab.click("Carve")
   drag(tab, [(235, 135), (235, 195), (285, 195), (285, 135), (235, 135)])
   tab.type("Day", "2")

@@ -8,14 +8,17 @@ import ./vector { Vector }
 import ./workbench
 
 live hint = match hand.tool {
-  :knife => "Drag inside the oval to cut. Go right round a piece and it falls out. Then slide the days forward."
+  :knife if days.today == 0 => "Drag inside the oval to cut. Go right round a piece and it falls out. Then slide the days forward."
+  :knife => "Drag inside the oval to cut it as it is today. Go right round a piece and it falls out. Earlier days don’t change."
   :finger if days.today == 0 =>
     "Tap to flick it, or hold to press and drag. It’s firm tonight, so try again in a few weeks."
-  :finger => "Tap to flick it, or hold to press and drag. Carve takes you back to Halloween."
+  :finger =>
+    "Tap to flick it, or hold to press and drag. You can carve it today too, or on any other day."
 }
 
 fn start_with(cuts: [Cut]) {
-  hand.choose(:knife)
+  hand.let_go()
+  hand.take_knife_to(0)
   workbench.start_with(cuts)
 }
 
@@ -61,10 +64,10 @@ view KnifeButtons() {
   <button aria-pressed={workbench.is_mirrored} on.click={workbench.toggle_mirror()}>
     <Icon name={icons.flip_vertical_2}/>"Mirror"
   </button>
-  <button disabled={not workbench.can_undo} on.click={workbench.undo_cut()}>
+  <button disabled={not workbench.can_undo} on.click={hand.undo()}>
     <Icon name={icons.undo_2}/>"Undo"
   </button>
-  <button disabled={not workbench.can_redo} on.click={workbench.redo_cut()}>
+  <button disabled={not workbench.can_redo} on.click={hand.redo()}>
     <Icon name={icons.redo_2}/>"Redo"
   </button>
 }

@@ -1,23 +1,36 @@
 // The state of the carving: the face so far, and the stroke that's being cut.
 import widgets/toasts
+import ./calendar { Day }
 import ./carving { takes_flesh }
-import ./face { Cut }
+import ./face { Cut, made_before }
 import ./history { Step }
-import ./pumpkin { flesh_of }
+import ./pumpkin { flesh_of, surface_of }
 import ./saving
 import ./stroke { Stroke }
-import ./surface { Line }
+import ./surface { Line, Surface }
 import ./vector { Vector }
 
 var undone: List<Step> = []
 var stroke: Stroke? = none
 pub var is_mirrored = false
 
+// What the latest stroke was drawn on, which is none on Halloween.
+var surface: Surface? = none
+
+// A surface that the picture has worked out already, and the cuts of the days before its own.
+data Sighting { surface: Surface, cuts: List<Cut> }
+
+var sighting: Sighting? = none
+
+// A new pumpkin may begin with the same cuts as the old one, so they're counted.
+pub var pumpkin_count = 0
+
 // Whether the latest change should be acted out, a cut at a time, as a stencil is.
 pub var is_traced = true
 
 live face = saving.history.face()
-live flesh = flesh_of(@face)
+live day: Day = @surface?.day else 0
+live flesh = flesh_of(made_before(@face, @day + 1))
 
 live swept = @stroke?.cuts else List<Cut>()
 
@@ -35,17 +48,33 @@ pub live is_cutting = @stroke is not none
 pub live can_undo = not saving.history.steps.is_empty()
 pub live can_redo = not @undone.is_empty()
 
-pub fn press_knife(at: Vector, is_steady: Bool) {
+pub fn show_surface(take surface: Surface, carved: [Cut]) {
+  earlier = made_before(carved, surface.day)
+  @sighting = Sighting { surface, cuts: earlier }
+}
+
+// The picture has nearly always got there first, but a stroke mustn't depend on that.
+fn surface_on(day: Day) -> Surface {
+  earlier = made_before(@face, day)
+  if @sighting is some(seen) and seen.surface.day == day and seen.cuts == earlier {
+    return seen.surface
+  }
+
+  surface_of(earlier, day)
+}
+
+pub fn press_knife(at: Vector, day: Day, is_steady: Bool) {
   @is_traced = false
+  @surface = if day == 0 { none } else { some(surface_on(day)) }
   @stroke = Stroke(at, is_steady, @is_mirrored)
 }
 
 pub fn move_knife(to: Vector) {
-  if edit @stroke is some(stroke) { stroke.extend(to) }
+  if edit @stroke is some(stroke) { stroke.extend(to, @surface) }
 }
 
 pub fn release_knife() {
-  if edit @stroke is some(stroke) { stroke.close_if_near() }
+  if edit @stroke is some(stroke) { stroke.close_if_near(@surface) }
   put_down_knife()
 }
 
@@ -81,22 +110,28 @@ pub fn start_with(cuts: [Cut]) {
   if cuts != @face { take_step(:new_pumpkin(cuts)) }
 }
 
-pub fn undo_cut() {
+// Returns the day of the step that it takes back, if there is one.
+pub fn undo_cut() -> Day? {
   // A step that another tab has made is shown before it can be taken back.
   seen = copy saving.history
   saving.read_again()
-  if saving.history != seen { return }
+  if saving.history != seen { return none }
   put_down_knife()
   @is_traced = false
   var earlier = copy saving.history
-  @undone.push(earlier.undo() else return)
+  step = try earlier.undo()
+  @undone.push(step)
   saving.save(earlier)
+  step.day()
 }
 
-pub fn redo_cut() {
+// Returns the day of the step that it makes again, if there is one.
+pub fn redo_cut() -> Day? {
   put_down_knife()
   @is_traced = false
-  add(@undone.pop() else return)
+  step = try @undone.pop()
+  add(step)
+  step.day()
 }
 
 pub fn forget_redo() { @undone.clear() }
@@ -107,6 +142,7 @@ fn take_step(step: Step) {
 }
 
 fn add(step: Step) {
+  if step is :new_pumpkin(_) { @pumpkin_count += 1 }
   var later = copy saving.history
   later.add(step)
   saving.save(later)

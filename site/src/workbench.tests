@@ -205,6 +205,7 @@ test "a stroke changes the portraits, Undo and Redo just when it takes flesh" {
       tab.click("Undo")
       tab.click("Go to November 7")
       wait(1500ms)
+      tab.type("Day", "0")
       tab.click("Carve")
     }
 

@@ -1,0 +1,212 @@
+// Carving in November, through the page. Places are where the pointer is on that day.
+import json
+import test_tabs { BrowserTab, TestColor, css, wait }
+import ./face { Cut }
+import ./history { History }
+import ./tabs { color, drag, hold, is_open, open_on_day, open_page, settle, stripe }
+
+with test_tabs
+
+fn open_blank() -> BrowserTab {
+  tab = open_page()
+  tab.click("Blank")
+  tab
+}
+
+fn go_to(tab: BrowserTab, day: Int) {
+  tab.type("Day", "{day}")
+  settle()
+}
+
+fn carve_on(tab: BrowserTab, day: Int, points: [(Int, Int)]) {
+  go_to(tab, day)
+  tab.click("Carve")
+  drag(tab, points)
+}
+
+fn taken_dates(tab: BrowserTab) -> List<Text> { tab.texts(css(".portrait.taken")) }
+
+fn saved_cuts(tab: BrowserTab) -> List<Cut> {
+  json.decode<History>(tab.stored(:unsent, "history") else panic("it has been saved")).face()
+}
+
+// The colors down the middle of the face.
+fn middle(tab: BrowserTab) -> List<TestColor> {
+  List.filled_by(20, i => color(tab, 300, 200 + 10 * i))
+}
+
+// The same line, in a portrait.
+fn middle_of_portrait(tab: BrowserTab, day: Int) -> List<TestColor> {
+  canvas = css("#portrait-{day}")
+  scale = tab.bounding_box(canvas).width / 840.0
+  List.filled_by(20, i => tab.color_at(canvas, 405.0 * scale, F64(292 + 10 * i) * scale))
+}
+
+const triangle: List<(Int, Int)> = [(260, 280), (370, 280), (315, 370), (260, 280)]
+const flap: List<(Int, Int)> = [(260, 240), (260, 340), (370, 340), (370, 240)]
+const across: List<(Int, Int)> = [(230, 290), (400, 290)]
+
+test "a triangle that's cut on November 14 falls, and the days before it stay as they were" {
+  set_time_limit(120s)
+  tab = open_blank()
+  go_to(tab, 30)
+  portraits = [0, 7].map(day => middle_of_portrait(tab, day))
+  go_to(tab, 13)
+  day_before = middle(tab)
+  go_to(tab, 14)
+  cheek = stripe(tab)
+  tab.click("Carve")
+  expect tab.value("Day") == "14"
+  drag(tab, triangle)
+  expect is_open(tab, 315, 310) and stripe(tab) == cheek
+
+  // The cut reaches 2.6 pixels beyond the pointer's path, or a little less where it's squashed.
+  expect is_open(tab, 315, 281) and not is_open(tab, 315, 276)
+  expect taken_dates(tab) == ["Oct 31", "Nov 7", "Nov 14"]
+  expect middle_of_portrait(tab, 14)[11].g > 190
+  go_to(tab, 13)
+  expect middle(tab) == day_before
+  expect [0, 7].map(day => middle_of_portrait(tab, day)) == portraits
+  go_to(tab, 30)
+  expect taken_dates(tab).size == 5
+}
+
+test "a Halloween flap falls on the day that its last side is cut, whichever stroke came first" {
+  set_time_limit(120s)
+  tab = open_blank()
+  strokes: List<(Int, List<(Int, Int)>)> = [(0, flap), (10, across)]
+  for i, (day, points) in if each(false, true) { strokes.reversed() } else { strokes } {
+    carve_on(tab, day, points)
+    expect is_open(tab, 315, 320) == (i == 1 and day == 10)
+  }
+
+  for (day, y) in [(9, 330), (10, 330), (11, 330), (20, 350), (0, 310)] {
+    go_to(tab, day)
+    expect is_open(tab, 315, y) == (day >= 10)
+  }
+}
+
+test "a stroke in a sunken eye changes nothing, and one where the eye was cuts the brow" {
+  set_time_limit(120s)
+  tab = open_on_day(30)
+  carve_on(tab, 21, [(205, 295), (215, 305)])
+  expect taken_dates(tab).size == 5 and tab.is_disabled("Undo")
+  brow = color(tab, 210, 230)
+  drag(tab, [(205, 225), (215, 235)])
+  expect color(tab, 210, 230) != brow and taken_dates(tab).size == 4 and tab.is_enabled("Undo")
+}
+
+test "a stroke is the same whether or not the picture had caught up with the date" {
+  set_time_limit(120s)
+  tab = open_blank()
+  carve_on(tab, 14, triangle)
+  (patient, cheek) = (saved_cuts(tab), stripe(tab))
+
+  // The picture last saw November 14 with another face.
+  tab.click("Howl")
+  go_to(tab, 14)
+  tab.click("Blank")
+  tab.type("Day", "14")
+  tab.click("Carve")
+  hold(tab, triangle[..2])
+  wait(100ms)
+  expect stripe(tab) == cheek
+  for (x, y) in triangle[2..] { tabs.point(tab, x, y) }
+  tab.pointer_up()
+  expect saved_cuts(tab) == patient
+}
+
+test "Undo and Redo go to each step's day, after a reload too" {
+  set_time_limit(120s)
+  tab = open_blank()
+  settle()
+  blank = stripe(tab)
+  carve_on(tab, 20, [(450, 290), (450, 370)])
+  late_slit = color(tab, 450, 305)
+  carve_on(tab, 5, [(200, 250), (200, 320)])
+  early_slit = color(tab, 200, 305)
+  go_to(tab, 30)
+  last_day = List.filled_by(100, i => color(tab, 150 + 4 * i, 360))
+  tab.reload()
+  settle()
+  expect tab.value("Day") == "0" and stripe(tab) == blank
+  for (button, day, x, is_cut) in [
+    ("Undo", "5", 200, false), ("Undo", "20", 450, false), ("Redo", "20", 450, true),
+    ("Redo", "5", 200, true),
+  ] {
+    tab.click(button)
+    settle()
+    expect tab.value("Day") == day and tab.attribute("Carve", "aria-pressed") == "true"
+    expect (color(tab, x, 305) == if x == 200 { early_slit } else { late_slit }) == is_cut
+  }
+
+  go_to(tab, 30)
+  expect List.filled_by(100, i => color(tab, 150 + 4 * i, 360)) == last_day
+}
+
+test "Blank starts a new pumpkin on Halloween, and Undo brings back the November strokes" {
+  set_time_limit(120s)
+  tab = open_blank()
+  carve_on(tab, 14, triangle)
+  carved = middle(tab)
+  tab.click("Blank")
+  settle()
+  expect tab.value("Day") == "0" and taken_dates(tab) == ["Oct 31"]
+  go_to(tab, 14)
+  expect not is_open(tab, 315, 310)
+  tab.click("Carve")
+  tab.click("Undo")
+  expect tab.value("Day") == "0"
+  go_to(tab, 14)
+  expect middle(tab) == carved
+}
+
+test "two tabs that carve different days at once keep both strokes, and their own dates" {
+  set_time_limit(120s)
+  (early, late) = (open_blank(), open_page())
+  for (tab, day) in [(early, 5), (late, 14)] {
+    go_to(tab, day)
+    tab.click("Carve")
+  }
+
+  hold(early, [(150, 250), (210, 250), (180, 320), (150, 250)])
+  hold(late, triangle)
+  early.pointer_up()
+  late.pointer_up()
+  settle()
+  expect early.value("Day") == "5" and is_open(early, 180, 275) and not is_open(early, 315, 290)
+  expect late.value("Day") == "14" and is_open(late, 178, 300) and is_open(late, 315, 310)
+  early.click("Undo")
+  settle()
+  expect early.value("Day") == "14" and middle(early) == middle(late)
+  expect is_open(late, 178, 300) and not is_open(late, 315, 310)
+}
+
+test "the mirror, the closing line, the keyboard and the rim's message work in November" {
+  set_time_limit(120s)
+  tab = open_blank()
+  go_to(tab, 21)
+  tab.click("Carve")
+  tab.click("Mirror")
+  hold(tab, [(160, 300), (240, 300), (200, 370), (170, 315)])
+  expect tab.count(css(".closing line")) == 2
+  tab.pointer_up()
+  wait(1500ms)
+  expect is_open(tab, 200, 320) and is_open(tab, 430, 320)
+
+  tab.click("Mirror")
+  tab.focus(css(".stage"))
+  for _ in 0..6 { tab.press("down") }
+  tab.key_down("space")
+  for key in ["right", "down", "left", "up"] {
+    for _ in 0..5 { tab.press(key) }
+  }
+
+  tab.key_up("space")
+  wait(1500ms)
+  expect is_open(tab, 340, 260) and tab.count(css(".toast")) == 0
+
+  // On Halloween, this would all have been inside the oval.
+  drag(tab, [(280, 150), (280, 230)])
+  expect tab.is_visible("The rim can’t be cut, so a piece that touches it stays in.")
+}
