@@ -2,6 +2,7 @@
 import browser
 import math { tau }
 import ./color { Color }
+import ./form
 import ./outline { Outline }
 import ./vector { Vector, ramp }
 
@@ -27,6 +28,15 @@ pub fn pen_of(canvas: HTMLCanvasElement) -> Pen {
 // Fills the whole canvas from an image of the same size, which has four bytes for each pixel.
 pub fn put_pixels(pen: Pen, pixels: [u8]) {
   pen.put_image_data(ImageData(pixels, pen.canvas.width), 0, 0)
+}
+
+// A warped rind has a margin all round it, and a fresh one has none.
+pub fn draw_rind(pen: Pen, rind: Pen) {
+  pen.draw_image(
+    rind.canvas,
+    (form.width - rind.canvas.width) / 2,
+    (form.height - rind.canvas.height) / 2,
+  )
 }
 
 // Clears the canvas, and scales it so that the scene fills it.

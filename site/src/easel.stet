@@ -4,7 +4,7 @@ import browser
 import ./brush { Pen, pen_of, put_pixels, spare_pen, start_scene }
 import ./form
 import ./lantern
-import ./look { Look }
+import ./look { Debris, Look }
 import ./scenery { paint_scenery }
 import ./scraps { Scrap }
 import ./warp
@@ -50,7 +50,7 @@ pub fn Easel.paint(edit self, look: Look, scraps: [Scrap]) {
 
   start_scene(@lantern)
   lantern.paint_lantern(@lantern, look, @rind_for(look))
-  for scrap in scraps { scrap.paint(@lantern, @fresh_rind) }
+  for scrap in scraps { scrap.paint(@lantern) }
   start_scene(@glow)
   lantern.paint_glow(@glow, look)
 }
@@ -69,6 +69,14 @@ fn Easel.rind_for(self, look: Look) -> Pen {
   pixels = look.pixels else return @fresh_rind
   put_pixels(@warped_rind, pixels)
   @warped_rind
+}
+
+// Falling pieces keep the rind that they had, while the pumpkin's goes on changing.
+pub fn Easel.keep_rind(self, debris: Debris) -> Pen {
+  pixels = debris.pixels else return @fresh_rind
+  rind = spare_pen(warp.width, warp.height)
+  put_pixels(rind, pixels)
+  rind
 }
 
 // The picture as it is now, with its layers merged.

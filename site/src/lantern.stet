@@ -1,7 +1,7 @@
 // Paints the pumpkin: the candlelit inside, the walls of the cuts, the rind and the stem.
 import browser
 import math { tau }
-import ./brush { Pen, fill_haze, fill_oval, path_of, pumpkin_corner, with_stops }
+import ./brush { Pen, draw_rind, fill_haze, fill_oval, path_of, pumpkin_corner, with_stops }
 import ./color { rgb }
 import ./form
 import ./look { Look }
@@ -30,13 +30,7 @@ pub fn paint_lantern(pen: Pen, look: Look, rind: Pen) {
 
   pen.save()
   pen.clip(flesh)
-
-  // A warped rind has a margin all round it.
-  pen.draw_image(
-    rind.canvas,
-    (form.width - rind.canvas.width) / 2,
-    (form.height - rind.canvas.height) / 2,
-  )
+  draw_rind(pen, rind)
   pen.restore()
 
   pen.line_join = :round

@@ -2,7 +2,7 @@
 import ./carving { Carving }
 import ./flesh { Flesh }
 import ./form
-import ./outline { Outline }
+import ./outline { Outline, Piece }
 import ./skin { Skin }
 import ./vector { Vector }
 import ./warp
@@ -34,6 +34,20 @@ pub fn Look.of(flesh: Flesh, shape: [Vector], skin: Skin, age: F64) -> Look {
     stem_foot: (left + right) / 2.0,
     stem_tilt: (right.y - left.y).atan2(right.x - left.x),
     age,
+  }
+}
+
+// Pieces that have come free, as they looked just before.
+pub data Debris { pieces: List<Piece>, pixels: List<u8>? = none }
+
+// The flesh has to be that from which they were cut.
+pub fn Debris.of(pieces: [Piece], flesh: Flesh, shape: [Vector], skin: Skin) -> Debris {
+  Debris {
+    pieces: pieces.map(piece => Piece {
+      edge: moved(piece.edge, flesh, shape),
+      holes: piece.holes.map(hole => moved(hole, flesh, shape)),
+    }),
+    pixels: warp.warped(skin, flesh.mesh, shape),
   }
 }
 

@@ -184,3 +184,11 @@ pub fn Month.shape_before(self, lag: F64) -> Shape {
   for node, edit place in shape { place += (yesterday[node] - today[node]) * lag }
   shape
 }
+
+// The same, as it would be at rest without today's cuts.
+pub fn Month.morning_before(self, lag: F64) -> Shape {
+  var shape = copy @entry().morning.shape
+  yesterday = @diary.entries[@today - 1].evening.shape
+  for node, edit place in shape { place += (yesterday[node] - place) * lag }
+  shape
+}

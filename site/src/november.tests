@@ -86,6 +86,55 @@ test "a Halloween flap falls on the day that its last side is cut, whichever str
   }
 }
 
+// The colors down the chin and the porch, which a piece from the middle falls past.
+fn below_face(tab: BrowserTab) -> List<TestColor> {
+  List.filled_by(12, i => color(tab, 330, 450 + 10 * i))
+}
+
+test "a piece falls as it looked, is back in place the day before, and is seen to fall again" {
+  set_time_limit(120s)
+  tab = open_on_day(25)
+  tab.click("Carve")
+
+  // This is the brown flesh between the eyes.
+  rind = color(tab, 318, 300)
+  hold(tab, [(285, 270), (350, 270), (350, 320), (285, 320), (285, 270)])
+  tab.pointer_up()
+  wait(100ms)
+  falling = color(tab, 318, 298)
+  expect (falling.r - rind.r).abs() < 25 and (falling.g - rind.g).abs() < 20
+  settle()
+  expect is_open(tab, 318, 300)
+  at_rest = below_face(tab)
+  go_to(tab, 24)
+  expect not is_open(tab, 318, 300)
+  day_before = below_face(tab)
+  tab.type("Day", "25")
+  wait(600ms)
+  expect below_face(tab) != at_rest
+
+  // Going back puts a piece in place, even if it's still on the way down.
+  tab.set_frame_rate(40)
+  settle()
+  go_to(tab, 24)
+  tab.type("Day", "25")
+  wait(350ms)
+  tab.type("Day", "24")
+  wait(250ms)
+  expect below_face(tab) == day_before
+}
+
+test "Undo doesn't drop the other pieces of its day a second time" {
+  set_time_limit(120s)
+  tab = open_blank()
+  carve_on(tab, 14, triangle)
+  at_rest = middle(tab)
+  drag(tab, [(450, 290), (450, 370)])
+  tab.click("Undo")
+  wait(100ms)
+  expect middle(tab) == at_rest
+}
+
 test "a stroke in a sunken eye changes nothing, and one where the eye was cuts the brow" {
   set_time_limit(120s)
   tab = open_on_day(30)

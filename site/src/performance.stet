@@ -3,6 +3,7 @@ import ./calendar { Day, day_of, portrait_days }
 import ./days { day_length }
 import ./easel { Easel }
 import ./face { Cut, first_day_of, made_on }
+import ./outline { Piece }
 import ./portraits
 import ./pumpkin { Pumpkin }
 import ./scraps { Scrap, let_fall }
@@ -82,10 +83,17 @@ pub fn Performance.play_frame(edit self, wish: Wish, seconds: F64) -> Bool {
   is_wobbling = @pumpkin.advance(wish.prod, seconds)
 
   // The knife cuts the day that's wished for, so that has to be what's under it.
+  last_pictured = day_of(@moment)
   @moment = if wish.is_cutting { F64(wish.day) } else { glide(@moment, F64(wish.day), seconds) }
-  @easel.paint(@pumpkin.show(@moment), @scraps)
-  days.set_pictured(day_of(@moment))
-  if wish.day > 0 and day_of(@moment) == wish.day and @surface_day != wish.day {
+  look = @pumpkin.show(@moment)
+  pictured = day_of(@moment)
+
+  // A piece falls each time that its day comes, and is back in place before it.
+  if pictured > last_pictured { @drop(@pumpkin.fallen()) }
+  @scraps.retain(scrap => scrap.day <= pictured)
+  @easel.paint(look, @scraps)
+  days.set_pictured(pictured)
+  if wish.day > 0 and pictured == wish.day and @surface_day != wish.day {
     @surface_day = wish.day
     workbench.show_surface(@pumpkin.surface(), @carved)
   }
@@ -143,15 +151,17 @@ fn Performance.carve(edit self, wish: Wish, seconds: F64) {
   @pumpkin_count = wish.pumpkin_count
   shared = shared_start(@carved, wish.cuts)
   is_taken_back = shared < @carved.size
-  if is_new_pumpkin or first_day_of(@carved[shared..]) == 0 {
-    @keep_first(0)
-    @start_again_from(0)
-  } else if is_taken_back {
-    @keep_first(shared)
+  first_loss = if is_new_pumpkin { 0 } else { first_day_of(@carved[shared..]) }
+  if is_new_pumpkin or is_taken_back {
+    // A face that loses a Halloween cut is carved again from the start.
+    kept = if first_loss == 0 { 0 } else { shared }
+    @pumpkin.keep_first(kept)
+    @carved.truncate(kept)
+    @scraps.retain(scrap => scrap.day < first_loss)
   }
 
   waiting = wish.cuts[@carved.size..]
-  @start_again_from(first_day_of(waiting))
+  @start_again_from(min(first_loss, first_day_of(waiting)))
   share =
     (F64(wish.cuts.size) * seconds / seconds_to_trace).ceil().to_int_clamped(1, Int.max_value())
   next = if wish.is_traced and wish.day == 0 {
@@ -164,16 +174,14 @@ fn Performance.carve(edit self, wish: Wish, seconds: F64) {
   @carved.extend(next)
 
   // Undo recarves the rest of the face, whose pieces have been seen to fall already.
-  if @moment == 0.0 and (wish.is_traced or not is_taken_back) {
-    @scraps.append(pieces.map(piece => Scrap(piece)))
-  }
+  if wish.is_traced or not is_taken_back { @drop(pieces) }
 }
 
-fn Performance.keep_first(edit self, count: Size) {
-  @start_again_from(first_day_of(@carved[count..]))
-  @pumpkin.keep_first(count)
-  @carved.truncate(count)
-  @scraps.clear()
+fn Performance.drop(edit self, pieces: [Piece]) {
+  if pieces.is_empty() { return }
+  debris = @pumpkin.debris(pieces, @moment)
+  (rind, day) = (@easel.keep_rind(debris), day_of(@moment))
+  @scraps.append(debris.pieces.map(piece => Scrap(piece, rind, day)))
 }
 
 fn Performance.start_again_from(edit self, day: Int) {

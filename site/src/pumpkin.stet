@@ -5,7 +5,7 @@ import ./diary { keeps_days, keeps_days_before }
 import ./entry { Entry }
 import ./face { Cut, first_day_of, made_on }
 import ./grid { Sample }
-import ./look { Look }
+import ./look { Debris, Look }
 import ./month { Month }
 import ./outline { Piece }
 import ./rind { Grain }
@@ -193,7 +193,20 @@ export fn Pumpkin.show(edit self, moment: F64) -> Look {
   Look.of(aging.month.flesh(), shape, aging.todays_skin, moment / F64(last_day))
 }
 
-// The surface of the November day that it last showed.
+// The pieces that fall on the day that it's at.
+export fn Pumpkin.fallen(self) -> List<Piece> {
+  if @aging is some(aging) { aging.month.entry().fallen } else { [] }
+}
+
+// How some of those would look at a moment of that day, if they were still in place.
+export fn Pumpkin.debris(self, pieces: [Piece], moment: F64) -> Debris {
+  if moment == 0.0 { return Debris { pieces } }
+  Aging { month, todays_skin, .. } = @aging else panic("a later day has been reached")
+  shape = month.morning_before(F64(month.today) - moment)
+  Debris.of(pieces, month.entry().morning.flesh.value, shape, todays_skin)
+}
+
+// The surface of the November day that it's at.
 export fn Pumpkin.surface(self) -> Surface {
   aging = @aging else panic("a later day has been reached")
   aging.month.surface()

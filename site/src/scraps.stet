@@ -1,6 +1,7 @@
 // Pieces that have been cut free, as they tip out and tumble off the porch.
 import browser
-import ./brush { Pen, path_of, pumpkin_corner }
+import ./brush { Pen, draw_rind, path_of, pumpkin_corner }
+import ./calendar { Day }
 import ./form
 import ./outline { Piece }
 import ./vector { Vector }
@@ -11,10 +12,11 @@ const gravity = 1500.0
 // By now even the largest piece is out of the picture.
 const seconds_to_fall = 1.3
 
-pub type Scrap { path: Path2D, middle: Vector, seconds: F64 = 0.0 }
+// `rind` holds the picture of the rind that it was cut from.
+pub type Scrap { path: Path2D, middle: Vector, rind: Pen, pub readonly day: Day, seconds: F64 = 0.0 }
 
-pub fn Scrap.new(piece: Piece) -> Scrap {
-  Scrap { path: path_of([piece.edge] + piece.holes), middle: piece.edge.middle() }
+pub fn Scrap.new(piece: Piece, rind: Pen, day: Day) -> Scrap {
+  Scrap { path: path_of([piece.edge] + piece.holes), middle: piece.edge.middle(), rind, day }
 }
 
 pub fn let_fall(edit scraps: List<Scrap>, seconds: F64) {
@@ -22,8 +24,7 @@ pub fn let_fall(edit scraps: List<Scrap>, seconds: F64) {
   scraps.retain(scrap => scrap.seconds < seconds_to_fall)
 }
 
-// `rind` holds the picture of the fresh rind.
-pub fn Scrap.paint(self, pen: Pen, rind: Pen) {
+pub fn Scrap.paint(self, pen: Pen) {
   outward = (@middle.x - form.center.x) / form.radii.x + 0.15
   place = pumpkin_corner
     + @middle
@@ -44,7 +45,7 @@ pub fn Scrap.paint(self, pen: Pen, rind: Pen) {
       pen.line_width = 2.5
       pen.stroke(@path)
       pen.clip(@path)
-      pen.draw_image(rind.canvas, 0, 0)
+      draw_rind(pen, @rind)
     }
 
     pen.restore()
