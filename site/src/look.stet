@@ -1,4 +1,5 @@
 // All that's needed to paint the pumpkin at one moment.
+import math { tau }
 import ./carving { Carving }
 import ./flesh { Flesh }
 import ./form
@@ -7,11 +8,22 @@ import ./skin { Skin }
 import ./vector { Vector }
 import ./warp
 
+const oval_points = 120
+
+// The edge of what the knife can reach.
+pub const fresh_oval = Outline {
+  points: List.filled_by(oval_points, i => {
+    angle = tau * F64(i) / F64(oval_points)
+    form.face_center + Vector { x: form.face_radii.x * angle.cos(), y: form.face_radii.y * angle.sin() }
+  }),
+}
+
 pub data Look {
   // An image of `warp.width` by `warp.height`, or none if the rind is fresh and hasn't moved.
   pixels: List<u8>? = none,
   silhouette: Outline,
   holes: List<Outline>,
+  oval: Outline = fresh_oval,
   stem_foot: Vector = form.stem_foot,
   // In radians, clockwise.
   stem_tilt: F64 = 0.0,
@@ -31,6 +43,7 @@ pub fn Look.of(flesh: Flesh, shape: [Vector], skin: Skin, age: F64) -> Look {
     pixels: warp.warped(skin, flesh.mesh, shape),
     silhouette: moved(flesh.silhouette, flesh, shape),
     holes: flesh.holes.map(hole => moved(hole, flesh, shape)),
+    oval: moved(fresh_oval, flesh, shape),
     stem_foot: (left + right) / 2.0,
     stem_tilt: (right.y - left.y).atan2(right.x - left.x),
     age,

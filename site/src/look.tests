@@ -5,12 +5,12 @@ fn turned(place: Vector) -> Vector {
   form.center + (place - form.center).turned_by(Vector { x: 0.1.cos(), y: 0.1.sin() })
 }
 
-test "the silhouette, the holes and the stem all move with the flesh" {
+test "the silhouette, the holes, the oval and the stem all move with the flesh" {
   carving = carved(box(200, 200, 300, 250))
   (flesh, fresh) = (Flesh(carving), Look.fresh(carving))
   look =
     Look.of(flesh, flesh.mesh.fresh.map(turned), List.filled(form.width * form.height, u32(0)), 0.5)
-  for (moved, carved_as) in [(look.silhouette, fresh.silhouette), (look.holes[0], fresh.holes[0])] {
+  for (moved, carved_as) in [(look.silhouette, fresh.silhouette), (look.holes[0], fresh.holes[0]), (look.oval, fresh.oval)] {
     expect every i, point in carved_as.points { (moved.points[i] - turned(point)).length() < 1e-9 }
   }
 

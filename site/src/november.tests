@@ -145,6 +145,22 @@ test "a stroke in a sunken eye changes nothing, and one where the eye was cuts t
   expect color(tab, 210, 230) != brow and taken_dates(tab).size == 4 and tab.is_enabled("Undo")
 }
 
+test "the oval sags with the pumpkin, and the rim that has sunk in its place can't be cut" {
+  set_time_limit(120s)
+  tab = open_blank()
+  go_to(tab, 30)
+  tab.click("Carve")
+  (stage, oval) = (tab.bounding_box(css(".stage")), tab.bounding_box(css(".knife-reach")))
+  expect tabs.on_stage(tab, 315, 220).1 < oval.y - stage.y < tabs.on_stage(tab, 315, 232).1
+  drag(tab, [(270, 200), (360, 200)])
+  expect saved_cuts(tab).is_empty() and taken_dates(tab).size == 5
+  expect tab.count(css(".toast")) == 0
+
+  tab.click("Mirror")
+  expect ["x1", "x2"].all(name => tab.attribute(css(".mirror"), name) == "315")
+  expect tab.attribute(css(".mirror"), "y1")?.to_float() is some(top) and 220.0 < top < 235.0
+}
+
 test "a stroke is the same whether or not the picture had caught up with the date" {
   set_time_limit(120s)
   tab = open_blank()

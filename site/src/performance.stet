@@ -7,6 +7,7 @@ import ./outline { Piece }
 import ./portraits
 import ./pumpkin { Pumpkin }
 import ./scraps { Scrap, let_fall }
+import ./stage
 import ./wobble { Flick, Prod }
 import ./workbench
 
@@ -92,6 +93,7 @@ pub fn Performance.play_frame(edit self, wish: Wish, seconds: F64) -> Bool {
   if pictured > last_pictured { @drop(@pumpkin.fallen()) }
   @scraps.retain(scrap => scrap.day <= pictured)
   @easel.paint(look, @scraps)
+  stage.show_oval(look.oval)
   days.set_pictured(pictured)
   if wish.day > 0 and pictured == wish.day and @surface_day != wish.day {
     @surface_day = wish.day

@@ -15,7 +15,7 @@
 
 .stage > * { position: absolute; pointer-events: none; }
 
-canvas, .closing { inset: 0; width: 100%; height: 100%; }
+canvas, svg { inset: 0; width: 100%; height: 100%; }
 
 #glow { mix-blend-mode: screen; }
 
@@ -29,22 +29,15 @@ canvas, .closing { inset: 0; width: 100%; height: 100%; }
   28%, 54%, 69% { opacity: 0.85; }
 }
 
-/* The oval that the knife can reach, from grid.stet, as shares of the scene. */
-.knife-reach {
-  left: 20%;
-  top: 29.85%;
-  width: 60%;
-  height: 52.94%;
-  border: 2px dashed #ffe9c466;
-  border-radius: 50%;
-  visibility: hidden;
+.knife-reach, .mirror {
+  fill: none;
+  stroke: #ffe9c466;
+  stroke-width: 2;
+  stroke-dasharray: 6 4;
+  vector-effect: non-scaling-stroke;
 }
 
-.carving .knife-reach { visibility: visible; }
-
-.mirrored .knife-reach {
-  background: repeating-linear-gradient(#ffe9c466 0 6px, #0000 0 12px) center / 2px 100% no-repeat;
-}
+.mirror { stroke-dasharray: 6; }
 
 .closing line {
   stroke: white;

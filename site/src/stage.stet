@@ -4,7 +4,10 @@ import ./brush { pumpkin_corner, scene_height, scene_width }
 import ./calendar { date_of }
 import ./days
 import ./face { Spot }
+import ./form
 import ./hand
+import ./look { fresh_oval }
+import ./outline { Outline }
 import ./performance { Performance, Wish }
 import ./vector { Vector }
 import ./workbench
@@ -20,6 +23,9 @@ var canvas_width = scene_width
 var holder: Source? = none
 var cursor = Vector { x: 315.0, y: 180.0 }
 var shows_cursor = false
+var reach = fresh_oval
+
+pub fn show_oval(take outline: Outline) { @reach = outline }
 
 live wish = Wish {
   cuts: workbench.cuts,
@@ -114,7 +120,6 @@ pub view Stage() {
   <div
     class="stage"
     class.carving={hand.tool == :knife}
-    class.mirrored={workbench.is_mirrored}
     class.cutting={workbench.is_cutting}
     role="application"
     tabindex="0"
@@ -139,8 +144,7 @@ pub view Stage() {
     <canvas id="scenery"></canvas>
     <canvas id="lantern"></canvas>
     <canvas id="glow" width="420" height="340"></canvas>
-    <div class="knife-reach"></div>
-    <ClosingLines/>
+    <Guides/>
     if @shows_cursor {
       place = @cursor + pumpkin_corner
       <div
@@ -156,14 +160,29 @@ pub view Stage() {
 }
 
 // They aren't on a canvas, so they're in no snapshot or portrait.
-view ClosingLines() {
+view Guides() {
   <svg
-    class="closing"
     viewBox="{-pumpkin_corner.x} {-pumpkin_corner.y} {scene_width} {scene_height}"
     aria-hidden="true"
   >
-    for i, gap in workbench.closing_gaps key i {
-      <line x1={gap.from.x} y1={gap.from.y} x2={gap.to.x} y2={gap.to.y}/>
-    }
+    if hand.tool == :knife { <Reach/> }
+    <g class="closing">
+      for i, gap in workbench.closing_gaps key i {
+        <line x1={gap.from.x} y1={gap.from.y} x2={gap.to.x} y2={gap.to.y}/>
+      }
+    </g>
   </svg>
+}
+
+// The oval sags with the pumpkin, but the mirror stays upright.
+view Reach() {
+  <polygon
+    class="knife-reach"
+    points={@reach.points.map(it => "{it.x.to_fixed(1)},{it.y.to_fixed(1)}").join(" ")}
+  />
+  if workbench.is_mirrored {
+    x = form.face_center.x
+    heights = @reach.points.filter(it => (it.x - x).abs() < 15.0).map(it => it.y)
+    <line class="mirror" x1={x} y1={heights.min()} x2={x} y2={heights.max()}/>
+  }
 }

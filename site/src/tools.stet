@@ -9,7 +9,7 @@ import ./workbench
 
 live hint = match hand.tool {
   :knife if days.today == 0 => "Drag inside the oval to cut. Go right round a piece and it falls out. Then slide the days forward."
-  :knife => "Drag inside the oval to cut it as it is today. Go right round a piece and it falls out. Earlier days don’t change."
+  :knife => "Drag inside the oval to cut. Go right round a piece and it falls out. Earlier days stay as they were."
   :finger if days.today == 0 =>
     "Tap to flick it, or hold to press and drag. It’s firm tonight, so try again in a few weeks."
   :finger =>
