@@ -44,6 +44,13 @@ pub fn first_day_of(cuts: [Cut]) -> Int {
   first
 }
 
+// The days after Halloween that have a cut, in order.
+pub fn november_days_of(cuts: [Cut]) -> List<Day> {
+  var is_cut = [false; last_day + 1]
+  for cut in cuts { is_cut[cut.day] = true }
+  List<Day>.filled_by(last_day, i => i + 1).filter(day => is_cut[day])
+}
+
 // Each cut is followed at once by its twin, so that a stroke that grows only adds to the end.
 pub fn with_mirror_images(cuts: [Cut]) -> List<Cut> {
   cuts.flat_map(cut => [cut, Cut { ..cut, from: cut.from.mirrored(), to: cut.to.mirrored() }])

@@ -2,9 +2,11 @@
 import browser
 import math { tau }
 import ./brush { Pen, draw_rind, fill_haze, fill_oval, path_of, pumpkin_corner, with_stops }
-import ./color { rgb }
+import ./calendar { Day, last_day }
+import ./color { Color, rgb }
 import ./form
 import ./look { Look }
+import ./outline { Outline }
 import ./vector { Vector, mix, ramp }
 
 const shadow = rgb(10.0, 3.0, 6.0)
@@ -13,6 +15,7 @@ const flame = Vector { x: 315.0, y: 392.0 }
 // The walls of the cuts are copies of the shell, each a little further toward this point.
 const vanishing_point = Vector { x: 315.0, y: 130.0 }
 const wall_layers = 10
+const strip_width = 4.0
 
 // `rind` holds the picture of the rind.
 pub fn paint_lantern(pen: Pen, look: Look, rind: Pen) {
@@ -25,7 +28,7 @@ pub fn paint_lantern(pen: Pen, look: Look, rind: Pen) {
   pen.save()
   pen.clip(holes)
   paint_inside(pen)
-  paint_walls(pen, flesh, look.age)
+  paint_walls(pen, flesh, look)
   pen.restore()
 
   pen.save()
@@ -34,13 +37,40 @@ pub fn paint_lantern(pen: Pen, look: Look, rind: Pen) {
   pen.restore()
 
   pen.line_join = :round
-  pen.line_width = mix(1.4, 2.6, look.age)
-  pen.stroke_style =
-    rgb(122.0, 36.0, 4.0).toward(rgb(44.0, 20.0, 8.0), ramp(look.age, 0.0, 0.7)).css()
-  pen.stroke(holes)
+  for day, edge in edges_by_day(look, look.holes) {
+    age = age_since(day, look)
+    pen.line_width = mix(1.4, 2.6, age)
+    pen.stroke_style = rgb(122.0, 36.0, 4.0).toward(rgb(44.0, 20.0, 8.0), ramp(age, 0.0, 0.7)).css()
+    pen.stroke(edge)
+  }
+
   paint_stem(pen, look)
   pen.restore()
 }
+
+// Each edge browns in its own time, so they're gathered by the day on which that began. `holes`
+// has a point for each of the look's.
+fn edges_by_day(look: Look, holes: [Outline]) -> Map<Day, Path2D> {
+  var edges = Map<Day, Path2D>()
+  for hole, days in look.edge_days {
+    points = holes[hole].points
+    if days.all(day => day == days[0]) {
+      edges.get_or_insert(days[0], Path2D()).add_path(path_of([holes[hole]]))
+      continue
+    }
+
+    for i, day in days {
+      if not edges.has(day) { edges[day] = Path2D() }
+      (from, to) = (points[i], points[(i + 1) % points.size])
+      if i == 0 or day != days[i - 1] { edges[day].move_to(from.x, from.y) }
+      edges[day].line_to(to.x, to.y)
+    }
+  }
+
+  edges
+}
+
+fn age_since(day: Day, look: Look) -> F64 { max(look.age - F64(day) / F64(last_day), 0.0) }
 
 fn paint_shadow(pen: Pen, age: F64) {
   under = Vector { x: form.center.x + 14.0, y: form.ground - 8.0 }
@@ -93,19 +123,33 @@ fn paint_candle(pen: Pen) {
   pen.fill()
 }
 
-fn paint_walls(pen: Pen, flesh: Path2D, age: F64) {
-  outer = rgb(255.0, 204.0, 96.0).toward(rgb(120.0, 52.0, 14.0), age)
-  inner = rgb(238.0, 128.0, 18.0).toward(rgb(236.0, 122.0, 22.0), age)
+fn paint_walls(pen: Pen, flesh: Path2D, look: Look) {
+  // Only a strip of each layer shows, along its edges. Those of November's cuts are painted over.
+  strips = edges_by_day(look, look.holes.map(hole => hole.inset(strip_width / 2.0 - 0.5)))
+  pen.line_width = strip_width
+  pen.line_join = :round
   for layer in reverse 0..=wall_layers {
     depth = F64(layer) / F64(wall_layers)
-    scale = mix(1.0, mix(0.935, 0.975, age), depth)
+    scale = mix(1.0, mix(0.935, 0.975, look.age), depth)
     pen.save()
     pen.translate(vanishing_point.x * (1.0 - scale), vanishing_point.y * (1.0 - scale))
     pen.scale(scale, scale)
-    pen.fill_style = outer.toward(inner, depth).css()
+    pen.fill_style = wall_color(look.age, depth).css()
     pen.fill(flesh)
+    for day, strip in strips {
+      if day == 0 { continue }
+      pen.stroke_style = wall_color(age_since(day, look), depth).css()
+      pen.stroke(strip)
+    }
+
     pen.restore()
   }
+}
+
+fn wall_color(age: F64, depth: F64) -> Color {
+  outer = rgb(255.0, 204.0, 96.0).toward(rgb(120.0, 52.0, 14.0), age)
+  inner = rgb(238.0, 128.0, 18.0).toward(rgb(236.0, 122.0, 22.0), age)
+  outer.toward(inner, depth)
 }
 
 fn paint_stem(pen: Pen, look: Look) {

@@ -1,6 +1,6 @@
 // Carving in November, through the page. Places are where the pointer is on that day.
 import json
-import test_tabs { BrowserTab, TestColor, css, wait }
+import test_tabs { BrowserTab, TestColor, css, role, wait }
 import ./face { Cut }
 import ./history { History }
 import ./tabs { color, drag, hold, is_open, open_on_day, open_page, settle, stripe }
@@ -25,6 +25,16 @@ fn carve_on(tab: BrowserTab, day: Int, points: [(Int, Int)]) {
 }
 
 fn taken_dates(tab: BrowserTab) -> List<Text> { tab.texts(css(".portrait.taken")) }
+
+// The days that are marked on the slider, by where the marks are.
+fn marked_days(tab: BrowserTab) -> List<Int> {
+  if tab.count(css(".nicks span")) == 0 { return [] }
+  slider = tab.bounding_box("Day")
+  tab.bounding_boxes(css(".nicks span")).map(mark => {
+    share = (mark.x + mark.width / 2.0 - slider.x - 13.0) / (slider.width - 26.0)
+    (30.0 * share).round().to_int_clamped()
+  })
+}
 
 fn saved_cuts(tab: BrowserTab) -> List<Cut> {
   json.decode<History>(tab.stored(:unsent, "history") else panic("it has been saved")).face()
@@ -63,6 +73,7 @@ test "a triangle that's cut on November 14 falls, and the days before it stay as
   // The cut reaches 2.6 pixels beyond the pointer's path, or a little less where it's squashed.
   expect is_open(tab, 315, 281) and not is_open(tab, 315, 276)
   expect taken_dates(tab) == ["Oct 31", "Nov 7", "Nov 14"]
+  expect marked_days(tab) == [14] and tab.is_visible(role(:img, "Carved on November 14"))
   expect middle_of_portrait(tab, 14)[11].g > 190
   go_to(tab, 13)
   expect middle(tab) == day_before
@@ -80,6 +91,7 @@ test "a Halloween flap falls on the day that its last side is cut, whichever str
     expect is_open(tab, 315, 320) == (i == 1 and day == 10)
   }
 
+  expect marked_days(tab) == [10]
   for (day, y) in [(9, 330), (10, 330), (11, 330), (20, 350), (0, 310)] {
     go_to(tab, day)
     expect is_open(tab, 315, y) == (day >= 10)
@@ -133,6 +145,24 @@ test "Undo doesn't drop the other pieces of its day a second time" {
   tab.click("Undo")
   wait(100ms)
   expect middle(tab) == at_rest
+}
+
+// Whether there's freshly cut flesh on the way down from a place in a hole. One pixel of that color
+// may just be where a brown wall meets the candlelight.
+fn has_clean_wall(tab: BrowserTab, x: Int, y: Int) -> Bool {
+  List.filled_by(70, i => color(tab, x, y + i)).count(it => it.r > 240 and 140 < it.g < 195) >= 3
+}
+
+test "a new hole has a clean wall beside an old one that's brown, and then browns too" {
+  set_time_limit(120s)
+  tab = open_blank()
+  drag(tab, [(150, 250), (230, 250), (230, 330), (150, 330), (150, 250)])
+  expect has_clean_wall(tab, 190, 290)
+  carve_on(tab, 20, [(400, 280), (480, 280), (480, 360), (400, 360), (400, 280)])
+  expect is_open(tab, 190, 330) and not has_clean_wall(tab, 190, 330)
+  expect has_clean_wall(tab, 440, 330)
+  go_to(tab, 30)
+  expect is_open(tab, 450, 365) and not has_clean_wall(tab, 450, 365)
 }
 
 test "a stroke in a sunken eye changes nothing, and one where the eye was cuts the brow" {
@@ -194,7 +224,7 @@ test "Undo and Redo go to each step's day, after a reload too" {
   last_day = List.filled_by(100, i => color(tab, 150 + 4 * i, 360))
   tab.reload()
   settle()
-  expect tab.value("Day") == "0" and stripe(tab) == blank
+  expect tab.value("Day") == "0" and stripe(tab) == blank and marked_days(tab) == [5, 20]
   for (button, day, x, is_cut) in [
     ("Undo", "5", 200, false), ("Undo", "20", 450, false), ("Redo", "20", 450, true),
     ("Redo", "5", 200, true),
@@ -216,12 +246,12 @@ test "Blank starts a new pumpkin on Halloween, and Undo brings back the November
   carved = middle(tab)
   tab.click("Blank")
   settle()
-  expect tab.value("Day") == "0" and taken_dates(tab) == ["Oct 31"]
+  expect tab.value("Day") == "0" and taken_dates(tab) == ["Oct 31"] and marked_days(tab).is_empty()
   go_to(tab, 14)
   expect not is_open(tab, 315, 310)
   tab.click("Carve")
   tab.click("Undo")
-  expect tab.value("Day") == "0"
+  expect tab.value("Day") == "0" and marked_days(tab) == [14]
   go_to(tab, 14)
   expect middle(tab) == carved
 }

@@ -22,6 +22,17 @@ pub fn Outline.middle(self) -> Vector {
   sum / F64(@points.size)
 }
 
+// The same loop, so far into the flesh.
+pub fn Outline.inset(self, distance: F64) -> Outline {
+  count = @points.size
+  Outline {
+    points: List.filled_by(count, i => {
+      heading = (@points[(i + 1) % count] - @points[(i + count - 1) % count]).direction()
+      @points[i] - heading.turned_left() * distance
+    }),
+  }
+}
+
 fn Outline.surrounds(self, place: Vector) -> Bool {
   var is_inside = false
   for i, from in @points {

@@ -13,7 +13,13 @@ const gravity = 1500.0
 const seconds_to_fall = 1.3
 
 // `rind` holds the picture of the rind that it was cut from.
-pub type Scrap { path: Path2D, middle: Vector, rind: Pen, pub readonly day: Day, seconds: F64 = 0.0 }
+pub type Scrap {
+  path: Path2D,
+  middle: Vector,
+  rind: Pen,
+  pub readonly day: Day,
+  seconds: F64 = 0.0,
+}
 
 pub fn Scrap.new(piece: Piece, rind: Pen, day: Day) -> Scrap {
   Scrap { path: path_of([piece.edge] + piece.holes), middle: piece.edge.middle(), rind, day }

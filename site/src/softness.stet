@@ -42,6 +42,11 @@ fn tenths_of_a_sample(depth: Depth) -> Int { (depth * 100).isqrt() }
 // The distance in samples at which a Halloween cut would do as much.
 pub fn Exposure.halloween_distance(self) -> F64 { F64(@depth).sqrt() + F64(front(@since)) / 10.0 }
 
+// The day on which a cut beside this flesh would have had to be made, to do as much to it.
+pub fn Exposure.edge_day(self) -> Day {
+  ((@arrival() - tenths_of_a_sample(1)) / pace).clamp(0, last_day)
+}
+
 // All fronts move at one pace, so the opening whose air arrives first does most on every day.
 pub fn Exposure.or_worse(self, other: Exposure) -> Exposure {
   claim result == self or result == other

@@ -39,7 +39,20 @@ input::-moz-range-thumb {
 }
 
 /* The middle of the thumb stops half its width short of each end. */
-.marks { position: relative; height: 1.1rem; margin-inline: 13px; }
+.nicks, .marks { position: relative; margin-inline: 13px; }
+.marks { height: 1.1rem; }
+
+/* They're above the thumb, so that it doesn't hide today's. */
+.nicks span {
+  position: absolute;
+  bottom: 28px;
+  width: 3px;
+  height: 8px;
+  translate: -50%;
+  border-radius: 2px;
+  background: #ffdc5e;
+  pointer-events: none;
+}
 
 .marks span {
   position: absolute;

@@ -1,7 +1,10 @@
 // The date, and the controls that change it.
 import icons { Icon }
-import ./calendar { condition_on, date_of, last_day, portrait_days, short_date_of }
+import ./calendar { Day, condition_on, date_of, last_day, portrait_days, short_date_of }
 import ./days
+import ./workbench
+
+fn percent_along(day: Day) -> F64 { 100.0 * F64(day) / F64(last_day) }
 
 pub view Timeline() {
   <div class="timeline">
@@ -26,9 +29,18 @@ pub view Timeline() {
         value={days.today}
         on.input={days.go_to(value)}
       />
+      <div class="nicks">
+        for day in workbench.carved_days {
+          <span
+            role="img"
+            aria-label="Carved on {date_of(day)}"
+            style.left="{percent_along(day)}%"
+          ></span>
+        }
+      </div>
       <div class="marks" aria-hidden="true">
         for day in portrait_days {
-          <span style.left="{100.0 * F64(day) / F64(last_day)}%">{short_date_of(day)}</span>
+          <span style.left="{percent_along(day)}%">{short_date_of(day)}</span>
         }
       </div>
     </div>

@@ -2,7 +2,7 @@
 import widgets/toasts
 import ./calendar { Day }
 import ./carving { takes_flesh }
-import ./face { Cut, made_before }
+import ./face { Cut, made_before, november_days_of }
 import ./history { Step }
 import ./pumpkin { flesh_of, surface_of }
 import ./saving
@@ -38,6 +38,8 @@ live swept = @stroke?.cuts else List<Cut>()
 live unsaved = if not @swept.is_empty() and takes_flesh(@flesh, @swept) { @swept } else { [] }
 
 pub live cuts = @face + @unsaved
+
+pub live carved_days: List<Day> = november_days_of(@face)
 
 pub live closing_gaps: List<Line> = match @stroke?.closing_gap() {
   some(gap) => if @is_mirrored { [gap, gap.mirrored()] } else { [gap] }
