@@ -44,6 +44,18 @@ pub fn first_day_of(cuts: [Cut]) -> Int {
   first
 }
 
+// Adding cuts to the end of a face, or taking them off, leaves the days before theirs alone.
+pub proof fn earlier_days_are_left_alone(start: [Cut], end: [Cut], cuts: [Cut]) {
+  require cuts == start + end
+  claim every day: Day {
+    made_on(cuts, day) == made_on(start, day) + made_on(end, day)
+  }
+
+  claim every day: Day {
+    if day < first_day_of(end) { made_on(cuts, day) == made_on(start, day) }
+  }
+}
+
 // The days after Halloween that have a cut, in order.
 pub fn november_days_of(cuts: [Cut]) -> List<Day> {
   var is_cut = [false; last_day + 1]

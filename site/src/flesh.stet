@@ -21,16 +21,33 @@ pub type Flesh {
   pub readonly juts: List<Jut>,
 }
 
+pub spec fn Flesh.is_cut_as(self, carving: Carving) -> Bool {
+  identical(@mesh, Mesh(carving.solid())) and identical([@silhouette] + @holes, carving.outlines())
+}
+
+// Whether each sample has its true distance from this carving's air, since Halloween.
+pub spec fn Flesh.is_fresh_from(self, carving: Carving) -> Bool {
+  every sample: Sample {
+    is_depth_of(carving.shell.flesh, sample, @exposures[sample].depth)
+      and @exposures[sample].since == 0
+  }
+}
+
+// Whether each sample has the worse of what it had before, and of this carving's air since `day`.
+pub spec fn Flesh.is_aired_from(self, before: Flesh, carving: Carving, day: Day) -> Bool {
+  every sample: Sample {
+    any depth: Depth {
+      is_depth_of(carving.shell.flesh, sample, depth)
+        and @exposures[sample] == before.exposures[sample].or_worse(Exposure { depth, since: day })
+    }
+  }
+}
+
 // The flesh as it's carved on Halloween.
 pub fn Flesh.new(carving: Carving) -> Flesh {
   // The distances are from this carving's air, and it's this carving that bends and is drawn.
-  claim every sample: Sample {
-    is_depth_of(carving.shell.flesh, sample, result.exposures[sample].depth)
-      and result.exposures[sample].since == 0
-  }
-
-  claim identical(result.mesh, Mesh(carving.solid()))
-  claim identical([result.silhouette] + result.holes, carving.outlines())
+  claim result.is_fresh_from(carving)
+  claim result.is_cut_as(carving)
 
   mesh = Mesh(carving.solid())
   outlines = carving.outlines()
@@ -49,8 +66,7 @@ pub fn Flesh.new(carving: Carving) -> Flesh {
 // What's left of it, the moment that more cuts have been made. No air has got in by them yet, and
 // no new tooth has begun to curl, which makes this quick enough for each move of the knife.
 pub fn Flesh.cut_to(self, carving: Carving) -> Flesh {
-  claim identical(result.mesh, Mesh(carving.solid()))
-  claim identical([result.silhouette] + result.holes, carving.outlines())
+  claim result.is_cut_as(carving)
   claim result.exposures == @exposures
 
   mesh = Mesh(carving.solid())
@@ -63,13 +79,7 @@ pub fn Flesh.cut_to(self, carving: Carving) -> Flesh {
 // The same flesh, once the air has been let into the cuts of that carving, which were made on
 // `day`.
 pub fn Flesh.aired(self, carving: Carving, day: Day) -> Flesh {
-  claim every sample: Sample {
-    any depth: Depth {
-      is_depth_of(carving.shell.flesh, sample, depth)
-        and result.exposures[sample] == @exposures[sample].or_worse(Exposure { depth, since: day })
-    }
-  }
-
+  claim result.is_aired_from(self, carving, day)
   claim identical(result, Flesh { ..self, exposures: result.exposures, juts: result.juts })
 
   depths = air.depths(carving.shell.flesh)

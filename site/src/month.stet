@@ -1,15 +1,21 @@
 // One face's November. A day is worked out when it's first reached, and saved in the diary.
+import ./air { Depth, is_depth_of, reach, squared_distance }
 import ./calendar { Day }
-import ./carving { Carving }
+import ./carving { Carving, uncut }
 import ./diary { Diary, keeps_days, keeps_days_before }
 import ./entry { Entry }
-import ./face { Cut, first_day_of, made_on }
+import ./face { Cut, earlier_days_are_left_alone, first_day_of, made_before, made_on }
 import ./flesh { Flesh }
+import ./grid { Sample }
 import ./mesh { Shape }
 import ./outline { Piece }
+import ./shell { Mask, is_attached }
+import ./softness { Exposure, nearer_the_air_is_softer, nothing_is_firmer_than_sealed, softness }
 import ./surface { Surface }
 import ./vector { Vector }
 import ./wobble { Flick, Prod, Wobble }
+
+part proofs/month
 
 pub type Month {
   // The cuts of every day, in the order that they were made.
@@ -22,7 +28,7 @@ pub type Month {
   // Each saved day follows from the day before and its own cuts. So no prod leaves a mark on it,
   // and nor does a cut of a later day.
   claim identical(@diary.entries[0], Entry.halloween(@diary.entries[0].carving.value))
-  claim @diary.entries[0].carving.cuts == made_on(@cuts, 0)
+  claim @diary.entries[0].is_fresh() and @diary.entries[0].carving.cuts == made_on(@cuts, 0)
   claim every day in 1..@diary.entries.size {
     @diary.entries[day].follows(@diary.entries[day - 1], day, made_on(@cuts, day))
   }
@@ -36,6 +42,87 @@ pub type Month {
     @cuts == old @cuts and keeps_days((old self).diary.entries, @diary.entries)
   }
   claim every method except [turn_to] { @today == old @today }
+
+spec fn Month.flesh_on(self, day: Day) -> Mask { @diary.entries[day].carving.shell.flesh }
+
+// What a sample's softness goes by on a day, in the sag, in a wobble and in the rind.
+spec fn Month.exposure_on(self, day: Day, sample: Sample) -> Exposure {
+  @diary.entries[day].evening.flesh.exposures[sample]
+}
+
+// Each day has exactly the flesh that its own cuts and those of earlier days leave joined to the
+// rim.
+pub proof fn free_pieces_have_fallen(month: Month, day: Day, sample: Sample) {
+  require day <= month.diary.latest_day()
+  claim month.flesh_on(day)[sample] == is_attached(uncut(made_before(month.cuts, day + 1)), sample)
+
+  has_cuts_so_far(month, day)
+  more_cuts_leave_less(
+    month.diary.entries[day].carving.cuts,
+    made_before(month.cuts, day + 1),
+    sample,
+  )
+  more_cuts_leave_less(
+    made_before(month.cuts, day + 1),
+    month.diary.entries[day].carving.cuts,
+    sample,
+  )
+}
+
+// Flesh is at least as soft as any day's opening would make it alone.
+pub proof fn every_opening_softens(
+  month: Month,
+  day: Day,
+  sample: Sample,
+  since: Day,
+  air: Sample,
+) {
+  require since <= day <= month.diary.latest_day() and not month.flesh_on(since)[air]
+
+  spec depth = min(squared_distance(sample, air), reach * reach)
+  claim softness(month.exposure_on(day, sample), day) >= softness(Exposure { depth, since }, day)
+
+  if since < day or since == 0 {
+    air_has_got_in(month, day, sample, since, air, day)
+  } else {
+    nothing_is_firmer_than_sealed(month.exposure_on(day, sample), Exposure { depth, since }, day)
+  }
+}
+
+// And it's no softer, since it goes by its true distance from the air of some day so far.
+pub proof fn only_openings_soften(month: Month, day: Day, sample: Sample) {
+  require day <= month.diary.latest_day()
+
+  spec exposure = month.exposure_on(day, sample)
+  claim exposure.since <= day
+    and is_depth_of(month.flesh_on(exposure.since), sample, exposure.depth)
+
+  if day > 0 { only_openings_soften(month, day - 1, sample) }
+}
+
+// More cuts, on whatever days, never make any flesh firmer on any day.
+pub proof fn no_cut_makes_flesh_firmer(before: Month, after: Month, day: Day, sample: Sample) {
+  require every cut in before.cuts { after.cuts.has(cut) }
+  require day <= before.diary.latest_day(), day <= after.diary.latest_day()
+  claim softness(after.exposure_on(day, sample), day)
+    >= softness(before.exposure_on(day, sample), day)
+
+  exposure = before.exposure_on(day, sample)
+  only_openings_soften(before, day, sample)
+  if exposure.depth == reach * reach {
+    nothing_is_firmer_than_sealed(after.exposure_on(day, sample), exposure, day)
+  } else {
+    prove every air: Sample {
+      if not before.flesh_on(exposure.since)[air]
+          and exposure.depth == squared_distance(sample, air) {
+        softness(after.exposure_on(day, sample), day) >= softness(exposure, day)
+      }
+    } by {
+      air_stays_air(before, after, exposure.since, air)
+      every_opening_softens(after, day, sample, exposure.since, air)
+    }
+  }
+}
 
 // The same carvings always have the same days, so they can be worked out afresh after a reload.
 pub proof fn days_follow_from_the_carvings(a: Month, b: Month, day: Day) {
@@ -102,10 +189,12 @@ pub fn Month.carve(edit self, cuts: [Cut]) -> List<Piece> {
   claim keeps_days_before(first_day_of(cuts), (old self).diary.entries, @diary.entries)
   claim @flesh().exposures == (old self).flesh().exposures
 
+  spec earlier = @cuts
   first = first_day_of(cuts)
   if first > @today {
     @diary.forget_from(first)
     @cuts.extend(cuts)
+    proof earlier_days_are_left_alone(earlier, cuts, @cuts)
     return []
   }
 
@@ -115,6 +204,7 @@ pub fn Month.carve(edit self, cuts: [Cut]) -> List<Piece> {
   @diary.forget_from(first)
   @diary.save_next_day(entry)
   @cuts.extend(cuts)
+  proof earlier_days_are_left_alone(earlier, cuts, @cuts)
   pieces
 }
 
@@ -128,6 +218,7 @@ pub fn Month.keep_first(edit self, count: Size) {
     @diary.entries,
   )
 
+  proof earlier_days_are_left_alone(@cuts[..count], @cuts[count..], @cuts)
   @diary.forget_from(first_day_of(@cuts[count..]))
   @cuts.truncate(count)
 }

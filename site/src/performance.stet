@@ -1,8 +1,8 @@
 // Brings the picture into line with what the person has asked for, one frame at a time.
-import ./calendar { Day, day_of, portrait_days }
+import ./calendar { Day, day_of, last_day, portrait_days }
 import ./days { day_length }
 import ./easel { Easel }
-import ./face { Cut, first_day_of, made_on }
+import ./face { Cut, earlier_days_are_left_alone, first_day_of, made_on }
 import ./outline { Piece }
 import ./portraits
 import ./pumpkin { Pumpkin }
@@ -139,7 +139,7 @@ fn Performance.carve(edit self, wish: Wish, seconds: F64) {
 
   claim if wish.pumpkin_count == old @pumpkin_count and wish.cuts.starts_with(old @carved) {
     @portraits_taken
-      == min(old @portraits_taken, portraits_before(first_day_of(wish.cuts[old @carved.size..])))
+      >= min(old @portraits_taken, portraits_before(first_day_of(wish.cuts[old @carved.size..])))
   }
 
   // No piece of an old pumpkin goes on falling over a new one.
@@ -154,16 +154,29 @@ fn Performance.carve(edit self, wish: Wish, seconds: F64) {
   shared = shared_start(@carved, wish.cuts)
   is_taken_back = shared < @carved.size
   first_loss = if is_new_pumpkin { 0 } else { first_day_of(@carved[shared..]) }
+  proof earlier_days_are_left_alone(@carved[..shared], @carved[shared..], @carved)
+  proof earlier_days_are_left_alone(@carved[..shared], wish.cuts[shared..], wish.cuts)
+  prove if first_loss > 0 { made_on(wish.cuts, 0).starts_with(made_on(@carved, 0)) }
+  first_change = min(first_loss, first_day_of(wish.cuts[shared..]))
+  @start_again_from(first_change)
+  prove every day: Day {
+    if first_change <= day {
+      @moment <= F64(day) and @portraits_taken <= portraits_before(day)
+    }
+  } by {
+    later_days_come_after(@moment, first_change, day)
+  }
+
   if is_new_pumpkin or is_taken_back {
     // A face that loses a Halloween cut is carved again from the start.
     kept = if first_loss == 0 { 0 } else { shared }
     @pumpkin.keep_first(kept)
     @carved.truncate(kept)
     @scraps.retain(scrap => scrap.day < first_loss)
+    prove if first_loss == 0 { @scraps.is_empty() }
   }
 
   waiting = wish.cuts[@carved.size..]
-  @start_again_from(min(first_loss, first_day_of(waiting)))
   share =
     (F64(wish.cuts.size) * seconds / seconds_to_trace).ceil().to_int_clamped(1, Int.max_value())
   next = if wish.is_traced and wish.day == 0 {
@@ -180,6 +193,8 @@ fn Performance.carve(edit self, wish: Wish, seconds: F64) {
 }
 
 fn Performance.drop(edit self, pieces: [Piece]) {
+  claim @scraps.size == old @scraps.size + Scrap.new.calls.size
+
   if pieces.is_empty() { return }
   debris = @pumpkin.debris(pieces, @moment)
   (rind, day) = (@easel.keep_rind(debris), day_of(@moment))
@@ -187,12 +202,20 @@ fn Performance.drop(edit self, pieces: [Piece]) {
 }
 
 fn Performance.start_again_from(edit self, day: Int) {
-  @moment = min(@moment, F64(day))
+  require 0 <= day <= last_day + 1
+  claim @moment <= F64(day) and @portraits_taken == min(old @portraits_taken, portraits_before(day))
+
+  if not (@moment <= F64(day)) { @moment = F64(day) }
   @portraits_taken = min(@portraits_taken, portraits_before(day))
   if @surface_day is some(shown) and day < shown { @surface_day = none }
 }
 
 fn portraits_before(day: Int) -> Int { portrait_days.count(it => it < day) }
+
+proof fn later_days_come_after(moment: F64, earlier: Day, later: Day) {
+  require moment <= F64(earlier), earlier <= later
+  claim moment <= F64(later) and portraits_before(earlier) <= portraits_before(later)
+}
 
 // How many cuts two faces begin with that are the same.
 fn shared_start(a: [Cut], b: [Cut]) -> Size {

@@ -64,6 +64,11 @@ pub proof fn nearer_the_air_is_softer(near: Exposure, far: Exposure, day: Day) {
   prove tenths_of_a_sample(near.depth) <= tenths_of_a_sample(far.depth)
 }
 
+pub proof fn nothing_is_firmer_than_sealed(exposure: Exposure, sealed: Exposure, day: Day) {
+  require sealed.depth == reach * reach or sealed.since >= day
+  claim softness(exposure, day) >= softness(sealed, day)
+}
+
 pub proof fn every_day_is_softer_than_the_last(exposure: Exposure, earlier: Day, later: Day) {
   require earlier < later
   claim softness(exposure, earlier) < softness(exposure, later)

@@ -77,7 +77,7 @@ proof fn flood_covers_walk(flesh: Mask, reached: Mask, sample: Sample, steps: In
 }
 
 // A walk to the rim only crosses attached flesh, so it's still there when the rest has fallen.
-proof fn stays_attached(flesh: Mask, kept: Mask, sample: Sample) {
+pub proof fn stays_attached(flesh: Mask, kept: Mask, sample: Sample) {
   require every other: Sample {
     if is_attached(flesh, other) { kept[other] }
   }
