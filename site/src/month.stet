@@ -109,9 +109,9 @@ pub proof fn no_cut_makes_flesh_firmer(before: Month, after: Month, day: Day, sa
 
   exposure = before.exposure_on(day, sample)
   only_openings_soften(before, day, sample)
-  if exposure.depth == reach * reach {
-    nothing_is_firmer_than_sealed(after.exposure_on(day, sample), exposure, day)
-  } else {
+
+  // The air that it went by is still air, unless it was out of reach of any.
+  if exposure.depth < reach * reach {
     prove every air: Sample {
       if not before.flesh_on(exposure.since)[air]
           and exposure.depth == squared_distance(sample, air) {

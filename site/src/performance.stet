@@ -156,7 +156,6 @@ fn Performance.carve(edit self, wish: Wish, seconds: F64) {
   first_loss = if is_new_pumpkin { 0 } else { first_day_of(@carved[shared..]) }
   proof earlier_days_are_left_alone(@carved[..shared], @carved[shared..], @carved)
   proof earlier_days_are_left_alone(@carved[..shared], wish.cuts[shared..], wish.cuts)
-  prove if first_loss > 0 { made_on(wish.cuts, 0).starts_with(made_on(@carved, 0)) }
   first_change = min(first_loss, first_day_of(wish.cuts[shared..]))
   @start_again_from(first_change)
   prove every day: Day {

@@ -3,7 +3,7 @@ import ./calendar { Day, day_of, last_day }
 import ./carving { Carving, uncut }
 import ./diary { keeps_days, keeps_days_before }
 import ./entry { Entry }
-import ./face { Cut, earlier_days_are_left_alone, first_day_of, made_on }
+import ./face { Cut, first_day_of, made_on }
 import ./grid { Sample }
 import ./look { Debris, Look }
 import ./month { Month }
@@ -116,7 +116,6 @@ export fn Pumpkin.keep_first(edit self, count: Size) {
   claim keeps_days_before(first_day, (old self).saved_days(), @saved_days())
   claim if first_day > 0 { identical(@halloween, old @halloween) }
 
-  proof earlier_days_are_left_alone(@face[..count], @face[count..], @face)
   first = first_day_of(@face[count..])
   @face.truncate(count)
   if first == 0 {
@@ -138,10 +137,8 @@ export fn Pumpkin.carve(edit self, cuts: [Cut]) -> List<Piece> {
   claim keeps_days_before(first_day_of(cuts), (old self).saved_days(), @saved_days())
   claim if first_day_of(cuts) > 0 { identical(@halloween, old @halloween) }
 
-  spec earlier = @face
   first = first_day_of(cuts)
   @face.extend(cuts)
-  proof earlier_days_are_left_alone(earlier, cuts, @face)
   if first == 0 {
     @aging = none
     return @halloween.cut(made_on(cuts, 0))

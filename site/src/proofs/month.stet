@@ -13,10 +13,6 @@ proof fn more_cuts_leave_less(fewer: [Cut], more: [Cut], sample: Sample) {
   require every cut in fewer { more.has(cut) }
   claim if is_attached(uncut(more), sample) { is_attached(uncut(fewer), sample) }
 
-  prove every other: Sample {
-    if uncut(more)[other] { uncut(fewer)[other] }
-  }
-
   shell.stays_attached(uncut(more), uncut(fewer), sample)
 }
 
@@ -82,7 +78,6 @@ proof fn air_has_got_in(
   } else {
     // That air was there the day before.
     air_has_got_in(month, day - 1, sample, since - 1, air, asked)
-    never_firms_overnight(month, day, sample, asked)
     nearer_the_air_is_softer(Exposure { depth, since: since - 1 }, opening, asked)
   }
 }
