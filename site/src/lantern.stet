@@ -125,7 +125,12 @@ fn paint_candle(pen: Pen) {
 
 fn paint_walls(pen: Pen, flesh: Path2D, look: Look) {
   // Only a strip of each layer shows, along its edges. Those of November's cuts are painted over.
-  strips = edges_by_day(look, look.holes.map(hole => hole.inset(strip_width / 2.0 - 0.5)))
+  strips = if look.edge_days.any(days => days.any(day => day > 0)) {
+    edges_by_day(look, look.holes.map(hole => hole.inset(strip_width / 2.0 - 0.5)))
+  } else {
+    Map<Day, Path2D>()
+  }
+
   pen.line_width = strip_width
   pen.line_join = :round
   for layer in reverse 0..=wall_layers {
