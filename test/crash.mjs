@@ -102,7 +102,13 @@ async function expect(what, run, wanted, ...args) {
 }
 
 // Places are in the pumpkin's own pixels. These are the middles of the holes that the test makes.
-const holes = { left: [150, 300], middle: [315, 165], right: [480, 300], howl: [370, 340] };
+const holes = {
+  left: [150, 300],
+  middle: [315, 165],
+  right: [480, 300],
+  howl: [370, 340],
+  november: [190, 400],
+};
 
 function box([x, y]) {
   return [[-25, -30], [-25, 30], [25, 30], [25, -30], [-25, -30]]
@@ -143,6 +149,15 @@ function click(label) {
   }, label);
 }
 
+async function carveOn(day) {
+  await inPage((day) => {
+    const slider = document.querySelector("input[type=range]");
+    slider.value = day;
+    slider.dispatchEvent(new Event("input", { bubbles: true }));
+  }, day);
+  await click("Carve");
+}
+
 try {
   // This is how the first version of the page saved a face.
   const corners = box(holes.left);
@@ -168,6 +183,13 @@ try {
   await click("Undo");
   await crashAndOpen();
   await expectFace("Undo, back to the second stroke", ["left", "middle", "right"], true);
+
+  await carveOn(3);
+  await cut(box(holes.november));
+  await crashAndOpen();
+  await expectFace("Halloween, after a stroke in November", ["left", "middle", "right"], true);
+  await carveOn(3);
+  await expectFace("that stroke's day", ["left", "middle", "right", "november"], true);
 } finally {
   await kill();
   server.close();

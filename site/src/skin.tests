@@ -1,5 +1,6 @@
+import ./face { Cut }
 import ./flesh { Flesh }
-import ./helpers { carved, path, slit_flesh }
+import ./helpers { carved, dated, month_of, path, slit_flesh }
 
 // How much of its red a row of the skin has kept.
 fn redness(skin: Skin, fresh: Skin, y: Int) -> F64 {
@@ -33,4 +34,21 @@ test "the rind browns and puckers beside a cut, and not past the end of it" {
     (fresh_skin(grains), skin_on(25, grains, exposures, List.filled(grains.size, 0.0)))
   expect difference(skin, fresh, 200, 275) > 50 and difference(skin, fresh, 400, 275) < 20
   expect difference(skin, smooth, 200, 275) > 10 and difference(skin, smooth, 400, 275) == 0
+}
+
+fn skin_of(cuts: [Cut], day: Day) -> Skin {
+  var month = month_of(cuts)
+  month.turn_to(day)
+  skin_on(day, rind.grains(), month.flesh().exposures, puckers(month.flesh().exposures))
+}
+
+test "a November cut leaves the rind as it was that day, and then browns only its own" {
+  set_time_limit(120s)
+  old_slit = path([(150, 250), (150, 330)])
+  both = old_slit + dated(20, path([(450, 250), (450, 330)]))
+  is_unchanged = skin_of(both, 20) == skin_of(old_slit, 20)
+  expect is_unchanged
+  (with_it, without) = (skin_of(both, 30), skin_of(old_slit, 30))
+  expect difference(with_it, without, 453, 280) > 8
+  expect every x in [130, 155, 200, 380] { difference(with_it, without, x, 280) == 0 }
 }

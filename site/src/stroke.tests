@@ -148,3 +148,31 @@ test "a stroke strays when it or its mirror image leaves the oval as that has sa
     expect stroke.has_left_oval == strays
   }
 }
+
+fn points_of(points: [(Int, Int)]) -> List<Vector> {
+  points.map(((x, y)) => Vector { x: F64(x), y: F64(y) })
+}
+
+test "a piece that rests on the lower lip of an old slit falls, and the lip stays, with two nicks" {
+  slit = path([(215, 300), (415, 300)])
+  pose = pose_on(slit, 21)
+  stroke = drawn_on(pose, points_of([(270, 395), (270, 310), (360, 310), (360, 395)]))
+  var carving = carved(slit)
+  expect carving.cut(stroke.cuts).size == 1
+  expect not carving.shell.flesh[form.sample_under(Vector { x: 315.0, y: 285.0 })]
+  lip = List.filled_by(
+    60,
+    i => carving.shell.flesh[form.sample_under(Vector { x: F64(225 + 3 * i), y: 303.0 })],
+  )
+  expect List.filled_by(59, i => lip[i] and not lip[i + 1]).count(it => it) == 2
+  expect lip.count(is_flesh => not is_flesh) <= 6
+}
+
+test "the middle of a November cut is within a pixel of the pointer's path" {
+  pose = pose_on([], 14)
+  corners = points_of([(260, 280), (370, 280), (315, 370), (260, 280)])
+  for cut in drawn_on(pose, corners).cuts {
+    seen = pose.flesh.mesh.pin(cut.from.place()).place_in(pose.shape)
+    expect any i in 0..3 { seen.distance_to_segment(corners[i], corners[i + 1]) < 1.0 }
+  }
+}
