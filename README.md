@@ -31,6 +31,7 @@ It's written in Stet, whose pages are experimental. It has only been tried in Ch
 - The picture takes a moment to catch up with the slider, and a snapshot has the picture's date.
 - The browser keeps the face, its last 200 steps and the album. A step is a stroke, a stencil or Blank, and one that was finished two seconds before a crash is kept. If storage runs short, the oldest steps are given up before the face, though the tab that's open can still undo them.
 - A face that the page's first version saved opens with nothing to undo. Once a step has been saved, a tab that's still running that version is no longer heard. If there's no room for a second copy of that face, it goes on being saved in the old way, with no steps and no guard against a crash, and the page warns that it couldn't save.
+- A cut is saved with its day, and one that has none is Halloween's. A tab that's still running the version before November carving shows every stroke as Halloween's, and if it saves, they become so.
 - After a reload it's Halloween again, with Undo but no Redo, and the days are worked out afresh. The weekly portraits aren't stored.
 - Undo and Redo take the steps in the order in which they were made, and go to each one's day. That's Halloween for a stencil or Blank. They and their shortcuts need the knife to be out, and leave it out.
 - All tabs share one list of steps, so Undo takes back the latest, whichever tab made it, and never skips one. Another tab's change ends Redo. If a tab has missed a change, its first Undo only catches up.
@@ -40,38 +41,40 @@ It's written in Stet, whose pages are experimental. It has only been tried in Ch
 
 The flesh is a grid of samples, three pixels apart, and the proofs are about that grid. They run from the cuts and the day that the controls ask for, to the outlines and pixels that are handed over to be painted. They cover calls that return, and don't rule out a panic. The controls and the canvas are only tested, in Chromium.
 
-**Any piece cut completely free falls out, and nothing still attached does** (shell.stet, carving.stet, performance.stet).
+**On every day, any piece cut completely free has fallen out, and nothing still attached has** (shell.stet, carving.stet, entry.stet, month.stet, performance.stet).
 
 - Proved: the knife takes exactly the samples within its radius of a cut, apart from the rim. The flesh that stays is exactly what then has a path through flesh to the rim, whether the cuts are made one by one or all at once. A cut's pieces are traced from exactly the rest.
+- Proved: each day has exactly the flesh that its own cuts and those of earlier days leave joined to the rim, in whatever order they were made. That's the flesh that is meshed and outlined on that day.
 - Proved: once the picture is at rest, its pumpkin has had all of this face's cuts and no others. No piece of an old pumpkin goes on falling over a new one.
-- Only tested: turning a drag into cuts, measuring the distance to a cut, and that a closed loop leaves no gap in the samples. So are tracing the outlines, that the mesh holds together wherever the flesh does, and that the pieces are seen to fall.
+- Only tested: turning a drag into cuts, which in November means finding the flesh that has sagged under it. So are measuring the distance to a cut, that a closed loop leaves no gap in the samples, tracing the outlines, that the mesh holds together wherever the flesh does, that the flesh that stays doesn't jump, and that the pieces are seen to fall as they looked.
 
 **A stroke that takes no flesh changes nothing** (carving.stet, pumpkin.stet, workbench.stet).
 
 - Proved: the flesh that a face leaves is worked out exactly, and a stroke is found to take none of it just when cutting it would leave every sample as it is. So ignoring such a stroke never keeps a piece from falling.
-- Only tested: that the page asks about the right face and both halves of a mirrored stroke, and then leaves the portraits, Undo and Redo alone.
+- Only tested: that the page asks about the right face, the right day and both halves of a mirrored stroke, and then leaves the portraits, Undo and Redo alone.
 
 **Undo gives back exactly the face that you had, before a reload or after it, and its days come out as they did** (history.stet, month.stet).
 
-- Proved: taking back a step gives exactly the cuts that there were before it, and adding it again gives those that there were after. Up to 200 steps are kept. Giving up the oldest changes neither the face nor any that Undo can still reach. The same flesh always has the same days.
-- Only tested: the buttons, saving the steps and reading them back, two tabs, short storage and a crash, for which test/crash.mjs kills a real browser. So is that the same cuts give the same edges, and so the same days, when they're made again all at once.
+- Proved: taking back a step gives exactly the cuts that there were before it, and adding it again gives those that there were after. Up to 200 steps are kept. Giving up the oldest changes neither the face nor any that Undo can still reach. The same cuts on the same days, with the same edges, always give the same shapes.
+- Only tested: the buttons, the day that they go to, saving the steps and reading them back, two tabs, short storage and a crash, for which test/crash.mjs kills a real browser. So is that the same cuts give the same edges, and so the same days, when they're made again all at once.
 
-**Flesh softens according to its distance from open air** (air.stet, softness.stet, flesh.stet, sag.stet, wobble.stet).
+**Flesh softens according to its distance from each opening, and how long that has been open** (air.stet, softness.stet, flesh.stet, month.stet, sag.stet, wobble.stet).
 
-- Proved: each sample's distance is the exact straight-line distance to this carving's nearest air, up to 30 samples.
-- Proved: every sample is firm on Halloween and softer each day, and one that's nearer the air is never firmer. By the last day a cut edge is at least 95% mush, while flesh out of the air's reach is at most 20%.
-- Proved: in both the daily sag and a wobble, each patch of the mesh is given the mean softness of its samples on that day. The rind that's shown is worked out from the same distances, for that day.
-- Only tested: which samples make up a patch, that the two halves of a mirrored face soften alike, that a softer patch bends, shrinks and sinks more, and that softer rind is browner.
+- Proved: on each day, every sample is as soft as the opening that has done most would make it alone, by its exact straight-line distance, up to 30 samples. An opening adds nothing on its own day, and then just what a Halloween cut would in as many days.
+- Proved: every sample is firm on Halloween and softer each day. One that's nearer to an opening that's as old is never firmer, and no cut makes a sample firmer on any day. By the last day a Halloween cut's edge is at least 95% mush, while flesh out of the air's reach is at most 20%.
+- Proved: in both the daily sag and a wobble, each patch of the mesh is given the mean softness of its samples on that day. The rind that's shown is worked out from the same distances and openings, for that day.
+- Only tested: which samples make up a patch, that the two halves of a mirrored face soften alike, that a softer patch bends, shrinks and sinks more, that softer rind is browner, and that a new edge browns and a new tooth curls in its own time.
 
-**Going back to an earlier day restores exactly that day's saved shape** (diary.stet, month.stet, pumpkin.stet, performance.stet).
+**A stroke never changes any day before its own, and going back to a day restores exactly that day's saved shape** (diary.stet, entry.stet, month.stet, pumpkin.stet, performance.stet).
 
-- Proved: the month is always that of the face as it is now. Only cutting or starting over discards the saved days, and nothing ever changes one. Each follows from the flesh and the day before alone, so no prod leaves a mark.
+- Proved: the month is always that of the face as it is now. Each day follows from the day before and its own cuts alone, so no prod or later stroke leaves a mark on it. Making cuts or taking them back keeps every saved day before the first of theirs, and nothing else changes or discards a saved day.
+- Proved: a stroke doesn't discard the portraits of the days before its own, and any change to a day's cuts discards those from that day on.
 - Proved: turning back to a day ends any wobble, and gives exactly its saved shape. Whenever the picture comes to rest, it was last painted from the saved shape and the rind of the day that's asked for. A weekly portrait is painted from its own day's, and the strip takes the portraits in order.
-- Only tested: that the slider asks for the right day, that the picture does come to rest, the shapes between two days, stretching the rind and the outlines over a shape, and that the canvas then shows the same pixels. So are a snapshot's date, and where each portrait is drawn on the strip.
+- Only tested: that a stroke is given the right day, that the slider asks for the right day, that the picture does come to rest, the shapes between two days, stretching the rind and the outlines over a shape, and that the canvas then shows the same pixels. So are a snapshot's date, and where each portrait is drawn on the strip.
 
-**The physics is only tested.** Straight, thin teeth curl wherever they are and whichever way they point, cheeks sag, lips rest on each other, and a flick is quick at first and slow later. The stencils, generated scribbles, thin ribbons and flaps on a narrow hinge are all aged to the last day. The scribbles and flaps are shaken there too, and have to hold together and stay in the picture. Contact is approximate, so edges may overlap a little where they're crushed together, most of all in a stack of ribbons that are only a few pixels thick. The owner has accepted that overlap.
+**The physics is only tested.** Straight, thin teeth curl wherever they are and whichever way they point, cheeks sag, lips rest on each other, and a flick is quick at first and slow later. The stencils, generated scribbles, thin ribbons and flaps on a narrow hinge are all aged to the last day, and so are scribbles and flaps that are cut in November. The scribbles and flaps are shaken there too, and have to hold together and stay in the picture. Contact is approximate, so edges may overlap a little where they're crushed together, most of all in a stack of ribbons that are only a few pixels thick. The owner has accepted that overlap. Two stencils are checked, to the last bit, against how they aged before November could be carved.
 
-The album, the line that closes a loop, the message about the rim and the keyboard are only tested too.
+The album, the oval, the slider's marks, the line that closes a loop, the message about the rim and the keyboard are only tested too.
 
 ## How it's made
 
@@ -79,8 +82,8 @@ Everything is in site/src.
 
 | Part | Files |
 |-|-|
-| The rules | grid, shell, air, softness, diary, month, history, and the lemmas in proofs/ |
-| From strokes to outlines | face, stroke, stencils, carving, outline, form |
+| The rules | grid, shell, air, softness, diary, entry, month, history, and the lemmas in proofs/ |
+| From strokes to outlines | face, stroke, surface, stencils, carving, outline, form |
 | The soft body | mesh, flesh, jut, body, contact, sag, wobble |
 | The rind's pixels | rind, skin, warp, look |
 | All of those behind one handle, as Wasm | pumpkin |
