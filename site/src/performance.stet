@@ -11,6 +11,8 @@ import ./stage
 import ./wobble { Flick, Prod }
 import ./workbench
 
+part proofs/performance
+
 const seconds_to_trace = 1.6
 
 // What the page's controls ask for.
@@ -210,11 +212,6 @@ fn Performance.start_again_from(edit self, day: Int) {
 }
 
 fn portraits_before(day: Int) -> Int { portrait_days.count(it => it < day) }
-
-proof fn later_days_come_after(moment: F64, earlier: Day, later: Day) {
-  require moment <= F64(earlier), earlier <= later
-  claim moment <= F64(later) and portraits_before(earlier) <= portraits_before(later)
-}
 
 // How many cuts two faces begin with that are the same.
 fn shared_start(a: [Cut], b: [Cut]) -> Size {
