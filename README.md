@@ -2,7 +2,7 @@
 
 Carve a face, prod it and slide the weeks forward as a firm pumpkin turns rubbery and its grin slowly folds shut.
 
-- **Carve.** Drag inside the dashed oval, on any day. Go right round a piece and it falls out. There are four stencils, a mirror and Undo.
+- **Carve.** Drag inside the dashed oval, on any day. Go right round a piece and it falls out. There are three blades, four stencils, a mirror and Undo.
 - **Wait.** Press play, or slide the date. Edges brown and pucker, thin teeth curl, cheeks sag, and the lips come to rest on each other.
 - **Prod.** Tap to flick, or hold to press and drag. It shudders on Halloween, and wobbles for seconds a few weeks later.
 - **Keep.** A portrait is taken each week, and they can be saved as a strip. Snapshot puts any moment in an album.
@@ -20,6 +20,8 @@ It's written in Stet, whose pages are experimental. It has only been tried in Ch
 
 - Carve works on any day. It pauses the days and stills a wobble, and so does pressing the knife. Changing the date puts the knife away. A stencil or Blank starts a new pumpkin on Halloween.
 - The knife cuts the flesh that's seen under it on that day, and both layers where they overlap. Mirror reflects the stroke as it's seen. If the picture is still on its way to the date, pressing the knife brings it there at once.
+- The blades are Fine, Regular and Broad, which cut 3.2, 5.2 and 12 pixels wide, with round ends, in the flesh as it lay on Halloween. Each works on any day. A stroke's mirror image and the line that closes its loop have the stroke's blade. Stencils are cut with Regular.
+- Choosing a blade ends a stroke that's under way, and isn't a step. Each tab has its own choice, which lasts until it's changed or the page is reloaded, and starts as Regular.
 - A stroke belongs to its day, which gets a mark on the slider. Earlier days and their portraits stay as they were, and the rest are worked out again. Later strokes keep their days, and stay on the same flesh. A stroke that takes none of its day's flesh, counting its mirror image, changes nothing.
 - A piece falls on the first day on which the strokes so far leave it free, and is seen to fall whenever the picture goes forward into that day. The rest of the pumpkin starts to give way the next day.
 - The rim, outside the oval, joins the back of the pumpkin. It can't be cut, and "attached" means joined to it. The oval shows whenever the knife is out, and sags with the pumpkin. A stroke that takes flesh and also strays outside it, or whose mirror image does, ends with a message about the rim.
@@ -31,7 +33,7 @@ It's written in Stet, whose pages are experimental. It has only been tried in Ch
 - The picture takes a moment to catch up with the slider, and a snapshot has the picture's date.
 - The browser keeps the face, its last 200 steps and the album. A step is a stroke, a stencil or Blank, and one that was finished two seconds before a crash is kept. If storage runs short, the oldest steps are given up before the face, though the tab that's open can still undo them.
 - A face that the page's first version saved opens with nothing to undo. Once a step has been saved, a tab that's still running that version is no longer heard. If there's no room for a second copy of that face, it goes on being saved in the old way, with no steps and no guard against a crash, and the page warns that it couldn't save.
-- A cut is saved with its day, and one that has none is Halloween's. A tab that's still running the version before November carving shows every stroke as Halloween's, and if it saves, they become so.
+- A cut is saved with its day and its blade, and keeps them whichever blade is chosen later. One that has no day is Halloween's, and one that has no blade is Regular's. A tab that's still running a version from before the blades shows every stroke as Regular's, and one from before November carving shows it as Halloween's too. If such a tab saves, they become so.
 - After a reload it's Halloween again, with Undo but no Redo, and the days are worked out afresh. The weekly portraits aren't stored.
 - Undo and Redo take the steps in the order in which they were made, and go to each one's day. That's Halloween for a stencil or Blank. They and their shortcuts need the knife to be out, and leave it out.
 - All tabs share one list of steps, so Undo takes back the latest, whichever tab made it, and never skips one. Another tab's change ends Redo. If a tab has missed a change, its first Undo only catches up.
