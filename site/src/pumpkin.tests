@@ -3,9 +3,11 @@ import sha256
 import ./face { Spot, through }
 import ./flesh { Flesh }
 import ./form
-import ./helpers { box, carved, dated, month_of, path }
+import ./grid
+import ./helpers { box, carved, dated, month_of, path, scribble }
 import ./sag
 import ./stencils { Stencil }
+import ./stroke { Stroke }
 import ./vector { Vector }
 import ./warp
 
@@ -196,4 +198,38 @@ test "a pumpkin that's carved only on Halloween ages exactly as it always has" {
   var pumpkin = Pumpkin()
   _ = pumpkin.carve(stencil.cuts())
   expect [9.5, 30.0].map(moment => fingerprint(pumpkin.show(moment))).join(" ") == prints
+}
+
+// Each scribble is drawn with the mirror on, as one stroke that strays in and out of the oval.
+fn drawn_by_hand(seeds: [(u32, Day)]) -> List<Cut> {
+  var cuts = List<Cut>()
+  for (seed, day) in seeds {
+    surface = if day == 0 { none } else { some(surface_of(cuts, day)) }
+    points = scribble(seed).map(cut => cut.to.place())
+    var stroke = Stroke(points[0], is_mirrored: true)
+    for point in points[1..] { stroke.extend(point, surface) }
+    stroke.close_if_near(surface)
+    cuts.extend(stroke.cuts)
+  }
+
+  cuts
+}
+
+// The squares of the grid whose flesh meets only at a corner.
+fn pinches(flesh: Mask) -> Int {
+  List.filled_by(grid.sample_count - grid.columns - 1, it => it).count(it => {
+    below = it + grid.columns
+    flesh[it] == flesh[below + 1] and flesh[it + 1] == flesh[below] and flesh[it] != flesh[below]
+  })
+}
+
+// These were taken from the version that had only one blade.
+test "a pumpkin that's drawn on with Regular alone looks and ages exactly as it always has" {
+  set_time_limit(120s)
+  cuts = drawn_by_hand([(5, 0), (6, 8), (9, 17)])
+  expect pinches(flesh_of(cuts)) > 0
+  var pumpkin = Pumpkin()
+  _ = pumpkin.carve(cuts)
+  expect [7.0, 8.0, 17.0, 30.0].map(moment => fingerprint(pumpkin.show(moment))).join(" ")
+    == "500c3e12058854c0 47c2a81adb7807ca b18a81514e977ef6 554e15a5148d95ac"
 }
