@@ -1,4 +1,5 @@
 // Applies the knife to the shell, and keeps the exact edges of the cuts for drawing.
+import ./blade { Blade }
 import ./face { Cut }
 import ./form { place_of, sample_under }
 import ./grid { Sample, column_of, is_rim, row_of, sample_at, sample_count }
@@ -8,17 +9,13 @@ import ./vector { Vector }
 
 part proofs/carving
 
-// Half the width of a cut. A cut has to be wider than the diagonal of a grid square, or it could
-// slip between the samples and leave the two sides joined.
-pub const knife_radius = 2.6
-
 // The knife takes what it touches, apart from the rim.
 pub spec fn is_under_knife(cuts: [Cut], sample: Sample) -> Bool {
   not is_rim(sample) and any cut in cuts { touches(cut, sample) }
 }
 
 pub spec fn touches(cut: Cut, sample: Sample) -> Bool {
-  place_of(sample).distance_to_segment(cut.from.place(), cut.to.place()) < knife_radius
+  place_of(sample).distance_to_segment(cut.from.place(), cut.to.place()) < cut.blade.radius
 }
 
 // The flesh that some cuts would leave in a whole pumpkin, if nothing fell.
@@ -94,7 +91,7 @@ fn cut_takes_flesh(flesh: Mask, cut: Cut) -> Bool {
   claim result == any it: Sample { flesh[it] and not is_rim(it) and touches(cut, it) }
 
   (from, to) = (cut.from.place(), cut.to.place())
-  around = samples_around(from, to)
+  around = samples_around(cut)
   prove every sample: Sample {
     if touches(cut, sample) { around.has(sample) }
   } by {
@@ -102,7 +99,7 @@ fn cut_takes_flesh(flesh: Mask, cut: Cut) -> Bool {
   }
 
   around.any(it => {
-    flesh[it] and not is_rim(it) and place_of(it).distance_to_segment(from, to) < knife_radius
+    flesh[it] and not is_rim(it) and place_of(it).distance_to_segment(from, to) < cut.blade.radius
   })
 }
 
@@ -138,7 +135,7 @@ fn kerf_of(cuts: [Cut], edit margins: [F64]) -> Mask {
     }
 
     (from, to) = (cut.from.place(), cut.to.place())
-    around = samples_around(from, to)
+    around = samples_around(cut)
     spec before = kerf
     for seen, sample in around {
       invariant every other: Sample {
@@ -146,8 +143,8 @@ fn kerf_of(cuts: [Cut], edit margins: [F64]) -> Mask {
       }
 
       distance = place_of(sample).distance_to_segment(from, to)
-      if distance < knife_radius { kerf[sample] = true }
-      clearance = distance - knife_radius
+      if distance < cut.blade.radius { kerf[sample] = true }
+      clearance = distance - cut.blade.radius
 
       // A cut ends where it meets the rim.
       margins[sample] = min(margins[sample], max(clearance, -form.face_inset(place_of(sample))))
@@ -173,12 +170,12 @@ pub fn Carving.solid(self) -> Mask {
 pub fn Carving.outlines(self) -> List<Outline> { trace_outlines(@solid(), @margins) }
 
 // The samples in a box round a cut, with room for those on both sides of its edges.
-fn samples_around(from: Vector, to: Vector) -> List<Sample> {
+fn samples_around(cut: Cut) -> List<Sample> {
   claim every sample: Sample {
-    if is_in_box(sample, box_around(from, to)) { result.has(sample) }
+    if is_in_box(sample, box_around(cut)) { result.has(sample) }
   }
 
-  (first, last) = box_around(from, to)
+  (first, last) = box_around(cut)
   var samples = List<Sample>()
   for row in row_of(first)..=row_of(last) {
     for column in column_of(first)..=column_of(last) {
@@ -196,8 +193,9 @@ fn samples_around(from: Vector, to: Vector) -> List<Sample> {
 }
 
 // The top left and bottom right samples of that box.
-fn box_around(from: Vector, to: Vector) -> (Sample, Sample) {
-  room = knife_radius + 2.0 * form.spacing
+fn box_around(cut: Cut) -> (Sample, Sample) {
+  (from, to) = (cut.from.place(), cut.to.place())
+  room = cut.blade.radius + 2.0 * form.spacing
   first = sample_under(Vector { x: min(from.x, to.x) - room, y: min(from.y, to.y) - room })
   last = sample_under(Vector { x: max(from.x, to.x) + room, y: max(from.y, to.y) + room })
   (first, last)

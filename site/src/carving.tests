@@ -1,6 +1,8 @@
 import math { tau }
+import random
 import ./face { Spot, through }
-import ./helpers { box, path, scribble }
+import ./helpers { box, carved, cut_with, path, scribble, widths_at }
+import ./stencils { Stencil }
 import ./vector { mix }
 
 test "a whole pumpkin has one outline, which leaves a rim all round the face" {
@@ -57,6 +59,7 @@ test "a closed loop frees its middle, however it lies on the grid" (
   x: Shift,
   y: Shift,
   turn: Shift,
+  blade: Blade,
 ) {
   middle = Vector { x: 280.0 + F64(x), y: 260.0 + F64(y) }
   corners = List.filled_by(4, i => {
@@ -65,7 +68,7 @@ test "a closed loop frees its middle, however it lies on the grid" (
   })
 
   var carving = Carving()
-  expect not carving.cut(through(corners)).is_empty()
+  expect not carving.cut(cut_with(blade, through(corners))).is_empty()
   expect not carving.shell.flesh[sample_under(middle)]
 }
 
@@ -77,19 +80,29 @@ test "cuts leave the same flesh whether they're made one by one or all at once" 
   expect stepwise.outlines() == at_once.outlines()
 }
 
-// Whether a sample is within 2.6 pixels of a cut, in whole numbers, or none if it's exactly that
-// far.
+table tenths_wide(blade: Blade) -> Int {
+  :fine    => 32
+  :regular => 52
+  :broad   => 120
+}
+
+// Whether a sample is within half its blade's width of a cut, in whole numbers, or none if it's
+// exactly that far, where rounding decides.
 fn is_near_cut(cut: Cut, sample: Sample) -> Bool? {
   (x, y) = (3 * column_of(sample) - cut.from.x, 3 * row_of(sample) - cut.from.y)
   (across, down) = (cut.to.x - cut.from.x, cut.to.y - cut.from.y)
   (along, span) = (x * across + y * down, across * across + down * down)
-  if along <= 0 { return x * x + y * y <= 6 }
-  if along >= span { return (x - across).pow(2) + (y - down).pow(2) <= 6 }
-  (aside, limit) = (25 * (x * down - y * across).pow(2), 169 * span)
+  width = tenths_wide(cut.blade)
+  if along <= 0 { return 400 * (x * x + y * y) < width * width }
+  if along >= span {
+    return 400 * ((x - across).pow(2) + (y - down).pow(2)) < width * width
+  }
+
+  (aside, limit) = (400 * (x * down - y * across).pow(2), width * width * span)
   if aside == limit { none } else { aside < limit }
 }
 
-test "the knife takes what's within 2.6 pixels of its path" (cut: Cut) {
+test "the knife takes what's within half its blade's width of its path" (cut: Cut) {
   var margins = List.filled(sample_count, 0.0)
   kerf = kerf_of([cut], edit margins)
   expect every it in 0..sample_count { is_near_cut(cut, it) != some(not kerf[it]) }
@@ -144,4 +157,66 @@ test "a face that's cut again after Undo or a reload has the same edges, to the 
   for some_cuts in cuts.chunks(16) { _ = stepwise.cut(some_cuts) }
   _ = at_once.cut(cuts)
   expect stepwise.outlines() == at_once.outlines()
+}
+
+test "slits that are cut with the three blades each have their own width" {
+  slits = List.filled_by(3, i => {
+    x = 201 + 114 * i
+    cut_with(Blade.all[i], path([(x, 240), (x, 340)]))
+  })
+
+  [fine, regular, broad] = widths_at(290.0, carved(slits.flat_map(it => it)).outlines()[1..])
+    else panic("there are three slits")
+  expect fine.is_near(3.2, 0.01) and regular.is_near(5.2, 0.01) and broad.is_near(12.0, 0.15)
+}
+
+test "every edge of a cut is half its blade's width from the path, round the ends too" (seed: u32) {
+  var rng = random.new(seed)
+  cut = path(List.filled_by(2, _ => (200 + rng.below(230), 200 + rng.below(180))))[0]
+
+  // The outline runs straight between the samples, so it may be a little nearer.
+  (blade, least, most) =
+    each((Blade.fine, 0.3, 1.75), (Blade.regular, 1.9, 2.7), (Blade.broad, 5.6, 6.1))
+  [_, hole] = carved([Cut { ..cut, blade }]).outlines() else panic("it makes one opening")
+  for point in hole.points {
+    expect least < point.distance_to_segment(cut.from.place(), cut.to.place()) < most
+  }
+}
+
+test "two whiskers that Regular runs into one slot have a thread between them with Fine" {
+  whiskers = path([(200, 300), (300, 300)]) + path([(200, 305), (300, 305)])
+  expect carved(whiskers).outlines()[1..].size == 1
+  fine = carved(cut_with(:fine, whiskers))
+  expect fine.outlines()[1..].size == 2
+  expect every x in 200..=300 {
+    fine.shell.flesh[sample_under(Vector { x: F64(x), y: 303.0 })]
+  }
+}
+
+test "Fine whiskers that are eight pixels apart never run together, however they lie" (
+  x: Shift,
+  y: Shift,
+  turn: Shift,
+) {
+  angle = tau * F64(turn) / 120.0
+  along = Vector { x: angle.cos(), y: angle.sin() } * 60.0
+  middle = Vector { x: 280.0 + F64(x), y: 260.0 + F64(y) }
+  first = Cut { from: Spot.nearest(middle - along), to: Spot.nearest(middle + along), blade: :fine }
+
+  // Rounding to whole pixels leaves at least eight of these.
+  aside = Spot.nearest(middle + along.turned_left() * (8.7 / 60.0)).place() - middle
+  second = Cut {
+    ..first,
+    from: Spot.nearest(first.from.place() + aside),
+    to: Spot.nearest(first.to.place() + aside),
+  }
+
+  var carving = Carving()
+  expect carving.cut([first, second]).is_empty() and carving.outlines()[1..].size == 2
+}
+
+test "just inside the classic eye, Broad takes flesh and the other blades take none" {
+  blade = each(Blade.all)
+  flesh = carved(Stencil.classic.cuts()).shell.flesh
+  expect takes_flesh(flesh, cut_with(blade, path([(200, 253), (220, 253)]))) == (blade == :broad)
 }

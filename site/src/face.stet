@@ -1,5 +1,6 @@
 // A face is the list of cuts that made it. That's all that we need to save.
 import json { Json }
+import ./blade { Blade }
 import ./calendar { Day, last_day }
 import ./form
 import ./vector { Vector }
@@ -9,7 +10,7 @@ pub Spot is Json
 
 // A straight pass of the knife. Whatever its day, its ends are where that flesh lay on Halloween,
 // so it stays on the same flesh however that sags.
-pub data Cut { from: Spot, to: Spot, day: Day = 0 }
+pub data Cut { from: Spot, to: Spot, day: Day = 0, blade: Blade = :regular }
 pub Cut is Json { omits_defaults = true }
 
 pub data Face { cuts: List<Cut> }

@@ -1,12 +1,14 @@
 import math { tau }
 import random
+import ./blade { Blade }
 import ./calendar { Day }
 import ./carving { Carving }
 import ./face { Cut, Spot, made_on, through }
 import ./flesh { Flesh }
 import ./form { sample_under }
 import ./month { Month }
-import ./vector { Vector }
+import ./outline { Outline }
+import ./vector { Vector, mix }
 
 // The cuts along a line through some points.
 pub fn path(points: [(Int, Int)]) -> List<Cut> { through(points.map(((x, y)) => Spot { x, y })) }
@@ -17,10 +19,25 @@ pub fn box(left: Int, top: Int, right: Int, bottom: Int) -> List<Cut> {
 
 pub fn dated(day: Day, cuts: [Cut]) -> List<Cut> { cuts.map(cut => Cut { ..cut, day }) }
 
+pub fn cut_with(blade: Blade, cuts: [Cut]) -> List<Cut> { cuts.map(cut => Cut { ..cut, blade }) }
+
 pub fn carved(cuts: [Cut]) -> Carving {
   var carving = Carving()
   _ = carving.cut(cuts)
   carving
+}
+
+// How wide each opening is at some height, from left to right.
+pub fn widths_at(y: F64, holes: [Outline]) -> List<F64> {
+  var edges = List<F64>()
+  for hole in holes {
+    for i, from in hole.points {
+      to = hole.points[(i + 1) % hole.points.size]
+      if (from.y < y) != (to.y < y) { edges.push(mix(from.x, to.x, (y - from.y) / (to.y - from.y))) }
+    }
+  }
+
+  edges.sorted().chunks(2).map(pair => pair[1] - pair[0])
 }
 
 pub fn month_of(cuts: [Cut]) -> Month { Month(carved(made_on(cuts, 0)), cuts) }

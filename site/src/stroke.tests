@@ -1,7 +1,6 @@
 import math { tau }
 import random
 import ./calendar { Day }
-import ./carving { knife_radius }
 import ./entry { Pose }
 import ./form
 import ./grid { is_rim }
@@ -117,7 +116,7 @@ test "on a sagged face, a loop takes the flesh that's seen under it or in it, an
       if is_inside { expect not after[sample] }
       if is_far {
         expect stroke.cuts.all(
-          cut => place.distance_to_segment(cut.from.place(), cut.to.place()) >= knife_radius
+          cut => place.distance_to_segment(cut.from.place(), cut.to.place()) >= cut.blade.radius
         )
       }
     }

@@ -8,12 +8,12 @@ spec fn is_in_box(sample: Sample, box: (Sample, Sample)) -> Bool {
 // The knife touches nothing outside the box round its cut, even with rounding.
 proof fn box_covers_cut(cut: Cut, sample: Sample) {
   require touches(cut, sample)
-  claim is_in_box(sample, box_around(cut.from.place(), cut.to.place()))
+  claim is_in_box(sample, box_around(cut))
 
   (from, to, place) = (cut.from.place(), cut.to.place(), place_of(sample))
   prove is_on_grid(from) and is_on_grid(to) and is_on_grid(place)
-  near_segment(place, from, to)
-  room = knife_radius + 2.0 * form.spacing
+  near_segment(place, from, to, cut.blade)
+  room = cut.blade.radius + 2.0 * form.spacing
   comes_no_later(Vector { x: min(from.x, to.x) - room, y: min(from.y, to.y) - room }, sample)
   comes_no_sooner(Vector { x: max(from.x, to.x) + room, y: max(from.y, to.y) + room }, sample)
 }
@@ -24,21 +24,21 @@ spec fn is_about_between(value: F64, a: F64, b: F64, slack: F64) -> Bool {
   min(a, b) - slack <= value <= max(a, b) + slack
 }
 
-proof fn near_segment(place: Vector, from: Vector, to: Vector) {
+proof fn near_segment(place: Vector, from: Vector, to: Vector, blade: Blade) {
   require is_on_grid(place), is_on_grid(from), is_on_grid(to)
-  require place.distance_to_segment(from, to) < knife_radius
-  claim is_about_between(place.x, from.x, to.x, 4.0)
-  claim is_about_between(place.y, from.y, to.y, 4.0)
+  require place.distance_to_segment(from, to) < blade.radius
+  claim is_about_between(place.x, from.x, to.x, blade.radius + 1.5)
+  claim is_about_between(place.y, from.y, to.y, blade.radius + 1.5)
 
   span = to - from
   if span.length() == 0.0 {
-    is_short(place - from)
+    is_short(place - from, blade)
   } else {
     share = ((place - from).along(span) / span.along(span)).clamp(0.0, 1.0)
     prove 0.0 <= share <= 1.0
     stays_between(from.x, to.x, share)
     stays_between(from.y, to.y, share)
-    is_short(place - (from + span * share))
+    is_short(place - (from + span * share), blade)
   }
 }
 
@@ -47,9 +47,9 @@ proof fn stays_between(a: F64, b: F64, share: F64) {
   claim is_about_between(a + (b - a) * share, a, b, 0.1)
 }
 
-proof fn is_short(offset: Vector) {
-  require offset.x.abs() <= 1000.0, offset.y.abs() <= 1000.0, offset.length() < knife_radius
-  claim offset.x.abs() <= 3.0 and offset.y.abs() <= 3.0
+proof fn is_short(offset: Vector, blade: Blade) {
+  require offset.x.abs() <= 1000.0, offset.y.abs() <= 1000.0, offset.length() < blade.radius
+  claim offset.x.abs() <= blade.radius + 0.5 and offset.y.abs() <= blade.radius + 0.5
 }
 
 proof fn comes_no_later(corner: Vector, sample: Sample) {
