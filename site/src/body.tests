@@ -8,7 +8,7 @@ import ./helpers { box }
 fn gap_under(weight: F64) -> F64 {
   var carving = Carving()
   _ = carving.cut(box(150, 300, 480, 310))
-  mesh = Mesh(carving.solid())
+  mesh = Mesh(carving.cells())
   var body = Body {
     panels: mesh.patches.map(patch => Panel {
       nodes: patch.nodes,

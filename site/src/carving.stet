@@ -1,5 +1,6 @@
 // Applies the knife to the shell, and keeps the exact edges of the cuts for drawing.
 import ./blade { Blade }
+import ./cells { Cells }
 import ./face { Cut }
 import ./form { place_of, sample_under }
 import ./grid { Sample, column_of, is_rim, row_of, sample_at, sample_count }
@@ -31,6 +32,8 @@ pub type Carving {
   in_silhouette: Mask,
   // How far each sample is from the nearest edge. It's negative in a cut, and outside the pumpkin.
   margins: List<F64>,
+  // The samples that Fine has passed over.
+  fine_kerf: Mask = List.filled(sample_count, false),
   // Every cut so far.
   pub readonly cuts: ProofOnly<List<Cut>> = proof_only([]),
 }
@@ -70,6 +73,7 @@ pub fn Carving.cut(edit self, cuts: [Cut]) -> List<Piece> {
     )
   }
 
+  mark_fine_kerf(cuts, edit @fine_kerf)
   @cuts = proof_only(@cuts + cuts)
   into_pieces(trace_outlines(fallen, @margins))
 }
@@ -160,11 +164,24 @@ fn kerf_of(cuts: [Cut], edit margins: [F64]) -> Mask {
   kerf
 }
 
+fn mark_fine_kerf(cuts: [Cut], edit kerf: Mask) {
+  for cut in cuts {
+    if cut.blade != :fine { continue }
+    for sample in samples_around(cut) {
+      if place_of(sample).distance_to_segment(cut.from.place(), cut.to.place()) < cut.blade.radius {
+        kerf[sample] = true
+      }
+    }
+  }
+}
+
 // The flesh that can be seen. The shell's rim carries on past the silhouette, to the edge of the
 // grid.
-pub fn Carving.solid(self) -> Mask {
+fn Carving.solid(self) -> Mask {
   List.filled_by(sample_count, sample => @shell.flesh[sample] and @in_silhouette[sample])
 }
+
+pub fn Carving.cells(self) -> Cells { Cells(@solid(), @fine_kerf) }
 
 // The silhouette comes first, and then the holes.
 pub fn Carving.outlines(self) -> List<Outline> { trace_outlines(@solid(), @margins) }

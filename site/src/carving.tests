@@ -1,7 +1,7 @@
 import math { tau }
 import random
 import ./face { Spot, through }
-import ./helpers { box, carved, cut_with, path, scribble, widths_at }
+import ./helpers { box, carved, cut_with, mixed_scribble, path, scribble, widths_at }
 import ./stencils { Stencil }
 import ./vector { mix }
 
@@ -135,7 +135,10 @@ test "what's drawn is exactly the flesh that stays, and what tumbles is exactly 
   second: u32,
 ) {
   var carving = Carving()
-  for cuts in [scribble(first), scribble(second)] {
+  for cuts in each(
+    [scribble(first), scribble(second)],
+    [mixed_scribble(first), mixed_scribble(second)],
+  ) {
     before = carving.shell.flesh
     var margins = List.filled(sample_count, 0.0)
     kerf = kerf_of(cuts, edit margins)
@@ -152,11 +155,11 @@ test "what's drawn is exactly the flesh that stays, and what tumbles is exactly 
 test "a face that's cut again after Undo or a reload has the same edges, to the last bit" (
   seed: u32,
 ) {
-  cuts = scribble(seed)
+  cuts = each(scribble(seed), mixed_scribble(seed))
   var stepwise = Carving(), at_once = Carving()
   for some_cuts in cuts.chunks(16) { _ = stepwise.cut(some_cuts) }
   _ = at_once.cut(cuts)
-  expect stepwise.outlines() == at_once.outlines()
+  expect stepwise.outlines() == at_once.outlines() and stepwise.cells() == at_once.cells()
 }
 
 test "slits that are cut with the three blades each have their own width" {

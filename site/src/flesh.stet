@@ -22,7 +22,7 @@ pub type Flesh {
 }
 
 pub spec fn Flesh.is_cut_as(self, carving: Carving) -> Bool {
-  identical(@mesh, Mesh(carving.solid())) and identical([@silhouette] + @holes, carving.outlines())
+  identical(@mesh, Mesh(carving.cells())) and identical([@silhouette] + @holes, carving.outlines())
 }
 
 // Whether each sample has its true distance from this carving's air, since Halloween.
@@ -49,7 +49,7 @@ pub fn Flesh.new(carving: Carving) -> Flesh {
   claim result.is_fresh_from(carving)
   claim result.is_cut_as(carving)
 
-  mesh = Mesh(carving.solid())
+  mesh = Mesh(carving.cells())
   outlines = carving.outlines()
   edges = edges_of(mesh, outlines[1..])
   juts = juts_of(carving.shell.flesh, mesh)
@@ -69,7 +69,7 @@ pub fn Flesh.cut_to(self, carving: Carving) -> Flesh {
   claim result.is_cut_as(carving)
   claim result.exposures == @exposures
 
-  mesh = Mesh(carving.solid())
+  mesh = Mesh(carving.cells())
   outlines = carving.outlines()
   edges = edges_of(mesh, outlines[1..])
   juts = mesh.patches.map(patch => @juts[@mesh.source_of(patch)])

@@ -1,7 +1,7 @@
 import ./face { Cut, with_mirror_images }
 import ./form { sample_under }
 import ./grid { column_of, columns, is_rim, row_of, sample_at }
-import ./helpers { carved, patches_above_slit, path, scribble, slit_flesh }
+import ./helpers { carved, mixed_scribble, patches_above_slit, path, scribble, slit_flesh }
 import ./mesh { no_patch }
 import ./stencils { Stencil }
 import ./vector { Vector }
@@ -18,21 +18,23 @@ test "the patches that bend are as soft as their distance from a cut says" {
 test "the two lips of a slit are as soft as each other" {
   flesh = slit_flesh()
   softnesses = flesh.softness_on(20)
-  lips = [290.0, 310.0].map(y => flesh.mesh.owners[sample_under(Vector { x: 310.0, y })])
+  lips = [290.0, 310.0].map(y => flesh.mesh.owners.at(Vector { x: 310.0, y }))
   expect softnesses[lips[0]] == softnesses[lips[1]]
 }
 
 test "the two halves of a mirrored face soften alike" (seed: u32, day: Day) {
-  flesh = Flesh(carved(with_mirror_images(scribble(seed))))
+  flesh = Flesh(carved(with_mirror_images(each(scribble(seed), mixed_scribble(seed)))))
 
   // A sample that's exactly a knife's radius from a cut may be rounded either way.
   is_symmetric = flesh.exposures.chunks(columns).all(row => row == row.reversed())
   if not is_symmetric { return }
 
   softnesses = flesh.softness_on(day)
-  for square, patch in flesh.mesh.owners {
+  for square in 0..sample_count {
+    place = form.place_of(square) + Vector { x: 1.5, y: 1.0 }
+    patch = flesh.mesh.owners.at(place)
     if is_rim(square) or patch == no_patch { continue }
-    twin = flesh.mesh.owners[sample_at(columns - 2 - column_of(square), row_of(square))]
+    twin = flesh.mesh.owners.at(Vector { ..place, x: F64(form.width) - place.x })
     expect softnesses[patch] == softnesses[twin]
   }
 }
@@ -76,7 +78,7 @@ test "a nick beside the middle tooth doesn't turn its curl the other way" {
   before = Flesh(carved(tooth))
   x = each(303, 327)
   after = opened(before, tooth + path([(x, 250), (x, 225)]), 20)
-  tip = sample_under(Vector { x: 316.0, y: 320.0 })
-  (was, now) = (before.juts[before.mesh.owners[tip]], after.juts[after.mesh.owners[tip]])
+  tip = Vector { x: 316.0, y: 320.0 }
+  (was, now) = (before.juts[before.mesh.owners.at(tip)], after.juts[after.mesh.owners.at(tip)])
   expect was.outward.along(now.outward) > 0.9 and now.softness_when_cut == 0.0
 }

@@ -5,7 +5,6 @@ import ./calendar { Day }
 import ./carving { Carving }
 import ./face { Cut, Spot, made_on, through }
 import ./flesh { Flesh }
-import ./form { sample_under }
 import ./month { Month }
 import ./outline { Outline }
 import ./vector { Vector, mix }
@@ -47,7 +46,7 @@ pub fn slit_flesh() -> Flesh { Flesh(carved(path([(150, 300), (480, 300)]))) }
 // Three whole patches of that flesh: 1 to 5 samples from the slit, 5 to 10, and out of the air's
 // reach.
 pub fn patches_above_slit(flesh: Flesh) -> List<Int> {
-  [290.0, 275.0, 200.0].map(y => flesh.mesh.owners[sample_under(Vector { x: 310.0, y })])
+  [290.0, 275.0, 200.0].map(y => flesh.mesh.owners.at(Vector { x: 310.0, y }))
 }
 
 // Up to five strokes across the face, which may be slashes, smooth curls or shaky wanderings.
@@ -69,4 +68,10 @@ pub fn scribble(seed: u32) -> List<Cut> {
   }
 
   cuts
+}
+
+// The same strokes, with the blade changing every few cuts.
+pub fn mixed_scribble(seed: u32) -> List<Cut> {
+  var rng = random.new(seed)
+  scribble(seed).chunks(12).list().flat_map(cuts => cut_with(Blade.all[rng.below(3)], cuts))
 }

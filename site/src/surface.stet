@@ -1,7 +1,8 @@
 // The pumpkin as the knife meets it on a day in November. This finds the flesh that's under a line
 // in the picture, and where that lay on Halloween.
 import ./calendar { Day }
-import ./form { sample_under, spacing }
+import ./cells { Owners }
+import ./form { spacing }
 import ./mesh { Mesh, corner_offsets }
 import ./vector { Vector }
 
@@ -18,7 +19,7 @@ pub fn Line.mirrored(self) -> Line {
 // Where a patch's top left corner was on Halloween, and where its four corners are now.
 pub data Tile { origin: Vector, corners: [Vector; 4] }
 
-pub data Surface { day: Day, tiles: List<Tile>, owners: List<Int> }
+pub data Surface { day: Day, tiles: List<Tile>, owners: Owners }
 
 pub fn Surface.new(day: Day, mesh: Mesh, shape: [Vector]) -> Surface {
   tiles = mesh.patches.map(patch => {
@@ -82,7 +83,7 @@ fn Tile.as_carved(self, triangle: [Int; 3], local: Vector) -> Vector {
     + corner_offsets[c] * local.y
 }
 
-// The parts of a line that are in a patch's own squares. The rest of its place in the lattice may
+// The parts of a line that are in a patch's own cells. The rest of its place in the lattice may
 // belong to the other side of a cut, which has gone its own way.
 fn Surface.owned_by(self, patch: Int, line: Line) -> List<Line> {
   shares = (crossings(line.from.x, line.to.x) + crossings(line.from.y, line.to.y)).sorted()
@@ -90,7 +91,7 @@ fn Surface.owned_by(self, patch: Int, line: Line) -> List<Line> {
   for end in shares + [1.0] {
     part = Line { from: line.at(start), to: line.at(end) }
     start = end
-    if part.from == part.to or @owners[sample_under(part.at(0.5))] != patch { continue }
+    if part.from == part.to or @owners.at(part.at(0.5)) != patch { continue }
     if parts.last()?.to == part.from {
       parts[parts.size - 1].to = part.to
     } else {

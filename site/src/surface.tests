@@ -2,7 +2,7 @@ import ./helpers { carved, path }
 
 // A slit, with a stretch of its upper lip moved down so far.
 fn lips(drop: F64) -> Surface {
-  mesh = Mesh(carved(path([(120, 247), (510, 247)])).solid())
+  mesh = Mesh(carved(path([(120, 247), (510, 247)])).cells())
   var shape = copy mesh.fresh
   for x in [185.0, 200.0, 215.0] {
     for y in [230.0, 241.0] {

@@ -1,5 +1,6 @@
 // Stretches the skin over the mesh, wherever that has moved to. A 2D canvas can't bend a picture,
 // so this fills in the pixels itself, as two triangles for each patch.
+import ./cells { Owners }
 import ./color { Pixel, blend, opaque, shaded }
 import ./form
 import ./mesh { Mesh, corner_offsets, patch_size }
@@ -49,7 +50,7 @@ fn node_lights(mesh: Mesh, shape: [Vector]) -> List<F64> {
   List.filled_by(shape.size, node => (totals[node] / counts[node]).clamp(0.35, 1.35))
 }
 
-fn fill_triangle(edit pixels: [u8], skin: Skin, owners: [Int], patch: Int, corners: [Vertex; 3]) {
+fn fill_triangle(edit pixels: [u8], skin: Skin, owners: Owners, patch: Int, corners: [Vertex; 3]) {
   [a, b, c] = corners
   (first, second) = (b.place - a.place, c.place - a.place)
   area = first.across(second)
@@ -68,7 +69,7 @@ fn fill_triangle(edit pixels: [u8], skin: Skin, owners: [Int], patch: Int, corne
       a.source + rightward * (F64(left) + 0.5 - a.place.x) + downward * (F64(y) + 0.5 - a.place.y)
     for x in left..right {
       // A patch only paints its own side of a cut.
-      if owners[form.sample_under(source)] == patch {
+      if owners.at(source) == patch {
         pixels.store_le32(4 * (y * width + x), pixel_at(skin, source) | opaque)
       }
 
