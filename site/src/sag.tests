@@ -1,10 +1,13 @@
 import math { tau }
 import random
+import ./blade { Blade }
 import ./brush { pumpkin_corner, scene_height }
 import ./contact { Edge }
 import ./entry { Entry }
 import ./face { Cut, Spot, made_on, through }
-import ./helpers { box, carved, dated, patches_above_slit, path, scribble, slit_flesh }
+import ./helpers {
+  box, carved, cut_with, dated, mixed_scribble, patches_above_slit, path, scribble, slit_flesh,
+}
 import ./stencils { Stencil }
 import ./warp
 import ./wobble { Flick, Prod, Wobble }
@@ -76,6 +79,13 @@ test "nor do those of a slit, which bear the whole weight from the first week" {
   expect aged(each(path([(120, 300), (510, 307)]), zigzag), last_day).overlap() < 40
 }
 
+test "nor do those of a slit that's cut with Fine or Broad" {
+  set_time_limit(120s)
+  zigzag = path([(120, 330), (200, 400), (260, 340), (330, 410), (400, 340), (500, 380)])
+  slit = each(path([(120, 300), (510, 307)]), zigzag)
+  expect aged(cut_with(each(Blade.fine, Blade.broad), slit), last_day).overlap() < 40
+}
+
 // How many degrees the tip of a tooth has turned, some days after it's cut.
 fn curl_of_tooth(half_width: Int, cut_on: Day = 0, days: Int = 14) -> F64 {
   (left, right) = (240 - half_width, 240 + half_width)
@@ -101,11 +111,17 @@ test "a tooth that's cut in November curls in its own time" {
 }
 
 // The same for a tooth that's 80 long, and points some way across a hole whose middle is given.
-fn curl_in_hole(middle: Vector, direction: Vector, half_width: F64) -> F64 {
-  half = [(15.0, half_width), (-65.0, half_width), (-65.0, 90.0), (65.0, 70.0)]
+fn curl_in_hole(
+  middle: Vector,
+  direction: Vector,
+  half_width: F64,
+  blade: Blade = :regular,
+) -> F64 {
+  tip_at = 12.4 + blade.radius
+  half = [(tip_at, half_width), (-65.0, half_width), (-65.0, 90.0), (65.0, 70.0)]
   corners = half + half.reversed().map(((x, y)) => (x, -y)) + half[..1]
   spots = corners.map(((x, y)) => Spot.nearest(middle + Vector { x, y }.turned_by(direction)))
-  pumpkin = aged(through(spots), 14)
+  pumpkin = aged(cut_with(blade, through(spots)), 14)
   (near, far) = (middle - direction * 5.0, middle + direction * 10.0)
   tip = pumpkin.place(far.x, far.y) - pumpkin.place(near.x, near.y)
   direction.across(tip).atan2(direction.along(tip)).to_degrees().abs()
@@ -131,6 +147,14 @@ test "every thin tooth curls, wherever it is and whichever way it points" (seed:
   angle = tau * rng.float()
   direction = Vector { x: angle.cos(), y: angle.sin() }
   expect curl_in_hole(form.face_center + offset, direction, mix(6.0, 12.0, rng.float())) > 30.0
+}
+
+test "so does one that's as thin, but was cut with Fine or Broad" {
+  set_time_limit(120s)
+  blade = each(Blade.fine, Blade.broad)
+  angle = tau * F64(each(0..10)) / 10.0
+  direction = Vector { x: angle.cos(), y: angle.sin() }
+  expect curl_in_hole(Vector { x: 280.0, y: 280.0 }, direction, 6.4 + blade.radius, blade) > 30.0
 }
 
 test "a cheek sags further when there's a mouth below it" {
@@ -276,4 +300,53 @@ test "so does the heaviest flap, whether it hangs from its side, its bottom or i
 test "so does that flap if it's cut late in the month, when all the weight comes on it at once" {
   set_time_limit(120s)
   expect_to_last_the_month(dated(each(20, 29), flap(each(0.0, 0.25, 0.75))))
+}
+
+fn drawn_on_three_days(seed: Int) -> List<Cut> {
+  var rng = random.new(seed)
+  days = [0, 1 + rng.below(last_day), 1 + rng.below(last_day)]
+  days.flat_map(day => dated(day, mixed_scribble(u32(rng.below(1_000_000)))))
+}
+
+test "so does a face that's drawn on several days, with Fine or with all three blades" {
+  set_time_limit(120s)
+  cuts = drawn_on_three_days(each(1..=8))
+  expect_to_last_the_month(each(cuts, cut_with(:fine, cuts)))
+}
+
+// The same as `holds_together`, but measured between the samples of flesh.
+fn Aged.flesh_holds_together(self) -> Bool {
+  @flesh.mesh.patches.all(patch => {
+    places = patch.samples.map(sample => form.place_of(sample))
+    every a in places {
+      every b in places {
+        (a - b).length() != form.spacing
+          or (@place(a.x, a.y) - @place(b.x, b.y)).length() < 2.5 * form.spacing
+      }
+    }
+  })
+}
+
+// One patch of the lip is splayed past the limit there, at two corners that are in the air.
+test "so does the flesh of a lip that a heavy flap drives its point into" {
+  set_time_limit(120s)
+  cuts = drawn_on_three_days(0)
+  pumpkin = aged(each(cuts, cut_with(:fine, cuts)), last_day)
+  shaken = pumpkin.shaken()
+  expect [pumpkin, shaken].all(it => it.flesh_holds_together() and it.is_in_picture())
+  expect pumpkin.overlap() < 150 and shaken.overlap_depth() < 1.5
+}
+
+test "so does the heaviest flap if it's cut with Fine" {
+  set_time_limit(120s)
+  cuts = cut_with(:fine, flap(each(0.0, 0.25, 0.75)))
+  expect carved(cuts).shell.flesh[form.sample_under(form.face_center)]
+  expect_to_last_the_month(cuts)
+}
+
+test "so do whiskers that are cut close together with Fine, level or aslant" {
+  set_time_limit(120s)
+  (rise, pitch) = each((0, 5), (0, 6), (40, 8), (100, 11))
+  whiskers = [0, 1, 2].flat_map(i => path([(200, 300 + pitch * i), (300, 300 - rise + pitch * i)]))
+  expect_to_last_the_month(cut_with(:fine, whiskers))
 }
