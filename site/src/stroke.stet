@@ -1,4 +1,5 @@
 // One drag of the knife, from the press to the release.
+import ./blade { Blade }
 import ./face { Cut, Spot, with_mirror_images }
 import ./form
 import ./surface { Line, Surface }
@@ -10,9 +11,6 @@ const shortest_cut = 4.0
 // Letting go this near the start closes the loop, if the knife has been well away from there.
 const closing_distance = 26.0
 
-// The knife has a width, so it still nicks the face from just outside the oval.
-const reach = form.face_radii + Vector { x: 4.0, y: 4.0 }
-
 // Its places are in the picture, and its cuts are in the flesh. Its methods take the surface that
 // it's drawn on, which is none on Halloween, when those are the same.
 pub type Stroke {
@@ -21,13 +19,19 @@ pub type Stroke {
   // A keyboard doesn't tremble, so even its shortest move is cut.
   is_steady: Bool,
   is_mirrored: Bool,
+  blade: Blade,
   has_left_start: Bool = false,
   pub readonly has_left_oval: Bool = false,
   pub readonly cuts: List<Cut> = [],
 }
 
-pub fn Stroke.new(start: Vector, is_steady: Bool = false, is_mirrored: Bool = false) -> Stroke {
-  Stroke { start, tip: start, is_steady, is_mirrored }
+pub fn Stroke.new(
+  start: Vector,
+  is_steady: Bool = false,
+  is_mirrored: Bool = false,
+  blade: Blade = :regular,
+) -> Stroke {
+  Stroke { start, tip: start, is_steady, is_mirrored, blade }
 }
 
 pub fn Stroke.extend(edit self, to: Vector, surface: Surface? = none) {
@@ -54,7 +58,7 @@ fn Stroke.cut_to(edit self, to: Vector, surface: Surface?) {
     // The pumpkin leans as it sags, so the mirror image has to find its own flesh.
     @cut_under(move, sagged)
     if @is_mirrored { @cut_under(move.mirrored(), sagged) }
-  } else if part_in_reach(move.from, move.to) is some(cut) {
+  } else if part_in_reach(move.from, move.to, @blade) is some(cut) {
     @cuts.append(if @is_mirrored { with_mirror_images([cut]) } else { [cut] })
   }
 }
@@ -62,17 +66,17 @@ fn Stroke.cut_to(edit self, to: Vector, surface: Surface?) {
 fn Stroke.cut_under(edit self, move: Line, surface: Surface) {
   for line in surface.under(move) {
     if leaves_oval(line) { @has_left_oval = true }
-    if part_in_reach(line.from, line.to) is some(cut) {
+    if part_in_reach(line.from, line.to, @blade) is some(cut) {
       @cuts.push(Cut { ..cut, day: surface.day })
     }
   }
 }
 
 // The part of a move that's within reach of the face. Its two ends have to differ.
-fn part_in_reach(from: Vector, to: Vector) -> Cut? {
+fn part_in_reach(from: Vector, to: Vector, blade: Blade) -> Cut? {
   // In these units the oval is a circle of radius 1. `nearest`, `first` and `last` are shares of
   // the way along the move.
-  (offset, span) = (in_reaches(from - form.face_center), in_reaches(to - from))
+  (offset, span) = (in_reaches(from - form.face_center, blade), in_reaches(to - from, blade))
   nearest = -offset.along(span) / span.along(span)
   aside = (offset + span * nearest).length()
   if aside >= 1.0 { return none }
@@ -82,6 +86,7 @@ fn part_in_reach(from: Vector, to: Vector) -> Cut? {
   Cut {
     from: Spot.nearest(from + (to - from) * first),
     to: Spot.nearest(from + (to - from) * last),
+    blade,
   }
 }
 
@@ -90,6 +95,10 @@ fn leaves_oval(line: Line) -> Bool {
   min(form.face_inset(line.from), form.face_inset(line.to)) < 0.0
 }
 
-fn in_reaches(offset: Vector) -> Vector { Vector { x: offset.x / reach.x, y: offset.y / reach.y } }
+// A blade has a width, so it still nicks the face from just outside the oval.
+fn in_reaches(offset: Vector, blade: Blade) -> Vector {
+  beyond = blade.radius + 1.4
+  Vector { x: offset.x / (form.face_radii.x + beyond), y: offset.y / (form.face_radii.y + beyond) }
+}
 
 fn distance(a: Vector, b: Vector) -> F64 { (a - b).length() }

@@ -4,7 +4,7 @@ import ./calendar { Day }
 import ./entry { Pose }
 import ./form
 import ./grid { is_rim }
-import ./helpers { carved, month_of, path, scribble }
+import ./helpers { carved, cut_with, month_of, path, scribble }
 import ./stencils { Stencil }
 
 fn drawn(points: [(Int, Int)]) -> List<Cut> {
@@ -25,14 +25,15 @@ test "a wide gap is left open, and a short nick isn't cut twice" {
   expect drawn([(215, 200)]) == path([(200, 200), (215, 200)])
 }
 
-// Rounding a cut's ends to whole pixels moves it by less than 0.8, and the knife's radius is 2.6.
+// Rounding a cut's ends to whole pixels moves it by less than 0.8.
 test "the knife cuts just where the pointer crosses the oval, however far it strays" (seed: u32) {
+  (blade, radius) = each((Blade.fine, 1.6), (Blade.regular, 2.6), (Blade.broad, 6.0))
   var rng = random.new(seed)
   [from, to] = List.filled_by(2, _ => {
     form.face_center + Vector { x: rng.float() - 0.5, y: rng.float() - 0.5 } * 1200.0
   }) else panic("there are two")
 
-  var stroke = Stroke(from)
+  var stroke = Stroke(from, blade: blade)
   stroke.extend(to)
 
   var nearest = 1000.0
@@ -40,11 +41,28 @@ test "the knife cuts just where the pointer crosses the oval, however far it str
     if is_rim(sample) { continue }
     distance = form.place_of(sample).distance_to_segment(from, to)
     nearest = min(nearest, distance)
-    if distance > 3.4 { expect is_flesh }
-    if distance < 1.8 and (to - from).length() >= 4.0 { expect not is_flesh }
+    if distance > radius + 0.8 { expect is_flesh }
+    if distance < radius - 0.8 and (to - from).length() >= 4.0 { expect not is_flesh }
   }
 
-  if nearest > 8.0 { expect stroke.cuts.is_empty() }
+  if nearest > radius + 5.4 { expect stroke.cuts.is_empty() }
+}
+
+test "Broad shaves the face from over four pixels outside the oval, which Regular can't reach" {
+  blade = each(Blade.regular, Blade.broad)
+  var stroke = Stroke(Vector { x: 270.0, y: 109.0 }, blade: blade)
+  stroke.extend(Vector { x: 275.0, y: 109.0 })
+  expect stroke.cuts.is_empty() == (blade == :regular)
+  expect carved(stroke.cuts).shell.flesh[form.sample_under(Vector { x: 273.0, y: 114.0 })]
+    == (blade == :regular)
+}
+
+test "a stroke's mirror image, and the line that closes its loop, have the stroke's blade" {
+  blade = each(Blade.all)
+  var stroke = Stroke(Vector { x: 200.0, y: 200.0 }, is_mirrored: true, blade: blade)
+  for point in points_of([(300, 200), (210, 220)]) { stroke.extend(point) }
+  stroke.close_if_near()
+  expect stroke.cuts == cut_with(blade, with_mirror_images(drawn([(300, 200), (210, 220)])))
 }
 
 type Near = Int where -45 <= it <= 45
@@ -79,9 +97,14 @@ fn pose_on(cuts: [Cut], day: Day) -> Pose {
   month.entry().evening
 }
 
-fn drawn_on(pose: Pose, points: [Vector], is_mirrored: Bool = false) -> Stroke {
+fn drawn_on(
+  pose: Pose,
+  points: [Vector],
+  is_mirrored: Bool = false,
+  blade: Blade = :regular,
+) -> Stroke {
   surface = Surface(21, pose.flesh.mesh, pose.shape)
-  var stroke = Stroke(points[0], is_mirrored: is_mirrored)
+  var stroke = Stroke(points[0], is_mirrored: is_mirrored, blade: blade)
   for point in points[1..] { stroke.extend(point, surface) }
   stroke.close_if_near(surface)
   stroke
