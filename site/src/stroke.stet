@@ -64,7 +64,7 @@ fn Stroke.cut_to(edit self, to: Vector, surface: Surface?) {
 }
 
 fn Stroke.cut_under(edit self, move: Line, surface: Surface) {
-  for line in surface.under(move) {
+  for line in surface.under(move, @blade) {
     if leaves_oval(line) { @has_left_oval = true }
     if part_in_reach(line.from, line.to, @blade) is some(cut) {
       @cuts.push(Cut { ..cut, day: surface.day })

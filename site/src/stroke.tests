@@ -1,10 +1,11 @@
 import math { tau }
 import random
 import ./calendar { Day }
+import ./carving { takes_flesh }
 import ./entry { Pose }
 import ./form
 import ./grid { is_rim }
-import ./helpers { carved, cut_with, month_of, path, scribble }
+import ./helpers { carved, cut_with, mixed_scribble, month_of, path, scribble }
 import ./stencils { Stencil }
 
 fn drawn(points: [(Int, Int)]) -> List<Cut> {
@@ -196,5 +197,67 @@ test "the middle of a November cut is within a pixel of the pointer's path" {
   for cut in drawn_on(pose, corners).cuts {
     seen = pose.flesh.mesh.pin(cut.from.place()).place_in(pose.shape)
     expect any i in 0..3 { seen.distance_to_segment(corners[i], corners[i + 1]) < 1.0 }
+  }
+}
+
+// Rounding a cut's ends to whole pixels moves it by less than 0.8.
+test "before it has sagged, each blade takes in November what it would on Halloween" (seed: u32) {
+  var rng = random.new(seed)
+  [from, to] = List.filled_by(2, _ => {
+    form.face_center + Vector { x: rng.float() - 0.5, y: rng.float() - 0.5 } * 500.0
+  }) else panic("there are two")
+
+  if (to - from).length() < shortest_cut { return }
+  face = Stencil.fangs.cuts() + mixed_scribble(seed)
+  (pose, before) = (pose_on(face, 0), carved(face).shell.flesh)
+  blade = each(Blade.all)
+  cuts = drawn_on(pose, [from, to], blade: blade).cuts
+  for sample, is_flesh in before {
+    place = form.place_of(sample)
+    clearance = place.distance_to_segment(from, to) - blade.radius
+    if not is_flesh or is_rim(sample) or clearance.abs() <= 0.8 or clearance > 9.0 { continue }
+    is_cut =
+      cuts.any(it => place.distance_to_segment(it.from.place(), it.to.place()) < it.blade.radius)
+    expect is_cut == (clearance < 0.0)
+  }
+}
+
+fn seen_on(pose: Pose, place: Vector) -> Vector { pose.flesh.mesh.pin(place).place_in(pose.shape) }
+
+test "Broad shaves a sagged edge from the air beside it, where the other blades take nothing" {
+  face = Stencil.classic.cuts()
+  pose = pose_on(face, each(1, 7, 14))
+
+  // This flesh is at the lower edge of the left eye.
+  along = [200.0, 220.0].map(x => seen_on(pose, Vector { x, y: 258.0 }) - Vector { y: 4.5 })
+  blade = each(Blade.all)
+  cuts = drawn_on(pose, along, blade: blade).cuts
+  expect takes_flesh(carved(face).shell.flesh, cuts) == (blade == :broad)
+  edge = form.sample_under(Vector { x: 210.0, y: 258.0 })
+  expect carved(face + cuts).shell.flesh[edge] == (blade != :broad)
+  expect carved(face + cuts).shell.flesh[edge + grid.columns]
+}
+
+test "on a sagged face, a loop that's cut with Fine or Broad frees all that's seen in it" {
+  set_time_limit(120s)
+  face = each(Stencil.fangs.cuts(), mixed_scribble(5), cut_with(:fine, scribble(6)))
+  (pose, before) = (pose_on(face, 21), carved(face).shell.flesh)
+  var rng = random.new(2)
+  for i in 0..24 {
+    middle = Vector { x: 220.0 + 200.0 * rng.float(), y: 330.0 + 70.0 * rng.float() }
+    turn = rng.float()
+    corners = List.filled_by(4, corner => {
+      angle = tau * (F64(corner % 3) / 3.0 + turn)
+      middle + Vector { x: angle.cos(), y: angle.sin() } * 60.0
+    })
+
+    stroke = drawn_on(pose, corners, blade: if i % 3 == 0 { :broad } else { :fine })
+    for sample, is_flesh in carved(face + stroke.cuts).shell.flesh {
+      if not is_flesh or is_rim(sample) { continue }
+      seen = seen_on(pose, form.place_of(sample))
+      expect any side in 0..3 {
+        (corners[side + 1] - corners[side]).across(seen - corners[side]) <= 0.0
+      }
+    }
   }
 }

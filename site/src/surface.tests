@@ -14,9 +14,9 @@ fn lips(drop: F64) -> Surface {
 }
 
 // The heights at which the flesh lay that's now under a short, level line.
-fn heights_under(surface: Surface, y: F64) -> List<F64> {
+fn heights_under(surface: Surface, y: F64, blade: Blade = :regular) -> List<F64> {
   line = Line { from: Vector { x: 196.0, y }, to: Vector { x: 197.0, y } }
-  surface.under(line).map(part => part.from.y.round()).sorted()
+  surface.under(line, blade).map(part => part.from.y.round()).sorted()
 }
 
 test "the flesh that's found is what has moved under the line" {
