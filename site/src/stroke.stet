@@ -64,12 +64,30 @@ fn Stroke.cut_to(edit self, to: Vector, surface: Surface?) {
 }
 
 fn Stroke.cut_under(edit self, move: Line, surface: Surface) {
-  for line in surface.under(move, @blade) {
+  lines = surface.under(move, @blade)
+  for line in if @blade == :fine { without_short_lines(lines, move) } else { lines } {
     if leaves_oval(line) { @has_left_oval = true }
     if part_in_reach(line.from, line.to, @blade) is some(cut) {
       @cuts.push(Cut { ..cut, day: surface.day })
     }
   }
+}
+
+// A cut's ends are rounded to whole pixels, so a run of very short ones would zigzag, and be too
+// wide for Fine. This joins each short line to the next, where the two are nearly straight.
+fn without_short_lines(lines: [Line], move: Line) -> List<Line> {
+  var joined = List<Line>()
+  for line in lines.sorted_by(it => it.from.along(move.to - move.from)) {
+    last = joined.find_last_where(it => {
+      distance(it.to, line.from) < 1e-6
+        and min(distance(it.from, it.to), distance(line.from, line.to)) < shortest_cut
+        and it.to.distance_to_segment(it.from, line.to) < 0.25
+    })
+
+    if last is some(at) { joined[at].to = line.to } else { joined.push(line) }
+  }
+
+  joined
 }
 
 // The part of a move that's within reach of the face. Its two ends have to differ.

@@ -6,6 +6,7 @@ import ./entry { Pose }
 import ./form
 import ./grid { is_rim }
 import ./helpers { carved, cut_with, mixed_scribble, month_of, path, scribble }
+import ./outline { Outline }
 import ./stencils { Stencil }
 
 fn drawn(points: [(Int, Int)]) -> List<Cut> {
@@ -259,5 +260,43 @@ test "on a sagged face, a loop that's cut with Fine or Broad frees all that's se
         (corners[side + 1] - corners[side]).across(seen - corners[side]) <= 0.0
       }
     }
+  }
+}
+
+// The furthest that a point on the edge of a slit is from the other lip, away from its two ends.
+fn widest(slit: Outline, ends: [Vector]) -> F64 {
+  count = slit.points.size
+  var most = 0.0
+  for i, point in slit.points {
+    if ends.any(end => (point - end).length() < 15.0) { continue }
+    var nearest = 100.0
+    for j in i + 4..i + count - 4 {
+      (from, to) = (slit.points[j % count], slit.points[(j + 1) % count])
+      nearest = min(nearest, point.distance_to_segment(from, to))
+    }
+
+    most = max(most, nearest)
+  }
+
+  most
+}
+
+test "a slow, straight stroke with Fine is never over 3.5 pixels wide, on any day" {
+  set_time_limit(120s)
+  day = each(0, 14, 30)
+  pose = pose_on([], day)
+  surface = if day == 0 { none } else { some(Surface(day, pose.flesh.mesh, pose.shape)) }
+  var rng = random.new(2)
+  for _ in 0..60 {
+    middle = Vector { x: 250.0 + 130.0 * rng.float(), y: 320.0 + 50.0 * rng.float() }
+    angle = tau * rng.float()
+    step = Vector { x: angle.cos(), y: angle.sin() } * (4.1 + 6.0 * rng.float())
+    var stroke = Stroke(middle - step * 7.0, blade: :fine)
+    for i in -6..=7 { stroke.extend(middle + step * F64(i), surface) }
+    [_, slit] = carved(stroke.cuts).outlines() else panic("it makes one opening")
+    spots = stroke.cuts
+      .flat_map(cut => [cut.from.place(), cut.to.place()])
+      .sorted_by(it => it.along(step))
+    expect 2.3 < widest(slit, [spots[0], spots[spots.size - 1]]) <= 3.5
   }
 }
