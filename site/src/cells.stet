@@ -1,5 +1,5 @@
-// The cells that patches are made of. A cell is a square of the grid, with the flesh at its corners.
-// But Fine is narrow enough to pass between two opposite corners, and that splits a square in two.
+// The cells that patches are made of. A cell is a square of the grid, with the flesh at its
+// corners, or half of one if Fine has passed between two opposite corners.
 import ./form { place_of, sample_under, spacing }
 import ./grid { Sample, columns, sample_count }
 import ./shell { Mask }
@@ -89,7 +89,11 @@ pub fn Cells.owners(self, patches: [Int]) -> Owners {
   for square, split in @splits {
     if split == :whole { continue }
     owners.squares[square] = two_owners
-    owners.halves[square] = Halves { split, upper: patches[square], lower: patches[square + sample_count] }
+    owners.halves[square] = Halves {
+      split,
+      upper: patches[square],
+      lower: patches[square + sample_count],
+    }
   }
 
   owners

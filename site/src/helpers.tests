@@ -32,7 +32,9 @@ pub fn widths_at(y: F64, holes: [Outline]) -> List<F64> {
   for hole in holes {
     for i, from in hole.points {
       to = hole.points[(i + 1) % hole.points.size]
-      if (from.y < y) != (to.y < y) { edges.push(mix(from.x, to.x, (y - from.y) / (to.y - from.y))) }
+      if (from.y < y) != (to.y < y) {
+        edges.push(mix(from.x, to.x, (y - from.y) / (to.y - from.y)))
+      }
     }
   }
 

@@ -14,8 +14,14 @@
 .face:hover { color: var(--foreground); }
 .face:hover svg { scale: 1.1; }
 
-.tools, .edits { display: grid; grid-auto-flow: column; grid-auto-columns: 1fr; gap: 8px; }
+.tools { display: grid; grid-auto-flow: column; grid-auto-columns: 1fr; gap: 8px; }
 .tool { height: 44px; font-size: 1rem; }
+
+/* Both tools get two rows, so that nothing jumps when the tool changes. */
+.edits { display: grid; grid-template: 1fr 1fr / repeat(3, 1fr); gap: 8px; }
+.blades, .flick { grid-column: 1 / -1; }
+.blades { display: grid; grid-template-columns: subgrid; }
+.kerf { flex: none; height: 18px; border-radius: 6px; background: currentColor; }
 
 [aria-pressed="true"] { background: #fff1dc; color: #2a1406; }
 

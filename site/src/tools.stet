@@ -1,5 +1,6 @@
 // The controls for carving and prodding.
 import icons { Icon }
+import ./blade { Blade }
 import ./days
 import ./face { Cut }
 import ./hand { Tool }
@@ -31,9 +32,10 @@ pub view Tools() {
     <p class="hint">{@hint}</p>
     <div class="edits">
       if hand.tool == :knife {
+        <Blades/>
         <KnifeButtons/>
       } else {
-        <button on.click={hand.flick_the_side()}>
+        <button class="flick" on.click={hand.flick_the_side()}>
           <Icon name={icons.vibrate}/>"Give it a flick"
         </button>
       }
@@ -58,6 +60,16 @@ view ToolButton(tool: Tool, children: view()) {
   <button class="tool" aria-pressed={hand.tool == tool} on.click={hand.choose(tool)}>
     children()
   </button>
+}
+
+view Blades() {
+  <div class="blades" role="group" aria-label="Blade">
+    for blade in Blade.all {
+      <button aria-pressed={workbench.blade == blade} on.click={workbench.choose_blade(blade)}>
+        <span class="kerf" style.width="{2.0 * blade.radius}px"></span>{blade.label}
+      </button>
+    }
+  </div>
 }
 
 view KnifeButtons() {

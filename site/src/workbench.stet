@@ -1,5 +1,6 @@
 // The state of the carving: the face so far, and the stroke that's being cut.
 import widgets/toasts
+import ./blade { Blade }
 import ./calendar { Day }
 import ./carving { takes_flesh }
 import ./face { Cut, made_before, november_days_of }
@@ -13,6 +14,7 @@ import ./vector { Vector }
 var undone: List<Step> = []
 var stroke: Stroke? = none
 pub var is_mirrored = false
+pub var blade = Blade.regular
 
 // What the latest stroke was drawn on, which is none on Halloween.
 var surface: Surface? = none
@@ -68,7 +70,7 @@ fn surface_on(day: Day) -> Surface {
 pub fn press_knife(at: Vector, day: Day, is_steady: Bool) {
   @is_traced = false
   @surface = if day == 0 { none } else { some(surface_on(day)) }
-  @stroke = Stroke(at, is_steady, @is_mirrored)
+  @stroke = Stroke(at, is_steady, @is_mirrored, @blade)
 }
 
 pub fn move_knife(to: Vector) {
@@ -103,6 +105,11 @@ action explain_rim() {
 pub fn toggle_mirror() {
   put_down_knife()
   @is_mirrored = not @is_mirrored
+}
+
+pub fn choose_blade(blade: Blade) {
+  put_down_knife()
+  @blade = blade
 }
 
 // Fetches a new pumpkin, and makes these cuts in it.
