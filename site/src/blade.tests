@@ -2,7 +2,6 @@
 import json
 import test_tabs { BrowserTab, TestColor, css, role, wait }
 import ./brush { pumpkin_corner, scene_width }
-import ./face { Cut }
 import ./helpers { cut_with, path }
 import ./history { History }
 import ./stencils { Stencil }

@@ -1,6 +1,6 @@
 // Applies the knife to the shell, and keeps the exact edges of the cuts for drawing.
 import ./blade { Blade }
-import ./cells { Cells }
+import ./cells { Cell, Cells }
 import ./face { Cut }
 import ./form { place_of, sample_under }
 import ./grid { Sample, column_of, is_rim, row_of, sample_at, sample_count }
@@ -40,6 +40,11 @@ pub type Carving {
   // The flesh is exactly what all those cuts leave joined to the rim. So it doesn't matter whether
   // they were made one at a time, or all at once as they are after Undo or a reload.
   claim every sample: Sample { @shell.flesh[sample] == is_attached(uncut(@cuts), sample) }
+  claim every sample: Sample {
+    if @fine_kerf[sample] {
+      any cut in @cuts { cut.blade == :fine }
+    }
+  }
 
 pub fn Carving.new() -> Carving {
   claim result.cuts.is_empty()
@@ -165,6 +170,8 @@ fn kerf_of(cuts: [Cut], edit margins: [F64]) -> Mask {
 }
 
 fn mark_fine_kerf(cuts: [Cut], edit kerf: Mask) {
+  claim kerf == old kerf or any cut in cuts { cut.blade == :fine }
+
   for cut in cuts {
     if cut.blade != :fine { continue }
     for sample in samples_around(cut) {
@@ -181,7 +188,12 @@ fn Carving.solid(self) -> Mask {
   List.filled_by(sample_count, sample => @shell.flesh[sample] and @in_silhouette[sample])
 }
 
-pub fn Carving.cells(self) -> Cells { Cells(@solid(), @fine_kerf) }
+pub fn Carving.cells(self) -> Cells {
+  // A pumpkin that Fine hasn't cut is meshed in whole squares, as it was before there were blades.
+  claim (any cut in @cuts { cut.blade == :fine }) or every cell: Cell { not result.is_half(cell) }
+
+  Cells(@solid(), @fine_kerf)
+}
 
 // The silhouette comes first, and then the holes.
 pub fn Carving.outlines(self) -> List<Outline> { trace_outlines(@solid(), @margins) }

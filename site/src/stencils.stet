@@ -48,6 +48,8 @@ pub fn Stencil.holes(self) -> List<List<Vector>> {
 
 // The cuts are short, so that the knife can be seen to travel along them.
 pub fn Stencil.cuts(self) -> List<Cut> {
+  claim every cut in result { cut.blade == :regular }
+
   @holes().flat_map(
     hole => through(in_short_steps(hole).map(point => Spot.nearest(form.face_center + point)))
   )

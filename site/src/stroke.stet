@@ -19,11 +19,14 @@ pub type Stroke {
   // A keyboard doesn't tremble, so even its shortest move is cut.
   is_steady: Bool,
   is_mirrored: Bool,
-  blade: Blade,
+  pub readonly blade: Blade,
   has_left_start: Bool = false,
   pub readonly has_left_oval: Bool = false,
   pub readonly cuts: List<Cut> = [],
 }
+  // All of it is cut with the blade that it began with, its mirror image and closing line too.
+  claim every cut in @cuts { cut.blade == @blade }
+  claim every method { @blade == old @blade }
 
 pub fn Stroke.new(
   start: Vector,
@@ -31,6 +34,8 @@ pub fn Stroke.new(
   is_mirrored: Bool = false,
   blade: Blade = :regular,
 ) -> Stroke {
+  claim result.blade == blade
+
   Stroke { start, tip: start, is_steady, is_mirrored, blade }
 }
 
