@@ -20,7 +20,7 @@
 /* Both tools get two rows, so that nothing jumps when the tool changes. */
 .edits { display: grid; grid-template: 1fr 1fr / repeat(3, 1fr); gap: 8px; }
 .blades, .flick { grid-column: 1 / -1; }
-.blades { display: grid; grid-template-columns: subgrid; }
+.blades { display: grid; grid-template-columns: repeat(3, 1fr); }
 .kerf { flex: none; height: 18px; border-radius: 6px; background: currentColor; }
 
 [aria-pressed="true"] { background: #fff1dc; color: #2a1406; }

@@ -63,7 +63,7 @@ view ToolButton(tool: Tool, children: view()) {
 }
 
 view Blades() {
-  <div class="blades" role="group" aria-label="Blade">
+  <div class="blades segmented" role="group" aria-label="Blade">
     for blade in Blade.all {
       <button aria-pressed={workbench.blade == blade} on.click={workbench.choose_blade(blade)}>
         <span class="kerf" style.width="{2.0 * blade.radius}px"></span>{blade.label}
