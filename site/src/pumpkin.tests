@@ -4,7 +4,7 @@ import ./face { Spot, through }
 import ./flesh { Flesh }
 import ./form
 import ./grid
-import ./helpers { box, carved, dated, month_of, path, scribble }
+import ./helpers { box, carved, cut_with, dated, mixed_scribble, month_of, path, scribble }
 import ./sag
 import ./stencils { Stencil }
 import ./stroke { Stroke }
@@ -232,4 +232,16 @@ test "a pumpkin that's drawn on with Regular alone looks and ages exactly as it 
   _ = pumpkin.carve(cuts)
   expect [7.0, 8.0, 17.0, 30.0].map(moment => fingerprint(pumpkin.show(moment))).join(" ")
     == "500c3e12058854c0 47c2a81adb7807ca b18a81514e977ef6 554e15a5148d95ac"
+}
+
+test "a face that's cut with every blade drops its pieces, and looks as its cuts alone say" {
+  set_time_limit(120s)
+  seed = u32(each(0..8))
+  diamond = cut_with(:fine, path([(315, 200), (400, 290), (300, 380), (220, 280), (315, 200)]))
+  cuts = cut_with(:fine, scribble(seed)) + dated(2, mixed_scribble(seed + 10) + diamond)
+  var pumpkin = Pumpkin()
+  _ = pumpkin.carve(cuts)
+  _ = pumpkin.show(2.0)
+  expect not pumpkin.debris(pumpkin.fallen(), 2.0).pieces.is_empty()
+  expect are_alike(pumpkin.show(4.0), plain_look(pumpkin.grains, cuts, 4))
 }
