@@ -21,6 +21,8 @@ It's written in Stet, whose pages are experimental. It has only been tried in Ch
 - Carve works on any day. It pauses the days and stills a wobble, and so does pressing the knife. Changing the date puts the knife away. A stencil or Blank starts a new pumpkin on Halloween.
 - The knife cuts the flesh that's seen under it on that day, and both layers where they overlap. Mirror reflects the stroke as it's seen. If the picture is still on its way to the date, pressing the knife brings it there at once.
 - The blades are Fine, Regular and Broad, which cut 3.2, 5.2 and 12 pixels wide, with round ends, in the flesh as it lay on Halloween. Each works on any day. A stroke's mirror image and the line that closes its loop have the stroke's blade. Stencils are cut with Regular.
+- The flesh is sampled every three pixels, so a Fine slit is drawn between about 2.4 and 3.4 wide, by how it lies on the samples. Fine cuts that are eight pixels apart always leave flesh between them, and closer ones do if the thread holds a row of samples.
+- Broad shaves flesh that only its edge passes over, on any day. Its width is Halloween's, so at one lip of a thin slit it may also nick the other, even if the two have sagged apart.
 - Choosing a blade ends a stroke that's under way, and isn't a step. Each tab has its own choice, which lasts until it's changed or the page is reloaded, and starts as Regular.
 - A stroke belongs to its day, which gets a mark on the slider. Earlier days and their portraits stay as they were, and the rest are worked out again. Later strokes keep their days, and stay on the same flesh. A stroke that takes none of its day's flesh, counting its mirror image, changes nothing.
 - A piece falls on the first day on which the strokes so far leave it free, and is seen to fall whenever the picture goes forward into that day. The rest of the pumpkin starts to give way the next day.
@@ -45,10 +47,16 @@ The flesh is a grid of samples, three pixels apart, and the proofs are about tha
 
 **On every day, any piece cut completely free has fallen out, and nothing still attached has** (shell.stet, carving.stet, entry.stet, month.stet, performance.stet).
 
-- Proved: the knife takes exactly the samples within its radius of a cut, apart from the rim. The flesh that stays is exactly what then has a path through flesh to the rim, whether the cuts are made one by one or all at once. A cut's pieces are traced from exactly the rest.
+- Proved: the knife takes exactly the samples within half its blade's width of a cut, apart from the rim. The flesh that stays is exactly what then has a path through flesh to the rim, whether the cuts are made one by one or all at once. A cut's pieces are traced from exactly the rest.
 - Proved: each day has exactly the flesh that its own cuts and those of earlier days leave joined to the rim, in whatever order they were made. That's the flesh that is meshed and outlined on that day.
 - Proved: once the picture is at rest, its pumpkin has had all of this face's cuts and no others. No piece of an old pumpkin goes on falling over a new one.
 - Only tested: turning a drag into cuts, which in November means finding the flesh that has sagged under it. So are measuring the distance to a cut, that a closed loop leaves no gap in the samples, tracing the outlines, that the mesh holds together wherever the flesh does, that the flesh that stays doesn't jump, and that the pieces are seen to fall as they looked.
+
+**A cut keeps the width of the blade that made it, and Regular is the knife as it was** (blade.stet, stroke.stet, stencils.stet, carving.stet, cells.stet).
+
+- Proved: every cut of a stroke has the blade that the stroke began with, counting its mirror image and its closing line, and every cut of a stencil has Regular. The flesh that a cut takes goes by its own blade, and Undo and Redo give back the same cuts. Fine's blade is at most 3.5 pixels wide, Broad's is 12, and each is wider than the gap between two samples.
+- Proved: Fine can pass between two opposite corners of a square of the grid, which splits that square in the mesh, but no square is split in a pumpkin that Fine hasn't cut.
+- Only tested: the buttons, that a stroke begins with the chosen blade, saving a blade, other tabs, how wide a slit is drawn, and that its lips come apart whichever way it runs. So is that a Regular pumpkin looks and ages as it did: one that's drawn on three days is checked, to the last bit, against the version that had one blade.
 
 **A stroke that takes no flesh changes nothing** (carving.stet, pumpkin.stet, workbench.stet).
 
@@ -74,7 +82,7 @@ The flesh is a grid of samples, three pixels apart, and the proofs are about tha
 - Proved: turning back to a day ends any wobble, and gives exactly its saved shape. Whenever the picture comes to rest, it was last painted from the saved shape and the rind of the day that's asked for. A weekly portrait is painted from its own day's, and the strip takes the portraits in order.
 - Only tested: that a stroke is given the right day, that the slider asks for the right day, that the picture does come to rest, the shapes between two days, stretching the rind and the outlines over a shape, and that the canvas then shows the same pixels. So are a snapshot's date, and where each portrait is drawn on the strip.
 
-**The physics is only tested.** Straight, thin teeth curl wherever they are and whichever way they point, cheeks sag, lips rest on each other, and a flick is quick at first and slow later. The stencils, generated scribbles, thin ribbons and flaps on a narrow hinge are all aged to the last day, and so are scribbles and flaps that are cut in November. The scribbles and flaps are shaken there too, and have to hold together and stay in the picture. Contact is approximate, so edges may overlap a little where they're crushed together, most of all in a stack of ribbons that are only a few pixels thick. The owner has accepted that overlap. Two stencils are checked, to the last bit, against how they aged before November could be carved.
+**The physics is only tested.** Straight, thin teeth curl wherever they are and whichever way they point, cheeks sag, lips rest on each other, and a flick is quick at first and slow later. The stencils, generated scribbles, thin ribbons and flaps on a narrow hinge are all aged to the last day, and so are scribbles and flaps that are cut in November, and scribbles, slits, whiskers and flaps that are cut with other blades. The scribbles and flaps are shaken there too, and have to hold together and stay in the picture. Contact is approximate, so edges may overlap a little where they're crushed together, most of all in a stack of ribbons that are only a few pixels thick. The owner has accepted that overlap. Two stencils are checked, to the last bit, against how they aged before November could be carved.
 
 The album, the oval, the slider's marks, the line that closes a loop, the message about the rim and the keyboard are only tested too.
 
@@ -85,8 +93,8 @@ Everything is in site/src.
 | Part | Files |
 |-|-|
 | The rules | grid, shell, air, softness, diary, entry, month, history, and the lemmas in proofs/ |
-| From strokes to outlines | face, stroke, surface, stencils, carving, outline, form |
-| The soft body | mesh, flesh, jut, body, contact, sag, wobble |
+| From strokes to outlines | blade, face, stroke, surface, stencils, carving, outline, form |
+| The soft body | cells, mesh, flesh, jut, body, contact, sag, wobble |
 | The rind's pixels | rind, skin, warp, look |
 | All of those behind one handle, as Wasm | pumpkin |
 | Painting | performance, easel, lantern, scraps, scenery, brush |
