@@ -43,44 +43,54 @@ It's written in Stet, whose pages are experimental. It has only been tried in Ch
 
 ## The rules that it keeps
 
-The flesh is a grid of samples, three pixels apart, and the proofs are about that grid. They run from the cuts and the day that the controls ask for, to the outlines and pixels that are handed over to be painted. They cover calls that return, and don't rule out a panic. The controls and the canvas are only tested, in Chromium.
+The proofs are about a grid of points in the flesh, called samples, which are three pixels apart. They begin with the cuts, which are straight lines in the flesh as it lay on Halloween. They don't rule out a panic.
+
+Three things are only tested, for every rule below:
+
+- **Turning a drag into cuts,** which in November means finding the flesh that has sagged under it. So it isn't proved that the knife cuts all of the pointer's path, or nothing else. REVIEWS.md has cases where it doesn't.
+- **Turning the flesh into a picture:** tracing its outlines, dividing it into the patches that bend, stretching the rind over them, and painting the canvas.
+- **The controls and the browser's storage,** such as the buttons, the slider, saving and other tabs.
 
 **On every day, any piece cut completely free has fallen out, and nothing still attached has** (shell.stet, carving.stet, entry.stet, month.stet, performance.stet).
 
-- Proved: the knife takes exactly the samples within half its blade's width of a cut, apart from the rim. The flesh that stays is exactly what then has a path through flesh to the rim, whether the cuts are made one by one or all at once. A cut's pieces are traced from exactly the rest.
-- Proved: each day has exactly the flesh that its own cuts and those of earlier days leave joined to the rim, in whatever order they were made. That's the flesh that is meshed and outlined on that day.
+- Proved: a cut takes exactly the samples within half its blade's width, apart from the rim. Of the rest, those that are still joined to the rim stay, and all the others fall. Samples are only joined if they're side by side, so a neck that's under about four pixels wide may count as cut through.
+- Proved: each day has exactly the flesh that's left by its own cuts and those of earlier days, in whatever order they were made.
 - Proved: once the picture is at rest, its pumpkin has had all of this face's cuts and no others. No piece of an old pumpkin goes on falling over a new one.
-- Only tested: turning a drag into cuts, which in November means finding the flesh that has sagged under it. So are measuring the distance to a cut, that a closed loop leaves no gap in the samples, tracing the outlines, that the mesh holds together wherever the flesh does, that the flesh that stays doesn't jump, and that the pieces are seen to fall as they looked.
+- Only tested: measuring the distance to a cut, that a closed loop of cuts frees its middle, that attached flesh holds together as it sags and doesn't jump when a piece goes, and that a piece is seen to fall as it looked.
 
 **A cut keeps the width of the blade that made it, and Regular is the knife as it was** (blade.stet, stroke.stet, stencils.stet, carving.stet, cells.stet).
 
-- Proved: every cut of a stroke has the blade that the stroke began with, counting its mirror image and its closing line, and every cut of a stencil has Regular. The flesh that a cut takes goes by its own blade, and Undo and Redo give back the same cuts. Fine's blade is at most 3.5 pixels wide, Broad's is 12, and each is wider than the gap between two samples.
-- Proved: Fine can pass between two opposite corners of a square of the grid, which splits that square in the mesh, but no square is split in a pumpkin that Fine hasn't cut.
-- Only tested: the buttons, that a stroke begins with the chosen blade, saving a blade, other tabs, how wide a slit is drawn, and that its lips come apart whichever way it runs. So is that a Regular pumpkin looks and ages as it did: one that's drawn on three days is checked, to the last bit, against the version that had one blade.
+- Proved: all of a stroke is cut with the blade that it began with, counting its mirror image and its closing line. Stencils are cut with Regular. Each cut takes flesh by its own blade's width.
+- Proved: Fine's blade is at most 3.5 pixels wide, Broad's is 12, and each blade is wider than the gap between two samples.
+- Proved: the squares of the grid are only ever split in two, as a slanting Fine slit needs, in a pumpkin that Fine has cut.
+- Only tested: that a stroke begins with the chosen blade, how wide its slit comes out, and that the lips come apart whichever way it runs. So is that a Regular pumpkin looks and ages as it did: one that's drawn on three days is checked, to the last bit, against the version that had one blade.
 
 **A stroke that takes no flesh changes nothing** (carving.stet, pumpkin.stet, workbench.stet).
 
-- Proved: the flesh that a face leaves is worked out exactly, and a stroke is found to take none of it just when cutting it would leave every sample as it is. So ignoring such a stroke never keeps a piece from falling.
-- Only tested: that the page asks about the right face, the right day and both halves of a mirrored stroke, and then leaves the portraits, Undo and Redo alone.
+- Proved: a stroke is found to take no flesh just when its cuts would leave every sample as it is. So ignoring it never keeps a piece from falling.
+- Only tested: that the page asks this of the right face, the right day and both halves of a mirrored stroke, and then leaves the portraits, Undo and Redo alone.
 
 **Undo gives back exactly the face that you had, before a reload or after it, and its days come out as they did** (history.stet, month.stet).
 
-- Proved: taking back a step gives exactly the cuts that there were before it, and adding it again gives those that there were after. Up to 200 steps are kept. Giving up the oldest changes neither the face nor any that Undo can still reach. The same cuts on the same days, with the same edges, always give the same shapes.
-- Only tested: the buttons, the day that they go to, saving the steps and reading them back, two tabs, short storage and a crash, for which test/crash.mjs kills a real browser. So is that the same cuts give the same edges, and so the same days, when they're made again all at once.
+- Proved: taking back a step gives exactly the cuts that there were before it, with their days and blades, and adding it again gives those that there were after.
+- Proved: up to 200 steps are kept. Giving up the oldest changes neither the face nor any that Undo can still reach.
+- Proved: the same cuts on the same days give the same shapes, provided that they leave the same edges.
+- Only tested: that they do leave the same edges when they're made again after Undo or a reload. So are which step Redo adds, the day that Undo and Redo go to, and keeping the steps through a reload, short storage or a crash, for which test/crash.mjs kills a real browser.
 
 **Flesh softens according to its distance from each opening, and how long that has been open** (air.stet, softness.stet, flesh.stet, month.stet, sag.stet, wobble.stet).
 
-- Proved: on each day, every sample is as soft as the opening that has done most would make it alone, by its exact straight-line distance, up to 30 samples. An opening adds nothing on its own day, and then just what a Halloween cut would in as many days.
-- Proved: every sample is firm on Halloween and softer each day. One that's nearer to an opening that's as old is never firmer, and no cut makes a sample firmer on any day. By the last day a Halloween cut's edge is at least 95% mush, while flesh out of the air's reach is at most 20%.
-- Proved: in both the daily sag and a wobble, each patch of the mesh is given the mean softness of its samples on that day. The rind that's shown is worked out from the same distances and openings, for that day.
-- Only tested: which samples make up a patch, that the two halves of a mirrored face soften alike, that a softer patch bends, shrinks and sinks more, that softer rind is browner, and that a new edge browns and a new tooth curls in its own time.
+- Proved: each sample is as soft as the opening that has done most would make it alone. That goes by their exact distance apart as the flesh lay on Halloween, up to 90 pixels. An opening adds nothing on its own day, and then just what a Halloween cut would in as many days.
+- Proved: every sample is firm on Halloween and softer each day. Of two samples whose openings are equally old, the nearer is never firmer. No cut makes any sample firmer on any day.
+- Proved: by the last day a Halloween cut's edge is at least 95% mush, and flesh that's out of the air's reach is at most 20%.
+- Proved: the daily sag and a wobble give each patch the mean softness of its samples on that day, and the rind is worked out from the same distances and days.
+- Only tested: that softness shows. A softer patch bends, shrinks and sinks more, softer rind is browner, a new edge browns and a new tooth curls in its own time, and the two halves of a mirrored face soften alike.
 
 **A stroke never changes any day before its own, and going back to a day restores exactly that day's saved shape** (diary.stet, entry.stet, month.stet, pumpkin.stet, performance.stet).
 
-- Proved: the month is always that of the face as it is now. Each day follows from the day before and its own cuts alone, so no prod or later stroke leaves a mark on it. Making cuts or taking them back keeps every saved day before the first of theirs, and nothing else changes or discards a saved day.
-- Proved: a stroke doesn't discard the portraits of the days before its own, and any change to a day's cuts discards those from that day on.
-- Proved: turning back to a day ends any wobble, and gives exactly its saved shape. Whenever the picture comes to rest, it was last painted from the saved shape and the rind of the day that's asked for. A weekly portrait is painted from its own day's, and the strip takes the portraits in order.
-- Only tested: that a stroke is given the right day, that the slider asks for the right day, that the picture does come to rest, the shapes between two days, stretching the rind and the outlines over a shape, and that the canvas then shows the same pixels. So are a snapshot's date, and where each portrait is drawn on the strip.
+- Proved: each day follows from the day before and its own cuts alone, so no prod or later stroke leaves a mark on it. Making cuts or taking them back keeps every saved day before theirs, and nothing else changes or discards a saved day.
+- Proved: turning back to a day ends any wobble, and gives exactly its saved shape. A picture that's at rest was painted from the saved shape and the rind of the day that's asked for.
+- Proved: a weekly portrait is only ever painted from its own day's saved shape and rind, and the strip takes the portraits in order. A stroke keeps the portraits of the days before its own, and any change to a day's cuts discards those from that day on.
+- Only tested: that a stroke is given the right day, that the picture does come to rest, the shapes between two days, that each week's portrait does get taken and shown, where it's drawn on the strip, and a snapshot's date.
 
 **The physics is only tested.** Straight, thin teeth curl wherever they are and whichever way they point, cheeks sag, lips rest on each other, and a flick is quick at first and slow later. The stencils, generated scribbles, thin ribbons and flaps on a narrow hinge are all aged to the last day, and so are scribbles and flaps that are cut in November, and scribbles, slits, whiskers and flaps that are cut with other blades. The scribbles and flaps are shaken there too, and have to hold together and stay in the picture. Contact is approximate, so edges may overlap a little where they're crushed together, most of all in a stack of ribbons that are only a few pixels thick. The owner has accepted that overlap. Two stencils are checked, to the last bit, against how they aged before November could be carved.
 
