@@ -1,13 +1,13 @@
 import codec
+import json
 import sha256
-import ./face { Spot, through }
+import ./face { Face, Spot, through }
 import ./flesh { Flesh }
 import ./form
 import ./grid
 import ./helpers { box, carved, cut_with, dated, mixed_scribble, month_of, path, scribble }
 import ./sag
 import ./stencils { Stencil }
-import ./stroke { Stroke }
 import ./vector { Vector }
 import ./warp
 
@@ -200,20 +200,8 @@ test "a pumpkin that's carved only on Halloween ages exactly as it always has" {
   expect [9.5, 30.0].map(moment => fingerprint(pumpkin.show(moment))).join(" ") == prints
 }
 
-// Each scribble is drawn with the mirror on, as one stroke that strays in and out of the oval.
-fn drawn_by_hand(seeds: [(u32, Day)]) -> List<Cut> {
-  var cuts = List<Cut>()
-  for (seed, day) in seeds {
-    surface = if day == 0 { none } else { some(surface_of(cuts, day)) }
-    points = scribble(seed).map(cut => cut.to.place())
-    var stroke = Stroke(points[0], is_mirrored: true)
-    for point in points[1..] { stroke.extend(point, surface) }
-    stroke.close_if_near(surface)
-    cuts.extend(stroke.cuts)
-  }
-
-  cuts
-}
+// Three scribbles that were drawn with the mirror on, on three days, as the page saved them.
+const regular_face: [u8] = embed "golden/regular_face.json"
 
 // The squares of the grid whose flesh meets only at a corner.
 fn pinches(flesh: Mask) -> Int {
@@ -226,12 +214,23 @@ fn pinches(flesh: Mask) -> Int {
 // These were taken from the version that had only one blade.
 test "a pumpkin that's drawn on with Regular alone looks and ages exactly as it always has" {
   set_time_limit(120s)
-  cuts = drawn_by_hand([(5, 0), (6, 8), (9, 17)])
+  cuts = json.decode<Face>(regular_face).cuts
   expect pinches(flesh_of(cuts)) > 0
   var pumpkin = Pumpkin()
   _ = pumpkin.carve(cuts)
   expect [7.0, 8.0, 17.0, 30.0].map(moment => fingerprint(pumpkin.show(moment))).join(" ")
     == "500c3e12058854c0 47c2a81adb7807ca b18a81514e977ef6 554e15a5148d95ac"
+}
+
+// These were taken from the first version that had three blades.
+test "a pumpkin that's cut with every blade looks and ages exactly as it always has" {
+  set_time_limit(120s)
+  var pumpkin = Pumpkin()
+  _ = pumpkin.carve(
+    cut_with(:fine, scribble(6)) + dated(8, mixed_scribble(5)) + dated(17, mixed_scribble(9))
+  )
+  expect [7.0, 8.0, 17.0, 30.0].map(moment => fingerprint(pumpkin.show(moment))).join(" ")
+    == "23dabeeb1955705f 49a9feccfea82972 1244694cee5a2e50 ae5c366bed1c44e3"
 }
 
 test "a face that's cut with every blade drops its pieces, and looks as its cuts alone say" {
