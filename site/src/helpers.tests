@@ -77,3 +77,18 @@ pub fn mixed_scribble(seed: u32) -> List<Cut> {
   var rng = random.new(seed)
   scribble(seed).chunks(12).list().flat_map(cuts => cut_with(Blade.all[rng.below(3)], cuts))
 }
+
+// The same path, a pixel at a time.
+pub fn slowly(corners: [(Int, Int)]) -> List<(Int, Int)> {
+  var points: List<(Int, Int)> = corners[..1]
+  for cut in path(corners) {
+    span = cut.to.place() - cut.from.place()
+    count = max((cut.to.x - cut.from.x).abs(), (cut.to.y - cut.from.y).abs())
+    for i in 1..=count {
+      spot = Spot.nearest(cut.from.place() + span * (F64(i) / F64(count)))
+      points.push((spot.x, spot.y))
+    }
+  }
+
+  points
+}

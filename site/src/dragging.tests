@@ -1,0 +1,35 @@
+// How a drag becomes a cut, through the page. Places are where the pointer is on that day.
+import test_tabs { BrowserTab, css }
+import ./brush { scene_width }
+import ./helpers { slowly }
+import ./tabs { drag, is_open, open_page, settle }
+
+with test_tabs
+
+// The picture has one of the screen's pixels to each of its own.
+fn open_with(face: Str) -> BrowserTab {
+  tab = open_page()
+  tab.resize(1264, 900)
+  tab.click(face)
+  settle()
+  expect tab.bounding_box(css(".stage")).width == scene_width
+  tab
+}
+
+test "a box that's cut slowly, in two strokes with the same ends, falls out" {
+  set_time_limit(120s)
+  tab = open_with("Blank")
+  tab.click(each("Regular", "Fine"))
+  for x in [272, 358] {
+    drag(tab, slowly([(315, 250), (x, 250), (x, 310), (315, 310)]))
+  }
+
+  expect is_open(tab, 315, 280)
+}
+
+test "a click that only trembles cuts nothing, and isn't a step" {
+  tab = open_with("Blank")
+  (rind, stored) = (tabs.color(tab, 316, 300), tab.stored(:unsent, "history"))
+  drag(tab, [(315, 300), (317, 300)])
+  expect tabs.color(tab, 316, 300) == rind and tab.stored(:unsent, "history") == stored
+}
