@@ -300,3 +300,27 @@ test "a slow, straight stroke with Fine is never over 3.5 pixels wide, on any da
     expect 2.3 < widest(slit, [spots[0], spots[spots.size - 1]]) <= 3.5
   }
 }
+
+// Less than Fine's half width, so that the knife parts any two samples that it passes between.
+test "every place that a hand has been is within 1.5 pixels of a cut, unless it only trembled" (
+  seed: u32,
+) {
+  var rng = random.new(seed), places: List<Vector> = [form.face_center]
+  stride = 1.0 + 8.0 * rng.float()
+  for _ in 0..rng.below(30) {
+    step = Vector { x: rng.float() - 0.5, y: rng.float() - 0.5 } * stride
+    places.push(places[places.size - 1] + step)
+  }
+
+  var stroke = Stroke(places[0])
+  for place in places[1..] { stroke.extend(place) }
+  stroke.close_if_near()
+  if places.all(place => (place - places[0]).length() < 4.0) {
+    expect stroke.cuts.is_empty()
+    return
+  }
+
+  for place in places {
+    expect stroke.cuts.any(it => place.distance_to_segment(it.from.place(), it.to.place()) < 1.5)
+  }
+}
