@@ -1,9 +1,7 @@
-import json
 import test_tabs { BoundingBox, BrowserTab, css, wait }
-import ./face { Cut, Spot }
+import ./face { Spot }
 import ./helpers { path }
-import ./history { History }
-import ./tabs { is_open, on_stage, once_encoded, open_page }
+import ./tabs { is_open, on_stage, once_encoded, open_page, saved_cuts }
 
 with test_tabs
 
@@ -70,10 +68,6 @@ test "a hole can be cut with the keyboard alone, and undone" {
   tab.press("ctrl+z")
   wait(200ms)
   expect not is_open(tab, 340, 150)
-}
-
-fn saved_cuts(tab: BrowserTab) -> List<Cut> {
-  json.decode<History>(tab.stored(:unsent, "history") else panic("it has been saved")).face()
 }
 
 fn cut_with_keys(keys: [Str]) -> BrowserTab {

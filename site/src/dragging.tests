@@ -1,8 +1,8 @@
 // How a drag becomes a cut, through the page. Places are where the pointer is on that day.
 import test_tabs { BrowserTab, css }
 import ./brush { scene_width }
-import ./helpers { slowly }
-import ./tabs { drag, is_open, open_page, settle }
+import ./helpers { path, slowly }
+import ./tabs { drag, hold, is_open, open_page, saved_cuts, settle }
 
 with test_tabs
 
@@ -32,4 +32,11 @@ test "a click that only trembles cuts nothing, and isn't a step" {
   (rind, stored) = (tabs.color(tab, 316, 300), tab.stored(:unsent, "history"))
   drag(tab, [(315, 300), (317, 300)])
   expect tabs.color(tab, 316, 300) == rind and tab.stored(:unsent, "history") == stored
+}
+
+test "a slow stroke that's interrupted is cut as far as it went" {
+  tab = open_with("Blank")
+  hold(tab, slowly([(300, 300), (307, 300)]))
+  tab.fire_event(css(".stage"), "pointercancel")
+  expect saved_cuts(tab) == path([(300, 300), (304, 300), (307, 300)])
 }

@@ -51,7 +51,7 @@ fn Sitter.drag(self, corners: [Vector], blade: Blade, pace: F64) -> Stroke {
     }
   }
 
-  stroke.close_if_near(@surface)
+  stroke.release(@surface)
   stroke
 }
 

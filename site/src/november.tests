@@ -1,9 +1,6 @@
 // Carving in November, through the page. Places are where the pointer is on that day.
-import json
 import test_tabs { BrowserTab, TestColor, css, role, wait }
-import ./face { Cut }
-import ./history { History }
-import ./tabs { color, drag, hold, is_open, open_on_day, open_page, settle, stripe }
+import ./tabs { color, drag, hold, is_open, open_on_day, open_page, saved_cuts, settle, stripe }
 
 with test_tabs
 
@@ -34,10 +31,6 @@ fn marked_days(tab: BrowserTab) -> List<Int> {
     share = (mark.x + mark.width / 2.0 - slider.x - 13.0) / (slider.width - 26.0)
     (30.0 * share).round().to_int_clamped()
   })
-}
-
-fn saved_cuts(tab: BrowserTab) -> List<Cut> {
-  json.decode<History>(tab.stored(:unsent, "history") else panic("it has been saved")).face()
 }
 
 // The colors down the middle of the face.

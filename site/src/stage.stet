@@ -131,7 +131,10 @@ pub view Stage() {
       if event.button == 0 { press(:pointer(event.id), place_of(event), event.time_stamp) }
     }
     on.pointermove={move(:pointer(event.id), place_of(event))}
-    on.pointerup={release(:pointer(event.id), event.time_stamp)}
+    on.pointerup={
+      move(:pointer(event.id), place_of(event))
+      release(:pointer(event.id), event.time_stamp)
+    }
     on.pointercancel={if @holder == Source.pointer(event.id) { interrupt() }}
     on.lostpointercapture={if @holder == Source.pointer(event.id) { interrupt() }}
     on.keydown={press_key(event)}

@@ -8,6 +8,10 @@ import ./vector { Vector }
 // A hand that has moved less than this is only trembling.
 const shortest_cut = 4.0
 
+// A cut may be this far from the hand's path, which smooths out the steps between a screen's
+// pixels. With its ends rounded, the path is still under even Fine's blade.
+const leeway = 0.75
+
 // Letting go this near the start closes the loop, if the knife has been well away from there.
 const closing_distance = 26.0
 
@@ -15,11 +19,13 @@ const closing_distance = 26.0
 // it's drawn on, which is none on Halloween, when those are the same.
 pub type Stroke {
   start: Vector,
-  tip: Vector,
+  // Where the last cut ended, and each place that the hand has been since.
+  waiting: List<Vector>,
   // A keyboard doesn't tremble, so even its shortest move is cut.
   is_steady: Bool,
   is_mirrored: Bool,
   pub readonly blade: Blade,
+  has_set_off: Bool = false,
   has_left_start: Bool = false,
   pub readonly has_left_oval: Bool = false,
   pub readonly cuts: List<Cut> = [],
@@ -36,29 +42,64 @@ pub fn Stroke.new(
 ) -> Stroke {
   claim result.blade == blade
 
-  Stroke { start, tip: start, is_steady, is_mirrored, blade }
+  Stroke { start, waiting: [start], is_steady, is_mirrored, blade }
 }
 
+fn Stroke.tip(self) -> Vector { @waiting[@waiting.size - 1] }
+
 pub fn Stroke.extend(edit self, to: Vector, surface: Surface? = none) {
-  if surface is none and leaves_oval(Line { from: @tip, to }) { @has_left_oval = true }
-  if to == @tip or (not @is_steady and distance(@tip, to) < shortest_cut) { return }
-  @cut_to(to, surface)
+  if surface is none and leaves_oval(Line { from: @tip(), to }) { @has_left_oval = true }
+  if to == @tip() { return }
+  @waiting.push(to)
   if distance(@start, to) > 1.5 * closing_distance { @has_left_start = true }
+  if @is_steady or distance(@waiting[0], to) >= shortest_cut {
+    @has_set_off = true
+    @catch_up(surface)
+  }
 }
 
 // The gap from the knife to the start, if letting go now would cut across it.
 pub fn Stroke.closing_gap(self) -> Line? {
-  is_near = @has_left_start and 0.0 < distance(@tip, @start) <= closing_distance
-  if is_near { Line { from: @tip, to: @start } } else { none }
+  is_near = @has_left_start and 0.0 < distance(@tip(), @start) <= closing_distance
+  if is_near { Line { from: @tip(), to: @start } } else { none }
 }
 
-pub fn Stroke.close_if_near(edit self, surface: Surface? = none) {
-  if @closing_gap() is some(gap) { @cut_to(gap.to, surface) }
+// Lets go, which closes the loop if the start is near.
+pub fn Stroke.release(edit self, surface: Surface? = none) {
+  @catch_up(surface)
+  if @closing_gap() is some(gap) { @extend(gap.to, surface) }
+  @catch_up(surface)
 }
 
-fn Stroke.cut_to(edit self, to: Vector, surface: Surface?) {
-  move = Line { from: @tip, to }
-  @tip = to
+// Cuts as far as the hand has gone, unless that has only ever trembled.
+pub fn Stroke.catch_up(edit self, surface: Surface?) {
+  if not @has_set_off { return }
+  path = replace(edit @waiting, [@tip()])
+  for move in straightened(path) { @cut_along(move, surface) }
+}
+
+// Lines that follow a path to within `leeway`, with few corners.
+fn straightened(path: [Vector]) -> List<Line> {
+  var lines = List<Line>(), stretches: List<(Int, Int)> = [(0, path.size - 1)]
+  while stretches.pop() is some((first, last)) {
+    (from, to) = (path[first], path[last])
+    var corner = first, furthest = leeway
+    for at in first + 1..last {
+      aside = path[at].distance_to_segment(from, to)
+      if aside > furthest { (corner, furthest) = (at, aside) }
+    }
+
+    if corner != first {
+      stretches.extend([(corner, last), (first, corner)])
+    } else if from != to {
+      lines.push(Line { from, to })
+    }
+  }
+
+  lines
+}
+
+fn Stroke.cut_along(edit self, move: Line, surface: Surface?) {
   if surface is some(sagged) {
     // The pumpkin leans as it sags, so the mirror image has to find its own flesh.
     @cut_under(move, sagged)

@@ -12,7 +12,7 @@ import ./stencils { Stencil }
 fn drawn(points: [(Int, Int)]) -> List<Cut> {
   var stroke = Stroke(Vector { x: 200.0, y: 200.0 })
   for (x, y) in points { stroke.extend(Vector { x: F64(x), y: F64(y) }) }
-  stroke.close_if_near()
+  stroke.release()
   stroke.cuts
 }
 
@@ -63,23 +63,24 @@ test "a stroke's mirror image, and the line that closes its loop, have the strok
   blade = each(Blade.all)
   var stroke = Stroke(Vector { x: 200.0, y: 200.0 }, is_mirrored: true, blade: blade)
   for point in points_of([(300, 200), (210, 220)]) { stroke.extend(point) }
-  stroke.close_if_near()
+  stroke.release()
   expect stroke.cuts == cut_with(blade, with_mirror_images(drawn([(300, 200), (210, 220)])))
 }
 
 type Near = Int where -45 <= it <= 45
 
-test "a gap is shown just when letting go would cut, and it's what would be cut" (
+test "a gap is shown just when letting go would cut past the hand, and it's what would be cut" (
   moves: List<(Near, Near)>,
 ) {
   var stroke = Stroke(Vector { x: 300.0, y: 300.0 })
   for (x, y) in moves {
     stroke.extend(Vector { x: F64(300 + x), y: F64(300 + y) })
-    var released = copy stroke
-    released.close_if_near()
+    var released = copy stroke, interrupted = copy stroke
+    released.release()
+    interrupted.catch_up(none)
     shown = stroke.closing_gap()
       .map(gap => Cut { from: Spot.nearest(gap.from), to: Spot.nearest(gap.to) })
-    expect released.cuts.get(stroke.cuts.size) == shown
+    expect released.cuts.get(interrupted.cuts.size) == shown
   }
 }
 
@@ -108,7 +109,7 @@ fn drawn_on(
   surface = Surface(21, pose.flesh.mesh, pose.shape)
   var stroke = Stroke(points[0], is_mirrored: is_mirrored, blade: blade)
   for point in points[1..] { stroke.extend(point, surface) }
-  stroke.close_if_near(surface)
+  stroke.release(surface)
   stroke
 }
 
@@ -314,7 +315,7 @@ test "every place that a hand has been is within 1.5 pixels of a cut, unless it 
 
   var stroke = Stroke(places[0])
   for place in places[1..] { stroke.extend(place) }
-  stroke.close_if_near()
+  stroke.release()
   if places.all(place => (place - places[0]).length() < 4.0) {
     expect stroke.cuts.is_empty()
     return

@@ -1,7 +1,10 @@
 // Helpers for the page tests. Places are in the pumpkin's own pixels.
+import json
 import test_tabs { BrowserTab, TestColor, css, open_blank_tab, wait }
 import ./brush { pumpkin_corner, scene_width }
 import ./calendar { Day }
+import ./face { Cut }
+import ./history { History }
 import ./outline { Outline }
 import ./pumpkin { Pumpkin }
 import ./stencils { Stencil }
@@ -56,6 +59,10 @@ pub fn is_open(tab: BrowserTab, x: Int, y: Int) -> Bool {
 // The colors down a line that crosses an eye and the mouth.
 pub fn stripe(tab: BrowserTab) -> List<TestColor> {
   List.filled_by(24, i => color(tab, 215, 30 + 20 * i))
+}
+
+pub fn saved_cuts(tab: BrowserTab) -> List<Cut> {
+  json.decode<History>(tab.stored(:unsent, "history") else panic("it has been saved")).face()
 }
 
 pub fn open_on_day(day: Int) -> BrowserTab {

@@ -78,12 +78,14 @@ pub fn move_knife(to: Vector) {
 }
 
 pub fn release_knife() {
-  if edit @stroke is some(stroke) { stroke.close_if_near(@surface) }
+  if edit @stroke is some(stroke) { stroke.release(@surface) }
   put_down_knife()
 }
 
 // Ends the stroke where it is. What has been cut stays cut.
 pub fn put_down_knife() {
+  if edit @stroke is some(stroke) { stroke.catch_up(@surface) }
+
   // Every change to the face starts here. A tab that was frozen may have missed another tab's save.
   saving.read_again()
   if not @unsaved.is_empty() {
