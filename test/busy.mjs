@@ -16,19 +16,27 @@ async function startOn(day) {
   await carveOn(day);
 }
 
-async function drag(points, pause) {
-  const positions = points.map(await locator());
-  const sent = [mouse("mousePressed", positions[0])];
-  for (const position of positions.slice(1)) {
-    await pause(sent.at(-1));
-    sent.push(mouse("mouseMoved", position));
-  }
-  await Promise.all([...sent, mouse("mouseReleased", positions.at(-1))]);
+function finger(type, position) {
+  const types = { mousePressed: "touchStart", mouseMoved: "touchMove", mouseReleased: "touchEnd" };
+  const touchPoints = type === "mouseReleased" ? [] : [position];
+  return send("Input.dispatchTouchEvent", { type: types[type], touchPoints });
 }
 
-async function cutPatiently(day, points) {
+// `pause` is given the step's number, and a promise that the page has taken the one before.
+async function drag(points, pause, pointer = mouse) {
+  const positions = points.map(await locator());
+  const steps = positions.map((it, i) => [i === 0 ? "mousePressed" : "mouseMoved", it]);
+  const sent = [];
+  for (const [i, step] of [...steps, ["mouseReleased", positions.at(-1)]].entries()) {
+    await pause(i, sent.at(-1));
+    sent.push(pointer(...step));
+  }
+  await Promise.all(sent);
+}
+
+async function cutPatiently(day, points, pointer) {
   await startOn(day);
-  await drag(points, (taken) => taken);
+  await drag(points, (_, taken) => taken, pointer);
   await expect("a patient stroke is saved", `() => (${lastStroke})() !== null`, true);
   return inPage(lastStroke);
 }
@@ -59,11 +67,38 @@ async function checkRing() {
   await expect("a ring, with the processor slowed four times", lastStroke, wanted);
 }
 
+let seed = 1;
+
+function random() {
+  seed = seed * 48271 % 2147483647;
+  return seed / 2147483647;
+}
+
+// Whatever holds the page up, and whenever in the stroke that begins.
+async function checkStall(pointer, day, stalledStep) {
+  let place = { x: 315, y: 320 };
+  const scrawl = Array.from({ length: 24 }, () => {
+    place = { x: place.x + 30 * (random() - 0.5), y: place.y + 30 * (random() - 0.5) };
+    return place;
+  });
+  const wanted = await cutPatiently(day, scrawl, pointer);
+  await startOn(day);
+  await drag(scrawl, (step) => {
+    if (step === stalledStep) inPage(() => { for (const end = Date.now() + 250; Date.now() < end;); });
+    return sleep(8);
+  }, pointer);
+  const what = `a ${pointer.name} on day ${day}, held up at step ${stalledStep}`;
+  await expect(what, lastStroke, wanted);
+}
+
 try {
   await open();
   await send("Emulation.setDeviceMetricsOverride", {
     width: 1264, height: 900, deviceScaleFactor: 1, mobile: false,
   });
+  for (const pointer of [mouse, finger]) {
+    for (const [day, step] of [[0, 0], [0, 12], [3, 1], [3, 20]]) await checkStall(pointer, day, step);
+  }
   await checkV();
   await checkRing();
 } finally {
