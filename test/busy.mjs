@@ -91,6 +91,18 @@ async function checkStall(pointer, day, stalledStep) {
   await expect(what, lastStroke, wanted);
 }
 
+async function checkPlainBrowser() {
+  await inPage(() => { delete PointerEvent.prototype.getCoalescedEvents; });
+  const [start, corner, end] = [{ x: 270, y: 320 }, { x: 315, y: 400 }, { x: 360, y: 320 }];
+  const position = await locator();
+  await startOn(0);
+  await mouse("mousePressed", position(start));
+  await mouse("mouseMoved", position(corner));
+  await mouse("mouseReleased", position(end));
+  const wanted = [{ from: start, to: corner }, { from: corner, to: end }];
+  await expect("a browser that lists no moves, and a release on the move", lastStroke, wanted);
+}
+
 try {
   await open();
   await send("Emulation.setDeviceMetricsOverride", {
@@ -101,6 +113,7 @@ try {
   }
   await checkV();
   await checkRing();
+  await checkPlainBrowser();
 } finally {
   await cleanUp();
 }

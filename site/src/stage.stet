@@ -64,6 +64,19 @@ fn place_of(event: PointerEvent) -> Vector {
   Vector { x: event.x, y: event.y } * (scene_width / event.width) - pumpkin_corner
 }
 
+// A page that's busy gets one event for many moves, and that has only the last of their places.
+fn path_of(event: PointerEvent) -> List<Vector> {
+  own = browser.event_of(event.handle)?.as<browser.PointerEvent>() else return [place_of(event)]
+
+  // Some browsers can't say, and none can on a site without https.
+  moves = own.get_coalesced_events() catch _ { return [place_of(event)] }
+  moves.map(move => place_of(PointerEvent {
+    ..event,
+    x: event.x + move.client_x - event.client_x,
+    y: event.y + move.client_y - event.client_y,
+  })) + [place_of(event)]
+}
+
 fn press(source: Source, at: Vector, time_ms: F64) {
   if @holder is not none { return }
   @holder = source
@@ -130,7 +143,7 @@ pub view Stage() {
       @shows_cursor = false
       if event.button == 0 { press(:pointer(event.id), place_of(event), event.time_stamp) }
     }
-    on.pointermove={move(:pointer(event.id), place_of(event))}
+    on.pointermove={for place in path_of(event) { move(:pointer(event.id), place) }}
     on.pointerup={
       move(:pointer(event.id), place_of(event))
       release(:pointer(event.id), event.time_stamp)
