@@ -1,7 +1,7 @@
 // How a drag becomes a cut, through the page. Places are where the pointer is on that day.
-import test_tabs { BrowserTab, css }
+import test_tabs { BrowserTab, TestColor, css }
 import ./brush { scene_width }
-import ./helpers { path, slowly }
+import ./helpers { carved, path, slowly }
 import ./tabs { drag, hold, is_open, open_page, saved_cuts, settle }
 
 with test_tabs
@@ -39,4 +39,32 @@ test "a slow stroke that's interrupted is cut as far as it went" {
   hold(tab, slowly([(300, 300), (307, 300)]))
   tab.fire_event(css(".stage"), "pointercancel")
   expect saved_cuts(tab) == path([(300, 300), (304, 300), (307, 300)])
+}
+
+fn carve_on(tab: BrowserTab, day: Int) {
+  tab.type("Day", "{day}")
+  settle()
+  tab.click("Carve")
+}
+
+// The colors in a square round a place.
+fn colors_near(tab: BrowserTab, x: Int, y: Int) -> List<TestColor> {
+  List.filled_by(49, i => tabs.color(tab, x - 6 + 2 * (i % 7), y - 6 + 2 * (i / 7)))
+}
+
+test "a thread that's crossed once in November is cut just there, and both of its parts stay" {
+  set_time_limit(120s)
+  tab = open_with("Blank")
+  tab.click("Fine")
+  drag(tab, [(200, 200), (315, 380), (430, 200)])
+  drag(tab, [(230, 232), (310, 358)])
+  carve_on(tab, 28)
+  (slits, far_away) = (saved_cuts(tab), colors_near(tab, 266, 383))
+  tab.click("Regular")
+  drag(tab, [(236, 360), (256, 349)])
+
+  var carving = carved(slits)
+  expect carving.outlines()[1..].size == 2
+  expect carving.cut(saved_cuts(tab)[slits.size..]).is_empty()
+  expect carving.outlines()[1..].size == 1 and colors_near(tab, 266, 383) == far_away
 }
