@@ -5,21 +5,23 @@ import random { Rng }
 import ./blade { Blade }
 import ./calendar { Day }
 import ./carving { Carving }
+import ./entry { Pose }
 import ./face { Cut }
 import ./form
-import ./grid { Sample, sample_count }
-import ./helpers { month_of }
+import ./grid { Sample, neighbors, sample_count }
+import ./helpers { cut_with, mixed_scribble, month_of, path, scribble, seen_on }
 import ./look { fresh_oval }
 import ./stencils { Stencil }
 import ./stroke { Stroke }
 import ./surface { Surface }
 import ./vector { Vector }
 
-// A pumpkin as it's seen on some day. `flesh` has each sample that's in view, and its place.
+// A pumpkin as it's seen on some day. `places` has each sample of flesh that's in view.
 data Sitter {
   carving: Carving,
   surface: Surface?,
-  flesh: List<(Sample, Vector)>,
+  pose: Pose,
+  places: Map<Sample, Vector>,
   oval: List<Vector>,
 }
 
@@ -33,16 +35,40 @@ fn sitter_of(face: [Cut], day: Day) -> Sitter {
   Sitter {
     carving,
     surface: if day == 0 { none } else { some(month.surface()) },
-    flesh: samples.map(it => (it, pose.flesh.mesh.pin(form.place_of(it)).place_in(pose.shape))),
-    oval: fresh_oval.points.map(it => pose.flesh.mesh.pin(it).place_in(pose.shape)),
+    pose,
+    places: Map.of(samples, it => (it, seen_on(pose, form.place_of(it)))),
+    oval: fresh_oval.points.map(it => seen_on(pose, it)),
+  }
+}
+
+const sitter_count = 10
+
+// Most have lips that were close on Halloween, and have since sagged apart or slid along.
+fn sitter_numbered(number: Int) -> Sitter {
+  thread = path([(200, 200), (315, 380), (430, 200)]) + path([(230, 232), (310, 358)])
+  match number {
+    0 => sitter_of([], 0)
+    1 => sitter_of(Stencil.classic.cuts(), 0)
+    2 => sitter_of([], 14)
+    3 => sitter_of(Stencil.classic.cuts(), 30)
+    4 => sitter_of(cut_with(:fine, thread), 28)
+    5 => sitter_of(thread, 21)
+    6 | 7 => sitter_of(cut_with(:fine, scribble(u32(number - 1))), 30)
+    else => sitter_of(mixed_scribble(u32(number)), 30)
   }
 }
 
 // The longest move that a hand makes, from a crawl to a jump from corner to corner.
 const paces = [0.7, 1.0, 1.9, 3.0, 7.0, 1000.0]
 
-fn Sitter.drag(self, corners: [Vector], blade: Blade, pace: F64) -> Stroke {
-  var stroke = Stroke(corners[0], blade: blade)
+fn Sitter.drag(
+  self,
+  corners: [Vector],
+  blade: Blade,
+  pace: F64,
+  is_mirrored: Bool = false,
+) -> Stroke {
+  var stroke = Stroke(corners[0], is_mirrored: is_mirrored, blade: blade)
   for i in 1..corners.size {
     span = corners[i] - corners[i - 1]
     count = (span.length() / pace).ceil().to_int_clamped()
@@ -55,11 +81,15 @@ fn Sitter.drag(self, corners: [Vector], blade: Blade, pace: F64) -> Stroke {
   stroke
 }
 
-// Where the flesh is seen that these cuts would leave.
-fn Sitter.left_by(self, cuts: [Cut]) -> List<Vector> {
+fn Sitter.after(self, cuts: [Cut]) -> Carving {
   var after = copy @carving
   _ = after.cut(cuts)
-  @flesh.filter(it => after.shell.flesh[it.0]).map(it => it.1)
+  after
+}
+
+fn Sitter.keeps_any_in(self, ring: [Vector], cuts: [Cut]) -> Bool {
+  after = @after(cuts)
+  @places.any((sample, place) => after.shell.flesh[sample] and is_inside(place, ring))
 }
 
 fn is_inside(place: Vector, ring: [Vector]) -> Bool {
@@ -73,10 +103,10 @@ fn is_inside(place: Vector, ring: [Vector]) -> Bool {
   is_in
 }
 
-fn distance_to(place: Vector, path: [Vector]) -> F64 {
+fn distance_to(place: Vector, points: [Vector]) -> F64 {
   var nearest = 1e9
-  for i in 1..path.size {
-    nearest = min(nearest, place.distance_to_segment(path[i - 1], path[i]))
+  for i in 1..points.size {
+    nearest = min(nearest, place.distance_to_segment(points[i - 1], points[i]))
   }
 
   nearest
@@ -106,17 +136,17 @@ fn Sitter.some_piece(self, edit rng: Rng) -> List<Vector> {
 // Strokes that only just meet, at some of the corners. Each runs either way, and may turn sharply
 // back where it meets the next.
 fn strokes_round(corners: [Vector], edit rng: Rng) -> List<List<Vector>> {
-  var strokes = List<List<Vector>>(), path: List<Vector> = corners[..1]
+  var strokes = List<List<Vector>>(), points: List<Vector> = corners[..1]
   for i, corner in corners[1..] + corners[..1] {
-    path.push(corner)
+    points.push(corner)
     if i < corners.size - 1 and rng.below(3) == 0 { continue }
     if rng.below(2) == 0 {
-      back = (path[path.size - 2] - corner).direction()
-      path.push(corner + back.turned_by(heading(0.2 * (rng.float() - 0.5))) * 10.0)
+      back = (points[points.size - 2] - corner).direction()
+      points.push(corner + back.turned_by(heading(0.2 * (rng.float() - 0.5))) * 10.0)
     }
 
-    strokes.push(if rng.below(2) == 0 { path } else { path.reversed() })
-    path = [corner]
+    strokes.push(if rng.below(2) == 0 { points } else { points.reversed() })
+    points = [corner]
   }
 
   strokes
@@ -124,13 +154,83 @@ fn strokes_round(corners: [Vector], edit rng: Rng) -> List<List<Vector>> {
 
 test "strokes that go right round a piece drop it, at any speed and with any blade" {
   set_time_limit(120s)
-  sitter = each(sitter_of([], 0), sitter_of(Stencil.classic.cuts(), 0), sitter_of([], 14))
+  sitter = sitter_numbered(each(0..sitter_count))
   var rng = random.new(1)
-  for _ in 0..150 {
+  for _ in 0..100 {
     (corners, blade) =
       (sitter.some_piece(edit rng), [Blade.fine, :fine, :regular, :broad][rng.below(4)])
     cuts = strokes_round(corners, edit rng)
-      .flat_map(path => sitter.drag(path, blade, paces[rng.below(paces.size)]).cuts)
-    expect not sitter.left_by(cuts).any(place => is_inside(place, corners))
+      .flat_map(points => sitter.drag(points, blade, paces[rng.below(paces.size)]).cuts)
+    expect not sitter.keeps_any_in(corners, cuts)
+  }
+}
+
+// Two moves that begin near an opening, if there is one. They're too short to close a loop.
+fn Sitter.some_nick(self, edit rng: Rng) -> List<Vector> {
+  edges = @pose.flesh.holes.flat_map(hole => hole.points)
+  edge = seen_on(@pose, rng.choice(edges) else form.face_center)
+  start = edge + heading(rng.float()) * 12.0 * rng.float()
+  corner = start + heading(rng.float()) * (5.0 + 15.0 * rng.float())
+  [start, corner, corner + heading(rng.float()) * 15.0 * rng.float()]
+}
+
+fn mirrored(points: [Vector]) -> List<Vector> {
+  points.map(it => Vector { x: F64(form.width) - it.x, y: it.y })
+}
+
+test "Fine and Regular take only flesh that's seen under them, and move no edge that's far off" {
+  set_time_limit(120s)
+  sitter = sitter_numbered(each(0..sitter_count))
+  edges = Set.of(sitter.carving.outlines().flat_map(it => it.points).map(it => "{it.x},{it.y}"))
+  var rng = random.new(2)
+  for _ in 0..100 {
+    (points, is_mirrored) = (sitter.some_nick(edit rng), rng.below(4) == 0)
+    (blade, radius) = [(Blade.fine, 1.6), (Blade.regular, 2.6)][rng.below(2)]
+    twin = if is_mirrored { mirrored(points) } else { points }
+    after = sitter.after(sitter.drag(points, blade, paces[rng.below(paces.size)], is_mirrored).cuts)
+
+    // Flesh that falls is never next to any that stays, so this was taken by the knife.
+    for sample, place in sitter.places {
+      if after.shell.flesh[sample] or not neighbors(sample).any(it => after.shell.flesh[it]) {
+        continue
+      }
+
+      expect min(distance_to(place, points), distance_to(place, twin)) <= radius + 3.0
+    }
+
+    // An edge is drawn from the samples on its two sides, so it can feel a cut from further off.
+    for point in after.outlines().flat_map(it => it.points) {
+      if edges.has("{point.x},{point.y}") { continue }
+      place = seen_on(sitter.pose, point)
+      expect min(distance_to(place, points), distance_to(place, twin)) <= radius + 9.0
+    }
+  }
+}
+
+fn crosses(a: Vector, b: Vector, points: [Vector]) -> Bool {
+  any i in 1..points.size {
+    (c, d) = (points[i - 1], points[i])
+    (b - a).across(c - a) * (b - a).across(d - a) < 0.0
+      and (d - c).across(a - c) * (d - c).across(b - c) < 0.0
+  }
+}
+
+test "the knife parts any two samples that it's seen to pass between" {
+  set_time_limit(120s)
+  sitter = sitter_numbered(each(0..sitter_count))
+  var rng = random.new(3)
+  for _ in 0..100 {
+    points = sitter.some_nick(edit rng)
+    if points.any(it => sitter.inset(it) < 25.0) { continue }
+    blade = [Blade.fine, :fine, :regular, :broad][rng.below(4)]
+    after = sitter.after(sitter.drag(points, blade, paces[rng.below(paces.size)]).cuts)
+    for sample, place in sitter.places {
+      if not after.shell.flesh[sample] or (place - points[1]).length() > 30.0 { continue }
+      for next in neighbors(sample) {
+        if after.shell.flesh[next] and sitter.places.get(next) is some(other) {
+          expect not crosses(place, other, points)
+        }
+      }
+    }
   }
 }

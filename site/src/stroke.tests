@@ -5,7 +5,7 @@ import ./carving { takes_flesh }
 import ./entry { Pose }
 import ./form
 import ./grid { is_rim }
-import ./helpers { carved, cut_with, mixed_scribble, month_of, path, scribble }
+import ./helpers { carved, cut_with, mixed_scribble, month_of, path, scribble, seen_on }
 import ./outline { Outline }
 import ./stencils { Stencil }
 
@@ -223,8 +223,6 @@ test "before it has sagged, each blade takes in November what it would on Hallow
     expect is_cut == (clearance < 0.0)
   }
 }
-
-fn seen_on(pose: Pose, place: Vector) -> Vector { pose.flesh.mesh.pin(place).place_in(pose.shape) }
 
 test "Broad shaves a sagged edge from the air beside it, where the other blades take nothing" {
   face = Stencil.classic.cuts()
