@@ -30,6 +30,8 @@ pub fn place_of(sample: Sample) -> Vector {
   Vector { x: F64(column_of(sample)) * spacing, y: F64(row_of(sample)) * spacing }
 }
 
+pub fn mirrored(place: Vector) -> Vector { Vector { ..place, x: F64(width) - place.x } }
+
 // The sample at the top left corner of the grid square that a place is in.
 pub fn sample_under(place: Vector) -> Sample {
   column = (place.x / spacing).to_int_clamped(0, grid.columns - 1)

@@ -174,10 +174,6 @@ fn Sitter.some_nick(self, edit rng: Rng) -> List<Vector> {
   [start, corner, corner + heading(rng.float()) * 15.0 * rng.float()]
 }
 
-fn mirrored(points: [Vector]) -> List<Vector> {
-  points.map(it => Vector { x: F64(form.width) - it.x, y: it.y })
-}
-
 test "Fine and Regular take only flesh that's seen under them, and move no edge that's far off" {
   set_time_limit(120s)
   sitter = sitter_numbered(each(0..sitter_count))
@@ -186,7 +182,7 @@ test "Fine and Regular take only flesh that's seen under them, and move no edge 
   for _ in 0..100 {
     (points, is_mirrored) = (sitter.some_nick(edit rng), rng.below(4) == 0)
     (blade, radius) = [(Blade.fine, 1.6), (Blade.regular, 2.6)][rng.below(2)]
-    twin = if is_mirrored { mirrored(points) } else { points }
+    twin = if is_mirrored { points.map(form.mirrored) } else { points }
     after = sitter.after(sitter.drag(points, blade, paces[rng.below(paces.size)], is_mirrored).cuts)
 
     // Flesh that falls is never next to any that stays, so this was taken by the knife.

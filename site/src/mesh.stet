@@ -6,7 +6,7 @@ import ./form { place_of, spacing }
 import ./grid { Sample, column_of, row_of, sample_at }
 import ./vector { Vector }
 
-const squares_across_patch = 5
+pub const squares_across_patch = 5
 pub const patch_size = F64(squares_across_patch) * spacing
 pub const no_patch = -1
 
@@ -155,8 +155,13 @@ pub data Pin { nodes: [Int; 4], weights: [F64; 4] }
 // The place has to be in the flesh, or on its outline.
 pub fn Mesh.pin(self, place: Vector) -> Pin {
   patch = @patches[@owners.at(place)]
-  Vector { x, y, .. } = (place - patch.origin) / patch_size
-  Pin { nodes: patch.nodes, weights: [(1.0 - x) * (1.0 - y), x * (1.0 - y), (1.0 - x) * y, x * y] }
+  Pin { nodes: patch.nodes, weights: corner_weights(place - patch.origin) }
+}
+
+// How much a place goes by each corner of its patch, if it's this far from the top left one.
+pub fn corner_weights(offset: Vector) -> [F64; 4] {
+  Vector { x, y, .. } = offset / patch_size
+  [(1.0 - x) * (1.0 - y), x * (1.0 - y), (1.0 - x) * y, x * y]
 }
 
 pub fn Pin.place_in(self, shape: [Vector]) -> Vector {

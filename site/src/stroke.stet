@@ -8,8 +8,8 @@ import ./vector { Vector }
 // A hand that has moved less than this is only trembling.
 const shortest_cut = 4.0
 
-// A cut may be this far from the hand's path, which smooths out the steps between a screen's
-// pixels. With its ends rounded, the path is still under even Fine's blade.
+// A cut may be this far from the hand's path through the flesh, which smooths out the steps between
+// a screen's pixels. With its ends rounded, the path is still under even Fine's blade.
 const leeway = 0.75
 
 // Letting go this near the start closes the loop, if the knife has been well away from there.
@@ -73,9 +73,25 @@ pub fn Stroke.release(edit self, surface: Surface? = none) {
 
 // Cuts as far as the hand has gone, unless that has only ever trembled.
 pub fn Stroke.catch_up(edit self, surface: Surface?) {
-  if not @has_set_off { return }
+  if not @has_set_off or @waiting.size == 1 { return }
   path = replace(edit @waiting, [@tip()])
-  for move in straightened(path) { @cut_along(move, surface) }
+  if surface is some(sagged) {
+    // The pumpkin leans as it sags, so the mirror image has to find its own flesh.
+    @cut_under(path, sagged)
+    if @is_mirrored { @cut_under(path.map(form.mirrored), sagged) }
+  } else {
+    cuts = straightened(path).filter_map(line => part_in_reach(line.from, line.to, @blade))
+    @cuts.append(if @is_mirrored { with_mirror_images(cuts) } else { cuts })
+  }
+}
+
+fn Stroke.cut_under(edit self, path: [Vector], surface: Surface) {
+  for line in surface.under(path, @blade).flat_map(straightened) {
+    if leaves_oval(line) { @has_left_oval = true }
+    if part_in_reach(line.from, line.to, @blade) is some(cut) {
+      @cuts.push(Cut { ..cut, day: surface.day })
+    }
+  }
 }
 
 // Lines that follow a path to within `leeway`, with few corners.
@@ -97,43 +113,6 @@ fn straightened(path: [Vector]) -> List<Line> {
   }
 
   lines
-}
-
-fn Stroke.cut_along(edit self, move: Line, surface: Surface?) {
-  if surface is some(sagged) {
-    // The pumpkin leans as it sags, so the mirror image has to find its own flesh.
-    @cut_under(move, sagged)
-    if @is_mirrored { @cut_under(move.mirrored(), sagged) }
-  } else if part_in_reach(move.from, move.to, @blade) is some(cut) {
-    @cuts.append(if @is_mirrored { with_mirror_images([cut]) } else { [cut] })
-  }
-}
-
-fn Stroke.cut_under(edit self, move: Line, surface: Surface) {
-  lines = surface.under(move, @blade)
-  for line in if @blade == :fine { without_short_lines(lines, move) } else { lines } {
-    if leaves_oval(line) { @has_left_oval = true }
-    if part_in_reach(line.from, line.to, @blade) is some(cut) {
-      @cuts.push(Cut { ..cut, day: surface.day })
-    }
-  }
-}
-
-// A cut's ends are rounded to whole pixels, so a run of very short ones would zigzag, and be too
-// wide for Fine. This joins each short line to the next, where the two are nearly straight.
-fn without_short_lines(lines: [Line], move: Line) -> List<Line> {
-  var joined = List<Line>()
-  for line in lines.sorted_by(it => it.from.along(move.to - move.from)) {
-    last = joined.find_last_where(it => {
-      distance(it.to, line.from) < 1e-6
-        and min(distance(it.from, it.to), distance(line.from, line.to)) < shortest_cut
-        and it.to.distance_to_segment(it.from, line.to) < 0.25
-    })
-
-    if last is some(at) { joined[at].to = line.to } else { joined.push(line) }
-  }
-
-  joined
 }
 
 // The part of a move that's within reach of the face. Its two ends have to differ.

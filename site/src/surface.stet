@@ -1,10 +1,10 @@
-// The pumpkin as the knife meets it on a day in November. This finds the flesh that's under a line
+// The pumpkin as the knife meets it on a day in November. This finds the flesh that's under a path
 // in the picture, and where that lay on Halloween.
 import ./blade { Blade }
 import ./calendar { Day }
 import ./cells { Owners }
 import ./form { spacing }
-import ./mesh { Mesh, corner_offsets, no_patch, patch_size }
+import ./mesh { Mesh, corner_offsets, corner_weights, no_patch, patch_size, squares_across_patch }
 import ./vector { Vector }
 
 // Unlike a cut, it may lie off the pumpkin.
@@ -12,106 +12,98 @@ pub data Line { from: Vector, to: Vector }
 
 pub fn Line.at(self, share: F64) -> Vector { @from + (@to - @from) * share }
 
-pub fn Line.mirrored(self) -> Line {
-  width = F64(form.width)
-  Line { from: Vector { ..@from, x: width - @from.x }, to: Vector { ..@to, x: width - @to.x } }
+pub fn Line.mirrored(self) -> Line { Line { from: form.mirrored(@from), to: form.mirrored(@to) } }
+
+// Where a patch's top left corner was on Halloween, and where its four corners are now. All of it
+// is within `reach` of `middle`, and so is a fringe of one square round it.
+pub data Tile { origin: Vector, corners: [Vector; 4], middle: Vector = Vector {}, reach: F64 = 0.0 }
+
+fn Tile.new(origin: Vector, corners: [Vector; 4]) -> Tile {
+  var tile = Tile { origin, corners }
+  center = origin + corner_offsets[3] / 2.0
+  tile.middle = tile.seen(center)
+  for offset in corner_offsets {
+    beyond = center + (origin + offset - center) * (1.0 + 2.0 * spacing / patch_size)
+    tile.reach = max(tile.reach, (tile.seen(beyond) - tile.middle).length())
+  }
+
+  tile
 }
 
-// Where a patch's top left corner was on Halloween, and where its four corners are now.
-pub data Tile { origin: Vector, corners: [Vector; 4] }
+// Where a place of Halloween's is now. It goes as a pin does, and so as the edges that are drawn.
+fn Tile.seen(self, place: Vector) -> Vector {
+  [a, b, c, d] = corner_weights(place - @origin)
+  @corners[0] * a + @corners[1] * b + @corners[2] * c + @corners[3] * d
+}
 
 pub data Surface { day: Day, tiles: List<Tile>, owners: Owners }
 
 pub fn Surface.new(day: Day, mesh: Mesh, shape: [Vector]) -> Surface {
   tiles = mesh.patches.map(patch => {
     [a, b, c, d] = patch.nodes
-    Tile { origin: patch.origin, corners: [shape[a], shape[b], shape[c], shape[d]] }
+    Tile(patch.origin, [shape[a], shape[b], shape[c], shape[d]])
   })
 
   Surface { day, tiles, owners: mesh.owners }
 }
 
-// A patch is painted as these two triangles.
-const triangles = [[0, 1, 3], [0, 3, 2]]
+// A square of the grid is looked at in quarters, between its middle and each of its sides. They're
+// too small to bend, and each has just one owner, even if the square is split.
+const quarters: List<[Vector; 3]> = [
+  [Vector {}, Vector { x: spacing }, square_middle],
+  [Vector { x: spacing }, Vector { x: spacing, y: spacing }, square_middle],
+  [Vector { x: spacing, y: spacing }, Vector { y: spacing }, square_middle],
+  [Vector { y: spacing }, Vector {}, square_middle],
+]
 
-// Every patch is asked, so where flesh overlaps, both layers are found. The lines join up wherever
-// the flesh does, and otherwise run on until they're in the air, so a loop leaves no thread uncut.
-pub fn Surface.under(self, line: Line, blade: Blade) -> List<Line> {
-  // A patch's cells reach one square past its flesh, and Broad can shave it from further than that.
-  fringe = max(blade.radius - spacing, 0.0)
-  var found = List<Line>()
+const square_middle = Vector { x: spacing / 2.0, y: spacing / 2.0 }
+
+// A line in the flesh, and how many moves along the path it begins.
+data Part { start: F64, line: Line }
+
+// Every patch is asked, so where flesh overlaps, both layers are found. Each path that's found runs
+// on for as long as the flesh does, and ends in the air, so a loop leaves no thread uncut.
+pub fn Surface.under(self, path: [Vector], blade: Blade) -> List<List<Vector>> {
+  (first, last) = (path[0], path[path.size - 1])
+  var spread = 0.0, parts = List<Part>()
+  for place in path { spread = max(spread, place.distance_to_segment(first, last)) }
   for patch, tile in @tiles {
-    for triangle in triangles {
-      if tile.under(triangle, line, fringe) is some(part) {
-        found.append(@owned_by(patch, part, fringe))
-      }
+    if tile.middle.distance_to_segment(first, last) <= tile.reach + spread {
+      parts.append(@parts_in(patch, path, blade))
     }
+  }
+
+  var found = List<List<Vector>>()
+  for Part { line, .. } in parts.sorted_by(it => it.start) {
+    at = found.find_last_where(it => (it[it.size - 1] - line.from).length() < 1e-6)
+    if at is some(joined) { found[joined].push(line.to) } else { found.push([line.from, line.to]) }
   }
 
   found
 }
 
-// The triangle is carried on for `fringe` beyond the patch's sides.
-fn Tile.under(self, triangle: [Int; 3], line: Line, fringe: F64) -> Line? {
-  [a, b, c] = triangle
-  (to_b, to_c) = (@corners[b] - @corners[a], @corners[c] - @corners[a])
-  area = to_b.across(to_c)
-  if area == 0.0 { return none }
-
-  // The x and y of these say how far toward b and c the line's ends are.
-  (from, to) = (line.from - @corners[a], line.to - @corners[a])
-  local = Line {
-    from: Vector { x: from.across(to_c), y: to_b.across(from) } / area,
-    to: Vector { x: to.across(to_c), y: to_b.across(to) } / area,
-  }
-
-  // It's in the triangle while it has a positive share of all three corners.
-  var first = 0.0, last = 1.0
-  for (corner, at_start, at_end) in [
-    (b, local.from.x, local.to.x),
-    (c, local.from.y, local.to.y),
-    (a, 1.0 - local.from.x - local.from.y, 1.0 - local.to.x - local.to.y),
-  ] {
-    // Corners 1 and 2 face the diagonal, where the other triangle takes over.
-    slack = if corner is 1 | 2 { 0.0 } else { fringe / patch_size }
-    (start, end) = (at_start + slack, at_end + slack)
-    if start < 0.0 and end < 0.0 { return none }
-    if start < 0.0 { first = max(first, start / (start - end)) }
-    if end < 0.0 { last = min(last, start / (start - end)) }
-  }
-
-  if first >= last { return none }
-  Line { from: @as_carved(triangle, local.at(first)), to: @as_carved(triangle, local.at(last)) }
-}
-
-fn Tile.as_carved(self, triangle: [Int; 3], local: Vector) -> Vector {
-  [a, b, c] = triangle
-  @origin
-    + corner_offsets[a] * (1.0 - local.x - local.y)
-    + corner_offsets[b] * local.x
-    + corner_offsets[c] * local.y
-}
-
-// The parts of a line that are in a patch's own cells, or in the air within `fringe` of them. The
-// rest of its place in the lattice may belong to the other side of a cut, which has gone its own
-// way.
-fn Surface.owned_by(self, patch: Int, line: Line, fringe: F64) -> List<Line> {
-  shares = (crossings(line.from.x, line.to.x) + crossings(line.from.y, line.to.y)).sorted()
-  var parts = List<Line>(), start = 0.0
-  for end in shares + [1.0] {
-    part = Line { from: line.at(start), to: line.at(end) }
-    start = end
-    if part.from == part.to or not @is_owned(part.at(0.5), patch, fringe) { continue }
-    if parts.last()?.to == part.from {
-      parts[parts.size - 1].to = part.to
-    } else {
-      parts.push(part)
+// Only a patch's own cells count. The rest of its place in the lattice may belong to the other side
+// of a cut, which has gone its own way.
+fn Surface.parts_in(self, patch: Int, path: [Vector], blade: Blade) -> List<Part> {
+  // A patch's cells reach one square past its flesh, and Broad can shave it from further than that.
+  fringe = if blade.radius > spacing { 1 } else { 0 }
+  tile = @tiles[patch]
+  var parts = List<Part>()
+  for row in -fringe..squares_across_patch + fringe {
+    for column in -fringe..squares_across_patch + fringe {
+      square = tile.origin + Vector { x: F64(column), y: F64(row) } * spacing
+      for [a, b, c] in quarters {
+        if @is_owned(square + (a + b + c) / 3.0, patch, F64(fringe) * spacing) {
+          parts.append(tile.parts_in([square + a, square + b, square + c], path))
+        }
+      }
     }
   }
 
   parts
 }
 
+// Whether a place is in a patch's own cells, or in the air within `fringe` of them.
 fn Surface.is_owned(self, place: Vector, patch: Int, fringe: F64) -> Bool {
   owner = @owners.at(place)
   if owner != no_patch { return owner == patch }
@@ -119,13 +111,41 @@ fn Surface.is_owned(self, place: Vector, patch: Int, fringe: F64) -> Bool {
   steps.any(x => steps.any(y => @owners.at(place + Vector { x, y }) == patch))
 }
 
-// The shares of the way from one number to another at which it passes a line of the grid.
-fn crossings(from: F64, to: F64) -> List<F64> {
-  var shares = List<F64>(), at = ((min(from, to) / spacing).floor() + 1.0) * spacing
-  while at < max(from, to) {
-    shares.push((at - from) / (to - from))
-    at += spacing
+fn Tile.parts_in(self, triangle: [Vector; 3], path: [Vector]) -> List<Part> {
+  [a, b, c] = triangle
+  corner = @seen(a)
+  (to_b, to_c) = (@seen(b) - corner, @seen(c) - corner)
+  area = to_b.across(to_c)
+  if area == 0.0 { return [] }
+
+  // The x and y of these say how far toward b and c each place is.
+  local =
+    path.map(it => Vector { x: (it - corner).across(to_c), y: to_b.across(it - corner) } / area)
+  var parts = List<Part>()
+  for i in 1..local.size {
+    move = Line { from: local[i - 1], to: local[i] }
+    (first, last) = shares_in_triangle(move) else continue
+    (from, to) = (move.at(first), move.at(last))
+    line = Line {
+      from: a + (b - a) * from.x + (c - a) * from.y,
+      to: a + (b - a) * to.x + (c - a) * to.y,
+    }
+
+    parts.push(Part { start: F64(i - 1) + first, line })
   }
 
-  shares
+  parts
+}
+
+// How far along a move it enters and leaves the triangle of (0, 0), (1, 0) and (0, 1).
+fn shares_in_triangle(move: Line) -> (F64, F64)? {
+  Line { from, to } = move
+  var first = 0.0, last = 1.0
+  for (start, end) in [(from.x, to.x), (from.y, to.y), (1.0 - from.x - from.y, 1.0 - to.x - to.y)] {
+    if start < 0.0 and end < 0.0 { return none }
+    if start < 0.0 { first = max(first, start / (start - end)) }
+    if end < 0.0 { last = min(last, start / (start - end)) }
+  }
+
+  if first < last { (first, last) } else { none }
 }

@@ -1,4 +1,5 @@
-import ./helpers { carved, path }
+import ./helpers { carved, month_of, path, seen_on }
+import ./stencils { Stencil }
 
 // A slit, with a stretch of its upper lip moved down so far.
 fn lips(drop: F64) -> Surface {
@@ -15,8 +16,8 @@ fn lips(drop: F64) -> Surface {
 
 // The heights at which the flesh lay that's now under a short, level line.
 fn heights_under(surface: Surface, y: F64, blade: Blade = :regular) -> List<F64> {
-  line = Line { from: Vector { x: 196.0, y }, to: Vector { x: 197.0, y } }
-  surface.under(line, blade).map(part => part.from.y.round()).sorted()
+  line = [Vector { x: 196.0, y }, Vector { x: 197.0, y }]
+  surface.under(line, blade).map(found => found[0].y.round()).sorted()
 }
 
 test "the flesh that's found is what has moved under the line" {
@@ -30,4 +31,19 @@ test "none is found in the gap between two lips, though they began in one patch"
 
 test "where two lips overlap, both are found" {
   expect heights_under(lips(11.0), 253.0) == [242.0, 253.0]
+}
+
+test "flesh is found just where its edges are drawn, even in a patch that's twisted" {
+  set_time_limit(120s)
+  var month = month_of(each(Stencil.all).cuts())
+  month.turn_to(30)
+  (pose, surface) = (month.entry().evening, month.surface())
+  for place in pose.flesh.holes.flat_map(hole => hole.inset(1.0).points) {
+    if pose.flesh.mesh.owners.at(place) == no_patch { continue }
+    seen = seen_on(pose, place)
+    found = surface.under([seen - Vector { x: 2.0 }, seen + Vector { x: 2.0 }], :fine)
+    expect found.any(it => any i in 1..it.size {
+      place.distance_to_segment(it[i - 1], it[i]) < 0.5
+    })
+  }
 }
