@@ -17,6 +17,7 @@ pub spec fn is_under_knife(cuts: [Cut], sample: Sample) -> Bool {
 
 pub spec fn touches(cut: Cut, sample: Sample) -> Bool {
   place_of(sample).distance_to_segment(cut.from.place(), cut.to.place()) < cut.blade.radius
+    and not cut.spared.has(sample)
 }
 
 // The flesh that some cuts would leave in a whole pumpkin, if nothing fell.
@@ -198,8 +199,18 @@ pub fn Carving.cells(self) -> Cells {
 // The silhouette comes first, and then the holes.
 pub fn Carving.outlines(self) -> List<Outline> { trace_outlines(@solid(), @margins) }
 
+// The samples that a cut may change.
+pub fn samples_around(cut: Cut) -> List<Sample> {
+  claim every sample in result { not cut.spared.has(sample) }
+  claim every sample: Sample {
+    if is_in_box(sample, box_around(cut)) and not cut.spared.has(sample) { result.has(sample) }
+  }
+
+  samples_in_box(cut).filter(sample => not cut.spared.has(sample))
+}
+
 // The samples in a box round a cut, with room for those on both sides of its edges.
-fn samples_around(cut: Cut) -> List<Sample> {
+fn samples_in_box(cut: Cut) -> List<Sample> {
   claim every sample: Sample {
     if is_in_box(sample, box_around(cut)) { result.has(sample) }
   }

@@ -102,10 +102,24 @@ fn is_near_cut(cut: Cut, sample: Sample) -> Bool? {
   if aside == limit { none } else { aside < limit }
 }
 
-test "the knife takes what's within half its blade's width of its path" (cut: Cut) {
+test "the knife takes what's within half its blade's width of its path, unless it's spared" (
+  cut: Cut,
+) {
   var margins = List.filled(sample_count, 0.0)
   kerf = kerf_of([cut], edit margins)
-  expect every it in 0..sample_count { is_near_cut(cut, it) != some(not kerf[it]) }
+  expect every it in 0..sample_count {
+    if cut.spared.has(it) { not kerf[it] } else { is_near_cut(cut, it) != some(not kerf[it]) }
+  }
+}
+
+test "a cut that spares the other lip of a slit leaves that lip's edge where it was" {
+  slit = cut_with(:fine, path([(200, 299), (400, 299)]))
+  nick = path([(300, 280), (300, 300)])[0]
+  lower_lip = samples_around(nick).filter(it => place_of(it).y >= 300.0)
+  edges = [slit, slit + [nick], slit + [Cut { ..nick, spared: lower_lip }]].map(
+    cuts => carved(cuts).outlines()[1].points.filter(it => it.y > 300.0).sorted_by(it => it.x)
+  )
+  expect edges[1] != edges[0] and edges[2] == edges[0]
 }
 
 // How many times some outlines wind round each sample. It's 1 in a piece, and 0 in its holes.

@@ -3,6 +3,7 @@ import json { Json }
 import ./blade { Blade }
 import ./calendar { Day, last_day }
 import ./form
+import ./grid { Sample }
 import ./vector { Vector }
 
 pub data Spot { x: Int, y: Int } where 0 <= x <= form.width and 0 <= y <= form.height
@@ -10,7 +11,16 @@ pub Spot is Json
 
 // A straight pass of the knife. Whatever its day, its ends are where that flesh lay on Halloween,
 // so it stays on the same flesh however that sags.
-pub data Cut { from: Spot, to: Spot, day: Day = 0, blade: Blade = :regular }
+pub data Cut {
+  from: Spot,
+  to: Spot,
+  day: Day = 0,
+  blade: Blade = :regular,
+  // Samples that lay beside it on Halloween, but had sagged away from the knife by its day, as the
+  // other lip of a slit does. It leaves them alone.
+  spared: List<Sample> = [],
+}
+
 pub Cut is Json { omits_defaults = true }
 
 pub data Face { cuts: List<Cut> }

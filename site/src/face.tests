@@ -17,3 +17,9 @@ test "a cut is saved with its blade, unless that's Regular, as it was before the
   expect json.encode(Cut { ..cut, blade }) == text
     and json.decode<Cut>(text) == Cut { ..cut, blade }
 }
+
+test "a cut is saved with the samples that it spares" {
+  cut = Cut { ..path([(1, 2), (3, 4)])[0], day: 9, spared: [211, 212] }
+  text = `{"from":{"x":1,"y":2},"to":{"x":3,"y":4},"day":9,"spared":[211,212]}`
+  expect json.encode(cut) == text and json.decode<Cut>(text) == cut
+}

@@ -2,6 +2,7 @@
 import ./blade { Blade }
 import ./face { Cut, Spot, with_mirror_images }
 import ./form
+import ./grid { Sample }
 import ./surface { Line, Surface }
 import ./vector { Vector }
 
@@ -89,7 +90,9 @@ fn Stroke.cut_under(edit self, path: [Vector], surface: Surface) {
   for line in surface.under(path, @blade).flat_map(straightened) {
     if leaves_oval(line) { @has_left_oval = true }
     if part_in_reach(line.from, line.to, @blade) is some(cut) {
-      @cuts.push(Cut { ..cut, day: surface.day })
+      // Broad is wider than a thin slit, and is allowed to bite its other lip.
+      spared = if @blade == :broad { List<Sample>() } else { surface.sagged_away(cut, path) }
+      @cuts.push(Cut { ..cut, day: surface.day, spared })
     }
   }
 }

@@ -2,8 +2,11 @@
 // in the picture, and where that lay on Halloween.
 import ./blade { Blade }
 import ./calendar { Day }
+import ./carving { samples_around }
 import ./cells { Owners }
-import ./form { spacing }
+import ./face { Cut }
+import ./form { place_of, spacing }
+import ./grid { Sample }
 import ./mesh { Mesh, corner_offsets, corner_weights, no_patch, patch_size, squares_across_patch }
 import ./vector { Vector }
 
@@ -149,3 +152,32 @@ fn shares_in_triangle(move: Line) -> (F64, F64)? {
 
   if first < last { (first, last) } else { none }
 }
+
+// Flesh may be seen this much further from the knife than it lay from the cut, and still be cut.
+// Stretching alone hardly ever moves it so far.
+const give = 2.5
+
+// The samples that a cut would take, or whose edges it would move, though they're no longer seen by
+// the path that it was found under. Air counts too, since an edge is drawn between flesh and air.
+pub fn Surface.sagged_away(self, cut: Cut, path: [Vector]) -> List<Sample> {
+  samples_around(cut).filter(sample => {
+    apart = place_of(sample).distance_to_segment(cut.from.place(), cut.to.place())
+    limit = max(apart, cut.blade.radius) + give
+    apart < cut.blade.radius + spacing
+      and @places_of(sample).any(seen => seen.distance_to_path(path) > limit)
+  })
+}
+
+// Where each cell that has a sample for a corner shows it. Flesh has just one place, but air that
+// lay between two lips has gone with both.
+fn Surface.places_of(self, sample: Sample) -> List<Vector> {
+  place = place_of(sample)
+  toward_cells
+    .map(step => @owners.at(place + step))
+    .filter(patch => patch != no_patch)
+    .map(patch => @tiles[patch].seen(place))
+}
+
+// A step from a sample into each of the eight quarters that meet there.
+const toward_cells: List<Vector> = [Vector { x: 1.0, y: 0.5 }, Vector { x: 0.5, y: 1.0 }]
+  .flat_map(step => [step, step.turned_left(), -step, -step.turned_left()])

@@ -28,6 +28,12 @@ pub fn Vector.distance_to_segment(self, from: Vector, to: Vector) -> F64 {
   (self - (from + span * share)).length()
 }
 
+pub fn Vector.distance_to_path(self, path: [Vector]) -> F64 {
+  var nearest = (self - path[0]).length()
+  for i in 1..path.size { nearest = min(nearest, @distance_to_segment(path[i - 1], path[i])) }
+  nearest
+}
+
 pub fn mix(from: F64, to: F64, share: F64) -> F64 { from + (to - from) * share }
 
 // Rises smoothly from 0 to 1 as `value` goes from `from` to `to`, which may be in either order.
