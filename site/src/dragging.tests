@@ -1,8 +1,9 @@
 // How a drag becomes a cut, through the page. Places are where the pointer is on that day.
+import math { tau }
 import test_tabs { BrowserTab, TestColor, css }
 import ./brush { scene_width }
 import ./helpers { carved, path, slowly }
-import ./tabs { drag, hold, is_open, open_page, saved_cuts, settle }
+import ./tabs { drag, hold, is_open, open_page, rim_message, saved_cuts, settle }
 
 with test_tabs
 
@@ -67,4 +68,29 @@ test "a thread that's crossed once in November is cut just there, and both of it
   expect carving.outlines()[1..].size == 2
   expect carving.cut(saved_cuts(tab)[slits.size..]).is_empty()
   expect carving.outlines()[1..].size == 1 and colors_near(tab, 266, 383) == far_away
+}
+
+test "a box that's only just inside the oval falls or is explained, and one that's well in falls" {
+  tab = open_with("Blank")
+  tab.click("Fine")
+  top = each(112, 118)
+  drag(tab, [(295, 180), (295, top), (335, top), (335, 180), (295, 180)])
+  (has_fallen, is_told) = (is_open(tab, 315, 150), tab.is_visible(rim_message))
+  expect if top == 112 { has_fallen or is_told } else { has_fallen and not is_told }
+}
+
+test "so does a ring that's only just inside the oval as that has sagged" {
+  set_time_limit(120s)
+  tab = open_with("Classic")
+  carve_on(tab, 30)
+  expect not is_open(tab, 375, 285)
+  drag(tab, List.filled_by(25, i => {
+    angle = tau * F64(i) / 24.0
+    (
+      (375.0 + 35.0 * angle.sin()).round().to_int_clamped(),
+      (305.0 - 35.0 * angle.cos()).round().to_int_clamped(),
+    )
+  }))
+
+  expect is_open(tab, 375, 285) or tab.is_visible(rim_message)
 }

@@ -1,7 +1,7 @@
 import test_tabs { BrowserTab, css, wait }
 import ./face { Spot }
 import ./form { face_center, face_radii }
-import ./tabs { color, drag, hold, is_open, on_stage, open_page, settle }
+import ./tabs { color, drag, hold, is_open, on_stage, open_page, rim_message, settle }
 
 with test_tabs
 
@@ -157,8 +157,6 @@ test "the oval shows whenever the knife is out, wherever the mouse is" {
   tabs.point(tab, 315, 290)
   expect not tab.is_visible(css(".knife-reach"))
 }
-
-const rim_message = "The rim can’t be cut, so a piece that touches it stays in."
 
 test "a loop that strays outside the oval drops nothing, and a message says why" {
   tab = open_blank()

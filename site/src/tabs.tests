@@ -9,6 +9,8 @@ import ./outline { Outline }
 import ./pumpkin { Pumpkin }
 import ./stencils { Stencil }
 
+pub const rim_message = "The rim can’t be cut, so a piece that touches it stays in."
+
 pub fn open_page() -> BrowserTab {
   tab = open_blank_tab()
   tab.resize(1000, 700)
