@@ -11,6 +11,7 @@ import ./form
 import ./grid { Sample, neighbors, sample_count }
 import ./helpers { cut_with, mixed_scribble, month_of, path, scribble, seen_on }
 import ./look { fresh_oval }
+import ./outline { Outline }
 import ./stencils { Stencil }
 import ./stroke { Stroke }
 import ./surface { Surface }
@@ -103,18 +104,9 @@ fn is_inside(place: Vector, ring: [Vector]) -> Bool {
   is_in
 }
 
-fn distance_to(place: Vector, points: [Vector]) -> F64 {
-  var nearest = 1e9
-  for i in 1..points.size {
-    nearest = min(nearest, place.distance_to_segment(points[i - 1], points[i]))
-  }
-
-  nearest
-}
-
 // How far a place is inside the dashed oval. It's negative outside.
 fn Sitter.inset(self, place: Vector) -> F64 {
-  distance = distance_to(place, @oval + @oval[..1])
+  distance = place.distance_to_path(@oval + @oval[..1])
   if is_inside(place, @oval) { distance } else { -distance }
 }
 
@@ -191,14 +183,14 @@ test "Fine and Regular take only flesh that's seen under them, and move no edge 
         continue
       }
 
-      expect min(distance_to(place, points), distance_to(place, twin)) <= radius + 3.0
+      expect min(place.distance_to_path(points), place.distance_to_path(twin)) <= radius + 3.0
     }
 
     // An edge is drawn from the samples on its two sides, so it can feel a cut from further off.
     for point in after.outlines().flat_map(it => it.points) {
       if edges.has("{point.x},{point.y}") { continue }
       place = seen_on(sitter.pose, point)
-      expect min(distance_to(place, points), distance_to(place, twin)) <= radius + 9.0
+      expect min(place.distance_to_path(points), place.distance_to_path(twin)) <= radius + 9.0
     }
   }
 }
@@ -228,5 +220,39 @@ test "the knife parts any two samples that it's seen to pass between" {
         }
       }
     }
+  }
+}
+
+// A loop with one side along the oval, which may be a little outside it or some way in.
+fn Sitter.some_loop_by_rim(self, edit rng: Rng) -> List<Vector> {
+  (first, count) = (rng.below(@oval.size), 1 + rng.below(4))
+  depth = [-1.0, 0.0, 0.0, 1.0, 5.0, 5.0][rng.below(6)] + 1.5 * rng.float()
+  inner = Outline { points: @oval }.inset(depth).points
+  side = List.filled_by(count, i => inner[(first + i) % inner.size])
+  far_side = Outline { points: @oval }.inset(30.0).points
+  side + [count, inner.size - 1].map(i => far_side[(first + i) % inner.size]) + side[..1]
+}
+
+fn Sitter.least_inset(self, points: [Vector]) -> F64 {
+  var least = 1e9
+  for i in 1..points.size {
+    for step in 0..30 {
+      least = min(least, @inset(points[i - 1] + (points[i] - points[i - 1]) * (F64(step) / 30.0)))
+    }
+  }
+
+  least
+}
+
+test "a loop by the oval drops its piece or meets the rim, and from five pixels in it just drops" {
+  set_time_limit(120s)
+  sitter = sitter_numbered(each(0..sitter_count))
+  var rng = random.new(4)
+  for _ in 0..100 {
+    points = sitter.some_loop_by_rim(edit rng)
+    blade = [Blade.fine, :fine, :regular, :broad][rng.below(4)]
+    stroke = sitter.drag(points, blade, paces[rng.below(paces.size)])
+    expect stroke.has_left_oval or not sitter.keeps_any_in(points, stroke.cuts)
+    if sitter.least_inset(points) >= 5.0 { expect not stroke.has_left_oval }
   }
 }
