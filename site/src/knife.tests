@@ -252,7 +252,7 @@ test "a loop by the oval drops its piece or meets the rim, and from five pixels 
     points = sitter.some_loop_by_rim(edit rng)
     blade = [Blade.fine, :fine, :regular, :broad][rng.below(4)]
     stroke = sitter.drag(points, blade, paces[rng.below(paces.size)])
-    expect stroke.has_left_oval or not sitter.keeps_any_in(points, stroke.cuts)
-    if sitter.least_inset(points) >= 5.0 { expect not stroke.has_left_oval }
+    expect stroke.has_met_rim or not sitter.keeps_any_in(points, stroke.cuts)
+    if sitter.least_inset(points) >= 5.0 { expect not stroke.has_met_rim }
   }
 }

@@ -28,7 +28,7 @@ pub type Stroke {
   pub readonly blade: Blade,
   has_set_off: Bool = false,
   has_left_start: Bool = false,
-  pub readonly has_left_oval: Bool = false,
+  pub readonly has_met_rim: Bool = false,
   pub readonly cuts: List<Cut> = [],
 }
   // All of it is cut with the blade that it began with, its mirror image and closing line too.
@@ -49,7 +49,7 @@ pub fn Stroke.new(
 fn Stroke.tip(self) -> Vector { @waiting[@waiting.size - 1] }
 
 pub fn Stroke.extend(edit self, to: Vector, surface: Surface? = none) {
-  if surface is none and leaves_oval(Line { from: @tip(), to }) { @has_left_oval = true }
+  if surface is none and leaves_oval(Line { from: @tip(), to }) { @has_met_rim = true }
   if to == @tip() { return }
   @waiting.push(to)
   if distance(@start, to) > 1.5 * closing_distance { @has_left_start = true }
@@ -76,6 +76,7 @@ pub fn Stroke.release(edit self, surface: Surface? = none) {
 pub fn Stroke.catch_up(edit self, surface: Surface?) {
   if not @has_set_off or @waiting.size == 1 { return }
   path = replace(edit @waiting, [@tip()])
+  made_before = @cuts.size
   if surface is some(sagged) {
     // The pumpkin leans as it sags, so the mirror image has to find its own flesh.
     @cut_under(path, sagged)
@@ -84,11 +85,13 @@ pub fn Stroke.catch_up(edit self, surface: Surface?) {
     cuts = straightened(path).filter_map(line => part_in_reach(line.from, line.to, @blade))
     @cuts.append(if @is_mirrored { with_mirror_images(cuts) } else { cuts })
   }
+
+  if @cuts[made_before..].any(grazes_rim) { @has_met_rim = true }
 }
 
 fn Stroke.cut_under(edit self, path: [Vector], surface: Surface) {
   for line in surface.under(path, @blade).flat_map(straightened) {
-    if leaves_oval(line) { @has_left_oval = true }
+    if leaves_oval(line) { @has_met_rim = true }
     if part_in_reach(line.from, line.to, @blade) is some(cut) {
       // Broad is wider than a thin slit, and is allowed to bite its other lip.
       spared = if @blade == :broad { List<Sample>() } else { surface.sagged_away(cut, path) }
@@ -141,9 +144,19 @@ fn leaves_oval(line: Line) -> Bool {
   min(form.face_inset(line.from), form.face_inset(line.to)) < 0.0
 }
 
+// A cut that passes between two samples is always within Fine's radius of one of them. If that may
+// be the rim's, it may leave the two joined.
+fn grazes_rim(cut: Cut) -> Bool {
+  [cut.from, cut.to].any(end => {
+    in_radii(end.place() - form.face_center, -Blade.fine.radius).length() > 1.0
+  })
+}
+
 // A blade has a width, so it still nicks the face from just outside the oval.
-fn in_reaches(offset: Vector, blade: Blade) -> Vector {
-  beyond = blade.radius + 1.4
+fn in_reaches(offset: Vector, blade: Blade) -> Vector { in_radii(offset, blade.radius + 1.4) }
+
+// In these units, an oval that's so much larger than the face's is a circle of radius 1.
+fn in_radii(offset: Vector, beyond: F64) -> Vector {
   Vector { x: offset.x / (form.face_radii.x + beyond), y: offset.y / (form.face_radii.y + beyond) }
 }
 

@@ -128,7 +128,7 @@ test "on a sagged face, a loop takes the flesh that's seen under it or in it, an
     })
 
     stroke = drawn_on(pose, corners)
-    expect not stroke.has_left_oval and stroke.cuts.all(cut => cut.day == 21)
+    expect not stroke.has_met_rim and stroke.cuts.all(cut => cut.day == 21)
     after = carved(face + stroke.cuts).shell.flesh
     for sample, was_flesh in before {
       if not was_flesh or is_rim(sample) { continue }
@@ -170,7 +170,7 @@ test "a stroke strays when it or its mirror image leaves the oval as that has sa
 
   for (x, y, is_mirrored, strays) in strokes {
     stroke = drawn_on(pose, [Vector { x: 315.0, y: 380.0 }, Vector { x, y }], is_mirrored)
-    expect stroke.has_left_oval == strays
+    expect stroke.has_met_rim == strays
   }
 }
 

@@ -90,7 +90,7 @@ pub fn put_down_knife() {
   saving.read_again()
   if not @unsaved.is_empty() {
     take_step(:stroke(@unsaved))
-    if @stroke?.has_left_oval == true { explain_rim() }
+    if @stroke?.has_met_rim == true { explain_rim() }
   }
 
   @stroke = none
