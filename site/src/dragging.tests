@@ -94,3 +94,12 @@ test "so does a ring that's only just inside the oval as that has sagged" {
 
   expect is_open(tab, 375, 285) or tab.is_visible(rim_message)
 }
+
+test "a loop that goes right round the oval takes no flesh, and the message says why" {
+  tab = open_with("Blank")
+  drag(tab, [
+    (315, 80), (520, 150), (590, 290), (520, 430), (315, 500), (110, 430), (40, 290), (110, 150),
+    (315, 80),
+  ])
+  expect tab.is_visible(rim_message) and saved_cuts(tab).is_empty()
+}
