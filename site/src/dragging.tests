@@ -103,3 +103,46 @@ test "a loop that goes right round the oval takes no flesh, and the message says
   ])
   expect tab.is_visible(rim_message) and saved_cuts(tab).is_empty()
 }
+
+test "strokes that take no flesh are explained just when they've gone round some of the pumpkin" {
+  set_time_limit(120s)
+  tab = open_with("Classic")
+
+  // These are the middles of boxes on the rim, in the sky and in an eye.
+  (day, middles) =
+    each((0, [(315, 75), (0, 0), (211, 228)]), (21, [(315, 160), (315, 20), (210, 300)]))
+  carve_on(tab, day)
+  for sides in [4, 2, 1] {
+    for i, (x, y) in middles {
+      corners = [(x - 8, y - 6), (x + 8, y - 6), (x + 8, y + 6), (x - 8, y + 6), (x - 8, y - 6)]
+      for first in 0..4 by sides {
+        expect not tab.is_visible(rim_message)
+        hold(tab, corners[first..=first + sides])
+        tab.pointer_up()
+      }
+
+      expect tab.is_visible(rim_message) == (i == 0)
+      if i == 0 { tab.click("OK") }
+    }
+  }
+
+  expect tab.is_disabled("Undo")
+}
+
+test "so is one that closes a flap along the rim, whether it comes before the flap or after" {
+  set_time_limit(120s)
+  tab = open_with("Blank")
+  top = each(100, 112)
+  strokes: List<(Str, List<(Int, Int)>)> = [
+    ("Broad", [(295, 116), (295, 180), (335, 180), (335, 116)]),
+    ("Fine", [(295, 112), (295, top), (335, top), (335, 112)]),
+  ]
+
+  for (blade, points) in if each(false, true) { strokes.reversed() } else { strokes } {
+    expect not tab.is_visible(rim_message)
+    tab.click(blade)
+    drag(tab, points)
+  }
+
+  expect tab.is_visible(rim_message) and not is_open(tab, 315, 150)
+}

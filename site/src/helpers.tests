@@ -44,7 +44,9 @@ pub fn widths_at(y: F64, holes: [Outline]) -> List<F64> {
 
 pub fn month_of(cuts: [Cut]) -> Month { Month(carved(made_on(cuts, 0)), cuts) }
 
-pub fn seen_on(pose: Pose, place: Vector) -> Vector { pose.flesh.mesh.pin(place).place_in(pose.shape) }
+pub fn seen_on(pose: Pose, place: Vector) -> Vector {
+  pose.flesh.mesh.pin(place).place_in(pose.shape)
+}
 
 pub fn slit_flesh() -> Flesh { Flesh(carved(path([(150, 300), (480, 300)]))) }
 

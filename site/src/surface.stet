@@ -179,5 +179,6 @@ fn Surface.places_of(self, sample: Sample) -> List<Vector> {
 }
 
 // A step from a sample into each of the eight quarters that meet there.
-const toward_cells: List<Vector> = [Vector { x: 1.0, y: 0.5 }, Vector { x: 0.5, y: 1.0 }]
-  .flat_map(step => [step, step.turned_left(), -step, -step.turned_left()])
+const toward_cells: List<Vector> = [Vector { x: 1.0, y: 0.5 }, Vector { x: 0.5, y: 1.0 }].flat_map(
+  step => [step, step.turned_left(), -step, -step.turned_left()]
+)

@@ -30,7 +30,10 @@ pub fn Vector.distance_to_segment(self, from: Vector, to: Vector) -> F64 {
 
 pub fn Vector.distance_to_path(self, path: [Vector]) -> F64 {
   var nearest = (self - path[0]).length()
-  for i in 1..path.size { nearest = min(nearest, @distance_to_segment(path[i - 1], path[i])) }
+  for i in 1..path.size {
+    nearest = min(nearest, @distance_to_segment(path[i - 1], path[i]))
+  }
+
   nearest
 }
 
