@@ -29,6 +29,8 @@ pub type Stroke {
   has_set_off: Bool = false,
   has_left_start: Bool = false,
   pub readonly has_met_rim: Bool = false,
+  // Where it has gone in the flesh, whether or not that can be cut.
+  pub readonly trail: List<Line> = [],
   pub readonly cuts: List<Cut> = [],
 }
   // All of it is cut with the blade that it began with, its mirror image and closing line too.
@@ -82,7 +84,10 @@ pub fn Stroke.catch_up(edit self, surface: Surface?) {
     @cut_under(path, sagged)
     if @is_mirrored { @cut_under(path.map(form.mirrored), sagged) }
   } else {
-    cuts = straightened(path).filter_map(line => part_in_reach(line.from, line.to, @blade))
+    lines = straightened(path)
+    @trail.extend(lines)
+    if @is_mirrored { @trail.append(lines.map(line => line.mirrored())) }
+    cuts = lines.filter_map(line => part_in_reach(line.from, line.to, @blade))
     @cuts.append(if @is_mirrored { with_mirror_images(cuts) } else { cuts })
   }
 
@@ -91,6 +96,7 @@ pub fn Stroke.catch_up(edit self, surface: Surface?) {
 
 fn Stroke.cut_under(edit self, path: [Vector], surface: Surface) {
   for line in surface.under(path, @blade).flat_map(straightened) {
+    @trail.push(line)
     if leaves_oval(line) { @has_met_rim = true }
     if part_in_reach(line.from, line.to, @blade) is some(cut) {
       // Broad is wider than a thin slit, and is allowed to bite its other lip.

@@ -9,6 +9,7 @@ import ./pumpkin { flesh_of, surface_of }
 import ./saving
 import ./stroke { Stroke }
 import ./surface { Line, Surface }
+import ./trail { would_free_a_piece }
 import ./vector { Vector }
 
 var undone: List<Step> = []
@@ -18,6 +19,9 @@ pub var blade = Blade.regular
 
 // What the latest stroke was drawn on, which is none on Halloween.
 var surface: Surface? = none
+
+// Where strokes have gone that met the rim and took no flesh, and so haven't been explained.
+var idle_trail: List<Line> = []
 
 // A surface that the picture has worked out already, and the cuts of the days before its own.
 data Sighting { surface: Surface, cuts: List<Cut> }
@@ -88,12 +92,17 @@ pub fn put_down_knife() {
 
   // Every change to the face starts here. A tab that was frozen may have missed another tab's save.
   saving.read_again()
-  if not @unsaved.is_empty() {
-    take_step(:stroke(@unsaved))
-    if @stroke?.has_met_rim == true { explain_rim() }
+  made = copy @unsaved
+  ended = @stroke.take() else return
+  if not made.is_empty() { take_step(:stroke(made)) }
+  if ended.has_met_rim {
+    if made.is_empty() { @idle_trail.extend(ended.trail) } else { explain_rim() }
   }
 
-  @stroke = none
+  if not @idle_trail.is_empty() and would_free_a_piece(@idle_trail, @flesh) {
+    @idle_trail.clear()
+    explain_rim()
+  }
 }
 
 // A toast with a button goes when its action restarts, so these don't pile up over the tools.
@@ -153,7 +162,11 @@ fn take_step(step: Step) {
 }
 
 fn add(step: Step) {
-  if step is :new_pumpkin(_) { @pumpkin_count += 1 }
+  if step is :new_pumpkin(_) {
+    @pumpkin_count += 1
+    @idle_trail.clear()
+  }
+
   var later = copy saving.history
   later.add(step)
   saving.save(later)
