@@ -45,3 +45,54 @@ test "on a phone that's on its side, a swipe beside the picture reaches the cont
 
   expect unseen.is_empty() and tab.is_disabled("Undo") and tab.value("Day") == "0"
 }
+
+test "on any touch screen that's on its side, the picture fits, with room to scroll beside it" {
+  set_time_limit(120s)
+  tab = open_phone(667, 331)
+  for width in [568, 667, 740, 844, 899, 900, 932, 1024] {
+    for height in [260, 331, 400, 470, 520, 600, 640].filter(it => it < width) {
+      tab.resize(width, height)
+      wait(200ms)
+      stage = tab.bounding_box(css(".stage"))
+      expect stage.height <= F64(height) and not tab.overflows_horizontally(css("html"))
+      expect F64(width) - stage.x - stage.width >= 100.0
+      expect tab.bounding_box("Snapshot").overlaps(stage)
+      expect not tab.bounding_box("Snapshot").overlaps(tab.bounding_box(css(".knife-reach")))
+    }
+  }
+}
+
+test "a finger on that picture still carves, and prods" {
+  set_time_limit(120s)
+  tab = open_phone(667, 331)
+  tab.click(each("Carve", "Prod"))
+  (before, at_rest) = (tab.bounding_box(css(".stage")), tabs.stripe(tab))
+  for i, (x, y) in [(215, 310), (215, 130)] {
+    (across, down) = tabs.on_stage(tab, x, y)
+    if i == 0 {
+      tab.finger_down(css(".stage"), across, down)
+    } else {
+      tab.finger_move(css(".stage"), across, down)
+    }
+  }
+
+  wait(500ms)
+  expect tabs.stripe(tab) != at_rest and tab.bounding_box(css(".stage")) == before
+}
+
+test "an upright phone and a desktop window have the picture as large as ever, over the slider" {
+  set_time_limit(120s)
+  (is_phone, width, height, stage_width) = each(
+    (true, 390, 800, 362.0),
+    (true, 320, 480, 292.0),
+    (false, 1264, 900, 840.0),
+    (false, 1200, 450, 480.0),
+    (false, 844, 340, 732.0),
+  )
+  tab = if is_phone { open_phone(width, height) } else { tabs.open_page() }
+  tab.resize(width, height)
+  wait(200ms)
+  (stage, timeline) = (tab.bounding_box(css(".stage")), tab.bounding_box(css(".timeline")))
+  expect stage.width == stage_width and timeline.width == stage_width and timeline.x == stage.x
+  expect timeline.y == stage.y + stage.height + 14.0
+}
