@@ -25,7 +25,8 @@ h1 { font-size: 1.7rem; font-weight: 500; line-height: 1.08; color: #fff1dc; }
 h1 em { color: #f9a03c; }
 main > header p { margin-top: 8px; color: var(--muted-foreground); }
 
-.porch { position: relative; display: grid; gap: 14px; min-width: 0; }
+.porch { display: grid; gap: 14px; min-width: 0; }
+.picture { position: relative; }
 .panel { display: grid; gap: 18px; align-content: start; min-width: 0; }
 .panel section { display: grid; gap: 8px; }
 
@@ -53,4 +54,21 @@ main > header p { margin-top: 8px; color: var(--muted-foreground); }
   .porch { position: sticky; top: 24px; grid-area: 1 / 1 / 3; align-self: start; }
   h1 { font-size: 2.1rem; }
   h1 em { display: block; }
+}
+
+/* A finger on the picture can't scroll. So on a phone that's on its side, the whole picture stays in
+   view, and everything else scrolls beside it. */
+@media (pointer: coarse) and (orientation: landscape) and ((max-width: 899px) or (max-height: 500px)) {
+  main {
+    grid-template: none / min((100svh - 16px) * 840 / 680, 100vw - 316px) minmax(0, 480px);
+    justify-content: center;
+    gap: 14px;
+    max-width: none;
+    padding: 8px;
+  }
+
+  .porch { display: contents; }
+  .picture { position: sticky; top: 8px; grid-area: 1 / 1 / 4; align-self: start; }
+  h1 { font-size: 1.3rem; }
+  h1 em { display: inline; }
 }

@@ -15,7 +15,7 @@ view Page() {
       <h1>"A Pumpkin " <em>"Through November"</em></h1>
       <p>"After Halloween, every face gets a second expression that nobody planned."</p>
     </header>
-    <div class="porch"><Stage/><Camera/><Timeline/></div>
+    <div class="porch"><div class="picture"><Stage/><Camera/></div><Timeline/></div>
     <div class="panel"><Tools/><Portraits/><Album/><keys.Help/></div>
     <toasts.ToastList/>
   </main>
