@@ -46,6 +46,27 @@ test "on a phone that's on its side, a swipe beside the picture reaches the cont
   expect unseen.is_empty() and tab.is_disabled("Undo") and tab.value("Day") == "0"
 }
 
+test "so does one that begins on the slider, which it leaves alone" {
+  tab = open_phone(667, 331)
+  slider = tab.bounding_box("Day")
+  middle = slider.y + slider.height / 2.0
+  swipe_up(tab, slider.x + slider.width / 2.0, middle, middle - 100.0)
+  expect tab.bounding_box("Day").y < slider.y - 50.0 and tab.value("Day") == "0"
+  expect tab.is_visible("Undo")
+}
+
+test "a finger sets the date as it slides along the slider, or when it's tapped there" {
+  tab = open_phone(667, 331)
+  width = tab.bounding_box("Day").width
+  tab.finger_down("Day", each(13.0, width / 3.0), 17.0)
+  tab.finger_move("Day", width / 2.0, 17.0)
+  expect tab.texts(css(".date strong")) == ["November 15"]
+  tab.finger_up()
+  tab.finger_down("Day", width - 13.0, 17.0)
+  tab.finger_up()
+  expect tab.texts(css(".date strong")) == ["November 30"]
+}
+
 test "on any touch screen that's on its side, the picture fits, with room to scroll beside it" {
   set_time_limit(120s)
   tab = open_phone(667, 331)

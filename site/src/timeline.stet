@@ -7,6 +7,22 @@ import ./workbench
 fn percent_along(day: Day) -> F64 { 100.0 * F64(day) / F64(last_day) }
 
 pub view Timeline() {
+  // A finger that lands on the slider moves its thumb at once, though it may only mean to scroll.
+  // So that day is held back until the finger slides along or lifts.
+  var is_landing = false
+  var held_day: Day? = none
+  live thumb_day: Day = @held_day else days.today
+
+  fn slide_to(day: Day) {
+    @held_day = if @is_landing { some(day) } else { none }
+    if not @is_landing { days.go_to(day) }
+  }
+
+  fn end_touch(is_scrolling: Bool) {
+    @is_landing = false
+    if @held_day.take() is some(day) and not is_scrolling { days.go_to(day) }
+  }
+
   <div class="timeline">
     <button
       class="primary play"
@@ -19,15 +35,18 @@ pub view Timeline() {
       <strong>{date_of(days.today)}</strong>
       <span>{condition_on(days.today)}</span>
     </p>
-    <div class="track">
+    <div class="track" on.pointermove={@is_landing = false}>
       <input
         type="range"
         aria-label="Day"
         aria-valuetext={date_of(days.today)}
         min="0"
         max={last_day}
-        value={days.today}
-        on.input={days.go_to(value)}
+        value={@thumb_day}
+        on.input={slide_to(value)}
+        on.pointerdown={@is_landing = event.touch}
+        on.pointerup={end_touch(is_scrolling: false)}
+        on.pointercancel={end_touch(is_scrolling: true)}
       />
       <div class="nicks">
         for day in workbench.carved_days {
