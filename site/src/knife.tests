@@ -256,3 +256,26 @@ test "a loop by the oval drops its piece or meets the rim, and from five pixels 
     if sitter.least_inset(points) >= 5.0 { expect not stroke.has_met_rim }
   }
 }
+
+// A thread has to hold a chain of samples, which takes up to 4.3 pixels. Each slit takes 1.6 from
+// its side, and may be 1.5 off the hand's path.
+test "Fine strokes that keep eleven pixels apart leave a thread, however slow or shaky they are" {
+  set_time_limit(120s)
+  sitter = sitter_of([], each(0, 30))
+  var rng = random.new(5)
+  for _ in 0..200 {
+    middle = Vector { x: 250.0 + 130.0 * rng.float(), y: 250.0 + 80.0 * rng.float() }
+    (along, pace, shake) = (heading(rng.float()), paces[rng.below(paces.size)], 1.5 * rng.float())
+    cuts = [-1.0, 1.0].flat_map(side => {
+      points = List.filled_by(40, i => {
+        aside = side * (5.5 + shake * rng.float())
+        seen_on(sitter.pose, middle + along * F64(2 * i - 40) + along.turned_left() * aside)
+      })
+
+      sitter.drag(points, :fine, pace).cuts
+    })
+
+    var after = copy sitter.carving
+    expect after.cut(cuts).is_empty() and after.outlines()[1..].size == 2
+  }
+}
