@@ -2,7 +2,9 @@
 // Drags the knife over a page that's too busy to keep up. The moves are sent by the clock, as a
 // hand's are, and have to leave the very cuts that they do when the page takes each one in turn.
 import { setTimeout as sleep } from "node:timers/promises";
-import { carveOn, cleanUp, click, expect, inPage, locator, mouse, open, send } from "./chromium.mjs";
+import {
+  carveOn, cleanUp, click, expect, inPage, locator, mouse, open, send,
+} from "./chromium.mjs";
 
 // The cuts of the latest step, or null if that's not a stroke.
 function lastStroke() {
@@ -74,6 +76,10 @@ function random() {
   return seed / 2147483647;
 }
 
+function stall(milliseconds) {
+  for (const end = Date.now() + milliseconds; Date.now() < end;);
+}
+
 // Whatever holds the page up, and whenever in the stroke that begins.
 async function checkStall(pointer, day, stalledStep) {
   let place = { x: 315, y: 320 };
@@ -84,7 +90,7 @@ async function checkStall(pointer, day, stalledStep) {
   const wanted = await cutPatiently(day, scrawl, pointer);
   await startOn(day);
   await drag(scrawl, (step) => {
-    if (step === stalledStep) inPage(() => { for (const end = Date.now() + 250; Date.now() < end;); });
+    if (step === stalledStep) inPage(stall, 250);
     return sleep(8);
   }, pointer);
   const what = `a ${pointer.name} on day ${day}, held up at step ${stalledStep}`;
@@ -109,7 +115,9 @@ try {
     width: 1264, height: 900, deviceScaleFactor: 1, mobile: false,
   });
   for (const pointer of [mouse, finger]) {
-    for (const [day, step] of [[0, 0], [0, 12], [3, 1], [3, 20]]) await checkStall(pointer, day, step);
+    for (const [day, step] of [[0, 0], [0, 12], [3, 1], [3, 20]]) {
+      await checkStall(pointer, day, step);
+    }
   }
   await checkV();
   await checkRing();

@@ -7,7 +7,8 @@ import ./vector { Vector }
 
 // Whether these lines would part some of the pumpkin from the rest, if the rim could be cut.
 pub fn would_free_a_piece(trail: [Line], flesh: Mask) -> Bool {
-  var is_left = List.filled_by(sample_count, it => flesh[it] and form.silhouette_inset(place_of(it)) > 0.0)
+  var is_left =
+    List.filled_by(sample_count, it => flesh[it] and form.silhouette_inset(place_of(it)) > 0.0)
   to_nearest = Vector { x: spacing, y: spacing } / 2.0
   for line in trail {
     steps = 1 + (line.to - line.from).length().to_int_clamped()
