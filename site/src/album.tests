@@ -1,7 +1,7 @@
 import random
 import test_tabs { BrowserTab, css, wait }
 import ./calendar { last_day }
-import ./tabs { classic_shoulder, color, once_encoded, open_page }
+import ./tabs { classic_shoulder, color, hold, once_encoded, open_page }
 
 with test_tabs
 
@@ -214,7 +214,7 @@ test "the line that would close a loop isn't in a snapshot" {
   tab = open_page()
 
   // This is all in the hole of an eye, so only the line could make a difference.
-  tabs.hold(tab, [(190, 240), (240, 240), (205, 235)])
+  hold(tab, [(190, 240), (240, 240), (205, 235)])
   wait(100ms)
   expect tab.count(css(".closing line")) == 1
   tab.press("s")

@@ -1,24 +1,14 @@
 // Choosing a blade, through the page.
-import json
 import test_tabs { BrowserTab, TestColor, css, role, wait }
 import ./brush { pumpkin_corner, scene_width }
 import ./helpers { cut_with, path }
-import ./history { History }
 import ./stencils { Stencil }
-import ./tabs { color, drag, hold, is_open, open_page, point, settle, stripe }
+import ./tabs {
+  color, drag, go_to, hold, is_open, open_blank, open_page, point, rim_message, saved_cuts,
+  saved_history, settle, stripe,
+}
 
 with test_tabs
-
-// The picture has two of the canvas's pixels to each of its own, so that a slit can be measured.
-fn open_large() -> BrowserTab {
-  tab = open_page()
-  tab.set_frame_rate(5)
-  tab.resize(2200, 1480)
-  tab.click("Blank")
-  settle()
-  expect tab.bounding_box(css(".stage")).width == 2.0 * scene_width
-  tab
-}
 
 fn cut(tab: BrowserTab, blade: Str, points: [(Int, Int)]) {
   tab.click(blade)
@@ -26,10 +16,6 @@ fn cut(tab: BrowserTab, blade: Str, points: [(Int, Int)]) {
 }
 
 fn chosen(tab: BrowserTab) -> List<Text> { tab.texts(css(".blades [aria-pressed=true]")) }
-
-fn saved(tab: BrowserTab) -> History {
-  json.decode<History>(tab.stored(:unsent, "history") else panic("it has been saved"))
-}
 
 // The colors for ten pixels on each side of a place, at every half pixel.
 fn across(tab: BrowserTab, x: Int, y: Int) -> List<TestColor> {
@@ -57,7 +43,7 @@ fn three_slits(tab: BrowserTab) -> List<List<TestColor>> {
 
 test "each blade's slit has its own width, and keeps it through Undo, Redo and a reload" {
   set_time_limit(120s)
-  tab = open_large()
+  tab = open_blank(:double_size)
   rind = three_slits(tab)
   expect chosen(tab) == ["Regular"]
   for (blade, x) in [("Fine", 201), ("Regular", 315), ("Broad", 429)] {
@@ -84,7 +70,7 @@ test "each blade's slit has its own width, and keeps it through Undo, Redo and a
 
 test "two close whiskers are one slot with Regular, and have a thread between them with Fine" {
   set_time_limit(120s)
-  tab = open_large()
+  tab = open_blank(:double_size)
   blade = each("Regular", "Fine")
   rind = color(tab, 250, 303)
   for y in [300, 305] { cut(tab, blade, [(200, y), (300, y)]) }
@@ -96,7 +82,7 @@ test "two close whiskers are one slot with Regular, and have a thread between th
 
 test "a Broad slot's mirror image is just as wide, and one Undo takes both back" {
   set_time_limit(120s)
-  tab = open_large()
+  tab = open_blank(:double_size)
   rind = [180, 450].map(x => across(tab, x, 290))
   tab.click("Mirror")
   cut(tab, "Broad", [(180, 260), (180, 320)])
@@ -111,15 +97,13 @@ test "a stencil is cut with Regular, and leaves the choice alone" {
   set_time_limit(120s)
   tab = open_page()
   halloween = stripe(tab)
-  tab.type("Day", "30")
-  settle()
+  go_to(tab, 30)
   last_day = stripe(tab)
   expect tab.count(role(:group, "Blade")) == 0
   for button in ["Carve", "Broad", "Blank", "Classic"] { tab.click(button) }
   settle()
-  expect saved(tab).face() == Stencil.classic.cuts() and stripe(tab) == halloween
-  tab.type("Day", "30")
-  settle()
+  expect saved_cuts(tab) == Stencil.classic.cuts() and stripe(tab) == halloween
+  go_to(tab, 30)
   expect stripe(tab) == last_day
   tab.click("Carve")
   expect tab.count(role(:group, "Blade")) == 1 and chosen(tab) == ["Broad"]
@@ -131,25 +115,24 @@ test "just inside the eye, Regular changes nothing, and Broad shaves its edge" {
   cut(tab, "Regular", [(200, 253), (220, 253)])
   expect color(tab, 210, 258) == edge and tab.is_disabled("Undo")
   cut(tab, "Broad", [(200, 253), (220, 253)])
-  expect color(tab, 210, 258).g > edge.g + 20 and saved(tab).steps.size == 1
+  expect color(tab, 210, 258).g > edge.g + 20 and saved_history(tab).steps.size == 1
 }
 
 test "a Broad slot ends at the oval, with the message about the rim" {
   set_time_limit(120s)
-  tab = open_large()
+  tab = open_blank(:double_size)
   rim = [80, 95, 105, 109].map(y => across(tab, 315, y))
   cut(tab, "Broad", [(315, 200), (315, 80)])
   expect is_open(tab, 315, 113) and [80, 95, 105, 109].map(y => across(tab, 315, y)) == rim
-  expect tab.is_visible("The rim can’t be cut, so a piece that touches it stays in.")
+  expect tab.is_visible(rim_message)
 }
 
 test "Broad cuts a slot on November 14, and the day before stays as it was" {
   set_time_limit(120s)
-  tab = open_large()
+  tab = open_blank(:double_size)
   tab.set_frame_rate(20)
-  [day_before, rind] = ["13", "14"].map(day => {
-    tab.type("Day", day)
-    settle()
+  [day_before, rind] = [13, 14].map(day => {
+    go_to(tab, day)
     across(tab, 315, 310)
   }) else panic("there are two")
 
@@ -157,8 +140,7 @@ test "Broad cuts a slot on November 14, and the day before stays as it was" {
   cut(tab, "Broad", [(315, 260), (315, 360)])
   expect 10.0 <= opening(rind, across(tab, 315, 310)) <= 15.0
   expect tab.count(css(".nicks span")) == 1
-  tab.type("Day", "13")
-  settle()
+  go_to(tab, 13)
   expect across(tab, 315, 310) == day_before
 }
 
@@ -170,11 +152,11 @@ test "choosing a blade leaves the pumpkin, the portraits, Undo and Redo alone" {
   tab.type("Day", "0")
   tab.click("Carve")
   settle()
-  (history, face) = (saved(tab), stripe(tab))
+  (history, face) = (saved_history(tab), stripe(tab))
   for blade in ["Fine", "Broad", "Broad", "Regular"] {
     tab.click(blade)
     wait(200ms)
-    expect saved(tab) == history and stripe(tab) == face and tab.is_enabled("Redo")
+    expect saved_history(tab) == history and stripe(tab) == face and tab.is_enabled("Redo")
     expect tab.count(css(".portrait.taken")) == 2
   }
 }
@@ -190,7 +172,7 @@ test "choosing a blade by keyboard ends a stroke, which keeps the blade that it 
   expect chosen(tab) == ["Broad"]
   point(tab, 205, 210)
   tab.pointer_up()
-  expect saved(tab).face() == cut_with(:fine, path([(200, 200), (300, 200), (210, 220)]))
+  expect saved_cuts(tab) == cut_with(:fine, path([(200, 200), (300, 200), (210, 220)]))
 }
 
 test "two tabs that carve at once each have their own blade, and see the other's width" {
@@ -206,13 +188,13 @@ test "two tabs that carve at once each have their own blade, and see the other's
   other.pointer_up()
   settle()
   expect chosen(one) == ["Broad"] and chosen(other) == ["Fine"]
-  expect saved(one).face().map(it => it.blade) == [:broad, :fine]
+  expect saved_cuts(one).map(it => it.blade) == [:broad, :fine]
   for tab in [one, other] { expect is_open(tab, 203, 290) and not is_open(tab, 433, 290) }
 }
 
 test "what a page with no blades saved is cut with Regular, whichever blade is chosen" {
   set_time_limit(120s)
-  tab = open_large()
+  tab = open_blank(:double_size)
   rind = across(tab, 315, 290)
   tab.click("Broad")
   slit = `{"from":{"x":315,"y":240},"to":{"x":315,"y":340}}`

@@ -3,23 +3,15 @@ import math { tau }
 import test_tabs { BrowserTab, TestColor, css }
 import ./brush { scene_width }
 import ./helpers { carved, path, slowly }
-import ./tabs { drag, hold, is_open, open_page, rim_message, saved_cuts, settle }
+import ./tabs {
+  carve_on, color, drag, hold, is_open, open_blank, open_page, rim_message, saved_cuts,
+}
 
 with test_tabs
 
-// The picture has one of the screen's pixels to each of its own.
-fn open_with(face: Str) -> BrowserTab {
-  tab = open_page()
-  tab.resize(1264, 900)
-  tab.click(face)
-  settle()
-  expect tab.bounding_box(css(".stage")).width == scene_width
-  tab
-}
-
 test "a box that's cut slowly, in two strokes with the same ends, falls out" {
   set_time_limit(120s)
-  tab = open_with("Blank")
+  tab = open_blank(:life_size)
   tab.click(each("Regular", "Fine"))
   for x in [272, 358] {
     drag(tab, slowly([(315, 250), (x, 250), (x, 310), (315, 310)]))
@@ -29,33 +21,27 @@ test "a box that's cut slowly, in two strokes with the same ends, falls out" {
 }
 
 test "a click that only trembles cuts nothing, and isn't a step" {
-  tab = open_with("Blank")
-  (rind, stored) = (tabs.color(tab, 316, 300), tab.stored(:unsent, "history"))
+  tab = open_blank(:life_size)
+  (rind, stored) = (color(tab, 316, 300), tab.stored(:unsent, "history"))
   drag(tab, [(315, 300), (317, 300)])
-  expect tabs.color(tab, 316, 300) == rind and tab.stored(:unsent, "history") == stored
+  expect color(tab, 316, 300) == rind and tab.stored(:unsent, "history") == stored
 }
 
 test "a slow stroke that's interrupted is cut as far as it went" {
-  tab = open_with("Blank")
+  tab = open_blank(:life_size)
   hold(tab, slowly([(300, 300), (307, 300)]))
   tab.fire_event(css(".stage"), "pointercancel")
   expect saved_cuts(tab) == path([(300, 300), (304, 300), (307, 300)])
 }
 
-fn carve_on(tab: BrowserTab, day: Int) {
-  tab.type("Day", "{day}")
-  settle()
-  tab.click("Carve")
-}
-
 // The colors in a square round a place.
 fn colors_near(tab: BrowserTab, x: Int, y: Int) -> List<TestColor> {
-  List.filled_by(49, i => tabs.color(tab, x - 6 + 2 * (i % 7), y - 6 + 2 * (i / 7)))
+  List.filled_by(49, i => color(tab, x - 6 + 2 * (i % 7), y - 6 + 2 * (i / 7)))
 }
 
 test "a thread that's crossed once in November is cut just there, and both of its parts stay" {
   set_time_limit(120s)
-  tab = open_with("Blank")
+  tab = open_blank(:life_size)
   tab.click("Fine")
   drag(tab, [(200, 200), (315, 380), (430, 200)])
   drag(tab, [(230, 232), (310, 358)])
@@ -71,7 +57,7 @@ test "a thread that's crossed once in November is cut just there, and both of it
 }
 
 test "a box that's only just inside the oval falls or is explained, and one that's well in falls" {
-  tab = open_with("Blank")
+  tab = open_blank(:life_size)
   tab.click("Fine")
   top = each(112, 118)
   drag(tab, [(295, 180), (295, top), (335, top), (335, 180), (295, 180)])
@@ -81,7 +67,7 @@ test "a box that's only just inside the oval falls or is explained, and one that
 
 test "so does a ring that's only just inside the oval as that has sagged" {
   set_time_limit(120s)
-  tab = open_with("Classic")
+  tab = open_page(:life_size)
   carve_on(tab, 30)
   expect not is_open(tab, 375, 285)
   drag(tab, List.filled_by(25, i => {
@@ -96,7 +82,7 @@ test "so does a ring that's only just inside the oval as that has sagged" {
 }
 
 test "a loop that goes right round the oval takes no flesh, and the message says why" {
-  tab = open_with("Blank")
+  tab = open_blank(:life_size)
   drag(tab, [
     (315, 80), (520, 150), (590, 290), (520, 430), (315, 500), (110, 430), (40, 290), (110, 150),
     (315, 80),
@@ -106,7 +92,7 @@ test "a loop that goes right round the oval takes no flesh, and the message says
 
 test "strokes that take no flesh are explained just when they've gone round some of the pumpkin" {
   set_time_limit(120s)
-  tab = open_with("Classic")
+  tab = open_page(:life_size)
 
   // These are the middles of boxes on the rim, in the sky and in an eye.
   (day, middles) =
@@ -131,7 +117,7 @@ test "strokes that take no flesh are explained just when they've gone round some
 
 test "so is one that closes a flap along the rim, whether it comes before the flap or after" {
   set_time_limit(120s)
-  tab = open_with("Blank")
+  tab = open_blank(:life_size)
   top = each(100, 112)
   strokes: List<(Str, List<(Int, Int)>)> = [
     ("Broad", [(295, 116), (295, 180), (335, 180), (335, 116)]),

@@ -1,9 +1,9 @@
 import test_tabs { BrowserTab, css, wait }
-import ./tabs { drag, hold, is_open, open_on_day, open_page, settle, stripe }
+import ./tabs {
+  color, drag, hold, is_open, on_stage, open_on_day, open_page, point, settle, stripe, window,
+}
 
 with test_tabs
-
-const window: List<(Int, Int)> = [(235, 135), (235, 195), (285, 195), (285, 135), (235, 135)]
 
 fn is_holding(tab: BrowserTab, tool: Str) -> Bool { tab.attribute(tool, "aria-pressed") == "true" }
 
@@ -86,8 +86,8 @@ test "a stroke ends if the day changes in the middle of it" {
   tab = open_page()
   hold(tab, window[..3])
   tab.type("Day", "1")
-  tabs.point(tab, 285, 135)
-  tabs.point(tab, 235, 135)
+  point(tab, 285, 135)
+  point(tab, 235, 135)
   tab.pointer_up()
   settle()
   expect tab.value("Day") == "1" and not is_open(tab, 260, 168)
@@ -98,7 +98,7 @@ test "a stroke ends if the day changes in the middle of it" {
 // The first place on the right, at the height of the eyes, that the pumpkin doesn't cover.
 fn right_edge(tab: BrowserTab) -> Int {
   var x = 560
-  while tabs.color(tab, x, 250).a == 255 { x += 2 }
+  while color(tab, x, 250).a == 255 { x += 2 }
   x
 }
 
@@ -153,11 +153,11 @@ test "however a pointer is taken away, its tool lets go, and the next pointer ca
   at_rest = stripe(tab)
   hold(tab, [(215, 300)])
   tab.fire_event(css(".stage"), each("pointercancel", "lostpointercapture"))
-  tabs.point(tab, 215, 140)
+  point(tab, 215, 140)
   settle()
   expect stripe(tab) == at_rest
 
-  (across, down) = tabs.on_stage(tab, 215, 300)
+  (across, down) = on_stage(tab, 215, 300)
   tab.finger_down(css(".stage"), across, down)
   tab.finger_move(css(".stage"), across, down - 100.0)
   wait(500ms)

@@ -1,27 +1,11 @@
 // Carving in November, through the page. Places are where the pointer is on that day.
 import test_tabs { BrowserTab, TestColor, css, role, wait }
-import ./tabs { color, drag, hold, is_open, open_on_day, open_page, saved_cuts, settle, stripe }
+import ./tabs {
+  carve_on, color, drag, go_to, hold, is_open, on_stage, open_blank, open_on_day, open_page, point,
+  rim_message, saved_cuts, settle, stripe, taken_dates,
+}
 
 with test_tabs
-
-fn open_blank() -> BrowserTab {
-  tab = open_page()
-  tab.click("Blank")
-  tab
-}
-
-fn go_to(tab: BrowserTab, day: Int) {
-  tab.type("Day", "{day}")
-  settle()
-}
-
-fn carve_on(tab: BrowserTab, day: Int, points: [(Int, Int)]) {
-  go_to(tab, day)
-  tab.click("Carve")
-  drag(tab, points)
-}
-
-fn taken_dates(tab: BrowserTab) -> List<Text> { tab.texts(css(".portrait.taken")) }
 
 // The days that are marked on the slider, by where the marks are.
 fn marked_days(tab: BrowserTab) -> List<Int> {
@@ -45,7 +29,8 @@ fn middle_of_portrait(tab: BrowserTab, day: Int) -> List<TestColor> {
   List.filled_by(20, i => tab.color_at(canvas, 405.0 * scale, F64(292 + 10 * i) * scale))
 }
 
-const triangle: List<(Int, Int)> = [(260, 280), (370, 280), (315, 370), (260, 280)]
+// These are all on the face as it has sagged by the middle of the month.
+const low_triangle: List<(Int, Int)> = [(260, 280), (370, 280), (315, 370), (260, 280)]
 const flap: List<(Int, Int)> = [(260, 240), (260, 340), (370, 340), (370, 240)]
 const across: List<(Int, Int)> = [(230, 290), (400, 290)]
 
@@ -60,7 +45,7 @@ test "a triangle that's cut on November 14 falls, and the days before it stay as
   cheek = stripe(tab)
   tab.click("Carve")
   expect tab.value("Day") == "14"
-  drag(tab, triangle)
+  drag(tab, low_triangle)
   expect is_open(tab, 315, 310) and stripe(tab) == cheek
 
   // The cut reaches 2.6 pixels beyond the pointer's path, or a little less where it's squashed.
@@ -80,7 +65,8 @@ test "a Halloween flap falls on the day that its last side is cut, whichever str
   tab = open_blank()
   strokes: List<(Int, List<(Int, Int)>)> = [(0, flap), (10, across)]
   for i, (day, points) in if each(false, true) { strokes.reversed() } else { strokes } {
-    carve_on(tab, day, points)
+    carve_on(tab, day)
+    drag(tab, points)
     expect is_open(tab, 315, 320) == (i == 1 and day == 10)
   }
 
@@ -132,7 +118,8 @@ test "a piece falls as it looked, is back in place the day before, and is seen t
 test "Undo doesn't drop the other pieces of its day a second time" {
   set_time_limit(120s)
   tab = open_blank()
-  carve_on(tab, 14, triangle)
+  carve_on(tab, 14)
+  drag(tab, low_triangle)
   at_rest = middle(tab)
   drag(tab, [(450, 290), (450, 370)])
   tab.click("Undo")
@@ -151,7 +138,8 @@ test "a new hole has a clean wall beside an old one that's brown, and then brown
   tab = open_blank()
   drag(tab, [(150, 250), (230, 250), (230, 330), (150, 330), (150, 250)])
   expect has_clean_wall(tab, 190, 290)
-  carve_on(tab, 20, [(400, 280), (480, 280), (480, 360), (400, 360), (400, 280)])
+  carve_on(tab, 20)
+  drag(tab, [(400, 280), (480, 280), (480, 360), (400, 360), (400, 280)])
   expect is_open(tab, 190, 330) and not has_clean_wall(tab, 190, 330)
   expect has_clean_wall(tab, 440, 330)
   go_to(tab, 30)
@@ -161,7 +149,8 @@ test "a new hole has a clean wall beside an old one that's brown, and then brown
 test "a stroke in a sunken eye changes nothing, and one where the eye was cuts the brow" {
   set_time_limit(120s)
   tab = open_on_day(30)
-  carve_on(tab, 21, [(205, 295), (215, 305)])
+  carve_on(tab, 21)
+  drag(tab, [(205, 295), (215, 305)])
   expect taken_dates(tab).size == 5 and tab.is_disabled("Undo")
   brow = color(tab, 210, 230)
   drag(tab, [(205, 225), (215, 235)])
@@ -171,10 +160,9 @@ test "a stroke in a sunken eye changes nothing, and one where the eye was cuts t
 test "the oval sags with the pumpkin, and the rim that has sunk in its place can't be cut" {
   set_time_limit(120s)
   tab = open_blank()
-  go_to(tab, 30)
-  tab.click("Carve")
+  carve_on(tab, 30)
   (stage, oval) = (tab.bounding_box(css(".stage")), tab.bounding_box(css(".knife-reach")))
-  expect tabs.on_stage(tab, 315, 220).1 < oval.y - stage.y < tabs.on_stage(tab, 315, 232).1
+  expect on_stage(tab, 315, 220).1 < oval.y - stage.y < on_stage(tab, 315, 232).1
   drag(tab, [(270, 200), (360, 200)])
   expect saved_cuts(tab).is_empty() and taken_dates(tab).size == 5
   expect tab.count(css(".toast")) == 0
@@ -187,7 +175,8 @@ test "the oval sags with the pumpkin, and the rim that has sunk in its place can
 test "a stroke is the same whether or not the picture had caught up with the date" {
   set_time_limit(120s)
   tab = open_blank()
-  carve_on(tab, 14, triangle)
+  carve_on(tab, 14)
+  drag(tab, low_triangle)
   (patient, cheek) = (saved_cuts(tab), stripe(tab))
 
   // The picture last saw November 14 with another face.
@@ -196,10 +185,10 @@ test "a stroke is the same whether or not the picture had caught up with the dat
   tab.click("Blank")
   tab.type("Day", "14")
   tab.click("Carve")
-  hold(tab, triangle[..2])
+  hold(tab, low_triangle[..2])
   wait(100ms)
   expect stripe(tab) == cheek
-  for (x, y) in triangle[2..] { tabs.point(tab, x, y) }
+  for (x, y) in low_triangle[2..] { point(tab, x, y) }
   tab.pointer_up()
   expect saved_cuts(tab) == patient
 }
@@ -207,11 +196,12 @@ test "a stroke is the same whether or not the picture had caught up with the dat
 test "Undo and Redo go to each step's day, after a reload too" {
   set_time_limit(120s)
   tab = open_blank()
-  settle()
   blank = stripe(tab)
-  carve_on(tab, 20, [(450, 290), (450, 370)])
+  carve_on(tab, 20)
+  drag(tab, [(450, 290), (450, 370)])
   late_slit = color(tab, 450, 305)
-  carve_on(tab, 5, [(200, 250), (200, 320)])
+  carve_on(tab, 5)
+  drag(tab, [(200, 250), (200, 320)])
   early_slit = color(tab, 200, 305)
   go_to(tab, 30)
   last_day = List.filled_by(100, i => color(tab, 150 + 4 * i, 360))
@@ -235,7 +225,8 @@ test "Undo and Redo go to each step's day, after a reload too" {
 test "Blank starts a new pumpkin on Halloween, and Undo brings back the November strokes" {
   set_time_limit(120s)
   tab = open_blank()
-  carve_on(tab, 14, triangle)
+  carve_on(tab, 14)
+  drag(tab, low_triangle)
   carved = middle(tab)
   tab.click("Blank")
   settle()
@@ -252,13 +243,10 @@ test "Blank starts a new pumpkin on Halloween, and Undo brings back the November
 test "two tabs that carve different days at once keep both strokes, and their own dates" {
   set_time_limit(120s)
   (early, late) = (open_blank(), open_page())
-  for (tab, day) in [(early, 5), (late, 14)] {
-    go_to(tab, day)
-    tab.click("Carve")
-  }
+  for (tab, day) in [(early, 5), (late, 14)] { carve_on(tab, day) }
 
   hold(early, [(150, 250), (210, 250), (180, 320), (150, 250)])
-  hold(late, triangle)
+  hold(late, low_triangle)
   early.pointer_up()
   late.pointer_up()
   settle()
@@ -273,8 +261,7 @@ test "two tabs that carve different days at once keep both strokes, and their ow
 test "the mirror, the closing line, the keyboard and the rim's message work in November" {
   set_time_limit(120s)
   tab = open_blank()
-  go_to(tab, 21)
-  tab.click("Carve")
+  carve_on(tab, 21)
   tab.click("Mirror")
   hold(tab, [(160, 300), (240, 300), (200, 370), (170, 315)])
   expect tab.count(css(".closing line")) == 2
@@ -296,5 +283,5 @@ test "the mirror, the closing line, the keyboard and the rim's message work in N
 
   // On Halloween, this would all have been inside the oval.
   drag(tab, [(280, 150), (280, 230)])
-  expect tab.is_visible("The rim can’t be cut, so a piece that touches it stays in.")
+  expect tab.is_visible(rim_message)
 }

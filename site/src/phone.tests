@@ -1,6 +1,6 @@
 // The page on a touch screen.
 import test_tabs { BoundingBox, BrowserTab, css, open_blank_tab, wait }
-import ./tabs { settle }
+import ./tabs { on_stage, open_page, settle, stripe }
 
 with test_tabs
 
@@ -87,9 +87,9 @@ test "a finger on that picture still carves, and prods" {
   set_time_limit(120s)
   tab = open_phone(667, 331)
   tab.click(each("Carve", "Prod"))
-  (before, at_rest) = (tab.bounding_box(css(".stage")), tabs.stripe(tab))
+  (before, at_rest) = (tab.bounding_box(css(".stage")), stripe(tab))
   for i, (x, y) in [(215, 310), (215, 130)] {
-    (across, down) = tabs.on_stage(tab, x, y)
+    (across, down) = on_stage(tab, x, y)
     if i == 0 {
       tab.finger_down(css(".stage"), across, down)
     } else {
@@ -98,7 +98,7 @@ test "a finger on that picture still carves, and prods" {
   }
 
   wait(500ms)
-  expect tabs.stripe(tab) != at_rest and tab.bounding_box(css(".stage")) == before
+  expect stripe(tab) != at_rest and tab.bounding_box(css(".stage")) == before
 }
 
 test "an upright phone and a desktop window have the picture as large as ever, over the slider" {
@@ -110,7 +110,7 @@ test "an upright phone and a desktop window have the picture as large as ever, o
     (false, 1200, 450, 480.0),
     (false, 844, 340, 732.0),
   )
-  tab = if is_phone { open_phone(width, height) } else { tabs.open_page() }
+  tab = if is_phone { open_phone(width, height) } else { open_page() }
   tab.resize(width, height)
   wait(200ms)
   (stage, timeline) = (tab.bounding_box(css(".stage")), tab.bounding_box(css(".timeline")))

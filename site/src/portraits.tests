@@ -1,11 +1,11 @@
 import test_tabs { BrowserTab, TestColor, css }
 import ./brush { pumpkin_corner, scene_width }
 import ./pictures { Picture }
-import ./tabs { classic_shoulder, drag, once_encoded, open_on_day, open_page, settle }
+import ./tabs {
+  classic_shoulder, drag, go_to, once_encoded, open_on_day, open_page, settle, taken_dates, window,
+}
 
 with test_tabs
-
-fn taken_dates(tab: BrowserTab) -> List<Text> { tab.texts(css(".portrait.taken")) }
 
 fn color_in(tab: BrowserTab, day: Int, x: F64, y: F64) -> TestColor {
   canvas = css("#portrait-{day}")
@@ -32,8 +32,7 @@ test "each portrait has its own day's shape, even if the days fly by in the midd
   set_time_limit(120s)
   tab = open_on_day(6)
   tab.click("Give it a flick")
-  tab.type("Day", "30")
-  settle()
+  go_to(tab, 30)
   for day in portrait_days {
     (x, y) = classic_shoulder(day)
     expect color_in(tab, day, F64(x), F64(y - 2)).r < 120
@@ -46,7 +45,7 @@ test "cutting again clears the later portraits, and retakes the first" {
   expect color_in(tab, 0, 260.0, 165.0).g < 190
   tab.type("Day", "0")
   tab.click("Carve")
-  drag(tab, [(235, 135), (235, 195), (285, 195), (285, 135), (235, 135)])
+  drag(tab, window)
   expect taken_dates(tab) == ["Oct 31"]
   expect color_in(tab, 0, 260.0, 165.0).g > 190
 }

@@ -1,12 +1,9 @@
 import json
 import test_tabs { BrowserTab }
 import ./helpers { box }
-import ./tabs { drag, is_open, open_page, settle }
+import ./tabs { drag, is_open, open_page, saved_history, settle, triangle }
 
 with test_tabs
-
-// Its middle is at (240, 225).
-const triangle: List<(Int, Int)> = [(200, 200), (280, 200), (240, 270), (200, 200)]
 
 // Opens the page with a face that its first version saved, which is a hole at (370, 165).
 fn open_former_face(repeats: Int = 1) -> BrowserTab {
@@ -39,10 +36,6 @@ fn leave_room(tab: BrowserTab, room: Int) { tab.store(:local, "other", "x".repea
 
 const failure = "Your changes couldn't be saved on this device."
 
-fn stored_history(tab: BrowserTab) -> History {
-  json.decode<History>(tab.stored(:unsent, "history") else panic("something has been saved"))
-}
-
 test "when storage runs short, it keeps the face and as many of the latest steps as fit" {
   set_time_limit(120s)
   tab = open_page()
@@ -52,7 +45,7 @@ test "when storage runs short, it keeps the face and as many of the latest steps
   for stencil in stencils[6 - kept..] { wanted.add(:new_pumpkin(stencil.cuts())) }
   leave_room(tab, json.encode(wanted).size + 200)
   for stencil in stencils { tab.click(stencil.label) }
-  expect stored_history(tab) == wanted and not tab.is_visible(failure)
+  expect saved_history(tab) == wanted and not tab.is_visible(failure)
   tab.reload()
   settle()
   expect is_open(tab, 370, 340) and tab.is_enabled("Undo") == (kept > 0)
@@ -62,7 +55,7 @@ test "the steps that didn't fit can still be undone until the page is left" {
   tab = open_page()
   leave_room(tab, 200)
   tab.click("Blank")
-  expect stored_history(tab) == History([]) and not tab.is_visible(failure)
+  expect saved_history(tab) == History([]) and not tab.is_visible(failure)
   tab.click("Undo")
   settle()
   expect is_open(tab, 211, 220) and tab.is_visible(failure)
@@ -76,7 +69,7 @@ test "another tab's work isn't saved over by a tab whose own couldn't be saved" 
   theirs = History(box(345, 135, 395, 195))
   tab.store(:unsent, "history", json.encode(theirs))
   tab.click("Undo")
-  expect stored_history(tab) == theirs
+  expect saved_history(tab) == theirs
 }
 
 test "the first version's face is given up before a step is" {

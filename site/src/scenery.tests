@@ -1,5 +1,5 @@
 import test_tabs { BrowserTab, css }
-import ./tabs { on_stage, open_page, settle }
+import ./tabs { go_to, on_stage, open_page, settle }
 
 with test_tabs
 
@@ -15,9 +15,8 @@ test "the moon is full on Halloween, and then wanes and waxes" {
   set_time_limit(120s)
   tab = open_page()
   expect moon(tab) == [true, true]
-  for (day, halves) in [("7", [true, false]), ("15", [false, false]), ("23", [false, true])] {
-    tab.type("Day", day)
-    settle()
+  for (day, halves) in [(7, [true, false]), (15, [false, false]), (23, [false, true])] {
+    go_to(tab, day)
     expect moon(tab) == halves
   }
 }

@@ -1,7 +1,9 @@
 import test_tabs { BrowserTab, css, wait }
 import ./face { Spot }
 import ./form { face_center, face_radii }
-import ./tabs { color, drag, hold, is_open, on_stage, open_page, rim_message, settle }
+import ./tabs {
+  color, drag, hold, is_open, on_stage, open_blank, open_page, point, rim_message, settle,
+}
 
 with test_tabs
 
@@ -49,9 +51,7 @@ test "letting go near the start closes the loop" {
 }
 
 test "a quick slash that runs off the pumpkin cuts along the pointer's line" {
-  tab = open_page()
-  tab.click("Blank")
-  settle()
+  tab = open_blank()
   (on_line, above_it) = (color(tab, 500, 223), color(tab, 500, 208))
   drag(tab, [(450, 250), (730, 100)])
   expect color(tab, 500, 223) != on_line and color(tab, 500, 208) == above_it
@@ -92,7 +92,7 @@ test "a stroke ends if the pointer is taken away with no word of its release" {
   tab = open_page()
   hold(tab, flap[..2])
   tab.fire_event(css(".stage"), "lostpointercapture")
-  for (x, y) in flap[2..] + flap[..1] { tabs.point(tab, x, y) }
+  for (x, y) in flap[2..] + flap[..1] { point(tab, x, y) }
   wait(1500ms)
   expect tab.count(css(".cutting")) == 0 and not is_open(tab, 315, 190) and tab.is_enabled("Undo")
 }
@@ -101,13 +101,6 @@ test "a stroke ends if the pointer is taken away with no word of its release" {
 const bottle: List<(Int, Int)> = [
   (300, 200), (300, 220), (250, 260), (250, 330), (380, 330), (380, 260), (322, 220), (322, 200),
 ]
-
-fn open_blank() -> BrowserTab {
-  tab = open_page()
-  tab.click("Blank")
-  settle()
-  tab
-}
 
 // The ends of each dashed line.
 fn closing_lines(tab: BrowserTab) -> List<List<Int>> {
@@ -154,7 +147,7 @@ test "the oval shows whenever the knife is out, wherever the mouse is" {
   tab.hover("Mirror")
   expect tab.is_visible(css(".knife-reach"))
   tab.click("Prod")
-  tabs.point(tab, 315, 290)
+  point(tab, 315, 290)
   expect not tab.is_visible(css(".knife-reach"))
 }
 

@@ -11,13 +11,56 @@ import ./stencils { Stencil }
 
 pub const rim_message = "The rim can’t be cut, so a piece that touches it stays in."
 
-pub fn open_page() -> BrowserTab {
+// A loop whose middle is at (240, 225).
+pub const triangle: List<(Int, Int)> = [(200, 200), (280, 200), (240, 270), (200, 200)]
+
+// A box on the left of the forehead, whose middle is at (260, 165).
+pub const window: List<(Int, Int)> = [(235, 135), (235, 195), (285, 195), (285, 135), (235, 135)]
+
+// The size of a browser's window. `scale` is how many of its pixels the picture has to each of its
+// own, if a test relies on that. At double size, a slit's width can be measured.
+pub table Screen | width: Int | height: Int | frame_rate: Int | scale: F64? {
+  small          | 1000       | 700         | 20              | none
+  life_size      | 1264       | 900         | 20              | 1.0
+  double_size    | 2200       | 1480        | 5               | 2.0
+}
+
+pub fn open_page(screen: Screen = :small) -> BrowserTab {
   tab = open_blank_tab()
-  tab.resize(1000, 700)
-  tab.set_frame_rate(20)
+  tab.resize(screen.width, screen.height)
+  tab.set_frame_rate(screen.frame_rate)
   tab.visit("/")
   settle()
+  if screen.scale is some(scale) {
+    expect tab.bounding_box(css(".stage")).width == scale * scene_width
+  }
+
   tab
+}
+
+pub fn open_blank(screen: Screen = :small) -> BrowserTab {
+  tab = open_page(screen)
+  tab.click("Blank")
+  settle()
+  tab
+}
+
+pub fn open_on_day(day: Day) -> BrowserTab {
+  tab = open_page()
+  go_to(tab, day)
+  tab
+}
+
+// Sets the date, and waits for the picture to get there.
+pub fn go_to(tab: BrowserTab, day: Day) {
+  tab.type("Day", "{day}")
+  settle()
+}
+
+// Goes to a day, and takes out the knife.
+pub fn carve_on(tab: BrowserTab, day: Day) {
+  go_to(tab, day)
+  tab.click("Carve")
 }
 
 // Long enough for a stencil to be cut, and for its pieces to fall.
@@ -63,16 +106,13 @@ pub fn stripe(tab: BrowserTab) -> List<TestColor> {
   List.filled_by(24, i => color(tab, 215, 30 + 20 * i))
 }
 
-pub fn saved_cuts(tab: BrowserTab) -> List<Cut> {
-  json.decode<History>(tab.stored(:unsent, "history") else panic("it has been saved")).face()
+pub fn taken_dates(tab: BrowserTab) -> List<Text> { tab.texts(css(".portrait.taken")) }
+
+pub fn saved_history(tab: BrowserTab) -> History {
+  json.decode<History>(tab.stored(:unsent, "history") else panic("nothing has been saved"))
 }
 
-pub fn open_on_day(day: Int) -> BrowserTab {
-  tab = open_page()
-  tab.type("Day", "{day}")
-  settle()
-  tab
-}
+pub fn saved_cuts(tab: BrowserTab) -> List<Cut> { saved_history(tab).face() }
 
 // The browser encodes a picture in real time, which the test's clock doesn't wait for.
 // `becomes_true` would skip straight to its deadline, so this asks again and again.

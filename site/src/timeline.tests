@@ -1,6 +1,7 @@
 import test_tabs { BrowserTab, css, wait }
 import ./tabs {
-  classic_outlines, classic_shoulder, color, drag, is_open, open_on_day, open_page, settle, stripe,
+  classic_outlines, classic_shoulder, color, drag, go_to, is_open, open_on_day, open_page, stripe,
+  window,
 }
 
 with test_tabs
@@ -11,8 +12,7 @@ test "by the end of the month the crown has sunk, and the middle of the grin has
   tab = open_page()
   expect date(tab) == ["October 31", "Fresh and firm"]
   expect color(tab, 200, 110).a == 255 and is_open(tab, 250, 400)
-  tab.type("Day", "30")
-  settle()
+  go_to(tab, 30)
   expect date(tab) == ["November 30", "Ready for the compost"]
   expect color(tab, 200, 110).a == 0
   expect every y in 395..490 by 5 { not is_open(tab, 250, y) }
@@ -20,14 +20,11 @@ test "by the end of the month the crown has sunk, and the middle of the grin has
 
 test "going back shows exactly what was seen on that day" {
   tab = open_page()
-  tab.type("Day", "12")
-  settle()
+  go_to(tab, 12)
   seen = stripe(tab)
-  tab.type("Day", "13")
-  settle()
+  go_to(tab, 13)
   expect stripe(tab) != seen
-  tab.type("Day", "12")
-  settle()
+  go_to(tab, 12)
   expect stripe(tab) == seen
 }
 
@@ -35,8 +32,7 @@ test "the picture has the shape of the day that the slider is on, going forward 
   set_time_limit(120s)
   tab = open_page()
   for day in [20, 21, 15] {
-    tab.type("Day", "{day}")
-    settle()
+    go_to(tab, day)
     (x, y) = classic_shoulder(day)
     expect color(tab, x, y - 2).a == 0 and color(tab, x, y + 2).a == 255
   }
@@ -58,9 +54,8 @@ test "a hole that's cut after going back to Halloween is there in November" {
   expect not is_open(tab, 260, 170)
   tab.type("Day", "0")
   tab.click("Carve")
-  drag(tab, [(235, 135), (235, 195), (285, 195), (285, 135), (235, 135)])
-  tab.type("Day", "2")
-  settle()
+  drag(tab, window)
+  go_to(tab, 2)
   expect is_open(tab, 260, 170)
 }
 
@@ -97,13 +92,11 @@ test "a new pumpkin starts on Halloween" {
 test "after a reload it's Halloween with Undo, and each day comes out as it did before" {
   set_time_limit(120s)
   tab = open_page()
-  drag(tab, [(235, 135), (235, 195), (285, 195), (285, 135), (235, 135)])
-  tab.type("Day", "9")
-  settle()
+  drag(tab, window)
+  go_to(tab, 9)
   seen = stripe(tab)
   tab.reload()
   expect date(tab)[0] == "October 31" and tab.is_enabled("Undo")
-  tab.type("Day", "9")
-  settle()
+  go_to(tab, 9)
   expect stripe(tab) == seen
 }

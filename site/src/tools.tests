@@ -2,12 +2,9 @@ import json
 import test_tabs { BrowserTab, TestColor, open_tab, wait }
 import ./helpers { box }
 import ./history { History }
-import ./tabs { color, drag, hold, is_open, open_page, settle, stripe }
+import ./tabs { color, drag, hold, is_open, open_page, settle, stripe, window }
 
 with test_tabs
-
-// A box on the left of the forehead, whose middle is at (260, 165).
-const window: List<(Int, Int)> = [(235, 135), (235, 195), (285, 195), (285, 135), (235, 135)]
 
 test "a stencil replaces the face, and Undo brings the old one back" {
   tab = open_page()

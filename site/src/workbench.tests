@@ -5,18 +5,15 @@ import ./face { with_mirror_images }
 import ./helpers { box, carved, path }
 import ./history { History }
 import ./stencils { Stencil }
-import ./tabs { drag, hold, is_open, open_page, settle, stripe }
+import ./tabs {
+  color, drag, hold, is_open, open_blank, open_page, settle, stripe, triangle, window,
+}
 
 with test_tabs
 
-// Its middle is at (240, 225).
-const triangle: List<(Int, Int)> = [(200, 200), (280, 200), (240, 270), (200, 200)]
-
 test "a face that was replaced comes back with Undo after a reload" {
   set_time_limit(120s)
-  tab = open_page()
-  tab.click("Blank")
-  settle()
+  tab = open_blank()
   blank = stripe(tab)
   drag(tab, triangle)
   settle()
@@ -45,11 +42,9 @@ fn slit(tab: BrowserTab, x: Int) {
 
 test "twenty of twenty-five strokes can be undone after a reload" {
   set_time_limit(120s)
-  tab = open_page()
-  tab.click("Blank")
-  settle()
+  tab = open_blank()
   places = List.filled_by(25, i => 135 + 15 * i)
-  rind = places.map(x => tabs.color(tab, x, 290))
+  rind = places.map(x => color(tab, x, 290))
   for x in places { slit(tab, x) }
   tab.reload()
   settle()
@@ -59,7 +54,7 @@ test "twenty of twenty-five strokes can be undone after a reload" {
   }
 
   wait(200ms)
-  for i, x in places { expect (tabs.color(tab, x, 290) != rind[i]) == (i < 5) }
+  for i, x in places { expect (color(tab, x, 290) != rind[i]) == (i < 5) }
 }
 
 // A face that can be told from the others by a few pixels: a stencil or none, and some nicks in the
@@ -68,7 +63,7 @@ data PlainFace { is_howl: Bool, nicks: List<Int> = [] }
 
 const nick_places = [279, 303, 327, 351]
 
-fn forehead(tab: BrowserTab) -> List<TestColor> { nick_places.map(x => tabs.color(tab, x, 135)) }
+fn forehead(tab: BrowserTab) -> List<TestColor> { nick_places.map(x => color(tab, x, 135)) }
 
 fn face_in(tab: BrowserTab, whole: [TestColor]) -> PlainFace {
   seen = forehead(tab)
@@ -151,7 +146,7 @@ test "Undo in a tab that missed a step shows it first, and then takes back just 
 test "strokes that two tabs make at once are both kept, and undone one at a time" {
   set_time_limit(120s)
   (left, right) = (open_page(), open_page())
-  hold(left, [(235, 135), (235, 195), (285, 195), (285, 135), (235, 135)])
+  hold(left, window)
   hold(right, [(345, 135), (345, 195), (395, 195), (395, 135), (345, 135)])
   left.pointer_up()
   right.pointer_up()
