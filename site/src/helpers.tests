@@ -1,13 +1,16 @@
+// Helpers for the tests that need no page. Those for the page tests are in tabs.tests.
 import math { tau }
 import random
 import ./blade { Blade }
 import ./calendar { Day }
 import ./carving { Carving }
-import ./entry { Pose }
 import ./face { Cut, Spot, made_on, through }
 import ./flesh { Flesh }
+import ./mesh { Shape }
 import ./month { Month }
 import ./outline { Outline }
+import ./stroke { Stroke }
+import ./surface { Surface }
 import ./vector { Vector, mix }
 
 // The cuts along a line through some points.
@@ -44,8 +47,47 @@ pub fn widths_at(y: F64, holes: [Outline]) -> List<F64> {
 
 pub fn month_of(cuts: [Cut]) -> Month { Month(carved(made_on(cuts, 0)), cuts) }
 
-pub fn seen_on(pose: Pose, place: Vector) -> Vector {
-  pose.flesh.mesh.pin(place).place_in(pose.shape)
+// A face as it is at the end of some day.
+pub data Aged { carving: Carving, flesh: Flesh, shape: Shape, surface: Surface? }
+
+pub fn aged(cuts: [Cut], day: Day) -> Aged {
+  var month = month_of(cuts)
+  month.turn_to(day)
+  Aged {
+    carving: month.entry().carving.value,
+    flesh: month.flesh(),
+    shape: month.shape(),
+    surface: if day == 0 { none } else { some(month.surface()) },
+  }
+}
+
+// Where a place of Halloween's is seen now.
+pub fn Aged.seen(self, place: Vector) -> Vector { @flesh.mesh.pin(place).place_in(@shape) }
+
+pub fn places(points: [(Int, Int)]) -> List<Vector> {
+  points.map(((x, y)) => Vector { x: F64(x), y: F64(y) })
+}
+
+// A whole stroke through some corners, from the press to the release. `pace` is the longest move
+// that the hand makes, which is otherwise from corner to corner.
+pub fn drawn(
+  corners: [Vector],
+  surface: Surface?,
+  blade: Blade = :regular,
+  is_mirrored: Bool = false,
+  pace: F64 = 1e9,
+) -> Stroke {
+  var stroke = Stroke(corners[0], is_mirrored: is_mirrored, blade: blade)
+  for i in 1..corners.size {
+    span = corners[i] - corners[i - 1]
+    count = (span.length() / pace).ceil().to_int_clamped()
+    for left in reverse 0..count {
+      stroke.extend(corners[i] - span * (F64(left) / F64(count)), surface)
+    }
+  }
+
+  stroke.release(surface)
+  stroke
 }
 
 pub fn slit_flesh() -> Flesh { Flesh(carved(path([(150, 300), (480, 300)]))) }

@@ -9,7 +9,7 @@ import ./entry { Pose }
 import ./face { Cut }
 import ./form
 import ./grid { Sample, neighbors, sample_count }
-import ./helpers { cut_with, mixed_scribble, month_of, path, scribble, seen_on }
+import ./helpers { Aged, aged, cut_with, drawn, mixed_scribble, path, scribble }
 import ./look { fresh_oval }
 import ./outline { Outline }
 import ./stencils { Stencil }
@@ -17,28 +17,19 @@ import ./stroke { Stroke }
 import ./surface { Surface }
 import ./vector { Vector }
 
-// A pumpkin as it's seen on some day. `places` has each sample of flesh that's in view.
-data Sitter {
-  carving: Carving,
-  surface: Surface?,
-  pose: Pose,
-  places: Map<Sample, Vector>,
-  oval: List<Vector>,
-}
+// A pumpkin to try the knife on. `places` has each sample of flesh that's in view, and where.
+data Sitter { pumpkin: Aged, places: Map<Sample, Vector>, oval: List<Vector> }
 
-fn sitter_of(face: [Cut], day: Day) -> Sitter {
-  var month = month_of(face)
-  month.turn_to(day)
-  (carving, pose) = (month.entry().carving.value, month.entry().evening)
+fn Sitter.new(pumpkin: Aged) -> Sitter {
   samples = List<Sample>
     .filled_by(sample_count, it => it)
-    .filter(it => carving.shell.flesh[it] and form.silhouette_inset(form.place_of(it)) > 0.0)
+    .filter(
+      it => pumpkin.carving.shell.flesh[it] and form.silhouette_inset(form.place_of(it)) > 0.0
+    )
   Sitter {
-    carving,
-    surface: if day == 0 { none } else { some(month.surface()) },
-    pose,
-    places: Map.of(samples, it => (it, seen_on(pose, form.place_of(it)))),
-    oval: fresh_oval.points.map(it => seen_on(pose, it)),
+    pumpkin,
+    places: Map.of(samples, it => (it, pumpkin.seen(form.place_of(it)))),
+    oval: fresh_oval.points.map(it => pumpkin.seen(it)),
   }
 }
 
@@ -47,43 +38,25 @@ const sitter_count = 10
 // Most have lips that were close on Halloween, and have since sagged apart or slid along.
 fn sitter_numbered(number: Int) -> Sitter {
   thread = path([(200, 200), (315, 380), (430, 200)]) + path([(230, 232), (310, 358)])
-  match number {
-    0 => sitter_of([], 0)
-    1 => sitter_of(Stencil.classic.cuts(), 0)
-    2 => sitter_of([], 14)
-    3 => sitter_of(Stencil.classic.cuts(), 30)
-    4 => sitter_of(cut_with(:fine, thread), 28)
-    5 => sitter_of(thread, 21)
-    6 | 7 => sitter_of(cut_with(:fine, scribble(u32(number - 1))), 30)
-    else => sitter_of(mixed_scribble(u32(number)), 30)
+  pumpkin = match number {
+    0 => aged([], 0)
+    1 => aged(Stencil.classic.cuts(), 0)
+    2 => aged([], 14)
+    3 => aged(Stencil.classic.cuts(), 30)
+    4 => aged(cut_with(:fine, thread), 28)
+    5 => aged(thread, 21)
+    6 | 7 => aged(cut_with(:fine, scribble(u32(number - 1))), 30)
+    else => aged(mixed_scribble(u32(number)), 30)
   }
+
+  Sitter(pumpkin)
 }
 
 // The longest move that a hand makes, from a crawl to a jump from corner to corner.
-const paces = [0.7, 1.0, 1.9, 3.0, 7.0, 1000.0]
-
-fn Sitter.drag(
-  self,
-  corners: [Vector],
-  blade: Blade,
-  pace: F64,
-  is_mirrored: Bool = false,
-) -> Stroke {
-  var stroke = Stroke(corners[0], is_mirrored: is_mirrored, blade: blade)
-  for i in 1..corners.size {
-    span = corners[i] - corners[i - 1]
-    count = (span.length() / pace).ceil().to_int_clamped()
-    for left in reverse 0..count {
-      stroke.extend(corners[i] - span * (F64(left) / F64(count)), @surface)
-    }
-  }
-
-  stroke.release(@surface)
-  stroke
-}
+fn some_pace(edit rng: Rng) -> F64 { [0.7, 1.0, 1.9, 3.0, 7.0, 1000.0][rng.below(6)] }
 
 fn Sitter.after(self, cuts: [Cut]) -> Carving {
-  var after = copy @carving
+  var after = copy @pumpkin.carving
   _ = after.cut(cuts)
   after
 }
@@ -151,16 +124,17 @@ test "strokes that go right round a piece drop it, at any speed and with any bla
   for _ in 0..100 {
     (corners, blade) =
       (sitter.some_piece(edit rng), [Blade.fine, :fine, :regular, :broad][rng.below(4)])
-    cuts = strokes_round(corners, edit rng)
-      .flat_map(points => sitter.drag(points, blade, paces[rng.below(paces.size)]).cuts)
+    cuts = strokes_round(corners, edit rng).flat_map(
+      points => drawn(points, sitter.pumpkin.surface, blade, pace: some_pace(edit rng)).cuts
+    )
     expect not sitter.keeps_any_in(corners, cuts)
   }
 }
 
 // Two moves that begin near an opening, if there is one. They're too short to close a loop.
 fn Sitter.some_nick(self, edit rng: Rng) -> List<Vector> {
-  edges = @pose.flesh.holes.flat_map(hole => hole.points)
-  edge = seen_on(@pose, rng.choice(edges) else form.face_center)
+  edges = @pumpkin.flesh.holes.flat_map(hole => hole.points)
+  edge = @pumpkin.seen(rng.choice(edges) else form.face_center)
   start = edge + heading(rng.float()) * 12.0 * rng.float()
   corner = start + heading(rng.float()) * (5.0 + 15.0 * rng.float())
   [start, corner, corner + heading(rng.float()) * 15.0 * rng.float()]
@@ -169,13 +143,16 @@ fn Sitter.some_nick(self, edit rng: Rng) -> List<Vector> {
 test "Fine and Regular take only flesh that's seen under them, and move no edge that's far off" {
   set_time_limit(120s)
   sitter = sitter_numbered(each(0..sitter_count))
-  edges = Set.of(sitter.carving.outlines().flat_map(it => it.points).map(it => "{it.x},{it.y}"))
+  edges =
+    Set.of(sitter.pumpkin.carving.outlines().flat_map(it => it.points).map(it => "{it.x},{it.y}"))
   var rng = random.new(2)
   for _ in 0..100 {
     (points, is_mirrored) = (sitter.some_nick(edit rng), rng.below(4) == 0)
     (blade, radius) = [(Blade.fine, 1.6), (Blade.regular, 2.6)][rng.below(2)]
     twin = if is_mirrored { points.map(form.mirrored) } else { points }
-    after = sitter.after(sitter.drag(points, blade, paces[rng.below(paces.size)], is_mirrored).cuts)
+    after = sitter.after(
+      drawn(points, sitter.pumpkin.surface, blade, is_mirrored, some_pace(edit rng)).cuts
+    )
 
     // Flesh that falls is never next to any that stays, so this was taken by the knife.
     for sample, place in sitter.places {
@@ -189,7 +166,7 @@ test "Fine and Regular take only flesh that's seen under them, and move no edge 
     // An edge is drawn from the samples on its two sides, so it can feel a cut from further off.
     for point in after.outlines().flat_map(it => it.points) {
       if edges.has("{point.x},{point.y}") { continue }
-      place = seen_on(sitter.pose, point)
+      place = sitter.pumpkin.seen(point)
       expect min(place.distance_to_path(points), place.distance_to_path(twin)) <= radius + 9.0
     }
   }
@@ -211,7 +188,8 @@ test "the knife parts any two samples that it's seen to pass between" {
     points = sitter.some_nick(edit rng)
     if points.any(it => sitter.inset(it) < 25.0) { continue }
     blade = [Blade.fine, :fine, :regular, :broad][rng.below(4)]
-    after = sitter.after(sitter.drag(points, blade, paces[rng.below(paces.size)]).cuts)
+    after =
+      sitter.after(drawn(points, sitter.pumpkin.surface, blade, pace: some_pace(edit rng)).cuts)
     for sample, place in sitter.places {
       if not after.shell.flesh[sample] or (place - points[1]).length() > 30.0 { continue }
       for next in neighbors(sample) {
@@ -251,7 +229,7 @@ test "a loop by the oval drops its piece or meets the rim, and from five pixels 
   for _ in 0..100 {
     points = sitter.some_loop_by_rim(edit rng)
     blade = [Blade.fine, :fine, :regular, :broad][rng.below(4)]
-    stroke = sitter.drag(points, blade, paces[rng.below(paces.size)])
+    stroke = drawn(points, sitter.pumpkin.surface, blade, pace: some_pace(edit rng))
     expect stroke.has_met_rim or not sitter.keeps_any_in(points, stroke.cuts)
     if sitter.least_inset(points) >= 5.0 { expect not stroke.has_met_rim }
   }
@@ -261,21 +239,21 @@ test "a loop by the oval drops its piece or meets the rim, and from five pixels 
 // its side, and may be 1.5 off the hand's path.
 test "Fine strokes that keep eleven pixels apart leave a thread, however slow or shaky they are" {
   set_time_limit(120s)
-  sitter = sitter_of([], each(0, 30))
+  pumpkin = aged([], each(0, 30))
   var rng = random.new(5)
   for _ in 0..200 {
     middle = Vector { x: 250.0 + 130.0 * rng.float(), y: 250.0 + 80.0 * rng.float() }
-    (along, pace, shake) = (heading(rng.float()), paces[rng.below(paces.size)], 1.5 * rng.float())
+    (along, pace, shake) = (heading(rng.float()), some_pace(edit rng), 1.5 * rng.float())
     cuts = [-1.0, 1.0].flat_map(side => {
       points = List.filled_by(40, i => {
         aside = side * (5.5 + shake * rng.float())
-        seen_on(sitter.pose, middle + along * F64(2 * i - 40) + along.turned_left() * aside)
+        pumpkin.seen(middle + along * F64(2 * i - 40) + along.turned_left() * aside)
       })
 
-      sitter.drag(points, :fine, pace).cuts
+      drawn(points, pumpkin.surface, :fine, pace: pace).cuts
     })
 
-    var after = copy sitter.carving
+    var after = copy pumpkin.carving
     expect after.cut(cuts).is_empty() and after.outlines()[1..].size == 2
   }
 }

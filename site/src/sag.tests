@@ -3,28 +3,16 @@ import random
 import ./blade { Blade }
 import ./brush { pumpkin_corner, scene_height }
 import ./contact { Edge }
-import ./entry { Entry }
-import ./face { Cut, Spot, made_on, through }
+import ./face { Cut, Spot, through }
 import ./helpers {
-  box, carved, cut_with, dated, mixed_scribble, patches_above_slit, path, scribble, slit_flesh,
+  Aged, aged, box, carved, cut_with, dated, mixed_scribble, patches_above_slit, path, scribble,
+  slit_flesh,
 }
 import ./stencils { Stencil }
 import ./warp
 import ./wobble { Flick, Prod, Wobble }
 
-data Aged { flesh: Flesh, shape: Shape }
-
-fn aged(cuts: [Cut], until: Day) -> Aged {
-  var entry = Entry.halloween(carved(made_on(cuts, 0)))
-  for day in 1..=until {
-    entry = entry.next(day)
-    _ = entry.cut(made_on(cuts, day))
-  }
-
-  Aged { flesh: entry.evening.flesh.value, shape: entry.evening.shape }
-}
-
-fn Aged.place(self, x: F64, y: F64) -> Vector { @flesh.mesh.pin(Vector { x, y }).place_in(@shape) }
+fn Aged.place(self, x: F64, y: F64) -> Vector { @seen(Vector { x, y }) }
 
 // The area in which one edge of a hole has passed through another. The outline runs backward round
 // it.
@@ -248,7 +236,7 @@ fn Aged.shaken(self) -> Aged {
     wobble.advance(@flesh, if frame < 10 { none } else { some(finger) }, 1.0 / 60.0)
   }
 
-  Aged { flesh: @flesh, shape: wobble.shape() }
+  Aged { ..self, shape: wobble.shape() }
 }
 
 fn expect_to_last_the_month(cuts: [Cut]) {

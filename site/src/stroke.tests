@@ -1,30 +1,25 @@
 import math { tau }
 import random
-import ./calendar { Day }
 import ./carving { takes_flesh }
-import ./entry { Pose }
 import ./form
 import ./grid { is_rim }
-import ./helpers { carved, cut_with, mixed_scribble, month_of, path, scribble, seen_on }
+import ./helpers { aged, carved, cut_with, drawn, mixed_scribble, path, places, scribble }
 import ./outline { Outline }
 import ./stencils { Stencil }
 
-fn drawn(points: [(Int, Int)]) -> List<Cut> {
-  var stroke = Stroke(Vector { x: 200.0, y: 200.0 })
-  for (x, y) in points { stroke.extend(Vector { x: F64(x), y: F64(y) }) }
-  stroke.release()
-  stroke.cuts
+test "a press, or a tremble, cuts nothing" {
+  expect drawn(places([(200, 200), (201, 202), (199, 200)]), none).cuts.is_empty()
 }
 
-test "a press, or a tremble, cuts nothing" { expect drawn([(201, 202), (199, 200)]).is_empty() }
-
 test "a loop that's nearly closed is closed" {
-  expect drawn([(300, 200), (210, 220)]) == path([(200, 200), (300, 200), (210, 220), (200, 200)])
+  expect drawn(places([(200, 200), (300, 200), (210, 220)]), none).cuts
+    == path([(200, 200), (300, 200), (210, 220), (200, 200)])
 }
 
 test "a wide gap is left open, and a short nick isn't cut twice" {
-  expect drawn([(300, 200), (210, 230)]) == path([(200, 200), (300, 200), (210, 230)])
-  expect drawn([(215, 200)]) == path([(200, 200), (215, 200)])
+  expect drawn(places([(200, 200), (300, 200), (210, 230)]), none).cuts
+    == path([(200, 200), (300, 200), (210, 230)])
+  expect drawn(places([(200, 200), (215, 200)]), none).cuts == path([(200, 200), (215, 200)])
 }
 
 // Rounding a cut's ends to whole pixels moves it by less than 0.8.
@@ -61,10 +56,9 @@ test "Broad shaves the face from over four pixels outside the oval, which Regula
 
 test "a stroke's mirror image, and the line that closes its loop, have the stroke's blade" {
   blade = each(Blade.all)
-  var stroke = Stroke(Vector { x: 200.0, y: 200.0 }, is_mirrored: true, blade: blade)
-  for point in points_of([(300, 200), (210, 220)]) { stroke.extend(point) }
-  stroke.release()
-  expect stroke.cuts == cut_with(blade, with_mirror_images(drawn([(300, 200), (210, 220)])))
+  corners = places([(200, 200), (300, 200), (210, 220)])
+  expect drawn(corners, none, blade, is_mirrored: true).cuts
+    == cut_with(blade, with_mirror_images(drawn(corners, none).cuts))
 }
 
 type Near = Int where -45 <= it <= 45
@@ -85,7 +79,8 @@ test "a gap is shown just when letting go would cut past the hand, and it's what
 }
 
 test "a loop closes from 26 pixels away, but not from 27" {
-  expect drawn([(300, 250), (226, 200)]).size == 3 and drawn([(300, 250), (227, 200)]).size == 2
+  expect drawn(places([(200, 200), (300, 250), (226, 200)]), none).cuts.size == 3
+    and drawn(places([(200, 200), (300, 250), (227, 200)]), none).cuts.size == 2
 }
 
 test "a steady knife cuts the shortest move, but not a move of nothing" {
@@ -94,30 +89,12 @@ test "a steady knife cuts the shortest move, but not a move of nothing" {
   expect stroke.cuts == path([(200, 200), (202, 200)])
 }
 
-fn pose_on(cuts: [Cut], day: Day) -> Pose {
-  var month = month_of(cuts)
-  month.turn_to(day)
-  month.entry().evening
-}
-
-fn drawn_on(
-  pose: Pose,
-  points: [Vector],
-  is_mirrored: Bool = false,
-  blade: Blade = :regular,
-) -> Stroke {
-  surface = Surface(21, pose.flesh.mesh, pose.shape)
-  var stroke = Stroke(points[0], is_mirrored: is_mirrored, blade: blade)
-  for point in points[1..] { stroke.extend(point, surface) }
-  stroke.release(surface)
-  stroke
-}
-
 // This goes the other way from the knife: from each sample to where it's seen.
 test "on a sagged face, a loop takes the flesh that's seen under it or in it, and no other" {
   set_time_limit(120s)
   face = each(Stencil.classic.cuts(), Stencil.fangs.cuts(), scribble(5), scribble(6))
-  (pose, before) = (pose_on(face, each(21, 30)), carved(face).shell.flesh)
+  day = each(21, 30)
+  (pumpkin, before) = (aged(face, day), carved(face).shell.flesh)
   var rng = random.new(1)
   for _ in 0..12 {
     middle = Vector { x: 220.0 + 200.0 * rng.float(), y: 330.0 + 70.0 * rng.float() }
@@ -127,13 +104,13 @@ test "on a sagged face, a loop takes the flesh that's seen under it or in it, an
       middle + Vector { x: angle.cos(), y: angle.sin() } * 60.0
     })
 
-    stroke = drawn_on(pose, corners)
-    expect not stroke.has_met_rim and stroke.cuts.all(cut => cut.day == 21)
+    stroke = drawn(corners, pumpkin.surface)
+    expect not stroke.has_met_rim and stroke.cuts.all(cut => cut.day == day)
     after = carved(face + stroke.cuts).shell.flesh
     for sample, was_flesh in before {
       if not was_flesh or is_rim(sample) { continue }
       place = form.place_of(sample)
-      seen = pose.flesh.mesh.pin(place).place_in(pose.shape)
+      seen = pumpkin.seen(place)
       is_inside = every i in 0..3 {
         (corners[i + 1] - corners[i]).across(seen - corners[i]) > 0.0
       }
@@ -150,38 +127,34 @@ test "on a sagged face, a loop takes the flesh that's seen under it or in it, an
 }
 
 test "the mirror reflects a stroke as it's seen, though the pumpkin leans" {
-  pose = pose_on([], 30)
-  (left, right) = (Vector { x: 180.0, y: 300.0 }, Vector { x: 450.0, y: 300.0 })
-  (one, other) = (
-    drawn_on(pose, [left, left + Vector { y: 60.0 }]),
-    drawn_on(pose, [right, right + Vector { y: 60.0 }]),
-  )
-  expect drawn_on(pose, [left, left + Vector { y: 60.0 }], is_mirrored: true).cuts
-    == one.cuts + other.cuts
+  surface = aged([], 30).surface
+  (left, right) = (places([(180, 300), (180, 360)]), places([(450, 300), (450, 360)]))
+  (one, other) = (drawn(left, surface), drawn(right, surface))
+  expect drawn(left, surface, is_mirrored: true).cuts == one.cuts + other.cuts
   expect (one.cuts[0].from.x + other.cuts[0].from.x - form.width).abs() > 6
 }
 
 test "a stroke strays when it or its mirror image leaves the oval as that has sagged" {
-  pose = pose_on([], 30)
+  pumpkin = aged([], 30)
   strokes: List<(F64, F64, Bool, Bool)> = [
     (315.0, 200.0, false, true), (315.0, 490.0, false, false), (593.0, 380.0, false, false),
     (593.0, 380.0, true, true),
   ]
 
   for (x, y, is_mirrored, strays) in strokes {
-    stroke = drawn_on(pose, [Vector { x: 315.0, y: 380.0 }, Vector { x, y }], is_mirrored)
+    stroke = drawn(
+      [Vector { x: 315.0, y: 380.0 }, Vector { x, y }],
+      pumpkin.surface,
+      is_mirrored: is_mirrored,
+    )
     expect stroke.has_met_rim == strays
   }
 }
 
-fn points_of(points: [(Int, Int)]) -> List<Vector> {
-  points.map(((x, y)) => Vector { x: F64(x), y: F64(y) })
-}
-
 test "a piece that rests on the lower lip of an old slit falls, and the lip stays, with two nicks" {
   slit = path([(215, 300), (415, 300)])
-  pose = pose_on(slit, 21)
-  stroke = drawn_on(pose, points_of([(270, 395), (270, 310), (360, 310), (360, 395)]))
+  pumpkin = aged(slit, 21)
+  stroke = drawn(places([(270, 395), (270, 310), (360, 310), (360, 395)]), pumpkin.surface)
   var carving = carved(slit)
   expect carving.cut(stroke.cuts).size == 1
   expect not carving.shell.flesh[form.sample_under(Vector { x: 315.0, y: 285.0 })]
@@ -194,10 +167,10 @@ test "a piece that rests on the lower lip of an old slit falls, and the lip stay
 }
 
 test "the middle of a November cut is within a pixel of the pointer's path" {
-  pose = pose_on([], 14)
-  corners = points_of([(260, 280), (370, 280), (315, 370), (260, 280)])
-  for cut in drawn_on(pose, corners).cuts {
-    seen = pose.flesh.mesh.pin(cut.from.place()).place_in(pose.shape)
+  pumpkin = aged([], 14)
+  corners = places([(260, 280), (370, 280), (315, 370), (260, 280)])
+  for cut in drawn(corners, pumpkin.surface).cuts {
+    seen = pumpkin.seen(cut.from.place())
     expect any i in 0..3 { seen.distance_to_segment(corners[i], corners[i + 1]) < 1.0 }
   }
 }
@@ -211,9 +184,9 @@ test "before it has sagged, each blade takes in November what it would on Hallow
 
   if (to - from).length() < shortest_cut { return }
   face = Stencil.fangs.cuts() + mixed_scribble(seed)
-  (pose, before) = (pose_on(face, 0), carved(face).shell.flesh)
+  (mesh, before) = (aged(face, 0).flesh.mesh, carved(face).shell.flesh)
   blade = each(Blade.all)
-  cuts = drawn_on(pose, [from, to], blade: blade).cuts
+  cuts = drawn([from, to], Surface(21, mesh, mesh.fresh), blade).cuts
   for sample, is_flesh in before {
     place = form.place_of(sample)
     clearance = place.distance_to_segment(from, to) - blade.radius
@@ -226,12 +199,12 @@ test "before it has sagged, each blade takes in November what it would on Hallow
 
 test "Broad shaves a sagged edge from the air beside it, where the other blades take nothing" {
   face = Stencil.classic.cuts()
-  pose = pose_on(face, each(1, 7, 14))
+  pumpkin = aged(face, each(1, 7, 14))
 
   // This flesh is at the lower edge of the left eye.
-  along = [200.0, 220.0].map(x => seen_on(pose, Vector { x, y: 258.0 }) - Vector { y: 4.5 })
+  along = [200.0, 220.0].map(x => pumpkin.seen(Vector { x, y: 258.0 }) - Vector { y: 4.5 })
   blade = each(Blade.all)
-  cuts = drawn_on(pose, along, blade: blade).cuts
+  cuts = drawn(along, pumpkin.surface, blade: blade).cuts
   expect takes_flesh(carved(face).shell.flesh, cuts) == (blade == :broad)
   edge = form.sample_under(Vector { x: 210.0, y: 258.0 })
   expect carved(face + cuts).shell.flesh[edge] == (blade != :broad)
@@ -241,7 +214,7 @@ test "Broad shaves a sagged edge from the air beside it, where the other blades 
 test "on a sagged face, a loop that's cut with Fine or Broad frees all that's seen in it" {
   set_time_limit(120s)
   face = each(Stencil.fangs.cuts(), mixed_scribble(5), cut_with(:fine, scribble(6)))
-  (pose, before) = (pose_on(face, 21), carved(face).shell.flesh)
+  (pumpkin, before) = (aged(face, 21), carved(face).shell.flesh)
   var rng = random.new(2)
   for i in 0..24 {
     middle = Vector { x: 220.0 + 200.0 * rng.float(), y: 330.0 + 70.0 * rng.float() }
@@ -251,10 +224,10 @@ test "on a sagged face, a loop that's cut with Fine or Broad frees all that's se
       middle + Vector { x: angle.cos(), y: angle.sin() } * 60.0
     })
 
-    stroke = drawn_on(pose, corners, blade: if i % 3 == 0 { :broad } else { :fine })
+    stroke = drawn(corners, pumpkin.surface, blade: if i % 3 == 0 { :broad } else { :fine })
     for sample, is_flesh in carved(face + stroke.cuts).shell.flesh {
       if not is_flesh or is_rim(sample) { continue }
-      seen = seen_on(pose, form.place_of(sample))
+      seen = pumpkin.seen(form.place_of(sample))
       expect any side in 0..3 {
         (corners[side + 1] - corners[side]).across(seen - corners[side]) <= 0.0
       }
@@ -282,9 +255,7 @@ fn widest(slit: Outline, ends: [Vector]) -> F64 {
 
 test "a slow, straight stroke with Fine is never over 3.5 pixels wide, on any day" {
   set_time_limit(120s)
-  day = each(0, 14, 30)
-  pose = pose_on([], day)
-  surface = if day == 0 { none } else { some(Surface(day, pose.flesh.mesh, pose.shape)) }
+  surface = aged([], each(0, 14, 30)).surface
   var rng = random.new(2)
   for _ in 0..60 {
     middle = Vector { x: 250.0 + 130.0 * rng.float(), y: 320.0 + 50.0 * rng.float() }
@@ -304,22 +275,20 @@ test "a slow, straight stroke with Fine is never over 3.5 pixels wide, on any da
 test "every place that a hand has been is within 1.5 pixels of a cut, unless it only trembled" (
   seed: u32,
 ) {
-  var rng = random.new(seed), places: List<Vector> = [form.face_center]
+  var rng = random.new(seed), visited: List<Vector> = [form.face_center]
   stride = 1.0 + 8.0 * rng.float()
   for _ in 0..rng.below(30) {
     step = Vector { x: rng.float() - 0.5, y: rng.float() - 0.5 } * stride
-    places.push(places[places.size - 1] + step)
+    visited.push(visited[visited.size - 1] + step)
   }
 
-  var stroke = Stroke(places[0])
-  for place in places[1..] { stroke.extend(place) }
-  stroke.release()
-  if places.all(place => (place - places[0]).length() < 4.0) {
+  stroke = drawn(visited, none)
+  if visited.all(place => (place - visited[0]).length() < 4.0) {
     expect stroke.cuts.is_empty()
     return
   }
 
-  for place in places {
+  for place in visited {
     expect stroke.cuts.any(it => place.distance_to_segment(it.from.place(), it.to.place()) < 1.5)
   }
 }

@@ -1,4 +1,4 @@
-import ./helpers { carved, month_of, path, seen_on }
+import ./helpers { aged, carved, path }
 import ./stencils { Stencil }
 
 // A slit, with a stretch of its upper lip moved down so far.
@@ -35,12 +35,11 @@ test "where two lips overlap, both are found" {
 
 test "flesh is found just where its edges are drawn, even in a patch that's twisted" {
   set_time_limit(120s)
-  var month = month_of(each(Stencil.all).cuts())
-  month.turn_to(30)
-  (pose, surface) = (month.entry().evening, month.surface())
-  for place in pose.flesh.holes.flat_map(hole => hole.inset(1.0).points) {
-    if pose.flesh.mesh.owners.at(place) == no_patch { continue }
-    seen = seen_on(pose, place)
+  pumpkin = aged(each(Stencil.all).cuts(), 30)
+  surface = pumpkin.surface else panic("it's November")
+  for place in pumpkin.flesh.holes.flat_map(hole => hole.inset(1.0).points) {
+    if pumpkin.flesh.mesh.owners.at(place) == no_patch { continue }
+    seen = pumpkin.seen(place)
     found = surface.under([seen - Vector { x: 2.0 }, seen + Vector { x: 2.0 }], :fine)
     expect found.any(it => any i in 1..it.size {
       place.distance_to_segment(it[i - 1], it[i]) < 0.5
