@@ -1,7 +1,6 @@
 // How a drag becomes a cut, through the page. Places are where the pointer is on that day.
 import math { tau }
 import test_tabs { BrowserTab, TestColor, css }
-import ./brush { scene_width }
 import ./helpers { carved, path, slowly }
 import ./tabs {
   carve_on, color, drag, hold, is_open, open_blank, open_page, rim_message, saved_cuts,

@@ -1,6 +1,6 @@
 import ./face { Cut, with_mirror_images }
-import ./form { sample_under }
-import ./grid { column_of, columns, is_rim, row_of, sample_at }
+import ./form
+import ./grid { columns, is_rim, sample_at }
 import ./helpers { carved, mixed_scribble, patches_above_slit, path, scribble, slit_flesh }
 import ./mesh { no_patch }
 import ./stencils { Stencil }

@@ -1,5 +1,5 @@
 import json
-import test_tabs { BrowserTab, TestColor, open_tab, wait }
+import test_tabs { BrowserTab, TestColor, wait }
 import ./helpers { box }
 import ./history { History }
 import ./tabs { color, drag, hold, is_open, open_page, settle, stripe, window }

@@ -1,4 +1,4 @@
-// Carving in November, through the page. Places are where the pointer is on that day.
+// Dragging the knife in November, through the page. Places are where the pointer is on that day.
 import test_tabs { BrowserTab, TestColor, css, role, wait }
 import ./tabs {
   carve_on, color, drag, go_to, hold, is_open, on_stage, open_blank, open_on_day, open_page, point,

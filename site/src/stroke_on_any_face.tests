@@ -1,11 +1,10 @@
-// What must hold of the knife, on drawn faces and paths. These go the other way from the knife:
-// from each sample to where it's seen.
+// What must hold of any stroke, tried on drawn faces and paths with no page. These go the other way
+// from the knife: from each sample to where it's seen. Their geometry is their own, so that one
+// slip can't change both the knife and its check.
 import math { tau }
 import random { Rng }
 import ./blade { Blade }
-import ./calendar { Day }
 import ./carving { Carving }
-import ./entry { Pose }
 import ./face { Cut }
 import ./form
 import ./grid { Sample, neighbors, sample_count }
@@ -13,8 +12,6 @@ import ./helpers { Aged, aged, cut_with, drawn, mixed_scribble, path, scribble }
 import ./look { fresh_oval }
 import ./outline { Outline }
 import ./stencils { Stencil }
-import ./stroke { Stroke }
-import ./surface { Surface }
 import ./vector { Vector }
 
 // A pumpkin to try the knife on. `places` has each sample of flesh that's in view, and where.

@@ -1,6 +1,7 @@
 // Choosing a blade, through the page.
 import test_tabs { BrowserTab, TestColor, css, role, wait }
-import ./brush { pumpkin_corner, scene_width }
+import ./blade { Blade }
+import ./brush { pumpkin_corner }
 import ./helpers { cut_with, path }
 import ./stencils { Stencil }
 import ./tabs {
