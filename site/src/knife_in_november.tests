@@ -1,5 +1,6 @@
 // Dragging the knife in November, through the page. Places are where the pointer is on that day.
 import test_tabs { BrowserTab, TestColor, css, role, wait }
+import ./helpers { carved }
 import ./tabs {
   carve_on, color, drag, go_to, hold, is_open, on_stage, open_blank, open_on_day, open_page, point,
   rim_message, saved_cuts, settle, stripe, taken_dates,
@@ -31,7 +32,7 @@ fn middle_of_portrait(tab: BrowserTab, day: Int) -> List<TestColor> {
 
 // These are all on the face as it has sagged by the middle of the month.
 const low_triangle: List<(Int, Int)> = [(260, 280), (370, 280), (315, 370), (260, 280)]
-const flap: List<(Int, Int)> = [(260, 240), (260, 340), (370, 340), (370, 240)]
+const low_flap: List<(Int, Int)> = [(260, 240), (260, 340), (370, 340), (370, 240)]
 const across: List<(Int, Int)> = [(230, 290), (400, 290)]
 
 test "a triangle that's cut on November 14 falls, and the days before it stay as they were" {
@@ -63,7 +64,7 @@ test "a triangle that's cut on November 14 falls, and the days before it stay as
 test "a Halloween flap falls on the day that its last side is cut, whichever stroke came first" {
   set_time_limit(120s)
   tab = open_blank()
-  strokes: List<(Int, List<(Int, Int)>)> = [(0, flap), (10, across)]
+  strokes: List<(Int, List<(Int, Int)>)> = [(0, low_flap), (10, across)]
   for i, (day, points) in if each(false, true) { strokes.reversed() } else { strokes } {
     carve_on(tab, day)
     drag(tab, points)
@@ -227,7 +228,7 @@ test "Blank starts a new pumpkin on Halloween, and Undo brings back the November
   tab = open_blank()
   carve_on(tab, 14)
   drag(tab, low_triangle)
-  carved = middle(tab)
+  with_hole = middle(tab)
   tab.click("Blank")
   settle()
   expect tab.value("Day") == "0" and taken_dates(tab) == ["Oct 31"] and marked_days(tab).is_empty()
@@ -237,7 +238,7 @@ test "Blank starts a new pumpkin on Halloween, and Undo brings back the November
   tab.click("Undo")
   expect tab.value("Day") == "0" and marked_days(tab) == [14]
   go_to(tab, 14)
-  expect middle(tab) == carved
+  expect middle(tab) == with_hole
 }
 
 test "two tabs that carve different days at once keep both strokes, and their own dates" {
@@ -284,4 +285,26 @@ test "the mirror, the closing line, the keyboard and the rim's message work in N
   // On Halloween, this would all have been inside the oval.
   drag(tab, [(280, 150), (280, 230)])
   expect tab.is_visible(rim_message)
+}
+
+// The colors in a square round a place.
+fn colors_near(tab: BrowserTab, x: Int, y: Int) -> List<TestColor> {
+  List.filled_by(49, i => color(tab, x - 6 + 2 * (i % 7), y - 6 + 2 * (i / 7)))
+}
+
+test "a thread that's crossed once in November is cut just there, and both of its parts stay" {
+  set_time_limit(120s)
+  tab = open_blank(:life_size)
+  tab.click("Fine")
+  drag(tab, [(200, 200), (315, 380), (430, 200)])
+  drag(tab, [(230, 232), (310, 358)])
+  carve_on(tab, 28)
+  (slits, far_away) = (saved_cuts(tab), colors_near(tab, 266, 383))
+  tab.click("Regular")
+  drag(tab, [(236, 360), (256, 349)])
+
+  var carving = carved(slits)
+  expect carving.outlines()[1..].size == 2
+  expect carving.cut(saved_cuts(tab)[slits.size..]).is_empty()
+  expect carving.outlines()[1..].size == 1 and colors_near(tab, 266, 383) == far_away
 }

@@ -17,6 +17,9 @@ pub const triangle: List<(Int, Int)> = [(200, 200), (280, 200), (240, 270), (200
 // A box on the left of the forehead, whose middle is at (260, 165).
 pub const window: List<(Int, Int)> = [(235, 135), (235, 195), (285, 195), (285, 135), (235, 135)]
 
+// Three sides of a box on the forehead, whose middle is at (315, 190).
+pub const flap: List<(Int, Int)> = [(280, 160), (280, 230), (350, 230), (350, 160)]
+
 // The size of a browser's window. `scale` is how many of its pixels the picture has to each of its
 // own, if a test relies on that. At double size, a slit's width can be measured.
 pub table Screen | width: Int | height: Int | frame_rate: Int | scale: F64? {

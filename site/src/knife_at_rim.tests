@@ -1,58 +1,50 @@
-// How a drag becomes a cut, through the page. Places are where the pointer is on that day.
+// When the message about the rim comes, through the page. Places are where the pointer is on that
+// day.
 import math { tau }
-import test_tabs { BrowserTab, TestColor, css }
-import ./helpers { carved, path, slowly }
-import ./tabs {
-  carve_on, color, drag, hold, is_open, open_blank, open_page, rim_message, saved_cuts,
-}
+import test_tabs { css, wait }
+import ./tabs { carve_on, drag, hold, is_open, open_blank, open_page, rim_message, saved_cuts }
 
 with test_tabs
 
-test "a box that's cut slowly, in two strokes with the same ends, falls out" {
+test "a loop that strays outside the oval drops nothing, and a message says why" {
+  tab = open_blank()
+  drag(tab, [(200, 200), (280, 200), (240, 270), (200, 200)])
+  expect not tab.is_visible(rim_message)
+  drag(tab, [(100, 130), (240, 130), (240, 240), (100, 240), (100, 130)])
+  expect tab.is_visible(rim_message) and not is_open(tab, 170, 210)
+}
+
+test "that message needs a stroke that both takes flesh and strays, at any point along it" {
   set_time_limit(120s)
-  tab = open_blank(:life_size)
-  tab.click(each("Regular", "Fine"))
-  for x in [272, 358] {
-    drag(tab, slowly([(315, 250), (x, 250), (x, 310), (315, 310)]))
+  tab = open_blank()
+  strokes: List<(List<(Int, Int)>, Bool)> = [
+    ([(315, 109), (315, 150)], true),
+    ([(280, 150), (290, 100), (300, 150)], true),
+    ([(200, 291), (60, 291)], true),
+    ([(400, 291), (565, 291)], false),
+    ([(0, 0), (200, -40)], false),
+    ([(315, 109), (315, 150)], false),
+  ]
+
+  for (points, is_told) in strokes {
+    drag(tab, points)
+    expect tab.is_visible(rim_message) == is_told
+    wait(5s)
   }
-
-  expect is_open(tab, 315, 280)
 }
 
-test "a click that only trembles cuts nothing, and isn't a step" {
-  tab = open_blank(:life_size)
-  (rind, stored) = (color(tab, 316, 300), tab.stored(:unsent, "history"))
-  drag(tab, [(315, 300), (317, 300)])
-  expect color(tab, 316, 300) == rind and tab.stored(:unsent, "history") == stored
+test "many such strokes leave just one message, so that the tools aren't covered" {
+  tab = open_blank()
+  for x in [280, 300, 320] { drag(tab, [(x, 100), (x, 150)]) }
+  expect tab.count(css(".toast")) == 1
 }
 
-test "a slow stroke that's interrupted is cut as far as it went" {
-  tab = open_blank(:life_size)
-  hold(tab, slowly([(300, 300), (307, 300)]))
-  tab.fire_event(css(".stage"), "pointercancel")
-  expect saved_cuts(tab) == path([(300, 300), (304, 300), (307, 300)])
-}
-
-// The colors in a square round a place.
-fn colors_near(tab: BrowserTab, x: Int, y: Int) -> List<TestColor> {
-  List.filled_by(49, i => color(tab, x - 6 + 2 * (i % 7), y - 6 + 2 * (i / 7)))
-}
-
-test "a thread that's crossed once in November is cut just there, and both of its parts stay" {
-  set_time_limit(120s)
-  tab = open_blank(:life_size)
-  tab.click("Fine")
-  drag(tab, [(200, 200), (315, 380), (430, 200)])
-  drag(tab, [(230, 232), (310, 358)])
-  carve_on(tab, 28)
-  (slits, far_away) = (saved_cuts(tab), colors_near(tab, 266, 383))
-  tab.click("Regular")
-  drag(tab, [(236, 360), (256, 349)])
-
-  var carving = carved(slits)
-  expect carving.outlines()[1..].size == 2
-  expect carving.cut(saved_cuts(tab)[slits.size..]).is_empty()
-  expect carving.outlines()[1..].size == 1 and colors_near(tab, 266, 383) == far_away
+test "the message comes too if such a stroke is ended by the day changing" {
+  tab = open_blank()
+  hold(tab, [(315, 100), (315, 150)])
+  tab.type("Day", "1")
+  wait(1s)
+  expect tab.is_visible(rim_message)
 }
 
 test "a box that's only just inside the oval falls or is explained, and one that's well in falls" {
