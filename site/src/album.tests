@@ -48,7 +48,7 @@ test "a snapshot that can't be kept is offered as a download" {
   expect tab.downloads().size == 1 and holds(tab, 0)
 }
 
-test "that offer waits for an answer, since it has the only copy" {
+test "the offer to download a snapshot waits for an answer, since it has the only copy" {
   tab = open_page()
   tab.set_storage_full(true)
   tab.click("Snapshot")

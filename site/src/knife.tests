@@ -101,7 +101,7 @@ test "a dashed line warns that letting go will close the loop, and then it does"
   expect closing_lines(tab).is_empty() and is_open(tab, 315, 290)
 }
 
-test "the line goes if the knife moves on, and then the piece stays in" {
+test "the closing line goes if the knife moves on, and then the piece stays in" {
   tab = open_blank()
   hold(tab, bottle + [(340, 200)])
   expect closing_lines(tab).is_empty()
@@ -110,7 +110,7 @@ test "the line goes if the knife moves on, and then the piece stays in" {
   expect not is_open(tab, 315, 290)
 }
 
-test "the line has a mirror image while the mirror is on" {
+test "the closing line has a mirror image while the mirror is on" {
   tab = open_blank()
   tab.click("Mirror")
   hold(tab, [(200, 200), (280, 200), (240, 270), (210, 215)])

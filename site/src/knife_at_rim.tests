@@ -14,7 +14,7 @@ test "a loop that strays outside the oval drops nothing, and a message says why"
   expect tab.is_visible(rim_message) and not is_open(tab, 170, 210)
 }
 
-test "that message needs a stroke that both takes flesh and strays, at any point along it" {
+test "a lone open stroke brings the message if it takes flesh and strays anywhere along it" {
   set_time_limit(120s)
   tab = open_blank()
   strokes: List<(List<(Int, Int)>, Bool)> = [
@@ -33,13 +33,13 @@ test "that message needs a stroke that both takes flesh and strays, at any point
   }
 }
 
-test "many such strokes leave just one message, so that the tools aren't covered" {
+test "many strokes that meet the rim leave just one message, so the tools aren't covered" {
   tab = open_blank()
   for x in [280, 300, 320] { drag(tab, [(x, 100), (x, 150)]) }
   expect tab.count(css(".toast")) == 1
 }
 
-test "the message comes too if such a stroke is ended by the day changing" {
+test "a stroke that meets the rim brings the message even if a change of day ends it" {
   tab = open_blank()
   hold(tab, [(315, 100), (315, 150)])
   tab.type("Day", "1")
@@ -56,7 +56,7 @@ test "a box that's only just inside the oval falls or is explained, and one that
   expect if top == 112 { has_fallen or is_told } else { has_fallen and not is_told }
 }
 
-test "so does a ring that's only just inside the oval as that has sagged" {
+test "a ring that's only just inside the sagged oval falls, or brings the message" {
   set_time_limit(120s)
   tab = open_page(:life_size)
   carve_on(tab, 30)
@@ -106,7 +106,7 @@ test "strokes that take no flesh are explained just when they've gone round some
   expect tab.is_disabled("Undo")
 }
 
-test "so is one that closes a flap along the rim, whether it comes before the flap or after" {
+test "a stroke that closes a flap along the rim is explained, before the flap is cut or after" {
   set_time_limit(120s)
   tab = open_blank(:life_size)
   top = each(100, 112)

@@ -16,7 +16,7 @@ test "the two sides of a slit share no node, even inside one square of the latti
 
 type Shift = Int where 0 <= it < 60
 
-test "nor do they with any blade, however the slit lies on the grid" (
+test "a slit's two lips share no node, with any blade and however it lies on the grid" (
   x: Shift,
   y: Shift,
   turn: Shift,

@@ -95,7 +95,7 @@ test "a touch that misses does nothing" {
   expect month.is_still()
 }
 
-test "nor does it still a wobble" {
+test "a touch that misses doesn't still a wobble" {
   var month = classic_month(), untouched = classic_month()
   month.flick(flick)
   untouched.flick(flick)

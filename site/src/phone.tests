@@ -46,7 +46,7 @@ test "on a phone that's on its side, a swipe beside the picture reaches the cont
   expect unseen.is_empty() and tab.is_disabled("Undo") and tab.value("Day") == "0"
 }
 
-test "so does one that begins on the slider, which it leaves alone" {
+test "a swipe that begins on the slider scrolls to the controls, and leaves the date alone" {
   tab = open_phone(667, 331)
   slider = tab.bounding_box("Day")
   middle = slider.y + slider.height / 2.0

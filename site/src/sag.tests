@@ -61,13 +61,13 @@ test "no stencil's lips pass through each other" {
   expect aged(each(Stencil.all).cuts(), last_day).overlap() < 40
 }
 
-test "nor do those of a slit, which bear the whole weight from the first week" {
+test "a slit's lips don't pass through each other, though they bear the whole weight for weeks" {
   set_time_limit(120s)
   zigzag = path([(120, 330), (200, 400), (260, 340), (330, 410), (400, 340), (500, 380)])
   expect aged(each(path([(120, 300), (510, 307)]), zigzag), last_day).overlap() < 40
 }
 
-test "nor do those of a slit that's cut with Fine or Broad" {
+test "the lips of a Fine or Broad slit don't pass through each other" {
   set_time_limit(120s)
   zigzag = path([(120, 330), (200, 400), (260, 340), (330, 410), (400, 340), (500, 380)])
   slit = each(path([(120, 300), (510, 307)]), zigzag)
@@ -119,11 +119,11 @@ test "a thin tooth curls in the middle of the face too" {
   expect curl_in_hole(form.face_center, Vector { y: each(1.0, -1.0) }, 9.0) > 30.0
 }
 
-test "so does one that points sideways" {
+test "a thin tooth that points sideways curls" {
   expect curl_in_hole(Vector { x: 240.0, y: 280.0 }, Vector { x: 1.0 }, 12.0) > 30.0
 }
 
-test "so does one that lies aslant, across several columns of patches" {
+test "a thin tooth that lies aslant, across several columns of patches, curls" {
   expect curl_in_hole(Vector { x: 240.0, y: 280.0 }, Vector { x: 1.0, y: 1.0 }.direction(), 6.0)
     > 30.0
 }
@@ -137,7 +137,7 @@ test "every thin tooth curls, wherever it is and whichever way it points" (seed:
   expect curl_in_hole(form.face_center + offset, direction, mix(6.0, 12.0, rng.float())) > 30.0
 }
 
-test "so does one that's as thin, but was cut with Fine or Broad" {
+test "a thin tooth that's cut with Fine or Broad curls" {
   set_time_limit(120s)
   blade = each(Blade.fine, Blade.broad)
   angle = tau * F64(each(0..10)) / 10.0
@@ -257,14 +257,14 @@ test "a drawn face lasts the month and a shaking, with its edges at rest on each
   expect_to_last_the_month(scribble(seed))
 }
 
-test "so does one that's drawn on again in November" {
+test "a face that's drawn on again in November lasts the month" {
   set_time_limit(120s)
   var rng = random.new(each(0..12))
   days = [0, 1 + rng.below(last_day), 1 + rng.below(last_day)]
   expect_to_last_the_month(days.flat_map(day => dated(day, scribble(u32(rng.below(1_000_000))))))
 }
 
-test "so does one that's drawn only on the rim, and has no holes" {
+test "a face that's drawn only on the rim, and has no holes, lasts the month" {
   cuts = scribble(1_437_722_641)
   expect not cuts.is_empty() and Flesh(carved(cuts)).holes.is_empty()
   expect_to_last_the_month(cuts)
@@ -278,14 +278,14 @@ fn flap(hinge_turns: F64) -> List<Cut> {
   }))
 }
 
-test "so does the heaviest flap, whether it hangs from its side, its bottom or its top" {
+test "the heaviest flap lasts the month, whether it hangs from its side, bottom or top" {
   set_time_limit(120s)
   cuts = flap(each(0.0, 0.25, 0.75))
   expect carved(cuts).shell.flesh[form.sample_under(form.face_center)]
   expect_to_last_the_month(cuts)
 }
 
-test "so does that flap if it's cut late in the month, when all the weight comes on it at once" {
+test "the heaviest flap lasts the month if it's cut late, and takes all its weight at once" {
   set_time_limit(120s)
   expect_to_last_the_month(dated(each(20, 29), flap(each(0.0, 0.25, 0.75))))
 }
@@ -296,7 +296,7 @@ fn drawn_on_three_days(seed: Int) -> List<Cut> {
   days.flat_map(day => dated(day, mixed_scribble(u32(rng.below(1_000_000)))))
 }
 
-test "so does a face that's drawn on several days, with Fine or with all three blades" {
+test "a face that's drawn on several days, with Fine or with all three blades, lasts the month" {
   set_time_limit(120s)
   cuts = drawn_on_three_days(each(1..=8))
   expect_to_last_the_month(each(cuts, cut_with(:fine, cuts)))
@@ -316,7 +316,7 @@ fn Aged.flesh_holds_together(self) -> Bool {
 }
 
 // One patch of the lip is splayed past the limit there, at two corners that are in the air.
-test "so does the flesh of a lip that a heavy flap drives its point into" {
+test "the flesh of a lip holds together when a heavy flap drives its point into it" {
   set_time_limit(120s)
   cuts = drawn_on_three_days(0)
   pumpkin = aged(each(cuts, cut_with(:fine, cuts)), last_day)
@@ -325,14 +325,14 @@ test "so does the flesh of a lip that a heavy flap drives its point into" {
   expect pumpkin.overlap() < 150 and shaken.overlap_depth() < 1.5
 }
 
-test "so does the heaviest flap if it's cut with Fine" {
+test "the heaviest flap lasts the month if it's cut with Fine" {
   set_time_limit(120s)
   cuts = cut_with(:fine, flap(each(0.0, 0.25, 0.75)))
   expect carved(cuts).shell.flesh[form.sample_under(form.face_center)]
   expect_to_last_the_month(cuts)
 }
 
-test "so do whiskers that are cut close together with Fine, level or aslant" {
+test "whiskers that are cut close together with Fine, level or aslant, last the month" {
   set_time_limit(120s)
   (rise, pitch) = each((0, 5), (0, 6), (40, 8), (100, 11))
   whiskers = [0, 1, 2].flat_map(i => path([(200, 300 + pitch * i), (300, 300 - rise + pitch * i)]))

@@ -83,7 +83,7 @@ test "the first version's face is given up before a step is" {
   expect is_open(tab, 370, 165) and tab.stored(:local, "face") is none
 }
 
-test "with no room for a second copy of that face, strokes are still saved" {
+test "with no room for a second copy of the first version's face, strokes are still saved" {
   tab = open_former_face(repeats: 50)
   leave_room(tab, 15_000)
   drag(tab, triangle)
@@ -92,7 +92,7 @@ test "with no room for a second copy of that face, strokes are still saved" {
   expect is_open(tab, 370, 165) and is_open(tab, 240, 225)
 }
 
-test "that face stays if nothing can be saved in its place" {
+test "the first version's face stays if nothing can be saved in its place" {
   tab = open_former_face(repeats: 50)
   text = tab.stored(:local, "face") else panic("it was stored")
   if each(true, false) { tab.set_storage_full(true) } else { leave_room(tab, text.size + 100) }

@@ -2,7 +2,7 @@ test "the front has moved nine samples in by the tenth day" {
   expect [9 * 9, 8 * 8, 1].map(depth => softness(Exposure { depth }, 10)) == [60, 90, 302]
 }
 
-test "so has that of an opening made on November 20, by November 30" {
+test "the front of an opening made on November 20 has moved nine samples in by November 30" {
   expect [9 * 9, 8 * 8, 1].map(depth => softness(Exposure { depth, since: 20 }, 30))
     == [180, 210, 422]
 }

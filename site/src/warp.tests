@@ -34,7 +34,7 @@ test "each side of a cut shows only its own skin when the two are pulled apart" 
   expect seen(pixels, 200, 252) == [200, 252, 0, 255]
 }
 
-test "so does each side of a slanting Fine slit, where the two share the grid's squares" {
+test "each side of a slanting Fine slit shows only its own skin, though they share squares" {
   var carving = Carving()
   _ = carving.cut(cut_with(:fine, path([(150, 150), (400, 400)])))
   mesh = Mesh(carving.cells())
