@@ -105,8 +105,16 @@ export async function locator() {
   });
 }
 
-export function mouse(type, position) {
-  return send("Input.dispatchMouseEvent", { type, ...position, button: "left", clickCount: 1 });
+export function mouse(type, position, button = "left") {
+  return send("Input.dispatchMouseEvent", { type, ...position, button, clickCount: 1 });
+}
+
+// Drags the mouse through some places, and waits for the page to take each move.
+export async function cut(points, button = "left") {
+  const positions = points.map(await locator());
+  await mouse("mousePressed", positions[0], button);
+  for (const position of positions.slice(1)) await mouse("mouseMoved", position, button);
+  await mouse("mouseReleased", positions.at(-1), button);
 }
 
 export function click(label) {

@@ -1,9 +1,7 @@
 #!/usr/bin/env node
 // Kills a real Chromium two seconds after each kind of change, and looks at what it opens with.
 import { setTimeout as sleep } from "node:timers/promises";
-import {
-  carveOn, cleanUp, click, expect, inPage, kill, locator, mouse, open, quit,
-} from "./chromium.mjs";
+import { carveOn, cleanUp, click, cut, expect, inPage, kill, open, quit } from "./chromium.mjs";
 
 async function crashAndOpen() {
   await sleep(2000);
@@ -37,13 +35,6 @@ function expectFace(what, open, canUndo) {
     const undo = [...document.querySelectorAll("button")].find((it) => it.innerText === "Undo");
     return { open, canUndo: !undo.disabled };
   }, { open, canUndo }, holes);
-}
-
-async function cut(points) {
-  const positions = points.map(await locator());
-  await mouse("mousePressed", positions[0]);
-  for (const position of positions.slice(1)) await mouse("mouseMoved", position);
-  await mouse("mouseReleased", positions.at(-1));
 }
 
 try {

@@ -1,8 +1,10 @@
 // Dragging the knife on Halloween, through the page.
 import test_tabs { BrowserTab, css, wait }
 import ./helpers { path, slowly }
+import ./history { Step }
 import ./tabs {
-  color, drag, flap, hold, is_open, on_stage, open_blank, open_page, saved_cuts, settle,
+  color, drag, flap, hold, is_open, on_stage, open_blank, open_page, point, saved_cuts,
+  saved_history, settle,
 }
 
 with test_tabs
@@ -115,4 +117,35 @@ test "the closing line has a mirror image while the mirror is on" {
   tab.click("Mirror")
   hold(tab, [(200, 200), (280, 200), (240, 270), (210, 215)])
   expect closing_lines(tab) == [[210, 215, 200, 200], [420, 215, 430, 200]]
+}
+
+test "a loop closes if the knife has been 40 pixels from its start, but not if only 39" {
+  tab = open_blank(:life_size)
+  (x, closes) = each((240, true), (239, false))
+  corners = [(200, 200), (x, 200), (210, 215)]
+  hold(tab, corners)
+  expect closing_lines(tab).size == if closes { 1 } else { 0 }
+  tab.pointer_up()
+  expect saved_cuts(tab) == path(if closes { corners + [(200, 200)] } else { corners })
+}
+
+test "a drag of three pixels isn't a step, and one of four is" {
+  tab = open_blank(:life_size)
+  before = saved_history(tab)
+  drag(tab, [(315, 300), (318, 300)])
+  expect saved_history(tab) == before
+  drag(tab, [(315, 300), (319, 300)])
+  expect saved_history(tab).steps == before.steps + [Step.stroke(path([(315, 300), (319, 300)]))]
+}
+
+test "pressing Mirror by keyboard ends a stroke, with no mirror image and no closing line" {
+  tab = open_blank(:life_size)
+  before = saved_history(tab)
+  corners = [(200, 200), (300, 200), (210, 220)]
+  hold(tab, corners)
+  tab.press_in("Mirror", "enter")
+  point(tab, 205, 210)
+  tab.pointer_up()
+  expect saved_history(tab).steps == before.steps + [Step.stroke(path(corners))]
+  expect tab.attribute("Mirror", "aria-pressed") == "true"
 }

@@ -123,3 +123,23 @@ test "a stroke that closes a flap along the rim is explained, before the flap is
 
   expect tab.is_visible(rim_message) and not is_open(tab, 315, 150)
 }
+
+// One half of a box that's wholly on the rim. Its left is at 307, and its right at 323.
+fn half_box(x: Int) -> List<(Int, Int)> { [(315, 69), (x, 69), (x, 81), (315, 81)] }
+
+test "half of a box on the rim cuts nothing, and brings the message only if Mirror closes it" {
+  tab = open_blank(:life_size)
+  has_mirror = each(false, true)
+  if has_mirror { tab.click("Mirror") }
+  drag(tab, half_box(307))
+  expect saved_cuts(tab).is_empty() and tab.is_visible(rim_message) == has_mirror
+}
+
+test "two halves of a box on the rim bring the message, unless a new pumpkin comes between" {
+  tab = open_blank(:life_size)
+  is_replaced = each(false, true)
+  drag(tab, half_box(307))
+  if is_replaced { tab.click("Howl") }
+  drag(tab, half_box(323))
+  expect tab.is_visible(rim_message) == not is_replaced
+}

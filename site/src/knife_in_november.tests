@@ -1,5 +1,6 @@
 // Dragging the knife in November, through the page. Places are where the pointer is on that day.
 import test_tabs { BrowserTab, TestColor, css, role, wait }
+import ./calendar { Day }
 import ./helpers { carved }
 import ./tabs {
   carve_on, color, drag, go_to, hold, is_open, on_stage, open_blank, open_on_day, open_page, point,
@@ -292,19 +293,49 @@ fn colors_near(tab: BrowserTab, x: Int, y: Int) -> List<TestColor> {
   List.filled_by(49, i => color(tab, x - 6 + 2 * (i % 7), y - 6 + 2 * (i / 7)))
 }
 
-test "a thread that's crossed once in November is cut just there, and both of its parts stay" {
-  set_time_limit(120s)
+// Two Fine slits leave a thread between them on Halloween, and the knife is out on November 28.
+fn open_with_thread() -> BrowserTab {
   tab = open_blank(:life_size)
   tab.click("Fine")
   drag(tab, [(200, 200), (315, 380), (430, 200)])
   drag(tab, [(230, 232), (310, 358)])
   carve_on(tab, 28)
-  (slits, far_away) = (saved_cuts(tab), colors_near(tab, 266, 383))
+  tab
+}
+
+fn cross_thread(tab: BrowserTab) {
   tab.click("Regular")
   drag(tab, [(236, 360), (256, 349)])
+}
+
+test "a thread that's crossed once in November is cut just there, and both of its parts stay" {
+  set_time_limit(120s)
+  tab = open_with_thread()
+  (slits, far_away) = (saved_cuts(tab), colors_near(tab, 266, 383))
+  cross_thread(tab)
 
   var carving = carved(slits)
   expect carving.outlines()[1..].size == 2
   expect carving.cut(saved_cuts(tab)[slits.size..]).is_empty()
   expect carving.outlines()[1..].size == 1 and colors_near(tab, 266, 383) == far_away
+}
+
+// The colors round the place where the thread was crossed, and round its lower part.
+fn thread_on(tab: BrowserTab, day: Day) -> List<TestColor> {
+  go_to(tab, day)
+  colors_near(tab, 246, 355) + colors_near(tab, 266, 383) + middle(tab)
+}
+
+test "a thread that's crossed in November looks the same after Undo and Redo, and a reload" {
+  set_time_limit(120s)
+  tab = open_with_thread()
+  uncut = thread_on(tab, 28)
+  cross_thread(tab)
+  seen = [28, 30].map(day => thread_on(tab, day))
+  expect seen[0] != uncut
+  for button in ["Carve", "Undo", "Redo"] { tab.click(button) }
+  expect [28, 30].map(day => thread_on(tab, day)) == seen
+  tab.reload()
+  settle()
+  expect [28, 30].map(day => thread_on(tab, day)) == seen
 }

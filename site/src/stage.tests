@@ -4,7 +4,8 @@ import ./face { Spot }
 import ./form { face_center, face_radii }
 import ./helpers { path }
 import ./tabs {
-  color, drag, flap, hold, is_open, on_stage, open_blank, open_page, point, saved_cuts,
+  color, drag, flap, go_to, hold, is_open, on_stage, open_blank, open_page, point, saved_cuts,
+  saved_history, stripe,
 }
 
 with test_tabs
@@ -124,4 +125,16 @@ test "leaving the picture with Space held down ends the cut" {
   expect tab.count(css(".cutting")) == 1
   tab.focus("Mirror")
   expect tab.count(css(".cutting")) == 0 and tab.is_enabled("Undo")
+}
+
+test "a tap of Space in November sets it wobbling, leaves no mark, and isn't a step" {
+  set_time_limit(120s)
+  tab = open_blank(:life_size)
+  go_to(tab, 20)
+  (at_rest, before) = (stripe(tab), saved_history(tab))
+  tab.press_in(css(".stage"), "space")
+  wait(100ms)
+  expect stripe(tab) != at_rest
+  wait(6s)
+  expect stripe(tab) == at_rest and saved_history(tab) == before
 }
