@@ -1,6 +1,8 @@
 // Helpers for the tests that need no page. Those for the page tests are in tabs.tests.
+import codec
 import math { tau }
 import random
+import sha256
 import ./blade { Blade }
 import ./calendar { Day }
 import ./carving { Carving }
@@ -139,3 +141,6 @@ pub fn slowly(corners: [(Int, Int)]) -> List<(Int, Int)> {
 
   points
 }
+
+// Stands for something that's too long to write out in a test.
+pub fn digest(bytes: [u8]) -> Text { codec.hex(sha256.sha256(bytes))[..16] }

@@ -1,11 +1,9 @@
-import codec
 import json
-import sha256
 import ./face { Face, Spot, through }
 import ./flesh { Flesh }
 import ./form
 import ./grid
-import ./helpers { box, carved, cut_with, dated, mixed_scribble, month_of, path, scribble }
+import ./helpers { box, carved, cut_with, dated, digest, mixed_scribble, month_of, path, scribble }
 import ./sag
 import ./stencils { Stencil }
 import ./vector { Vector }
@@ -185,7 +183,7 @@ test "once it's at rest, its look depends only on the cuts and the day" (
 fn fingerprint(look: Look) -> Text {
   pixels = look.pixels else panic("it has aged")
   points = ([look.silhouette] + look.holes).flat_map(outline => outline.points)
-  codec.hex(sha256.sha256(concat([pixels, points.map(it => "{it.x},{it.y}").join(" ")])))[..16]
+  digest(concat([pixels, points.map(it => "{it.x},{it.y}").join(" ")]))
 }
 
 // These were taken from the version that could only be carved on Halloween.

@@ -145,3 +145,16 @@ test "every place that a hand has been is within 1.5 pixels of a cut, unless it 
     expect stroke.cuts.any(it => place.distance_to_segment(it.from.place(), it.to.place()) < 1.5)
   }
 }
+
+test "on Halloween each cut is followed by its twin, which mirrors its ends as they were rounded" {
+  corners = [
+    Vector { x: 200.5, y: 200.0 },
+    Vector { x: 202.0, y: 198.0 },
+    Vector { x: 206.0, y: 202.0 },
+  ]
+  expect drawn(corners, none, is_mirrored: true).cuts
+    == path([(201, 200), (202, 198)])
+      + path([(429, 200), (428, 198)])
+      + path([(202, 198), (206, 202)])
+      + path([(428, 198), (424, 202)])
+}

@@ -1,14 +1,15 @@
 // What must hold of any stroke, tried on drawn faces and paths with no page. These go the other way
 // from the knife: from each sample to where it's seen. Their geometry is their own, so that one
 // slip can't change both the knife and its check.
+import json
 import math { tau }
 import random { Rng }
 import ./blade { Blade }
 import ./carving { Carving }
-import ./face { Cut }
+import ./face { Cut, Spot }
 import ./form
 import ./grid { Sample, neighbors, sample_count }
-import ./helpers { Aged, aged, cut_with, drawn, mixed_scribble, path, scribble }
+import ./helpers { Aged, aged, cut_with, digest, drawn, mixed_scribble, path, scribble }
 import ./look { fresh_oval }
 import ./outline { Outline }
 import ./stencils { Stencil }
@@ -253,4 +254,41 @@ test "Fine strokes that keep eleven pixels apart leave a thread, however slow or
     var after = copy pumpkin.carving
     expect after.cut(cuts).is_empty() and after.outlines()[1..].size == 2
   }
+}
+
+// A hand that wanders by half pixels from somewhere near the oval, trembling or striding.
+fn Sitter.some_wander(self, edit rng: Rng) -> List<Vector> {
+  by_oval = @oval[rng.below(@oval.size)] + heading(rng.float()) * 8.0
+  var at = Spot.nearest(if rng.below(2) == 0 { by_oval } else { @some_nick(edit rng)[0] }).place()
+  var points: List<Vector> = [at]
+  stride = [3, 8, 60][rng.below(3)]
+  for _ in 0..12 {
+    at += Vector {
+      x: F64(rng.below(2 * stride + 1) - stride),
+      y: F64(rng.below(2 * stride + 1) - stride),
+    } / 2.0
+
+    points.push(at)
+  }
+
+  points
+}
+
+// These were taken from the first version whose cuts could spare flesh.
+test "the same drags save the same cuts, and meet the rim, exactly as they always have" {
+  set_time_limit(120s)
+  var rng = random.new(6)
+  prints = [1, 3, 4, 8].map(number => {
+    sitter = sitter_numbered(number)
+    var saved = ""
+    for i in 0..300 {
+      stroke =
+        drawn(sitter.some_wander(edit rng), sitter.pumpkin.surface, Blade.all[i % 3], i % 2 == 0)
+      saved += "{json.encode(stroke.cuts)} {not stroke.trail.is_empty() and stroke.has_met_rim}"
+    }
+
+    digest(saved)
+  })
+
+  expect prints.join(" ") == "47d84bb8945e9fcc 311fd00d2593d3be ad42d6050ae10588 d3a256be5d1b444a"
 }

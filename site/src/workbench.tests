@@ -223,3 +223,14 @@ test "a stroke changes the portraits, Undo and Redo just when it takes flesh" {
 
   expect outcomes.size == 2
 }
+
+test "a tab that missed a step shows it as soon as a tool, a blade or Mirror is touched" {
+  set_time_limit(120s)
+  tab = open_page()
+  tab.store(:unsent, "history", json.encode(History(box(345, 135, 395, 195))), is_heard: false)
+  settle()
+  expect not is_open(tab, 370, 165)
+  tab.click(each("Prod", "Fine", "Mirror"))
+  settle()
+  expect is_open(tab, 370, 165)
+}
