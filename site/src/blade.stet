@@ -11,6 +11,12 @@ pub table Blade | label: Str | radius: F64 {
 
 pub Blade is Json
 
+// Whether it reaches further than one square of the grid, as only Broad does. Such a blade shaves
+// flesh from the air beside it, and is wider than a thin slit, so it may bite the other lip.
+pub fn Blade.shaves(self) -> Bool { @radius > form.spacing }
+
+claim every blade: Blade { blade.shaves() == (blade == :broad) }
+
 claim 2.0 * Blade.fine.radius <= 3.5 and 2.0 * Blade.broad.radius == 12.0
 
 // A narrower cut could slip between two samples, and leave its two sides joined.

@@ -210,8 +210,8 @@ test "two whiskers that Regular runs into one slot have a thread between them wi
   }
 }
 
-// These are the cuts themselves. README.md says eleven pixels because it speaks of a hand's strokes,
-// and a cut may lie 1.5 pixels off the hand's path. stroke_on_any_face.tests tries those.
+// These are the cuts themselves. README.md says eleven pixels because it speaks of a hand's
+// strokes, and a cut may lie 1.5 pixels off the hand's path. stroke_on_any_face.tests tries those.
 test "straight Fine cuts that are eight pixels apart never run together" (
   x: Shift,
   y: Shift,

@@ -2,8 +2,8 @@
 import ./blade { Blade }
 import ./face { Cut, Spot, with_mirror_images }
 import ./form
-import ./grid { Sample }
-import ./surface { Line, Surface }
+import ./line { Line }
+import ./surface { Surface }
 import ./vector { Vector }
 
 // A hand that has moved less than this is only trembling.
@@ -99,9 +99,7 @@ fn Stroke.cut_under(edit self, path: [Vector], surface: Surface) {
     @trail.push(line)
     if leaves_oval(line) { @has_met_rim = true }
     if part_in_reach(line.from, line.to, @blade) is some(cut) {
-      // Broad is wider than a thin slit, and is allowed to bite its other lip.
-      spared = if @blade == :broad { List<Sample>() } else { surface.sagged_away(cut, path) }
-      @cuts.push(Cut { ..cut, day: surface.day, spared })
+      @cuts.push(Cut { ..cut, day: surface.day, spared: surface.spared_by(cut, path) })
     }
   }
 }
@@ -158,8 +156,14 @@ fn grazes_rim(cut: Cut) -> Bool {
   })
 }
 
-// A blade has a width, so it still nicks the face from just outside the oval.
-fn in_reaches(offset: Vector, blade: Blade) -> Vector { in_radii(offset, blade.radius + 1.4) }
+// A blade has a width, so it still nicks the face from just outside the oval. Its reach goes this
+// much further, so that no nick is lost when a cut's ends are rounded, which moves them by up to
+// 0.71. The rest is to spare, and makes Regular's reach a round four pixels.
+const spare_reach = 1.4
+
+fn in_reaches(offset: Vector, blade: Blade) -> Vector {
+  in_radii(offset, blade.radius + spare_reach)
+}
 
 // In these units, an oval that's so much larger than the face's is a circle of radius 1.
 fn in_radii(offset: Vector, beyond: F64) -> Vector {

@@ -7,15 +7,9 @@ import ./cells { Owners }
 import ./face { Cut }
 import ./form { place_of, spacing }
 import ./grid { Sample }
+import ./line { Line }
 import ./mesh { Mesh, corner_offsets, corner_weights, no_patch, patch_size, squares_across_patch }
 import ./vector { Vector }
-
-// Unlike a cut, it may lie off the pumpkin.
-pub data Line { from: Vector, to: Vector }
-
-pub fn Line.at(self, share: F64) -> Vector { @from + (@to - @from) * share }
-
-pub fn Line.mirrored(self) -> Line { Line { from: form.mirrored(@from), to: form.mirrored(@to) } }
 
 // Where a patch's top left corner was on Halloween, and where its four corners are now. All of it
 // is within `reach` of `middle`, and so is a fringe of one square round it.
@@ -88,8 +82,9 @@ pub fn Surface.under(self, path: [Vector], blade: Blade) -> List<List<Vector>> {
 // Only a patch's own cells count. The rest of its place in the lattice may belong to the other side
 // of a cut, which has gone its own way.
 fn Surface.parts_in(self, patch: Int, path: [Vector], blade: Blade) -> List<Part> {
-  // A patch's cells reach one square past its flesh, and Broad can shave it from further than that.
-  fringe = if blade.radius > spacing { 1 } else { 0 }
+  // A patch's cells reach one square past its flesh, which isn't far enough for a blade that
+  // shaves.
+  fringe = if blade.shaves() { 1 } else { 0 }
   tile = @tiles[patch]
   var parts = List<Part>()
   for row in -fringe..squares_across_patch + fringe {
@@ -159,7 +154,8 @@ const give = 2.5
 
 // The samples that a cut would take, or whose edges it would move, though they're no longer seen by
 // the path that it was found under. Air counts too, since an edge is drawn between flesh and air.
-pub fn Surface.sagged_away(self, cut: Cut, path: [Vector]) -> List<Sample> {
+pub fn Surface.spared_by(self, cut: Cut, path: [Vector]) -> List<Sample> {
+  if cut.blade.shaves() { return [] }
   samples_around(cut).filter(sample => {
     apart = place_of(sample).distance_to_segment(cut.from.place(), cut.to.place())
     limit = max(apart, cut.blade.radius) + give

@@ -1,8 +1,8 @@
 // A stroke that the rim has kept from taking any flesh can still help to go right round a piece.
 import ./form { place_of, spacing }
 import ./grid { Sample, neighbors, sample_count }
+import ./line { Line }
 import ./shell { Mask }
-import ./surface { Line }
 import ./vector { Vector }
 
 // Whether these lines would part some of the pumpkin from the rest, if the rim could be cut.

@@ -5,10 +5,11 @@ import ./calendar { Day }
 import ./carving { takes_flesh }
 import ./face { Cut, made_before, november_days_of }
 import ./history { Step }
+import ./line { Line }
 import ./pumpkin { flesh_of, surface_of }
 import ./saving
 import ./stroke { Stroke }
-import ./surface { Line, Surface }
+import ./surface { Surface }
 import ./trail { would_free_a_piece }
 import ./vector { Vector }
 
