@@ -50,7 +50,7 @@ pub fn widths_at(y: F64, holes: [Outline]) -> List<F64> {
 pub fn month_of(cuts: [Cut]) -> Month { Month(carved(made_on(cuts, 0)), cuts) }
 
 // A face as it is at the end of some day.
-pub data Aged { carving: Carving, flesh: Flesh, shape: Shape, surface: Surface? }
+pub data Aged { carving: Carving, flesh: Flesh, shape: Shape, surface: Surface }
 
 pub fn aged(cuts: [Cut], day: Day) -> Aged {
   var month = month_of(cuts)
@@ -59,7 +59,7 @@ pub fn aged(cuts: [Cut], day: Day) -> Aged {
     carving: month.entry().carving.value,
     flesh: month.flesh(),
     shape: month.shape(),
-    surface: if day == 0 { none } else { some(month.surface()) },
+    surface: month.surface(),
   }
 }
 
@@ -74,21 +74,19 @@ pub fn places(points: [(Int, Int)]) -> List<Vector> {
 // that the hand makes, which is otherwise from corner to corner.
 pub fn drawn(
   corners: [Vector],
-  surface: Surface?,
+  surface: Surface,
   blade: Blade = :regular,
   is_mirrored: Bool = false,
   pace: F64 = 1e9,
 ) -> Stroke {
-  var stroke = Stroke(corners[0], is_mirrored: is_mirrored, blade: blade)
+  var stroke = Stroke(corners[0], surface, is_mirrored: is_mirrored, blade: blade)
   for i in 1..corners.size {
     span = corners[i] - corners[i - 1]
     count = (span.length() / pace).ceil().to_int_clamped()
-    for left in reverse 0..count {
-      stroke.extend(corners[i] - span * (F64(left) / F64(count)), surface)
-    }
+    for left in reverse 0..count { stroke.extend(corners[i] - span * (F64(left) / F64(count))) }
   }
 
-  stroke.release(surface)
+  stroke.release()
   stroke
 }
 

@@ -152,7 +152,8 @@ pub fn Month.flesh(self) -> read Flesh { @entry().evening.flesh.value }
 
 // Today's cuts move no flesh, so the morning's surface does for all of them.
 pub fn Month.surface(self) -> Surface {
-  Surface(@today, @entry().morning.flesh.mesh, @entry().morning.shape)
+  if @today == 0 { return :fresh }
+  Surface.in_november(@today, @entry().morning.flesh.mesh, @entry().morning.shape)
 }
 
 pub fn Month.turn_to(edit self, day: Day) {

@@ -1,5 +1,6 @@
 // One drag of the knife, from the press to the release.
 import ./blade { Blade }
+import ./calendar { Day }
 import ./face { Cut, Spot, with_mirror_images }
 import ./form
 import ./line { Line }
@@ -16,9 +17,9 @@ const leeway = 0.75
 // Letting go this near the start closes the loop, if the knife has been well away from there.
 const closing_distance = 26.0
 
-// Its places are in the picture, and its cuts are in the flesh. Its methods take the surface that
-// it's drawn on, which is none on Halloween, when those are the same.
+// Its places are in the picture, and its trail and its cuts are in the flesh.
 pub type Stroke {
+  surface: Surface,
   start: Vector,
   // Where the last cut ended, and each place that the hand has been since.
   waiting: List<Vector>,
@@ -28,7 +29,6 @@ pub type Stroke {
   pub readonly blade: Blade,
   has_set_off: Bool = false,
   has_left_start: Bool = false,
-  pub readonly has_met_rim: Bool = false,
   // Where it has gone in the flesh, whether or not that can be cut.
   pub readonly trail: List<Line> = [],
   pub readonly cuts: List<Cut> = [],
@@ -39,25 +39,27 @@ pub type Stroke {
 
 pub fn Stroke.new(
   start: Vector,
+  take surface: Surface,
   is_steady: Bool = false,
   is_mirrored: Bool = false,
   blade: Blade = :regular,
 ) -> Stroke {
   claim result.blade == blade
 
-  Stroke { start, waiting: [start], is_steady, is_mirrored, blade }
+  Stroke { surface, start, waiting: [start], is_steady, is_mirrored, blade }
 }
+
+pub fn Stroke.day(self) -> Day { @surface.day() }
 
 fn Stroke.tip(self) -> Vector { @waiting[@waiting.size - 1] }
 
-pub fn Stroke.extend(edit self, to: Vector, surface: Surface? = none) {
-  if surface is none and leaves_oval(Line { from: @tip(), to }) { @has_met_rim = true }
+pub fn Stroke.extend(edit self, to: Vector) {
   if to == @tip() { return }
   @waiting.push(to)
   if distance(@start, to) > 1.5 * closing_distance { @has_left_start = true }
   if @is_steady or distance(@waiting[0], to) >= shortest_cut {
     @has_set_off = true
-    @catch_up(surface)
+    @catch_up()
   }
 }
 
@@ -68,41 +70,49 @@ pub fn Stroke.closing_gap(self) -> Line? {
 }
 
 // Lets go, which closes the loop if the start is near.
-pub fn Stroke.release(edit self, surface: Surface? = none) {
-  @catch_up(surface)
-  if @closing_gap() is some(gap) { @extend(gap.to, surface) }
-  @catch_up(surface)
+pub fn Stroke.release(edit self) {
+  @catch_up()
+  if @closing_gap() is some(gap) { @extend(gap.to) }
+  @catch_up()
 }
 
 // Cuts as far as the hand has gone, unless that has only ever trembled.
-pub fn Stroke.catch_up(edit self, surface: Surface?) {
+pub fn Stroke.catch_up(edit self) {
   if not @has_set_off or @waiting.size == 1 { return }
   path = replace(edit @waiting, [@tip()])
-  made_before = @cuts.size
-  if surface is some(sagged) {
-    // The pumpkin leans as it sags, so the mirror image has to find its own flesh.
-    @cut_under(path, sagged)
-    if @is_mirrored { @cut_under(path.map(form.mirrored), sagged) }
-  } else {
-    lines = straightened(path)
-    @trail.extend(lines)
-    if @is_mirrored { @trail.append(lines.map(line => line.mirrored())) }
-    cuts = lines.filter_map(line => part_in_reach(line.from, line.to, @blade))
-    @cuts.append(if @is_mirrored { with_mirror_images(cuts) } else { cuts })
-  }
-
-  if @cuts[made_before..].any(grazes_rim) { @has_met_rim = true }
+  own = @pass_along(path)
+  Pass { trail, cuts } = if @is_mirrored { @with_mirror_image(own, path) } else { own }
+  @trail.extend(trail)
+  @cuts.extend(cuts)
 }
 
-fn Stroke.cut_under(edit self, path: [Vector], surface: Surface) {
-  for line in surface.under(path, @blade).flat_map(straightened) {
-    @trail.push(line)
-    if leaves_oval(line) { @has_met_rim = true }
-    if part_in_reach(line.from, line.to, @blade) is some(cut) {
-      @cuts.push(Cut { ..cut, day: surface.day, spared: surface.spared_by(cut, path) })
+// What the knife does along one stretch of the hand's path.
+data Pass { trail: List<Line>, cuts: List<Cut> }
+
+fn Stroke.pass_along(self, path: [Vector]) -> Pass {
+  trail = @surface.under(path, @blade).flat_map(straightened)
+  cuts = trail
+    .filter_map(line => part_in_reach(line, @blade))
+    .map(cut => Cut { ..cut, day: @surface.day(), spared: @surface.spared_by(cut, path) })
+  Pass { trail, cuts }
+}
+
+fn Stroke.with_mirror_image(self, own: Pass, path: [Vector]) -> Pass {
+  match @surface {
+    // A fresh face is the same on both sides, so each cut has an exact twin.
+    :fresh => Pass {
+      trail: own.trail + own.trail.map(line => line.mirrored()),
+      cuts: with_mirror_images(own.cuts),
+    }
+    // The pumpkin leans as it sags, so the mirror image has to find its own flesh.
+    :sagged(_) => {
+      image = @pass_along(path.map(form.mirrored))
+      Pass { trail: own.trail + image.trail, cuts: own.cuts + image.cuts }
     }
   }
 }
+
+pub fn Stroke.has_met_rim(self) -> Bool { @trail.any(leaves_oval) or @cuts.any(grazes_rim) }
 
 // Lines that follow a path to within `leeway`, with few corners.
 fn straightened(path: [Vector]) -> List<Line> {
@@ -125,10 +135,12 @@ fn straightened(path: [Vector]) -> List<Line> {
   lines
 }
 
-// The part of a move that's within reach of the face. Its two ends have to differ.
-fn part_in_reach(from: Vector, to: Vector, blade: Blade) -> Cut? {
+// The part of a line that's within reach of the face. Its two ends have to differ.
+fn part_in_reach(line: Line, blade: Blade) -> Cut? {
+  Line { from, to } = line
+
   // In these units the oval is a circle of radius 1. `nearest`, `first` and `last` are shares of
-  // the way along the move.
+  // the way along the line.
   (offset, span) = (in_reaches(from - form.face_center, blade), in_reaches(to - from, blade))
   nearest = -offset.along(span) / span.along(span)
   aside = (offset + span * nearest).length()
@@ -136,11 +148,7 @@ fn part_in_reach(from: Vector, to: Vector, blade: Blade) -> Cut? {
   half_chord = (1.0 - aside * aside).sqrt() / span.length()
   (first, last) = (max(nearest - half_chord, 0.0), min(nearest + half_chord, 1.0))
   if first >= last { return none }
-  Cut {
-    from: Spot.nearest(from + (to - from) * first),
-    to: Spot.nearest(from + (to - from) * last),
-    blade,
-  }
+  Cut { from: Spot.nearest(line.at(first)), to: Spot.nearest(line.at(last)), blade }
 }
 
 // The oval is convex, so a straight line can only leave it at an end.

@@ -7,18 +7,18 @@ import ./helpers { aged, carved, cut_with, drawn, path, places }
 import ./outline { Outline }
 
 test "a press, or a tremble, cuts nothing" {
-  expect drawn(places([(200, 200), (201, 202), (199, 200)]), none).cuts.is_empty()
+  expect drawn(places([(200, 200), (201, 202), (199, 200)]), :fresh).cuts.is_empty()
 }
 
 test "a loop that's nearly closed is closed" {
-  expect drawn(places([(200, 200), (300, 200), (210, 220)]), none).cuts
+  expect drawn(places([(200, 200), (300, 200), (210, 220)]), :fresh).cuts
     == path([(200, 200), (300, 200), (210, 220), (200, 200)])
 }
 
 test "a wide gap is left open, and a short nick isn't cut twice" {
-  expect drawn(places([(200, 200), (300, 200), (210, 230)]), none).cuts
+  expect drawn(places([(200, 200), (300, 200), (210, 230)]), :fresh).cuts
     == path([(200, 200), (300, 200), (210, 230)])
-  expect drawn(places([(200, 200), (215, 200)]), none).cuts == path([(200, 200), (215, 200)])
+  expect drawn(places([(200, 200), (215, 200)]), :fresh).cuts == path([(200, 200), (215, 200)])
 }
 
 // Rounding a cut's ends to whole pixels moves it by less than 0.8.
@@ -29,7 +29,7 @@ test "the knife cuts just where the pointer crosses the oval, however far it str
     form.face_center + Vector { x: rng.float() - 0.5, y: rng.float() - 0.5 } * 1200.0
   }) else panic("there are two")
 
-  var stroke = Stroke(from, blade: blade)
+  var stroke = Stroke(from, :fresh, blade: blade)
   stroke.extend(to)
 
   var nearest = 1000.0
@@ -46,7 +46,7 @@ test "the knife cuts just where the pointer crosses the oval, however far it str
 
 test "Broad shaves the face from over four pixels outside the oval, which Regular can't reach" {
   blade = each(Blade.regular, Blade.broad)
-  var stroke = Stroke(Vector { x: 270.0, y: 109.0 }, blade: blade)
+  var stroke = Stroke(Vector { x: 270.0, y: 109.0 }, :fresh, blade: blade)
   stroke.extend(Vector { x: 275.0, y: 109.0 })
   expect stroke.cuts.is_empty() == (blade == :regular)
   expect carved(stroke.cuts).shell.flesh[form.sample_under(Vector { x: 273.0, y: 114.0 })]
@@ -56,8 +56,8 @@ test "Broad shaves the face from over four pixels outside the oval, which Regula
 test "a stroke's mirror image, and the line that closes its loop, have the stroke's blade" {
   blade = each(Blade.all)
   corners = places([(200, 200), (300, 200), (210, 220)])
-  expect drawn(corners, none, blade, is_mirrored: true).cuts
-    == cut_with(blade, with_mirror_images(drawn(corners, none).cuts))
+  expect drawn(corners, :fresh, blade, is_mirrored: true).cuts
+    == cut_with(blade, with_mirror_images(drawn(corners, :fresh).cuts))
 }
 
 type Near = Int where -45 <= it <= 45
@@ -65,12 +65,12 @@ type Near = Int where -45 <= it <= 45
 test "a gap is shown just when letting go would cut past the hand, and it's what would be cut" (
   moves: List<(Near, Near)>,
 ) {
-  var stroke = Stroke(Vector { x: 300.0, y: 300.0 })
+  var stroke = Stroke(Vector { x: 300.0, y: 300.0 }, :fresh)
   for (x, y) in moves {
     stroke.extend(Vector { x: F64(300 + x), y: F64(300 + y) })
     var released = copy stroke, interrupted = copy stroke
     released.release()
-    interrupted.catch_up(none)
+    interrupted.catch_up()
     shown = stroke.closing_gap()
       .map(gap => Cut { from: Spot.nearest(gap.from), to: Spot.nearest(gap.to) })
     expect released.cuts.get(interrupted.cuts.size) == shown
@@ -78,12 +78,12 @@ test "a gap is shown just when letting go would cut past the hand, and it's what
 }
 
 test "a loop closes from 26 pixels away, but not from 27" {
-  expect drawn(places([(200, 200), (300, 250), (226, 200)]), none).cuts.size == 3
-    and drawn(places([(200, 200), (300, 250), (227, 200)]), none).cuts.size == 2
+  expect drawn(places([(200, 200), (300, 250), (226, 200)]), :fresh).cuts.size == 3
+    and drawn(places([(200, 200), (300, 250), (227, 200)]), :fresh).cuts.size == 2
 }
 
 test "a steady knife cuts the shortest move, but not a move of nothing" {
-  var stroke = Stroke(Vector { x: 200.0, y: 200.0 }, is_steady: true)
+  var stroke = Stroke(Vector { x: 200.0, y: 200.0 }, :fresh, is_steady: true)
   for x in [200.0, 202.0, 202.0] { stroke.extend(Vector { x, y: 200.0 }) }
   expect stroke.cuts == path([(200, 200), (202, 200)])
 }
@@ -114,8 +114,8 @@ test "a slow, straight stroke with Fine is never over 3.5 pixels wide, on any da
     middle = Vector { x: 250.0 + 130.0 * rng.float(), y: 320.0 + 50.0 * rng.float() }
     angle = tau * rng.float()
     step = Vector { x: angle.cos(), y: angle.sin() } * (4.1 + 6.0 * rng.float())
-    var stroke = Stroke(middle - step * 7.0, blade: :fine)
-    for i in -6..=7 { stroke.extend(middle + step * F64(i), surface) }
+    var stroke = Stroke(middle - step * 7.0, surface, blade: :fine)
+    for i in -6..=7 { stroke.extend(middle + step * F64(i)) }
     [_, slit] = carved(stroke.cuts).outlines() else panic("it makes one opening")
     spots = stroke.cuts
       .flat_map(cut => [cut.from.place(), cut.to.place()])
@@ -135,7 +135,7 @@ test "every place that a hand has been is within 1.5 pixels of a cut, unless it 
     visited.push(visited[visited.size - 1] + step)
   }
 
-  stroke = drawn(visited, none)
+  stroke = drawn(visited, :fresh)
   if visited.all(place => (place - visited[0]).length() < 4.0) {
     expect stroke.cuts.is_empty()
     return
@@ -152,7 +152,7 @@ test "on Halloween each cut is followed by its twin, which mirrors its ends as t
     Vector { x: 202.0, y: 198.0 },
     Vector { x: 206.0, y: 202.0 },
   ]
-  expect drawn(corners, none, is_mirrored: true).cuts
+  expect drawn(corners, :fresh, is_mirrored: true).cuts
     == path([(201, 200), (202, 198)])
       + path([(429, 200), (428, 198)])
       + path([(202, 198), (206, 202)])

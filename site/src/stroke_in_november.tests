@@ -26,7 +26,7 @@ test "on a sagged face, a loop takes the flesh that's seen under it or in it, an
     })
 
     stroke = drawn(corners, pumpkin.surface)
-    expect not stroke.has_met_rim and stroke.cuts.all(cut => cut.day == day)
+    expect not stroke.has_met_rim() and stroke.cuts.all(cut => cut.day == day)
     after = carved(face + stroke.cuts).shell.flesh
     for sample, was_flesh in before {
       if not was_flesh or is_rim(sample) { continue }
@@ -92,7 +92,7 @@ test "a stroke strays when it or its mirror image leaves the oval as that has sa
       pumpkin.surface,
       is_mirrored: is_mirrored,
     )
-    expect stroke.has_met_rim == strays
+    expect stroke.has_met_rim() == strays
   }
 }
 
@@ -131,7 +131,7 @@ test "before it has sagged, each blade takes in November what it would on Hallow
   face = Stencil.fangs.cuts() + mixed_scribble(seed)
   (mesh, before) = (aged(face, 0).flesh.mesh, carved(face).shell.flesh)
   blade = each(Blade.all)
-  cuts = drawn([from, to], Surface(21, mesh, mesh.fresh), blade).cuts
+  cuts = drawn([from, to], Surface.in_november(21, mesh, mesh.fresh), blade).cuts
   for sample, is_flesh in before {
     place = form.place_of(sample)
     clearance = place.distance_to_segment(from, to) - blade.radius

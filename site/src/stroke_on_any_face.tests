@@ -228,8 +228,8 @@ test "a loop by the oval drops its piece or meets the rim, and from five pixels 
     points = sitter.some_loop_by_rim(edit rng)
     blade = [Blade.fine, :fine, :regular, :broad][rng.below(4)]
     stroke = drawn(points, sitter.pumpkin.surface, blade, pace: some_pace(edit rng))
-    expect stroke.has_met_rim or not sitter.keeps_any_in(points, stroke.cuts)
-    if sitter.least_inset(points) >= 5.0 { expect not stroke.has_met_rim }
+    expect stroke.has_met_rim() or not sitter.keeps_any_in(points, stroke.cuts)
+    if sitter.least_inset(points) >= 5.0 { expect not stroke.has_met_rim() }
   }
 }
 
@@ -284,7 +284,7 @@ test "the same drags save the same cuts, and meet the rim, exactly as they alway
     for i in 0..300 {
       stroke =
         drawn(sitter.some_wander(edit rng), sitter.pumpkin.surface, Blade.all[i % 3], i % 2 == 0)
-      saved += "{json.encode(stroke.cuts)} {not stroke.trail.is_empty() and stroke.has_met_rim}"
+      saved += "{json.encode(stroke.cuts)} {not stroke.trail.is_empty() and stroke.has_met_rim()}"
     }
 
     digest(saved)

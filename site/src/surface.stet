@@ -1,5 +1,5 @@
-// The pumpkin as the knife meets it on a day in November. This finds the flesh that's under a path
-// in the picture, and where that lay on Halloween.
+// The pumpkin as the knife meets it on some day. This finds the flesh that's under a path in the
+// picture, and where that lay on Halloween.
 import ./blade { Blade }
 import ./calendar { Day }
 import ./carving { samples_around }
@@ -10,6 +10,36 @@ import ./grid { Sample }
 import ./line { Line }
 import ./mesh { Mesh, corner_offsets, corner_weights, no_patch, patch_size, squares_across_patch }
 import ./vector { Vector }
+
+// On Halloween it's fresh, and all of the flesh is seen just where it lies.
+pub type Surface = fresh | sagged(Frozen<Tiling>)
+
+pub fn Surface.in_november(day: Day, mesh: Mesh, shape: [Vector]) -> Surface {
+  tiles = mesh.patches.map(patch => {
+    [a, b, c, d] = patch.nodes
+    Tile(patch.origin, [shape[a], shape[b], shape[c], shape[d]])
+  })
+
+  :sagged(Frozen.of(Tiling { day, tiles, owners: mesh.owners }))
+}
+
+pub fn Surface.day(self) -> Day {
+  if self is :sagged(tiling) { tiling.day } else { 0 }
+}
+
+// The paths through the flesh that are seen under a path in the picture.
+pub fn Surface.under(self, path: [Vector], blade: Blade) -> List<List<Vector>> {
+  if self is :sagged(tiling) { tiling.under(path, blade) } else { [path] }
+}
+
+// The samples that a cut has to leave alone, given the path that it was found under.
+pub fn Surface.spared_by(self, cut: Cut, path: [Vector]) -> List<Sample> {
+  if self is :sagged(tiling) and not cut.blade.shaves() {
+    tiling.sagged_away(cut, path)
+  } else {
+    []
+  }
+}
 
 // Where a patch's top left corner was on Halloween, and where its four corners are now. All of it
 // is within `reach` of `middle`, and so is a fringe of one square round it.
@@ -33,16 +63,8 @@ fn Tile.seen(self, place: Vector) -> Vector {
   @corners[0] * a + @corners[1] * b + @corners[2] * c + @corners[3] * d
 }
 
-pub data Surface { day: Day, tiles: List<Tile>, owners: Owners }
-
-pub fn Surface.new(day: Day, mesh: Mesh, shape: [Vector]) -> Surface {
-  tiles = mesh.patches.map(patch => {
-    [a, b, c, d] = patch.nodes
-    Tile(patch.origin, [shape[a], shape[b], shape[c], shape[d]])
-  })
-
-  Surface { day, tiles, owners: mesh.owners }
-}
+// The tile of each patch on a day in November.
+pub data Tiling { day: Day, tiles: List<Tile>, owners: Owners }
 
 // A square of the grid is looked at in quarters, between its middle and each of its sides. They're
 // too small to bend, and each has just one owner, even if the square is split.
@@ -60,7 +82,7 @@ data Part { start: F64, line: Line }
 
 // Every patch is asked, so where flesh overlaps, both layers are found. Each path that's found runs
 // on for as long as the flesh does, and ends in the air, so a loop leaves no thread uncut.
-pub fn Surface.under(self, path: [Vector], blade: Blade) -> List<List<Vector>> {
+fn Tiling.under(self, path: [Vector], blade: Blade) -> List<List<Vector>> {
   (first, last) = (path[0], path[path.size - 1])
   var spread = 0.0, parts = List<Part>()
   for place in path { spread = max(spread, place.distance_to_segment(first, last)) }
@@ -81,7 +103,7 @@ pub fn Surface.under(self, path: [Vector], blade: Blade) -> List<List<Vector>> {
 
 // Only a patch's own cells count. The rest of its place in the lattice may belong to the other side
 // of a cut, which has gone its own way.
-fn Surface.parts_in(self, patch: Int, path: [Vector], blade: Blade) -> List<Part> {
+fn Tiling.parts_in(self, patch: Int, path: [Vector], blade: Blade) -> List<Part> {
   // A patch's cells reach one square past its flesh, which isn't far enough for a blade that
   // shaves.
   fringe = if blade.shaves() { 1 } else { 0 }
@@ -102,7 +124,7 @@ fn Surface.parts_in(self, patch: Int, path: [Vector], blade: Blade) -> List<Part
 }
 
 // Whether a place is in a patch's own cells, or in the air within `fringe` of them.
-fn Surface.is_owned(self, place: Vector, patch: Int, fringe: F64) -> Bool {
+fn Tiling.is_owned(self, place: Vector, patch: Int, fringe: F64) -> Bool {
   owner = @owners.at(place)
   if owner != no_patch { return owner == patch }
   steps = [-fringe, 0.0, fringe]
@@ -154,8 +176,7 @@ const give = 2.5
 
 // The samples that a cut would take, or whose edges it would move, though they're no longer seen by
 // the path that it was found under. Air counts too, since an edge is drawn between flesh and air.
-pub fn Surface.spared_by(self, cut: Cut, path: [Vector]) -> List<Sample> {
-  if cut.blade.shaves() { return [] }
+fn Tiling.sagged_away(self, cut: Cut, path: [Vector]) -> List<Sample> {
   samples_around(cut).filter(sample => {
     apart = place_of(sample).distance_to_segment(cut.from.place(), cut.to.place())
     limit = max(apart, cut.blade.radius) + give
@@ -166,7 +187,7 @@ pub fn Surface.spared_by(self, cut: Cut, path: [Vector]) -> List<Sample> {
 
 // Where each cell that has a sample for a corner shows it. Flesh has just one place, but air that
 // lay between two lips has gone with both.
-fn Surface.places_of(self, sample: Sample) -> List<Vector> {
+fn Tiling.places_of(self, sample: Sample) -> List<Vector> {
   place = place_of(sample)
   toward_cells
     .map(step => @owners.at(place + step))

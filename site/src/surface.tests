@@ -11,7 +11,7 @@ fn lips(drop: F64) -> Surface {
     }
   }
 
-  Surface(9, mesh, shape)
+  Surface.in_november(9, mesh, shape)
 }
 
 // The heights at which the flesh lay that's now under a short, level line.
@@ -36,11 +36,10 @@ test "where two lips overlap, both are found" {
 test "flesh is found just where its edges are drawn, even in a patch that's twisted" {
   set_time_limit(120s)
   pumpkin = aged(each(Stencil.all).cuts(), 30)
-  surface = pumpkin.surface else panic("it's November")
   for place in pumpkin.flesh.holes.flat_map(hole => hole.inset(1.0).points) {
     if pumpkin.flesh.mesh.owners.at(place) == no_patch { continue }
     seen = pumpkin.seen(place)
-    found = surface.under([seen - Vector { x: 2.0 }, seen + Vector { x: 2.0 }], :fine)
+    found = pumpkin.surface.under([seen - Vector { x: 2.0 }, seen + Vector { x: 2.0 }], :fine)
     expect found.any(it => any i in 1..it.size {
       place.distance_to_segment(it[i - 1], it[i]) < 0.5
     })

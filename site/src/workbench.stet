@@ -18,8 +18,8 @@ var stroke: Stroke? = none
 pub var is_mirrored = false
 pub var blade = Blade.regular
 
-// What the latest stroke was drawn on, which is none on Halloween.
-var surface: Surface? = none
+// The day of the latest stroke.
+var day: Day = 0
 
 // Where strokes have gone that met the rim and took no flesh, and so haven't been explained.
 var idle_trail: List<Line> = []
@@ -36,7 +36,6 @@ pub var pumpkin_count = 0
 pub var is_traced = true
 
 live face = saving.history.face()
-live day: Day = @surface?.day else 0
 live flesh = flesh_of(made_before(@face, @day + 1))
 
 live swept = @stroke?.cuts else List<Cut>()
@@ -58,14 +57,15 @@ pub live can_undo = not saving.history.steps.is_empty()
 pub live can_redo = not @undone.is_empty()
 
 pub fn show_surface(take surface: Surface, carved: [Cut]) {
-  earlier = made_before(carved, surface.day)
+  earlier = made_before(carved, surface.day())
   @sighting = Sighting { surface, cuts: earlier }
 }
 
 // The picture has nearly always got there first, but a stroke mustn't depend on that.
 fn surface_on(day: Day) -> Surface {
+  if day == 0 { return :fresh }
   earlier = made_before(@face, day)
-  if @sighting is some(seen) and seen.surface.day == day and seen.cuts == earlier {
+  if @sighting is some(seen) and seen.surface.day() == day and seen.cuts == earlier {
     return seen.surface
   }
 
@@ -74,29 +74,29 @@ fn surface_on(day: Day) -> Surface {
 
 pub fn press_knife(at: Vector, day: Day, is_steady: Bool) {
   @is_traced = false
-  @surface = if day == 0 { none } else { some(surface_on(day)) }
-  @stroke = Stroke(at, is_steady, @is_mirrored, @blade)
+  @day = day
+  @stroke = Stroke(at, surface_on(day), is_steady, @is_mirrored, @blade)
 }
 
 pub fn move_knife(to: Vector) {
-  if edit @stroke is some(stroke) { stroke.extend(to, @surface) }
+  if edit @stroke is some(stroke) { stroke.extend(to) }
 }
 
 pub fn release_knife() {
-  if edit @stroke is some(stroke) { stroke.release(@surface) }
+  if edit @stroke is some(stroke) { stroke.release() }
   put_down_knife()
 }
 
 // Ends the stroke where it is. What has been cut stays cut.
 pub fn put_down_knife() {
-  if edit @stroke is some(stroke) { stroke.catch_up(@surface) }
+  if edit @stroke is some(stroke) { stroke.catch_up() }
 
   // Every change to the face starts here. A tab that was frozen may have missed another tab's save.
   saving.read_again()
   made = copy @unsaved
   ended = @stroke.take() else return
   if not made.is_empty() { take_step(:stroke(made)) }
-  if ended.has_met_rim {
+  if ended.has_met_rim() {
     if made.is_empty() { @idle_trail.extend(ended.trail) } else { explain_rim() }
   }
 
