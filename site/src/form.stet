@@ -38,10 +38,18 @@ pub fn sample_under(place: Vector) -> Sample {
   grid.sample_at(column, (place.y / spacing).to_int_clamped(0, grid.rows - 1))
 }
 
+// In these units, an oval that's so much larger than the face's is a circle of radius 1.
+pub fn in_radii(offset: Vector, beyond: F64 = 0.0) -> Vector {
+  Vector { x: offset.x / (face_radii.x + beyond), y: offset.y / (face_radii.y + beyond) }
+}
+
+// The oval's radius runs from 180 pixels to 252, and this one stands for them all. It makes an
+// inset a sixth too large at the top and the bottom, and a sixth too small at the sides.
+const mean_face_radius = 210.0
+
 // Roughly how far a place is inside the oval that the knife can reach. It's negative on the rim.
 pub fn face_inset(place: Vector) -> F64 {
-  offset = place - face_center
-  (1.0 - Vector { x: offset.x / face_radii.x, y: offset.y / face_radii.y }.length()) * 210.0
+  (1.0 - in_radii(place - face_center).length()) * mean_face_radius
 }
 
 // From 0 on the face, to 1 once a place is well onto the rim.

@@ -112,8 +112,6 @@ fn Stroke.with_mirror_image(self, own: Pass, path: [Vector]) -> Pass {
   }
 }
 
-pub fn Stroke.has_met_rim(self) -> Bool { @trail.any(leaves_oval) or @cuts.any(grazes_rim) }
-
 // Lines that follow a path to within `leeway`, with few corners.
 fn straightened(path: [Vector]) -> List<Line> {
   var lines = List<Line>(), stretches: List<(Int, Int)> = [(0, path.size - 1)]
@@ -151,31 +149,13 @@ fn part_in_reach(line: Line, blade: Blade) -> Cut? {
   Cut { from: Spot.nearest(line.at(first)), to: Spot.nearest(line.at(last)), blade }
 }
 
-// The oval is convex, so a straight line can only leave it at an end.
-fn leaves_oval(line: Line) -> Bool {
-  min(form.face_inset(line.from), form.face_inset(line.to)) < 0.0
-}
-
-// A cut that passes between two samples is always within Fine's radius of one of them. If that may
-// be the rim's, it may leave the two joined.
-fn grazes_rim(cut: Cut) -> Bool {
-  [cut.from, cut.to].any(end => {
-    in_radii(end.place() - form.face_center, -Blade.fine.radius).length() > 1.0
-  })
-}
-
 // A blade has a width, so it still nicks the face from just outside the oval. Its reach goes this
 // much further, so that no nick is lost when a cut's ends are rounded, which moves them by up to
 // 0.71. The rest is to spare, and makes Regular's reach a round four pixels.
 const spare_reach = 1.4
 
 fn in_reaches(offset: Vector, blade: Blade) -> Vector {
-  in_radii(offset, blade.radius + spare_reach)
-}
-
-// In these units, an oval that's so much larger than the face's is a circle of radius 1.
-fn in_radii(offset: Vector, beyond: F64) -> Vector {
-  Vector { x: offset.x / (form.face_radii.x + beyond), y: offset.y / (form.face_radii.y + beyond) }
+  form.in_radii(offset, blade.radius + spare_reach)
 }
 
 fn distance(a: Vector, b: Vector) -> F64 { (a - b).length() }

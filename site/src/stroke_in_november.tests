@@ -6,6 +6,7 @@ import ./carving { takes_flesh }
 import ./form
 import ./grid { is_rim }
 import ./helpers { aged, carved, cut_with, drawn, mixed_scribble, path, places, scribble }
+import ./rim { meets_rim }
 import ./stencils { Stencil }
 import ./surface { Surface }
 import ./vector { Vector }
@@ -26,7 +27,7 @@ test "on a sagged face, a loop takes the flesh that's seen under it or in it, an
     })
 
     stroke = drawn(corners, pumpkin.surface)
-    expect not stroke.has_met_rim() and stroke.cuts.all(cut => cut.day == day)
+    expect not meets_rim(stroke) and stroke.cuts.all(cut => cut.day == day)
     after = carved(face + stroke.cuts).shell.flesh
     for sample, was_flesh in before {
       if not was_flesh or is_rim(sample) { continue }
@@ -92,7 +93,7 @@ test "a stroke strays when it or its mirror image leaves the oval as that has sa
       pumpkin.surface,
       is_mirrored: is_mirrored,
     )
-    expect stroke.has_met_rim() == strays
+    expect meets_rim(stroke) == strays
   }
 }
 

@@ -12,6 +12,7 @@ import ./grid { Sample, neighbors, sample_count }
 import ./helpers { Aged, aged, cut_with, digest, drawn, mixed_scribble, path, scribble }
 import ./look { fresh_oval }
 import ./outline { Outline }
+import ./rim { meets_rim }
 import ./stencils { Stencil }
 import ./vector { Vector }
 
@@ -228,8 +229,8 @@ test "a loop by the oval drops its piece or meets the rim, and from five pixels 
     points = sitter.some_loop_by_rim(edit rng)
     blade = [Blade.fine, :fine, :regular, :broad][rng.below(4)]
     stroke = drawn(points, sitter.pumpkin.surface, blade, pace: some_pace(edit rng))
-    expect stroke.has_met_rim() or not sitter.keeps_any_in(points, stroke.cuts)
-    if sitter.least_inset(points) >= 5.0 { expect not stroke.has_met_rim() }
+    expect meets_rim(stroke) or not sitter.keeps_any_in(points, stroke.cuts)
+    if sitter.least_inset(points) >= 5.0 { expect not meets_rim(stroke) }
   }
 }
 
@@ -284,7 +285,7 @@ test "the same drags save the same cuts, and meet the rim, exactly as they alway
     for i in 0..300 {
       stroke =
         drawn(sitter.some_wander(edit rng), sitter.pumpkin.surface, Blade.all[i % 3], i % 2 == 0)
-      saved += "{json.encode(stroke.cuts)} {not stroke.trail.is_empty() and stroke.has_met_rim()}"
+      saved += "{json.encode(stroke.cuts)} {not stroke.trail.is_empty() and meets_rim(stroke)}"
     }
 
     digest(saved)

@@ -7,10 +7,10 @@ import ./face { Cut, made_before, november_days_of }
 import ./history { Step }
 import ./line { Line }
 import ./pumpkin { flesh_of, surface_of }
+import ./rim { RimWatch }
 import ./saving
 import ./stroke { Stroke }
 import ./surface { Surface }
-import ./trail { would_free_a_piece }
 import ./vector { Vector }
 
 var undone: List<Step> = []
@@ -21,8 +21,7 @@ pub var blade = Blade.regular
 // The day of the latest stroke.
 var day: Day = 0
 
-// Where strokes have gone that met the rim and took no flesh, and so haven't been explained.
-var idle_trail: List<Line> = []
+var rim_watch = RimWatch()
 
 // A surface that the picture has worked out already, and the cuts of the days before its own.
 data Sighting { surface: Surface, cuts: List<Cut> }
@@ -96,14 +95,7 @@ pub fn put_down_knife() {
   made = copy @unsaved
   ended = @stroke.take() else return
   if not made.is_empty() { take_step(:stroke(made)) }
-  if ended.has_met_rim() {
-    if made.is_empty() { @idle_trail.extend(ended.trail) } else { explain_rim() }
-  }
-
-  if not @idle_trail.is_empty() and would_free_a_piece(@idle_trail, @flesh) {
-    @idle_trail.clear()
-    explain_rim()
-  }
+  if @rim_watch.note(ended, not made.is_empty(), () => @flesh) { explain_rim() }
 }
 
 // A toast with a button goes when its action restarts, so these don't pile up over the tools.
@@ -165,7 +157,7 @@ fn take_step(step: Step) {
 fn add(step: Step) {
   if step is :new_pumpkin(_) {
     @pumpkin_count += 1
-    @idle_trail.clear()
+    @rim_watch = RimWatch()
   }
 
   var later = copy saving.history
