@@ -8,8 +8,8 @@ import ./portraits
 import ./pumpkin { Pumpkin }
 import ./scraps { Scrap, let_fall }
 import ./stage
+import ./surface_cache
 import ./wobble { Flick, Prod }
-import ./workbench
 
 part proofs/performance
 
@@ -40,8 +40,8 @@ pub unique type Performance {
   moment: F64 = 0.0,
   flick_count: Int = 0,
   portraits_taken: Int = 0,
-  // The day whose surface the workbench has been shown, if that still stands.
-  surface_day: Day? = none,
+  // The day that `surface_cache` was last filled for, until a change to the face makes that stale.
+  cached_day: Day? = none,
   canvas_width: F64 = 0.0,
 }
   // The pumpkin has had just these cuts, with none left over from an earlier face.
@@ -97,9 +97,9 @@ pub fn Performance.play_frame(edit self, wish: Wish, seconds: F64) -> Bool {
   @easel.paint(look, @scraps)
   stage.show_oval(look.oval)
   days.set_pictured(pictured)
-  if wish.day > 0 and pictured == wish.day and @surface_day != wish.day {
-    @surface_day = wish.day
-    workbench.show_surface(@pumpkin.surface(), @carved)
+  if wish.day > 0 and pictured == wish.day and @cached_day != wish.day {
+    @cached_day = wish.day
+    surface_cache.keep(@pumpkin.surface(), @carved)
   }
 
   if not wish.is_cutting and @carved.size == wish.cuts.size { @take_portraits() }
@@ -208,7 +208,7 @@ fn Performance.start_again_from(edit self, day: Int) {
 
   if not (@moment <= F64(day)) { @moment = F64(day) }
   @portraits_taken = min(@portraits_taken, portraits_before(day))
-  if @surface_day is some(shown) and day < shown { @surface_day = none }
+  if @cached_day is some(cached) and day < cached { @cached_day = none }
 }
 
 fn portraits_before(day: Int) -> Int { portrait_days.count(it => it < day) }

@@ -6,11 +6,11 @@ import ./carving { takes_flesh }
 import ./face { Cut, made_before, november_days_of }
 import ./history { Step }
 import ./line { Line }
-import ./pumpkin { flesh_of, surface_of }
+import ./pumpkin { flesh_of }
 import ./rim { RimWatch }
 import ./saving
 import ./stroke { Stroke }
-import ./surface { Surface }
+import ./surface_cache
 import ./vector { Vector }
 
 var undone: List<Step> = []
@@ -22,11 +22,6 @@ pub var blade = Blade.regular
 var day: Day = 0
 
 var rim_watch = RimWatch()
-
-// A surface that the picture has worked out already, and the cuts of the days before its own.
-data Sighting { surface: Surface, cuts: List<Cut> }
-
-var sighting: Sighting? = none
 
 // A new pumpkin may begin with the same cuts as the old one, so they're counted.
 pub var pumpkin_count = 0
@@ -55,26 +50,10 @@ pub live is_cutting = @stroke is not none
 pub live can_undo = not saving.history.steps.is_empty()
 pub live can_redo = not @undone.is_empty()
 
-pub fn show_surface(take surface: Surface, carved: [Cut]) {
-  earlier = made_before(carved, surface.day())
-  @sighting = Sighting { surface, cuts: earlier }
-}
-
-// The picture has nearly always got there first, but a stroke mustn't depend on that.
-fn surface_on(day: Day) -> Surface {
-  if day == 0 { return :fresh }
-  earlier = made_before(@face, day)
-  if @sighting is some(seen) and seen.surface.day() == day and seen.cuts == earlier {
-    return seen.surface
-  }
-
-  surface_of(earlier, day)
-}
-
 pub fn press_knife(at: Vector, day: Day, is_steady: Bool) {
   @is_traced = false
   @day = day
-  @stroke = Stroke(at, surface_on(day), is_steady, @is_mirrored, @blade)
+  @stroke = Stroke(at, surface_cache.surface_on(day, @face), is_steady, @is_mirrored, @blade)
 }
 
 pub fn move_knife(to: Vector) {
