@@ -1,7 +1,13 @@
 // The state of the hand: which tool it holds, and what that's doing to the pumpkin.
+import ./blade { Blade }
 import ./calendar { Day }
 import ./days
+import ./face { Cut }
 import ./form
+import ./knife
+import ./saving
+import ./stroke { Stroke }
+import ./surface_cache
 import ./vector { Vector }
 import ./wobble { Flick, Prod }
 import ./workbench
@@ -13,6 +19,8 @@ const flick_ms = 250.0
 
 var chosen_tool = Tool.knife
 var knife_day: Day = 0
+pub var blade = Blade.regular
+pub var is_mirrored = false
 var pressed_at_ms = 0.0
 pub var prod: Prod? = none
 
@@ -31,7 +39,7 @@ pub live holds_still = @tool == :knife and not @is_flicked
 task put_knife_away {
   run while days.today != @knife_day
 
-  workbench.put_down_knife()
+  catch_up_and_end_stroke()
   @chosen_tool = :finger
 }
 
@@ -47,15 +55,51 @@ pub fn take_knife_to(day: Day) {
   @is_flicked = false
 }
 
-pub fn undo() { take_knife_to(workbench.undo_cut() else return) }
+// Whatever the hand does next, it does to the latest face, and with no stroke under way. The face
+// comes first, since a stroke is only kept if it takes flesh from that.
+fn catch_up_and_end_stroke() {
+  saving.read_again()
+  knife.end_stroke()
+}
 
-pub fn redo() { take_knife_to(workbench.redo_cut() else return) }
+pub fn choose_blade(blade: Blade) {
+  catch_up_and_end_stroke()
+  @blade = blade
+}
+
+pub fn toggle_mirror() {
+  catch_up_and_end_stroke()
+  @is_mirrored = not @is_mirrored
+}
+
+// Starts a new pumpkin on Halloween, with these cuts in it.
+pub fn start_with(cuts: [Cut]) {
+  catch_up_and_end_stroke()
+  @prod = none
+  take_knife_to(0)
+  workbench.start_with(cuts)
+}
+
+pub fn undo() {
+  // A step that another tab has made is shown before it can be taken back.
+  seen = copy saving.history
+  saving.read_again()
+  if saving.history != seen { return }
+  knife.end_stroke()
+  take_knife_to(workbench.undo_step() else return)
+}
+
+pub fn redo() {
+  catch_up_and_end_stroke()
+  take_knife_to(workbench.redo_step() else return)
+}
 
 pub fn press(at: Vector, time_ms: F64, is_steady: Bool) {
   match @tool {
     :knife => {
       take_knife_to(days.today)
-      workbench.press_knife(at, days.today, is_steady)
+      surface = surface_cache.surface_on(days.today, workbench.face)
+      knife.begin_stroke(Stroke(at, surface, is_steady, @is_mirrored, @blade))
     }
     :finger => {
       @prod = Prod { at }
@@ -65,12 +109,13 @@ pub fn press(at: Vector, time_ms: F64, is_steady: Bool) {
 }
 
 pub fn move(to: Vector) {
-  workbench.move_knife(to)
+  knife.move(to)
   if edit @prod is some(prod) { prod.pull = to - prod.at }
 }
 
 pub fn release(time_ms: F64) {
-  workbench.release_knife()
+  knife.release()
+  catch_up_and_end_stroke()
   Prod { at, pull } = @prod.take() else return
   if time_ms - @pressed_at_ms >= flick_ms { return }
   if pull.length() > 12.0 { send(Flick { at, direction: pull.direction() }) } else { flick_at(at) }
@@ -78,7 +123,7 @@ pub fn release(time_ms: F64) {
 
 // Ends a gesture that was interrupted, without closing a loop or flicking.
 pub fn let_go() {
-  workbench.put_down_knife()
+  catch_up_and_end_stroke()
   @prod = none
 }
 

@@ -10,8 +10,11 @@ import ./shell { Mask }
 import ./stroke { Stroke }
 import ./vector { Vector }
 
-// It follows the strokes of one pumpkin.
+pub const message = "The rim can’t be cut, so a piece that touches it stays in."
+
 pub type RimWatch {
+  // Which pumpkin the trail is on. A new one starts with none.
+  pumpkin_count: Int = 0,
   // Where strokes have gone that met the rim and took no flesh, and so haven't been explained.
   idle_trail: List<Line> = [],
 }
@@ -22,10 +25,12 @@ pub fn RimWatch.new() -> RimWatch { RimWatch {} }
 // slow to work out, and most strokes don't need it.
 pub fn RimWatch.note(
   edit self,
+  pumpkin_count: Int,
   stroke: Stroke,
   took_flesh: Bool,
   flesh_left: fn() -> Mask,
 ) -> Bool {
+  if pumpkin_count != @pumpkin_count { self = RimWatch { pumpkin_count } }
   has_met_rim = meets_rim(stroke)
   if has_met_rim and not took_flesh { @idle_trail.extend(stroke.trail) }
   has_gone_round = not @idle_trail.is_empty() and would_free_a_piece(@idle_trail, flesh_left())

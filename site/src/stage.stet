@@ -6,6 +6,7 @@ import ./days
 import ./face { Spot }
 import ./form
 import ./hand
+import ./knife
 import ./look { fresh_oval }
 import ./outline { Outline }
 import ./performance { Performance, Wish }
@@ -28,9 +29,9 @@ var reach = fresh_oval
 pub fn show_oval(take outline: Outline) { @reach = outline }
 
 live wish = Wish {
-  cuts: workbench.cuts,
+  cuts: knife.cuts,
   pumpkin_count: workbench.pumpkin_count,
-  is_cutting: workbench.is_cutting,
+  is_cutting: knife.is_cutting,
   is_traced: workbench.is_traced,
   day: days.today,
   prod: hand.prod,
@@ -133,7 +134,7 @@ pub view Stage() {
   <div
     class="stage"
     class.carving={hand.tool == :knife}
-    class.cutting={workbench.is_cutting}
+    class.cutting={knife.is_cutting}
     role="application"
     tabindex="0"
     aria-label="The pumpkin on {date_of(days.today)}"
@@ -183,7 +184,7 @@ view Guides() {
   >
     if hand.tool == :knife { <Reach/> }
     <g class="closing">
-      for i, gap in workbench.closing_gaps key i {
+      for i, gap in knife.closing_gaps key i {
         <line x1={gap.from.x} y1={gap.from.y} x2={gap.to.x} y2={gap.to.y}/>
       }
     </g>
@@ -196,7 +197,7 @@ view Reach() {
     class="knife-reach"
     points={@reach.points.map(it => "{it.x.to_fixed(1)},{it.y.to_fixed(1)}").join(" ")}
   />
-  if workbench.is_mirrored {
+  if hand.is_mirrored {
     x = form.face_center.x
     heights = @reach.points.filter(it => (it.x - x).abs() < 15.0).map(it => it.y)
     <line class="mirror" x1={x} y1={heights.min()} x2={x} y2={heights.max()}/>

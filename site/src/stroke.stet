@@ -64,9 +64,15 @@ pub fn Stroke.extend(edit self, to: Vector) {
 }
 
 // The gap from the knife to the start, if letting go now would cut across it.
-pub fn Stroke.closing_gap(self) -> Line? {
+fn Stroke.closing_gap(self) -> Line? {
   is_near = @has_left_start and 0.0 < distance(@tip(), @start) <= closing_distance
   if is_near { Line { from: @tip(), to: @start } } else { none }
+}
+
+// That gap, and its mirror image if the stroke has one.
+pub fn Stroke.closing_gaps(self) -> List<Line> {
+  gap = @closing_gap() else return []
+  if @is_mirrored { [gap, gap.mirrored()] } else { [gap] }
 }
 
 // Lets go, which closes the loop if the start is near.

@@ -2,7 +2,6 @@
 import icons { Icon }
 import ./blade { Blade }
 import ./days
-import ./face { Cut }
 import ./hand { Tool }
 import ./stencils { Stencil }
 import ./vector { Vector }
@@ -15,12 +14,6 @@ live hint = match hand.tool {
     "Tap to flick it, or hold to press and drag. It’s firm tonight, so try again in a few weeks."
   :finger =>
     "Tap to flick it, or hold to press and drag. You can carve it today too, or on any other day."
-}
-
-fn start_with(cuts: [Cut]) {
-  hand.let_go()
-  hand.take_knife_to(0)
-  workbench.start_with(cuts)
 }
 
 pub view Tools() {
@@ -44,12 +37,12 @@ pub view Tools() {
   <section aria-labelledby="faces-heading">
     <h2 id="faces-heading">"Start a new pumpkin"</h2>
     <div class="faces">
-      <FaceButton label="Blank" holes={[]} on.choose={start_with([])}/>
+      <FaceButton label="Blank" holes={[]} on.choose={hand.start_with([])}/>
       for stencil in Stencil.all {
         <FaceButton
           label={stencil.label}
           holes={stencil.holes()}
-          on.choose={start_with(stencil.cuts())}
+          on.choose={hand.start_with(stencil.cuts())}
         />
       }
     </div>
@@ -65,7 +58,7 @@ view ToolButton(tool: Tool, children: view()) {
 view Blades() {
   <div class="blades segmented" role="group" aria-label="Blade">
     for blade in Blade.all {
-      <button aria-pressed={workbench.blade == blade} on.click={workbench.choose_blade(blade)}>
+      <button aria-pressed={hand.blade == blade} on.click={hand.choose_blade(blade)}>
         <span class="kerf" style.width="{2.0 * blade.radius}px"></span>{blade.label}
       </button>
     }
@@ -73,7 +66,7 @@ view Blades() {
 }
 
 view KnifeButtons() {
-  <button aria-pressed={workbench.is_mirrored} on.click={workbench.toggle_mirror()}>
+  <button aria-pressed={hand.is_mirrored} on.click={hand.toggle_mirror()}>
     <Icon name={icons.flip_vertical_2}/>"Mirror"
   </button>
   <button disabled={not workbench.can_undo} on.click={hand.undo()}>
