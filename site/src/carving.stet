@@ -15,6 +15,8 @@ pub spec fn is_under_knife(cuts: [Cut], sample: Sample) -> Bool {
   not is_rim(sample) and any cut in cuts { touches(cut, sample) }
 }
 
+// The claims go by this, and the code by `clearance`. Keep them apart, so that each checks the
+// other.
 pub spec fn touches(cut: Cut, sample: Sample) -> Bool {
   place_of(sample).distance_to_segment(cut.from.place(), cut.to.place()) < cut.blade.radius
     and not cut.spared.has(sample)
@@ -64,7 +66,7 @@ pub fn Carving.cut(edit self, cuts: [Cut]) -> List<Piece> {
     into_pieces(trace_outlines(lost((old self).shell.flesh, @shell.flesh, cuts), @margins)),
   )
 
-  kerf = kerf_of(cuts, edit @margins)
+  kerf = kerf_of(cuts, edit @margins, edit @fine_kerf)
   spec before = @shell.flesh
   fallen = @shell.cut(kerf)
   prove every sample: Sample {
@@ -79,7 +81,6 @@ pub fn Carving.cut(edit self, cuts: [Cut]) -> List<Piece> {
     )
   }
 
-  mark_fine_kerf(cuts, edit @fine_kerf)
   @cuts = proof_only(@cuts + cuts)
   into_pieces(trace_outlines(fallen, @margins))
 }
@@ -88,6 +89,14 @@ pub fn Carving.cut(edit self, cuts: [Cut]) -> List<Piece> {
 pub spec fn lost(before: Mask, after: Mask, cuts: [Cut]) -> [Bool] {
   range_list(0, sample_count)
     .map(it => before[it] and not after[it] and not is_under_knife(cuts, it))
+}
+
+// How far a sample is beyond the edge of a cut, which is negative if the cut touches it. It's none
+// if the cut spares that sample, and so changes neither the sample nor the edges beside it.
+fn clearance(cut: Cut, sample: Sample) -> F64? {
+  claim touches(cut, sample) == (result is some(gap) and gap < 0.0)
+
+  if cut.spared.has(sample) { none } else { cut.distance_to(sample) - cut.blade.radius }
 }
 
 // Whether the knife would take any of this flesh.
@@ -100,7 +109,6 @@ pub fn takes_flesh(flesh: Mask, cuts: [Cut]) -> Bool {
 fn cut_takes_flesh(flesh: Mask, cut: Cut) -> Bool {
   claim result == any it: Sample { flesh[it] and not is_rim(it) and touches(cut, it) }
 
-  (from, to) = (cut.from.place(), cut.to.place())
   around = samples_around(cut)
   prove every sample: Sample {
     if touches(cut, sample) { around.has(sample) }
@@ -108,9 +116,7 @@ fn cut_takes_flesh(flesh: Mask, cut: Cut) -> Bool {
     box_covers_cut(cut, sample)
   }
 
-  around.any(it => {
-    flesh[it] and not is_rim(it) and place_of(it).distance_to_segment(from, to) < cut.blade.radius
-  })
+  around.any(it => flesh[it] and not is_rim(it) and clearance(cut, it) is some(gap) and gap < 0.0)
 }
 
 // The strokes that take no flesh are just those that would leave a face as it is. So ignoring one
@@ -132,11 +138,14 @@ pub proof fn idle_strokes_change_nothing(face: Carving, later: Carving, stroke: 
   }
 }
 
-// The samples that the knife passes over. It also brings the margins up to date.
-fn kerf_of(cuts: [Cut], edit margins: [F64]) -> Mask {
+// The samples that the knife passes over and doesn't spare. It also brings the margins and Fine's
+// own kerf up to date.
+fn kerf_of(cuts: [Cut], edit margins: [F64], edit fine_kerf: Mask) -> Mask {
   claim every sample: Sample {
     result[sample] == any cut in cuts { touches(cut, sample) }
   }
+
+  claim fine_kerf == old fine_kerf or any cut in cuts { cut.blade == :fine }
 
   var kerf: Mask = List.filled(sample_count, false)
   for done, cut in cuts {
@@ -144,7 +153,6 @@ fn kerf_of(cuts: [Cut], edit margins: [F64]) -> Mask {
       kerf[sample] == any earlier in cuts[..done] { touches(earlier, sample) }
     }
 
-    (from, to) = (cut.from.place(), cut.to.place())
     around = samples_around(cut)
     spec before = kerf
     for seen, sample in around {
@@ -152,12 +160,14 @@ fn kerf_of(cuts: [Cut], edit margins: [F64]) -> Mask {
         kerf[other] == (before[other] or (around[..seen].has(other) and touches(cut, other)))
       }
 
-      distance = place_of(sample).distance_to_segment(from, to)
-      if distance < cut.blade.radius { kerf[sample] = true }
-      clearance = distance - cut.blade.radius
+      gap = clearance(cut, sample) else continue
+      if gap < 0.0 {
+        kerf[sample] = true
+        if cut.blade == :fine { fine_kerf[sample] = true }
+      }
 
       // A cut ends where it meets the rim.
-      margins[sample] = min(margins[sample], max(clearance, -form.face_inset(place_of(sample))))
+      margins[sample] = min(margins[sample], max(gap, -form.face_inset(place_of(sample))))
     }
 
     prove every sample: Sample {
@@ -168,19 +178,6 @@ fn kerf_of(cuts: [Cut], edit margins: [F64]) -> Mask {
   }
 
   kerf
-}
-
-fn mark_fine_kerf(cuts: [Cut], edit kerf: Mask) {
-  claim kerf == old kerf or any cut in cuts { cut.blade == :fine }
-
-  for cut in cuts {
-    if cut.blade != :fine { continue }
-    for sample in samples_around(cut) {
-      if place_of(sample).distance_to_segment(cut.from.place(), cut.to.place()) < cut.blade.radius {
-        kerf[sample] = true
-      }
-    }
-  }
 }
 
 // The flesh that can be seen. The shell's rim carries on past the silhouette, to the edge of the
@@ -199,18 +196,8 @@ pub fn Carving.cells(self) -> Cells {
 // The silhouette comes first, and then the holes.
 pub fn Carving.outlines(self) -> List<Outline> { trace_outlines(@solid(), @margins) }
 
-// The samples that a cut may change.
-pub fn samples_around(cut: Cut) -> List<Sample> {
-  claim every sample in result { not cut.spared.has(sample) }
-  claim every sample: Sample {
-    if is_in_box(sample, box_around(cut)) and not cut.spared.has(sample) { result.has(sample) }
-  }
-
-  samples_in_box(cut).filter(sample => not cut.spared.has(sample))
-}
-
 // The samples in a box round a cut, with room for those on both sides of its edges.
-fn samples_in_box(cut: Cut) -> List<Sample> {
+pub fn samples_around(cut: Cut) -> List<Sample> {
   claim every sample: Sample {
     if is_in_box(sample, box_around(cut)) { result.has(sample) }
   }

@@ -102,11 +102,15 @@ fn is_near_cut(cut: Cut, sample: Sample) -> Bool? {
   if aside == limit { none } else { aside < limit }
 }
 
+fn kerf_alone(cuts: [Cut]) -> Mask {
+  var margins = List.filled(sample_count, 0.0), fine_kerf: Mask = List.filled(sample_count, false)
+  kerf_of(cuts, edit margins, edit fine_kerf)
+}
+
 test "the knife takes what's within half its blade's width of its path, unless it's spared" (
   cut: Cut,
 ) {
-  var margins = List.filled(sample_count, 0.0)
-  kerf = kerf_of([cut], edit margins)
+  kerf = kerf_alone([cut])
   expect every it in 0..sample_count {
     if cut.spared.has(it) { not kerf[it] } else { is_near_cut(cut, it) != some(not kerf[it]) }
   }
@@ -154,8 +158,7 @@ test "what's drawn is exactly the flesh that stays, and what tumbles is exactly 
     [mixed_scribble(first), mixed_scribble(second)],
   ) {
     before = carving.shell.flesh
-    var margins = List.filled(sample_count, 0.0)
-    kerf = kerf_of(cuts, edit margins)
+    kerf = kerf_alone(cuts)
     tumbling = windings(carving.cut(cuts).flat_map(piece => [piece.edge] + piece.holes))
     drawn = windings(carving.outlines())
     for it, is_flesh in carving.shell.flesh {

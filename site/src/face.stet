@@ -35,6 +35,11 @@ pub fn Spot.nearest(place: Vector) -> Spot {
 
 pub fn Spot.place(self) -> Vector { Vector { x: F64(@x), y: F64(@y) } }
 
+// How far a sample lay from the middle of the blade's path, on Halloween.
+pub fn Cut.distance_to(self, sample: Sample) -> F64 {
+  form.place_of(sample).distance_to_segment(@from.place(), @to.place())
+}
+
 // The cuts that join some spots, in order.
 pub fn through(spots: [Spot]) -> List<Cut> {
   List.filled_by(max(spots.size - 1, 0), i => Cut { from: spots[i], to: spots[i + 1] })

@@ -178,7 +178,7 @@ const give = 2.5
 // the path that it was found under. Air counts too, since an edge is drawn between flesh and air.
 fn Tiling.sagged_away(self, cut: Cut, path: [Vector]) -> List<Sample> {
   samples_around(cut).filter(sample => {
-    apart = place_of(sample).distance_to_segment(cut.from.place(), cut.to.place())
+    apart = cut.distance_to(sample)
     limit = max(apart, cut.blade.radius) + give
     apart < cut.blade.radius + spacing
       and @places_of(sample).any(seen => seen.distance_to_path(path) > limit)
