@@ -38,6 +38,12 @@ pub fn sample_under(place: Vector) -> Sample {
   grid.sample_at(column, (place.y / spacing).to_int_clamped(0, grid.rows - 1))
 }
 
+// Half a square on, the sample under a place is the one that's nearest to it. `offset` moves the
+// place, and is added last: rounding settles a tie, and a saved face has to age as it did.
+pub fn sample_nearest(place: Vector, offset: Vector = Vector {}) -> Sample {
+  sample_under(place + Vector { x: spacing, y: spacing } / 2.0 + offset)
+}
+
 // In these units, an oval that's so much larger than the face's is a circle of radius 1.
 pub fn in_radii(offset: Vector, beyond: F64 = 0.0) -> Vector {
   Vector { x: offset.x / (face_radii.x + beyond), y: offset.y / (face_radii.y + beyond) }

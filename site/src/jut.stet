@@ -1,6 +1,6 @@
 // Tells a tooth from a cheek, by looking all round a patch to see how far the flesh runs.
 import math { tau }
-import ./form { place_of, sample_under, spacing }
+import ./form { place_of, sample_nearest, spacing }
 import ./mesh { Mesh, Patch }
 import ./shell { Mask }
 import ./vector { Vector, mix, ramp }
@@ -119,10 +119,8 @@ fn Jut.of(flesh: Mask, patch: Patch) -> Jut {
 
 // How many pixels one can go in a straight line without reaching air.
 fn run_of_flesh(flesh: Mask, from: Vector, heading: Vector) -> F64 {
-  // Half a square on, the sample under a place is the one that's nearest to it.
-  start = from + Vector { x: spacing, y: spacing } / 2.0
   var steps = 1
-  while steps < longest_look and flesh[sample_under(start + heading * (F64(steps) * spacing))] {
+  while steps < longest_look and flesh[sample_nearest(from, heading * (F64(steps) * spacing))] {
     steps += 1
   }
 

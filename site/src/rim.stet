@@ -3,12 +3,11 @@
 // piece.
 import ./blade { Blade }
 import ./face { Cut }
-import ./form { place_of, spacing }
+import ./form { place_of }
 import ./grid { Sample, neighbors, sample_count }
 import ./line { Line }
 import ./shell { Mask }
 import ./stroke { Stroke }
-import ./vector { Vector }
 
 pub const message = "The rim can’t be cut, so a piece that touches it stays in."
 
@@ -60,12 +59,11 @@ fn grazes_rim(cut: Cut) -> Bool {
 fn would_free_a_piece(trail: [Line], flesh: Mask) -> Bool {
   var is_left =
     List.filled_by(sample_count, it => flesh[it] and form.silhouette_inset(place_of(it)) > 0.0)
-  to_nearest = Vector { x: spacing, y: spacing } / 2.0
   for line in trail {
     // Steps of under a pixel skip no sample along the line.
     steps = 1 + (line.to - line.from).length().to_int_clamped()
     for step in 0..=steps {
-      is_left[form.sample_under(line.at(F64(step) / F64(steps)) + to_nearest)] = false
+      is_left[form.sample_nearest(line.at(F64(step) / F64(steps)))] = false
     }
   }
 
