@@ -50,17 +50,9 @@ pub fn Flesh.new(carving: Carving) -> Flesh {
   claim result.is_cut_as(carving)
 
   mesh = Mesh(carving.cells())
-  outlines = carving.outlines()
-  edges = edges_of(mesh, outlines[1..])
+  exposures = air.depths(carving.shell.flesh).map(depth => Exposure { depth })
   juts = juts_of(carving.shell.flesh, mesh)
-  Flesh {
-    mesh,
-    silhouette: outlines[0],
-    holes: outlines[1..],
-    edges,
-    exposures: air.depths(carving.shell.flesh).map(depth => Exposure { depth }),
-    juts,
-  }
+  Flesh.outlined(carving, mesh, exposures, juts)
 }
 
 // What's left of it, the moment that more cuts have been made. No air has got in by them yet, and
@@ -70,10 +62,20 @@ pub fn Flesh.cut_to(self, carving: Carving) -> Flesh {
   claim result.exposures == @exposures
 
   mesh = Mesh(carving.cells())
+  juts = mesh.patches.map(patch => @juts[@mesh.source_of(patch)])
+  Flesh.outlined(carving, mesh, @exposures, juts)
+}
+
+// Traces a carving's outlines, and pins their edges to its mesh.
+fn Flesh.outlined(
+  carving: Carving,
+  take mesh: Mesh,
+  take exposures: Exposures,
+  take juts: List<Jut>,
+) -> Flesh {
   outlines = carving.outlines()
   edges = edges_of(mesh, outlines[1..])
-  juts = mesh.patches.map(patch => @juts[@mesh.source_of(patch)])
-  Flesh { mesh, silhouette: outlines[0], holes: outlines[1..], edges, exposures: @exposures, juts }
+  Flesh { mesh, silhouette: outlines[0], holes: outlines[1..], edges, exposures, juts }
 }
 
 // The same flesh, once the air has been let into the cuts of that carving, which were made on

@@ -185,7 +185,7 @@ export fn Pumpkin.show(edit self, moment: F64) -> Look {
 
   if moment == 0.0 and @aging is none { return Look.fresh(@halloween) }
   @start_aging()
-  edit aging = @aging else panic("aging has started")
+  edit aging = @aging else panic("aging didn't start")
   day = day_of(moment)
   aging.turn_to(day, @grains)
   if day == 0 and aging.month.is_still() { return Look.fresh(@halloween) }
@@ -201,23 +201,20 @@ export fn Pumpkin.fallen(self) -> List<Piece> {
 // How some of those would look at a moment of that day, if they were still in place.
 export fn Pumpkin.debris(self, pieces: [Piece], moment: F64) -> Debris {
   if moment == 0.0 { return Debris { pieces } }
-  Aging { month, todays_skin, .. } = @aging else panic("a later day has been reached")
+  Aging { month, todays_skin, .. } = @started_aging()
   shape = month.morning_before(F64(month.today) - moment)
   Debris.of(pieces, month.entry().morning.flesh.value, shape, todays_skin)
 }
 
 // The surface of the November day that it's at.
-export fn Pumpkin.surface(self) -> Surface {
-  aging = @aging else panic("a later day has been reached")
-  aging.month.surface()
-}
+export fn Pumpkin.surface(self) -> Surface { @started_aging().month.surface() }
 
 // How it looks at rest on a day that it has reached, whatever it's doing now.
 export fn Pumpkin.portrait(self, day: Day) -> Look {
   claim @looks_on(day, result)
 
   if day == 0 { return Look.fresh(@halloween) }
-  Aging { month, puckers, .. } = @aging else panic("a later day has been reached")
+  Aging { month, puckers, .. } = @started_aging()
   saved = month.diary.entries[day].evening
   exposures = saved.flesh.exposures
   that_days_skin = if exposures == month.flesh().exposures {
@@ -237,4 +234,9 @@ fn Pumpkin.start_aging(edit self) {
   month = Month(@halloween, @face)
   puckers = skin.puckers(month.flesh().exposures)
   @aging = Aging { month, puckers, todays_skin: skin.fresh_skin(@grains) }
+}
+
+// For whatever may only be asked about a day in November once `show` has reached it.
+fn Pumpkin.started_aging(self) -> read Aging {
+  @aging else panic("the pumpkin was asked about November before it had begun to age")
 }
