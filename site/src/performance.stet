@@ -1,8 +1,9 @@
 // Brings the picture into line with what the person has asked for, one frame at a time.
 import ./calendar { Day, day_of, last_day, portrait_days }
+import ./change { Change, Loss }
 import ./days { day_length }
 import ./easel { Easel }
-import ./face { Cut, earlier_days_are_left_alone, first_day_of, made_on }
+import ./face { Cut, first_day_of, made_on }
 import ./outline { Piece }
 import ./portraits
 import ./pumpkin { Pumpkin }
@@ -128,6 +129,7 @@ fn glide(from: F64, to: F64, seconds: F64) -> F64 {
   if to < from { max(from - 2.0 * step, to) } else { min(from + min(step, 1.0), to) }
 }
 
+// Brings the pumpkin's cuts toward those that are wished for.
 fn Performance.carve(edit self, wish: Wish, seconds: F64) {
   claim wish.cuts.starts_with(@carved)
 
@@ -153,44 +155,42 @@ fn Performance.carve(edit self, wish: Wish, seconds: F64) {
   is_new_pumpkin = wish.pumpkin_count != @pumpkin_count
   if wish.cuts == @carved and not is_new_pumpkin { return }
   @pumpkin_count = wish.pumpkin_count
-  shared = shared_start(@carved, wish.cuts)
-  is_taken_back = shared < @carved.size
-  first_loss = if is_new_pumpkin { 0 } else { first_day_of(@carved[shared..]) }
-  proof earlier_days_are_left_alone(@carved[..shared], @carved[shared..], @carved)
-  proof earlier_days_are_left_alone(@carved[..shared], wish.cuts[shared..], wish.cuts)
-  first_change = min(first_loss, first_day_of(wish.cuts[shared..]))
-  @start_again_from(first_change)
+  change = Change.between(@carved, wish.cuts, is_new_pumpkin)
+  @start_again_from(change.first_day)
   prove every day: Day {
-    if first_change <= day {
+    if change.first_day <= day {
       @moment <= F64(day) and @portraits_taken <= portraits_before(day)
     }
   } by {
-    later_days_come_after(@moment, first_change, day)
+    later_days_come_after(@moment, change.first_day, day)
   }
 
-  if is_new_pumpkin or is_taken_back {
-    // A face that loses a Halloween cut is carved again from the start.
-    kept = if first_loss == 0 { 0 } else { shared }
-    @pumpkin.keep_first(kept)
-    @carved.truncate(kept)
-    @scraps.retain(scrap => scrap.day < first_loss)
-    prove if first_loss == 0 { @scraps.is_empty() }
-  }
-
-  waiting = wish.cuts[@carved.size..]
-  share =
-    (F64(wish.cuts.size) * seconds / seconds_to_trace).ceil().to_int_clamped(1, Int.max_value())
-  next = if wish.is_traced and wish.day == 0 {
-    waiting[..min(share, waiting.size)]
-  } else {
-    waiting
-  }
-
-  pieces = @pumpkin.carve(next)
-  @carved.extend(next)
+  if change.loss is some(loss) { @take_back(loss) }
+  pieces = @add_cuts(wish.cuts_due(@carved.size, seconds))
 
   // Undo recarves the rest of the face, whose pieces have been seen to fall already.
-  if wish.is_traced or not is_taken_back { @drop(pieces) }
+  if wish.is_traced or not change.takes_cuts_back { @drop(pieces) }
+}
+
+fn Performance.take_back(edit self, loss: Loss) {
+  @pumpkin.keep_first(loss.kept)
+  @carved.truncate(loss.kept)
+  @scraps.retain(scrap => scrap.day < loss.day)
+}
+
+// The cuts to make in this frame, once so many have been made. A stencil is traced a few at a time,
+// for as long as it's Halloween.
+fn Wish.cuts_due(self, made: Size, seconds: F64) -> [Cut] {
+  waiting = @cuts[made..]
+  if not @is_traced or @day > 0 { return waiting }
+  share = (F64(@cuts.size) * seconds / seconds_to_trace).ceil().to_int_clamped(1, Int.max_value())
+  waiting[..min(share, waiting.size)]
+}
+
+// Returns whatever falls out.
+fn Performance.add_cuts(edit self, cuts: [Cut]) -> List<Piece> {
+  @carved.extend(cuts)
+  @pumpkin.carve(cuts)
 }
 
 fn Performance.drop(edit self, pieces: [Piece]) {
@@ -212,13 +212,3 @@ fn Performance.start_again_from(edit self, day: Int) {
 }
 
 fn portraits_before(day: Int) -> Int { portrait_days.count(it => it < day) }
-
-// How many cuts two faces begin with that are the same.
-fn shared_start(a: [Cut], b: [Cut]) -> Size {
-  claim result <= min(a.size, b.size) and a[..result] == b[..result]
-  claim if b.starts_with(a) { result == a.size }
-
-  var count = 0
-  while count < min(a.size, b.size) and a[count] == b[count] { count += 1 }
-  count
-}
