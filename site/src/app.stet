@@ -1,3 +1,4 @@
+// The whole page, put together from its views.
 import site
 import widgets/toasts
 import ./album { Album, Camera }

@@ -1,4 +1,5 @@
-// The state of the hand: which tool it holds, and what that's doing to the pumpkin.
+// The state of the hand: which tool it holds, how the knife is set, and what that's doing to the
+// pumpkin.
 import ./blade { Blade }
 import ./calendar { Day }
 import ./days
@@ -48,7 +49,7 @@ pub fn choose(tool: Tool) {
   if tool == :knife { take_knife_to(days.today) } else { @chosen_tool = tool }
 }
 
-pub fn take_knife_to(day: Day) {
+fn take_knife_to(day: Day) {
   days.go_to(day)
   @knife_day = day
   @chosen_tool = :knife

@@ -60,7 +60,7 @@ fn would_free_a_piece(trail: [Line], flesh: Mask) -> Bool {
   var is_left =
     List.filled_by(sample_count, it => flesh[it] and form.silhouette_inset(place_of(it)) > 0.0)
   for line in trail {
-    // Steps of under a pixel skip no sample along the line.
+    // Steps of under a pixel leave no gap in the line.
     steps = 1 + (line.to - line.from).length().to_int_clamped()
     for step in 0..=steps {
       is_left[form.sample_nearest(line.at(F64(step) / F64(steps)))] = false
