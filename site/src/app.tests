@@ -1,5 +1,7 @@
 import test_tabs { BoundingBox, BrowserTab, css, wait }
-import ./tabs { is_open, once_encoded, open_page }
+import ./tabs {
+  drag, go_to, hold, is_open, once_encoded, open_blank, open_page, settle, stripe, triangle,
+}
 
 with test_tabs
 
@@ -70,4 +72,37 @@ test "clicking and typing at random breaks nothing" {
   set_time_limit(120s)
   tab = open_page()
   tab.run_random_steps(40)
+}
+
+// This looks to one side of the candle's flame, which is too white to count.
+fn is_mouth_open(tab: BrowserTab) -> Bool {
+  any y in 350..450 by 2 { is_open(tab, 265, y) }
+}
+
+test "the first face in README.md can be carved, aged and prodded as it says" {
+  set_time_limit(120s)
+  tab = open_blank(:life_size)
+  tab.click("Mirror")
+  drag(tab, triangle)
+  tab.click("Mirror")
+  drag(tab, [(170, 350), (315, 360), (460, 350), (315, 390), (170, 350)])
+  settle()
+  expect is_open(tab, 240, 225) and is_open(tab, 390, 225) and is_mouth_open(tab)
+  halloween = stripe(tab)
+
+  go_to(tab, 21)
+  expect tab.attribute("Prod", "aria-pressed") == "true"
+  expect not is_mouth_open(tab)
+  at_rest = stripe(tab)
+  drag(tab, [(150, 330)])
+  expect stripe(tab) != at_rest
+
+  go_to(tab, 0)
+  expect stripe(tab) == halloween
+  hold(tab, [(150, 330)])
+  tab.pointer_up()
+  wait(100ms)
+  expect stripe(tab) != halloween
+  wait(1s)
+  expect stripe(tab) == halloween
 }
